@@ -1,0 +1,3 @@
+# flywheel
+
+A quadrature encoder driver for a rowing machine's flywheel, as a Stet package.
