@@ -1,0 +1,25 @@
+// What a driver has to be told about its hardware, and what can be tuned.
+
+import ./timer { Hertz, TimerBits }
+
+// The tuning's defaults suit an air rower with about 256 counts to a turn, sampled at 25 kHz or
+// faster.
+pub data Settings {
+  // Every edge of either line is a count, so this is four times the lines on the encoder's disc.
+  counts_per_turn: Int where it >= 1,
+  timer_hertz: Hertz,
+  timer_bits: TimerBits,
+
+  // The driver starts counting at the first speed, and goes back to timing at the second.
+  count_from_rpm: F64 = 140.0,
+  time_from_rpm: F64 = 90.0,
+
+  // While it's counting, a reading covers at least this long.
+  window: Duration = 10ms,
+
+  // A wheel that reaches no new edge for this long has stopped.
+  stop_after: Duration = 500ms,
+}
+  where 0.0 < time_from_rpm < count_from_rpm,
+    "time_from_rpm has to be between 0 and count_from_rpm",
+    window > 0s and stop_after > 0s, "window and stop_after have to be positive"

@@ -1,0 +1,160 @@
+// Estimates the wheel's speed from its steps.
+//
+// A step that reverses the one before it only recrosses the same edge, which is all that chatter
+// ever does. So speed is measured between new edges: steps in the same direction as the last step.
+//
+// At low speed, each gap between new edges gives a reading. At high speed one gap is only a few
+// samples long, so edges are counted over a window. The window opens and closes on an edge, which
+// makes its error one sample's time, where a fixed window's would be a whole count.
+
+must only panic explicitly
+
+import ./quadrature { Step }
+import ./settings { Settings }
+import ./timer { Ticks, ticks_in }
+
+pub type Mode = stopped | timing | counting
+
+// The mean speed over a span of ticks, and how it was measured. It's negative if the wheel is
+// turning back. When the wheel stops there's one last reading, of 0 over no time.
+pub data Measurement { rpm: F64, ticks: Ticks, mode: Mode }
+
+// The settings, in the units that the speedometer works in.
+pub data Tuning {
+  // The speed of a wheel that moves one count in each tick.
+  unit_rpm: F64,
+  count_from_rpm: F64,
+  time_from_rpm: F64,
+  window: Ticks,
+  stop_after: Ticks,
+}
+
+// The gaps that have been measured since the last reading.
+pub data Span { counts: Int = 0, ticks: Ticks = 0 }
+
+pub type Speedometer {
+  pub readonly tuning: Tuning,
+  pub readonly mode: Mode = :stopped,
+  pub readonly rpm: F64 = 0.0,
+
+  // The last step that was forward or back, or still if there's been none.
+  pub readonly heading: Step = :still,
+  pub readonly last_edge_at: Ticks = 0,
+
+  // False if a stop or an illegal step has spoiled the gap that began at the last edge.
+  pub readonly is_gap_sound: Bool = false,
+  pub readonly span: Span = Span {},
+}
+  claim @span.ticks <= @last_edge_at
+  claim if @mode == :stopped { @rpm == 0.0 }
+
+pub fn Speedometer.new(settings: Settings) -> Speedometer {
+  claim result.last_edge_at == 0
+
+  tuning = Tuning {
+    unit_rpm: 60.0 * F64(settings.timer_hertz) / F64(settings.counts_per_turn),
+    count_from_rpm: settings.count_from_rpm,
+    time_from_rpm: settings.time_from_rpm,
+    window: ticks_in(settings.window, settings.timer_hertz),
+    stop_after: ticks_in(settings.stop_after, settings.timer_hertz),
+  }
+
+  Speedometer { tuning }
+}
+
+// Takes each sample's time and step, and returns a reading if that sample completes one.
+pub fn Speedometer.push(edit self, now: Ticks, step: Step) -> Measurement? {
+  require now >= @last_edge_at
+
+  spec was = old self
+  spec is_new_edge = step is :forward | :back and step == was.heading
+  spec is_silent = now - was.last_edge_at >= was.tuning.stop_after
+
+  claim identical(@tuning, was.tuning)
+  claim @last_edge_at == if is_new_edge { now } else { was.last_edge_at }
+  claim @heading == if step is :forward | :back { step } else { was.heading }
+
+  // Silence, and nothing else, stops the wheel.
+  claim if is_silent { @mode == :stopped and @rpm == 0.0 }
+  claim if not is_silent and was.mode != :stopped { @mode != :stopped }
+
+  // Chatter and illegal steps are never taken for speed.
+  claim if not is_new_edge and not is_silent {
+    result is none and identical(@rpm, was.rpm) and @mode == was.mode and @span == was.span
+  }
+
+  // Each change of method needs its own threshold.
+  claim if was.mode != :counting and @mode == :counting {
+    @tuning.rpm_of(@span).abs() >= @tuning.count_from_rpm
+  }
+
+  claim if was.mode == :counting and @mode == :timing {
+    result is some(reading) and reading.rpm.abs() <= @tuning.time_from_rpm
+  }
+
+  // Neither method is kept past its threshold, and counting covers a whole window.
+  claim if result is some(reading) and reading.mode == :timing {
+    not (reading.rpm.abs() >= @tuning.count_from_rpm)
+  }
+
+  claim if result is some(reading) and reading.mode == :counting {
+    reading.ticks >= @tuning.window
+      and (@mode == :timing) == (reading.rpm.abs() <= @tuning.time_from_rpm)
+  }
+
+  var reading: Measurement? = none
+  if now - @last_edge_at >= @tuning.stop_after { reading = @stop() }
+
+  match step {
+    :still => {}
+    :illegal => @is_gap_sound = false
+    :forward | :back => {
+      if step != @heading {
+        @heading = step
+      } else if @is_gap_sound {
+        reading = @end_gap(now)
+      } else {
+        @last_edge_at = now
+        @is_gap_sound = true
+      }
+    }
+  }
+
+  reading
+}
+
+fn Speedometer.stop(edit self) -> Measurement? {
+  was_moving = @mode != :stopped
+  (@rpm, @mode, @is_gap_sound, @span) = (0.0, :stopped, false, Span {})
+  if was_moving { Measurement { rpm: 0.0, ticks: 0, mode: :stopped } } else { none }
+}
+
+fn Speedometer.end_gap(edit self, now: Ticks) -> Measurement? {
+  require now >= @last_edge_at
+
+  if @heading == :forward { @span.counts += 1 } else { @span.counts -= 1 }
+  @span.ticks += now - @last_edge_at
+  @last_edge_at = now
+  if @span.ticks < @ticks_needed() { return none }
+
+  rpm = @tuning.rpm_of(@span)
+  if @mode != :counting and rpm.abs() >= @tuning.count_from_rpm {
+    // This gap is too short to time well, so it becomes the start of the first window.
+    @mode = :counting
+    return none
+  }
+
+  mode: Mode = if @mode == :counting { :counting } else { :timing }
+  reading = Measurement { rpm, ticks: @span.ticks, mode }
+  @mode = if rpm.abs() <= @tuning.time_from_rpm { :timing } else { mode }
+  (@rpm, @span) = (rpm, Span {})
+  reading
+}
+
+// How long a span has to be to give a reading. If the timer is coarser than the samples, even a gap
+// that's being timed may be too short.
+fn Speedometer.ticks_needed(self) -> Ticks {
+  if @mode == :counting { @tuning.window } else { 1 }
+}
+
+fn Tuning.rpm_of(self, span: Span) -> F64 { @unit_rpm * F64(span.counts) / F64(span.ticks) }

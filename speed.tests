@@ -1,0 +1,102 @@
+// With 60 counts to a turn and a tick of 1 us, a gap of 10,000 ticks is 100 rpm.
+type Bench { speedometer: Speedometer, now: Ticks = 0 }
+
+// The wheel has just crossed the edge at which measuring starts.
+fn Bench.new(direction: Step = :forward) -> Bench {
+  settings = Settings {
+    counts_per_turn: 60,
+    timer_hertz: 1_000_000,
+    timer_bits: 32,
+    count_from_rpm: 500.0,
+    time_from_rpm: 250.0,
+  }
+
+  var bench = Bench { speedometer: Speedometer(settings) }
+  for _ in 0..2 { expect bench.after(100, direction) is none }
+  bench
+}
+
+fn Bench.after(edit self, ticks: Ticks, step: Step) -> Measurement? {
+  @now += ticks
+  @speedometer.push(@now, step)
+}
+
+// Returns the readings from a number of equal gaps.
+fn Bench.turn(edit self, gaps: Size, ticks: Ticks) -> List<Measurement> {
+  var readings = List<Measurement>()
+  for _ in 0..gaps {
+    if @after(ticks, :forward) is some(reading) { readings.push(reading) }
+  }
+
+  readings
+}
+
+fn timed(rpm: F64, ticks: Ticks) -> Measurement { Measurement { rpm, ticks, mode: :timing } }
+fn counted(rpm: F64, ticks: Ticks) -> Measurement { Measurement { rpm, ticks, mode: :counting } }
+
+test "at low speed every gap is timed" {
+  var bench = Bench()
+  expect bench.after(10_000, :forward) == timed(100.0, 10_000)
+  expect bench.after(400_000, :forward) == timed(2.5, 400_000)
+}
+
+test "a wheel that turns back has a negative speed" {
+  var bench = Bench(:back)
+  expect bench.after(10_000, :back) == timed(-100.0, 10_000)
+  for _ in 0..9 { expect bench.after(1000, :back) is none }
+  expect bench.after(1000, :back) == counted(-1000.0, 10_000)
+}
+
+test "at high speed edges are counted until the first one at or after the window's end" {
+  var bench = Bench()
+  expect bench.turn(26, 800) == [counted(1250.0, 10_400), counted(1250.0, 10_400)]
+}
+
+test "between the thresholds, the method stays as it was" {
+  var bench = Bench()
+  expect bench.turn(2, 2500) == [timed(400.0, 2500), timed(400.0, 2500)]
+  expect bench.turn(5, 2000) == [counted(500.0, 10_000)]
+  expect bench.turn(8, 2500) == [counted(400.0, 10_000), counted(400.0, 10_000)]
+  expect bench.turn(4, 4000) == [counted(250.0, 12_000), timed(250.0, 4000)]
+  expect bench.turn(1, 2500) == [timed(400.0, 2500)]
+}
+
+test "chatter isn't speed" {
+  var bench = Bench()
+  for _ in 0..5 {
+    expect bench.after(30, :back) is none and bench.after(70, :forward) is none
+  }
+
+  expect bench.after(9500, :forward) == timed(100.0, 10_000)
+}
+
+test "a real reversal reads as the mean speed between its two edges" {
+  var bench = Bench()
+  expect bench.after(6000, :back) is none
+  expect bench.after(4000, :back) == timed(-100.0, 10_000)
+}
+
+test "silence stops the wheel once, even if it rests on a chattering edge" {
+  var bench = Bench()
+  _ = bench.turn(each(1, 20), each(1000, 10_000))
+  expect bench.after(250_000, :back) is none
+  expect bench.after(249_999, :forward) is none
+  expect bench.after(1, :back) == Measurement { rpm: 0.0, ticks: 0, mode: :stopped }
+  expect bench.after(1, :forward) is none and bench.after(900_000, :still) is none
+
+  // The silence isn't a gap to be timed.
+  expect bench.turn(2, 10_000) == [timed(100.0, 10_000)]
+}
+
+test "the gap with an illegal step in it is left out" {
+  var bench = Bench()
+  expect bench.turn(4, 1000) == []
+  expect bench.after(2000, :illegal) is none and bench.after(1000, :forward) is none
+  expect bench.turn(6, 1000) == [counted(1000.0, 10_000)]
+}
+
+test "edges within one tick wait for the timer to move" {
+  var bench = Bench()
+  expect bench.turn(1, 0) == []
+  expect bench.turn(1, 20_000) == [timed(100.0, 20_000)]
+}
