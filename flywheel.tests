@@ -1,0 +1,69 @@
+const cycle: [Lines; 4] = [0b00, 0b10, 0b11, 0b01]
+
+fn settings_for(timer_bits: TimerBits) -> Settings {
+  Settings { counts_per_turn: 256, timer_hertz: 1_000_000, timer_bits }
+}
+
+// Samples a wheel every 36 us for 0.2 s, and returns the readings. Its speed is given by the time.
+fn readings_of(timer_bits: TimerBits, start: Int, count_at: fn(F64) -> F64) -> List<Reading> {
+  period = 1 << timer_bits
+  var driver = Driver(settings_for(timer_bits), u32(start % period), 0b00)
+  var readings = List<Reading>()
+  for micros in 36..200_000 by 36 {
+    count = count_at(F64(micros) / 1e6).floor().to_int() else panic("the count is finite")
+    report = driver.push(u32((start + micros) % period), cycle[count.floor_mod(4)])
+    expect driver.position() == count and driver.elapsed() == micros * 1us
+    if report.reading is some(reading) { readings.push(reading) }
+  }
+
+  readings
+}
+
+fn counts_per_second(rpm: F64) -> F64 { rpm * 256.0 / 60.0 }
+
+test lines_of {
+  false, false => 0b00
+  true, false  => 0b10
+  true, true   => 0b11
+  false, true  => 0b01
+}
+
+test "a steady wheel reads true, from a crawl to a sprint and either way round" {
+  rpm = each(6.0, 33.3, 91.0, 131.0, 150.0, 777.0, 2200.0, 6400.0) * each(1.0, -1.0)
+  readings = readings_of(32, 0, seconds => 0.5 + seconds * counts_per_second(rpm))
+  expect readings.size >= 3
+  for reading in readings {
+    expect reading.mode == if rpm.abs() < 140.0 { :timing } else { :counting }
+
+    // The error is at most one sample in the shortest gap that's timed, or in a window.
+    expect (reading.rpm / rpm - 1.0).abs() <= if reading.mode == :timing { 0.022 } else { 0.0036 }
+  }
+}
+
+test "a wheel that hovers at a threshold doesn't dither" {
+  rpm = each(140.0, 90.0)
+
+  // It wobbles by 5% either way, 25 times a second.
+  readings = readings_of(32, 0, seconds => {
+    0.5 + (seconds + 0.05 * (seconds * 157.0).sin() / 157.0) * counts_per_second(rpm)
+  })
+
+  expect readings.any(reading => reading.rpm < rpm) and readings.any(reading => reading.rpm > rpm)
+  expect readings.chunks_by(reading => reading.mode).size <= 2
+}
+
+test "wraparound changes no reading, even if a gap lasts for many periods" {
+  rpm = each(6.0, 1500.0)
+  bits = each(6, 16, 24, 32)
+  start = (1 << bits) - each(1, 50) + (1 << 32) - each(0, 100_000)
+  wheel = counts_per_second(rpm)
+  expect readings_of(bits, start, seconds => seconds * wheel)
+    == readings_of(32, 0, seconds => seconds * wheel)
+}
+
+test "an illegal step is reported, and moves nothing" {
+  var driver = Driver(settings_for(32), 0, 0b10)
+  expect driver.push(36, 0b01) == Report { step: :illegal }
+  expect driver.position() == 0 and driver.illegal_steps() == 1
+  expect driver.rpm() == 0.0 and driver.mode() == :stopped
+}
