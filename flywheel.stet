@@ -9,8 +9,9 @@ must only panic explicitly
 
 import ./quadrature { Decoder, both_changed }
 import ./settings
-import ./speed { Speedometer }
-import ./timer { Timer, duration_of }
+import ./smoothing { Smoother }
+import ./speed { Measurement, Speedometer }
+import ./timer { Timer, duration_of, ticks_in }
 
 pub type Lines = quadrature.Lines
 pub type Step = quadrature.Step
@@ -21,7 +22,7 @@ pub type TimerBits = timer.TimerBits
 
 // The mean speed since the last reading, which is negative if the wheel is turning back. The mode
 // is how it was measured, and the time is since the first sample.
-pub data Reading { at: Duration, rpm: F64, mode: Mode }
+pub data Reading { at: Duration, rpm: F64, smoothed_rpm: F64, mode: Mode }
 
 // What one sample showed.
 pub data Report { step: Step, reading: Reading? = none }
@@ -31,6 +32,7 @@ pub type Driver {
   internal readonly timer: Timer,
   internal readonly decoder: Decoder,
   internal readonly speedometer: Speedometer,
+  smoother: Smoother,
 }
   claim @speedometer.last_edge_at <= @timer.now
 
@@ -45,6 +47,7 @@ pub fn Driver.new(chosen: Settings, stamp: u32, lines: Lines) -> Driver {
     timer: Timer(chosen.timer_bits, stamp),
     decoder: Decoder(lines),
     speedometer: Speedometer(chosen),
+    smoother: Smoother(ticks_in(chosen.smoothing, chosen.timer_hertz)),
   }
 }
 
@@ -65,7 +68,19 @@ pub fn Driver.push(edit self, stamp: u32, lines: Lines) -> Report {
   @timer.advance(stamp)
   step = @decoder.push(lines)
   measurement = @speedometer.push(@timer.now, step) else return Report { step }
-  Report { step, reading: Reading { at: @elapsed(), rpm: measurement.rpm, mode: measurement.mode } }
+  @report(step, measurement)
+}
+
+fn Driver.report(edit self, step: Step, measurement: Measurement) -> Report {
+  @smoother.add(measurement)
+  reading = Reading {
+    at: @elapsed(),
+    rpm: measurement.rpm,
+    smoothed_rpm: @smoother.rpm,
+    mode: measurement.mode,
+  }
+
+  Report { step, reading }
 }
 
 // The counts that the wheel has turned forward since the first sample, less those that it has
@@ -76,6 +91,8 @@ pub fn Driver.illegal_steps(self) -> Int { @decoder.illegal_steps }
 
 // The latest reading's speed.
 pub fn Driver.rpm(self) -> F64 { @speedometer.rpm }
+
+pub fn Driver.smoothed_rpm(self) -> F64 { @smoother.rpm }
 
 // How the next reading will be measured.
 pub fn Driver.mode(self) -> Mode { @speedometer.mode }

@@ -38,6 +38,9 @@ test "a steady wheel reads true, from a crawl to a sprint and either way round" 
     // The error is at most one sample in the shortest gap that's timed, or in a window.
     expect (reading.rpm / rpm - 1.0).abs() <= if reading.mode == :timing { 0.022 } else { 0.0036 }
   }
+
+  last = readings.last() else panic("there are readings")
+  expect (last.smoothed_rpm / rpm - 1.0).abs() <= 0.001
 }
 
 test "a wheel that hovers at a threshold doesn't dither" {

@@ -19,7 +19,11 @@ pub data Settings {
 
   // A wheel that reaches no new edge for this long has stopped.
   stop_after: Duration = 500ms,
+
+  // The time constant of the smoothed speed. 0s turns smoothing off.
+  smoothing: Duration = 40ms,
 }
   where 0.0 < time_from_rpm < count_from_rpm,
     "time_from_rpm has to be between 0 and count_from_rpm",
-    window > 0s and stop_after > 0s, "window and stop_after have to be positive"
+    window > 0s and stop_after > 0s, "window and stop_after have to be positive",
+    smoothing >= 0s, "smoothing can't be negative"
