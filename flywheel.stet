@@ -1,7 +1,8 @@
 // A driver for the quadrature encoder on a rowing machine's flywheel.
 //
 // Give it timestamped samples of the encoder's two lines. It keeps the wheel's position, flags
-// illegal steps and estimates the speed. It does no input or output, and never uses the heap.
+// illegal steps, estimates the speed and measures each stroke. It does no input or output, and
+// never uses the heap.
 
 pub module
 
@@ -11,11 +12,13 @@ import ./quadrature { Decoder, both_changed }
 import ./settings
 import ./smoothing { Smoother }
 import ./speed { Measurement, Speedometer }
+import ./strokes { Point, StrokeDetector }
 import ./timer { Timer, duration_of, ticks_in }
 
 pub type Lines = quadrature.Lines
 pub type Step = quadrature.Step
 pub type Mode = speed.Mode
+pub type Stroke = strokes.Stroke
 pub type Settings = settings.Settings
 pub type Hertz = timer.Hertz
 pub type TimerBits = timer.TimerBits
@@ -24,8 +27,8 @@ pub type TimerBits = timer.TimerBits
 // is how it was measured, and the time is since the first sample.
 pub data Reading { at: Duration, rpm: F64, smoothed_rpm: F64, mode: Mode }
 
-// What one sample showed.
-pub data Report { step: Step, reading: Reading? = none }
+// What one sample showed. A stroke comes with the reading that shows its drive to be over.
+pub data Report { step: Step, reading: Reading? = none, stroke: Stroke? = none }
 
 pub type Driver {
   hertz: Hertz,
@@ -33,6 +36,7 @@ pub type Driver {
   internal readonly decoder: Decoder,
   internal readonly speedometer: Speedometer,
   smoother: Smoother,
+  detector: StrokeDetector,
 }
   claim @speedometer.last_edge_at <= @timer.now
 
@@ -48,6 +52,7 @@ pub fn Driver.new(chosen: Settings, stamp: u32, lines: Lines) -> Driver {
     decoder: Decoder(lines),
     speedometer: Speedometer(chosen),
     smoother: Smoother(ticks_in(chosen.smoothing, chosen.timer_hertz)),
+    detector: StrokeDetector(chosen),
   }
 }
 
@@ -80,7 +85,13 @@ fn Driver.report(edit self, step: Step, measurement: Measurement) -> Report {
     mode: measurement.mode,
   }
 
-  Report { step, reading }
+  stroke = if reading.mode == :stopped {
+    @detector.stop()
+  } else {
+    @detector.push(Point { at: reading.at, rpm: reading.smoothed_rpm.abs(), position: @position() })
+  }
+
+  Report { step, reading, stroke }
 }
 
 // The counts that the wheel has turned forward since the first sample, less those that it has
@@ -88,6 +99,8 @@ fn Driver.report(edit self, step: Step, measurement: Measurement) -> Report {
 pub fn Driver.position(self) -> Int { @decoder.position }
 
 pub fn Driver.illegal_steps(self) -> Int { @decoder.illegal_steps }
+
+pub fn Driver.stroke_count(self) -> Int { @detector.count }
 
 // The latest reading's speed.
 pub fn Driver.rpm(self) -> F64 { @speedometer.rpm }

@@ -22,8 +22,15 @@ pub data Settings {
 
   // The time constant of the smoothed speed. 0s turns smoothing off.
   smoothing: Duration = 40ms,
+
+  // A drive begins when the smoothed speed has risen by more than a swing, which is the larger of
+  // these two. It ends when that has fallen by a swing, or has set no new peak for a plateau.
+  swing_rpm: F64 = 10.0,
+  swing_fraction: F64 = 0.01,
+  plateau: Duration = 300ms,
 }
   where 0.0 < time_from_rpm < count_from_rpm,
     "time_from_rpm has to be between 0 and count_from_rpm",
-    window > 0s and stop_after > 0s, "window and stop_after have to be positive",
-    smoothing >= 0s, "smoothing can't be negative"
+    window > 0s and stop_after > 0s and plateau > 0s, "a time limit has to be positive",
+    smoothing >= 0s, "smoothing can't be negative",
+    swing_rpm >= 0.0 and swing_fraction >= 0.0, "a swing can't be negative"

@@ -1,4 +1,4 @@
-import ./flywheel { Driver, Mode }
+import ./flywheel { Driver, Mode, Stroke }
 
 const settings = Settings { counts_per_turn: 256, timer_hertz: 1_000_000, timer_bits: 16 }
 
@@ -75,4 +75,70 @@ test "a wheel that outruns the sampling loses two counts for each illegal step" 
 
   expect driver.illegal_steps() > 1000
   expect driver.position() == wheel.count - 2 * driver.illegal_steps()
+}
+
+// Returns the strokes that the driver finds while the wheel is rowed once.
+fn strokes_during(effort: Effort, edit wheel: Simulator, edit driver: Driver) -> List<Stroke> {
+  var strokes = List<Stroke>()
+  wheel.row(effort, batch => {
+    for i, stamp in batch.stamps {
+      if driver.push(stamp, batch.lines[i]).stroke is some(stroke) { strokes.push(stroke) }
+    }
+  })
+
+  strokes
+}
+
+test "every stroke is measured once, before the next begins" {
+  var wheel = Simulator(settings), driver = Driver(settings, 0, 0b00)
+  for i, effort in [gentle, gentle, gentle, steady, sprint, sprint, sprint, steady, steady] {
+    (began_at, began_rpm) = (driver.elapsed(), wheel.rpm())
+    strokes = strokes_during(effort, edit wheel, edit driver)
+    expect strokes.size == 1
+    stroke = strokes[0]
+    expect stroke.number == i + 1 and driver.stroke_count() == i + 1
+
+    if i == 0 {
+      // From rest, the first reading comes at the third edge, which this pull reaches at 0.35 s.
+      expect 345ms <= stroke.catch_at <= 355ms and stroke.catch_rpm < 5.0
+    } else {
+      expect began_at <= stroke.catch_at <= began_at + 200ms
+      expect (stroke.catch_rpm - began_rpm).abs() <= 3.0 + began_rpm * 0.02
+    }
+
+    // The wheel speeds up only while the pull is stronger than the drag.
+    expect effort.drive * 7 / 10 <= stroke.drive <= effort.drive + 100ms
+    expect stroke.peak_rpm > wheel.rpm()
+  }
+}
+
+test "a wheel that's left to run down makes no stroke, and stops" {
+  var wheel = Simulator(settings, Machine { friction: 0.5, chatter: 0.4, seed: each(1, 2) })
+  var driver = Driver(settings, 0, 0b00)
+  _ = strokes_during(steady, edit wheel, edit driver)
+  _ = strokes_during(Effort { torque: 0.0, drive: 0s, recovery: 8s }, edit wheel, edit driver)
+  expect wheel.rpm() == 0.0 and driver.stroke_count() == 1
+  expect driver.mode() == :stopped and driver.rpm() == 0.0 and driver.smoothed_rpm() == 0.0
+}
+
+test "a driver that starts on a spinning wheel makes up no stroke" {
+  var wheel = Simulator(settings)
+  for _ in 0..each(1, 5) {
+    wheel.row(sprint, _ => {})
+  }
+
+  for _ in 0..20 {
+    var driver: Driver? = none
+    wheel.coast(110ms, batch => {
+      if driver is none { driver = Driver(settings, batch.stamps[0], batch.lines[0]) }
+      edit started = driver else panic("it has just been made")
+      for i, stamp in batch.stamps { _ = started.push(stamp, batch.lines[i]) }
+    })
+
+    // The silence that follows would end any drive that had begun.
+    edit started = driver else panic("there were samples")
+    expect started.mode() == :counting
+    for i in 1..20 { _ = started.push(u32(i * 60_000 % 65_536), 0b00) }
+    expect started.mode() == :stopped and started.stroke_count() == 0
+  }
 }

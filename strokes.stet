@@ -1,0 +1,117 @@
+// Picks out strokes from the rise and fall of the smoothed speed.
+//
+// The speed falls during the recovery, is lowest at the catch, and rises through the drive.
+
+must only panic explicitly
+
+import ./settings { Settings }
+
+// A stroke is measured from its lowest speed to its highest.
+pub data Stroke {
+  number: Int,         // from 1
+  catch_at: Duration,  // since the first sample
+  drive: Duration,
+  drive_counts: Int,
+  catch_rpm: F64,
+  peak_rpm: F64,
+
+  // The time since the last catch, or none if this is the first since the wheel was stopped.
+  period: Duration?,
+}
+
+pub fn Stroke.per_minute(self) -> F64? { 60.0 / (try @period).float_seconds() }
+
+// The wheel at one reading. The speed has no sign here, so it doesn't matter which way round the
+// lines are wired.
+pub data Point { at: Duration, rpm: F64, position: Int }
+
+pub type Phase = stopped | recovery(lowest: Point) | drive(lowest: Point, highest: Point)
+
+pub type StrokeDetector {
+  swing_rpm: F64,
+  swing_fraction: F64,
+  plateau: Duration,
+  pub readonly phase: Phase = :stopped,
+  pub readonly count: Int = 0,
+  last_catch_at: Duration? = none,
+}
+  claim if @phase is :drive(lowest, highest) { highest.rpm > lowest.rpm + @swing(lowest) }
+
+pub fn StrokeDetector.new(settings: Settings) -> StrokeDetector {
+  StrokeDetector {
+    swing_rpm: settings.swing_rpm,
+    swing_fraction: settings.swing_fraction,
+    plateau: settings.plateau,
+  }
+}
+
+// Returns a stroke as soon as its drive is seen to be over.
+pub fn StrokeDetector.push(edit self, point: Point) -> Stroke? {
+  // A stroke comes only from a drive, and ends that drive, so none is counted twice or dropped.
+  claim (result is not none) == (old @phase is :drive(_, _) and @phase is not :drive(_, _))
+  claim @count == old @count + if result is none { 0 } else { 1 }
+  claim if result is some(stroke) { stroke.number == @count }
+
+  // A wheel that isn't speeding up never starts a drive.
+  claim if old @phase is :stopped or (old @phase is :recovery(lowest) and point.rpm <= lowest.rpm) {
+    @phase is :recovery(now_lowest) and identical(now_lowest, point)
+  }
+
+  match @phase {
+    :stopped => @phase = :recovery(point)
+    :recovery(lowest) => {
+      if point.rpm <= lowest.rpm {
+        @phase = :recovery(point)
+      } else if point.rpm > lowest.rpm + @swing(lowest) {
+        @phase = :drive(lowest, point)
+      }
+    }
+    :drive(lowest, highest) => {
+      if point.rpm > highest.rpm {
+        @phase = :drive(lowest, point)
+      } else if @is_drive_over(highest, point) {
+        @phase = :recovery(point)
+        return @finish(lowest, highest)
+      }
+    }
+  }
+
+  none
+}
+
+// The wheel has stopped. Returns the stroke that this cut short, if there was one.
+pub fn StrokeDetector.stop(edit self) -> Stroke? {
+  claim (result is not none) == (old @phase is :drive(_, _)) and @phase is :stopped
+  claim @count == old @count + if result is none { 0 } else { 1 }
+  claim if result is some(stroke) { stroke.number == @count }
+
+  stroke = if @phase is :drive(lowest, highest) { some(@finish(lowest, highest)) } else { none }
+  (@phase, @last_catch_at) = (:stopped, none)
+  stroke
+}
+
+// The least change from a speed that isn't taken for noise.
+fn StrokeDetector.swing(self, from: Point) -> F64 { max(@swing_rpm, from.rpm * @swing_fraction) }
+
+// A slow wheel has so little drag that it may not fall by a whole swing before the next pull, so a
+// drive also ends when the speed has stopped rising for long enough.
+fn StrokeDetector.is_drive_over(self, highest: Point, point: Point) -> Bool {
+  point.rpm < highest.rpm - @swing(highest) or point.at - highest.at >= @plateau
+}
+
+fn StrokeDetector.finish(edit self, lowest: Point, highest: Point) -> Stroke {
+  period = @last_catch_at.map(at => lowest.at - at)
+  @last_catch_at = lowest.at
+  @count += 1
+  counts = Int.of((i128(highest.position) - lowest.position).abs())
+    else panic("a drive is under 2^63 counts")
+  Stroke {
+    number: @count,
+    catch_at: lowest.at,
+    drive: highest.at - lowest.at,
+    drive_counts: counts,
+    catch_rpm: lowest.rpm,
+    peak_rpm: highest.rpm,
+    period,
+  }
+}

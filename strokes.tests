@@ -1,0 +1,58 @@
+fn detector() -> StrokeDetector {
+  StrokeDetector(Settings { counts_per_turn: 256, timer_hertz: 1000, timer_bits: 32 })
+}
+
+// The readings are 100 ms and 10 counts apart, and a speed of 0 is a stop.
+fn strokes_in(rpms: [F64]) -> List<Stroke> {
+  var strokes = List<Stroke>(), finder = detector()
+  for i, rpm in rpms {
+    point = Point { at: i * 100ms, rpm, position: i * 10 }
+    found = if rpm == 0.0 { finder.stop() } else { finder.push(point) }
+    if found is some(stroke) { strokes.push(stroke) }
+  }
+
+  strokes
+}
+
+fn swings_in(rpms: [F64]) -> List<(F64, F64)> {
+  strokes_in(rpms).map(stroke => (stroke.catch_rpm, stroke.peak_rpm))
+}
+
+test "a stroke runs from the lowest speed to the highest" {
+  strokes = strokes_in([520.0, 500.0, 505.0, 600.0, 700.0, 680.0, 650.0, 800.0, 780.0])
+  expect strokes.size == 2
+  expect strokes[0] == Stroke {
+    number: 1,
+    catch_at: 100ms,
+    drive: 300ms,
+    drive_counts: 30,
+    catch_rpm: 500.0,
+    peak_rpm: 700.0,
+    period: none,
+  }
+
+  expect strokes[0].per_minute() is none
+  expect strokes[1].number == 2 and strokes[1].per_minute() == 120.0
+}
+
+test "ripple is no stroke, and a faster wheel may ripple more" {
+  expect swings_in([100.0, 110.0, 100.0, 110.0, 99.0]) == []
+  expect swings_in([100.0, 111.0, 100.0]) == [(100.0, 111.0)]
+  expect swings_in([2000.0, 2019.0, 1990.0]) == []
+  expect swings_in([2000.0, 2021.0, 1990.0]) == [(2000.0, 2021.0)]
+}
+
+test "a dip in the middle of a drive doesn't split it" {
+  expect swings_in([500.0, 600.0, 595.0, 592.0, 700.0, 650.0]) == [(500.0, 700.0)]
+}
+
+test "slow pulls are told apart though the speed barely falls between them" {
+  expect swings_in([5.0, 40.0, 39.8, 39.6, 39.4, 80.0, 79.8, 79.6, 79.4])
+    == [(5.0, 40.0), (39.4, 80.0)]
+}
+
+test "a stop ends a drive, and the next stroke has no period" {
+  strokes = strokes_in([5.0, 40.0, 0.0, 5.0, 40.0, 20.0])
+  expect strokes.map(stroke => stroke.number) == [1, 2]
+  expect strokes.all(stroke => stroke.period is none)
+}
