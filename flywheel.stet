@@ -31,12 +31,12 @@ pub data Reading { at: Duration, rpm: F64, smoothed_rpm: F64, mode: Mode }
 pub data Report { step: Step, reading: Reading? = none, stroke: Stroke? = none }
 
 pub type Driver {
-  hertz: Hertz,
+  internal readonly hertz: Hertz,
   internal readonly timer: Timer,
   internal readonly decoder: Decoder,
   internal readonly speedometer: Speedometer,
-  smoother: Smoother,
-  detector: StrokeDetector,
+  internal readonly smoother: Smoother,
+  internal readonly detector: StrokeDetector,
 }
   claim @speedometer.last_edge_at <= @timer.now
 
@@ -62,7 +62,7 @@ pub fn Driver.push(edit self, stamp: u32, lines: Lines) -> Report {
   claim never allocates
 
   // A sample is illegal exactly if both lines changed, and then it doesn't move the count.
-  claim @decoder.lines == lines
+  claim @decoder.lines == lines and @timer.stamp == stamp
   claim (result.step == :illegal) == both_changed(old @decoder.lines, lines)
   claim if result.step == :illegal {
     @position() == (old self).position() and @illegal_steps() == (old self).illegal_steps() + 1

@@ -50,6 +50,8 @@ pub type Speedometer {
 
 pub fn Speedometer.new(settings: Settings) -> Speedometer {
   claim result.last_edge_at == 0
+  claim identical(result.tuning.count_from_rpm, settings.count_from_rpm)
+  claim identical(result.tuning.time_from_rpm, settings.time_from_rpm)
 
   tuning = Tuning {
     unit_rpm: 60.0 * F64(settings.timer_hertz) / F64(settings.counts_per_turn),

@@ -1,0 +1,96 @@
+// Laws about whole runs of samples. This file is only here for its proofs, and the package's users
+// can't import it.
+
+import ./flywheel { Driver, Lines, Report, Settings, TimerBits }
+import ./quadrature { lines_at }
+
+// A sample, with the count that the encoder was showing and the true time in ticks.
+pub data Sample { stamp: u32, lines: Lines, count: Int, time: Int }
+
+// The position is exact if the encoder moves by at most one count between samples. It may go back
+// and forth in any pattern, so this covers chatter. The stamps can be anything.
+pub fn follow(settings: Settings, samples: [Sample]) -> Driver {
+  proved require samples.size > 0
+  proved require every sample in samples { sample.lines == lines_at(sample.count) }
+  proved require every i in 1..samples.size { -1 <= samples[i].count - samples[i - 1].count <= 1 }
+  claim result.position() == samples[samples.size - 1].count - samples[0].count
+  claim result.illegal_steps() == 0
+
+  var driver = Driver(settings, samples[0].stamp, samples[0].lines)
+  for i in 1..samples.size {
+    invariant driver.decoder.lines == samples[i - 1].lines and driver.illegal_steps() == 0
+    invariant driver.position() == samples[i - 1].count - samples[0].count
+
+    _ = driver.push(samples[i].stamp, samples[i].lines)
+  }
+
+  driver
+}
+
+// The stamps are what a timer of this width shows at each true time, if it showed `start` at time
+// 0, and it doesn't go all the way round between two samples.
+spec fn are_stamps(stamps: [u32], times: [Int], bits: TimerBits, start: Int) -> Bool {
+  stamps.size == times.size
+    and every i in 0..times.size { stamps[i] == (start + times[i]).floor_mod(1 << bits) }
+    and every i in 1..times.size { 0 <= times[i] - times[i - 1] < 1 << bits }
+}
+
+// A driver's time after the last sample of a run, and its report of that sample.
+pub data Outcome { now: Int, report: Report? }
+
+// The same signal is sampled with two timers, which differ in their widths and in when they wrap.
+// Both drivers keep true time, and they give the same report. A run can end anywhere, so that
+// holds for every sample.
+pub fn wrapping_changes_nothing(
+  settings: Settings,
+  lines: [Lines],
+  times: [Int],
+  stamps: [u32],
+  start: Int,
+  other_bits: TimerBits,
+  other_stamps: [u32],
+  other_start: Int,
+) -> (Outcome, Outcome) {
+  proved require lines.size == times.size and times.size > 0
+  proved require are_stamps(stamps, times, settings.timer_bits, start)
+  proved require are_stamps(other_stamps, times, other_bits, other_start)
+  claim identical(result.0, result.1)
+  claim result.0.now == times[times.size - 1] - times[0]
+
+  var driver = Driver(settings, stamps[0], lines[0])
+  var other = Driver(Settings { ..settings, timer_bits: other_bits }, other_stamps[0], lines[0])
+  var report: Report? = none, other_report: Report? = none
+  for i in 1..times.size {
+    invariant driver.timer.period() == 1 << settings.timer_bits
+    invariant other.timer.period() == 1 << other_bits
+    invariant driver.timer.stamp == stamps[i - 1] and other.timer.stamp == other_stamps[i - 1]
+    invariant driver.timer.now == times[i - 1] - times[0] and other.timer.now == driver.timer.now
+    invariant agree(driver, other) and identical(report, other_report)
+
+    proof elapsed_is_true(start + times[i - 1], start + times[i], settings.timer_bits)
+    proof elapsed_is_true(other_start + times[i - 1], other_start + times[i], other_bits)
+    report = driver.push(stamps[i], lines[i])
+    other_report = other.push(other_stamps[i], lines[i])
+  }
+
+  (
+    Outcome { now: driver.timer.now, report },
+    Outcome { now: other.timer.now, report: other_report },
+  )
+}
+
+spec fn agree(a: Driver, b: Driver) -> Bool {
+  a.hertz == b.hertz
+    and identical(a.decoder, b.decoder)
+    and identical(a.speedometer, b.speedometer)
+    and identical(a.smoother, b.smoother)
+    and identical(a.detector, b.detector)
+}
+
+proof fn elapsed_is_true(earlier: Int, later: Int, bits: TimerBits) {
+  require 0 <= later - earlier < 1 << bits
+  claim (later.floor_mod(1 << bits) - earlier.floor_mod(1 << bits)).floor_mod(1 << bits)
+      == later - earlier by {
+    cases bits
+  }
+}
