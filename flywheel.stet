@@ -76,6 +76,19 @@ pub fn Driver.push(edit self, stamp: u32, lines: Lines) -> Report {
   @report(step, measurement)
 }
 
+// Takes a buffer of samples, with the same effect as pushing each in turn. `receive` gets the index
+// and the report of each sample that's illegal or has a reading. If it fails, the samples after
+// that one aren't taken.
+pub fn Driver.feed<E>(edit self, stamps: [u32], lines: [Lines], receive: fn(Size, Report) fails E)
+    fails E {
+  require stamps.size == lines.size
+
+  for at, stamp in stamps {
+    report = @push(stamp, lines[at])
+    if report.step == :illegal or report.reading is not none { receive(at, report) }
+  }
+}
+
 fn Driver.report(edit self, step: Step, measurement: Measurement) -> Report {
   @smoother.add(measurement)
   reading = Reading {

@@ -70,3 +70,22 @@ test "an illegal step is reported, and moves nothing" {
   expect driver.position() == 0 and driver.illegal_steps() == 1
   expect driver.rpm() == 0.0 and driver.mode() == :stopped
 }
+
+test "feeding a buffer reports only its illegal steps and readings" {
+  var driver = Driver(settings_for(32), 0, 0b00), news = List<(Size, Step, F64?)>()
+  stamps = List.filled_by(7, i => u32(i * 15_625))
+  driver.feed(stamps, [0b00, 0b10, 0b11, 0b01, 0b01, 0b10, 0b11], (at, report) => {
+    news.push((at, report.step, report.reading?.rpm))
+  })
+
+  expect news == [(3, :forward, 15.0), (5, :illegal, none)]
+  expect driver.position() == 4
+}
+
+data Refused {}
+
+test "a failure of the receiver leaves the later samples untaken" {
+  var driver = Driver(settings_for(32), 0, 0b00)
+  expect driver.feed([1, 2, 3], [0b10, 0b01, 0b00], (_, _) => fail Refused {}) fails Refused {}
+  expect driver.position() == 1 and driver.elapsed() == 2us
+}
