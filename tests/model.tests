@@ -1,0 +1,98 @@
+// Compares the driver with a plain model. The model knows the wheel's true time and count, keeps a
+// list of the edges that it has crossed, and shares no code with the driver.
+
+import flywheel { Driver, Lines, Mode, Settings }
+
+// With a tick of 1 ms and 60 counts to a turn, a count in each tick is 1000 rpm.
+const settings = Settings {
+  counts_per_turn: 60,
+  timer_hertz: 1000,
+  timer_bits: 4,
+  count_from_rpm: 500.0,
+  time_from_rpm: 250.0,
+  window: 6ms,
+  stop_after: 20ms,
+}
+
+// An edge's number is the count just above it.
+data Crossing { edge: Int, time: Int, follows_illegal: Bool }
+
+type Model {
+  position: Int = 0,
+  last_crossed: Int? = none,
+  saw_illegal: Bool = false,
+  mode: Mode = :stopped,
+
+  // The new edges since the last reading's, which is the first.
+  crossings: List<Crossing> = [],
+}
+
+// Returns a reading's speed and mode.
+fn Model.sample(edit self, time: Int, moved: Int) -> (F64, Mode)? {
+  var reading: (F64, Mode)? = none
+  if @crossings.last() is some(last) and time - last.time >= 20 {
+    if @mode != :stopped { reading = (0.0, :stopped) }
+    @mode = :stopped
+    @crossings.clear()
+  }
+
+  if moved.abs() == 2 { @saw_illegal = true }
+  if moved.abs() != 1 { return reading }
+
+  edge = max(@position, @position + moved)
+  is_new = @last_crossed is some(last) and last != edge
+  (@position, @last_crossed) = (@position + moved, edge)
+  if not is_new { return reading }
+
+  is_measured = not @saw_illegal and not @crossings.is_empty()
+  @crossings.push(Crossing { edge, time, follows_illegal: @saw_illegal })
+  @saw_illegal = false
+  if is_measured { @measure() } else { reading }
+}
+
+fn Model.measure(edit self) -> (F64, Mode)? {
+  var counts = 0, ticks = 0
+  for i in 1..@crossings.size {
+    if @crossings[i].follows_illegal { continue }
+    counts += @crossings[i].edge - @crossings[i - 1].edge
+    ticks += @crossings[i].time - @crossings[i - 1].time
+  }
+
+  if ticks == 0 { return none }
+  rpm = 1000.0 * F64(counts) / F64(ticks)
+  if @mode == :counting {
+    if ticks < 6 { return none }
+    if counts.abs() * 4 <= ticks { @mode = :timing }
+    @crossings.remove_range(0, @crossings.size - 1)
+    return (rpm, :counting)
+  }
+
+  if counts.abs() * 2 >= ticks {
+    @mode = :counting
+    return none
+  }
+
+  @mode = :timing
+  @crossings.remove_range(0, @crossings.size - 1)
+  (rpm, :timing)
+}
+
+type Moved = Int where -2 <= it <= 2
+type Gap = Int where 0 <= it <= 15
+type Repeats = Int where 1 <= it <= 8
+
+test "the driver agrees with a plain model" (start: u32, runs: List<(Moved, Gap, Repeats)>) {
+  cycle: [Lines; 4] = [0b00, 0b10, 0b11, 0b01]
+  var driver = Driver(settings, start % 16, 0b00), model = Model {}
+  var time = 0, count = 0
+  for (moved, gap, repeats) in runs {
+    for _ in 0..repeats {
+      (time, count) = (time + gap, count + moved)
+      report = driver.push(u32((start + time) % 16), cycle[count.floor_mod(4)])
+      expect report.reading.map(reading => (reading.rpm, reading.mode)) == model.sample(time, moved)
+      expect (report.step == :illegal) == (moved.abs() == 2)
+      expect driver.position() == model.position and driver.mode() == model.mode
+      expect driver.elapsed() == time * 1ms and driver.smoothed_rpm().is_finite()
+    }
+  }
+}
