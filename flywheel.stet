@@ -10,6 +10,7 @@ must only panic explicitly
 
 import ./quadrature { Decoder, both_changed }
 import ./settings
+import ./skim
 import ./smoothing { Smoother }
 import ./speed { Measurement, Speedometer }
 import ./strokes { Point, StrokeDetector }
@@ -76,17 +77,52 @@ pub fn Driver.push(edit self, stamp: u32, lines: Lines) -> Report {
   @report(step, measurement)
 }
 
-// Takes a buffer of samples, with the same effect as pushing each in turn. `receive` gets the index
+// Takes a buffer of samples, with the same effect as pushing each in turn, but several times faster
+// if there are more than 64. `receive` gets the index
 // and the report of each sample that's illegal or has a reading. If it fails, the samples after
 // that one aren't taken.
 pub fn Driver.feed<E>(edit self, stamps: [u32], lines: [Lines], receive: fn(Size, Report) fails E)
     fails E {
   require stamps.size == lines.size
 
-  for at, stamp in stamps {
-    report = @push(stamp, lines[at])
+  var at: Size = 0
+  while at < stamps.size {
+    decreases stamps.size - at
+
+    report = @push(stamps[at], lines[at])
     if report.step == :illegal or report.reading is not none { receive(at, report) }
+    at = if stamps.size > skim.block_size { @skim(stamps, lines, at + 1) } else { at + 1 }
   }
+}
+
+// Takes the samples from `from` up to the next that might have something to report, and returns
+// that one's index.
+simd fn Driver.skim(edit self, stamps: [u32], lines: [Lines], from: Size) -> Size {
+  require stamps.size == lines.size, stamps.size > skim.block_size, 1 <= from <= stamps.size
+  claim from <= result <= stamps.size
+  claim never allocates
+
+  var at = from
+  while at < stamps.size {
+    invariant from <= at <= stamps.size and @speedometer.last_edge_at <= @timer.now
+    decreases stamps.size - at
+
+    horizon = @speedometer.horizon(@timer.now)
+    stretch = skim.stretch_at(stamps, lines, at, @timer.mask, @speedometer.heading, horizon)
+    var edge_at = @speedometer.last_edge_at
+    if stretch.last_edge is some(edge) {
+      @timer.advance(stamps.get(edge) else panic("a stretch's edges are in its buffer"))
+      edge_at = @timer.now
+    }
+
+    at += stretch.size
+    @timer.advance(stamps[at - 1])
+    @decoder.skip(lines[at - 1], stretch.moved)
+    @speedometer.skip(stretch.heading, stretch.edges, edge_at)
+    if stretch.size < skim.block_size { break }
+  }
+
+  at
 }
 
 fn Driver.report(edit self, step: Step, measurement: Measurement) -> Report {

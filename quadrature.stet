@@ -78,3 +78,9 @@ pub fn Decoder.push(edit self, lines: Lines) -> Step {
 
   step
 }
+
+// Jumps over samples that had no illegal step, given the last one's lines and how far they moved.
+pub fn Decoder.skip(edit self, lines: Lines, moved: Int) {
+  @lines = lines
+  @position = @position.checked_add(moved) else panic("the wheel has turned under 2^63 counts")
+}

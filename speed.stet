@@ -32,6 +32,10 @@ pub data Tuning {
 // The gaps that have been measured since the last reading.
 pub data Span { counts: Int = 0, ticks: Ticks = 0 }
 
+// For this many ticks from now, no new edge can complete a reading, and silence can't stop the
+// wheel. Either may be an underestimate.
+pub data Horizon { reading: u32, stop: u32 }
+
 pub type Speedometer {
   pub readonly tuning: Tuning,
   pub readonly mode: Mode = :stopped,
@@ -123,6 +127,26 @@ pub fn Speedometer.push(edit self, now: Ticks, step: Step) -> Measurement? {
   }
 
   reading
+}
+
+pub fn Speedometer.horizon(self, now: Ticks) -> Horizon {
+  require now >= @last_edge_at
+
+  gap = now - @last_edge_at
+  reading = if @is_gap_sound { @ticks_needed() - (@span.ticks + gap) } else { 0 }
+  is_idle = @mode == :stopped and not @is_gap_sound and @span == Span {}
+  stop = if is_idle { Int.max_value() } else { @tuning.stop_after - gap }
+  Horizon { reading: u32(reading.clamp(0, 0xffff_ffff)), stop: u32(stop.clamp(0, 0xffff_ffff)) }
+}
+
+// Jumps over samples that had no illegal step and stayed within the horizon, given the heading
+// after them, their net count of new edges, and the time of the latest new edge so far.
+pub fn Speedometer.skip(edit self, heading: Step, edges: Int, last_edge_at: Ticks) {
+  require last_edge_at >= @last_edge_at
+
+  counts = @span.counts.checked_add(edges) else panic("a window has under 2^63 counts")
+  @span = Span { counts, ticks: @span.ticks + (last_edge_at - @last_edge_at) }
+  (@heading, @last_edge_at) = (heading, last_edge_at)
 }
 
 fn Speedometer.stop(edit self) -> Measurement? {

@@ -1,0 +1,79 @@
+// `feed` skims over most samples, and has to end up exactly where pushing each one would.
+
+import random
+
+import flywheel { Driver, Lines, Report, Settings, TimerBits }
+import flywheel/simulator { Machine, Simulator, gentle, sprint, steady }
+
+// Two drivers that get the same samples, one by `feed` and one by `push`.
+type Pair { fed: Driver, pushed: Driver }
+
+fn Pair.new(settings: Settings) -> Pair {
+  Pair { fed: Driver(settings, 0, 0b00), pushed: Driver(settings, 0, 0b00) }
+}
+
+fn Pair.compare(edit self, stamps: [u32], lines: [Lines]) {
+  var got = List<(Size, Report)>(), wanted = List<(Size, Report)>()
+  @fed.feed(stamps, lines, (at, report) => got.push((at, report)))
+  for at, stamp in stamps {
+    report = @pushed.push(stamp, lines[at])
+    if report.step == :illegal or report.reading is not none { wanted.push((at, report)) }
+  }
+
+  expect got == wanted
+  expect @fed == @pushed
+}
+
+test "feeding matches pushing on a simulated row" {
+  settings = Settings { counts_per_turn: 256, timer_hertz: 1_000_000, timer_bits: each(10, 16, 32) }
+
+  machine = Machine { sample_period: each(36us, 250us), chatter: 0.4 }
+  var wheel = Simulator(settings, machine), pair = Pair(settings)
+  for effort in [gentle, steady, sprint, sprint, sprint] {
+    wheel.row(effort, batch => pair.compare(batch.stamps, batch.lines))
+  }
+
+  // At the longer period, the sprint outruns the sampling.
+  expect (pair.fed.illegal_steps() > 0) == (machine.sample_period == 250us)
+  if machine.sample_period == 36us { expect pair.fed.stroke_count() == 5 }
+}
+
+// Each buffer has its own pace and its own mix of steps, so that over a run there are silences,
+// sprints both ways, chatter, illegal steps, stalled timers and whole periods within a block.
+test "feeding matches pushing on any signal" (seed: Int, timer_bits: TimerBits) {
+  var rng = random.new(seed)
+  var pair = Pair(Settings {
+    counts_per_turn: 60,
+    timer_hertz: 1000,
+    timer_bits,
+    count_from_rpm: 100.0,
+    time_from_rpm: 50.0,
+    window: rng.between(1, 400) * 1ms,
+    stop_after: rng.between(1, 600) * 1ms,
+  })
+
+  cycle: [Lines; 4] = [0b00, 0b10, 0b11, 0b01]
+  var stamp: u32 = 0, count = 0
+  for _ in 0..12 {
+    longest_gap = [0, 1, 1, 2, 5, 40, 0xffff_ffff][rng.below(7)]
+    moving = [0.0, 0.01, 0.1, 0.5, 1.0][rng.below(5)]
+    backward = [0.0, 0.1, 0.5, 1.0][rng.below(4)]
+    illegal = [0.0, 0.0, 0.01, 0.3][rng.below(4)]
+    size = if rng.chance(0.3) { [0, 1, 64, 65, 66, 129][rng.below(6)] } else { rng.below(400) }
+
+    var stamps = List<u32>(), lines = List<Lines>()
+    for _ in 0..size {
+      stamp = stamp +% u32(rng.below(longest_gap + 1))
+      if rng.chance(illegal) {
+        count += 2
+      } else if rng.chance(moving) {
+        count += if rng.chance(backward) { -1 } else { 1 }
+      }
+
+      stamps.push(stamp)
+      lines.push(cycle[count.floor_mod(4)])
+    }
+
+    pair.compare(stamps, lines)
+  }
+}
