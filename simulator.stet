@@ -63,7 +63,7 @@ pub type Simulator {
   radians_per_second: F64 = 0.0,
 
   // The whole counts that the wheel has turned, and how far it is into the next.
-  pub readonly count: Int = 0,
+  pub readonly count: Size = 0,
   phase: u32 = one / 2,
 
   timer: u64,
@@ -135,12 +135,12 @@ simd fn Simulator.sample(edit self, edit buffers: Buffers, at: Size, samples: Si
     else panic("the wheel turns by under 2^24 counts in a sample")
   settled = (@machine.chatter * F64(one)).to_int(0, one) else panic("chatter is under a count")
   bounces = @rng.next()
-  rpm = @rpm()
+  (rpm, first_count, first_phase) = (@rpm(), @count, @phase)
 
   // A whole step is always written, since a loop of a fixed length is vectorized best.
   for k in 0..step_size {
-    angle = @phase + stride * (k + 1)
-    count = @count + (angle >> 32)
+    angle = first_phase + stride * (k + 1)
+    count = first_count + (angle >> 32)
     phase = angle & (one - 1)
 
     // The first sample after an edge shows it, and later ones may bounce back.
