@@ -142,3 +142,31 @@ test "a driver that starts on a spinning wheel makes up no stroke" {
     expect started.mode() == :stopped and started.stroke_count() == 0
   }
 }
+
+type Torque = Int where 1 <= it <= 25
+type DriveTenths = Int where 4 <= it <= 15
+type RecoveryTenths = Int where 6 <= it <= 20
+type Pulls = List<(Torque, DriveTenths, RecoveryTenths)> where it.size <= 5
+
+test "any pull that clearly speeds the wheel up is one stroke" (pulls: Pulls, seed: Int) {
+  set_time_limit(120s)
+  hardware = Settings { ..settings, timer_hertz: if seed % 2 == 0 { 1_000_000 } else { 32_768 } }
+  var wheel = Simulator(hardware, Machine { seed }), driver = Driver(hardware, 0, 0b00)
+  for (torque, drive, recovery) in pulls {
+    effort = Effort { torque: F64(torque), drive: drive * 100ms, recovery: recovery * 100ms }
+    var strokes = 0, lowest = wheel.rpm(), rise = 0.0
+    wheel.row(effort, batch => {
+      driver.feed(batch.stamps, batch.lines, (_, report) => {
+        if report.stroke is not none { strokes += 1 }
+      })
+
+      rpm = batch.rpms[0]
+      (lowest, rise) = (min(lowest, rpm), max(rise, rpm - lowest))
+    })
+
+    // A pull that barely beats the drag may or may not clear the swing.
+    expect strokes <= 1
+    if rise > max(20.0, wheel.rpm() * 0.02) { expect strokes == 1 }
+    if rise == 0.0 { expect strokes == 0 }
+  }
+}
