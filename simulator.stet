@@ -38,6 +38,7 @@ pub const sprint: Effort = Effort { torque: 18.0, drive: 0.55s, recovery: 0.8s }
 
 // Consecutive samples, with what the wheel was really doing at each.
 pub data Batch { stamps: [u32], lines: [Lines], counts: [Int], rpms: [F64] }
+  where lines.size == stamps.size and counts.size == stamps.size and rpms.size == stamps.size
 
 const batch_size = 1024
 
@@ -110,6 +111,8 @@ pub fn Simulator.row<E>(edit self, effort: Effort, receive: fn(Batch) fails E) f
 
 // Lets the wheel run down for a while.
 pub fn Simulator.coast<E>(edit self, duration: Duration, receive: fn(Batch) fails E) fails E {
+  require duration >= 0s
+
   @row(Effort { torque: 0.0, drive: 0s, recovery: duration }, receive)
 }
 

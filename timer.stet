@@ -32,7 +32,7 @@ pub fn Timer.advance(edit self, stamp: u32) {
   claim @now - old @now == (Int(stamp) - old @stamp).floor_mod(@period())
 
   elapsed = ticks_between(@stamp, stamp, @mask)
-  @now = @now.checked_add(elapsed) else panic("the driver has run for 2^63 ticks")
+  @now = @now.checked_add(elapsed) else panic("the driver runs for under 2^63 ticks")
   @stamp = stamp
 }
 
