@@ -4,8 +4,8 @@
 import ./flywheel { Driver, Lines, Report, Settings, TimerBits }
 import ./quadrature { lines_at }
 
-// A sample, with the count that the encoder was showing and the true time in ticks.
-pub data Sample { stamp: u32, lines: Lines, count: Int, time: Int }
+// A sample, with the count that the encoder was showing.
+pub data Sample { stamp: u32, lines: Lines, count: Int }
 
 // The position is exact if the encoder moves by at most one count between samples. It may go back
 // and forth in any pattern, so this covers chatter. The stamps can be anything.
