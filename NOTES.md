@@ -1,7 +1,9 @@
 # Notes
 
 ## Open questions
-None so far.
+- While a line has bounced back across an edge, nothing tells that from a wheel that moved back. So
+  "the wheel's count" is taken to be the count that the lines show: the position is one behind for
+  those samples, and exact again as soon as the line settles.
 
 ## Rules that must always hold
 1. The position is exactly the wheel's count, as long as no state goes unsampled, even if a line
@@ -14,3 +16,21 @@ None so far.
    direction.
 6. Every stroke is counted once, and a wheel that's only coasting makes none.
 7. An hour's rowing passes in seconds, in constant memory.
+
+## Other rules
+- After an illegal step, counting carries on from the new state. The two counts that were missed
+  stay missed, and the gap that held them is left out of the speed.
+- A wheel that outruns the sampling reads no faster than one count a sample, so its strokes may be
+  missed. If no gap is free of illegal steps, the last speed stands. If every step is illegal, the
+  wheel reads as stopped. Each illegal step is reported. Three counts in one sample look like a
+  step back, which no driver can detect.
+- The last speed stands until the next reading or the stop. Below one count in `stop_after`, the
+  wheel reads as stopped.
+- From rest, the first reading needs two new edges. The driver's very first step only sets its
+  direction, so then it takes three.
+- A counting window opens and closes on an edge, so it can run over by one gap.
+- A stamp's bits above the timer's width are ignored.
+- A stroke runs from the lowest smoothed speed to the highest, whichever way the wheel turns. It's
+  reported once the speed has fallen by a swing, has set no new peak for a plateau, or has stopped.
+- A pull that's too light to speed the wheel up by a swing isn't a stroke. Nor is starting the
+  driver on a wheel that's already spinning.
