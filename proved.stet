@@ -61,8 +61,6 @@ pub fn wrapping_changes_nothing(
   var other = Driver(Settings { ..settings, timer_bits: other_bits }, other_stamps[0], lines[0])
   var report: Report? = none, other_report: Report? = none
   for i in 1..times.size {
-    invariant driver.timer.period() == 1 << settings.timer_bits
-    invariant other.timer.period() == 1 << other_bits
     invariant driver.timer.stamp == stamps[i - 1] and other.timer.stamp == other_stamps[i - 1]
     invariant driver.timer.now == times[i - 1] - times[0] and other.timer.now == driver.timer.now
     invariant agree(driver, other) and identical(report, other_report)
@@ -90,7 +88,5 @@ spec fn agree(a: Driver, b: Driver) -> Bool {
 proof fn elapsed_is_true(earlier: Int, later: Int, bits: TimerBits) {
   require 0 <= later - earlier < 1 << bits
   claim (later.floor_mod(1 << bits) - earlier.floor_mod(1 << bits)).floor_mod(1 << bits)
-      == later - earlier by {
-    cases bits
-  }
+    == later - earlier
 }
