@@ -90,3 +90,24 @@ proof fn elapsed_is_true(earlier: Int, later: Int, bits: TimerBits) {
   claim (later.floor_mod(1 << bits) - earlier.floor_mod(1 << bits)).floor_mod(1 << bits)
     == later - earlier
 }
+
+// A law whose conditions no run could meet would be true of anything. So each is given a real run
+// here, where the prover has to show that it meets them.
+const small: Settings = Settings { counts_per_turn: 60, timer_hertz: 1000, timer_bits: 4 }
+
+pub fn follow_a_chattering_run() -> Driver {
+  samples = [
+    Sample { stamp: 0, lines: 0b01, count: -1 },
+    Sample { stamp: 1, lines: 0b00, count: 0 },
+    Sample { stamp: 2, lines: 0b01, count: -1 },
+    Sample { stamp: 3, lines: 0b00, count: 0 },
+    Sample { stamp: 4, lines: 0b10, count: 1 },
+  ]
+
+  follow(small, samples)
+}
+
+pub fn compare_a_wrapping_run() -> (Outcome, Outcome) {
+  lines: [Lines; 4] = [0b00, 0b10, 0b11, 0b01]
+  wrapping_changes_nothing(small, lines, [0, 10, 20, 30], [9, 3, 13, 7], 9, 32, [0, 10, 20, 30], 0)
+}
