@@ -78,9 +78,8 @@ pub fn Driver.push(edit self, stamp: u32, lines: Lines) -> Report {
 }
 
 // Takes a buffer of samples, with the same effect as pushing each in turn, but several times faster
-// if there are more than 64. `receive` gets the index
-// and the report of each sample that's illegal or has a reading. If it fails, the samples after
-// that one aren't taken.
+// if there are more than 64. `receive` gets the index and the report of each sample that's illegal
+// or has a reading. If it fails, the samples after that one aren't taken.
 pub fn Driver.feed<E>(edit self, stamps: [u32], lines: [Lines], receive: fn(Size, Report) fails E)
     fails E {
   require stamps.size == lines.size
