@@ -1,48 +1,63 @@
-// `feed` skims over most samples, and has to end up exactly where pushing each one would.
+// The driver skims over most samples. By `feed` or by `push`, it has to give exactly the plain
+// driver's answers.
 
 import random
 
 import flywheel { Driver, Lines, Report, Settings, TimerBits }
 import flywheel/simulator { Machine, Simulator, gentle, sprint, steady }
 
-// Two drivers that get the same samples, one by `feed` and one by `push`.
-type Pair { fed: Driver, pushed: Driver }
+import ./plain { PlainDriver }
 
-fn Pair.new(settings: Settings) -> Pair {
-  Pair { fed: Driver(settings, 0, 0b00), pushed: Driver(settings, 0, 0b00) }
+// Three drivers that get the same samples.
+type Trio { fed: Driver, pushed: Driver, plain: PlainDriver }
+
+fn Trio.new(settings: Settings) -> Trio {
+  driver = Driver(settings, 0, 0b00)
+  Trio { fed: driver, pushed: driver, plain: PlainDriver { settings, stamp: 0, lines: 0b00 } }
 }
 
-fn Pair.compare(edit self, stamps: [u32], lines: [Lines]) {
+fn Trio.compare(edit self, stamps: [u32], lines: [Lines]) {
   var got = List<(Size, Report)>(), wanted = List<(Size, Report)>()
   @fed.feed(stamps, lines, (at, report) => got.push((at, report)))
   for at, stamp in stamps {
-    report = @pushed.push(stamp, lines[at])
+    report = @plain.push(stamp, lines[at])
+    expect @pushed.push(stamp, lines[at]) == report
+    expect @pushed.position() == @plain.position and @pushed.elapsed() == @plain.elapsed()
     if report.step == :illegal or report.reading is not none { wanted.push((at, report)) }
   }
 
   expect got == wanted
   expect @fed == @pushed
+  expect @fed.illegal_steps() == @plain.illegal_steps and @fed.stroke_count() == @plain.stroke_count
+  expect @fed.rpm() == @plain.rpm and @fed.smoothed_rpm() == @plain.smoothed_rpm
+  expect @fed.mode() == @plain.mode
 }
 
-test "feeding matches pushing on a simulated row" {
+test "feeding and pushing match the plain driver on a simulated row" {
   settings = Settings { counts_per_turn: 256, timer_hertz: 1_000_000, timer_bits: each(10, 16, 32) }
 
   machine = Machine { sample_period: each(36us, 250us), chatter: 0.4 }
-  var wheel = Simulator(settings, machine), pair = Pair(settings)
+  size = each(32, 1024)
+  var wheel = Simulator(settings, machine), trio = Trio(settings)
   for effort in [gentle, steady, sprint, sprint, sprint] {
-    wheel.row(effort, batch => pair.compare(batch.stamps, batch.lines))
+    wheel.row(effort, batch => {
+      for start in 0..batch.stamps.size by size {
+        end = min(start + size, batch.stamps.size)
+        trio.compare(batch.stamps[start..end], batch.lines[start..end])
+      }
+    })
   }
 
   // At the longer period, the sprint outruns the sampling.
-  expect (pair.fed.illegal_steps() > 0) == (machine.sample_period == 250us)
-  if machine.sample_period == 36us { expect pair.fed.stroke_count() == 5 }
+  expect (trio.fed.illegal_steps() > 0) == (machine.sample_period == 250us)
+  if machine.sample_period == 36us { expect trio.fed.stroke_count() == 5 }
 }
 
 // Each buffer has its own pace and its own mix of steps, so that over a run there are silences,
 // sprints both ways, chatter, illegal steps, stalled timers and whole periods within a block.
-test "feeding matches pushing on any signal" (seed: Int, timer_bits: TimerBits) {
+test "feeding and pushing match the plain driver on any signal" (seed: Int, timer_bits: TimerBits) {
   var rng = random.new(seed)
-  var pair = Pair(Settings {
+  var trio = Trio(Settings {
     counts_per_turn: 60,
     timer_hertz: 1000,
     timer_bits,
@@ -59,7 +74,8 @@ test "feeding matches pushing on any signal" (seed: Int, timer_bits: TimerBits) 
     moving = [0.0, 0.01, 0.1, 0.5, 1.0][rng.below(5)]
     backward = [0.0, 0.1, 0.5, 1.0][rng.below(4)]
     illegal = [0.0, 0.0, 0.01, 0.3][rng.below(4)]
-    size = if rng.chance(0.3) { [0, 1, 64, 65, 66, 129][rng.below(6)] } else { rng.below(400) }
+    sizes = [0, 1, 31, 32, 33, 63, 64, 65, 66, 129]
+    size = if rng.chance(0.4) { sizes[rng.below(sizes.size)] } else { rng.below(400) }
 
     var stamps = List<u32>(), lines = List<Lines>()
     for _ in 0..size {
@@ -74,6 +90,6 @@ test "feeding matches pushing on any signal" (seed: Int, timer_bits: TimerBits) 
       lines.push(cycle[count.floor_mod(4)])
     }
 
-    pair.compare(stamps, lines)
+    trio.compare(stamps, lines)
   }
 }

@@ -1,0 +1,147 @@
+// The driver as it would be with no thought for speed, for tests to compare the real one with. It
+// takes every sample in full, and shares no code with the package, apart from the records that it's
+// given and gives back.
+
+import flywheel { Lines, Mode, Reading, Report, Settings, Step, Stroke }
+
+data Point { at: Duration, rpm: F64, position: Int }
+
+pub data PlainDriver {
+  settings: Settings,
+  stamp: u32,
+  lines: Lines,
+  now: Int = 0,
+  position: Int = 0,
+  illegal_steps: Int = 0,
+
+  heading: Step = :still,
+  last_edge_at: Int = 0,
+  is_gap_sound: Bool = false,
+  span_counts: Int = 0,
+  span_ticks: Int = 0,
+  mode: Mode = :stopped,
+  rpm: F64 = 0.0,
+
+  smoothed_rpm: F64 = 0.0,
+  memory: Int = 0,
+
+  // There's a lowest point unless the wheel is stopped, and a highest one during a drive.
+  lowest: Point? = none,
+  highest: Point? = none,
+  last_catch_at: Duration? = none,
+  stroke_count: Int = 0,
+}
+
+pub fn PlainDriver.push(edit self, stamp: u32, lines: Lines) -> Report {
+  @now += (Int(stamp) - @stamp).floor_mod(1 << @settings.timer_bits)
+  step = step_between(@lines, lines)
+  (@stamp, @lines) = (stamp, lines)
+
+  var report = Report { step }
+  if @now - @last_edge_at >= @ticks_in(@settings.stop_after) { report = @stop(step) }
+  if step == :illegal {
+    (@illegal_steps, @is_gap_sound) = (@illegal_steps + 1, false)
+  }
+
+  if step is :still | :illegal { return report }
+
+  moved = if step == :forward { 1 } else { -1 }
+  @position += moved
+  if step != @heading {
+    @heading = step
+    return report
+  }
+
+  gap = @now - replace(edit @last_edge_at, @now)
+  if not replace(edit @is_gap_sound, true) { return report }
+  (@span_counts, @span_ticks) = (@span_counts + moved, @span_ticks + gap)
+  @measure(step)
+}
+
+pub fn PlainDriver.elapsed(self) -> Duration {
+  (@now.mul_div(1_000_000, @settings.timer_hertz, :floor) else Int.max_value()) * 1us
+}
+
+fn step_between(before: Lines, after: Lines) -> Step {
+  quarter = [0, 3, 1, 2]
+  steps: [Step; 4] = [:still, :forward, :illegal, :back]
+  steps[(quarter[after] - quarter[before]).floor_mod(4)]
+}
+
+fn PlainDriver.ticks_in(self, duration: Duration) -> Int {
+  duration.micros().mul_div(@settings.timer_hertz, 1_000_000, :ceiling) else Int.max_value()
+}
+
+fn PlainDriver.stop(edit self, step: Step) -> Report {
+  (@is_gap_sound, @span_counts, @span_ticks) = (false, 0, 0)
+  if @mode == :stopped { return Report { step } }
+
+  stroke = @end_drive()
+  (@mode, @rpm, @smoothed_rpm, @memory) = (:stopped, 0.0, 0.0, 0)
+  (@lowest, @last_catch_at) = (none, none)
+  reading = Reading { at: @elapsed(), rpm: 0.0, smoothed_rpm: 0.0, mode: :stopped }
+  Report { step, reading, stroke }
+}
+
+fn PlainDriver.measure(edit self, step: Step) -> Report {
+  is_counting = @mode == :counting
+  needed = if is_counting { @ticks_in(@settings.window) } else { 1 }
+  if @span_ticks < needed { return Report { step } }
+
+  unit_rpm = 60.0 * F64(@settings.timer_hertz) / F64(@settings.counts_per_turn)
+  rpm = unit_rpm * F64(@span_counts) / F64(@span_ticks)
+  if not is_counting and rpm.abs() >= @settings.count_from_rpm {
+    @mode = :counting
+    return Report { step }
+  }
+
+  mode: Mode = if is_counting { :counting } else { :timing }
+  weight = F64(@span_ticks) / (F64(@memory) + F64(@span_ticks))
+  @smoothed_rpm = @smoothed_rpm * (1.0 - weight) + rpm * weight
+  @memory += min(@span_ticks, @ticks_in(@settings.smoothing) - @memory)
+  @mode = if rpm.abs() <= @settings.time_from_rpm { :timing } else { mode }
+  (@rpm, @span_counts, @span_ticks) = (rpm, 0, 0)
+
+  reading = Reading { at: @elapsed(), rpm, smoothed_rpm: @smoothed_rpm, mode }
+  point = Point { at: reading.at, rpm: @smoothed_rpm.abs(), position: @position }
+  Report { step, reading, stroke: @detect(point) }
+}
+
+fn PlainDriver.detect(edit self, point: Point) -> Stroke? {
+  lowest = @lowest else point
+  highest = @highest else {
+    if point.rpm <= lowest.rpm { @lowest = point }
+    if point.rpm > lowest.rpm + @swing(lowest) { @highest = point }
+    return none
+  }
+
+  if point.rpm > highest.rpm {
+    @highest = point
+    return none
+  }
+
+  has_fallen = point.rpm < highest.rpm - @swing(highest)
+  if not has_fallen and point.at - highest.at < @settings.plateau { return none }
+  stroke = @end_drive()
+  @lowest = point
+  stroke
+}
+
+fn PlainDriver.swing(self, from: Point) -> F64 {
+  max(@settings.swing_rpm, from.rpm * @settings.swing_fraction)
+}
+
+fn PlainDriver.end_drive(edit self) -> Stroke? {
+  (lowest, highest) = (try @lowest, try @highest.take())
+  period = replace(edit @last_catch_at, lowest.at).map(at => lowest.at - at)
+  @stroke_count += 1
+  Stroke {
+    number: @stroke_count,
+    catch_at: lowest.at,
+    drive: highest.at - lowest.at,
+    drive_counts: (highest.position - lowest.position).abs(),
+    catch_rpm: lowest.rpm,
+    peak_rpm: highest.rpm,
+    period,
+  }
+}
