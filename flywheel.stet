@@ -8,13 +8,16 @@ pub module
 
 must only panic explicitly
 
-import ./quadrature { Decoder, both_changed }
+import hint
+
+import ./quadrature { Decoder, Move, both_changed, move_between, step_of }
 import ./settings
-import ./skim
+import ./skim { Block, long_block, short_block }
 import ./smoothing { Smoother }
 import ./speed { Measurement, Speedometer }
 import ./strokes { Point, StrokeDetector }
-import ./timer { Timer, duration_of, ticks_in }
+import ./timer { Count, Timer, duration_of, ticks_in, to_count }
+import ./watch { Watch }
 
 pub type Lines = quadrature.Lines
 pub type Step = quadrature.Step
@@ -31,15 +34,18 @@ pub data Reading { at: Duration, rpm: F64, smoothed_rpm: F64, mode: Mode }
 // What one sample showed. A stroke comes with the reading that shows its drive to be over.
 pub data Report { step: Step, reading: Reading? = none, stroke: Stroke? = none }
 
+// The timer, the decoder and the watch follow every sample. The rest only hear of the few that the
+// watch picks out.
 pub type Driver {
   internal readonly hertz: Hertz,
   internal readonly timer: Timer,
   internal readonly decoder: Decoder,
+  internal readonly watch: Watch,
   internal readonly speedometer: Speedometer,
   internal readonly smoother: Smoother,
   internal readonly detector: StrokeDetector,
 }
-  claim @speedometer.last_edge_at <= @timer.now
+  claim @speedometer.last_edge_at + @timer.first_count <= @watch.edge_count <= @timer.count
 
 pub fn lines_of(a: Bool, b: Bool) -> Lines { u8(Int(a) * 2 + Int(b)) }
 
@@ -47,11 +53,13 @@ pub fn lines_of(a: Bool, b: Bool) -> Lines { u8(Int(a) * 2 + Int(b)) }
 pub fn Driver.new(chosen: Settings, stamp: u32, lines: Lines) -> Driver {
   claim never allocates
 
+  (first_timer, speedometer) = (Timer(chosen.timer_bits, stamp), Speedometer(chosen))
   Driver {
     hertz: chosen.timer_hertz,
-    timer: Timer(chosen.timer_bits, stamp),
+    timer: first_timer,
     decoder: Decoder(lines),
-    speedometer: Speedometer(chosen),
+    watch: Watch(speedometer, first_timer, 0),
+    speedometer,
     smoother: Smoother(ticks_in(chosen.smoothing, chosen.timer_hertz)),
     detector: StrokeDetector(chosen),
   }
@@ -59,72 +67,244 @@ pub fn Driver.new(chosen: Settings, stamp: u32, lines: Lines) -> Driver {
 
 // Takes the next sample, which has to come less than one period of the timer after the last. Keep
 // sampling while the wheel is still, since that's how the driver learns that it has stopped.
-pub fn Driver.push(edit self, stamp: u32, lines: Lines) -> Report {
+pub inline fn Driver.push(edit self, stamp: u32, lines: Lines) -> Report {
   claim never allocates
 
   // A sample is illegal exactly if both lines changed, and then it doesn't move the count.
-  claim @decoder.lines == lines and @timer.stamp == stamp
-  claim (result.step == :illegal) == both_changed(old @decoder.lines, lines)
-  claim if result.step == :illegal {
+  tested claim @decoder.lines == lines
+  tested claim (result.step == :illegal) == both_changed(old @decoder.lines, lines)
+  tested claim if result.step == :illegal {
     @position() == (old self).position() and @illegal_steps() == (old self).illegal_steps() + 1
   } else {
     @illegal_steps() == (old self).illegal_steps()
   }
 
-  @timer.advance(stamp)
-  step = @decoder.push(lines)
-  measurement = @speedometer.push(@timer.now, step) else return Report { step }
-  @report(step, measurement)
+  moved = move_between(@decoder.lines, lines)
+  count = @timer.count_at(stamp)
+  if @watch.lets_pass(count, moved) {
+    @timer.advance_to(Count(count))
+    @decoder.skip(lines, moved)
+    return Report { step: step_of(moved) }
+  }
+
+  hint.cold_path()
+  @examine(to_count(count), lines).rebuilt()
+}
+
+// Returns the same report. One that a call returns is in memory, and if `push` passed that on, the
+// caller's loop would have to store and load the empty report of every other sample too.
+inline fn Report.rebuilt(self) -> Report {
+  Report {
+    step: @step,
+    reading: @reading.map(reading => Reading { ..reading, at: reading.at }),
+    stroke: @stroke.map(stroke => Stroke { ..stroke, number: stroke.number }),
+  }
 }
 
 // Takes a buffer of samples, with the same effect as pushing each in turn, but several times faster
-// if there are more than 64. `receive` gets the index and the report of each sample that's illegal
-// or has a reading. If it fails, the samples after that one aren't taken.
-pub fn Driver.feed<E>(edit self, stamps: [u32], lines: [Lines], receive: fn(Size, Report) fails E)
-    fails E {
+// if there are 32 or more. `receive` gets the index and the report of each sample that's illegal or
+// has a reading. If it fails, the samples after that one aren't taken.
+pub inline fn Driver.feed<E>(
+  edit self,
+  stamps: [u32],
+  lines: [Lines],
+  receive: fn(Size, Report) fails E,
+) fails E {
   require stamps.size == lines.size
 
-  var at: Size = 0
-  while at < stamps.size {
-    decreases stamps.size - at
+  if stamps.size < short_block { return @push_each(stamps, lines, 0, receive) }
 
-    report = @push(stamps[at], lines[at])
-    if report.step == :illegal or report.reading is not none { receive(at, report) }
-    at = if stamps.size > skim.block_size { @skim(stamps, lines, at + 1) } else { at + 1 }
-  }
+  // Most short buffers have nothing to report, and that's worth finding out before any other work.
+  is_skimmed = stamps.size < long_block and @skim_short(stamps[..short_block], lines[..short_block])
+  from = if is_skimmed { short_block } else { 0 }
+  if from < stamps.size { @feed_from(stamps, lines, from, receive) }
 }
 
-// Takes the samples from `from` up to the next that might have something to report, and returns
-// that one's index.
-simd fn Driver.skim(edit self, stamps: [u32], lines: [Lines], from: Size) -> Size {
-  require stamps.size == lines.size, stamps.size > skim.block_size, 1 <= from <= stamps.size
-  claim from <= result <= stamps.size
-  claim never allocates
+// Takes whole blocks where it can, and pushes what's left over.
+fn Driver.feed_from<E>(
+  edit self,
+  stamps: [u32],
+  lines: [Lines],
+  from: Size,
+  receive: fn(Size, Report) fails E,
+) fails E {
+  require stamps.size == lines.size, from <= stamps.size
 
   var at = from
   while at < stamps.size {
-    invariant from <= at <= stamps.size and @speedometer.last_edge_at <= @timer.now
     decreases stamps.size - at
 
-    horizon = @speedometer.horizon(@timer.now)
-    stretch = skim.stretch_at(stamps, lines, at, @timer.mask, @speedometer.heading, horizon)
-    var edge_at = @speedometer.last_edge_at
-    if stretch.last_edge is some(edge) {
-      @timer.advance(stamps.get(edge) else panic("a stretch's edges are in its buffer"))
-      edge_at = @timer.now
+    if stamps.size - at >= long_block { at = @feed_long(stamps, lines, at, receive) }
+    if short_block <= stamps.size - at < long_block {
+      at += @feed_short(stamps[at..at + short_block], lines[at..at + short_block], at, receive)
     }
 
-    at += stretch.size
-    @timer.advance(stamps[at - 1])
-    @decoder.skip(lines[at - 1], stretch.moved)
-    @speedometer.skip(stretch.heading, stretch.edges, edge_at)
-    if stretch.size < skim.block_size { break }
+    end = min(at + long_block, stamps.size)
+    if at < end { @push_each(stamps[at..end], lines[at..end], at, receive) }
+    at = end
   }
-
-  at
 }
 
-fn Driver.report(edit self, step: Step, measurement: Measurement) -> Report {
+// Here and below, `offset` is where these samples begin in the caller's buffer.
+fn Driver.push_each<E>(
+  edit self,
+  stamps: [u32],
+  lines: [Lines],
+  offset: Size,
+  receive: fn(Size, Report) fails E,
+) fails E {
+  require stamps.size == lines.size, offset + stamps.size <= 1 << 56
+
+  hint.no_inline()
+
+  for i, stamp in stamps {
+    report = @push(stamp, lines[i])
+    if report.step == :illegal or report.reading is not none { receive(offset + i, report) }
+  }
+}
+
+// Takes long blocks until they run out or a sample has to be pushed, and returns where it stopped.
+simd fn Driver.feed_long<E>(
+  edit self,
+  stamps: [u32],
+  lines: [Lines],
+  from: Size,
+  receive: fn(Size, Report) fails E,
+) -> Size fails E {
+  require stamps.size == lines.size, from + long_block <= stamps.size
+  claim if succeeds { from <= result <= stamps.size }
+
+  var at = from
+  loop {
+    decreases stamps.size - at
+
+    // This loop calls nothing, so the driver stays in registers.
+    while @skim<long_block>(stamps[at..at + long_block], lines[at..at + long_block]) {
+      at += long_block
+      if at + long_block > stamps.size { return at }
+    }
+
+    end = at + long_block
+    at += @feed_block<long_block, E>(stamps[at..end], lines[at..end], at, receive)
+    if at < end or at + long_block > stamps.size { return at }
+  }
+}
+
+simd fn Driver.feed_short<E>(
+  edit self,
+  stamps: [u32],
+  lines: [Lines],
+  offset: Size,
+  receive: fn(Size, Report) fails E,
+) -> Size fails E {
+  require stamps.size == short_block, lines.size == short_block, offset + short_block <= 1 << 56
+  claim if succeeds { result <= short_block }
+
+  @feed_block<short_block, E>(stamps, lines, offset, receive)
+}
+
+simd fn Driver.skim_short(edit self, stamps: [u32], lines: [Lines]) -> Bool {
+  require stamps.size == short_block, lines.size == short_block
+  claim never allocates
+
+  @skim<short_block>(stamps, lines)
+}
+
+// Takes a block that ends before anything is due, or else returns false and changes nothing.
+inline fn Driver.skim<n>(edit self, stamps: [u32], lines: [Lines]) -> Bool {
+  require stamps.size == n, lines.size == n
+
+  end = @timer.count_at(stamps[n - 1])
+  if end >= u64(@watch.due_count) or end >= u64(@watch.stop_count) { return false }
+  block = Block.of<n>(stamps, lines, @timer, @decoder.lines, @watch.heading) else return false
+  @skip<n>(block, stamps, lines, Count(end))
+  true
+}
+
+// Takes a block along with its readings, and returns how many samples it took. It leaves anything
+// rare to `push`, such as an illegal step, a stop or the end of a spoiled gap.
+inline fn Driver.feed_block<n, E>(
+  edit self,
+  stamps: [u32],
+  lines: [Lines],
+  offset: Size,
+  receive: fn(Size, Report) fails E,
+) -> Size fails E {
+  require stamps.size == n, lines.size == n, offset + n <= 1 << 56
+  claim if succeeds { result <= n }
+
+  wide_end = @timer.count_at(stamps[n - 1])
+  if wide_end >= u64(@watch.stop_count) or @watch.wants_every_sample() { return 0 }
+  end = Count(wide_end)
+  var block = Block.of<n>(stamps, lines, @timer, @decoder.lines, @watch.heading) else return 0
+  if block.edges != 0 and not @speedometer.is_gap_sound { return 0 }
+
+  while block.edges != 0 and end >= @watch.due_count {
+    index = block.first_edge_within<n>(end - @watch.due_count, stamps, @timer) else break
+    moved = block.move_at(index)
+    @timer.advance(stamps[index])
+    @decoder.skip(lines[index], block.split_through(index))
+    report = @take_edge(moved)
+    if report.reading is not none { receive(offset + index, report) }
+    if @watch.wants_every_sample() { return index + 1 }
+  }
+
+  @skip<n>(block, stamps, lines, end)
+  n
+}
+
+// Jumps to the end of a block that has nothing left to report.
+inline fn Driver.skip<n>(edit self, block: Block, stamps: [u32], lines: [Lines], end: Count) {
+  require stamps.size == n, lines.size == n
+
+  @decoder.skip(lines[n - 1], block.moved())
+  @watch.turn_to(block.heading(@watch.heading))
+  if block.last_edge<n>() is some(index) {
+    @watch.pass_edge(to_count(@timer.count_at(stamps[index])))
+  }
+
+  @timer.advance_to(end)
+}
+
+// Takes a sample that the watch has picked out. Nearly all of those are the edge that ends a
+// window.
+fn Driver.examine(edit self, count: Count, lines: Lines) -> Report {
+  hint.no_inline()
+
+  moved = move_between(@decoder.lines, lines)
+  is_new_edge = moved == @watch.heading and moved is -1 | 1
+  if not (is_new_edge and @speedometer.is_gap_sound and count < @watch.stop_count) {
+    return @examine_in_full(count, lines)
+  }
+
+  @timer.advance_to(count)
+  @decoder.skip(lines, moved)
+  @take_edge(moved)
+}
+
+// Tells the speedometer of the new edge that the timer and the decoder are at, which ends a sound
+// gap.
+inline fn Driver.take_edge(edit self, moved: Move) -> Report {
+  step: Step = if moved > 0 { :forward } else { :back }
+  @watch.turn_to(moved)
+  measurement = @speedometer.end_gaps(@timer.now(), step, @watch.edges_to(@decoder.position))
+  @watch.restart_at_edge(@speedometer, @timer, @decoder.position)
+  @report(step, measurement else return Report { step })
+}
+
+// Brings the speedometer up to date, and then takes any sample at all.
+fn Driver.examine_in_full(edit self, count: Count, lines: Lines) -> Report {
+  hint.no_inline()
+
+  @watch.update(edit @speedometer, @timer, @decoder.position)
+  @timer.advance_to(count)
+  step = @decoder.push(lines)
+  measurement = @speedometer.push(@timer.now(), step)
+  @watch = Watch(@speedometer, @timer, @decoder.position)
+  @report(step, measurement else return Report { step })
+}
+
+inline fn Driver.report(edit self, step: Step, measurement: Measurement) -> Report {
   @smoother.add(measurement)
   reading = Reading {
     at: @elapsed(),
@@ -159,4 +339,4 @@ pub fn Driver.smoothed_rpm(self) -> F64 { @smoother.rpm }
 pub fn Driver.mode(self) -> Mode { @speedometer.mode }
 
 // The time from the first sample to the latest.
-pub fn Driver.elapsed(self) -> Duration { duration_of(@timer.now, @hertz) }
+pub fn Driver.elapsed(self) -> Duration { duration_of(@timer.now(), @hertz) }

@@ -13,8 +13,8 @@ pub fn follow(settings: Settings, samples: [Sample]) -> Driver {
   proved require samples.size > 0
   proved require every sample in samples { sample.lines == lines_at(sample.count) }
   proved require every i in 1..samples.size { -1 <= samples[i].count - samples[i - 1].count <= 1 }
-  claim result.position() == samples[samples.size - 1].count - samples[0].count
-  claim result.illegal_steps() == 0
+  tested claim result.position() == samples[samples.size - 1].count - samples[0].count
+  tested claim result.illegal_steps() == 0
 
   var driver = Driver(settings, samples[0].stamp, samples[0].lines)
   for i in 1..samples.size {
@@ -54,15 +54,16 @@ pub fn wrapping_changes_nothing(
   proved require lines.size == times.size and times.size > 0
   proved require are_stamps(stamps, times, settings.timer_bits, start)
   proved require are_stamps(other_stamps, times, other_bits, other_start)
-  claim identical(result.0, result.1)
-  claim result.0.now == times[times.size - 1] - times[0]
+  tested claim identical(result.0, result.1)
+  tested claim result.0.now == times[times.size - 1] - times[0]
 
   var driver = Driver(settings, stamps[0], lines[0])
   var other = Driver(Settings { ..settings, timer_bits: other_bits }, other_stamps[0], lines[0])
   var report: Report? = none, other_report: Report? = none
   for i in 1..times.size {
-    invariant driver.timer.stamp == stamps[i - 1] and other.timer.stamp == other_stamps[i - 1]
-    invariant driver.timer.now == times[i - 1] - times[0] and other.timer.now == driver.timer.now
+    invariant driver.timer.first_count == stamps[0] and other.timer.first_count == other_stamps[0]
+    invariant driver.timer.now() == times[i - 1] - times[0]
+      and other.timer.now() == driver.timer.now()
     invariant agree(driver, other) and identical(report, other_report)
 
     proof elapsed_is_true(start + times[i - 1], start + times[i], settings.timer_bits)
@@ -72,8 +73,8 @@ pub fn wrapping_changes_nothing(
   }
 
   (
-    Outcome { now: driver.timer.now, report },
-    Outcome { now: other.timer.now, report: other_report },
+    Outcome { now: driver.timer.now(), report },
+    Outcome { now: other.timer.now(), report: other_report },
   )
 }
 

@@ -19,6 +19,33 @@ const steps: [[Step; 4]; 4] = [
   [:illegal, :forward, :back, :still],
 ]
 
+// A step as a number. Unless it's illegal, that's how far it moves the count.
+pub type Move = i8 where -1 <= it <= 2
+
+pub const illegal_move: Move = 2
+
+// The same table as one row of bytes, which a vector instruction can look up too.
+pub const moves: [Move; 16] = encode_steps()
+
+fn encode_steps() -> [Move; 16] {
+  var encoded = [Move(0); 16]
+  for i in 0..16 { encoded[i] = move_of(steps[i / 4][i % 4]) }
+  encoded
+}
+
+pub table move_of(step: Step) -> Move {
+  :still   => 0
+  :forward => 1
+  :back    => -1
+  :illegal => illegal_move
+}
+
+// This isn't a table, since the compiler can see through an `if` to a caller's test of the step.
+pub inline fn step_of(moved: Move) -> Step {
+  if moved == illegal_move { return :illegal }
+  if moved == 0 { :still } else if moved > 0 { :forward } else { :back }
+}
+
 // What the lines show when the wheel is at a count. This describes the encoder, for the claims.
 pub spec fn lines_at(count: Int) -> Int {
   match count.floor_mod(4) {
@@ -40,6 +67,12 @@ pub fn step_between(before: Lines, after: Lines) -> Step {
     == any count in 0..4 { before == lines_at(count) and after == lines_at(count + 1) }
 
   steps[before][after]
+}
+
+pub inline fn move_between(before: Lines, after: Lines) -> Move {
+  claim result == move_of(step_between(before, after))
+
+  moves[Int(before) * 4 + after]
 }
 
 pub type Decoder {
@@ -80,7 +113,7 @@ pub fn Decoder.push(edit self, lines: Lines) -> Step {
 }
 
 // Jumps over samples that had no illegal step, given the last one's lines and how far they moved.
-pub fn Decoder.skip(edit self, lines: Lines, moved: Int) {
+pub inline fn Decoder.skip(edit self, lines: Lines, moved: Int) {
   @lines = lines
   @position = @position.checked_add(moved) else panic("the wheel has turned under 2^63 counts")
 }

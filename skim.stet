@@ -1,112 +1,120 @@
-// Sums up a stretch of samples in which nothing happens but counting, which is nearly all of them.
+// Looks at a block of samples in one go with vector instructions.
 //
-// A block of samples is looked at in one go with vector instructions, giving a mask for each thing
-// that a sample can do, with a bit for each sample. The stretch ends before the first that might
-// have anything to report, and that one is left to `Driver.push`.
+// That gives a mask for each thing that a sample can do, with a bit for each sample.
 
 must only panic explicitly
 
-import masks { bitmask_x64 }
+import masks { bitmask_x16, bitmask_x32, bitmask_x64 }
+import cpu/simd512
 
-import ./quadrature { Lines, Step, step_between }
-import ./speed { Horizon }
+import ./quadrature { Lines, Move, illegal_move, moves }
+import ./timer { Ticks, Timer }
 
-pub const block_size = 64
+// The two sizes of block. Below, `n` is one of these.
+pub const long_block = 64
+pub const short_block = 32
 
-// The decoder's table, as bytes that one instruction can look up.
-const still_code: u8 = 0
-const forward_code: u8 = 1
-const back_code: u8 = 2
-const illegal_code: u8 = 3
-const codes: [u8; 16] = encode_steps()
+// Samples that have no illegal step, and are all within one timer period of the sample before them.
+// Before the wheel's first step it's taken to be heading forward, so that step may pass for an
+// edge.
+pub data Block { forward: u64, back: u64, edges: u64 }
 
-fn encode_steps() -> [u8; 16] {
-  var encoded = [still_code; 16]
-  for i in 0..16 {
-    encoded[i] = match step_between(u8(i / 4), u8(i % 4)) {
-      :still => still_code
-      :forward => forward_code
-      :back => back_code
-      :illegal => illegal_code
-    }
-  }
-
-  encoded
-}
-
-pub type BlockCount = Int where -block_size <= it <= block_size
-
-pub data Stretch {
-  size: Size,
-  moved: BlockCount,
-  heading: Step,
-
-  // New edges that were crossed going forward, less those going back, and the last one's index.
-  edges: BlockCount,
-  last_edge: Size?,
-}
-
-// Returns the stretch that begins at `from`, and has up to a block of samples. The sample before it
-// is the last that the driver took, and the whole stretch is within one timer period of that.
-pub inline fn stretch_at(
+// The other arguments describe the sample before the block. Returns none if a step is illegal, or
+// if the samples may be too far apart.
+pub inline fn Block.of<n>(
   stamps: [u32],
   lines: [Lines],
-  from: Size,
-  timer_mask: u32,
-  heading: Step,
-  horizon: Horizon,
-) -> Stretch {
-  require stamps.size == lines.size, stamps.size > block_size, 1 <= from < stamps.size
-  claim from + result.size <= stamps.size
+  timer: Timer,
+  last_lines: Lines,
+  heading: Move,
+) -> Block? {
+  require stamps.size == n, lines.size == n
 
-  // The buffer's last block overlaps samples that are done, whose bits are shifted out.
-  start = min(from, stamps.size - block_size)
-  done = from - start
+  simd512.enable()
 
-  var steps = [still_code; block_size]
-  for k in 0..block_size {
-    steps[k] = codes[lines[start + k - 1] * 4 + lines[start + k]]
+  if not are_close<n>(stamps, timer) { return none }
+
+  var after = [Lines(0); n], before = [Lines(0); n], moved = [Move(0); n]
+  for k in 0..n { after[k] = lines[k] }
+  for k in 0..n {
+    before[k] = if k == 0 { last_lines } else { after[k - 1] }
   }
 
-  forward = bitmask_x64(k => steps[k] == forward_code) >> done
-  back = bitmask_x64(k => steps[k] == back_code) >> done
-  illegal = bitmask_x64(k => steps[k] == illegal_code) >> done
+  for k in 0..n { moved[k] = moves[before[k] * 4 + after[k]] }
+  if bitmask<n>(k => moved[k] == illegal_move) != 0 { return none }
 
-  // An offset is the time since the last sample that was taken. It falls if a period has passed.
-  base = stamps[from - 1]
-  due = bitmask_x64(k => ((stamps[start + k] -% base) & timer_mask) >= horizon.reading) >> done
-  late = bitmask_x64(k => {
-    offset = (stamps[start + k] -% base) & timer_mask
-    (offset >= horizon.stop) | (offset < ((stamps[start + k - 1] -% base) & timer_mask))
-  }) >> done
+  forward = bitmask<n>(k => moved[k] == 1)
+  back = bitmask<n>(k => moved[k] < 0)
 
-  moves = forward | back
-  forward_edges = forward & moves_after(forward, heading == :forward, moves)
-  back_edges = back & moves_after(back, heading == :back, moves)
-  edges = forward_edges | back_edges
-
-  eventful = illegal | late | (due & edges)
-  size = min(eventful.trailing_zeros(), block_size - done)
-  kept = ~eventful & (eventful -% 1)
-  Stretch {
-    size,
-    moved: (forward & kept).count_ones() - (back & kept).count_ones(),
-    // Of two masks with no bit in common, the larger has the last bit.
-    heading: if (moves & kept) == 0 {
-      heading
-    } else if (forward & kept) > (back & kept) {
-      :forward
-    } else {
-      :back
-    },
-    edges: (forward_edges & kept).count_ones() - (back_edges & kept).count_ones(),
-    last_edge: if (edges & kept) == 0 { none } else { from + (edges & kept).bit_width() - 1 },
-  }
+  // Subtracting a step back starts a borrow, which runs up through the still samples until a step
+  // forward ends it. So at each step, this has a 1 if the step before it was forward.
+  follows_forward = forward -% back +% u64.wrap(Int(heading) >> 63)
+  Block { forward, back, edges: (forward | back) & ~(forward ^ follows_forward) }
 }
 
-// Returns the moves that come next after one of the `chosen` moves, and the first move too if one
-// of that kind came before the block. Adding a bit just above each chosen move sends a carry
-// through the still samples, as far as the next move.
-inline fn moves_after(chosen: u64, came_before: Bool, moves: u64) -> u64 {
-  (((chosen <<% 1) | u64(Int(came_before))) +% ~moves) & moves
+// Whether each sample comes less than 1/n of a period after the one before it.
+inline fn are_close<n>(stamps: [u32], timer: Timer) -> Bool {
+  require stamps.size == n
+
+  var first = [u32(0); 16], gaps = [u32(0); 16]
+  for k in 0..16 { first[k] = stamps[k] }
+  for k in 0..16 {
+    gaps[k] = first[k] -% if k == 0 { u32.wrap(timer.count) } else { first[k - 1] }
+  }
+
+  for row in 1..n / 16 {
+    for k in 0..16 { gaps[k] |= stamps[row * 16 + k] -% stamps[row * 16 + k - 1] }
+  }
+
+  high_bits = timer.mask & ~(timer.mask / u32(n))
+  bitmask_x16(k => (gaps[k] & high_bits) != 0) == 0
+}
+
+inline fn bitmask<n>(is_set: fn(Size) -> Bool) -> u64 {
+  if n == short_block { u64(bitmask_x32(k => is_set(k))) } else { bitmask_x64(k => is_set(k)) }
+}
+
+pub inline fn Block.moved(self) -> Int { @forward.count_ones() - @back.count_ones() }
+
+// The heading after the block. Of two masks with no bit in common, the larger has the last bit.
+pub inline fn Block.heading(self, before: Move) -> Move {
+  last_move: Move = if @forward > @back { 1 } else { -1 }
+  if @forward == @back { before } else { last_move }
+}
+
+pub inline fn Block.last_edge<n>(self) -> Size? {
+  if @edges == 0 { none } else { @edges.bit_width() - 1 }
+}
+
+// The index of the first new edge that's at most this many ticks before the block's last sample.
+pub inline fn Block.first_edge_within<n>(self, ticks: Ticks, stamps: [u32], timer: Timer) -> Size? {
+  require stamps.size == n
+
+  // The compiler joins two masks of 32 stamps better than it makes one of 64.
+  limit = u32(min(ticks, timer.mask))
+  var early: u64 = 0
+  for start in 0..n by 32 {
+    early |= u64(bitmask_x32(k => ((stamps[n - 1] -% stamps[start + k]) & timer.mask) > limit))
+      << start
+  }
+
+  index = (@edges & ~early).trailing_zeros()
+  if index < n { index } else { none }
+}
+
+// The direction of a sample that's known to have moved.
+pub inline fn Block.move_at(self, index: Size) -> Move {
+  require index < 64
+
+  if ((@forward >> index) & 1) == 1 { 1 } else { -1 }
+}
+
+// Removes the samples up to and including this one, and returns how far they moved.
+pub inline fn Block.split_through(edit self, index: Size) -> Int {
+  require index < 64
+
+  rest = ~u64(1) <<% index
+  moved = (@forward & ~rest).count_ones() - (@back & ~rest).count_ones()
+  (@forward, @back, @edges) = (@forward & rest, @back & rest, @edges & rest)
+  moved
 }

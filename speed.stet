@@ -32,10 +32,6 @@ pub data Tuning {
 // The gaps that have been measured since the last reading.
 pub data Span { counts: Int = 0, ticks: Ticks = 0 }
 
-// For this many ticks from now, no new edge can complete a reading, and silence can't stop the
-// wheel. Either may be an underestimate.
-pub data Horizon { reading: u32, stop: u32 }
-
 pub type Speedometer {
   pub readonly tuning: Tuning,
   pub readonly mode: Mode = :stopped,
@@ -118,7 +114,7 @@ pub fn Speedometer.push(edit self, now: Ticks, step: Step) -> Measurement? {
       if step != @heading {
         @heading = step
       } else if @is_gap_sound {
-        reading = @end_gap(now)
+        reading = @end_gaps(now, step, if step == :forward { 1 } else { -1 })
       } else {
         @last_edge_at = now
         @is_gap_sound = true
@@ -129,19 +125,22 @@ pub fn Speedometer.push(edit self, now: Ticks, step: Step) -> Measurement? {
   reading
 }
 
-pub fn Speedometer.horizon(self, now: Ticks) -> Horizon {
-  require now >= @last_edge_at
-
-  gap = now - @last_edge_at
-  reading = if @is_gap_sound { @ticks_needed() - (@span.ticks + gap) } else { 0 }
-  is_idle = @mode == :stopped and not @is_gap_sound and @span == Span {}
-  stop = if is_idle { Int.max_value() } else { @tuning.stop_after - gap }
-  Horizon { reading: u32(reading.clamp(0, 0xffff_ffff)), stop: u32(stop.clamp(0, 0xffff_ffff)) }
+// If the gap is sound, a new edge before this time does nothing but lengthen the span.
+pub inline fn Speedometer.reading_time(self) -> u64 {
+  u64(@last_edge_at - @span.ticks) + u64(@ticks_needed())
 }
 
-// Jumps over samples that had no illegal step and stayed within the horizon, given the heading
-// after them, their net count of new edges, and the time of the latest new edge so far.
-pub fn Speedometer.skip(edit self, heading: Step, edges: Int, last_edge_at: Ticks) {
+// When the wheel will have stopped, if it reaches no new edge.
+pub inline fn Speedometer.stop_time(self) -> u64 { u64(@last_edge_at) + u64(@tuning.stop_after) }
+
+// Whether a stop would change nothing.
+pub fn Speedometer.is_idle(self) -> Bool {
+  @mode == :stopped and not @is_gap_sound and @span == Span {}
+}
+
+// Jumps over samples that needed no attention, given the heading after them, their net count of new
+// edges, and the time of the latest new edge so far.
+pub inline fn Speedometer.skip(edit self, heading: Step, edges: Int, last_edge_at: Ticks) {
   require last_edge_at >= @last_edge_at
 
   counts = @span.counts.checked_add(edges) else panic("a window has under 2^63 counts")
@@ -155,12 +154,12 @@ fn Speedometer.stop(edit self) -> Measurement? {
   if was_moving { Measurement { rpm: 0.0, ticks: 0, mode: :stopped } } else { none }
 }
 
-fn Speedometer.end_gap(edit self, now: Ticks) -> Measurement? {
+// Takes a new edge that ends a sound gap. Its net count of `edges` includes any that were skipped
+// since the last edge that the speedometer was told of.
+pub inline fn Speedometer.end_gaps(edit self, now: Ticks, step: Step, edges: Int) -> Measurement? {
   require now >= @last_edge_at
 
-  if @heading == :forward { @span.counts += 1 } else { @span.counts -= 1 }
-  @span.ticks += now - @last_edge_at
-  @last_edge_at = now
+  @skip(step, edges, now)
   if @span.ticks < @ticks_needed() { return none }
 
   rpm = @tuning.rpm_of(@span)

@@ -1,5 +1,5 @@
-// Extends the stamps of a hardware timer, which wrap, into a time that doesn't. No other module
-// does arithmetic on a stamp.
+// Extends the stamps of a hardware timer, which wrap, into a time that doesn't. Only this module
+// and skim.stet do arithmetic on a stamp.
 
 must only panic explicitly
 
@@ -9,31 +9,58 @@ pub type Hertz = Int where it >= 1
 // A length of time, or the time since the first sample, in the timer's ticks.
 pub type Ticks = Int where it >= 0
 
+// What the hardware timer would show if it never wrapped.
+pub type Count = Int where it >= 0
+
+// Up to this time, a count fits in an Int wherever the timer started.
+const last_safe_time = Int.max_value() - 0xffff_ffff
+
 pub type Timer {
   // The largest stamp, after which the timer wraps to 0.
   pub readonly mask: u32,
-  pub readonly stamp: u32,
-  pub readonly now: Ticks = 0,
+  pub readonly first_count: u32,
+
+  // Its low bits are the latest stamp, so a sample only has this one field to change.
+  pub readonly count: Count,
 }
   claim (Int(@mask) + 1).is_power_of_two()
+  claim @first_count <= @count
 
 pub fn Timer.new(bits: TimerBits, stamp: u32) -> Timer {
-  claim result.period() == 1 << bits and result.stamp == stamp and result.now == 0
+  claim result.period() == 1 << bits and result.count == stamp and result.now() == 0
 
-  Timer { mask: u32((1 << bits) - 1), stamp }
+  Timer { mask: u32((1 << bits) - 1), first_count: stamp, count: stamp }
 }
 
 pub spec fn Timer.period(self) -> Int { @mask + 1 }
 
-// Moves on to the next sample's stamp, which has to be less than one period later. Since time is
-// added up a sample at a time, a gap between edges can last for any number of periods.
-pub fn Timer.advance(edit self, stamp: u32) {
-  claim @stamp == stamp and @mask == old @mask
-  claim @now - old @now == (Int(stamp) - old @stamp).floor_mod(@period())
+pub inline fn Timer.now(self) -> Ticks { @count - @first_count }
 
-  elapsed = ticks_between(@stamp, stamp, @mask)
-  @now = @now.checked_add(elapsed) else panic("the driver runs for under 2^63 ticks")
-  @stamp = stamp
+// The count at a stamp that's less than one period after the latest. Since time is added up like
+// this, a gap between edges can last for any number of periods.
+pub inline fn Timer.count_at(self, stamp: u32) -> u64 {
+  tested claim result == @count + (Int(stamp) - @count).floor_mod(@period())
+
+  u64(@count) + ticks_between(u32.wrap(@count), stamp, @mask)
+}
+
+// A count that the timer reaches no later than this time, and exactly then unless that's almost
+// 2^63 ticks away.
+pub inline fn Timer.deadline(self, time: u64) -> Count {
+  Int(min(time, u64(last_safe_time))) + @first_count
+}
+
+// Moves on to the next sample's stamp, which has to be less than one period later.
+pub inline fn Timer.advance(edit self, stamp: u32) { @advance_to(to_count(@count_at(stamp))) }
+
+pub inline fn Timer.advance_to(edit self, count: Count) {
+  proved require count >= @count
+
+  @count = count
+}
+
+pub inline fn to_count(wide: u64) -> Count {
+  Count.of(wide) else panic("the timer's count stays under 2^63")
 }
 
 pub fn ticks_between(earlier: u32, later: u32, mask: u32) -> u32 {

@@ -1,11 +1,11 @@
 test "time runs on through a wrap" {
   var timer = Timer(16, 65_530)
   timer.advance(4)
-  expect timer.now == 10
+  expect timer.now() == 10
   timer.advance(3)
-  expect timer.now == 10 + 65_535
+  expect timer.now() == 10 + 65_535
   timer.advance(3)
-  expect timer.now == 10 + 65_535
+  expect timer.now() == 10 + 65_535
 }
 
 test "a timer of any width keeps true time" (bits: TimerBits, start: u32, gaps: List<u32>) {
@@ -14,14 +14,14 @@ test "a timer of any width keeps true time" (bits: TimerBits, start: u32, gaps: 
   for gap in gaps {
     elapsed += gap % period
     timer.advance(u32((start + elapsed) % period))
-    expect timer.now == elapsed
+    expect timer.now() == elapsed
   }
 }
 
 test "bits above the timer's width are ignored" {
   var timer = Timer(24, 0xab00_0010)
   timer.advance(0x1200_0015)
-  expect timer.now == 5
+  expect timer.now() == 5
 }
 
 test ticks_in {

@@ -1,0 +1,98 @@
+// Picks out the few samples that the speedometer has to see.
+//
+// Between two readings, a step that isn't illegal only changes the heading, or the time of the last
+// new edge. The watch keeps those two, with no branch on the step, since nothing could predict one.
+// It needn't count the edges, because the position and the heading say which was crossed last.
+//
+// Its times are the timer's counts. It may pick out a sample for nothing, but never misses one.
+
+must only panic explicitly
+
+import ./quadrature { Move, illegal_move, move_of, step_of }
+import ./speed { Speedometer }
+import ./timer { Count, Timer }
+
+// Before the first step, the heading is a move that no legal step can repeat.
+const no_heading = illegal_move
+
+pub type Watch {
+  pub readonly heading: Move,
+  pub readonly edge_count: Count,
+
+  // A new edge from the first of these on is picked out, and so is any sample from the second on.
+  // New edges put off a stop, so the second is only the earliest that one could come.
+  pub readonly due_count: Count,
+  pub readonly stop_count: Count,
+
+  // The last edge that the speedometer knows to have been crossed.
+  pub readonly known_edge: Int,
+}
+
+// Starts from a speedometer that has just taken the timer's latest sample.
+pub fn Watch.new(speedometer: Speedometer, timer: Timer, position: Int) -> Watch {
+  proved require speedometer.last_edge_at <= timer.now()
+
+  heading = if speedometer.heading == :still { no_heading } else { move_of(speedometer.heading) }
+  due_time = if speedometer.is_gap_sound { speedometer.reading_time() } else { u64(timer.now()) }
+  stop_time = if speedometer.is_idle() { u64.max_value() } else { speedometer.stop_time() }
+  Watch {
+    heading,
+    edge_count: speedometer.last_edge_at + timer.first_count,
+    due_count: timer.deadline(due_time),
+    stop_count: timer.deadline(stop_time),
+    known_edge: last_crossed(position, heading),
+  }
+}
+
+// The same, in fewer steps, when that sample was a new edge and the heading is already its own.
+pub inline fn Watch.restart_at_edge(
+  edit self,
+  speedometer: Speedometer,
+  timer: Timer,
+  position: Int,
+) {
+  @edge_count = timer.count
+  @due_count = timer.deadline(speedometer.reading_time())
+  @stop_count = timer.deadline(speedometer.stop_time())
+  @known_edge = last_crossed(position, @heading)
+}
+
+// Takes a sample that the speedometer needn't see, or else returns false and changes nothing.
+pub inline fn Watch.lets_pass(edit self, count: u64, moved: Move) -> Bool {
+  edge_count = if moved == @heading { count } else { u64(@edge_count) }
+  heading = if moved != 0 { moved } else { @heading }
+  if moved == illegal_move or count >= u64(@stop_count) or edge_count >= u64(@due_count) {
+    return false
+  }
+
+  (@edge_count, @heading) = (Count(edge_count), heading)
+  true
+}
+
+// If the next edge is due even in the same tick as the last, no count can tell the two apart.
+pub inline fn Watch.wants_every_sample(self) -> Bool { @edge_count >= @due_count }
+
+pub inline fn Watch.turn_to(edit self, heading: Move) { @heading = heading }
+
+pub inline fn Watch.pass_edge(edit self, count: Count) { @edge_count = count }
+
+// The new edges that the speedometer hasn't heard of, going forward, less those going back.
+pub inline fn Watch.edges_to(self, position: Int) -> Int {
+  last_crossed(position, @heading).checked_sub(@known_edge)
+    else panic("a window has under 2^63 counts")
+}
+
+// Tells the speedometer of the samples that have passed.
+pub fn Watch.update(self, edit speedometer: Speedometer, timer: Timer, position: Int) {
+  proved require speedometer.last_edge_at + timer.first_count <= @edge_count
+
+  // While the gap is spoiled no edge passes, but the very first step may have.
+  edges = if speedometer.is_gap_sound { @edges_to(position) } else { 0 }
+  heading = if @heading == no_heading { :still } else { step_of(@heading) }
+  speedometer.skip(heading, edges, @edge_count - timer.first_count)
+}
+
+// An edge's number is the position just above it, so chatter doesn't change this.
+inline fn last_crossed(position: Int, heading: Move) -> Int {
+  position.checked_add(Int(heading < 0)) else panic("the wheel has turned under 2^63 counts")
+}
