@@ -10,7 +10,7 @@ must only panic explicitly
 
 import hint
 
-import ./quadrature { Decoder, Move, both_changed, move_between, step_of }
+import ./quadrature { Decoder, Move, both_changed, illegal_move, move_between, step_of }
 import ./settings
 import ./skim { Block, long_block, short_block }
 import ./smoothing { Smoother }
@@ -267,19 +267,25 @@ inline fn Driver.skip<n>(edit self, block: Block, stamps: [u32], lines: [Lines],
 }
 
 // Takes a sample that the watch has picked out. Nearly all of those are the edge that ends a
-// window.
+// window, unless the wheel outruns the sampling, when most are one illegal step after another.
 fn Driver.examine(edit self, count: Count, lines: Lines) -> Report {
   hint.no_inline()
 
   moved = move_between(@decoder.lines, lines)
-  is_new_edge = moved == @watch.heading and moved is -1 | 1
-  if not (is_new_edge and @speedometer.is_gap_sound and count < @watch.stop_count) {
-    return @examine_in_full(count, lines)
+  if count < @watch.stop_count {
+    if @speedometer.is_gap_sound and moved == @watch.heading and moved is -1 | 1 {
+      @timer.advance_to(count)
+      @decoder.skip(lines, moved)
+      return @take_edge(moved)
+    }
+
+    if not @speedometer.is_gap_sound and moved == illegal_move and not @watch.wants_every_sample() {
+      @timer.advance_to(count)
+      return Report { step: @decoder.push(lines) }
+    }
   }
 
-  @timer.advance_to(count)
-  @decoder.skip(lines, moved)
-  @take_edge(moved)
+  @examine_in_full(count, lines)
 }
 
 // Tells the speedometer of the new edge that the timer and the decoder are at, which ends a sound

@@ -9,6 +9,8 @@
 
 must only panic explicitly
 
+import hint
+
 import ./quadrature { Step }
 import ./settings { Settings }
 import ./timer { Ticks, ticks_in }
@@ -163,15 +165,22 @@ pub inline fn Speedometer.end_gaps(edit self, now: Ticks, step: Step, edges: Int
   if @span.ticks < @ticks_needed() { return none }
 
   rpm = @tuning.rpm_of(@span)
-  if @mode != :counting and rpm.abs() >= @tuning.count_from_rpm {
-    // This gap is too short to time well, so it becomes the start of the first window.
-    @mode = :counting
-    return none
+  mode: Mode = if @mode == :counting { :counting } else { :timing }
+  if mode == :timing {
+    if rpm.abs() >= @tuning.count_from_rpm {
+      // This gap is too short to time well, so it becomes the start of the first window.
+      @mode = :counting
+      return none
+    }
+
+    @mode = :timing
+  } else if rpm.abs() <= @tuning.time_from_rpm {
+    // As a branch, this lets the next window start without waiting for the division.
+    hint.cold_path()
+    @mode = :timing
   }
 
-  mode: Mode = if @mode == :counting { :counting } else { :timing }
   reading = Measurement { rpm, ticks: @span.ticks, mode }
-  @mode = if rpm.abs() <= @tuning.time_from_rpm { :timing } else { mode }
   (@rpm, @span) = (rpm, Span {})
   reading
 }

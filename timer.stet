@@ -78,6 +78,12 @@ pub fn ticks_in(duration: Duration, hertz: Hertz) -> Ticks {
 }
 
 // Rounds down. Like any Duration, the result stops at about 36,000 years.
-pub fn duration_of(ticks: Ticks, hertz: Hertz) -> Duration {
+pub inline fn duration_of(ticks: Ticks, hertz: Hertz) -> Duration {
+  // For 13 days at 1 MHz, the product is small enough for a plain division.
+  if ticks >= 1 << 40 { return long_duration_of(ticks, hertz) }
+  ticks * 1_000_000 / hertz * 1us
+}
+
+fn long_duration_of(ticks: Ticks, hertz: Hertz) -> Duration {
   (ticks.mul_div(1_000_000, hertz, :floor) else Int.max_value()) * 1us
 }

@@ -36,3 +36,8 @@ test duration_of {
   32_768, 32_768                       => 1s
   3_600_000_000_000_000, 1_000_000_000 => 1000h
 }
+
+test "a long time converts as exactly as a short one" (hertz: Hertz) {
+  ticks = (1 << 40) + each(-1, 0, 1)
+  expect duration_of(ticks, hertz).micros() == i128(ticks) * 1_000_000 / hertz
+}
