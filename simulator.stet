@@ -5,8 +5,10 @@
 
 pub module
 
+import masks { bitmask_x32 }
 import math { pi, tau }
 import random
+import cpu/simd512
 
 import ./flywheel { Lines, Settings }
 
@@ -44,11 +46,16 @@ const batch_size = 1024
 
 // The speed is worked out once for this many samples, which is about a millisecond by default.
 const step_size = 32
+const batch_steps = batch_size / step_size
+const physics_lead = 2
 
 // Angles and the timer are kept with 32 bits after the point.
 const one = 1 << 32
 
 const cycle: [Lines; 4] = [0b00, 0b10, 0b11, 0b01]
+
+// The wheel's speed during a step. The stride is the angle that it turns in each sample.
+type Pace { stride: Int where 0 <= it <= 1 << 56 = 0, rpm: F64 = 0.0 }
 
 type Buffers {
   stamps: [u32; batch_size] = [0; batch_size],
@@ -89,17 +96,11 @@ pub fn Simulator.rpm(self) -> F64 { @radians_per_second * 60.0 / tau }
 
 // Rows one stroke, and passes its samples to `receive` a batch at a time.
 pub fn Simulator.row<E>(edit self, effort: Effort, receive: fn(Batch) fails E) fails E {
-  period = @machine.sample_period
-  total = (effort.drive + effort.recovery) / period
+  total = (effort.drive + effort.recovery) / @machine.sample_period
   var buffers = Buffers {}
   for start in 0..total by batch_size {
     size = min(batch_size, total - start)
-    for at in 0..size by step_size {
-      samples = min(step_size, size - at)
-      @accelerate(effort.torque_at(period * (start + at)), (period * samples).float_seconds())
-      @sample(edit buffers, at, samples)
-    }
-
+    @fill(edit buffers, effort, start, size)
     receive(Batch {
       stamps: buffers.stamps[..size],
       lines: buffers.lines[..size],
@@ -116,45 +117,116 @@ pub fn Simulator.coast<E>(edit self, duration: Duration, receive: fn(Batch) fail
   @row(Effort { torque: 0.0, drive: 0s, recovery: duration }, receive)
 }
 
-fn Effort.torque_at(self, time: Duration) -> F64 {
-  if time >= @drive { return 0.0 }
-  @torque * (pi * time.float_seconds() / @drive.float_seconds()).sin()
+// Writes a batch of samples, of which the first is this many samples into a stroke.
+simd fn Simulator.fill(edit self, edit buffers: Buffers, effort: Effort, start: Int, size: Size) {
+  require size <= batch_size
+
+  simd512.enable()
+
+  period = @machine.sample_period
+  steps = size.ceil_div(step_size)
+  torques = effort.torques_from(period * start, period * step_size)
+  whole_rate = (period * step_size).float_seconds() / @machine.inertia
+  last_rate = (period * (size - (steps - 1) * step_size)).float_seconds() / @machine.inertia
+  settled = (@machine.chatter * F64(one)).to_int(0, one - 1) else panic("chatter is under a count")
+
+  var ticks = [u64(0); step_size]
+  for k in 0..step_size { ticks[k] = @ticks_per_sample *% u64(k + 1) }
+
+  // The physics runs ahead of the sampling, which would otherwise wait for its divisions.
+  var paces = [Pace {}; batch_steps]
+  for step in 0..steps + physics_lead {
+    if step < steps {
+      @accelerate(torques[step], if step == steps - 1 { last_rate } else { whole_rate })
+      paces[step] = @pace()
+    }
+
+    if step >= physics_lead {
+      at = (step - physics_lead) * step_size
+      pace = paces[step - physics_lead]
+      @write_wheel(edit buffers, at, pace, u32(settled))
+      @write_stamps(edit buffers, at, ticks)
+      @move_on(pace, min(step_size, size - at))
+    }
+  }
 }
 
-fn Simulator.accelerate(edit self, torque: F64, seconds: F64) {
-  rate = seconds / @machine.inertia
+// The torque at each step of a batch, given the time of the first and the time between them.
+inline fn Effort.torques_from(self, first: Duration, interval: Duration) -> [F64; batch_steps] {
+  var torques = [0.0; batch_steps]
+  if first >= @drive { return torques }
 
+  var times = [first; batch_steps]
+  for step in 1..batch_steps { times[step] = times[step - 1] + interval }
+  for step in 0..batch_steps {
+    pull = @torque * (pi * times[step].float_seconds() / @drive.float_seconds()).sin()
+    torques[step] = if times[step] < @drive { pull } else { 0.0 }
+  }
+
+  torques
+}
+
+// The rate is the step's length in seconds, divided by the inertia.
+inline fn Simulator.accelerate(edit self, torque: F64, rate: F64) {
   // Friction can stop the wheel but not reverse it. Dividing by the drag keeps a long step stable.
   driven = max(@radians_per_second + (torque - @machine.friction) * rate, 0.0)
   @radians_per_second = driven / (1.0 + @machine.drag * @radians_per_second * rate)
 }
 
-// Turns the wheel at its present speed, and writes that many samples from `at`.
-simd fn Simulator.sample(edit self, edit buffers: Buffers, at: Size, samples: Size) {
-  require samples <= step_size, at + step_size <= batch_size
-
+inline fn Simulator.pace(self) -> Pace {
   turns = @radians_per_second / tau * @machine.sample_period.float_seconds()
   stride = (turns * F64(@counts_per_turn) * F64(one)).to_int(0, 1 << 56)
     else panic("the wheel turns by under 2^24 counts in a sample")
-  settled = (@machine.chatter * F64(one)).to_int(0, one) else panic("chatter is under a count")
-  bounces = @rng.next()
-  (rpm, first_count, first_phase) = (@rpm(), @count, @phase)
+  Pace { stride, rpm: @rpm() }
+}
 
-  // A whole step is always written, since a loop of a fixed length is vectorized best.
-  for k in 0..step_size {
-    angle = first_phase + stride * (k + 1)
-    count = first_count + (angle >> 32)
-    phase = angle & (one - 1)
+// Writes what the wheel does in the next step. A whole step is always written, and each loop here
+// becomes a few vector instructions. A line bounces until the wheel's phase reaches `settled`.
+inline fn Simulator.write_wheel(
+  edit self,
+  edit buffers: Buffers,
+  at: Size,
+  pace: Pace,
+  settled: u32,
+) {
+  require at + step_size <= batch_size
 
-    // The first sample after an edge shows it, and later ones may bounce back.
-    bounce = Int(stride <= phase) & Int(phase < settled) & Int((bounces >> k) & 1)
-    buffers.lines[at + k] = cycle[(count - bounce) & 3]
-    buffers.stamps[at + k] = u32((@timer +% @ticks_per_sample *% u64(k + 1)) >> 32) & @timer_mask
-    buffers.counts[at + k] = count
-    buffers.rpms[at + k] = rpm
+  // Adding to the first eight angles is cheaper than multiplying for all of them.
+  var first_angles = [0; 8], angles = [0; step_size], rpms = [pace.rpm; 8]
+  for k in 0..8 { first_angles[k] = @phase + pace.stride * (k + 1) }
+  for row in 0..step_size by 8 {
+    for k in 0..8 { angles[row + k] = first_angles[k] + pace.stride * row }
+    for k in 0..8 { buffers.rpms[at + row + k] = rpms[k] }
   }
 
-  angle = @phase + stride * samples
+  var phases = [u32(0); step_size], shown = [u8(0); step_size]
+  for k in 0..step_size { buffers.counts[at + k] = @count + (angles[k] >> 32) }
+  for k in 0..step_size { phases[k] = u32.wrap(angles[k]) }
+  for k in 0..step_size { shown[k] = u8.wrap(@count + (angles[k] >> 32)) }
+
+  // The first sample after an edge shows it, and later ones may bounce back.
+  earliest = u32(min(pace.stride, settled))
+  bounces = u32.wrap(@rng.next()) & bitmask_x32(k => phases[k] -% earliest < settled - earliest)
+  for k in 0..step_size {
+    shown[k] = if ((bounces >> k) & 1) == 1 { shown[k] -% 1 } else { shown[k] }
+  }
+
+  for k in 0..step_size { buffers.lines[at + k] = cycle[shown[k] & 3] }
+}
+
+// `ticks` has the time from the start of a step to each of its samples.
+inline fn Simulator.write_stamps(self, edit buffers: Buffers, at: Size, ticks: [u64; step_size]) {
+  require at + step_size <= batch_size
+
+  var stamps = [u32(0); step_size]
+  for k in 0..step_size { stamps[k] = u32((@timer +% ticks[k]) >> 32) }
+  for k in 0..step_size { buffers.stamps[at + k] = stamps[k] & @timer_mask }
+}
+
+inline fn Simulator.move_on(edit self, pace: Pace, samples: Size) {
+  require samples <= step_size
+
+  angle = @phase + pace.stride * samples
   @count += angle >> 32
   @phase = u32.wrap(angle)
   @timer = @timer +% @ticks_per_sample *% u64(samples)
