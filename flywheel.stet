@@ -215,7 +215,7 @@ inline fn Driver.skim<n>(edit self, stamps: [u32], lines: [Lines]) -> Bool {
   require stamps.size == n, lines.size == n
 
   end = @timer.count_at(stamps[n - 1])
-  if end >= u64(@watch.due_count) or end >= u64(@watch.stop_count) { return false }
+  if end >= u64(@watch.due_count) { return false }
   block = Block.of<n>(stamps, lines, @timer, @decoder.lines, @watch.heading) else return false
   @skip<n>(block, stamps, lines, Count(end))
   true

@@ -8,6 +8,8 @@
 
 must only panic explicitly
 
+import hint
+
 import ./quadrature { Move, illegal_move, move_of, step_of }
 import ./speed { Speedometer }
 import ./timer { Count, Timer }
@@ -27,6 +29,7 @@ pub type Watch {
   // The last edge that the speedometer knows to have been crossed.
   pub readonly known_edge: Int,
 }
+  claim @due_count <= @stop_count
 
 // Starts from a speedometer that has just taken the timer's latest sample.
 pub fn Watch.new(speedometer: Speedometer, timer: Timer, position: Int) -> Watch {
@@ -38,7 +41,7 @@ pub fn Watch.new(speedometer: Speedometer, timer: Timer, position: Int) -> Watch
   Watch {
     heading,
     edge_count: speedometer.last_edge_at + timer.first_count,
-    due_count: timer.deadline(due_time),
+    due_count: timer.deadline(min(due_time, stop_time)),
     stop_count: timer.deadline(stop_time),
     known_edge: last_crossed(position, heading),
   }
@@ -52,7 +55,7 @@ pub inline fn Watch.restart_at_edge(
   position: Int,
 ) {
   @edge_count = timer.count
-  @due_count = timer.deadline(speedometer.reading_time())
+  @due_count = timer.deadline(min(speedometer.reading_time(), speedometer.stop_time()))
   @stop_count = timer.deadline(speedometer.stop_time())
   @known_edge = last_crossed(position, @heading)
 }
@@ -61,8 +64,12 @@ pub inline fn Watch.restart_at_edge(
 pub inline fn Watch.lets_pass(edit self, count: u64, moved: Move) -> Bool {
   edge_count = if moved == @heading { count } else { u64(@edge_count) }
   heading = if moved != 0 { moved } else { @heading }
-  if moved == illegal_move or count >= u64(@stop_count) or edge_count >= u64(@due_count) {
-    return false
+  if moved == illegal_move { return false }
+
+  // Until something is due, one comparison does for both.
+  if count >= u64(@due_count) {
+    hint.cold_path()
+    if count >= u64(@stop_count) or edge_count >= u64(@due_count) { return false }
   }
 
   (@edge_count, @heading) = (Count(edge_count), heading)
