@@ -10,14 +10,16 @@ must only panic explicitly
 
 import hint
 
-import ./quadrature { Decoder, Move, both_changed, illegal_move, move_between, step_of }
+import ./quadrature {
+  Decoder, both_changed, illegal_move, move_between, move_of, step_between, step_of,
+}
 import ./settings
 import ./skim { Block, long_block, short_block }
 import ./smoothing { Smoother }
 import ./speed { Measurement, Speedometer }
 import ./strokes { Point, StrokeDetector }
 import ./timer { Count, Timer, duration_of, ticks_in, to_count }
-import ./watch { Watch }
+import ./watch { Heading, Watch }
 
 pub type Lines = quadrature.Lines
 pub type Step = quadrature.Step
@@ -47,6 +49,10 @@ pub type Driver {
 }
   claim @speedometer.last_edge_at + @timer.first_count <= @watch.edge_count <= @timer.count
 
+  // The watch never sleeps through a stop.
+  claim @speedometer.is_idle()
+    or @watch.stop_count <= @watch.edge_count + @speedometer.tuning.stop_after
+
 pub fn lines_of(a: Bool, b: Bool) -> Lines { u8(Int(a) * 2 + Int(b)) }
 
 // Starts from a first sample, at position 0 and stopped.
@@ -70,13 +76,33 @@ pub fn Driver.new(chosen: Settings, stamp: u32, lines: Lines) -> Driver {
 pub inline fn Driver.push(edit self, stamp: u32, lines: Lines) -> Report {
   claim never allocates
 
+  claim @timer.count == (old @timer).count_at(stamp)
+  claim @timer.mask == old @timer.mask and @timer.first_count == old @timer.first_count
+
   // A sample is illegal exactly if both lines changed, and then it doesn't move the count.
-  tested claim @decoder.lines == lines
-  tested claim (result.step == :illegal) == both_changed(old @decoder.lines, lines)
-  tested claim if result.step == :illegal {
+  claim @decoder.lines == lines
+  claim (result.step == :illegal) == both_changed(old @decoder.lines, lines)
+  claim if result.step == :illegal {
     @position() == (old self).position() and @illegal_steps() == (old self).illegal_steps() + 1
   } else {
     @illegal_steps() == (old self).illegal_steps()
+  }
+
+  // Only a step that repeats the last move is a new edge, so chatter gives no speed and doesn't put
+  // off a stop. Silence, and nothing else, stops the wheel.
+  spec was = old self
+  spec step = step_between(was.decoder.lines, lines)
+  spec is_move = step is :forward | :back
+  spec is_new_edge = is_move and move_of(step) == was.watch.heading
+  spec silence = was.timer.count_at(stamp) - was.watch.edge_count
+  spec is_silent = silence >= was.speedometer.tuning.stop_after
+  claim result.step == step
+  claim @watch.heading == if is_move { move_of(step) } else { was.watch.heading }
+  claim @watch.edge_count == if is_new_edge { @timer.count } else { was.watch.edge_count }
+  claim if is_silent { @mode() == :stopped and @rpm() == 0.0 }
+  claim if not is_silent and was.mode() != :stopped { @mode() != :stopped }
+  claim if not is_new_edge and not is_silent {
+    result.reading is none and identical(@rpm(), was.rpm()) and @mode() == was.mode()
   }
 
   moved = move_between(@decoder.lines, lines)
@@ -205,7 +231,6 @@ simd fn Driver.feed_short<E>(
 
 simd fn Driver.skim_short(edit self, stamps: [u32], lines: [Lines]) -> Bool {
   require stamps.size == short_block, lines.size == short_block
-  claim never allocates
 
   @skim<short_block>(stamps, lines)
 }
@@ -213,6 +238,7 @@ simd fn Driver.skim_short(edit self, stamps: [u32], lines: [Lines]) -> Bool {
 // Takes a block that ends before anything is due, or else returns false and changes nothing.
 inline fn Driver.skim<n>(edit self, stamps: [u32], lines: [Lines]) -> Bool {
   require stamps.size == n, lines.size == n
+  claim never allocates
 
   end = @timer.count_at(stamps[n - 1])
   if end >= u64(@watch.due_count) { return false }
@@ -240,9 +266,11 @@ inline fn Driver.feed_block<n, E>(
   if block.edges != 0 and not @speedometer.is_gap_sound { return 0 }
 
   while block.edges != 0 and end >= @watch.due_count {
+    invariant @timer.count <= end
+
     index = block.first_edge_within<n>(end - @watch.due_count, stamps, @timer) else break
     moved = block.move_at(index)
-    @timer.advance(stamps[index])
+    @timer.advance_to(@timer.count_up_to(end, stamps[index]))
     @decoder.skip(lines[index], block.split_through(index))
     report = @take_edge(moved)
     if report.reading is not none { receive(offset + index, report) }
@@ -256,11 +284,12 @@ inline fn Driver.feed_block<n, E>(
 // Jumps to the end of a block that has nothing left to report.
 inline fn Driver.skip<n>(edit self, block: Block, stamps: [u32], lines: [Lines], end: Count) {
   require stamps.size == n, lines.size == n
+  proved require end >= @timer.count
 
   @decoder.skip(lines[n - 1], block.moved())
   @watch.turn_to(block.heading(@watch.heading))
   if block.last_edge<n>() is some(index) {
-    @watch.pass_edge(to_count(@timer.count_at(stamps[index])))
+    @watch.pass_edge(@timer.count_up_to(end, stamps[index]))
   }
 
   @timer.advance_to(end)
@@ -269,6 +298,8 @@ inline fn Driver.skip<n>(edit self, block: Block, stamps: [u32], lines: [Lines],
 // Takes a sample that the watch has picked out. Nearly all of those are the edge that ends a
 // window, unless the wheel outruns the sampling, when most are one illegal step after another.
 fn Driver.examine(edit self, count: Count, lines: Lines) -> Report {
+  proved require count >= @timer.count
+
   hint.no_inline()
 
   moved = move_between(@decoder.lines, lines)
@@ -290,7 +321,9 @@ fn Driver.examine(edit self, count: Count, lines: Lines) -> Report {
 
 // Tells the speedometer of the new edge that the timer and the decoder are at, which ends a sound
 // gap.
-inline fn Driver.take_edge(edit self, moved: Move) -> Report {
+inline fn Driver.take_edge(edit self, moved: Heading) -> Report {
+  claim identical(@timer, old @timer)
+
   step: Step = if moved > 0 { :forward } else { :back }
   @watch.turn_to(moved)
   measurement = @speedometer.end_gaps(@timer.now(), step, @watch.edges_to(@decoder.position))
@@ -300,6 +333,8 @@ inline fn Driver.take_edge(edit self, moved: Move) -> Report {
 
 // Brings the speedometer up to date, and then takes any sample at all.
 fn Driver.examine_in_full(edit self, count: Count, lines: Lines) -> Report {
+  proved require count >= @timer.count
+
   hint.no_inline()
 
   @watch.update(edit @speedometer, @timer, @decoder.position)
@@ -311,6 +346,8 @@ fn Driver.examine_in_full(edit self, count: Count, lines: Lines) -> Report {
 }
 
 inline fn Driver.report(edit self, step: Step, measurement: Measurement) -> Report {
+  claim identical(self, Driver { ..old self, smoother: @smoother, detector: @detector })
+
   @smoother.add(measurement)
   reading = Reading {
     at: @elapsed(),

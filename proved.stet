@@ -3,6 +3,7 @@
 
 import ./flywheel { Driver, Lines, Report, Settings, TimerBits }
 import ./quadrature { lines_at }
+import ./timer { Timer }
 
 // A sample, with the count that the encoder was showing.
 pub data Sample { stamp: u32, lines: Lines, count: Int }
@@ -13,8 +14,8 @@ pub fn follow(settings: Settings, samples: [Sample]) -> Driver {
   proved require samples.size > 0
   proved require every sample in samples { sample.lines == lines_at(sample.count) }
   proved require every i in 1..samples.size { -1 <= samples[i].count - samples[i - 1].count <= 1 }
-  tested claim result.position() == samples[samples.size - 1].count - samples[0].count
-  tested claim result.illegal_steps() == 0
+  claim result.position() == samples[samples.size - 1].count - samples[0].count
+  claim result.illegal_steps() == 0
 
   var driver = Driver(settings, samples[0].stamp, samples[0].lines)
   for i in 1..samples.size {
@@ -54,22 +55,25 @@ pub fn wrapping_changes_nothing(
   proved require lines.size == times.size and times.size > 0
   proved require are_stamps(stamps, times, settings.timer_bits, start)
   proved require are_stamps(other_stamps, times, other_bits, other_start)
-  tested claim identical(result.0, result.1)
-  tested claim result.0.now == times[times.size - 1] - times[0]
+  claim identical(result.0, result.1)
+  claim result.0.now == times[times.size - 1] - times[0]
 
   var driver = Driver(settings, stamps[0], lines[0])
   var other = Driver(Settings { ..settings, timer_bits: other_bits }, other_stamps[0], lines[0])
   var report: Report? = none, other_report: Report? = none
   for i in 1..times.size {
     invariant driver.timer.first_count == stamps[0] and other.timer.first_count == other_stamps[0]
+    invariant driver.timer.period() == 1 << settings.timer_bits
+    invariant other.timer.period() == 1 << other_bits
     invariant driver.timer.now() == times[i - 1] - times[0]
-      and other.timer.now() == driver.timer.now()
+    invariant other.timer.now() == times[i - 1] - times[0]
     invariant agree(driver, other) and identical(report, other_report)
 
-    proof elapsed_is_true(start + times[i - 1], start + times[i], settings.timer_bits)
-    proof elapsed_is_true(other_start + times[i - 1], other_start + times[i], other_bits)
-    report = driver.push(stamps[i], lines[i])
-    other_report = other.push(other_stamps[i], lines[i])
+    spec gap = times[i] - times[i - 1]
+    proof count_is_true(driver.timer, settings.timer_bits, start + times[0], stamps[i], gap)
+    proof count_is_true(other.timer, other_bits, other_start + times[0], other_stamps[i], gap)
+    (report, other_report) =
+      push_both(edit driver, stamps[i], edit other, other_stamps[i], lines[i])
   }
 
   (
@@ -78,18 +82,43 @@ pub fn wrapping_changes_nothing(
   )
 }
 
+fn push_both(
+  edit a: Driver,
+  a_stamp: u32,
+  edit b: Driver,
+  b_stamp: u32,
+  lines: Lines,
+) -> (Report, Report) {
+  proved require agree(a, b)
+  proved require a.timer.count_at(a_stamp) - a.timer.first_count
+    == b.timer.count_at(b_stamp) - b.timer.first_count
+  claim agree(a, b)
+  claim identical(result.0, result.1)
+
+  (a.push(a_stamp, lines), b.push(b_stamp, lines))
+}
+
+// The watches' counts differ only by where their timers started.
 spec fn agree(a: Driver, b: Driver) -> Bool {
   a.hertz == b.hertz
     and identical(a.decoder, b.decoder)
+    and a.watch.heading == b.watch.heading
+    and a.watch.known_edge == b.watch.known_edge
+    and a.watch.edge_count - a.timer.first_count == b.watch.edge_count - b.timer.first_count
+    and a.watch.due_count - a.timer.first_count == b.watch.due_count - b.timer.first_count
+    and a.watch.stop_count - a.timer.first_count == b.watch.stop_count - b.timer.first_count
     and identical(a.speedometer, b.speedometer)
     and identical(a.smoother, b.smoother)
     and identical(a.detector, b.detector)
 }
 
-proof fn elapsed_is_true(earlier: Int, later: Int, bits: TimerBits) {
-  require 0 <= later - earlier < 1 << bits
-  claim (later.floor_mod(1 << bits) - earlier.floor_mod(1 << bits)).floor_mod(1 << bits)
-    == later - earlier
+// The timer's first count was its stamp at the true time `origin`, and this stamp comes a gap after
+// its latest.
+proof fn count_is_true(timer: Timer, bits: TimerBits, origin: Int, stamp: u32, gap: Int) {
+  require timer.period() == 1 << bits, 0 <= gap < 1 << bits
+  require timer.first_count == origin.floor_mod(1 << bits)
+  require stamp == (origin + timer.now() + gap).floor_mod(1 << bits)
+  claim timer.count_at(stamp) == timer.count + gap by { cases bits }
 }
 
 // A law whose conditions no run could meet would be true of anything. So each is given a real run

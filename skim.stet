@@ -9,6 +9,7 @@ import cpu/simd512
 
 import ./quadrature { Lines, Move, illegal_move, moves }
 import ./timer { Ticks, Timer }
+import ./watch { Heading }
 
 // The two sizes of block. Below, `n` is one of these.
 pub const long_block = 64
@@ -26,7 +27,7 @@ pub inline fn Block.of<n>(
   lines: [Lines],
   timer: Timer,
   last_lines: Lines,
-  heading: Move,
+  heading: Heading,
 ) -> Block? {
   require stamps.size == n, lines.size == n
 
@@ -77,8 +78,8 @@ inline fn bitmask<n>(is_set: fn(Size) -> Bool) -> u64 {
 pub inline fn Block.moved(self) -> Int { @forward.count_ones() - @back.count_ones() }
 
 // The heading after the block. Of two masks with no bit in common, the larger has the last bit.
-pub inline fn Block.heading(self, before: Move) -> Move {
-  last_move: Move = if @forward > @back { 1 } else { -1 }
+pub inline fn Block.heading(self, before: Heading) -> Heading {
+  last_move: Heading = if @forward > @back { 1 } else { -1 }
   if @forward == @back { before } else { last_move }
 }
 
@@ -103,7 +104,7 @@ pub inline fn Block.first_edge_within<n>(self, ticks: Ticks, stamps: [u32], time
 }
 
 // The direction of a sample that's known to have moved.
-pub inline fn Block.move_at(self, index: Size) -> Move {
+pub inline fn Block.move_at(self, index: Size) -> Heading {
   require index < 64
 
   if ((@forward >> index) & 1) == 1 { 1 } else { -1 }

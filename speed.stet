@@ -161,6 +161,27 @@ fn Speedometer.stop(edit self) -> Measurement? {
 pub inline fn Speedometer.end_gaps(edit self, now: Ticks, step: Step, edges: Int) -> Measurement? {
   require now >= @last_edge_at
 
+  claim identical(@tuning, old @tuning) and @last_edge_at == now
+
+  // The driver calls this directly too, so it has `push`'s rules about the thresholds.
+  claim if old @mode != :counting and @mode == :counting {
+    @tuning.rpm_of(@span).abs() >= @tuning.count_from_rpm
+  }
+
+  claim if result is some(reading) and reading.mode == :timing {
+    not (reading.rpm.abs() >= @tuning.count_from_rpm)
+  }
+
+  claim if old @mode == :counting {
+    if result is some(reading) {
+      reading.mode == :counting
+        and reading.ticks >= @tuning.window
+        and (@mode == :timing) == (reading.rpm.abs() <= @tuning.time_from_rpm)
+    } else {
+      @mode == :counting
+    }
+  }
+
   @skip(step, edges, now)
   if @span.ticks < @ticks_needed() { return none }
 

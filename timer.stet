@@ -39,9 +39,18 @@ pub inline fn Timer.now(self) -> Ticks { @count - @first_count }
 // The count at a stamp that's less than one period after the latest. Since time is added up like
 // this, a gap between edges can last for any number of periods.
 pub inline fn Timer.count_at(self, stamp: u32) -> u64 {
-  tested claim result == @count + (Int(stamp) - @count).floor_mod(@period())
+  claim result == @count + (Int(stamp) - @count).floor_mod(@period()) by { cases @mask.bit_width() }
 
   u64(@count) + ticks_between(u32.wrap(@count), stamp, @mask)
+}
+
+// The same, for a sample in a block whose last count is known.
+pub inline fn Timer.count_up_to(self, end: Count, stamp: u32) -> Count {
+  claim @count <= result <= end
+
+  count = @count_at(stamp)
+  if count > u64(end) { panic("a block's samples are in order") }
+  Count(count)
 }
 
 // A count that the timer reaches no later than this time, and exactly then unless that's almost
@@ -49,9 +58,6 @@ pub inline fn Timer.count_at(self, stamp: u32) -> u64 {
 pub inline fn Timer.deadline(self, time: u64) -> Count {
   Int(min(time, u64(last_safe_time))) + @first_count
 }
-
-// Moves on to the next sample's stamp, which has to be less than one period later.
-pub inline fn Timer.advance(edit self, stamp: u32) { @advance_to(to_count(@count_at(stamp))) }
 
 pub inline fn Timer.advance_to(edit self, count: Count) {
   proved require count >= @count

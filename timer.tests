@@ -1,3 +1,5 @@
+fn Timer.advance(edit self, stamp: u32) { @advance_to(to_count(@count_at(stamp))) }
+
 test "time runs on through a wrap" {
   var timer = Timer(16, 65_530)
   timer.advance(4)

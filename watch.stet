@@ -14,11 +14,13 @@ import ./quadrature { Move, illegal_move, move_of, step_of }
 import ./speed { Speedometer }
 import ./timer { Count, Timer }
 
-// Before the first step, the heading is a move that no legal step can repeat.
+// The last step that moved. Before the first, it's a move that no legal step can repeat.
+pub type Heading = Move where it != 0
+
 const no_heading = illegal_move
 
 pub type Watch {
-  pub readonly heading: Move,
+  pub readonly heading: Heading,
   pub readonly edge_count: Count,
 
   // A new edge from the first of these on is picked out, and so is any sample from the second on.
@@ -79,7 +81,7 @@ pub inline fn Watch.lets_pass(edit self, count: u64, moved: Move) -> Bool {
 // If the next edge is due even in the same tick as the last, no count can tell the two apart.
 pub inline fn Watch.wants_every_sample(self) -> Bool { @edge_count >= @due_count }
 
-pub inline fn Watch.turn_to(edit self, heading: Move) { @heading = heading }
+pub inline fn Watch.turn_to(edit self, heading: Heading) { @heading = heading }
 
 pub inline fn Watch.pass_edge(edit self, count: Count) { @edge_count = count }
 
