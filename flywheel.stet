@@ -8,8 +8,6 @@ pub module
 
 must only panic explicitly
 
-import hint
-
 import ./quadrature {
   Decoder, both_changed, illegal_move, move_between, move_of, step_between, step_of,
 }
@@ -107,14 +105,10 @@ pub inline fn Driver.push(edit self, stamp: u32, lines: Lines) -> Report {
 
   moved = move_between(@decoder.lines, lines)
   count = @timer.count_at(stamp)
-  if @watch.lets_pass(count, moved) {
-    @timer.advance_to(Count(count))
-    @decoder.skip(lines, moved)
-    return Report { step: step_of(moved) }
-  }
-
-  hint.cold_path()
-  @examine(to_count(count), lines).rebuilt()
+  @watch.let_pass(count, moved) catch _ { return @examine(to_count(count), lines).rebuilt() }
+  @timer.advance_to(Count(count))
+  @decoder.skip(lines, moved)
+  Report { step: step_of(moved) }
 }
 
 // Returns the same report. One that a call returns is in memory, and if `push` passed that on, the
@@ -180,8 +174,6 @@ fn Driver.push_each<E>(
   receive: fn(Size, Report) fails E,
 ) fails E {
   require stamps.size == lines.size, offset + stamps.size <= 1 << 56
-
-  hint.no_inline()
 
   for i, stamp in stamps {
     report = @push(stamp, lines[i])
@@ -267,6 +259,7 @@ inline fn Driver.feed_block<n, E>(
 
   while block.edges != 0 and end >= @watch.due_count {
     invariant @timer.count <= end
+    decreases block.edges
 
     index = block.first_edge_within<n>(end - @watch.due_count, stamps, @timer) else break
     moved = block.move_at(index)
@@ -300,8 +293,6 @@ inline fn Driver.skip<n>(edit self, block: Block, stamps: [u32], lines: [Lines],
 fn Driver.examine(edit self, count: Count, lines: Lines) -> Report {
   proved require count >= @timer.count
 
-  hint.no_inline()
-
   moved = move_between(@decoder.lines, lines)
   if count < @watch.stop_count {
     if @speedometer.is_gap_sound and moved == @watch.heading and moved is -1 | 1 {
@@ -334,8 +325,6 @@ inline fn Driver.take_edge(edit self, moved: Heading) -> Report {
 // Brings the speedometer up to date, and then takes any sample at all.
 fn Driver.examine_in_full(edit self, count: Count, lines: Lines) -> Report {
   proved require count >= @timer.count
-
-  hint.no_inline()
 
   @watch.update(edit @speedometer, @timer, @decoder.position)
   @timer.advance_to(count)

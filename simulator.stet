@@ -8,7 +8,6 @@ pub module
 import masks { bitmask_x32 }
 import math { pi, tau }
 import random
-import cpu/simd512
 
 import ./flywheel { Lines, Settings }
 
@@ -120,8 +119,6 @@ pub fn Simulator.coast<E>(edit self, duration: Duration, receive: fn(Batch) fail
 // Writes a batch of samples, of which the first is this many samples into a stroke.
 simd fn Simulator.fill(edit self, edit buffers: Buffers, effort: Effort, start: Int, size: Size) {
   require size <= batch_size
-
-  simd512.enable()
 
   period = @machine.sample_period
   steps = size.ceil_div(step_size)

@@ -5,7 +5,6 @@
 must only panic explicitly
 
 import masks { bitmask_x16, bitmask_x32, bitmask_x64 }
-import cpu/simd512
 
 import ./quadrature { Lines, Move, illegal_move, moves }
 import ./timer { Ticks, Timer }
@@ -30,8 +29,6 @@ pub inline fn Block.of<n>(
   heading: Heading,
 ) -> Block? {
   require stamps.size == n, lines.size == n
-
-  simd512.enable()
 
   if not are_close<n>(stamps, timer) { return none }
 
@@ -90,6 +87,7 @@ pub inline fn Block.last_edge<n>(self) -> Size? {
 // The index of the first new edge that's at most this many ticks before the block's last sample.
 pub inline fn Block.first_edge_within<n>(self, ticks: Ticks, stamps: [u32], timer: Timer) -> Size? {
   require stamps.size == n
+  claim if result is some(index) { index < n and has_bit(@edges, index) }
 
   // The compiler joins two masks of 32 stamps better than it makes one of 64.
   limit = u32(min(ticks, timer.mask))
@@ -113,6 +111,7 @@ pub inline fn Block.move_at(self, index: Size) -> Heading {
 // Removes the samples up to and including this one, and returns how far they moved.
 pub inline fn Block.split_through(edit self, index: Size) -> Int {
   require index < 64
+  claim if has_bit(old @edges, index) { @edges < old @edges } by bits
 
   rest = ~u64(1) <<% index
   moved = (@forward & ~rest).count_ones() - (@back & ~rest).count_ones()

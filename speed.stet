@@ -9,8 +9,6 @@
 
 must only panic explicitly
 
-import hint
-
 import ./quadrature { Step }
 import ./settings { Settings }
 import ./timer { Ticks, ticks_in }
@@ -186,22 +184,15 @@ pub inline fn Speedometer.end_gaps(edit self, now: Ticks, step: Step, edges: Int
   if @span.ticks < @ticks_needed() { return none }
 
   rpm = @tuning.rpm_of(@span)
-  mode: Mode = if @mode == :counting { :counting } else { :timing }
-  if mode == :timing {
-    if rpm.abs() >= @tuning.count_from_rpm {
-      // This gap is too short to time well, so it becomes the start of the first window.
-      @mode = :counting
-      return none
-    }
-
-    @mode = :timing
-  } else if rpm.abs() <= @tuning.time_from_rpm {
-    // As a branch, this lets the next window start without waiting for the division.
-    hint.cold_path()
-    @mode = :timing
+  if @mode != :counting and rpm.abs() >= @tuning.count_from_rpm {
+    // This gap is too short to time well, so it becomes the start of the first window.
+    @mode = :counting
+    return none
   }
 
+  mode: Mode = if @mode == :counting { :counting } else { :timing }
   reading = Measurement { rpm, ticks: @span.ticks, mode }
+  @mode = if rpm.abs() <= @tuning.time_from_rpm { :timing } else { mode }
   (@rpm, @span) = (rpm, Span {})
   reading
 }

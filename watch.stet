@@ -8,8 +8,6 @@
 
 must only panic explicitly
 
-import hint
-
 import ./quadrature { Move, illegal_move, move_of, step_of }
 import ./speed { Speedometer }
 import ./timer { Count, Timer }
@@ -62,20 +60,21 @@ pub inline fn Watch.restart_at_edge(
   @known_edge = last_crossed(position, @heading)
 }
 
-// Takes a sample that the speedometer needn't see, or else returns false and changes nothing.
-pub inline fn Watch.lets_pass(edit self, count: u64, moved: Move) -> Bool {
+pub data PickedOut {}
+
+// Takes a sample that the speedometer needn't see, or else fails and changes nothing. The compiler
+// takes a failure to be rare, so it keeps a caller's loop in registers. With a Bool, it doesn't.
+pub inline fn Watch.let_pass(edit self, count: u64, moved: Move) fails PickedOut {
   edge_count = if moved == @heading { count } else { u64(@edge_count) }
   heading = if moved != 0 { moved } else { @heading }
-  if moved == illegal_move { return false }
+  if moved == illegal_move { fail PickedOut {} }
 
   // Until something is due, one comparison does for both.
-  if count >= u64(@due_count) {
-    hint.cold_path()
-    if count >= u64(@stop_count) or edge_count >= u64(@due_count) { return false }
+  if count >= u64(@due_count) and (count >= u64(@stop_count) or edge_count >= u64(@due_count)) {
+    fail PickedOut {}
   }
 
   (@edge_count, @heading) = (Count(edge_count), heading)
-  true
 }
 
 // If the next edge is due even in the same tick as the last, no count can tell the two apart.
