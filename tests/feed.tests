@@ -8,12 +8,14 @@ import flywheel/simulator { Machine, Simulator, gentle, sprint, steady }
 
 import ./plain { PlainDriver }
 
+const cycle: [Lines; 4] = [0b00, 0b10, 0b11, 0b01]
+
 // Three drivers that get the same samples.
 type Trio { fed: Driver, pushed: Driver, plain: PlainDriver }
 
-fn Trio.new(settings: Settings) -> Trio {
-  driver = Driver(settings, 0, 0b00)
-  Trio { fed: driver, pushed: driver, plain: PlainDriver { settings, stamp: 0, lines: 0b00 } }
+fn Trio.new(settings: Settings, stamp: u32 = 0) -> Trio {
+  driver = Driver(settings, stamp, 0b00)
+  Trio { fed: driver, pushed: driver, plain: PlainDriver { settings, stamp, lines: 0b00 } }
 }
 
 fn Trio.compare(edit self, stamps: [u32], lines: [Lines]) {
@@ -67,7 +69,6 @@ test "feeding and pushing match the plain driver on any signal" (seed: Int, time
     stop_after: rng.between(1, 600) * 1ms,
   })
 
-  cycle: [Lines; 4] = [0b00, 0b10, 0b11, 0b01]
   var stamp: u32 = 0, count = 0
   for _ in 0..12 {
     longest_gap = [0, 1, 1, 2, 5, 40, 0xffff_ffff][rng.below(7)]
@@ -92,4 +93,64 @@ test "feeding and pushing match the plain driver on any signal" (seed: Int, time
 
     trio.compare(stamps, lines)
   }
+}
+
+// A wheel that chatters at its edges and changes its pace or direction, with no illegal step. This
+// keeps `feed` in its blocks, where a window may be shorter than a gap, longer than a stop, or
+// endless, and where a gap between samples may be just short enough for a block, or just too long.
+test "feeding and pushing match the plain driver with any time limits" (seed: Int, first: u32) {
+  var rng = random.new(seed)
+  limits = [1ms, 2ms, 7ms, 40ms, 300ms, Duration.from_seconds(1 << 40)]
+  settings = Settings {
+    counts_per_turn: 60,
+    timer_hertz: [1000, 1000, 1 << 40][rng.below(3)],
+    timer_bits: [7, 8, 16, 32][rng.below(4)],
+    count_from_rpm: 200.0,
+    time_from_rpm: 100.0,
+    window: limits[rng.below(limits.size)],
+    stop_after: limits[rng.below(limits.size)],
+  }
+
+  var trio = Trio(settings, first), stamp = first, quarters = 0
+  for _ in 0..10 {
+    (pace, gap) = (rng.between(-2, 2), [0, 1, 1, 3, 4][rng.below(5)])
+    var stamps = List<u32>(), lines = List<Lines>()
+    for _ in 0..[32, 64, 100, 256][rng.below(4)] {
+      stamp = stamp +% u32(if rng.chance(0.9) { gap } else { rng.below(gap + 1) })
+      if rng.chance(0.7) { quarters += pace }
+      stamps.push(stamp)
+      lines.push(cycle[(quarters + rng.below(2)).floor_div(4).floor_mod(4)])
+    }
+
+    trio.compare(stamps, lines)
+  }
+
+  expect trio.fed.illegal_steps() == 0
+}
+
+data Refused {}
+
+test "a failure of the receiver within a block leaves the later samples untaken" {
+  settings = Settings {
+    counts_per_turn: 256,
+    timer_hertz: 1_000_000,
+    timer_bits: 16,
+    window: 200us,
+  }
+
+  size = each(32, 64, 128)
+  stamps = List.filled_by(size, i => u32(360 + i * 36))
+  lines = List.filled_by(size, i => cycle[i / 2 % 4])
+  var fed = Driver(settings, 0, 0b00)
+  for i in 1..=4 { _ = fed.push(u32(i * 72), cycle[i % 4]) }
+  var pushed = copy fed, taken = 0
+
+  expect fed.feed(stamps, lines, (at, _) => {
+    taken = at + 1
+    if at >= size - 12 { fail Refused {} }
+  }) fails Refused {}
+
+  expect size - 12 < taken < size
+  for i in 0..taken { _ = pushed.push(stamps[i], lines[i]) }
+  expect fed == pushed
 }

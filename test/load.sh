@@ -1,0 +1,17 @@
+#!/bin/sh
+set -e
+
+# Tests run vector code a lane at a time, so this checks the real instructions. However an hour's
+# samples are given, every reading has to be what the untuned driver gave.
+mkdir -p tmp
+for flags in '' --no-avx512; do
+  stet build bench/load.stet $flags -o tmp/load
+  for size in 1024 100 32 1; do
+    timeout 20 tmp/load $size 1 > tmp/load.txt
+    diff - tmp/load.txt <<END
+counts: 15916233 of 15916233 in 3599.980848s
+strokes: 1383
+readings: 368791, with the digest a4f68acc2cfb03f1
+END
+  done
+done
