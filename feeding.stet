@@ -22,13 +22,29 @@ fn Driver.feed_from<E>(
     }
 
     end = min(at + long_block, stamps.size)
-    if at < end { @push_each(stamps[at..end], lines[at..end], at, receive) }
+    if at < end {
+      @push_leftovers(stamps[at..end], lines[at..end], at, receive)
+    }
+
     at = end
   }
 }
 
-// Here and below, `offset` is where these samples begin in the caller's buffer.
-fn Driver.push_each<E>(
+// A `simd fn` is never inlined. If this loop were, its caller would reload the driver's fields
+// after every block. Here and below, `offset` is where these samples begin in the caller's buffer.
+simd fn Driver.push_leftovers<E>(
+  edit self,
+  stamps: [u32],
+  lines: [Lines],
+  offset: Size,
+  receive: fn(Size, Report) fails E,
+) fails E {
+  require stamps.size == lines.size, offset + stamps.size <= 1 << 56
+
+  @push_each(stamps, lines, offset, receive)
+}
+
+inline fn Driver.push_each<E>(
   edit self,
   stamps: [u32],
   lines: [Lines],
