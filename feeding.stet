@@ -136,7 +136,6 @@ inline fn Driver.feed_block<n, E>(
   if block.edges != 0 and not @speedometer.is_gap_sound { return 0 }
 
   while block.edges != 0 and end >= @watch.due_count {
-    invariant @timer.count <= end
     decreases block.edges
 
     index = block.first_edge_within<n>(end - @watch.due_count, stamps, @timer) else break

@@ -62,9 +62,7 @@ pub fn wrapping_changes_nothing(
   var other = Driver(Settings { ..settings, timer_bits: other_bits }, other_stamps[0], lines[0])
   var report: Report? = none, other_report: Report? = none
   for i in 1..times.size {
-    invariant driver.timer.first_count == stamps[0] and other.timer.first_count == other_stamps[0]
-    invariant driver.timer.period() == 1 << settings.timer_bits
-    invariant other.timer.period() == 1 << other_bits
+    // Both drivers have kept true time so far, and differ only in their timers.
     invariant driver.timer.now() == times[i - 1] - times[0]
     invariant other.timer.now() == times[i - 1] - times[0]
     invariant agree(driver, other) and identical(report, other_report)
@@ -82,6 +80,7 @@ pub fn wrapping_changes_nothing(
   )
 }
 
+// One step of that law, for two stamps that stand for the same time.
 fn push_both(
   edit a: Driver,
   a_stamp: u32,
@@ -118,7 +117,7 @@ proof fn count_is_true(timer: Timer, bits: TimerBits, origin: Int, stamp: u32, g
   require timer.period() == 1 << bits, 0 <= gap < 1 << bits
   require timer.first_count == origin.floor_mod(1 << bits)
   require stamp == (origin + timer.now() + gap).floor_mod(1 << bits)
-  claim timer.count_at(stamp) == timer.count + gap by { cases bits }
+  claim timer.count_at(stamp) == timer.count + gap
 }
 
 // A law whose conditions no run could meet would be true of anything. So each is given a real run

@@ -4,7 +4,7 @@
 // new edge. The watch keeps those two, with no branch on the step, since nothing could predict one.
 // It needn't count the edges, because the position and the heading say which was crossed last.
 //
-// Its times are the timer's counts. It may pick out a sample for nothing, but never misses one.
+// Its times are the timer's counts. It may pick out a sample for nothing, but mustn't miss one.
 
 must only panic explicitly
 
