@@ -49,8 +49,24 @@ setting, and strokes.stet what's measured of a stroke.
     stet build demo/main.stet -o tmp/demo && tmp/demo   # a monitor's view of fourteen strokes
     stet build demo/hour.stet -o tmp/hour && tmp/hour   # an hour's rowing, checked as it goes
 
-On one core of a Xeon, the hour's hundred million samples take 0.4 s and under 1 MB. The driver's
-share is 0.1 s by `feed`, or 0.5 s by `push`.
+On one core of a Xeon, the hour's hundred million samples take about 0.1 s and under 1 MB.
+
+## Speed
+    stet build bench/load.stet -o tmp/load && tmp/load 1024   # or 32, 1, or 0 for no driver
+
+That rows for twenty hours, which is two thousand million samples. On the same core, with AVX-512:
+
+| Samples are given | In all | The driver's share |
+|-|-|-|
+| by `feed`, 1,024 at a time | 2.1 s | 0.7 s |
+| by `feed`, 32 at a time | 2.6 s | 1.1 s |
+| by `push` | 5.8 s | 4.4 s |
+
+Only a few samples reach the speedometer, and watch.stet picks those out. `feed` takes blocks of 64
+or 32 samples with vector instructions, so a buffer's size is best as a multiple of 32. It goes at
+about `push`'s pace in a block that has an illegal step, or whose samples are too far apart for the
+block to be sure to fit in one period of the timer. A signal that's mostly illegal steps takes about
+six times as long as that.
 
 ## What's proved
 Of `push`, for any run of samples:
@@ -59,22 +75,24 @@ Of `push`, for any run of samples:
 - A sample is reported as illegal exactly when both lines changed, and then the count doesn't move.
 - The driver keeps true time through any number of wraps, and no report depends on the timer's width
   or on when it wraps, if samples are less than one of its periods apart.
+- A step that reverses the last one, or is illegal, gives no new speed and doesn't put off a stop.
+  Silence, and nothing else, stops the wheel, and its speed is then zero.
 
 Of its parts:
 - The speedometer goes from timing to counting only at the upper threshold, and back only at the
   lower one.
-- A step that reverses the last one, or is illegal, gives no new speed and doesn't put off a stop.
-  Silence, and nothing else, stops the wheel, and its speed is then zero.
 - The stroke detector gives a stroke exactly when a drive ends, and numbers them in order.
 
-Making a driver and pushing a sample never use the heap, and nor does the skimming that `feed` adds.
-The driver can panic only on settings that break their rules, on buffers of unequal size, if a
-64-bit total overflows, or on one index in `feed` that's checked as it runs.
+Making a driver, pushing a sample and skimming a block with nothing due never use the heap. The
+driver can panic only on settings that break their rules, on buffers of unequal size, if a 64-bit
+total overflows, or on one check in `feed`, as it runs, that a block's samples are in order.
 
 ## What's only tested
-- That `feed`, which skims 64 samples at a time, gives the same reports and state as `push`.
+- That `push` and `feed` give the same reports as a plain driver that takes every sample in full,
+  and end in the same state as each other. That includes the watch picking out each edge that
+  completes a reading, and telling the speedometer the right count of edges.
 - The speeds themselves, against a plain model, steady wheels and the simulator. With the defaults
   and a sample every 36 us, a steady wheel reads within 2.2% by timing and 0.36% by counting.
 - That a wheel which hovers at a threshold doesn't dither.
 - Smoothing, and that the detector's drives are the rower's real strokes, with none while coasting.
-- The simulator's physics.
+- The simulator's physics, and that its samples are those of a plain simulator.
