@@ -1,4 +1,4 @@
-import ./flywheel { Driver, Mode, Stroke }
+import ./flywheel { Driver, Mode, Stroke, lines_of }
 
 const settings = Settings { counts_per_turn: 256, timer_hertz: 1_000_000, timer_bits: 16 }
 
@@ -109,6 +109,37 @@ test "every stroke is measured once, before the next begins" {
     // The wheel speeds up only while the pull is stronger than the drag.
     expect effort.drive * 7 / 10 <= stroke.drive <= effort.drive + 100ms
     expect stroke.peak_rpm > wheel.rpm()
+  }
+}
+
+// What the driver is given if line A is wired to B's pin, and B to A's.
+fn crossed(lines: Lines) -> Lines { lines_of((lines & 0b01) != 0, (lines & 0b10) != 0) }
+
+test "with the lines wired the other way round, each pull is the same stroke" {
+  size = each(1, 1024)  // `feed` pushes a buffer of one sample.
+  var wheel = Simulator(settings), driver = Driver(settings, 0, 0b00), mirror = copy driver
+  rest = Effort { torque: 0.0, drive: 0s, recovery: 3s }
+  for effort in [gentle, gentle, steady, sprint, sprint, rest, steady] {
+    var strokes = List<Stroke>(), mirrored = List<Stroke>()
+    wheel.row(effort, batch => {
+      driver.feed(batch.stamps, batch.lines, (_, report) => {
+        if report.stroke is some(stroke) { strokes.push(stroke) }
+      })
+
+      lines = batch.lines.map(crossed)
+      for start in 0..lines.size by size {
+        end = min(start + size, lines.size)
+        mirror.feed(batch.stamps[start..end], lines[start..end], (_, report) => {
+          if report.stroke is some(stroke) { mirrored.push(stroke) }
+        })
+      }
+
+      expect mirror.rpm() == -driver.rpm() and mirror.smoothed_rpm() == -driver.smoothed_rpm()
+    })
+
+    expect mirrored.size == Int(effort.torque > 0.0) and mirrored == strokes
+    expect mirrored.all(stroke => stroke.drive_counts > 0 and stroke.peak_rpm > wheel.rpm())
+    expect mirror.position() == -driver.position() and mirror.rpm() < 0.0
   }
 }
 
