@@ -3,6 +3,7 @@
 
 import ./flywheel { Driver, Lines, Report, Settings, TimerBits }
 import ./quadrature { lines_at }
+import ./simulator { Effort, Simulator }
 import ./timer { Timer }
 
 // A sample, with the count that the encoder was showing.
@@ -118,6 +119,23 @@ proof fn count_is_true(timer: Timer, bits: TimerBits, origin: Int, stamp: u32, g
   require timer.first_count == origin.floor_mod(1 << bits)
   require stamp == (origin + timer.now() + gap).floor_mod(1 << bits)
   claim timer.count_at(stamp) == timer.count + gap
+}
+
+// However long the row, neither the simulator nor `feed` uses the heap. `feed` can't claim that
+// itself, since the claim would forbid its callers' receivers to allocate too.
+pub fn readings_in_row(settings: Settings, efforts: [Effort]) -> Int {
+  claim never allocates
+
+  var wheel = Simulator(settings), driver = Driver(settings, 0, 0b00), readings = 0
+  for effort in efforts {
+    wheel.row(effort, batch => {
+      driver.feed(batch.stamps, batch.lines, (_, report) => {
+        if report.reading is not none { readings += 1 }
+      })
+    })
+  }
+
+  readings
 }
 
 // A law whose conditions no run could meet would be true of anything. So each is given a real run
