@@ -136,6 +136,7 @@ inline fn Driver.feed_block<n, E>(
   if block.edges != 0 and not @speedometer.is_gap_sound { return 0 }
 
   while block.edges != 0 and end >= @watch.due_count {
+    invariant block.edges == 0 or @speedometer.is_gap_sound
     decreases block.edges
 
     index = block.first_edge_within<n>(end - @watch.due_count, stamps, @timer) else break
@@ -155,6 +156,7 @@ inline fn Driver.feed_block<n, E>(
 inline fn Driver.skip<n>(edit self, block: Block, stamps: [u32], lines: [Lines], end: Count) {
   require stamps.size == n, lines.size == n
   proved require end >= @timer.count
+  proved require block.edges == 0 or @speedometer.is_gap_sound
 
   @decoder.skip(lines[n - 1], block.moved())
   @watch.turn_to(block.heading(@watch.heading))

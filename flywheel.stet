@@ -10,6 +10,7 @@ part feeding
 
 must only panic explicitly
 
+import ./model { Model }
 import ./quadrature {
   Decoder, both_changed, illegal_move, move_between, move_of, step_between, step_of,
 }
@@ -53,6 +54,29 @@ pub type Driver {
   claim @speedometer.is_idle()
     or @watch.stop_count <= @watch.edge_count + @speedometer.tuning.stop_after
 
+  // Nor does it sleep through an edge that completes a reading, or that ends a spoiled gap.
+  claim if @speedometer.is_gap_sound {
+    @watch.due_count <= @speedometer.reading_time() + @timer.first_count
+      and @watch.heading is -1 | 1
+  } else {
+    @watch.due_count <= @timer.count
+      and @watch.edge_count == @speedometer.last_edge_at + @timer.first_count
+  }
+
+// The driver as model.stet describes it.
+internal spec fn Driver.model(self) -> Model {
+  Model {
+    hertz: @hertz,
+    now: @timer.now(),
+    lines: @decoder.lines,
+    position: @decoder.position,
+    illegal_steps: @decoder.illegal_steps,
+    meter: @watch.model(@speedometer, @timer, @decoder.position),
+    smoother: @smoother,
+    detector: @detector,
+  }
+}
+
 pub fn lines_of(a: Bool, b: Bool) -> Lines { u8(Int(a) * 2 + Int(b)) }
 
 // Starts from a first sample, at position 0 and stopped.
@@ -78,6 +102,9 @@ pub inline fn Driver.push(edit self, stamp: u32, lines: Lines) -> Report {
 
   claim @timer.count == (old @timer).count_at(stamp)
   claim @timer.mask == old @timer.mask and @timer.first_count == old @timer.first_count
+
+  // The watch hides nothing: the driver does just what the model does.
+  claim identical((@model(), result), (old self).model().sample(@timer.now(), lines))
 
   // A sample is illegal exactly if both lines changed, and then it doesn't move the count.
   claim @decoder.lines == lines
@@ -116,6 +143,8 @@ pub inline fn Driver.push(edit self, stamp: u32, lines: Lines) -> Report {
 // Returns the same report. One that a call returns is in memory, and if `push` passed that on, the
 // caller's loop would have to store and load the empty report of every other sample too.
 inline fn Report.rebuilt(self) -> Report {
+  claim identical(result, self)
+
   Report {
     step: @step,
     reading: @reading.map(reading => Reading { ..reading, at: reading.at }),
@@ -146,6 +175,8 @@ pub inline fn Driver.feed<E>(
 // window, unless the wheel outruns the sampling, when most are one illegal step after another.
 fn Driver.examine(edit self, count: Count, lines: Lines) -> Report {
   proved require count >= @timer.count
+  claim @timer.count == count and @timer.is_same_as(old @timer)
+  claim identical((@model(), result), (old self).model().sample(@timer.now(), lines))
 
   moved = move_between(@decoder.lines, lines)
   if count < @watch.stop_count {
@@ -167,7 +198,9 @@ fn Driver.examine(edit self, count: Count, lines: Lines) -> Report {
 // Tells the speedometer of the new edge that the timer and the decoder are at, which ends a sound
 // gap.
 inline fn Driver.take_edge(edit self, moved: Heading) -> Report {
-  claim identical(@timer, old @timer)
+  proved require @speedometer.is_gap_sound and moved is -1 | 1
+  claim identical(@timer, old @timer) and @speedometer.is_gap_sound
+  claim identical((@model(), result), (old self).edge_taken(moved))
 
   step: Step = if moved > 0 { :forward } else { :back }
   @watch.turn_to(moved)
@@ -176,9 +209,18 @@ inline fn Driver.take_edge(edit self, moved: Heading) -> Report {
   @report(step, measurement else return Report { step })
 }
 
+spec fn Driver.edge_taken(self, moved: Heading) -> (Model, Report) {
+  edges = @decoder.position + Int(moved < 0) - @watch.known_edge
+  (meter, measurement) =
+    @speedometer.model().skipped(step_of(moved), edges, @timer.now()).measured()
+  Model { ..@model(), meter }.reported(step_of(moved), measurement)
+}
+
 // Brings the speedometer up to date, and then takes any sample at all.
 fn Driver.examine_in_full(edit self, count: Count, lines: Lines) -> Report {
   proved require count >= @timer.count
+  claim @timer.count == count and @timer.is_same_as(old @timer)
+  claim identical((@model(), result), (old self).model().sample(@timer.now(), lines))
 
   @watch.update(edit @speedometer, @timer, @decoder.position)
   @timer.advance_to(count)
@@ -190,6 +232,7 @@ fn Driver.examine_in_full(edit self, count: Count, lines: Lines) -> Report {
 
 inline fn Driver.report(edit self, step: Step, measurement: Measurement) -> Report {
   claim identical(self, Driver { ..old self, smoother: @smoother, detector: @detector })
+  claim identical((@model(), result), (old self).model().reported(step, measurement))
 
   @smoother.add(measurement)
   reading = Reading {

@@ -9,6 +9,7 @@
 
 must only panic explicitly
 
+import ./model { Meter }
 import ./quadrature { Step }
 import ./settings { Settings }
 import ./timer { Ticks, ticks_in }
@@ -46,7 +47,20 @@ pub type Speedometer {
   pub readonly span: Span = Span {},
 }
   claim @span.ticks <= @last_edge_at
-  claim if @mode == :stopped { @rpm == 0.0 }
+  claim if @mode == :stopped { identical(@rpm, 0.0) }
+
+pub spec fn Speedometer.model(self) -> Meter {
+  Meter {
+    tuning: @tuning,
+    mode: @mode,
+    rpm: @rpm,
+    heading: @heading,
+    last_edge_at: @last_edge_at,
+    is_gap_sound: @is_gap_sound,
+    counts: @span.counts,
+    ticks: @span.ticks,
+  }
+}
 
 pub fn Speedometer.new(settings: Settings) -> Speedometer {
   claim result.last_edge_at == 0
@@ -72,6 +86,7 @@ pub fn Speedometer.push(edit self, now: Ticks, step: Step) -> Measurement? {
   spec is_new_edge = step is :forward | :back and step == was.heading
   spec is_silent = now - was.last_edge_at >= was.tuning.stop_after
 
+  claim identical((@model(), result), was.model().sample(now, step))
   claim identical(@tuning, was.tuning)
   claim @last_edge_at == if is_new_edge { now } else { was.last_edge_at }
   claim @heading == if step is :forward | :back { step } else { was.heading }
@@ -160,6 +175,7 @@ pub inline fn Speedometer.end_gaps(edit self, now: Ticks, step: Step, edges: Int
   require now >= @last_edge_at
 
   claim identical(@tuning, old @tuning) and @last_edge_at == now
+  claim identical((@model(), result), (old self).model().skipped(step, edges, now).measured())
 
   // The driver calls this directly too, so it has `push`'s rules about the thresholds.
   claim if old @mode != :counting and @mode == :counting {

@@ -34,6 +34,11 @@ pub fn Timer.new(bits: TimerBits, stamp: u32) -> Timer {
 
 pub spec fn Timer.period(self) -> Int { @mask + 1 }
 
+// Whether this is the other timer, though perhaps at another time.
+pub spec fn Timer.is_same_as(self, other: Timer) -> Bool {
+  @mask == other.mask and @first_count == other.first_count
+}
+
 pub inline fn Timer.now(self) -> Ticks { @count - @first_count }
 
 // The count at a stamp that's less than one period after the latest. Since time is added up like

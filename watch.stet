@@ -8,7 +8,8 @@
 
 must only panic explicitly
 
-import ./quadrature { Move, illegal_move, move_of, step_of }
+import ./model { Meter }
+import ./quadrature { Move, Step, illegal_move, move_of, step_of }
 import ./speed { Speedometer }
 import ./timer { Count, Timer }
 
@@ -98,6 +99,13 @@ pub fn Watch.update(self, edit speedometer: Speedometer, timer: Timer, position:
   edges = if speedometer.is_gap_sound { @edges_to(position) } else { 0 }
   heading = if @heading == no_heading { :still } else { step_of(@heading) }
   speedometer.skip(heading, edges, @edge_count - timer.first_count)
+}
+
+// What the speedometer would hold if it had seen every sample.
+pub spec fn Watch.model(self, speedometer: Speedometer, timer: Timer, position: Int) -> Meter {
+  heading: Step = if @heading == no_heading { :still } else { step_of(@heading) }
+  edges = if speedometer.is_gap_sound { position + Int(@heading < 0) - @known_edge } else { 0 }
+  speedometer.model().skipped(heading, edges, @edge_count - timer.first_count)
 }
 
 // An edge's number is the position just above it, so chatter doesn't change this.

@@ -1,0 +1,129 @@
+// What the driver does with a sample, for the claims. None of this is built.
+//
+// The model takes every sample in full, and is given its true time, so it has no watch, no blocks
+// and no timer to wrap. It shares the table of steps, the smoother and the stroke detector with the
+// driver, and those have claims of their own.
+
+import ./flywheel { Reading, Report }
+import ./quadrature { Lines, Step, step_between }
+import ./smoothing { Smoother }
+import ./speed { Measurement, Mode, Tuning }
+import ./strokes { Point, StrokeDetector }
+import ./timer { Hertz, duration_of }
+
+// The model's speedometer. Its span is the `counts` and `ticks` since the last reading.
+pub spec data Meter {
+  tuning: Tuning,
+  mode: Mode = :stopped,
+  rpm: F64 = 0.0,
+  heading: Step = :still,
+  last_edge_at: Int = 0,
+  is_gap_sound: Bool = false,
+  counts: Int = 0,
+  ticks: Int = 0,
+}
+
+pub spec fn Meter.is_new_edge(self, step: Step) -> Bool {
+  step is :forward | :back and step == @heading
+}
+
+pub spec fn Meter.is_silent(self, now: Int) -> Bool { now - @last_edge_at >= @tuning.stop_after }
+
+pub spec fn Meter.ticks_needed(self) -> Int {
+  if @mode == :counting { @tuning.window } else { 1 }
+}
+
+pub spec fn Meter.sample(self, now: Int, step: Step) -> (Meter, Measurement?) {
+  if @is_silent(now) {
+    stopped = Meter { tuning: @tuning, heading: @heading, last_edge_at: @last_edge_at }
+    stop = Measurement { rpm: 0.0, ticks: 0, mode: :stopped }
+    return (stopped.moved(now, step), if @mode == :stopped { none } else { some(stop) })
+  }
+
+  if @is_new_edge(step) and @is_gap_sound {
+    @moved(now, step).measured()
+  } else {
+    (@moved(now, step), none)
+  }
+}
+
+// A new edge adds its gap to the span, unless a stop or an illegal step has spoiled that.
+pub spec fn Meter.moved(self, now: Int, step: Step) -> Meter {
+  if step == :still { return self }
+  if step == :illegal { return Meter { ..self, is_gap_sound: false } }
+  if step != @heading { return Meter { ..self, heading: step } }
+  if not @is_gap_sound {
+    return Meter { ..self, last_edge_at: now, is_gap_sound: true }
+  }
+
+  Meter {
+    ..self,
+    last_edge_at: now,
+    counts: @counts + counts_in(step),
+    ticks: @ticks + now - @last_edge_at,
+  }
+}
+
+// The meter after some samples that spoil no gap and give no reading, given the heading after them,
+// their net count of new edges, and the time of the latest new edge so far.
+pub spec fn Meter.skipped(self, heading: Step, edges: Int, last_edge_at: Int) -> Meter {
+  ticks = @ticks + last_edge_at - @last_edge_at
+  Meter { ..self, heading, last_edge_at, counts: @counts + edges, ticks }
+}
+
+// Turns the span into a reading, if it's long enough.
+pub spec fn Meter.measured(self) -> (Meter, Measurement?) {
+  if @ticks < @ticks_needed() { return (self, none) }
+
+  rpm = @tuning.unit_rpm * F64(narrow(@counts)) / F64(narrow(@ticks))
+  if @mode != :counting and rpm.abs() >= @tuning.count_from_rpm {
+    return (Meter { ..self, mode: :counting }, none)
+  }
+
+  used: Mode = if @mode == :counting { :counting } else { :timing }
+  next: Mode = if rpm.abs() <= @tuning.time_from_rpm { :timing } else { used }
+  measurement = Measurement { rpm, ticks: narrow(@ticks), mode: used }
+  (Meter { ..self, mode: next, rpm, counts: 0, ticks: 0 }, measurement)
+}
+
+pub spec fn counts_in(step: Step) -> Int {
+  if step == :forward { 1 } else if step == :back { -1 } else { 0 }
+}
+
+// The driver panics if a total outgrows 64 bits, so it doesn't matter what the model does then.
+pub spec fn narrow(total: Int) -> Int { max(Int.min_value(), min(total, Int.max_value())) }
+
+pub spec data Model {
+  hertz: Hertz,
+  now: Int = 0,
+  lines: Lines,
+  position: Int = 0,
+  illegal_steps: Int = 0,
+  meter: Meter,
+  smoother: Smoother,
+  detector: StrokeDetector,
+}
+
+pub spec fn Model.sample(self, now: Int, lines: Lines) -> (Model, Report) {
+  step = step_between(@lines, lines)
+  (meter, measurement) = @meter.sample(now, step)
+  position = @position + counts_in(step)
+  illegal_steps = @illegal_steps + Int(step == :illegal)
+  Model { ..self, now, lines, position, illegal_steps, meter }.reported(step, measurement)
+}
+
+// A measurement goes to the smoother, and the smoothed speed goes to the detector without its sign.
+pub spec fn Model.reported(self, step: Step, measured: Measurement?) -> (Model, Report) {
+  measurement = measured else return (self, Report { step })
+  var smoother = @smoother, detector = @detector
+  smoother.add(measurement)
+  at = duration_of(narrow(max(@now, 0)), @hertz)
+  reading = Reading { at, rpm: measurement.rpm, smoothed_rpm: smoother.rpm, mode: measurement.mode }
+  if measurement.mode == :stopped {
+    stroke = detector.stop()
+    return (Model { ..self, smoother, detector }, Report { step, reading, stroke })
+  }
+
+  stroke = detector.push(Point { at, rpm: smoother.rpm.abs(), position: narrow(@position) })
+  (Model { ..self, smoother, detector }, Report { step, reading, stroke })
+}
