@@ -82,6 +82,8 @@ pub fn lines_of(a: Bool, b: Bool) -> Lines { u8(Int(a) * 2 + Int(b)) }
 // Starts from a first sample, at position 0 and stopped.
 pub fn Driver.new(chosen: Settings, stamp: u32, lines: Lines) -> Driver {
   claim never allocates
+  claim identical(result.model(), Model(chosen, lines))
+  claim result.timer.period() == 1 << chosen.timer_bits and result.timer.first_count == stamp
 
   (first_timer, speedometer) = (Timer(chosen.timer_bits, stamp), Speedometer(chosen))
   Driver {
@@ -130,6 +132,43 @@ pub inline fn Driver.push(edit self, stamp: u32, lines: Lines) -> Report {
   claim if not is_silent and was.mode() != :stopped { @mode() != :stopped }
   claim if not is_new_edge and not is_silent {
     result.reading is none and identical(@rpm(), was.rpm()) and @mode() == was.mode()
+  }
+
+  // A stop is reported once, as it happens, and clears the smoothed speed too.
+  claim (result.reading?.mode == :stopped) == (is_silent and was.mode() != :stopped)
+  claim if result.reading is some(reading) and reading.mode == :stopped {
+    reading.rpm == 0.0 and reading.smoothed_rpm == 0.0
+  }
+
+  // The getters show the latest reading, which has its own sample's time.
+  claim if result.reading is some(reading) {
+    identical((reading.rpm, reading.smoothed_rpm), (@rpm(), @smoothed_rpm()))
+      and reading.at == @elapsed()
+  } else {
+    identical((@rpm(), @smoothed_rpm()), (was.rpm(), was.smoothed_rpm()))
+  }
+
+  // Counting begins only at an edge that reaches the upper threshold, and gives way to timing only
+  // with a reading that's down to the lower one. Neither method is kept past its threshold.
+  spec tuning = was.speedometer.tuning
+  claim if was.mode() != :counting and @mode() == :counting {
+    is_new_edge and tuning.rpm_of(@speedometer.span).abs() >= tuning.count_from_rpm
+  }
+
+  claim if was.mode() == :counting and not is_silent {
+    (@mode() == :timing)
+      == (result.reading is some(reading) and reading.rpm.abs() <= tuning.time_from_rpm)
+  }
+
+  claim if result.reading is some(reading) and reading.mode != :stopped {
+    (reading.mode == :counting) == (was.mode() == :counting)
+      and (reading.mode == :counting or not (reading.rpm.abs() >= tuning.count_from_rpm))
+  }
+
+  // A stroke is counted exactly when it's reported, which is always with a reading.
+  claim @stroke_count() == was.stroke_count() + Int(result.stroke is not none)
+  claim if result.stroke is some(stroke) {
+    stroke.number == @stroke_count() and result.reading is not none
   }
 
   moved = move_between(@decoder.lines, lines)

@@ -6,10 +6,11 @@
 
 import ./flywheel { Reading, Report }
 import ./quadrature { Lines, Step, step_between }
+import ./settings { Settings }
 import ./smoothing { Smoother }
 import ./speed { Measurement, Mode, Tuning }
 import ./strokes { Point, StrokeDetector }
-import ./timer { Hertz, duration_of }
+import ./timer { Hertz, duration_of, ticks_in }
 
 // The model's speedometer. Its span is the `counts` and `ticks` since the last reading.
 pub spec data Meter {
@@ -102,6 +103,25 @@ pub spec data Model {
   meter: Meter,
   smoother: Smoother,
   detector: StrokeDetector,
+}
+
+pub spec fn Model.new(settings: Settings, lines: Lines) -> Model {
+  hertz = settings.timer_hertz
+  tuning = Tuning {
+    unit_rpm: 60.0 * F64(hertz) / F64(settings.counts_per_turn),
+    count_from_rpm: settings.count_from_rpm,
+    time_from_rpm: settings.time_from_rpm,
+    window: ticks_in(settings.window, hertz),
+    stop_after: ticks_in(settings.stop_after, hertz),
+  }
+
+  Model {
+    hertz,
+    lines,
+    meter: Meter { tuning },
+    smoother: Smoother(ticks_in(settings.smoothing, hertz)),
+    detector: StrokeDetector(settings),
+  }
 }
 
 pub spec fn Model.sample(self, now: Int, lines: Lines) -> (Model, Report) {

@@ -219,4 +219,4 @@ fn Speedometer.ticks_needed(self) -> Ticks {
   if @mode == :counting { @tuning.window } else { 1 }
 }
 
-fn Tuning.rpm_of(self, span: Span) -> F64 { @unit_rpm * F64(span.counts) / F64(span.ticks) }
+pub fn Tuning.rpm_of(self, span: Span) -> F64 { @unit_rpm * F64(span.counts) / F64(span.ticks) }

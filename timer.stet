@@ -84,12 +84,15 @@ pub fn ticks_between(earlier: u32, later: u32, mask: u32) -> u32 {
 // Rounds up, so a wait is never cut short. One that's too long to count never ends.
 pub fn ticks_in(duration: Duration, hertz: Hertz) -> Ticks {
   require duration >= 0s
+  claim result == min((duration.micros() * hertz).ceil_div(1_000_000), Int.max_value())
 
   Ticks(duration.micros().mul_div(hertz, 1_000_000, :ceiling) else Int.max_value())
 }
 
 // Rounds down. Like any Duration, the result stops at about 36,000 years.
 pub inline fn duration_of(ticks: Ticks, hertz: Hertz) -> Duration {
+  claim result.micros() == min(ticks * 1_000_000 / hertz, 1 << 60)
+
   // For 13 days at 1 MHz, the product is small enough for a plain division.
   if ticks >= 1 << 40 { return long_duration_of(ticks, hertz) }
   ticks * 1_000_000 / hertz * 1us
