@@ -72,8 +72,8 @@ internal spec fn Driver.model(self) -> Model {
     position: @decoder.position,
     illegal_steps: @decoder.illegal_steps,
     meter: @watch.model(@speedometer, @timer, @decoder.position),
-    smoother: @smoother,
-    detector: @detector,
+    average: @smoother.model(),
+    rower: @detector.model(),
   }
 }
 

@@ -1,15 +1,14 @@
 // What the driver does with a sample, for the claims. None of this is built.
 //
 // The model takes every sample in full, and is given its true time, so it has no watch, no blocks
-// and no timer to wrap. It shares the table of steps, the smoother and the stroke detector with the
-// driver, and those have claims of their own.
+// and no timer to wrap. The only code that it shares with the driver is `step_between`, `ticks_in`
+// and `duration_of`, whose claims say exactly what they return.
 
 import ./flywheel { Reading, Report }
 import ./quadrature { Lines, Step, step_between }
 import ./settings { Settings }
-import ./smoothing { Smoother }
 import ./speed { Measurement, Mode, Tuning }
-import ./strokes { Point, StrokeDetector }
+import ./strokes { Phase, Point, Stroke }
 import ./timer { Hertz, duration_of, ticks_in }
 
 // The model's speedometer. Its span is the `counts` and `ticks` since the last reading.
@@ -91,6 +90,71 @@ pub spec fn counts_in(step: Step) -> Int {
   if step == :forward { 1 } else if step == :back { -1 } else { 0 }
 }
 
+// The model's smoother.
+pub spec data Average { time_constant: Int, rpm: F64 = 0.0, memory: Int = 0 }
+
+pub spec fn Average.added(self, reading: Measurement) -> Average {
+  if reading.mode == :stopped { return Average { time_constant: @time_constant } }
+
+  weight = F64(reading.ticks) / (F64(narrow(@memory)) + F64(reading.ticks))
+  Average {
+    ..self,
+    rpm: @rpm * (1.0 - weight) + reading.rpm * weight,
+    memory: min(@memory + reading.ticks, @time_constant),
+  }
+}
+
+// The model's stroke detector.
+pub spec data Rower {
+  swing_rpm: F64,
+  swing_fraction: F64,
+  plateau: Duration,
+  phase: Phase = :stopped,
+  strokes: Int = 0,
+  last_catch_at: Duration? = none,
+}
+
+pub spec fn Rower.swing(self, rpm: F64) -> F64 { max(@swing_rpm, rpm * @swing_fraction) }
+
+pub spec fn Rower.seen_at(self, point: Point) -> (Rower, Stroke?) {
+  recovering = Rower { ..self, phase: :recovery(point) }
+  match @phase {
+    :stopped => (recovering, none)
+    :recovery(lowest) if point.rpm <= lowest.rpm => (recovering, none)
+    :recovery(lowest) if point.rpm > lowest.rpm + @swing(lowest.rpm) =>
+      (Rower { ..self, phase: :drive(lowest, point) }, none)
+    :recovery(_) => (self, none)
+    :drive(lowest, highest) if point.rpm > highest.rpm =>
+      (Rower { ..self, phase: :drive(lowest, point) }, none)
+    :drive(lowest, highest) => {
+      has_fallen = point.rpm < highest.rpm - @swing(highest.rpm)
+      if not has_fallen and point.at - highest.at < @plateau { return (self, none) }
+      counted = Rower { ..recovering, strokes: @strokes + 1, last_catch_at: lowest.at }
+      (counted, @stroke(lowest, highest))
+    }
+  }
+}
+
+pub spec fn Rower.stopped(self) -> (Rower, Stroke?) {
+  resting = Rower { ..self, phase: :stopped, last_catch_at: none }
+  :drive(lowest, highest) = @phase else return (resting, none)
+  (Rower { ..resting, strokes: @strokes + 1 }, @stroke(lowest, highest))
+}
+
+spec fn Rower.stroke(self, lowest: Point, highest: Point) -> Stroke {
+  Stroke {
+    number: narrow(@strokes + 1),
+    catch_at: lowest.at,
+    drive: highest.at - lowest.at,
+    drive_counts: narrow(
+      max(highest.position - lowest.position, lowest.position - highest.position)
+    ),
+    catch_rpm: lowest.rpm,
+    peak_rpm: highest.rpm,
+    period: if @last_catch_at is some(at) { some(lowest.at - at) } else { none },
+  }
+}
+
 // The driver panics if a total outgrows 64 bits, so it doesn't matter what the model does then.
 pub spec fn narrow(total: Int) -> Int { max(Int.min_value(), min(total, Int.max_value())) }
 
@@ -101,8 +165,8 @@ pub spec data Model {
   position: Int = 0,
   illegal_steps: Int = 0,
   meter: Meter,
-  smoother: Smoother,
-  detector: StrokeDetector,
+  average: Average,
+  rower: Rower,
 }
 
 pub spec fn Model.new(settings: Settings, lines: Lines) -> Model {
@@ -119,8 +183,12 @@ pub spec fn Model.new(settings: Settings, lines: Lines) -> Model {
     hertz,
     lines,
     meter: Meter { tuning },
-    smoother: Smoother(ticks_in(settings.smoothing, hertz)),
-    detector: StrokeDetector(settings),
+    average: Average { time_constant: ticks_in(settings.smoothing, hertz) },
+    rower: Rower {
+      swing_rpm: settings.swing_rpm,
+      swing_fraction: settings.swing_fraction,
+      plateau: settings.plateau,
+    },
   }
 }
 
@@ -135,15 +203,10 @@ pub spec fn Model.sample(self, now: Int, lines: Lines) -> (Model, Report) {
 // A measurement goes to the smoother, and the smoothed speed goes to the detector without its sign.
 pub spec fn Model.reported(self, step: Step, measured: Measurement?) -> (Model, Report) {
   measurement = measured else return (self, Report { step })
-  var smoother = @smoother, detector = @detector
-  smoother.add(measurement)
+  average = @average.added(measurement)
   at = duration_of(narrow(max(@now, 0)), @hertz)
-  reading = Reading { at, rpm: measurement.rpm, smoothed_rpm: smoother.rpm, mode: measurement.mode }
-  if measurement.mode == :stopped {
-    stroke = detector.stop()
-    return (Model { ..self, smoother, detector }, Report { step, reading, stroke })
-  }
-
-  stroke = detector.push(Point { at, rpm: smoother.rpm.abs(), position: narrow(@position) })
-  (Model { ..self, smoother, detector }, Report { step, reading, stroke })
+  reading = Reading { at, rpm: measurement.rpm, smoothed_rpm: average.rpm, mode: measurement.mode }
+  point = Point { at, rpm: average.rpm.abs(), position: narrow(@position) }
+  (rower, stroke) = if reading.mode == :stopped { @rower.stopped() } else { @rower.seen_at(point) }
+  (Model { ..self, average, rower }, Report { step, reading, stroke })
 }

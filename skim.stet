@@ -47,6 +47,26 @@ pub spec fn gap_before(index: Int, stamps: [u32], timer: Timer) -> u32 {
   stamps[index] -% if index == 0 { u32.wrap(timer.count) } else { stamps[index - 1] }
 }
 
+pub spec fn Block.is_of(
+  self,
+  stamps: [u32],
+  lines: [Lines],
+  timer: Timer,
+  last_lines: Lines,
+  heading: Heading,
+) -> Bool {
+  n = stamps.size
+  lines.size == n
+    and @forward & @back == 0
+    and every k in 0..n { gap_before(k, stamps, timer) & timer.mask <= timer.mask / n }
+    and every k in 0..n { move_into(k, lines, last_lines) != illegal_move }
+    and every k in 0..64 {
+      has_bit(@forward, k) == (k < n and move_into(k, lines, last_lines) == 1)
+        and has_bit(@back, k) == (k < n and move_into(k, lines, last_lines) == -1)
+        and has_bit(@edges, k) == @repeats(k, heading)
+    }
+}
+
 // The other arguments describe the sample before the block. Returns none if a step is illegal, or
 // if the samples may be too far apart.
 pub inline fn Block.of<n>(
@@ -57,18 +77,7 @@ pub inline fn Block.of<n>(
   heading: Heading,
 ) -> Block? {
   require stamps.size == n, lines.size == n
-  claim if result is some(block) {
-    block.forward & block.back == 0
-      and every k in 0..n {
-        gap_before(k, stamps, timer) & timer.mask <= timer.mask / u32(n)
-      }
-      and every k in 0..n { move_into(k, lines, last_lines) != illegal_move }
-      and every k in 0..64 {
-        has_bit(block.forward, k) == (k < n and move_into(k, lines, last_lines) == 1)
-          and has_bit(block.back, k) == (k < n and move_into(k, lines, last_lines) == -1)
-          and has_bit(block.edges, k) == block.repeats(k, heading)
-      }
-  }
+  claim if result is some(block) { block.is_of(stamps, lines, timer, last_lines, heading) }
 
   if not are_close<n>(stamps, timer) { return none }
 
@@ -199,6 +208,7 @@ pub inline fn Block.split_through(edit self, index: Size) -> Int {
   require index < 64
   claim if has_bit(old @edges, index) { @edges < old @edges } by bits
   claim result == (old self).first(index + 1).moved()
+  claim if old @forward & old @back == 0 { @forward & @back == 0 }
   claim every k in 0..64 {
     has_bit(@forward, k) == (k > index and has_bit(old @forward, k))
       and has_bit(@back, k) == (k > index and has_bit(old @back, k))

@@ -3,6 +3,7 @@
 
 must only panic explicitly
 
+import ./model { Average }
 import ./speed { Measurement }
 import ./timer { Ticks }
 
@@ -15,9 +16,15 @@ pub type Smoother {
   memory: Ticks = 0,
 } where memory <= time_constant
 
+pub spec fn Smoother.model(self) -> Average {
+  Average { time_constant: @time_constant, rpm: @rpm, memory: @memory }
+}
+
 pub fn Smoother.new(time_constant: Ticks) -> Smoother { Smoother { time_constant } }
 
 pub fn Smoother.add(edit self, reading: Measurement) {
+  claim identical(@model(), (old self).model().added(reading))
+
   if reading.mode == :stopped {
     (@rpm, @memory) = (0.0, 0)
     return

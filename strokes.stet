@@ -4,6 +4,7 @@
 
 must only panic explicitly
 
+import ./model { Rower }
 import ./settings { Settings }
 
 // A stroke is measured from its lowest speed to its highest.
@@ -37,6 +38,17 @@ pub type StrokeDetector {
 }
   claim if @phase is :drive(lowest, highest) { highest.rpm > lowest.rpm + @swing(lowest) }
 
+pub spec fn StrokeDetector.model(self) -> Rower {
+  Rower {
+    swing_rpm: @swing_rpm,
+    swing_fraction: @swing_fraction,
+    plateau: @plateau,
+    phase: @phase,
+    strokes: @count,
+    last_catch_at: @last_catch_at,
+  }
+}
+
 pub fn StrokeDetector.new(settings: Settings) -> StrokeDetector {
   StrokeDetector {
     swing_rpm: settings.swing_rpm,
@@ -47,6 +59,8 @@ pub fn StrokeDetector.new(settings: Settings) -> StrokeDetector {
 
 // Returns a stroke as soon as its drive is seen to be over.
 pub fn StrokeDetector.push(edit self, point: Point) -> Stroke? {
+  claim identical((@model(), result), (old self).model().seen_at(point))
+
   // A stroke comes only from a drive, and ends that drive, so none is counted twice or dropped.
   claim (result is not none) == (old @phase is :drive(_, _) and @phase is not :drive(_, _))
   claim @count == old @count + if result is none { 0 } else { 1 }
@@ -81,6 +95,7 @@ pub fn StrokeDetector.push(edit self, point: Point) -> Stroke? {
 
 // The wheel has stopped. Returns the stroke that this cut short, if there was one.
 pub fn StrokeDetector.stop(edit self) -> Stroke? {
+  claim identical((@model(), result), (old self).model().stopped())
   claim (result is not none) == (old @phase is :drive(_, _)) and @phase is :stopped
   claim @count == old @count + if result is none { 0 } else { 1 }
   claim if result is some(stroke) { stroke.number == @count }

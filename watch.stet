@@ -18,6 +18,10 @@ pub type Heading = Move where it != 0
 
 const no_heading = illegal_move
 
+pub spec fn step_for(heading: Heading) -> Step {
+  if heading == no_heading { :still } else { step_of(heading) }
+}
+
 pub type Watch {
   pub readonly heading: Heading,
   pub readonly edge_count: Count,
@@ -103,9 +107,8 @@ pub fn Watch.update(self, edit speedometer: Speedometer, timer: Timer, position:
 
 // What the speedometer would hold if it had seen every sample.
 pub spec fn Watch.model(self, speedometer: Speedometer, timer: Timer, position: Int) -> Meter {
-  heading: Step = if @heading == no_heading { :still } else { step_of(@heading) }
   edges = if speedometer.is_gap_sound { position + Int(@heading < 0) - @known_edge } else { 0 }
-  speedometer.model().skipped(heading, edges, @edge_count - timer.first_count)
+  speedometer.model().skipped(step_for(@heading), edges, @edge_count - timer.first_count)
 }
 
 // An edge's number is the position just above it, so chatter doesn't change this.
