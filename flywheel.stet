@@ -6,7 +6,7 @@
 
 pub module
 
-part feeding
+part feeding, proofs/feeding
 
 must only panic explicitly
 
@@ -14,13 +14,18 @@ import ./model { Model }
 import ./quadrature {
   Decoder, both_changed, illegal_move, move_between, move_of, step_between, step_of,
 }
+import ./proofs/blocks { block_has_samples, has_samples, no_new_edge, steps_add_up }
+import ./proofs/runs {
+  count_at_sample, quiet_stretch, quietly, sample_follows_track, stamps_give_gap, time_never_falls,
+}
+import ./run { Journal, News, Run, track_of }
 import ./settings
 import ./skim { Block, long_block, short_block }
 import ./smoothing { Smoother }
 import ./speed { Measurement, Speedometer }
 import ./strokes { Point, StrokeDetector }
 import ./timer { Count, Timer, duration_of, ticks_in, to_count }
-import ./watch { Heading, Watch }
+import ./watch { Heading, Watch, step_for }
 
 pub type Lines = quadrature.Lines
 pub type Step = quadrature.Step
@@ -75,6 +80,18 @@ internal spec fn Driver.model(self) -> Model {
     average: @smoother.model(),
     rower: @detector.model(),
   }
+}
+
+internal spec fn Driver.run_over(self, stamps: [u32], lines: [Lines]) -> Run {
+  Run { start: @model(), timer: @timer, stamps, lines }
+}
+
+// Whether the driver is just as the model is after this many of a run's samples.
+internal spec fn Driver.is_at(self, run: Run, count: Int) -> Bool {
+  count >= 0
+    and identical(@model(), run.after(count))
+    and track_of(@model()) == run.track(count)
+    and @timer.is_same_as(run.timer)
 }
 
 pub fn lines_of(a: Bool, b: Bool) -> Lines { u8(Int(a) * 2 + Int(b)) }
@@ -201,13 +218,32 @@ pub inline fn Driver.feed<E>(
   receive: fn(Size, Report) fails E,
 ) fails E {
   require stamps.size == lines.size
+  claim if succeeds { @is_at((old self).run_over(stamps, lines), stamps.size) }
 
-  if stamps.size < short_block { return @push_each(stamps, lines, 0, receive) }
+  var journal: ProofOnly<Journal> = proof_only(Journal { run: @run_over(stamps, lines) })
+  @feed_with_journal(stamps, lines, edit journal, receive)
+}
+
+// `feed`, with a record of its calls of `receive` for the claims. That costs nothing as it runs.
+internal inline fn Driver.feed_with_journal<E>(
+  edit self,
+  stamps: [u32],
+  lines: [Lines],
+  edit journal: ProofOnly<Journal>,
+  receive: fn(Size, Report) fails E,
+) fails E {
+  require stamps.size == lines.size
+  proved require @is_ready(journal, 0, stamps, lines)
+  claim @has_kept(journal, old journal)
+  claim if succeeds { journal.taken == stamps.size } else { journal.ends_at_news() }
+
+  if stamps.size < short_block { return @push_each(stamps, lines, 0, edit journal, receive) }
 
   // Most short buffers have nothing to report, and that's worth finding out before any other work.
-  is_skimmed = stamps.size < long_block and @skim_short(stamps[..short_block], lines[..short_block])
+  is_skimmed = stamps.size < long_block
+    and @skim_short(stamps[..short_block], lines[..short_block], edit journal)
   from = if is_skimmed { short_block } else { 0 }
-  if from < stamps.size { @feed_from(stamps, lines, from, receive) }
+  if from < stamps.size { @feed_from(stamps, lines, from, edit journal, receive) }
 }
 
 // Takes a sample that the watch has picked out. Nearly all of those are the edge that ends a
@@ -239,6 +275,9 @@ fn Driver.examine(edit self, count: Count, lines: Lines) -> Report {
 inline fn Driver.take_edge(edit self, moved: Heading) -> Report {
   proved require @speedometer.is_gap_sound and moved is -1 | 1
   claim identical(@timer, old @timer) and @speedometer.is_gap_sound
+  claim identical(@decoder, old @decoder) and @watch.heading == moved
+  claim @watch.edge_count == @timer.count
+    and identical(@speedometer.tuning, old @speedometer.tuning)
   claim identical((@model(), result), (old self).edge_taken(moved))
 
   step: Step = if moved > 0 { :forward } else { :back }

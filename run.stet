@@ -58,6 +58,16 @@ pub spec fn Run.news(self, count: Int) -> [News] {
   @news(count - 1) + [News { index: count - 1, report }]
 }
 
+// How far `feed` has got through a run, and what it has told its receiver.
+pub spec data Journal { run: Run, taken: Int = 0, told: List<News> = [] }
+
+pub spec fn Journal.at(self, taken: Int) -> Journal { Journal { ..self, taken } }
+
+// Whether the last sample that was taken is the last that the receiver was told of.
+pub spec fn Journal.ends_at_news(self) -> Bool {
+  @told.last() is some(news) and news.index == @taken - 1
+}
+
 // The part of the model that follows from the steps alone, whatever readings there are.
 pub spec data Track { now: Int, lines: Lines, position: Int, heading: Step, last_edge_at: Int }
 
@@ -71,25 +81,24 @@ pub spec fn track_of(model: Model) -> Track {
   }
 }
 
+pub spec fn Track.next(self, now: Int, lines: Lines) -> Track {
+  step = step_between(@lines, lines)
+  is_move = step is :forward | :back
+  Track {
+    now,
+    lines,
+    position: @position + counts_in(step),
+    heading: if is_move { step } else { @heading },
+    last_edge_at: if is_move and step == @heading { now } else { @last_edge_at },
+  }
+}
+
 pub spec fn Run.track(self, count: Int) -> Track {
   decreases max(count, 0)
   claim result.now == @time(count)
 
   if count <= 0 { return track_of(@start) }
-  before = @track(count - 1)
-  step = step_between(before.lines, @lines_at(count - 1))
-  is_move = step is :forward | :back
-  Track {
-    now: @time(count),
-    lines: @lines_at(count - 1),
-    position: before.position + counts_in(step),
-    heading: if is_move { step } else { before.heading },
-    last_edge_at: if is_move and step == before.heading {
-      @time(count)
-    } else {
-      before.last_edge_at
-    },
-  }
+  @track(count - 1).next(@time(count), @lines_at(count - 1))
 }
 
 pub spec fn Run.step(self, index: Int) -> Step {

@@ -51,7 +51,8 @@ pub inline fn Timer.count_at(self, stamp: u32) -> u64 {
 
 // The same, for a sample in a block whose last count is known.
 pub inline fn Timer.count_up_to(self, end: Count, stamp: u32) -> Count {
-  claim @count <= result <= end
+  proved require @count_at(stamp) <= end
+  claim @count <= result <= end and result == @count_at(stamp)
 
   count = @count_at(stamp)
   if count > u64(end) { panic("a block's samples are in order") }

@@ -72,6 +72,11 @@ pub proof fn stamps_give_gap(run: Run, earlier: Int, later: Int) {
     == run.time(later + 1) - run.time(earlier + 1)
 }
 
+pub proof fn sample_follows_track(model: Model, now: Int, lines: Lines) {
+  claim track_of(model.sample(now, lines).0) == track_of(model).next(now, lines)
+  claim model.sample(now, lines).1.step == step_between(model.lines, lines)
+}
+
 // The model once it has come to this track, by samples that had no news.
 pub spec fn quietly(model: Model, track: Track) -> Model {
   crossed = track.position
