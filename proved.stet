@@ -1,8 +1,12 @@
 // Laws about whole runs of samples. This file is only here for its proofs, and the package's users
 // can't import it.
 
-import ./flywheel { Driver, Lines, Report, Settings, TimerBits }
+import ./flywheel { Driver, Lines, Report, Settings, TimerBits, sample_is_next }
+import ./laws { buffer_continues_run }
+import ./model { Model }
+import ./proofs/runs { run_follows_track }
 import ./quadrature { lines_at }
+import ./run { Run }
 import ./simulator { Effort, Simulator }
 import ./timer { Timer }
 
@@ -119,6 +123,56 @@ proof fn count_is_true(timer: Timer, bits: TimerBits, origin: Int, stamp: u32, g
   require timer.first_count == origin.floor_mod(1 << bits)
   require stamp == (origin + timer.now() + gap).floor_mod(1 << bits)
   claim timer.count_at(stamp) == timer.count + gap
+}
+
+// A new driver takes a run of samples in any mix of `feed` and `push`. `sizes` has the size of the
+// buffer that would begin at each sample, or 0 for a push. It ends as the model does, so each law
+// in laws.stet holds of it.
+pub fn take_in_pieces(
+  settings: Settings,
+  first_stamp: u32,
+  first_lines: Lines,
+  stamps: [u32],
+  lines: [Lines],
+  sizes: [Size],
+) -> Driver {
+  require stamps.size == lines.size
+
+  spec run = new_run(settings, first_stamp, first_lines, stamps, lines)
+  claim identical(result.model(), run.after(stamps.size))
+
+  var driver = Driver(settings, first_stamp, first_lines), at: Size = 0
+  proof unfold run.after(0)
+  while at < stamps.size {
+    invariant at <= stamps.size and driver.is_at(run, at)
+
+    spec before = driver
+    size = min(sizes.get(at) else stamps.size, stamps.size - at)
+    if size == 0 {
+      _report = driver.push(stamps[at], lines[at])
+      proof sample_is_next(before, driver, _report, run, at)
+      at += 1
+    } else {
+      driver.feed(stamps[at..at + size], lines[at..at + size], (_, _) => {})
+      spec buffer = before.run_over(stamps[at..at + size], lines[at..at + size])
+      proof buffer_continues_run(run, at, buffer, size)
+      at += size
+      proof run_follows_track(run, at)
+    }
+  }
+
+  driver
+}
+
+spec fn new_run(
+  settings: Settings,
+  first_stamp: u32,
+  first_lines: Lines,
+  stamps: [u32],
+  lines: [Lines],
+) -> Run {
+  timer = Timer(settings.timer_bits, first_stamp)
+  Run { start: Model(settings, first_lines), timer, stamps, lines }
 }
 
 // However long the row, neither the simulator nor `feed` uses the heap. `feed` can't claim that

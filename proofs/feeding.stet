@@ -52,7 +52,13 @@ proof fn sample_is_in_run(driver: Driver, report: Report, run: Run, index: Int) 
   unfold run.report(index)
 }
 
-proof fn sample_is_next(before: Driver, driver: Driver, report: Report, run: Run, index: Int) {
+internal proof fn sample_is_next(
+  before: Driver,
+  driver: Driver,
+  report: Report,
+  run: Run,
+  index: Int,
+) {
   require before.is_at(run, index), driver.timer.is_same_as(before.timer)
   require driver.timer.count == before.timer.count_at(run.stamp(index))
   require identical(

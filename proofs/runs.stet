@@ -2,7 +2,7 @@
 
 import ../flywheel { Report }
 import ../model { Meter, Model, counts_in }
-import ../quadrature { Lines, step_between }
+import ../quadrature { Lines, lines_at, step_between }
 import ../run { Run, Track, track_of }
 import ../timer { Timer, ticks_between }
 
@@ -46,6 +46,14 @@ proof fn stamp_stands_for_time(timer: Timer, time: Int, stamp: u32, later: u32) 
   }
 }
 
+pub proof fn true_gap(timer: Timer, time: Int, later: Int, stamp: u32) {
+  require stamp == (timer.first_count + later).floor_mod(timer.period())
+  require 0 <= later - time < timer.period()
+  claim (stamp - timer.first_count - time).floor_mod(timer.period()) == later - time by {
+    cases timer.mask.bit_width()
+  }
+}
+
 // A timer can jump straight to any sample that's within a period of it.
 pub proof fn count_at_sample(run: Run, timer: Timer, from: Int, index: Int) {
   require timer.is_same_as(run.timer), timer.now() == run.time(from)
@@ -75,6 +83,26 @@ pub proof fn stamps_give_gap(run: Run, earlier: Int, later: Int) {
 pub proof fn sample_follows_track(model: Model, now: Int, lines: Lines) {
   claim track_of(model.sample(now, lines).0) == track_of(model).next(now, lines)
   claim model.sample(now, lines).1.step == step_between(model.lines, lines)
+  claim model.sample(now, lines).0.illegal_steps
+    == model.illegal_steps + Int(step_between(model.lines, lines) == :illegal)
+}
+
+pub proof fn run_follows_track(run: Run, count: Int) {
+  require count >= 0
+  decreases count
+  claim track_of(run.after(count)) == run.track(count)
+
+  unfold run.after(count)
+  if count > 0 {
+    run_follows_track(run, count - 1)
+    sample_follows_track(run.after(count - 1), run.time(count), run.lines_at(count - 1))
+  }
+}
+
+pub proof fn one_count(before: Lines, after: Lines, from: Int, to: Int) {
+  require before == lines_at(from), after == lines_at(to), -1 <= to - from <= 1
+  claim step_between(before, after) != :illegal
+  claim counts_in(step_between(before, after)) == to - from
 }
 
 // The model once it has come to this track, by samples that had no news.
