@@ -2,11 +2,12 @@
 // they're about the model, so they hold of `push` and of `feed` alike.
 
 import ./laws { is_wheel, position_is_exact }
-import ./model { Model, narrow }
+import ./model { Average, Model, narrow }
 import ./proofs/runs { one_count, run_follows_track, time_never_falls }
 import ./quadrature { Lines }
 import ./run { Run, track_of }
 import ./settings { Settings }
+import ./speed { Measurement }
 import ./timer { duration_of, ticks_in }
 
 pub spec fn is_new(run: Run, settings: Settings) -> Bool {
@@ -249,4 +250,124 @@ proof fn mean_has_sign(settings: Settings, counts: Int, ticks: Int) {
 proof fn zero_over(unit: F64, ticks: F64) {
   require 1e-18 <= unit <= 1e21, 1.0 <= ticks <= 1e19
   claim unit * 0.0 / ticks == 0.0
+}
+
+// Smoothing never overshoots. Apart from rounding, the smoothed speed moves to somewhere between
+// where it was and the new speed. No real speed comes near the limit of 1e50.
+pub proof fn smoothing_stays_between(run: Run, settings: Settings, index: Int) {
+  require is_new(run, settings), index >= 0, run.after(index).average.rpm.abs() <= 1e50
+  claim if run.report(index).reading is some(reading) {
+    is_between(reading.smoothed_rpm, run.after(index).average.rpm, reading.rpm)
+  }
+
+  spec before = run.after(index)
+  spec meter = before.meter.moved(run.time(index + 1), run.step(index))
+  open_sample(run, settings, index)
+  if before.meter.sample(run.time(index + 1), run.step(index)).1 is some(measured)
+      and measured.mode != :stopped {
+    mean_has_sign(settings, meter.counts, meter.ticks)
+    average_is_between(before.average, measured)
+  }
+}
+
+spec fn is_between(rpm: F64, one: F64, other: F64) -> Bool {
+  rounding = (one.abs() + other.abs()) * 1e-14 + 1e-30
+  min(one, other) - rounding <= rpm <= max(one, other) + rounding
+}
+
+proof fn average_is_between(average: Average, measured: Measurement) {
+  require average.memory >= 0, average.rpm.abs() <= 1e50
+  require measured.mode != :stopped, measured.ticks >= 1, measured.rpm.abs() <= 1e50
+  claim is_between(average.added(measured).rpm, average.rpm, measured.rpm)
+
+  spec (past, ticks) = (F64(narrow(average.memory)), F64(measured.ticks))
+  prove 0.0 <= past <= 1e19 and 1.0 <= ticks <= 1e19
+  spec weight = ticks / (past + ticks)
+  prove 0.0 <= weight <= 1.0
+  mix_is_between(average.rpm, measured.rpm, weight)
+}
+
+proof fn mix_is_between(one: F64, other: F64, weight: F64) {
+  require one.abs() <= 1e50, other.abs() <= 1e50, 0.0 <= weight <= 1.0
+  claim is_between(one * (1.0 - weight) + other * weight, one, other) by {
+    cases one <= other, one >= 0.0, other >= 0.0
+  }
+}
+
+// The smoothed speed at a sample, without its sign.
+spec fn pace(run: Run, index: Int) -> F64 { run.after(index + 1).average.rpm.abs() }
+
+spec fn is_swing(low: F64, high: F64, settings: Settings) -> Bool {
+  high > low + max(settings.swing_rpm, low * settings.swing_fraction)
+}
+
+// A wheel that's only coasting makes no stroke, and no pull is counted twice. From the start, or
+// from a sample that had a stroke, there's no stroke until the smoothed speed has risen by the
+// caller's swing from one reading to a later one.
+pub proof fn no_stroke_without_a_rise(run: Run, settings: Settings, from: Int, index: Int) {
+  require is_new(run, settings), -1 <= from < index
+  require from == -1 or run.report(from).stroke is not none
+  require never_rises(run, settings, max(from, 0), index + 1)
+  claim run.report(index).stroke is none
+
+  no_drive_begins(run, settings, from, index + 1, index)
+  open_rower(run, settings, index)
+}
+
+spec fn never_rises(run: Run, settings: Settings, from: Int, to: Int) -> Bool {
+  every i in from..to {
+    every j in i + 1..to {
+      if has_speed(run, i) and has_speed(run, j) {
+        not is_swing(pace(run, i), pace(run, j), settings)
+      }
+    }
+  }
+}
+
+proof fn no_drive_begins(run: Run, settings: Settings, from: Int, to: Int, taken: Int) {
+  require is_new(run, settings), -1 <= from < taken <= to
+  require from == -1 or run.report(from).stroke is not none
+  require never_rises(run, settings, max(from, 0), to)
+  decreases taken
+
+  spec phase = run.after(taken).rower.phase
+  claim phase is not :drive(_, _)
+  claim if phase is :recovery(lowest) {
+    every j in taken..to {
+      if has_speed(run, j) { not is_swing(lowest.rpm, pace(run, j), settings) }
+    }
+  }
+
+  if taken > 0 { open_rower(run, settings, taken - 1) } else { unfold run.after(0) }
+  if taken > from + 1 { no_drive_begins(run, settings, from, to, taken - 1) }
+}
+
+// What one sample can do to the stroke detector.
+proof fn open_rower(run: Run, settings: Settings, index: Int) {
+  require is_new(run, settings), index >= 0
+  decreases index
+
+  spec (before, after) = (run.after(index).rower, run.after(index + 1).rower)
+  claim identical(
+    (after.swing_rpm, after.swing_fraction),
+    (settings.swing_rpm, settings.swing_fraction),
+  )
+  claim if run.report(index).stroke is not none {
+    before.phase is :drive(_, _) and after.phase is not :drive(_, _)
+  }
+
+  claim if after.phase is :recovery(lowest) {
+    identical(before.phase, after.phase)
+      or (has_speed(run, index) and identical(lowest.rpm, pace(run, index)))
+  }
+
+  claim if after.phase is :drive(_, _) and before.phase is not :drive(_, _) {
+    has_speed(run, index)
+      and before.phase is :recovery(lowest)
+      and is_swing(lowest.rpm, pace(run, index), settings)
+  }
+
+  if index > 0 { open_rower(run, settings, index - 1) } else { unfold run.after(0) }
+  unfold run.after(index + 1)
+  unfold run.report(index)
 }
