@@ -2,12 +2,13 @@
 // can't import it.
 
 import ./flywheel { Driver, Lines, Report, Settings, TimerBits, sample_is_next }
-import ./laws { buffer_continues_run }
+import ./laws { buffer_continues_run, position_is_exact, wrapping_is_invisible }
 import ./model { Model }
 import ./proofs/runs { run_follows_track }
 import ./quadrature { lines_at }
 import ./run { Run }
 import ./simulator { Effort, Simulator }
+import ./speed_laws { has_speed, speed_is_the_wheels, turning_wheel_is_read }
 import ./timer { Timer }
 
 // A sample, with the count that the encoder was showing.
@@ -211,4 +212,19 @@ pub fn follow_a_chattering_run() -> Driver {
 pub fn compare_a_wrapping_run() -> (Outcome, Outcome) {
   lines: [Lines; 4] = [0b00, 0b10, 0b11, 0b01]
   wrapping_changes_nothing(small, lines, [0, 10, 20, 30], [9, 3, 13, 7], 9, 32, [0, 10, 20, 30], 0)
+}
+
+// A wheel that turns forward by a count in every 10 ticks, as the timer wraps. Each step here only
+// shows that this run meets a law's conditions.
+pub proof fn laws_fit_a_turning_run() {
+  spec run = new_run(small, 9, 0b00, [3, 13, 7, 1], [0b10, 0b11, 0b01, 0b00])
+  claim any i in 2..4 { has_speed(run, i) }
+
+  spec wide = new_run(Settings { ..small, timer_bits: 32 }, 0, 0b00, [10, 20, 30, 40], run.lines)
+  wrapping_is_invisible(run, wide, [0, 10, 20, 30, 40], 4)
+  position_is_exact(run, [0, 1, 2, 3, 4], 4)
+  unfold run.time(4) 5
+  unfold run.track(4) 5
+  turning_wheel_is_read(run, small, 1, 2, 3)
+  speed_is_the_wheels(run, small, [0, 1, 2, 3, 4], if has_speed(run, 2) { 2 } else { 3 })
 }

@@ -101,7 +101,7 @@ pub proof fn reading_is_on_time(run: Run, settings: Settings, index: Int) {
   open_sample(run, settings, index)
 }
 
-spec fn has_speed(run: Run, index: Int) -> Bool {
+pub spec fn has_speed(run: Run, index: Int) -> Bool {
   run.report(index).reading is some(reading) and reading.mode != :stopped
 }
 
