@@ -1,0 +1,197 @@
+// Lemmas for speed_laws.stet.
+
+part of speed_laws
+
+// What's true of the model between any two samples.
+spec fn is_sane(model: Model, first: Model) -> Bool {
+  meter = model.meter
+  identical(meter.tuning, first.meter.tuning)
+    and model.hertz == first.hertz
+    and meter.tuning.window >= 1
+    and meter.ticks >= 0
+    and 0 <= meter.last_edge_at <= model.now
+    and 0 <= model.average.memory <= model.average.time_constant
+    and (not meter.is_gap_sound or meter.heading is :forward | :back)
+    and (meter.mode != :stopped or (meter.rpm == 0.0 and model.average.rpm == 0.0))
+}
+
+proof fn sample_is_sane(model: Model, first: Model, now: Int, lines: Lines) {
+  require is_sane(model, first), now >= model.now
+  claim is_sane(model.sample(now, lines).0, first)
+}
+
+// Puts what's known of one sample in terms of the model's parts.
+proof fn open_sample(run: Run, settings: Settings, index: Int) {
+  require is_new(run, settings), index >= 0
+  decreases index
+
+  spec (before, after) = (run.after(index), run.after(index + 1))
+  spec sampled = before.meter.sample(run.time(index + 1), run.step(index))
+  claim is_sane(before, run.start) and is_sane(after, run.start)
+  claim track_of(before) == run.track(index) and track_of(after) == run.track(index + 1)
+  claim before.now <= after.now and identical(after.meter, sampled.0)
+  claim if sampled.1 is some(measured) {
+    identical(after.average, before.average.added(measured))
+      and run.report(index).reading is some(reading)
+      and identical((reading.rpm, reading.smoothed_rpm), (measured.rpm, after.average.rpm))
+      and reading.mode == measured.mode
+      and reading.at == duration_of(narrow(after.now), settings.timer_hertz)
+  } else {
+    run.report(index).reading is none and identical(after.average, before.average)
+  }
+
+  if index > 0 { open_sample(run, settings, index - 1) } else { unfold run.after(0) }
+  run_follows_track(run, index)
+  run_follows_track(run, index + 1)
+  time_never_falls(run, index, index + 1)
+  sample_is_sane(before, run.start, run.time(index + 1), run.lines_at(index))
+  unfold run.after(index + 1)
+  unfold run.report(index)
+}
+
+proof fn ticks_last(ticks: Int, duration: Duration, settings: Settings) {
+  require duration >= 0s, ticks < Int.max_value()
+  claim (ticks >= ticks_in(duration, settings.timer_hertz)) == lasts(ticks, duration, settings)
+}
+
+// If it were never read, the span would grow, and pass a window while it was being counted.
+proof fn span_grows(run: Run, settings: Settings, first: Int, second: Int, third: Int, taken: Int) {
+  require is_new(run, settings), 0 <= first < second < third, run.time(third + 1) < Int.max_value()
+  require run.is_new_edge(first), run.is_new_edge(second), run.is_new_edge(third)
+  require keeps_turning(run, settings, first + 1, third + 1)
+  require lasts(run.time(second + 1) - run.time(first + 1), settings.window, settings)
+  require first < taken <= third + 1, every i in first + 1..third + 1 { not has_speed(run, i) }
+  decreases taken
+
+  spec meter = run.after(taken).meter
+  claim meter.is_gap_sound and meter.ticks >= meter.last_edge_at - run.time(first + 1)
+  claim if taken > second {
+    meter.mode == :counting and meter.ticks >= meter.tuning.window
+  }
+
+  claim taken <= third
+
+  open_sample(run, settings, taken - 1)
+  if taken > first + 1 {
+    span_grows(run, settings, first, second, third, taken - 1)
+    open_sample(run, settings, first)
+    time_never_falls(run, taken, third + 1)
+    time_never_falls(run, second + 1, third + 1)
+    prove run.step(taken - 1) != :illegal and not has_speed(run, taken - 1)
+    ticks_last(silence(run, taken - 1), settings.stop_after, settings)
+    ticks_last(run.time(second + 1) - run.time(first + 1), settings.window, settings)
+  }
+}
+
+proof fn span_is_the_wheels(run: Run, settings: Settings, counts: [Int], taken: Int) {
+  require is_new(run, settings), is_wheel(run, counts), 0 <= taken < counts.size
+  decreases taken
+
+  spec (meter, from) = (run.after(taken).meter, span_start(run, taken))
+  claim if meter.is_gap_sound {
+    0 <= from < taken
+      and run.is_new_edge(from)
+      and meter.ticks == meter.last_edge_at - run.time(from + 1)
+      and meter.counts == counts[taken] + Int(meter.heading == :back) - edge_at(counts, from)
+  } else {
+    meter.counts == 0 and meter.ticks == 0
+  }
+
+  if taken > 0 {
+    span_is_the_wheels(run, settings, counts, taken - 1)
+    open_sample(run, settings, taken - 1)
+    position_is_exact(run, counts, taken - 1)
+    one_count(run.after(taken - 1).lines, run.lines_at(taken - 1), counts[taken - 1], counts[taken])
+  } else {
+    unfold run.after(0)
+  }
+}
+
+proof fn mean_has_sign(settings: Settings, counts: Int, ticks: Int) {
+  require ticks > 0
+
+  spec rpm = mean_rpm(settings, counts, ticks)
+  claim rpm.abs() <= 1e41 and (rpm > 0.0) == (counts > 0) and (rpm < 0.0) == (counts < 0)
+
+  spec unit = 60.0 * F64(settings.timer_hertz) / F64(settings.counts_per_turn)
+  prove 1e-18 <= unit <= 1e21
+  prove 1.0 <= F64(narrow(ticks)) <= 1e19
+  if counts > 0 {
+    prove 1.0 <= F64(narrow(counts)) <= 1e19
+    prove 1e-38 <= rpm <= 1e41
+  } else if counts == 0 {
+    zero_over(unit, F64(narrow(ticks)))
+  }
+}
+
+proof fn zero_over(unit: F64, ticks: F64) {
+  require 1e-18 <= unit <= 1e21, 1.0 <= ticks <= 1e19
+  claim unit * 0.0 / ticks == 0.0
+}
+
+proof fn average_is_between(average: Average, measured: Measurement) {
+  require average.memory >= 0, average.rpm.abs() <= 1e50
+  require measured.mode != :stopped, measured.ticks >= 1, measured.rpm.abs() <= 1e50
+  claim is_between(average.added(measured).rpm, average.rpm, measured.rpm)
+
+  spec (past, ticks) = (F64(narrow(average.memory)), F64(measured.ticks))
+  prove 0.0 <= past <= 1e19 and 1.0 <= ticks <= 1e19
+  spec weight = ticks / (past + ticks)
+  prove 0.0 <= weight <= 1.0
+  mix_is_between(average.rpm, measured.rpm, weight)
+}
+
+proof fn mix_is_between(one: F64, other: F64, weight: F64) {
+  require one.abs() <= 1e50, other.abs() <= 1e50, 0.0 <= weight <= 1.0
+  claim is_between(one * (1.0 - weight) + other * weight, one, other) by {
+    cases one <= other, one >= 0.0, other >= 0.0
+  }
+}
+
+proof fn no_drive_begins(run: Run, settings: Settings, from: Int, to: Int, taken: Int) {
+  require is_new(run, settings), -1 <= from < taken <= to
+  require from == -1 or run.report(from).stroke is not none
+  require never_rises(run, settings, max(from, 0), to)
+  decreases taken
+
+  spec phase = run.after(taken).rower.phase
+  claim phase is not :drive(_, _)
+  claim if phase is :recovery(lowest) {
+    every j in taken..to {
+      if has_speed(run, j) { not is_swing(lowest.rpm, pace(run, j), settings) }
+    }
+  }
+
+  if taken > 0 { open_rower(run, settings, taken - 1) } else { unfold run.after(0) }
+  if taken > from + 1 { no_drive_begins(run, settings, from, to, taken - 1) }
+}
+
+// What one sample can do to the stroke detector.
+proof fn open_rower(run: Run, settings: Settings, index: Int) {
+  require is_new(run, settings), index >= 0
+  decreases index
+
+  spec (before, after) = (run.after(index).rower, run.after(index + 1).rower)
+  claim identical(
+    (after.swing_rpm, after.swing_fraction),
+    (settings.swing_rpm, settings.swing_fraction),
+  )
+  claim if run.report(index).stroke is not none {
+    before.phase is :drive(_, _) and after.phase is not :drive(_, _)
+  }
+
+  claim if after.phase is :recovery(lowest) {
+    identical(before.phase, after.phase)
+      or (has_speed(run, index) and identical(lowest.rpm, pace(run, index)))
+  }
+
+  claim if after.phase is :drive(_, _) and before.phase is not :drive(_, _) {
+    has_speed(run, index)
+      and before.phase is :recovery(lowest)
+      and is_swing(lowest.rpm, pace(run, index), settings)
+  }
+
+  if index > 0 { open_rower(run, settings, index - 1) } else { unfold run.after(0) }
+  unfold run.after(index + 1)
+  unfold run.report(index)
+}
