@@ -53,6 +53,7 @@ fn Driver.feed_from<E>(
 
   var at = from
   while at < stamps.size {
+    // The driver and the receiver have had just the samples before `at`.
     invariant @has_kept(journal, old journal) and journal.taken == at and at <= stamps.size
     decreases stamps.size - at
 
@@ -132,7 +133,6 @@ simd fn Driver.feed_long<E>(
 
   var at = from
   loop {
-    invariant @has_kept(journal, old journal) and journal.taken == at
     decreases stamps.size - at
 
     // This loop calls nothing, so the driver stays in registers.
@@ -198,7 +198,6 @@ inline fn Driver.skim<n>(
   block = Block.of<n>(stamps, lines, @timer, @decoder.lines, @watch.heading) else return false
   spec (run, start) = (journal.run, journal.taken)
   proof block_begins(self, block, run, start, stamps, lines, end)
-  proof none_due_before(self, block, run, start, n, end)
   @skip<n>(block, stamps, lines, Count(end), proof_only(start), edit journal)
   true
 }

@@ -20,10 +20,8 @@ pub proof fn position_is_exact(run: Run, counts: [Int], taken: Int) {
   claim run.after(taken).illegal_steps == run.start.illegal_steps
   claim run.after(taken).lines == lines_at(counts[taken])
 
-  unfold run.after(taken)
   if taken > 0 {
     position_is_exact(run, counts, taken - 1)
-    sample_follows_track(run.after(taken - 1), run.time(taken), run.lines_at(taken - 1))
     one_count(run.after(taken - 1).lines, run.lines_at(taken - 1), counts[taken - 1], counts[taken])
   }
 }
@@ -43,12 +41,6 @@ pub proof fn illegal_step_is_told(run: Run, index: Int) {
         run.news(index) + [News { index, report: run.report(index) }],
       )
   }
-
-  run_follows_track(run, index)
-  sample_follows_track(before, run.time(index + 1), run.lines_at(index))
-  unfold run.after(index + 1)
-  unfold run.report(index)
-  unfold run.news(index + 1)
 }
 
 // The samples were taken at these times, the first of which is the start's, and the timer didn't go
@@ -70,16 +62,10 @@ pub proof fn wrapping_is_invisible(run: Run, other: Run, times: [Int], taken: In
   claim identical(run.after(taken), other.after(taken))
   claim identical(run.news(taken), other.news(taken))
 
-  unfold run.after(taken)
-  unfold other.after(taken)
-  unfold run.news(taken)
-  unfold other.news(taken)
   if taken > 0 {
     wrapping_is_invisible(run, other, times, taken - 1)
     true_gap(run.timer, times[taken - 1], times[taken], run.stamp(taken - 1))
     true_gap(other.timer, times[taken - 1], times[taken], other.stamp(taken - 1))
-    unfold run.report(taken - 1)
-    unfold other.report(taken - 1)
   }
 }
 
@@ -94,15 +80,5 @@ pub proof fn buffer_continues_run(run: Run, from: Int, buffer: Run, taken: Int) 
     identical(buffer.report(taken - 1), run.report(from + taken - 1))
   }
 
-  unfold buffer.after(taken)
-  if taken > 0 {
-    buffer_continues_run(run, from, buffer, taken - 1)
-    prove buffer.stamp(taken - 1) == run.stamp(from + taken - 1)
-    prove buffer.lines_at(taken - 1) == run.lines_at(from + taken - 1)
-    unfold run.after(from + taken)
-    unfold buffer.report(taken - 1)
-    unfold run.report(from + taken - 1)
-  } else {
-    run_follows_track(run, from)
-  }
+  if taken > 0 { buffer_continues_run(run, from, buffer, taken - 1) }
 }

@@ -68,9 +68,11 @@ pub fn wrapping_changes_nothing(
   var other = Driver(Settings { ..settings, timer_bits: other_bits }, other_stamps[0], lines[0])
   var report: Report? = none, other_report: Report? = none
   for i in 1..times.size {
-    // Both drivers have kept true time so far, and differ only in their timers.
+    // Both drivers have kept true time so far.
     invariant driver.timer.now() == times[i - 1] - times[0]
     invariant other.timer.now() == times[i - 1] - times[0]
+
+    // They differ only in their timers.
     invariant agree(driver, other) and identical(report, other_report)
 
     spec gap = times[i] - times[i - 1]
@@ -143,7 +145,6 @@ pub fn take_in_pieces(
   claim identical(result.model(), run.after(stamps.size))
 
   var driver = Driver(settings, first_stamp, first_lines), at: Size = 0
-  proof unfold run.after(0)
   while at < stamps.size {
     invariant at <= stamps.size and driver.is_at(run, at)
 
@@ -214,17 +215,22 @@ pub fn compare_a_wrapping_run() -> (Outcome, Outcome) {
   wrapping_changes_nothing(small, lines, [0, 10, 20, 30], [9, 3, 13, 7], 9, 32, [0, 10, 20, 30], 0)
 }
 
-// A wheel that turns forward by a count in every 10 ticks, as the timer wraps. Each step here only
-// shows that this run meets a law's conditions.
+// A wheel that turns forward by a count in every 10 ticks, as the timer wraps.
 pub proof fn laws_fit_a_turning_run() {
   spec run = new_run(small, 9, 0b00, [3, 13, 7, 1], [0b10, 0b11, 0b01, 0b00])
   claim any i in 2..4 { has_speed(run, i) }
 
   spec wide = new_run(Settings { ..small, timer_bits: 32 }, 0, 0b00, [10, 20, 30, 40], run.lines)
+
+  // Both timers' stamps stand for these times.
   wrapping_is_invisible(run, wide, [0, 10, 20, 30, 40], 4)
+
+  // The lines are those of these counts.
   position_is_exact(run, [0, 1, 2, 3, 4], 4)
-  unfold run.time(4) 5
-  unfold run.track(4) 5
+
+  // The last three samples are new edges, a window apart.
   turning_wheel_is_read(run, small, 1, 2, 3)
+
+  // So one of the last two has a speed.
   speed_is_the_wheels(run, small, [0, 1, 2, 3, 4], if has_speed(run, 2) { 2 } else { 3 })
 }

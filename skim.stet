@@ -128,13 +128,7 @@ inline fn are_close<n>(stamps: [u32], timer: Timer) -> Bool {
     }
 
     spec earlier = gaps
-    for k in 0..16 {
-      invariant every i in 0..16 {
-        gaps[i] == earlier[i] | if i < k { gap_before(row * 16 + i, stamps, timer) } else { 0 }
-      }
-
-      gaps[k] |= stamps[row * 16 + k] -% stamps[row * 16 + k - 1]
-    }
+    for k in 0..16 { gaps[k] |= stamps[row * 16 + k] -% stamps[row * 16 + k - 1] }
 
     prove every i in 0..16 {
       if gaps[i] & high_bits == 0 {

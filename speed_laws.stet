@@ -38,7 +38,6 @@ pub proof fn silence_stops_the_wheel(run: Run, settings: Settings, index: Int) {
   claim if after.meter.mode == :stopped { after.meter.rpm == 0.0 and after.average.rpm == 0.0 }
 
   open_sample(run, settings, index)
-  ticks_last(silence(run, index), settings.stop_after, settings)
 }
 
 // A reading has its own sample's time, rounded down, for as long as a Duration lasts.
@@ -122,7 +121,6 @@ pub proof fn speed_is_the_wheels(run: Run, settings: Settings, counts: [Int], in
 
   span_is_the_wheels(run, settings, counts, index)
   open_sample(run, settings, index)
-  position_is_exact(run, counts, index)
   one_count(run.after(index).lines, run.lines_at(index), counts[index], counts[index + 1])
   mean_has_sign(settings, turned, ticks)
 }
@@ -167,7 +165,6 @@ pub proof fn no_stroke_without_a_rise(run: Run, settings: Settings, from: Int, i
   claim run.report(index).stroke is none
 
   no_drive_begins(run, settings, from, index + 1, index)
-  open_rower(run, settings, index)
 }
 
 spec fn never_rises(run: Run, settings: Settings, from: Int, to: Int) -> Bool {

@@ -74,7 +74,6 @@ proof fn gaps_add_up(
       if count > 1 {
         stamps_give_gap(run, start + count - 2, start + count - 1)
       } else {
-        count_at_sample(run, timer, start, start)
         prove timer.count_at(stamps[0])
           == timer.count + ticks_between(u32.wrap(timer.count), stamps[0], timer.mask)
       }

@@ -45,11 +45,6 @@ proof fn sample_is_in_run(driver: Driver, report: Report, run: Run, index: Int) 
     run.news(index + 1),
     if is_news { run.news(index) + [News { index, report }] } else { run.news(index) },
   )
-
-  sample_follows_track(run.after(index), run.time(index + 1), run.lines_at(index))
-  unfold run.after(index + 1)
-  unfold run.news(index + 1)
-  unfold run.report(index)
 }
 
 internal proof fn sample_is_next(
@@ -73,7 +68,6 @@ internal proof fn sample_is_next(
     if is_news { run.news(index) + [News { index, report }] } else { run.news(index) },
   )
 
-  count_at_sample(run, before.timer, index, index)
   sample_is_in_run(driver, report, run, index)
 }
 
@@ -150,9 +144,6 @@ proof fn quiet_up_to(
   claim driver.model().meter.last_edge_at <= run.track(start + to).last_edge_at
 
   time_never_falls(run, start + to, start + size)
-  prove every i in start + from..start + to {
-    run.step(i) != :illegal and run.is_new_edge(i) == has_bit(block.edges, i - start)
-  }
 
   quiet_stretch(run, driver.model(), start + from, start + to)
 }

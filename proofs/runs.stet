@@ -19,39 +19,21 @@ spec fn shows(timer: Timer, time: Int, stamp: u32) -> Bool {
   (timer.first_count + time - stamp).floor_mod(timer.period()) == 0
 }
 
-proof fn time_fits_stamp(run: Run, index: Int) {
-  require index >= 0
-  claim shows(run.timer, run.time(index + 1), run.stamp(index))
-
-  catching_up(run.timer, run.time(index), run.stamp(index))
-}
-
-proof fn catching_up(timer: Timer, time: Int, stamp: u32) {
-  spec gap = (stamp - timer.first_count - time).floor_mod(timer.period())
-  claim shows(timer, time + gap, stamp) by { cases timer.mask.bit_width() }
-}
-
 proof fn stamp_gives_gap(timer: Timer, time: Int, later: Int, stamp: u32) {
   require shows(timer, later, stamp), 0 <= later - time <= timer.mask
-  claim (stamp - timer.first_count - time).floor_mod(timer.period()) == later - time by {
-    cases timer.mask.bit_width()
-  }
+  claim (stamp - timer.first_count - time).floor_mod(timer.period()) == later - time
 }
 
 proof fn stamp_stands_for_time(timer: Timer, time: Int, stamp: u32, later: u32) {
   require shows(timer, time, stamp)
   claim (Int(later) - stamp).floor_mod(timer.period())
-      == (later - timer.first_count - time).floor_mod(timer.period()) by {
-    cases timer.mask.bit_width()
-  }
+    == (later - timer.first_count - time).floor_mod(timer.period())
 }
 
 pub proof fn true_gap(timer: Timer, time: Int, later: Int, stamp: u32) {
   require stamp == (timer.first_count + later).floor_mod(timer.period())
   require 0 <= later - time < timer.period()
-  claim (stamp - timer.first_count - time).floor_mod(timer.period()) == later - time by {
-    cases timer.mask.bit_width()
-  }
+  claim (stamp - timer.first_count - time).floor_mod(timer.period()) == later - time
 }
 
 // A timer can jump straight to any sample that's within a period of it.
@@ -60,7 +42,6 @@ pub proof fn count_at_sample(run: Run, timer: Timer, from: Int, index: Int) {
   require 0 <= from <= index + 1, 0 <= index, run.time(index + 1) - run.time(from) <= timer.mask
   claim timer.count_at(run.stamp(index)) == timer.first_count + run.time(index + 1)
 
-  time_fits_stamp(run, index)
   time_never_falls(run, from, index + 1)
   stamp_gives_gap(run.timer, run.time(from), run.time(index + 1), run.stamp(index))
 }
@@ -71,9 +52,6 @@ pub proof fn stamps_give_gap(run: Run, earlier: Int, later: Int) {
   claim (run.stamp(later) -% run.stamp(earlier)) & run.timer.mask
     == run.time(later + 1) - run.time(earlier + 1)
 
-  time_fits_stamp(run, earlier)
-  time_fits_stamp(run, later)
-  time_never_falls(run, earlier + 1, later + 1)
   stamp_stands_for_time(run.timer, run.time(earlier + 1), run.stamp(earlier), run.stamp(later))
   stamp_gives_gap(run.timer, run.time(earlier + 1), run.time(later + 1), run.stamp(later))
   prove ticks_between(run.stamp(earlier), run.stamp(later), run.timer.mask)
@@ -92,11 +70,7 @@ pub proof fn run_follows_track(run: Run, count: Int) {
   decreases count
   claim track_of(run.after(count)) == run.track(count)
 
-  unfold run.after(count)
-  if count > 0 {
-    run_follows_track(run, count - 1)
-    sample_follows_track(run.after(count - 1), run.time(count), run.lines_at(count - 1))
-  }
+  if count > 0 { run_follows_track(run, count - 1) }
 }
 
 pub proof fn one_count(before: Lines, after: Lines, from: Int, to: Int) {
@@ -165,11 +139,7 @@ pub proof fn quiet_stretch(run: Run, model: Model, from: Int, to: Int) {
   }
 
   if from < to {
-    time_never_falls(run, to - 1, to)
     quiet_stretch(run, model, from, to - 1)
     quiet_sample(quietly(model, run.track(to - 1)), run.time(to), run.lines_at(to - 1))
-    unfold run.after(to)
-    unfold run.news(to)
-    unfold run.report(to - 1)
   }
 }

@@ -41,12 +41,7 @@ proof fn open_sample(run: Run, settings: Settings, index: Int) {
   }
 
   if index > 0 { open_sample(run, settings, index - 1) } else { unfold run.after(0) }
-  run_follows_track(run, index)
-  run_follows_track(run, index + 1)
-  time_never_falls(run, index, index + 1)
   sample_is_sane(before, run.start, run.time(index + 1), run.lines_at(index))
-  unfold run.after(index + 1)
-  unfold run.report(index)
 }
 
 proof fn ticks_last(ticks: Int, duration: Duration, settings: Settings) {
@@ -100,10 +95,7 @@ proof fn span_is_the_wheels(run: Run, settings: Settings, counts: [Int], taken: 
   if taken > 0 {
     span_is_the_wheels(run, settings, counts, taken - 1)
     open_sample(run, settings, taken - 1)
-    position_is_exact(run, counts, taken - 1)
     one_count(run.after(taken - 1).lines, run.lines_at(taken - 1), counts[taken - 1], counts[taken])
-  } else {
-    unfold run.after(0)
   }
 }
 
@@ -135,9 +127,7 @@ proof fn average_is_between(average: Average, measured: Measurement) {
   claim is_between(average.added(measured).rpm, average.rpm, measured.rpm)
 
   spec (past, ticks) = (F64(narrow(average.memory)), F64(measured.ticks))
-  prove 0.0 <= past <= 1e19 and 1.0 <= ticks <= 1e19
   spec weight = ticks / (past + ticks)
-  prove 0.0 <= weight <= 1.0
   mix_is_between(average.rpm, measured.rpm, weight)
 }
 
@@ -191,7 +181,5 @@ proof fn open_rower(run: Run, settings: Settings, index: Int) {
       and is_swing(lowest.rpm, pace(run, index), settings)
   }
 
-  if index > 0 { open_rower(run, settings, index - 1) } else { unfold run.after(0) }
-  unfold run.after(index + 1)
-  unfold run.report(index)
+  if index > 0 { open_rower(run, settings, index - 1) }
 }
