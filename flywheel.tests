@@ -89,3 +89,22 @@ test "a failure of the receiver leaves the later samples untaken" {
   expect driver.feed([1, 2, 3], [0b10, 0b01, 0b00], (_, _) => fail Refused {}) fails Refused {}
   expect driver.position() == 1 and driver.elapsed() == 2us
 }
+
+// The claims would still hold if every block were left to `push`, and only the speed would suffer.
+test "a spinning wheel's blocks are taken whole, with or without a reading" {
+  var driver = Driver(settings_for(16), 0, 0b00), skimmed = 0, readings = 0
+  for i in 1..64 { _ = driver.push(u32(i * 36), cycle[i / 5 % 4]) }
+  for start in 64..6400 by 64 {
+    stamps = List.filled_by(64, i => u32((start + i) * 36 % 65_536))
+    lines = List.filled_by(64, i => cycle[(start + i) / 5 % 4])
+    var journal: ProofOnly<Journal> = proof_only(Journal { run: driver.run_over(stamps, lines) })
+    if driver.skim<64>(stamps, lines, edit journal) {
+      skimmed += 1
+    } else {
+      expect driver.feed_long(stamps, lines, 0, edit journal, (_, _) => readings += 1) == 64
+    }
+  }
+
+  // A reading comes every 280 samples.
+  expect readings == 22 and skimmed == 99 - 22
+}

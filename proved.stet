@@ -177,6 +177,20 @@ spec fn new_run(
   Run { start: Model(settings, first_lines), timer, stamps, lines }
 }
 
+pub data Refused {}
+
+// `feed` is proved for the kinds of receiver that this package gives it, so here is one that fails.
+pub fn feed_until_illegal(edit driver: Driver, stamps: [u32], lines: [Lines]) fails Refused {
+  require stamps.size == lines.size
+  claim if succeeds {
+    driver.is_at((old driver).run_over(stamps, lines), stamps.size)
+  }
+
+  driver.feed(stamps, lines, (_, report) => {
+    if report.step == :illegal { fail Refused {} }
+  })
+}
+
 // However long the row, neither the simulator nor `feed` uses the heap. `feed` can't claim that
 // itself, since the claim would forbid its callers' receivers to allocate too.
 pub fn readings_in_row(settings: Settings, efforts: [Effort]) -> Int {
