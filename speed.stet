@@ -12,7 +12,7 @@ must only panic explicitly
 import ./model { Meter }
 import ./quadrature { Step }
 import ./settings { Settings }
-import ./timer { Ticks, ticks_in }
+import ./timer { Ticks, ticks_in, ticks_since }
 
 pub type Mode = stopped | timing | counting
 
@@ -141,9 +141,9 @@ pub fn Speedometer.push(edit self, now: Ticks, step: Step) -> Measurement? {
 }
 
 // If the gap is sound, a new edge before this time does nothing but lengthen the span.
-pub inline fn Speedometer.reading_time(self) -> u64 {
-  u64(@last_edge_at - @span.ticks) + u64(@ticks_needed())
-}
+pub inline fn Speedometer.reading_time(self) -> u64 { u64(@span_start()) + u64(@ticks_needed()) }
+
+inline fn Speedometer.span_start(self) -> Ticks { ticks_since(@span.ticks, @last_edge_at) }
 
 // When the wheel will have stopped, if it reaches no new edge.
 pub inline fn Speedometer.stop_time(self) -> u64 { u64(@last_edge_at) + u64(@tuning.stop_after) }
@@ -156,10 +156,10 @@ pub fn Speedometer.is_idle(self) -> Bool {
 // Jumps over samples that needed no attention, given the heading after them, their net count of new
 // edges, and the time of the latest new edge so far.
 pub inline fn Speedometer.skip(edit self, heading: Step, edges: Int, last_edge_at: Ticks) {
-  require last_edge_at >= @last_edge_at
+  proved require last_edge_at >= @last_edge_at
 
   counts = @span.counts.checked_add(edges) else panic("a window has under 2^63 counts")
-  @span = Span { counts, ticks: @span.ticks + (last_edge_at - @last_edge_at) }
+  @span = Span { counts, ticks: ticks_since(@span_start(), last_edge_at) }
   (@heading, @last_edge_at) = (heading, last_edge_at)
 }
 
@@ -172,7 +172,7 @@ fn Speedometer.stop(edit self) -> Measurement? {
 // Takes a new edge that ends a sound gap. Its net count of `edges` includes any that were skipped
 // since the last edge that the speedometer was told of.
 pub inline fn Speedometer.end_gaps(edit self, now: Ticks, step: Step, edges: Int) -> Measurement? {
-  require now >= @last_edge_at
+  proved require now >= @last_edge_at
 
   claim identical(@tuning, old @tuning) and @last_edge_at == now
   claim identical((@model(), result), (old self).model().skipped(step, edges, now).measured())

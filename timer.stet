@@ -39,7 +39,15 @@ pub spec fn Timer.is_same_as(self, other: Timer) -> Bool {
   @mask == other.mask and @first_count == other.first_count
 }
 
-pub inline fn Timer.now(self) -> Ticks { @count - @first_count }
+pub inline fn Timer.now(self) -> Ticks { ticks_since(@first_count, @count) }
+
+// Each caller proves that this can't panic. It's written out because an importer's `stet prove`
+// rejects a guard in an inline function that only a type's claim rules out.
+pub inline fn ticks_since(earlier: Ticks, later: Ticks) -> Ticks {
+  proved require earlier <= later
+
+  Ticks.of(later - earlier) else panic("time never goes back")
+}
 
 // The count at a stamp that's less than one period after the latest. Since time is added up like
 // this, a gap between edges can last for any number of periods.
