@@ -69,30 +69,59 @@ block to be sure to fit in one period of the timer. A signal that's mostly illeg
 six times as long as that.
 
 ## What's proved
-Of `push`, for any run of samples:
-- The position is exact, and no step is illegal, if the encoder moves by at most one count between
+model.stet describes a driver that takes every sample in full, by the caller's settings. `push` is
+proved to give the model's report and end in its state. So is `feed`, however the samples are cut
+into buffers or mixed with pushes. Its receiver is told of each illegal step and each reading, once
+and in order, and if it fails, no later sample is taken. So the watch and the blocks change no
+answer, and all of the following holds of both calls (laws.stet, speed_laws.stet and the claims on
+`push`). A *new edge* is a step in the same direction as the last one that moved.
+
+- **Position.** It's exact, and no step is illegal, if the encoder moves by at most one count between
   samples. It may go back and forth in any way, so that includes chatter.
-- A sample is reported as illegal exactly when both lines changed, and then the count doesn't move.
-- The driver keeps true time through any number of wraps, and no report depends on the timer's width
-  or on when it wraps, if samples are less than one of its periods apart.
-- A step that reverses the last one, or is illegal, gives no new speed and doesn't put off a stop.
-  Silence, and nothing else, stops the wheel, and its speed is then zero.
+- **Illegal steps.** A sample is reported as illegal exactly when both lines changed, and then the
+  count doesn't move.
+- **Wraparound.** The driver keeps true time through any number of wraps, and no report depends on
+  the timer's width or on when it wraps, if samples are less than one of its periods apart.
+- **A turning wheel is read.** If two new edges are a `window` apart, a speed is reported by the next
+  new edge after them, unless a stop or an illegal step comes between.
+- **The speed.** If no state has gone unsampled, it's the counts between two edges that the wheel
+  really crossed, over the time between the samples that saw them. It's finite, and has that
+  movement's sign. A counted one covers at least a `window`. A reading has its own sample's time.
+- **Chatter isn't speed.** Only a new edge gives a speed or puts off a stop.
+- **Stopping.** `stop_after` without a new edge stops the wheel, and nothing else does. That's
+  reported once, and both speeds are zero for as long as it's stopped.
+- **The thresholds.** Counting begins only at a new edge that reaches the upper one, and gives way to
+  timing exactly when a reading is down to the lower one.
+- **Smoothing never overshoots.** Each smoothed speed is between the last one and the new speed, give
+  or take 1e-14 of their sizes for rounding.
+- **Strokes.** They're numbered in order, and counted exactly when they're reported. From the start
+  or from the last stroke, there's no other until the smoothed speed has risen by a swing.
 
-Of its parts:
-- The speedometer goes from timing to counting only at the upper threshold, and back only at the
-  lower one.
-- The stroke detector gives a stroke exactly when a drive ends, and numbers them in order.
+Making a driver, pushing, and a whole row by the simulator and `feed` never use the heap, unless the
+receiver does. The driver can panic only on settings or lines that break their rules, on buffers of
+unequal size, or if a 64-bit total overflows. Those are checked as it runs.
 
-Making a driver, pushing a sample and skimming a block with nothing due never use the heap. The
-driver can panic only on settings that break their rules, on buffers of unequal size, if a 64-bit
-total overflows, or on one check in `feed`, as it runs, that a block's samples are in order.
+### Where the proofs stop
+- They're about calls that return or fail, and the laws about a stop, a turning wheel and a
+  reading's time are about the first 2^63 ticks.
+- What `feed` tells its receiver is proved of a record that only proofs keep. `tell`, in
+  feeding.stet, writes that record and makes the call, and that no other code calls the receiver is
+  only tested. `feed` is proved with this package's receivers, one of which fails.
+- A sample sees an edge a little late, so the speed isn't quite the wheel's. No claim bounds that
+  error, or says how far the smoothed speed lags.
+- The strokes are proved to be the model's. No claim says that those are the rower's.
 
 ## What's only tested
-- That `push` and `feed` give the same reports as a plain driver that takes every sample in full,
-  and end in the same state as each other. That includes the watch picking out each edge that
-  completes a reading, and telling the speedometer the right count of edges.
-- The speeds themselves, against a plain model, steady wheels and the simulator. With the defaults
-  and a sample every 36 us, a steady wheel reads within 2.2% by timing and 0.36% by counting.
-- That a wheel which hovers at a threshold doesn't dither.
-- Smoothing, and that the detector's drives are the rower's real strokes, with none while coasting.
+- How close the speeds are, on steady wheels and the simulator. With the defaults and a sample every
+  36 us, a steady wheel reads within 2.2% by timing and 0.36% by counting.
+- That a wheel which hovers at a threshold doesn't dither, which depends on that error.
+- That each real pull is one stroke, with the lines wired either way round, and that a coasting
+  wheel's noise is too small to make one.
+- That bad settings, bad lines and buffers of unequal size are refused.
+- That an hour passes in seconds, that five hours need no more memory than one, and that `feed` takes
+  an ordinary block whole.
+- That the built vector code, with and without AVX-512, gives the untuned driver's readings. Tests
+  also compare `push` and `feed` with two plain drivers that share no code with them or the model.
 - The simulator's physics, and that its samples are those of a plain simulator.
+- That a program which imports the package passes `stet prove`. Run slow/importer.sh for that, since
+  `stet test` doesn't. Such a program proves `feed`'s conditions again, so its first proof is slow.

@@ -57,7 +57,8 @@ pub inline fn Timer.count_at(self, stamp: u32) -> u64 {
   u64(@count) + ticks_between(u32.wrap(@count), stamp, @mask)
 }
 
-// The same, for a sample in a block whose last count is known.
+// The same, for a sample in a block whose last count is known. Each caller proves that this can't
+// panic.
 pub inline fn Timer.count_up_to(self, end: Count, stamp: u32) -> Count {
   proved require @count_at(stamp) <= end
   claim @count <= result <= end and result == @count_at(stamp)
