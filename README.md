@@ -76,24 +76,24 @@ and in order, and if it fails, no later sample is taken. So the watch and the bl
 answer, and all of the following holds of both calls (laws.stet, speed_laws.stet and the claims on
 `push`). A *new edge* is a step in the same direction as the last one that moved.
 
-- **Position.** It's exact, and no step is illegal, if the encoder moves by at most one count between
-  samples. It may go back and forth in any way, so that includes chatter.
+- **Position.** It's exact, and no step is illegal, if the encoder moves by at most one count
+  between samples. It may go back and forth in any way, so that includes chatter.
 - **Illegal steps.** A sample is reported as illegal exactly when both lines changed, and then the
   count doesn't move.
 - **Wraparound.** The driver keeps true time through any number of wraps, and no report depends on
   the timer's width or on when it wraps, if samples are less than one of its periods apart.
-- **A turning wheel is read.** If two new edges are a `window` apart, a speed is reported by the next
-  new edge after them, unless a stop or an illegal step comes between.
+- **A turning wheel is read.** If two new edges are a `window` apart, a speed is reported by the
+  next new edge after them, unless a stop or an illegal step comes between.
 - **The speed.** If no state has gone unsampled, it's the counts between two edges that the wheel
   really crossed, over the time between the samples that saw them. It's finite, and has that
   movement's sign. A counted one covers at least a `window`. A reading has its own sample's time.
 - **Chatter isn't speed.** Only a new edge gives a speed or puts off a stop.
 - **Stopping.** `stop_after` without a new edge stops the wheel, and nothing else does. That's
   reported once, and both speeds are zero for as long as it's stopped.
-- **The thresholds.** Counting begins only at a new edge that reaches the upper one, and gives way to
-  timing exactly when a reading is down to the lower one.
-- **Smoothing never overshoots.** Each smoothed speed is between the last one and the new speed, give
-  or take 1e-14 of their sizes for rounding.
+- **The thresholds.** Counting begins only at a new edge that reaches the upper one, and gives way
+  to timing exactly when a reading is down to the lower one.
+- **Smoothing never overshoots.** Each smoothed speed is between the last one and the new speed,
+  give or take 1e-14 of their sizes for rounding, at any speed up to 1e50 rpm.
 - **Strokes.** They're numbered in order, and counted exactly when they're reported. From the start
   or from the last stroke, there's no other until the smoothed speed has risen by a swing.
 
@@ -118,10 +118,10 @@ unequal size, or if a 64-bit total overflows. Those are checked as it runs.
 - That each real pull is one stroke, with the lines wired either way round, and that a coasting
   wheel's noise is too small to make one.
 - That bad settings, bad lines and buffers of unequal size are refused.
-- That an hour passes in seconds, that five hours need no more memory than one, and that `feed` takes
-  an ordinary block whole.
+- That an hour passes in seconds, that five hours need no more memory than one, and that `feed`
+  takes an ordinary block whole.
 - That the built vector code, with and without AVX-512, gives the untuned driver's readings. Tests
-  also compare `push` and `feed` with two plain drivers that share no code with them or the model.
+  also compare `push` and `feed` with a plain driver that shares no code with them or the model.
 - The simulator's physics, and that its samples are those of a plain simulator.
 - That a program which imports the package passes `stet prove`. Run slow/importer.sh for that, since
   `stet test` doesn't. Such a program proves `feed`'s conditions again, so its first proof is slow.

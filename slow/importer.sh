@@ -1,8 +1,8 @@
 #!/bin/sh
 set -e
 
-# Run this from the package's folder. A program that adds the package has to pass `stet prove`, which
-# proves the package's guards again, and can reject one that passes here. This program is the
+# Run this from the package's folder. A program that adds the package has to pass `stet prove`,
+# which proves the package's guards again, and can reject one that passes here. This program is the
 # README's example, with a push and a receiver that fails.
 package=$(pwd)
 folder=$(mktemp -d)
