@@ -112,6 +112,25 @@ test "every stroke is measured once, before the next begins" {
   }
 }
 
+test "a nudge that's too light to be a stroke isn't part of the next one" {
+  var wheel = Simulator(settings), driver = Driver(settings, 0, 0b00)
+  nudge = Effort { torque: 0.2, drive: 0.8s, recovery: 2s }  // It gains 8 rpm, and keeps 4.
+  expect strokes_during(nudge, edit wheel, edit driver) == []
+
+  began_at = driver.elapsed()
+  strokes = strokes_during(steady, edit wheel, edit driver)
+  expect strokes.size == 1
+  expect began_at <= strokes[0].catch_at <= began_at + 200ms
+  expect strokes[0].drive <= steady.drive + 100ms
+}
+
+test "pulls that are each too light to be a stroke don't add up to one" {
+  var wheel = Simulator(settings), driver = Driver(settings, 0, 0b00)
+  light = Effort { torque: 0.12, drive: 1.5s, recovery: 1.5s }  // It gains 8 rpm, and keeps 5.
+  for _ in 0..4 { expect strokes_during(light, edit wheel, edit driver) == [] }
+  expect wheel.rpm() > 20.0
+}
+
 // What the driver is given if line A is wired to B's pin, and B to A's.
 fn crossed(lines: Lines) -> Lines { lines_of((lines & 0b01) != 0, (lines & 0b10) != 0) }
 
