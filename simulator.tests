@@ -220,3 +220,36 @@ test "any pull that clearly speeds the wheel up is one stroke" (pulls: Pulls, se
     if rise == 0.0 { expect strokes == 0 }
   }
 }
+
+// How hard a pull is. The torque doubles in every four steps, from one that can't turn the wheel.
+type Strength = Int where 0 <= it <= 40
+type MixedPulls = List<(Strength, DriveTenths, RecoveryTenths)> where it.size <= 5
+
+test "every stroke lies within one pull, and a light pull is none" (pulls: MixedPulls, seed: Int) {
+  set_time_limit(120s)
+  hardware = Settings { ..settings, timer_hertz: if seed % 2 == 0 { 1_000_000 } else { 32_768 } }
+  var wheel = Simulator(hardware, Machine { seed }), driver = Driver(hardware, 0, 0b00)
+  for (strength, drive, recovery) in pulls {
+    torque = 0.02 * (2.0).pow(F64(strength) / 4.0)
+    effort = Effort { torque, drive: drive * 100ms, recovery: recovery * 100ms }
+    began_at = driver.elapsed()
+    var strokes = List<Stroke>(), lowest = wheel.rpm(), rise = 0.0
+    wheel.row(effort, batch => {
+      driver.feed(batch.stamps, batch.lines, (_, report) => {
+        if report.stroke is some(stroke) { strokes.push(stroke) }
+      })
+
+      rpm = batch.rpms[0]
+      (lowest, rise) = (min(lowest, rpm), max(rise, rpm - lowest))
+    })
+
+    if rise < 9.0 { expect strokes == [] }
+    if rise > max(20.0, wheel.rpm() * 0.02) { expect strokes.size == 1 }
+
+    // Noise can put the lowest speed a little early, and smoothing makes the highest late.
+    for stroke in strokes {
+      expect stroke.catch_at >= began_at - 200ms
+      expect stroke.catch_at + stroke.drive <= began_at + effort.drive + 250ms
+    }
+  }
+}

@@ -176,3 +176,23 @@ spec fn never_rises(run: Run, settings: Settings, from: Int, to: Int) -> Bool {
     }
   }
 }
+
+// A stroke is one pull. Nobody is pulling during a lull, so no stroke that's reported after one
+// began before it, whatever the speed did until then.
+pub proof fn no_stroke_spans_a_lull(run: Run, settings: Settings, from: Int, to: Int, index: Int) {
+  require is_new(run, settings), 0 <= from < to < index, is_lull(run, settings, from, to)
+  claim if run.report(index).stroke is some(stroke) { stroke.catch_at >= read_at(run, from) }
+}
+
+// Whether these two samples' readings are the caller's `plateau` apart, and the smoothed speed gets
+// no higher than the first's in that time.
+spec fn is_lull(run: Run, settings: Settings, from: Int, to: Int) -> Bool {
+  has_speed(run, from)
+    and has_speed(run, to)
+    and read_at(run, to) - read_at(run, from) >= settings.plateau
+    and every i in from + 1..to + 1 {
+      if has_speed(run, i) { pace(run, i) <= pace(run, from) }
+    }
+}
+
+spec fn read_at(run: Run, index: Int) -> Duration { run.report(index).reading?.at else 0s }
