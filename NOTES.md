@@ -30,7 +30,8 @@
   direction, so then it takes three.
 - A counting window opens and closes on an edge, so it can run over by one gap.
 - A stamp's bits above the timer's width are ignored.
-- A stroke runs from the lowest smoothed speed to the highest, whichever way the wheel turns. It's
-  reported once the speed has fallen by a swing, has set no new peak for a plateau, or has stopped.
-- A pull that's too light to speed the wheel up by a swing isn't a stroke. Nor is starting the
-  driver on a wheel that's already spinning.
+- A stroke runs from the lowest smoothed speed of one rise to its highest, whichever way the wheel
+  turns. It's reported once the speed has fallen by a swing, has set no new peak for a plateau, or
+  has stopped.
+- A pull that's too light to speed the wheel up by a swing isn't a stroke, and once a plateau has
+  passed it's no part of the next one. Nor is starting the driver on a spinning wheel a stroke.

@@ -96,6 +96,8 @@ answer, and all of the following holds of both calls (laws.stet, speed_laws.stet
   give or take 1e-14 of their sizes for rounding, at any speed up to 1e50 rpm.
 - **Strokes.** They're numbered in order, and counted exactly when they're reported. From the start
   or from the last stroke, there's no other until the smoothed speed has risen by a swing.
+  If two readings are a `plateau` apart, and the smoothed speed gets no higher than the first's in
+  that time, no later stroke began before them.
 
 Making a driver, pushing, and a whole row by the simulator and `feed` never use the heap, unless the
 receiver does. The driver can panic only on settings or lines that break their rules, on buffers of
@@ -115,8 +117,8 @@ unequal size, or if a 64-bit total overflows. Those are checked as it runs.
 - How close the speeds are, on steady wheels and the simulator. With the defaults and a sample every
   36 us, a steady wheel reads within 2.2% by timing and 0.36% by counting.
 - That a wheel which hovers at a threshold doesn't dither, which depends on that error.
-- That each real pull is one stroke, with the lines wired either way round, and that a coasting
-  wheel's noise is too small to make one.
+- That each real pull is one stroke, which lies within that pull, with the lines wired either way
+  round, and that a coasting wheel's noise is too small to make one.
 - That bad settings, bad lines and buffers of unequal size are refused.
 - That an hour passes in seconds, that five hours need no more memory than one, and that `feed`
   takes an ordinary block whole.

@@ -117,13 +117,17 @@ pub spec data Rower {
 pub spec fn Rower.swing(self, rpm: F64) -> F64 { max(@swing_rpm, rpm * @swing_fraction) }
 
 pub spec fn Rower.seen_at(self, point: Point) -> (Rower, Stroke?) {
-  recovering = Rower { ..self, phase: :recovery(point) }
+  recovering = Rower { ..self, phase: :recovery(point, point) }
   match @phase {
     :stopped => (recovering, none)
-    :recovery(lowest) if point.rpm <= lowest.rpm => (recovering, none)
-    :recovery(lowest) if point.rpm > lowest.rpm + @swing(lowest.rpm) =>
-      (Rower { ..self, phase: :drive(lowest, point) }, none)
-    :recovery(_) => (self, none)
+    :recovery(lowest, _) if point.rpm <= lowest.rpm => (recovering, none)
+    :recovery(lowest, highest) if point.rpm > highest.rpm => {
+      is_swing = point.rpm > lowest.rpm + @swing(lowest.rpm)
+      phase: Phase = if is_swing { :drive(lowest, point) } else { :recovery(lowest, point) }
+      (Rower { ..self, phase }, none)
+    }
+    :recovery(_, highest) if point.at - highest.at >= @plateau => (recovering, none)
+    :recovery(_, _) => (self, none)
     :drive(lowest, highest) if point.rpm > highest.rpm =>
       (Rower { ..self, phase: :drive(lowest, point) }, none)
     :drive(lowest, highest) => {

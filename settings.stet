@@ -24,7 +24,8 @@ pub data Settings {
   smoothing: Duration = 40ms,
 
   // A drive begins when the smoothed speed has risen by more than a swing, which is the larger of
-  // these two. It ends when that has fallen by a swing, or has set no new peak for a plateau.
+  // these two. It ends when that has fallen by a swing, or has set no new peak for a plateau. A
+  // plateau ends a smaller rise too, which is then no part of any stroke.
   swing_rpm: F64 = 10.0,
   swing_fraction: F64 = 0.01,
   plateau: Duration = 300ms,

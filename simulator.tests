@@ -120,7 +120,9 @@ test "a nudge that's too light to be a stroke isn't part of the next one" {
   began_at = driver.elapsed()
   strokes = strokes_during(steady, edit wheel, edit driver)
   expect strokes.size == 1
-  expect began_at <= strokes[0].catch_at <= began_at + 200ms
+
+  // The lowest reading may be the last before the pull, and at 4 rpm they're 59 ms apart.
+  expect began_at - 60ms <= strokes[0].catch_at <= began_at + 200ms
   expect strokes[0].drive <= steady.drive + 100ms
 }
 
@@ -229,13 +231,24 @@ test "every stroke lies within one pull, and a light pull is none" (pulls: Mixed
   set_time_limit(120s)
   hardware = Settings { ..settings, timer_hertz: if seed % 2 == 0 { 1_000_000 } else { 32_768 } }
   var wheel = Simulator(hardware, Machine { seed }), driver = Driver(hardware, 0, 0b00)
+  var read_at: Duration? = none  // When the latest speed was read, unless the wheel has stopped.
+  var earliest = 0s
   for (strength, drive, recovery) in pulls {
     torque = 0.02 * (2.0).pow(F64(strength) / 4.0)
     effort = Effort { torque, drive: drive * 100ms, recovery: recovery * 100ms }
     began_at = driver.elapsed()
+
+    // The catch may be the last reading before the pull, or a little earlier through noise. Under
+    // 1 rpm the edges are about a plateau apart, so they may not show that the last pull has ended.
+    if read_at is none or wheel.rpm() >= 1.0 {
+      earliest = min(began_at - 200ms, read_at else began_at)
+    }
+
     var strokes = List<Stroke>(), lowest = wheel.rpm(), rise = 0.0
     wheel.row(effort, batch => {
       driver.feed(batch.stamps, batch.lines, (_, report) => {
+        reading = report.reading else return
+        read_at = if reading.mode == :stopped { none } else { some(reading.at) }
         if report.stroke is some(stroke) { strokes.push(stroke) }
       })
 
@@ -246,9 +259,9 @@ test "every stroke lies within one pull, and a light pull is none" (pulls: Mixed
     if rise < 9.0 { expect strokes == [] }
     if rise > max(20.0, wheel.rpm() * 0.02) { expect strokes.size == 1 }
 
-    // Noise can put the lowest speed a little early, and smoothing makes the highest late.
+    // Smoothing makes the highest speed a little late.
     for stroke in strokes {
-      expect stroke.catch_at >= began_at - 200ms
+      expect stroke.catch_at >= earliest
       expect stroke.catch_at + stroke.drive <= began_at + effort.drive + 250ms
     }
   }

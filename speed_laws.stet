@@ -10,6 +10,7 @@ import ./quadrature { Lines }
 import ./run { Run, track_of }
 import ./settings { Settings }
 import ./speed { Measurement }
+import ./strokes { Phase, Point }
 import ./timer { duration_of, ticks_in }
 
 pub spec fn is_new(run: Run, settings: Settings) -> Bool {
@@ -182,6 +183,9 @@ spec fn never_rises(run: Run, settings: Settings, from: Int, to: Int) -> Bool {
 pub proof fn no_stroke_spans_a_lull(run: Run, settings: Settings, from: Int, to: Int, index: Int) {
   require is_new(run, settings), 0 <= from < to < index, is_lull(run, settings, from, to)
   claim if run.report(index).stroke is some(stroke) { stroke.catch_at >= read_at(run, from) }
+
+  lull_ends_the_rise(run, settings, from, to, index)
+  open_rise(run, settings, index)
 }
 
 // Whether these two samples' readings are the caller's `plateau` apart, and the smoothed speed gets

@@ -26,7 +26,11 @@ pub fn Stroke.per_minute(self) -> F64? { 60.0 / (try @period).float_seconds() }
 // lines are wired.
 pub data Point { at: Duration, rpm: F64, position: Int }
 
-pub type Phase = stopped | recovery(lowest: Point) | drive(lowest: Point, highest: Point)
+// The points are the ends of the latest rise. In the recovery, that's still too small for a drive.
+pub type Phase =
+  | stopped
+  | recovery(lowest: Point, highest: Point)
+  | drive(lowest: Point, highest: Point)
 
 pub type StrokeDetector {
   swing_rpm: F64,
@@ -67,24 +71,29 @@ pub fn StrokeDetector.push(edit self, point: Point) -> Stroke? {
   claim if result is some(stroke) { stroke.number == @count }
 
   // A wheel that isn't speeding up never starts a drive.
-  claim if old @phase is :stopped or (old @phase is :recovery(lowest) and point.rpm <= lowest.rpm) {
-    @phase is :recovery(now_lowest) and identical(now_lowest, point)
+  claim if old @phase is :stopped
+      or (old @phase is :recovery(lowest, _) and point.rpm <= lowest.rpm) {
+    @phase is :recovery(now_lowest, _) and identical(now_lowest, point)
   }
 
   match @phase {
-    :stopped => @phase = :recovery(point)
-    :recovery(lowest) => {
+    :stopped => @phase = :recovery(point, point)
+    :recovery(lowest, highest) => {
       if point.rpm <= lowest.rpm {
-        @phase = :recovery(point)
-      } else if point.rpm > lowest.rpm + @swing(lowest) {
-        @phase = :drive(lowest, point)
+        @phase = :recovery(point, point)
+      } else if point.rpm > highest.rpm {
+        is_drive = point.rpm > lowest.rpm + @swing(lowest)
+        @phase = if is_drive { :drive(lowest, point) } else { :recovery(lowest, point) }
+      } else if @is_plateau(highest, point) {
+        // That pull was too light for a stroke, and the next one has a catch of its own.
+        @phase = :recovery(point, point)
       }
     }
     :drive(lowest, highest) => {
       if point.rpm > highest.rpm {
         @phase = :drive(lowest, point)
-      } else if @is_drive_over(highest, point) {
-        @phase = :recovery(point)
+      } else if point.rpm < highest.rpm - @swing(highest) or @is_plateau(highest, point) {
+        @phase = :recovery(point, point)
         return @finish(lowest, highest)
       }
     }
@@ -108,10 +117,10 @@ pub fn StrokeDetector.stop(edit self) -> Stroke? {
 // The least change from a speed that isn't taken for noise.
 fn StrokeDetector.swing(self, from: Point) -> F64 { max(@swing_rpm, from.rpm * @swing_fraction) }
 
-// A slow wheel has so little drag that it may not fall by a whole swing before the next pull, so a
-// drive also ends when the speed has stopped rising for long enough.
-fn StrokeDetector.is_drive_over(self, highest: Point, point: Point) -> Bool {
-  point.rpm < highest.rpm - @swing(highest) or point.at - highest.at >= @plateau
+// A slow wheel has so little drag that it may hardly fall before the next pull, so a pull also ends
+// when the speed has stopped rising for long enough.
+fn StrokeDetector.is_plateau(self, highest: Point, point: Point) -> Bool {
+  point.at - highest.at >= @plateau
 }
 
 fn StrokeDetector.finish(edit self, lowest: Point, highest: Point) -> Stroke {

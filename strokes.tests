@@ -51,6 +51,15 @@ test "slow pulls are told apart though the speed barely falls between them" {
     == [(5.0, 40.0), (39.4, 80.0)]
 }
 
+test "a rise that stalls for a plateau is forgotten, and one that stalls for less goes on" {
+  expect swings_in([20.0, 28.0, 27.0, 26.0, 25.0, 60.0, 40.0]) == [(25.0, 60.0)]
+  expect swings_in([20.0, 28.0, 27.0, 26.0, 60.0, 40.0]) == [(20.0, 60.0)]
+}
+
+test "a slow rise that never stalls is one drive" {
+  expect swings_in([20.0, 22.0, 24.0, 26.0, 28.0, 30.0, 32.0, 20.0]) == [(20.0, 32.0)]
+}
+
 test "a stop ends a drive, and the next stroke has no period" {
   strokes = strokes_in([5.0, 40.0, 0.0, 5.0, 40.0, 20.0])
   expect strokes.map(stroke => stroke.number) == [1, 2]

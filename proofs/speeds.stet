@@ -146,7 +146,7 @@ proof fn no_drive_begins(run: Run, settings: Settings, from: Int, to: Int, taken
 
   spec phase = run.after(taken).rower.phase
   claim phase is not :drive(_, _)
-  claim if phase is :recovery(lowest) {
+  claim if phase is :recovery(lowest, _) {
     every j in taken..to {
       if has_speed(run, j) { not is_swing(lowest.rpm, pace(run, j), settings) }
     }
@@ -170,16 +170,85 @@ proof fn open_rower(run: Run, settings: Settings, index: Int) {
     before.phase is :drive(_, _) and after.phase is not :drive(_, _)
   }
 
-  claim if after.phase is :recovery(lowest) {
-    identical(before.phase, after.phase)
+  claim if after.phase is :recovery(lowest, _) {
+    (before.phase is :recovery(kept, _) and identical(kept, lowest))
       or (has_speed(run, index) and identical(lowest.rpm, pace(run, index)))
   }
 
   claim if after.phase is :drive(_, _) and before.phase is not :drive(_, _) {
     has_speed(run, index)
-      and before.phase is :recovery(lowest)
+      and before.phase is :recovery(lowest, _)
       and is_swing(lowest.rpm, pace(run, index), settings)
   }
 
   if index > 0 { open_rower(run, settings, index - 1) }
+}
+
+// The lowest and highest points of the latest rise, whether or not that's a drive.
+spec fn rise_of(phase: Phase) -> (Point, Point)? {
+  match phase {
+    :stopped => none
+    :recovery(lowest, highest) | :drive(lowest, highest) => (lowest, highest)
+  }
+}
+
+// The time of the last of some samples, as a reading would give it.
+spec fn time_after(run: Run, settings: Settings, taken: Int) -> Duration {
+  duration_of(narrow(max(run.time(taken), 0)), settings.timer_hertz)
+}
+
+proof fn clock_never_falls(run: Run, settings: Settings, from: Int, to: Int) {
+  require 0 <= from <= to
+  claim time_after(run, settings, from) <= time_after(run, settings, to)
+
+  time_never_falls(run, from, to)
+}
+
+// What one sample can do to the latest rise: begin a new one, raise it, or leave it be.
+proof fn open_rise(run: Run, settings: Settings, index: Int) {
+  require is_new(run, settings), index >= 0
+  decreases index
+
+  spec (before, after) = (run.after(index).rower, run.after(index + 1).rower)
+  spec (now, rpm) = (time_after(run, settings, index + 1), pace(run, index))
+  claim after.plateau == settings.plateau
+  claim if has_speed(run, index) { read_at(run, index) == now }
+  claim if run.report(index).stroke is some(stroke) {
+    rise_of(before.phase) is some((lowest, _)) and stroke.catch_at == lowest.at
+  }
+
+  claim if rise_of(after.phase) is some((lowest, highest)) {
+    highest.at <= now
+      and if has_speed(run, index) {
+        not (rpm > highest.rpm)
+          and (lowest.at == now
+            or (rise_of(before.phase) is some((start, peak))
+              and identical(start, lowest)
+              and (rpm > peak.rpm
+                or (identical(peak, highest) and now - peak.at < settings.plateau))))
+      } else {
+        identical(before.phase, after.phase)
+      }
+  }
+
+  if index > 0 { open_rise(run, settings, index - 1) } else { unfold run.after(0) }
+  open_sample(run, settings, index)
+  clock_never_falls(run, settings, index, index + 1)
+}
+
+// A rise from before a lull sets no new peak in it, and so is over by its end.
+proof fn lull_ends_the_rise(run: Run, settings: Settings, from: Int, to: Int, taken: Int) {
+  require is_new(run, settings), 0 <= from < to, from < taken, is_lull(run, settings, from, to)
+  decreases taken
+
+  spec began_at = read_at(run, from)
+  claim if rise_of(run.after(taken).rower.phase) is some((lowest, highest)) {
+    lowest.at >= began_at
+      or (taken <= to and highest.at <= began_at and not (pace(run, from) > highest.rpm))
+  }
+
+  if taken > from + 1 { lull_ends_the_rise(run, settings, from, to, taken - 1) }
+  open_rise(run, settings, from)
+  open_rise(run, settings, taken - 1)
+  clock_never_falls(run, settings, from + 1, taken)
 }

@@ -25,9 +25,8 @@ pub data PlainDriver {
   smoothed_rpm: F64 = 0.0,
   memory: Int = 0,
 
-  // There's a lowest point unless the wheel is stopped, and a highest one during a drive.
-  lowest: Point? = none,
-  highest: Point? = none,
+  // The lowest and highest points of the latest rise, unless the wheel is stopped.
+  rise: (Point, Point)? = none,
   last_catch_at: Duration? = none,
   stroke_count: Int = 0,
 }
@@ -78,7 +77,7 @@ fn PlainDriver.stop(edit self, step: Step) -> Report {
 
   stroke = @end_drive()
   (@mode, @rpm, @smoothed_rpm, @memory) = (:stopped, 0.0, 0.0, 0)
-  (@lowest, @last_catch_at) = (none, none)
+  (@rise, @last_catch_at) = (none, none)
   reading = Reading { at: @elapsed(), rpm: 0.0, smoothed_rpm: 0.0, mode: :stopped }
   Report { step, reading, stroke }
 }
@@ -108,23 +107,26 @@ fn PlainDriver.measure(edit self, step: Step) -> Report {
 }
 
 fn PlainDriver.detect(edit self, point: Point) -> Stroke? {
-  lowest = @lowest else point
-  highest = @highest else {
-    if point.rpm <= lowest.rpm { @lowest = point }
-    if point.rpm > lowest.rpm + @swing(lowest) { @highest = point }
-    return none
-  }
-
+  (lowest, highest) = @rise else (point, point)
   if point.rpm > highest.rpm {
-    @highest = point
+    @rise = (lowest, point)
     return none
   }
 
-  has_fallen = point.rpm < highest.rpm - @swing(highest)
+  has_fallen = if @is_drive(lowest, highest) {
+    point.rpm < highest.rpm - @swing(highest)
+  } else {
+    point.rpm <= lowest.rpm
+  }
+
   if not has_fallen and point.at - highest.at < @settings.plateau { return none }
   stroke = @end_drive()
-  @lowest = point
+  @rise = (point, point)
   stroke
+}
+
+fn PlainDriver.is_drive(self, lowest: Point, highest: Point) -> Bool {
+  highest.rpm > lowest.rpm + @swing(lowest)
 }
 
 fn PlainDriver.swing(self, from: Point) -> F64 {
@@ -132,7 +134,8 @@ fn PlainDriver.swing(self, from: Point) -> F64 {
 }
 
 fn PlainDriver.end_drive(edit self) -> Stroke? {
-  (lowest, highest) = (try @lowest, try @highest.take())
+  (lowest, highest) = try @rise
+  if not @is_drive(lowest, highest) { return none }
   period = replace(edit @last_catch_at, lowest.at).map(at => lowest.at - at)
   @stroke_count += 1
   Stroke {
