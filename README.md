@@ -99,9 +99,9 @@ answer, and all of the following holds of both calls (laws.stet, speed_laws.stet
   If two readings are a `plateau` apart, and the smoothed speed gets no higher than the first's in
   that time, no later stroke began before them.
 
-Making a driver, pushing, and a whole row by the simulator and `feed` never use the heap, unless the
-receiver does. The driver can panic only on settings or lines that break their rules, on buffers of
-unequal size, or if a 64-bit total overflows. Those are checked as it runs.
+Making a driver, pushing, and a whole row by the simulator and `feed` never use the heap or loop
+forever, unless the receiver does. The driver can panic only on settings or lines that break their
+rules, on buffers of unequal size, or if a 64-bit total overflows. Those are checked as it runs.
 
 ### Where the proofs stop
 - They're about calls that return or fail, and the laws about a stop, a turning wheel and a

@@ -143,6 +143,7 @@ pub fn take_in_pieces(
 
   spec run = new_run(settings, first_stamp, first_lines, stamps, lines)
   claim identical(result.model(), run.after(stamps.size))
+  claim terminates
 
   var driver = Driver(settings, first_stamp, first_lines), at: Size = 0
   while at < stamps.size {
@@ -191,10 +192,11 @@ pub fn feed_until_illegal(edit driver: Driver, stamps: [u32], lines: [Lines]) fa
   })
 }
 
-// However long the row, neither the simulator nor `feed` uses the heap. `feed` can't claim that
-// itself, since the claim would forbid its callers' receivers to allocate too.
+// However long the row, it ends, and neither the simulator nor `feed` uses the heap. `feed` can't
+// claim those itself, since the claims would bind its callers' receivers too.
 pub fn readings_in_row(settings: Settings, efforts: [Effort]) -> Int {
   claim never allocates
+  claim terminates
 
   var wheel = Simulator(settings), driver = Driver(settings, 0, 0b00), readings = 0
   for effort in efforts {
