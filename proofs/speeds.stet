@@ -200,8 +200,6 @@ spec fn time_after(run: Run, settings: Settings, taken: Int) -> Duration {
 proof fn clock_never_falls(run: Run, settings: Settings, from: Int, to: Int) {
   require 0 <= from <= to
   claim time_after(run, settings, from) <= time_after(run, settings, to)
-
-  time_never_falls(run, from, to)
 }
 
 // What one sample can do to the latest rise: begin a new one, raise it, or leave it be.
