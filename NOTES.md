@@ -3,7 +3,21 @@
 ## Open questions
 - While a line has bounced back across an edge, nothing tells that from a wheel that moved back. So
   "the wheel's count" is taken to be the count that the lines show: the position is one behind for
-  those samples, and exact again as soon as the line settles.
+  those samples (7% of a default row's), and exact again as soon as the line settles. Should it move
+  only at new edges? It would then match a wheel that never turns back, and lag one that does.
+- Should a stroke from rest be measured from 0 rpm? It's measured from the first reading, so a first
+  pull can gain more than a swing and be missed: up to 17 rpm in 0.4 s with 256 counts to a turn,
+  and 70 rpm with 16. Measuring from 0 would make up a stroke whenever a lost signal came back.
+- Should a stroke say that it had illegal steps in it, or be withheld? It's reported like any other,
+  though a wheel that outruns the sampling can make up strokes.
+- Should the tuning be fitted to the hardware, or a poor fit refused? Any is accepted. With a 1 kHz
+  timer and 64 counts to a turn, the defaults find 408 strokes in a row of 30. A `window` of 100 ms
+  and a `smoothing` of 200 ms find 30.
+- Should timing cover a whole cycle of four edges? It takes them to be evenly spaced. If every other
+  edge is a tenth of a count late, a timed reading is out by up to 13%, and starting the driver on a
+  spinning wheel sometimes makes a stroke.
+- Should the speed fall while no edge comes? A wheel that's jammed at 1,300 rpm reads that until
+  `stop_after`.
 
 ## Rules that must always hold
 1. The position is exactly the wheel's count, as long as no state goes unsampled, even if a line
@@ -21,9 +35,9 @@
 - After an illegal step, counting carries on from the new state. The two counts that were missed
   stay missed, and the gap that held them is left out of the speed.
 - A wheel that outruns the sampling reads no faster than one count a sample, so its strokes may be
-  missed. If no gap is free of illegal steps, the last speed stands. If every step is illegal, the
-  wheel reads as stopped. Each illegal step is reported. Three counts in one sample look like a
-  step back, which no driver can detect.
+  missed or made up. If no gap is free of illegal steps, the last speed stands. If every step is
+  illegal, the wheel reads as stopped. Each illegal step is reported. Three counts in one sample
+  look like a step back, which no driver can detect, so a wheel that fast can read as turning back.
 - The last speed stands until the next reading or the stop. Below one count in `stop_after`, the
   wheel reads as stopped.
 - From rest, the first reading needs two new edges. The driver's very first step only sets its
@@ -35,3 +49,7 @@
   has stopped.
 - A pull that's too light to speed the wheel up by a swing isn't a stroke, and once a plateau has
   passed it's no part of the next one. Nor is starting the driver on a spinning wheel a stroke.
+- Where edges are about a plateau apart, as they are under 1 rpm by default, the end of a light pull
+  may not show, and the next stroke may then begin with it.
+- The simulator rounds each stroke or coast down to whole samples. It works out the speed once in 32
+  samples, so its pulls are rough with samples over 5 ms apart, and one can be missed at 20 ms.

@@ -45,6 +45,10 @@ over windows of 10 ms until it's down to 90 rpm. Smoothing takes 40 ms, half a s
 means stopped, and a stroke is a rise of more than 10 rpm and 1%. settings.stet describes each
 setting, and strokes.stet what's measured of a stroke.
 
+Those defaults suit about 256 counts to a turn, with both the sampling and the timer at 25 kHz or
+faster. With a millisecond timer, lengthen `window` and `smoothing`, or noise can pass for strokes.
+With only a few counts to a turn, a light first pull from rest can be missed.
+
 ## Demos
     stet build demo/main.stet -o tmp/demo && tmp/demo   # a monitor's view of fourteen strokes
     stet build demo/hour.stet -o tmp/hour && tmp/hour   # an hour's rowing, checked as it goes

@@ -3,7 +3,8 @@
 import ./timer { Hertz, TimerBits }
 
 // The tuning's defaults suit an air rower with about 256 counts to a turn, sampled at 25 kHz or
-// faster.
+// faster, with a timer that's at least that fast. A slower timer needs a longer window and more
+// smoothing, or its noise is taken for strokes.
 pub data Settings {
   // Every edge of either line is a count, so this is four times the lines on the encoder's disc.
   counts_per_turn: Int where it >= 1,
