@@ -1,27 +1,16 @@
 # Notes
 
 ## Open questions
-- While a line has bounced back across an edge, nothing tells that from a wheel that moved back. So
-  "the wheel's count" is taken to be the count that the lines show: the position is one behind for
-  those samples (7% of a default row's), and exact again as soon as the line settles. Should it move
-  only at new edges? It would then match a wheel that never turns back, and lag one that does.
-- Should a stroke from rest be measured from 0 rpm? It's measured from the first reading, so a first
-  pull can gain more than a swing and be missed: up to 17 rpm in 0.4 s with 256 counts to a turn,
-  and 70 rpm with 16. Measuring from 0 would make up a stroke whenever a lost signal came back.
-- Should a stroke say that it had illegal steps in it, or be withheld? It's reported like any other,
-  though a wheel that outruns the sampling can make up strokes.
 - Should the tuning be fitted to the hardware, or a poor fit refused? Any is accepted. With a 1 kHz
   timer and 64 counts to a turn, the defaults find 408 strokes in a row of 30. A `window` of 100 ms
   and a `smoothing` of 200 ms find 30.
 - Should timing cover a whole cycle of four edges? It takes them to be evenly spaced. If every other
   edge is a tenth of a count late, a timed reading is out by up to 13%, and starting the driver on a
   spinning wheel sometimes makes a stroke.
-- Should the speed fall while no edge comes? A wheel that's jammed at 1,300 rpm reads that until
-  `stop_after`.
 
 ## Rules that must always hold
 1. The position is exactly the wheel's count, as long as no state goes unsampled, even if a line
-   chatters at an edge.
+   chatters at an edge. While a line has bounced back, it's the count that the lines show.
 2. A sample in which both lines change is always reported as illegal, and never moves the count.
 3. The timer's wraparound never corrupts a speed.
 4. The speed is good from the first slow pull to a full sprint. Chatter isn't speed, and a wheel
@@ -47,6 +36,8 @@
 - A stroke runs from the lowest smoothed speed of one rise to its highest, whichever way the wheel
   turns. It's reported once the speed has fallen by a swing, has set no new peak for a plateau, or
   has stopped.
+- A stroke from rest is measured from the first reading.
+- A stroke with illegal steps in it is reported like any other.
 - A pull that's too light to speed the wheel up by a swing isn't a stroke, and once a plateau has
   passed it's no part of the next one. Nor is starting the driver on a spinning wheel a stroke.
 - Where edges are about a plateau apart, as they are under 1 rpm by default, the end of a light pull
