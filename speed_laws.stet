@@ -6,7 +6,7 @@ part proofs/speeds
 import ./laws { is_wheel, position_is_exact }
 import ./model { Average, Model, narrow }
 import ./proofs/runs { one_count, run_follows_track, time_never_falls }
-import ./quadrature { Lines }
+import ./quadrature { Lines, Step }
 import ./run { Run, track_of }
 import ./settings { Settings }
 import ./speed { Measurement }
@@ -124,6 +124,34 @@ pub proof fn speed_is_the_wheels(run: Run, settings: Settings, counts: [Int], in
   open_sample(run, settings, index)
   one_count(run.after(index).lines, run.lines_at(index), counts[index], counts[index + 1])
   mean_has_sign(settings, turned, ticks)
+}
+
+// Whether a sample's speed is reported, or else is found to have reached the upper threshold.
+pub spec fn is_measured(run: Run, index: Int) -> Bool {
+  has_speed(run, index)
+    or (run.after(index).meter.mode != :counting and run.after(index + 1).meter.mode == :counting)
+}
+
+// Whether every new edge since the span opened goes the same way as this sample's step.
+spec fn turns_one_way(run: Run, index: Int) -> Bool {
+  every i in span_start(run, index) + 1..index {
+    if run.is_new_edge(i) { run.step(i) == run.step(index) }
+  }
+}
+
+// Uneven edges can't show in a speed. While the wheel turns one way, each is measured from an edge
+// to the same edge of a later cycle, which is early or late by just as much.
+pub proof fn speed_covers_whole_cycles(run: Run, settings: Settings, counts: [Int], index: Int) {
+  require is_new(run, settings), is_wheel(run, counts), 0 <= index < counts.size - 1
+  require is_measured(run, index), turns_one_way(run, index)
+
+  spec turned = edge_at(counts, index) - edge_at(counts, span_start(run, index))
+  claim turned % 4 == 0 and turned != 0
+
+  span_is_the_wheels(run, settings, counts, index)
+  span_goes_one_way(run, settings, counts, run.step(index), index)
+  open_sample(run, settings, index)
+  one_count(run.after(index).lines, run.lines_at(index), counts[index], counts[index + 1])
 }
 
 // Smoothing never overshoots. Apart from rounding, the smoothed speed moves to somewhere between

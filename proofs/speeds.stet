@@ -99,6 +99,27 @@ proof fn span_is_the_wheels(run: Run, settings: Settings, counts: [Int], taken: 
   }
 }
 
+proof fn span_goes_one_way(run: Run, settings: Settings, counts: [Int], way: Step, taken: Int) {
+  require is_new(run, settings), is_wheel(run, counts), 0 <= taken < counts.size
+  require every i in span_start(run, taken) + 1..taken {
+    if run.is_new_edge(i) { run.step(i) == way }
+  }
+
+  decreases taken
+
+  spec turned = run.after(taken).meter.counts
+  claim if way == :forward { turned >= 0 } else { turned <= 0 }
+
+  span_is_the_wheels(run, settings, counts, taken)
+  if taken > 0 {
+    span_is_the_wheels(run, settings, counts, taken - 1)
+    open_sample(run, settings, taken - 1)
+    if span_start(run, taken) < taken - 1 { span_goes_one_way(run, settings, counts, way, taken - 1) }
+  } else {
+    unfold run.after(0)
+  }
+}
+
 proof fn mean_has_sign(settings: Settings, counts: Int, ticks: Int) {
   require ticks > 0
 

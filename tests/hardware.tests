@@ -1,5 +1,7 @@
 // The driver on hardware that isn't ideal. Every sample goes to both `push` and `feed`.
 
+import random
+
 import flywheel { Driver, Lines, Reading, Report, Settings }
 import flywheel/simulator { Effort, Simulator, steady }
 
@@ -119,3 +121,31 @@ test "a wheel that rocks across two or three edges doesn't keep its old speed" {
   expect rig.driver.rpm().abs() < 5.0 and rig.driver.smoothed_rpm().abs() < 5.0
   expect rig.final_strokes() == 0
 }
+
+// Any encoder, at any speed from 1.5 cycles a second to the most that can be sampled.
+test "a wheel that nobody pulls makes no stroke, and a steady one reads true" (seed: Int) {
+  set_time_limit(120s)
+  var rng = random.new(seed)
+  settings = Settings { ..usual, counts_per_turn: 4 * rng.between(1, 1 << rng.below(9)) }
+  encoder = Encoder { a_late: any_lateness(edit rng), b_late: any_lateness(edit rng) }
+  fastest = (1.0 - (encoder.a_late - encoder.b_late).abs()) / sample_period.float_seconds()
+  counts_per_second = 6.0 * (fastest / 6.0).pow(rng.float()) * [1.0, -1.0][rng.below(2)]
+  rpm = counts_per_second * 60.0 / F64(settings.counts_per_turn)
+  loss = [0.0, 0.0, 0.1, 1.0][rng.below(4)]
+
+  var rig = Rig(settings, encoder)
+  rig.turn(rpm, 2s, loss)
+  expect rig.final_strokes() == 0
+  if loss > 0.0 { return }
+
+  // An edge is seen up to a sample late, and that's all the error that there may be.
+  expect not rig.speeds.is_empty()
+  blur = sample_period.float_seconds()
+  for speed in rig.speeds {
+    window = if speed.mode == :counting { settings.window.float_seconds() } else { 0.0 }
+    shortest = max(4.0 / counts_per_second.abs() - blur, window)
+    expect (speed.rpm / rpm - 1.0).abs() <= blur / shortest
+  }
+}
+
+fn any_lateness(edit rng: random.Rng) -> F64 { F64(rng.between(-6, 6)) * 0.05 }
