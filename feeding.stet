@@ -219,7 +219,7 @@ inline fn Driver.feed_block<n, E>(
   claim if succeeds { journal.taken == offset + result } else { journal.ends_at_news() }
 
   wide_end = @timer.count_at(stamps[n - 1])
-  if wide_end >= u64(@watch.stop_count) or @watch.wants_every_sample() { return 0 }
+  if wide_end >= u64(@watch.stop_count) { return 0 }
   end = Count(wide_end)
   var block = Block.of<n>(stamps, lines, @timer, @decoder.lines, @watch.heading) else return 0
   if block.edges != 0 and not @speedometer.is_gap_sound { return 0 }
@@ -236,7 +236,6 @@ inline fn Driver.feed_block<n, E>(
     report =
       @skip_to_edge<n>(edit block, index, stamps, lines, end, proof_only(offset), edit journal)
     if report.reading is not none { tell(offset + index, report, edit journal, receive) }
-    if @watch.wants_every_sample() { return index + 1 }
   }
 
   proof none_due_before(self, block, run, offset, n, end)

@@ -261,7 +261,7 @@ fn Driver.examine(edit self, count: Count, lines: Lines) -> Report {
       return @take_edge(moved)
     }
 
-    if not @speedometer.is_gap_sound and moved == illegal_move and not @watch.wants_every_sample() {
+    if not @speedometer.is_gap_sound and moved == illegal_move {
       @timer.advance_to(count)
       return Report { step: @decoder.push(lines) }
     }

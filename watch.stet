@@ -75,15 +75,12 @@ pub inline fn Watch.let_pass(edit self, count: u64, moved: Move) fails PickedOut
   if moved == illegal_move { fail PickedOut {} }
 
   // Until something is due, one comparison does for both.
-  if count >= u64(@due_count) and (count >= u64(@stop_count) or edge_count >= u64(@due_count)) {
+  if count >= u64(@due_count) and (count >= u64(@stop_count) or moved == @heading) {
     fail PickedOut {}
   }
 
   (@edge_count, @heading) = (Count(edge_count), heading)
 }
-
-// If the next edge is due even in the same tick as the last, no count can tell the two apart.
-pub inline fn Watch.wants_every_sample(self) -> Bool { @edge_count >= @due_count }
 
 pub inline fn Watch.turn_to(edit self, heading: Heading) { @heading = heading }
 

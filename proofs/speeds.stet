@@ -114,7 +114,9 @@ proof fn span_goes_one_way(run: Run, settings: Settings, counts: [Int], way: Ste
   if taken > 0 {
     span_is_the_wheels(run, settings, counts, taken - 1)
     open_sample(run, settings, taken - 1)
-    if span_start(run, taken) < taken - 1 { span_goes_one_way(run, settings, counts, way, taken - 1) }
+    if span_start(run, taken) < taken - 1 {
+      span_goes_one_way(run, settings, counts, way, taken - 1)
+    }
   } else {
     unfold run.after(0)
   }
