@@ -4,9 +4,10 @@
 - Should the tuning be fitted to the hardware, or a poor fit refused? Any is accepted. With a 1 kHz
   timer and 64 counts to a turn, the defaults find 408 strokes in a row of 30. A `window` of 100 ms
   and a `smoothing` of 200 ms find 30.
-- Should timing cover a whole cycle of four edges? It takes them to be evenly spaced. If every other
-  edge is a tenth of a count late, a timed reading is out by up to 13%, and starting the driver on a
-  spinning wheel sometimes makes a stroke.
+- Is it acceptable that a nudge joins the next stroke more easily? It takes a plateau and up to
+  three readings to show that a pull has ended. So if a pull comes 0.6 s after a nudge that left the
+  wheel under 10 rpm, its catch can be the nudge's, which is more than one reading early. That
+  follows from whole cycles, and only a new rule for picking out strokes would cure it.
 
 ## Rules that must always hold
 1. The position is exactly the wheel's count, as long as no state goes unsampled, even if a line
@@ -17,8 +18,14 @@
    that has gone silent reads zero.
 5. The driver doesn't dither between timing and counting. It changes only at the threshold for that
    direction.
-6. Every stroke is counted once, and a wheel that's only coasting makes none.
+6. Every stroke is counted once, and a wheel that's steady or coasting makes none, with either line
+   early or late by up to 0.3 of a count.
 7. An hour's rowing passes in seconds, in constant memory.
+8. A speed is the counts between two edges that the wheel really crossed, over the time between
+   them. While the wheel turns one way with no illegal step, that's whole cycles of four counts,
+   even for the first speed, or one that's judged against a threshold.
+9. A wheel that keeps turning is read, and one that only rocks across two or three edges doesn't go
+   on showing the speed that it had before.
 
 ## Other rules
 - After an illegal step, counting carries on from the new state. The two counts that were missed
@@ -29,9 +36,11 @@
   look like a step back, which no driver can detect, so a wheel that fast can read as turning back.
 - The last speed stands until the next reading or the stop. Below one count in `stop_after`, the
   wheel reads as stopped.
-- From rest, the first reading needs two new edges. The driver's very first step only sets its
-  direction, so then it takes three.
-- A counting window opens and closes on an edge, so it can run over by one gap.
+- From rest, the first reading needs five new edges. The driver's very first step only sets its
+  direction, so then it takes six.
+- A counting window opens and closes on an edge, so it can run over by one cycle.
+- A new edge that undoes some of the movement since the last reading needn't wait for a whole cycle.
+  So a wheel that rocks soon reads zero, though it hasn't stopped.
 - A stamp's bits above the timer's width are ignored.
 - A stroke runs from the lowest smoothed speed of one rise to its highest, whichever way the wheel
   turns. It's reported once the speed has fallen by a swing, has set no new peak for a plateau, or
@@ -40,7 +49,7 @@
 - A stroke with illegal steps in it is reported like any other.
 - A pull that's too light to speed the wheel up by a swing isn't a stroke, and once a plateau has
   passed it's no part of the next one. Nor is starting the driver on a spinning wheel a stroke.
-- Where edges are about a plateau apart, as they are under 1 rpm by default, the end of a light pull
-  may not show, and the next stroke may then begin with it.
+- The end of a light pull takes a plateau and up to three readings to show. A pull that comes sooner
+  may be joined to it, so that they make one stroke.
 - The simulator rounds each stroke or coast down to whole samples. It works out the speed once in 32
   samples, so its pulls are rough with samples over 5 ms apart, and one can be missed at 20 ms.

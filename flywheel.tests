@@ -4,12 +4,12 @@ fn settings_for(timer_bits: TimerBits) -> Settings {
   Settings { counts_per_turn: 256, timer_hertz: 1_000_000, timer_bits }
 }
 
-// Samples a wheel every 36 us for 0.2 s, and returns the readings. Its speed is given by the time.
+// Samples a wheel every 36 us for 0.6 s, and returns the readings. Its speed is given by the time.
 fn readings_of(timer_bits: TimerBits, start: Int, count_at: fn(F64) -> F64) -> List<Reading> {
   period = 1 << timer_bits
   var driver = Driver(settings_for(timer_bits), u32(start % period), 0b00)
   var readings = List<Reading>()
-  for micros in 36..200_000 by 36 {
+  for micros in 36..600_000 by 36 {
     count = count_at(F64(micros) / 1e6).floor().to_int() else panic("the count is finite")
     report = driver.push(u32((start + micros) % period), cycle[count.floor_mod(4)])
     expect driver.position() == count and driver.elapsed() == micros * 1us
@@ -35,8 +35,8 @@ test "a steady wheel reads true, from a crawl to a sprint and either way round" 
   for reading in readings {
     expect reading.mode == if rpm.abs() < 140.0 { :timing } else { :counting }
 
-    // The error is at most one sample in the shortest gap that's timed, or in a window.
-    expect (reading.rpm / rpm - 1.0).abs() <= if reading.mode == :timing { 0.022 } else { 0.0036 }
+    // The error is at most one sample in the shortest cycle that's timed, or in a window.
+    expect (reading.rpm / rpm - 1.0).abs() <= if reading.mode == :timing { 0.0054 } else { 0.0036 }
   }
 
   last = readings.last() else panic("there are readings")
@@ -73,13 +73,15 @@ test "an illegal step is reported, and moves nothing" {
 
 test "feeding a buffer reports only its illegal steps and readings" {
   var driver = Driver(settings_for(32), 0, 0b00), news = List<(Size, Step, F64?)>()
-  stamps = List.filled_by(7, i => u32(i * 15_625))
-  driver.feed(stamps, [0b00, 0b10, 0b11, 0b01, 0b01, 0b10, 0b11], (at, report) => {
-    news.push((at, report.step, report.reading?.rpm))
-  })
+  stamps = List.filled_by(10, i => u32(i * 15_625))
+  driver.feed(
+    stamps,
+    [0, 1, 2, 3, 4, 5, 6, 6, 8, 9].map(count => cycle[count % 4]),
+    (at, report) => { news.push((at, report.step, report.reading?.rpm)) },
+  )
 
-  expect news == [(3, :forward, 15.0), (5, :illegal, none)]
-  expect driver.position() == 4
+  expect news == [(6, :forward, 15.0), (8, :illegal, none)]
+  expect driver.position() == 7
 }
 
 data Refused {}

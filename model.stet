@@ -71,9 +71,14 @@ pub spec fn Meter.skipped(self, heading: Step, edges: Int, last_edge_at: Int) ->
   Meter { ..self, heading, last_edge_at, counts: @counts + edges, ticks }
 }
 
-// Turns the span into a reading, if it's long enough.
+// Whether the wheel is partway through a cycle, and still going the way that the span has.
+pub spec fn Meter.is_mid_cycle(self) -> Bool {
+  @counts % 4 != 0 and if @heading == :forward { @counts > 0 } else { @counts < 0 }
+}
+
+// Turns the span into a reading, if it's long enough and no cycle is under way.
 pub spec fn Meter.measured(self) -> (Meter, Measurement?) {
-  if @ticks < @ticks_needed() { return (self, none) }
+  if @ticks < @ticks_needed() or @is_mid_cycle() { return (self, none) }
 
   rpm = @tuning.unit_rpm * F64(narrow(@counts)) / F64(narrow(@ticks))
   if @mode != :counting and rpm.abs() >= @tuning.count_from_rpm {

@@ -8,7 +8,9 @@ import ./proofs/runs { run_follows_track }
 import ./quadrature { lines_at }
 import ./run { Run }
 import ./simulator { Effort, Simulator }
-import ./speed_laws { has_speed, speed_is_the_wheels, turning_wheel_is_read }
+import ./speed_laws {
+  has_speed, speed_covers_whole_cycles, speed_is_the_wheels, turning_wheel_is_read,
+}
 import ./timer { Timer }
 
 // A sample, with the count that the encoder was showing.
@@ -227,26 +229,42 @@ pub fn follow_a_chattering_run() -> Driver {
 }
 
 pub fn compare_a_wrapping_run() -> (Outcome, Outcome) {
-  lines: [Lines; 4] = [0b00, 0b10, 0b11, 0b01]
-  wrapping_changes_nothing(small, lines, [0, 10, 20, 30], [9, 3, 13, 7], 9, 32, [0, 10, 20, 30], 0)
+  lines: [Lines; 7] = [0b00, 0b10, 0b11, 0b01, 0b00, 0b10, 0b11]
+  times = [0, 10, 20, 30, 40, 50, 60]
+  narrow: [u32; 7] = [9, 3, 13, 7, 1, 11, 5]
+  wide: [u32; 7] = [0, 10, 20, 30, 40, 50, 60]
+  wrapping_changes_nothing(small, lines, times, narrow, 9, 32, wide, 0)
 }
 
 // A wheel that turns forward by a count in every 10 ticks, as the timer wraps.
 pub proof fn laws_fit_a_turning_run() {
-  spec run = new_run(small, 9, 0b00, [3, 13, 7, 1], [0b10, 0b11, 0b01, 0b00])
-  claim any i in 2..4 { has_speed(run, i) }
+  spec run = new_run(
+    small,
+    9,
+    0b00,
+    [3, 13, 7, 1, 11, 5, 15, 9, 3, 13],
+    [0b10, 0b11, 0b01, 0b00, 0b10, 0b11, 0b01, 0b00, 0b10, 0b11],
+  )
+  claim any i in 2..10 { has_speed(run, i) }
 
-  spec wide = new_run(Settings { ..small, timer_bits: 32 }, 0, 0b00, [10, 20, 30, 40], run.lines)
+  spec stamps: [u32] = [10, 20, 30, 40, 50, 60, 70, 80, 90, 100]
+  spec wide = new_run(Settings { ..small, timer_bits: 32 }, 0, 0b00, stamps, run.lines)
 
   // Both timers' stamps stand for these times.
-  wrapping_is_invisible(run, wide, [0, 10, 20, 30, 40], 4)
+  wrapping_is_invisible(run, wide, [0, 10, 20, 30, 40, 50, 60, 70, 80, 90, 100], 10)
 
   // The lines are those of these counts.
-  position_is_exact(run, [0, 1, 2, 3, 4], 4)
+  spec counts = [0, 1, 2, 3, 4, 5, 6, 7, 8, 9, 10]
+  position_is_exact(run, counts, 10)
 
-  // The last three samples are new edges, a window apart.
-  turning_wheel_is_read(run, small, 1, 2, 3)
+  // All but the first sample are new edges, a window apart.
+  turning_wheel_is_read(run, small, 1, 2, 10)
 
-  // So one of the last two has a speed.
-  speed_is_the_wheels(run, small, [0, 1, 2, 3, 4], if has_speed(run, 2) { 2 } else { 3 })
+  // So one of them has a speed.
+  prove every i in 2..10 {
+    if has_speed(run, i) { run.is_new_edge(i) }
+  } by {
+    speed_is_the_wheels(run, small, counts, i)
+    speed_covers_whole_cycles(run, small, counts, i)
+  }
 }

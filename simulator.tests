@@ -49,13 +49,18 @@ test "the position is the wheel's count, or one behind while a line has bounced 
 test "the speed follows the wheel from the first slow pull to a sprint" {
   var wheel = Simulator(settings)
   var driver = Driver(settings, 0, 0b00), modes = List<Mode>()
+  var span = List<F64>()  // The wheel's speeds since the last reading, or since the second edge.
   for effort in [gentle, steady, sprint, sprint, sprint] {
     wheel.row(effort, batch => {
       for i, rpm in batch.rpms {
+        if batch.counts[i] >= 2 { span.push(rpm) }
         reading = driver.push(batch.stamps[i], batch.lines[i]).reading else continue
 
-        // A reading is a mean over its gap or window, so it lags a little while the speed changes.
-        expect (reading.rpm - rpm).abs() <= 1.5 + rpm * 0.025
+        // A reading is a mean over its cycle or window, so it lags while the speed changes.
+        expect (reading.rpm * F64(span.size) / span.sum() - 1.0).abs() <= 0.0054
+        lag = if reading.mode == :timing { 2.5 } else { 1.5 }
+        expect (reading.rpm - rpm).abs() <= lag + rpm * 0.025
+        span.clear()
         if modes.last() != reading.mode { modes.push(reading.mode) }
       }
     })
@@ -99,8 +104,8 @@ test "every stroke is measured once, before the next begins" {
     expect stroke.number == i + 1 and driver.stroke_count() == i + 1
 
     if i == 0 {
-      // From rest, the first reading comes at the third edge, which this pull reaches at 0.35 s.
-      expect 345ms <= stroke.catch_at <= 355ms and stroke.catch_rpm < 5.0
+      // From rest, the first reading comes at the sixth edge, which this pull reaches at 0.45 s.
+      expect 445ms <= stroke.catch_at <= 455ms and stroke.catch_rpm < 6.5
     } else {
       expect began_at <= stroke.catch_at <= began_at + 200ms
       expect (stroke.catch_rpm - began_rpm).abs() <= 3.0 + began_rpm * 0.02
@@ -121,9 +126,9 @@ test "a nudge that's too light to be a stroke isn't part of the next one" {
   strokes = strokes_during(steady, edit wheel, edit driver)
   expect strokes.size == 1
 
-  // The lowest reading may be the last before the pull, and at 4 rpm they're 59 ms apart.
-  expect began_at - 60ms <= strokes[0].catch_at <= began_at + 200ms
-  expect strokes[0].drive <= steady.drive + 100ms
+  // The lowest reading may be the last before the pull, and at 4 rpm they're 234 ms apart.
+  expect began_at - 235ms <= strokes[0].catch_at <= began_at + 200ms
+  expect strokes[0].catch_at + strokes[0].drive <= began_at + steady.drive + 100ms
 }
 
 test "pulls that are each too light to be a stroke don't add up to one" {
@@ -231,24 +236,29 @@ test "every stroke lies within one pull, and a light pull is none" (pulls: Mixed
   set_time_limit(120s)
   hardware = Settings { ..settings, timer_hertz: if seed % 2 == 0 { 1_000_000 } else { 32_768 } }
   var wheel = Simulator(hardware, Machine { seed }), driver = Driver(hardware, 0, 0b00)
-  var read_at: Duration? = none  // When the latest speed was read, unless the wheel has stopped.
-  var earliest = 0s
+  var read_at = List<Duration>()  // When each speed was read since the wheel last stopped.
+  var earliest = 0s, last_recovery = 0s
   for (strength, drive, recovery) in pulls {
     torque = 0.02 * (2.0).pow(F64(strength) / 4.0)
     effort = Effort { torque, drive: drive * 100ms, recovery: recovery * 100ms }
     began_at = driver.elapsed()
 
-    // The catch may be the last reading before the pull, or a little earlier through noise. Under
-    // 1 rpm the edges are about a plateau apart, so they may not show that the last pull has ended.
-    if read_at is none or wheel.rpm() >= 1.0 {
-      earliest = min(began_at - 200ms, read_at else began_at)
+    // It takes a plateau and up to three cycles to show that the last pull has ended. If there was
+    // time, the catch may be one reading before the last, or a little earlier through noise.
+    cycles_per_second = wheel.rpm() / 60.0 * F64(hardware.counts_per_turn / 4)
+    is_apart = read_at.is_empty()
+      or (last_recovery - hardware.plateau).float_seconds() * cycles_per_second >= 3.0
+    if is_apart {
+      earliest = min(began_at - 200ms, read_at.last_items(2).first() else began_at)
     }
+
+    last_recovery = effort.recovery
 
     var strokes = List<Stroke>(), lowest = wheel.rpm(), rise = 0.0
     wheel.row(effort, batch => {
       driver.feed(batch.stamps, batch.lines, (_, report) => {
         reading = report.reading else return
-        read_at = if reading.mode == :stopped { none } else { some(reading.at) }
+        if reading.mode == :stopped { read_at.clear() } else { read_at.push(reading.at) }
         if report.stroke is some(stroke) { strokes.push(stroke) }
       })
 
@@ -256,7 +266,7 @@ test "every stroke lies within one pull, and a light pull is none" (pulls: Mixed
       (lowest, rise) = (min(lowest, rpm), max(rise, rpm - lowest))
     })
 
-    if rise < 9.0 { expect strokes == [] }
+    if rise < 9.0 and is_apart { expect strokes == [] }
     if rise > max(20.0, wheel.rpm() * 0.02) { expect strokes.size == 1 }
 
     // Smoothing makes the highest speed a little late.

@@ -3,9 +3,12 @@
 // A step that reverses the one before it only recrosses the same edge, which is all that chatter
 // ever does. So speed is measured between new edges: steps in the same direction as the last step.
 //
-// At low speed, each gap between new edges gives a reading. At high speed one gap is only a few
-// samples long, so edges are counted over a window. The window opens and closes on an edge, which
-// makes its error one sample's time, where a fixed window's would be a whole count.
+// A real encoder's edges are unevenly spaced, but the pattern repeats in every cycle of four. So a
+// speed is measured over whole cycles, unless the wheel turns back before it completes one.
+//
+// At low speed, each cycle gives a reading. At high speed one cycle is only a few samples long, so
+// they're counted over a window. The window opens and closes on an edge, which makes its error one
+// sample's time, where a fixed window's would be a whole count.
 
 must only panic explicitly
 
@@ -13,6 +16,8 @@ import ./model { Meter }
 import ./quadrature { Step }
 import ./settings { Settings }
 import ./timer { Ticks, ticks_in, ticks_since }
+
+const cycle_counts = 4
 
 pub type Mode = stopped | timing | counting
 
@@ -32,6 +37,13 @@ pub data Tuning {
 
 // The gaps that have been measured since the last reading.
 pub data Span { counts: Int = 0, ticks: Ticks = 0 }
+
+// Whether a span may end at the new edge that this step has just added to it. A wheel that has
+// turned back may only be rocking, and then it would never complete its cycle.
+inline fn Span.can_end(self, step: Step) -> Bool {
+  has_turned_back = (@counts > 0) != (step == :forward)
+  @counts % cycle_counts == 0 or has_turned_back
+}
 
 pub type Speedometer {
   pub readonly tuning: Tuning,
@@ -197,11 +209,11 @@ pub inline fn Speedometer.end_gaps(edit self, now: Ticks, step: Step, edges: Int
   }
 
   @skip(step, edges, now)
-  if @span.ticks < @ticks_needed() { return none }
+  if @span.ticks < @ticks_needed() or not @span.can_end(step) { return none }
 
   rpm = @tuning.rpm_of(@span)
   if @mode != :counting and rpm.abs() >= @tuning.count_from_rpm {
-    // This gap is too short to time well, so it becomes the start of the first window.
+    // This span is too short to time well, so it becomes the start of the first window.
     @mode = :counting
     return none
   }
@@ -213,8 +225,8 @@ pub inline fn Speedometer.end_gaps(edit self, now: Ticks, step: Step, edges: Int
   reading
 }
 
-// How long a span has to be to give a reading. If the timer is coarser than the samples, even a gap
-// that's being timed may be too short.
+// How long a span has to be to give a reading. If the timer is coarser than the samples, even a
+// cycle that's being timed may be too short.
 fn Speedometer.ticks_needed(self) -> Ticks {
   if @mode == :counting { @tuning.window } else { 1 }
 }

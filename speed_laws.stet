@@ -4,7 +4,7 @@
 part proofs/speeds
 
 import ./laws { is_wheel, position_is_exact }
-import ./model { Average, Model, narrow }
+import ./model { Average, Meter, Model, narrow }
 import ./proofs/runs { one_count, run_follows_track, time_never_falls }
 import ./quadrature { Lines, Step }
 import ./run { Run, track_of }
@@ -62,23 +62,25 @@ spec fn keeps_turning(run: Run, settings: Settings, from: Int, to: Int) -> Bool 
   }
 }
 
-// A wheel that keeps turning is read. If two new edges are the caller's `window` apart, a speed is
-// reported after the first of them, and no later than the next new edge after the second.
-pub proof fn turning_wheel_is_read(
-  run: Run,
-  settings: Settings,
-  first: Int,
-  second: Int,
-  third: Int,
-) {
-  require is_new(run, settings), 0 <= first < second < third, run.time(third + 1) < Int.max_value()
-  require run.is_new_edge(first), run.is_new_edge(second), run.is_new_edge(third)
-  require keeps_turning(run, settings, first + 1, third + 1)
-  require lasts(run.time(second + 1) - run.time(first + 1), settings.window, settings)
-  claim any i in first + 1..third + 1 { has_speed(run, i) }
+// The number of new edges in these samples.
+spec fn new_edges(run: Run, from: Int, to: Int) -> Int {
+  decreases max(to - from, 0)
 
-  if every i in first + 1..third + 1 { not has_speed(run, i) } {
-    span_grows(run, settings, first, second, third, third + 1)
+  if to <= from { 0 } else { new_edges(run, from, to - 1) + Int(run.is_new_edge(to - 1)) }
+}
+
+// A wheel that keeps turning is read, even if it only rocks. If two new edges are the caller's
+// `window` apart, a speed is reported after the first of them, and within seven new edges of the
+// second. That's three to end a cycle, and four more if that cycle only starts the counting.
+pub proof fn turning_wheel_is_read(run: Run, settings: Settings, first: Int, second: Int, to: Int) {
+  require is_new(run, settings), 0 <= first < second < to, run.time(to) < Int.max_value()
+  require run.is_new_edge(first), run.is_new_edge(second), new_edges(run, second + 1, to) >= 7
+  require keeps_turning(run, settings, first + 1, to)
+  require lasts(run.time(second + 1) - run.time(first + 1), settings.window, settings)
+  claim any i in first + 1..to { has_speed(run, i) }
+
+  if every i in first + 1..to { not has_speed(run, i) } {
+    span_grows(run, settings, first, second, to, to)
   }
 }
 

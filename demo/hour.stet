@@ -25,7 +25,7 @@ fn main() {
             if reading.mode != mode { switches += 1 }
             mode = reading.mode
 
-            // Below this, the speed may change by a large part of itself within one gap.
+            // Below this, the speed may change by a large part of itself within one cycle.
             rpm = batch.rpms[at]
             if rpm >= 20.0 {
               worst_error = max(worst_error, (reading.rpm / rpm - 1.0).abs())

@@ -49,32 +49,48 @@ proof fn ticks_last(ticks: Int, duration: Duration, settings: Settings) {
   claim (ticks >= ticks_in(duration, settings.timer_hertz)) == lasts(ticks, duration, settings)
 }
 
-// If it were never read, the span would grow, and pass a window while it was being counted.
-proof fn span_grows(run: Run, settings: Settings, first: Int, second: Int, third: Int, taken: Int) {
-  require is_new(run, settings), 0 <= first < second < third, run.time(third + 1) < Int.max_value()
-  require run.is_new_edge(first), run.is_new_edge(second), run.is_new_edge(third)
-  require keeps_turning(run, settings, first + 1, third + 1)
+// The most new edges that a span which is long enough can take to give a reading.
+spec fn edges_left(meter: Meter) -> Int {
+  4 - meter.counts.abs() % 4 + if meter.mode == :counting { 0 } else { 4 }
+}
+
+proof fn edge_brings_reading_nearer(meter: Meter, now: Int, step: Step) {
+  spec (after, measured) = (meter.sample(now, step).0, meter.sample(now, step).1)
+
+  require meter.is_gap_sound, meter.is_new_edge(step), not meter.is_silent(now), measured is none
+  require after.ticks >= meter.ticks_needed()
+
+  claim edges_left(after) < edges_left(meter)
+}
+
+// If it were never read, the span would grow past a window, and then run out of edges.
+proof fn span_grows(run: Run, settings: Settings, first: Int, second: Int, to: Int, taken: Int) {
+  require is_new(run, settings), 0 <= first < second < to, run.time(to) < Int.max_value()
+  require run.is_new_edge(first), run.is_new_edge(second)
+  require keeps_turning(run, settings, first + 1, to)
   require lasts(run.time(second + 1) - run.time(first + 1), settings.window, settings)
-  require first < taken <= third + 1, every i in first + 1..third + 1 { not has_speed(run, i) }
+  require first < taken <= to, every i in first + 1..to { not has_speed(run, i) }
   decreases taken
 
   spec meter = run.after(taken).meter
   claim meter.is_gap_sound and meter.ticks >= meter.last_edge_at - run.time(first + 1)
   claim if taken > second {
-    meter.mode == :counting and meter.ticks >= meter.tuning.window
+    meter.ticks >= meter.tuning.window
+      and new_edges(run, second + 1, taken) + edges_left(meter) <= 7
   }
-
-  claim taken <= third
 
   open_sample(run, settings, taken - 1)
   if taken > first + 1 {
-    span_grows(run, settings, first, second, third, taken - 1)
+    span_grows(run, settings, first, second, to, taken - 1)
     open_sample(run, settings, first)
-    time_never_falls(run, taken, third + 1)
-    time_never_falls(run, second + 1, third + 1)
+    time_never_falls(run, taken, to)
+    time_never_falls(run, second + 1, to)
     prove run.step(taken - 1) != :illegal and not has_speed(run, taken - 1)
     ticks_last(silence(run, taken - 1), settings.stop_after, settings)
     ticks_last(run.time(second + 1) - run.time(first + 1), settings.window, settings)
+    if taken > second and run.is_new_edge(taken - 1) {
+      edge_brings_reading_nearer(run.after(taken - 1).meter, run.time(taken), run.step(taken - 1))
+    }
   }
 }
 

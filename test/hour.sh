@@ -12,5 +12,5 @@ counts: 15916233 of 15916233
 strokes: 1383 of 1383
 illegal steps: 0
 changes of mode: 12
-worst speed error: 2.1%
+worst speed error: 4.9%
 END

@@ -47,10 +47,10 @@ fn Model.sample(edit self, time: Int, moved: Int) -> (F64, Mode)? {
   is_measured = not @saw_illegal and not @crossings.is_empty()
   @crossings.push(Crossing { edge, time, follows_illegal: @saw_illegal })
   @saw_illegal = false
-  if is_measured { @measure() } else { reading }
+  if is_measured { @measure(moved) } else { reading }
 }
 
-fn Model.measure(edit self) -> (F64, Mode)? {
+fn Model.measure(edit self, moved: Int) -> (F64, Mode)? {
   var counts = 0, ticks = 0
   for i in 1..@crossings.size {
     if @crossings[i].follows_illegal { continue }
@@ -58,6 +58,8 @@ fn Model.measure(edit self) -> (F64, Mode)? {
     ticks += @crossings[i].time - @crossings[i - 1].time
   }
 
+  // It waits for a whole cycle, unless this edge has undone some of the movement.
+  if counts % 4 != 0 and counts.abs() > (counts - moved).abs() { return none }
   if ticks == 0 { return none }
   rpm = 1000.0 * F64(counts) / F64(ticks)
   if @mode == :counting {

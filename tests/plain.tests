@@ -87,6 +87,9 @@ fn PlainDriver.measure(edit self, step: Step) -> Report {
   needed = if is_counting { @ticks_in(@settings.window) } else { 1 }
   if @span_ticks < needed { return Report { step } }
 
+  onward = if step == :forward { @span_counts } else { -@span_counts }
+  if onward > 0 and onward % 4 != 0 { return Report { step } }
+
   unit_rpm = 60.0 * F64(@settings.timer_hertz) / F64(@settings.counts_per_turn)
   rpm = unit_rpm * F64(@span_counts) / F64(@span_ticks)
   if not is_counting and rpm.abs() >= @settings.count_from_rpm {
