@@ -102,6 +102,27 @@ test "uneven edges don't take a wheel over the threshold for counting" {
   expect rig.reads_within(0.005, 110.0)
 }
 
+const coarse = Settings { ..usual, counts_per_turn: 64, timer_hertz: 1000 }
+
+test "a millisecond timer adds no stroke to a row" {
+  var wheel = Simulator(coarse), fed = Driver(coarse, 0, 0b00), pushed = copy fed
+  for _ in 0..30 {
+    wheel.row(steady, batch => {
+      fed.feed(batch.stamps, batch.lines, (_, _) => {})
+      for i, stamp in batch.stamps { _ = pushed.push(stamp, batch.lines[i]) }
+    })
+  }
+
+  expect fed.stroke_count() == 30 and pushed == fed
+}
+
+test "a millisecond timer makes no stroke of a steady wheel, which reads true" {
+  var rig = Rig(coarse)
+  rig.turn(1000.0, 10s)
+  expect rig.final_strokes() == 0
+  expect rig.reads_within(0.006, 1000.0)
+}
+
 test "a wheel that rocks across two or three edges doesn't keep its old speed" {
   (position, edges) = (each(427..=430), each(2, 3))
   var rig = Rig(usual)
