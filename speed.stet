@@ -112,6 +112,9 @@ pub fn Speedometer.push(edit self, now: Ticks, step: Step) -> Measurement? {
     result is none and identical(@rpm, was.rpm) and @mode == was.mode and @span == was.span
   }
 
+  // Every speed covers enough ticks, even if illegal steps have taken gaps out of it.
+  claim if result is some(reading) and reading.mode != :stopped { reading.ticks >= 200 }
+
   // Each change of method needs its own threshold.
   claim if was.mode != :counting and @mode == :counting {
     @tuning.rpm_of(@span).abs() >= @tuning.count_from_rpm

@@ -156,6 +156,16 @@ pub proof fn speed_covers_whole_cycles(run: Run, settings: Settings, counts: [In
   one_count(run.after(index).lines, run.lines_at(index), counts[index], counts[index + 1])
 }
 
+// A coarse timer can't show much in a speed, since one tick is at most 0.5% of the time it covers.
+pub proof fn speed_covers_many_ticks(run: Run, settings: Settings, counts: [Int], index: Int) {
+  require is_new(run, settings), is_wheel(run, counts), 0 <= index < counts.size - 1
+  require is_measured(run, index)
+  claim run.time(index + 1) - run.time(span_start(run, index) + 1) >= 200
+
+  span_is_the_wheels(run, settings, counts, index)
+  open_sample(run, settings, index)
+}
+
 // Smoothing never overshoots. Apart from rounding, the smoothed speed moves to somewhere between
 // where it was and the new speed. No real speed comes near the limit of 1e50.
 pub proof fn smoothing_stays_between(run: Run, settings: Settings, index: Int) {

@@ -143,11 +143,17 @@ test "a wheel that rocks across two or three edges doesn't keep its old speed" {
   expect rig.final_strokes() == 0
 }
 
-// Any encoder, at any speed from 1.5 cycles a second to the most that can be sampled.
+// Any encoder and any timer from 1 kHz to 1 GHz, at any speed from 1.5 cycles a second to the most
+// that can be sampled.
 test "a wheel that nobody pulls makes no stroke, and a steady one reads true" (seed: Int) {
   set_time_limit(120s)
   var rng = random.new(seed)
-  settings = Settings { ..usual, counts_per_turn: 4 * rng.between(1, 1 << rng.below(9)) }
+  settings = Settings {
+    ..usual,
+    counts_per_turn: 4 * rng.between(1, 1 << rng.below(9)),
+    timer_hertz: rng.between(1000, 1000 << rng.below(21)),
+  }
+
   encoder = Encoder { a_late: any_lateness(edit rng), b_late: any_lateness(edit rng) }
   fastest = (1.0 - (encoder.a_late - encoder.b_late).abs()) / sample_period.float_seconds()
   counts_per_second = 6.0 * (fastest / 6.0).pow(rng.float()) * [1.0, -1.0][rng.below(2)]
@@ -159,12 +165,13 @@ test "a wheel that nobody pulls makes no stroke, and a steady one reads true" (s
   expect rig.final_strokes() == 0
   if loss > 0.0 { return }
 
-  // An edge is seen up to a sample late, and that's all the error that there may be.
+  // An edge is seen up to a sample late and stamped up to a tick early, and that's all the error.
   expect not rig.speeds.is_empty()
-  blur = sample_period.float_seconds()
+  tick = 1.0 / F64(settings.timer_hertz)
+  blur = sample_period.float_seconds() + tick
   for speed in rig.speeds {
     window = if speed.mode == :counting { settings.window.float_seconds() } else { 0.0 }
-    shortest = max(4.0 / counts_per_second.abs() - blur, window)
+    shortest = max(4.0 / counts_per_second.abs() - blur, max(window, 200.0 * tick))
     expect (speed.rpm / rpm - 1.0).abs() <= blur / shortest
   }
 }
