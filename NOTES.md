@@ -1,9 +1,6 @@
 # Notes
 
 ## Open questions
-- Should the tuning be fitted to the hardware, or a poor fit refused? Any is accepted. With a 1 kHz
-  timer and 64 counts to a turn, the defaults find 408 strokes in a row of 30. A `window` of 100 ms
-  and a `smoothing` of 200 ms find 30.
 - Is it acceptable that a nudge joins the next stroke more easily? It takes a plateau and up to
   three readings to show that a pull has ended. So if a pull comes 0.6 s after a nudge that left the
   wheel under 10 rpm, its catch can be the nudge's, which is more than one reading early. That
@@ -19,11 +16,13 @@
 5. The driver doesn't dither between timing and counting. It changes only at the threshold for that
    direction.
 6. Every stroke is counted once, and a wheel that's steady or coasting makes none, with either line
-   early or late by up to 0.3 of a count.
+   early or late by up to 0.3 of a count and any timer from 1 kHz up, given the default tuning, a
+   sample every 36 us and no unsampled state.
 7. An hour's rowing passes in seconds, in constant memory.
 8. A speed is the counts between two edges that the wheel really crossed, over the time between
    them. While the wheel turns one way with no illegal step, that's whole cycles of four counts,
-   even for the first speed, or one that's judged against a threshold.
+   even for the first speed, or one that's judged against a threshold. Every speed covers at least
+   200 ticks, and a counted one covers a `window` too.
 9. A wheel that keeps turning is read, and one that only rocks across two or three edges doesn't go
    on showing the speed that it had before.
 
@@ -36,7 +35,7 @@
   look like a step back, which no driver can detect, so a wheel that fast can read as turning back.
 - The last speed stands until the next reading or the stop. Below one count in `stop_after`, the
   wheel reads as stopped.
-- From rest, the first reading needs five new edges. The driver's very first step only sets its
+- From rest, the first reading needs at least five new edges. The driver's very first step only sets its
   direction, so then it takes six.
 - A counting window opens and closes on an edge, so it can run over by one cycle.
 - A new edge that undoes some of the movement since the last reading needn't wait for a whole cycle.

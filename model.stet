@@ -30,7 +30,7 @@ pub spec fn Meter.is_new_edge(self, step: Step) -> Bool {
 pub spec fn Meter.is_silent(self, now: Int) -> Bool { now - @last_edge_at >= @tuning.stop_after }
 
 pub spec fn Meter.ticks_needed(self) -> Int {
-  if @mode == :counting { @tuning.window } else { 1 }
+  if @mode == :counting { max(@tuning.window, 200) } else { 200 }
 }
 
 pub spec fn Meter.sample(self, now: Int, step: Step) -> (Meter, Measurement?) {

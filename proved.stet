@@ -9,7 +9,8 @@ import ./quadrature { lines_at }
 import ./run { Run }
 import ./simulator { Effort, Simulator }
 import ./speed_laws {
-  has_speed, speed_covers_whole_cycles, speed_is_the_wheels, turning_wheel_is_read,
+  has_speed, speed_covers_many_ticks, speed_covers_whole_cycles, speed_is_the_wheels,
+  turning_wheel_is_read,
 }
 import ./timer { Timer }
 
@@ -214,7 +215,7 @@ pub fn readings_in_row(settings: Settings, efforts: [Effort]) -> Int {
 
 // A law whose conditions no run could meet would be true of anything. So each is given a real run
 // here, where the prover has to show that it meets them.
-const small: Settings = Settings { counts_per_turn: 60, timer_hertz: 1000, timer_bits: 4 }
+const small: Settings = Settings { counts_per_turn: 60, timer_hertz: 20_000, timer_bits: 8 }
 
 pub fn follow_a_chattering_run() -> Driver {
   samples = [
@@ -230,28 +231,28 @@ pub fn follow_a_chattering_run() -> Driver {
 
 pub fn compare_a_wrapping_run() -> (Outcome, Outcome) {
   lines: [Lines; 7] = [0b00, 0b10, 0b11, 0b01, 0b00, 0b10, 0b11]
-  times = [0, 10, 20, 30, 40, 50, 60]
-  narrow: [u32; 7] = [9, 3, 13, 7, 1, 11, 5]
-  wide: [u32; 7] = [0, 10, 20, 30, 40, 50, 60]
+  times = [0, 200, 400, 600, 800, 1000, 1200]
+  narrow: [u32; 7] = [9, 209, 153, 97, 41, 241, 185]
+  wide: [u32; 7] = [0, 200, 400, 600, 800, 1000, 1200]
   wrapping_changes_nothing(small, lines, times, narrow, 9, 32, wide, 0)
 }
 
-// A wheel that turns forward by a count in every 10 ticks, as the timer wraps.
+// A wheel that turns forward by a count in every 200 ticks, as the timer wraps.
 pub proof fn laws_fit_a_turning_run() {
   spec run = new_run(
     small,
     9,
     0b00,
-    [3, 13, 7, 1, 11, 5, 15, 9, 3, 13],
+    [209, 153, 97, 41, 241, 185, 129, 73, 17, 217],
     [0b10, 0b11, 0b01, 0b00, 0b10, 0b11, 0b01, 0b00, 0b10, 0b11],
   )
   claim any i in 2..10 { has_speed(run, i) }
 
-  spec stamps: [u32] = [10, 20, 30, 40, 50, 60, 70, 80, 90, 100]
+  spec stamps: [u32] = [200, 400, 600, 800, 1000, 1200, 1400, 1600, 1800, 2000]
   spec wide = new_run(Settings { ..small, timer_bits: 32 }, 0, 0b00, stamps, run.lines)
 
   // Both timers' stamps stand for these times.
-  wrapping_is_invisible(run, wide, [0, 10, 20, 30, 40, 50, 60, 70, 80, 90, 100], 10)
+  wrapping_is_invisible(run, wide, [0, 200, 400, 600, 800, 1000, 1200, 1400, 1600, 1800, 2000], 10)
 
   // The lines are those of these counts.
   spec counts = [0, 1, 2, 3, 4, 5, 6, 7, 8, 9, 10]
@@ -266,5 +267,6 @@ pub proof fn laws_fit_a_turning_run() {
   } by {
     speed_is_the_wheels(run, small, counts, i)
     speed_covers_whole_cycles(run, small, counts, i)
+    speed_covers_many_ticks(run, small, counts, i)
   }
 }

@@ -3,8 +3,7 @@
 import ./timer { Hertz, TimerBits }
 
 // The tuning's defaults suit an air rower with about 256 counts to a turn, sampled at 25 kHz or
-// faster, with a timer that's at least that fast. A slower timer needs a longer window and more
-// smoothing, or its noise is taken for strokes.
+// faster, with a timer of 1 kHz or faster.
 pub data Settings {
   // Every edge of either line is a count, so this is four times the lines on the encoder's disc.
   counts_per_turn: Int where it >= 1,
@@ -15,7 +14,7 @@ pub data Settings {
   count_from_rpm: F64 = 140.0,
   time_from_rpm: F64 = 90.0,
 
-  // While it's counting, a reading covers at least this long.
+  // While it's counting, a reading covers at least this long. Any reading covers 200 ticks too.
   window: Duration = 10ms,
 
   // A wheel that reaches no new edge for this long has stopped.

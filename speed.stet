@@ -19,6 +19,9 @@ import ./timer { Ticks, ticks_in, ticks_since }
 
 const cycle_counts = 4
 
+// A span can be out by a tick, which is then 0.5% of it at most, or half of the default swing.
+const fewest_ticks = 200
+
 pub type Mode = stopped | timing | counting
 
 // The mean speed over a span of ticks, and how it was measured. It's negative if the wheel is
@@ -228,10 +231,9 @@ pub inline fn Speedometer.end_gaps(edit self, now: Ticks, step: Step, edges: Int
   reading
 }
 
-// How long a span has to be to give a reading. If the timer is coarser than the samples, even a
-// cycle that's being timed may be too short.
+// How long a span has to be to give a speed.
 fn Speedometer.ticks_needed(self) -> Ticks {
-  if @mode == :counting { @tuning.window } else { 1 }
+  if @mode == :counting { max(@tuning.window, fewest_ticks) } else { fewest_ticks }
 }
 
 pub fn Tuning.rpm_of(self, span: Span) -> F64 { @unit_rpm * F64(span.counts) / F64(span.ticks) }

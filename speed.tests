@@ -2,10 +2,10 @@
 type Bench { speedometer: Speedometer, now: Ticks = 0 }
 
 // The wheel has just crossed the edge at which measuring starts.
-fn Bench.new(direction: Step = :forward) -> Bench {
+fn Bench.new(direction: Step = :forward, timer_hertz: Int = 1_000_000) -> Bench {
   settings = Settings {
     counts_per_turn: 60,
-    timer_hertz: 1_000_000,
+    timer_hertz,
     timer_bits: 32,
     count_from_rpm: 500.0,
     time_from_rpm: 250.0,
@@ -101,6 +101,17 @@ test "the gap with an illegal step in it is left out" {
   expect bench.turn(5, 1000) == []
   expect bench.after(2000, :illegal) is none and bench.after(1000, :forward) is none
   expect bench.turn(7, 1000) == [counted(1000.0, 12_000)]
+}
+
+test "no speed is timed, judged or counted over fewer than 200 ticks" {
+  var bench = Bench(timer_hertz: 1000)
+  expect bench.turn(4, 50) == [timed(20.0, 200)]
+  expect bench.turn(3, 50) + bench.turn(1, 49) == []
+  expect bench.turn(3, 17) + bench.turn(1, 0) == [timed(32.0, 250)]
+
+  expect bench.turn(199, 1) == [] and bench.speedometer.mode == :timing
+  expect bench.turn(1, 1) == [] and bench.speedometer.mode == :counting
+  expect bench.turn(204, 1) == [counted(1000.0, 204), counted(1000.0, 200)]
 }
 
 test "edges within one tick wait for the timer to move" {

@@ -69,14 +69,15 @@ spec fn new_edges(run: Run, from: Int, to: Int) -> Int {
   if to <= from { 0 } else { new_edges(run, from, to - 1) + Int(run.is_new_edge(to - 1)) }
 }
 
-// A wheel that keeps turning is read, even if it only rocks. If two new edges are the caller's
-// `window` apart, a speed is reported after the first of them, and within seven new edges of the
-// second. That's three to end a cycle, and four more if that cycle only starts the counting.
+// A wheel that keeps turning is read, even if it only rocks. If two new edges are both the caller's
+// `window` and 200 ticks apart, a speed is reported after the first of them, and within seven new
+// edges of the second. That's three to end a cycle, and four more if it only starts the counting.
 pub proof fn turning_wheel_is_read(run: Run, settings: Settings, first: Int, second: Int, to: Int) {
   require is_new(run, settings), 0 <= first < second < to, run.time(to) < Int.max_value()
   require run.is_new_edge(first), run.is_new_edge(second), new_edges(run, second + 1, to) >= 7
   require keeps_turning(run, settings, first + 1, to)
   require lasts(run.time(second + 1) - run.time(first + 1), settings.window, settings)
+  require run.time(second + 1) - run.time(first + 1) >= 200
   claim any i in first + 1..to { has_speed(run, i) }
 
   if every i in first + 1..to { not has_speed(run, i) } {

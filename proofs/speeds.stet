@@ -69,13 +69,14 @@ proof fn span_grows(run: Run, settings: Settings, first: Int, second: Int, to: I
   require run.is_new_edge(first), run.is_new_edge(second)
   require keeps_turning(run, settings, first + 1, to)
   require lasts(run.time(second + 1) - run.time(first + 1), settings.window, settings)
+  require run.time(second + 1) - run.time(first + 1) >= 200
   require first < taken <= to, every i in first + 1..to { not has_speed(run, i) }
   decreases taken
 
   spec meter = run.after(taken).meter
   claim meter.is_gap_sound and meter.ticks >= meter.last_edge_at - run.time(first + 1)
   claim if taken > second {
-    meter.ticks >= meter.tuning.window
+    meter.ticks >= max(meter.tuning.window, 200)
       and new_edges(run, second + 1, taken) + edges_left(meter) <= 7
   }
 

@@ -55,13 +55,18 @@ test "feeding and pushing match the plain driver on a simulated row" {
   if machine.sample_period == 36us { expect trio.fed.stroke_count() == 5 }
 }
 
+// Extra bits for a millisecond timer. With them a reading's 200 ticks can pass in a single sample,
+// so that a block may hold many readings.
+fn any_finer(edit rng: random.Rng) -> Int { [0, 8][rng.below(2)] }
+
 // Each buffer has its own pace and its own mix of steps, so that over a run there are silences,
 // sprints both ways, chatter, illegal steps, stalled timers and whole periods within a block.
 test "feeding and pushing match the plain driver on any signal" (seed: Int, timer_bits: TimerBits) {
   var rng = random.new(seed)
+  finer = any_finer(edit rng)
   var trio = Trio(Settings {
     counts_per_turn: 60,
-    timer_hertz: 1000,
+    timer_hertz: 1000 << finer,
     timer_bits,
     count_from_rpm: 100.0,
     time_from_rpm: 50.0,
@@ -71,7 +76,7 @@ test "feeding and pushing match the plain driver on any signal" (seed: Int, time
 
   var stamp: u32 = 0, count = 0
   for _ in 0..12 {
-    longest_gap = [0, 1, 1, 2, 5, 40, 0xffff_ffff][rng.below(7)]
+    longest_gap = min([0, 1, 1, 2, 5, 40, 1 << 32][rng.below(7)] << finer, 0xffff_ffff)
     moving = [0.0, 0.01, 0.1, 0.5, 1.0][rng.below(5)]
     backward = [0.0, 0.1, 0.5, 1.0][rng.below(4)]
     illegal = [0.0, 0.0, 0.01, 0.3][rng.below(4)]
@@ -100,11 +105,12 @@ test "feeding and pushing match the plain driver on any signal" (seed: Int, time
 // endless, and where a gap between samples may be just short enough for a block, or just too long.
 test "feeding and pushing match the plain driver with any time limits" (seed: Int, first: u32) {
   var rng = random.new(seed)
+  finer = any_finer(edit rng)
   limits = [1ms, 2ms, 7ms, 40ms, 300ms, Duration.from_seconds(1 << 40)]
   settings = Settings {
     counts_per_turn: 60,
-    timer_hertz: [1000, 1000, 1 << 40][rng.below(3)],
-    timer_bits: [7, 8, 16, 32][rng.below(4)],
+    timer_hertz: [1000, 1000, 1 << 40][rng.below(3)] << finer,
+    timer_bits: min([7, 8, 16, 32][rng.below(4)] + finer, 32),
     count_from_rpm: 200.0,
     time_from_rpm: 100.0,
     window: limits[rng.below(limits.size)],
@@ -113,7 +119,7 @@ test "feeding and pushing match the plain driver with any time limits" (seed: In
 
   var trio = Trio(settings, first), stamp = first, quarters = 0
   for _ in 0..10 {
-    (pace, gap) = (rng.between(-2, 2), [0, 1, 1, 3, 4][rng.below(5)])
+    (pace, gap) = (rng.between(-2, 2), [0, 1, 1, 3, 4][rng.below(5)] << finer)
     var stamps = List<u32>(), lines = List<Lines>()
     for _ in 0..[32, 64, 100, 256][rng.below(4)] {
       stamp = stamp +% u32(if rng.chance(0.9) { gap } else { rng.below(gap + 1) })

@@ -3,11 +3,11 @@
 
 import flywheel { Driver, Lines, Mode, Settings }
 
-// With a tick of 1 ms and 60 counts to a turn, a count in each tick is 1000 rpm.
+// With a tick of 20 us and 60 counts to a turn, a count in each tick is 50,000 rpm.
 const settings = Settings {
   counts_per_turn: 60,
-  timer_hertz: 1000,
-  timer_bits: 4,
+  timer_hertz: 50_000,
+  timer_bits: 10,
   count_from_rpm: 500.0,
   time_from_rpm: 250.0,
   window: 6ms,
@@ -30,7 +30,7 @@ type Model {
 // Returns a reading's speed and mode.
 fn Model.sample(edit self, time: Int, moved: Int) -> (F64, Mode)? {
   var reading: (F64, Mode)? = none
-  if @crossings.last() is some(last) and time - last.time >= 20 {
+  if @crossings.last() is some(last) and time - last.time >= 1000 {
     if @mode != :stopped { reading = (0.0, :stopped) }
     @mode = :stopped
     @crossings.clear()
@@ -60,16 +60,16 @@ fn Model.measure(edit self, moved: Int) -> (F64, Mode)? {
 
   // It waits for a whole cycle, unless this edge has undone some of the movement.
   if counts % 4 != 0 and counts.abs() > (counts - moved).abs() { return none }
-  if ticks == 0 { return none }
-  rpm = 1000.0 * F64(counts) / F64(ticks)
+  if ticks < 200 { return none }
+  rpm = 50_000.0 * F64(counts) / F64(ticks)
   if @mode == :counting {
-    if ticks < 6 { return none }
-    if counts.abs() * 4 <= ticks { @mode = :timing }
+    if ticks < 300 { return none }
+    if counts.abs() * 200 <= ticks { @mode = :timing }
     @crossings.remove_range(0, @crossings.size - 1)
     return (rpm, :counting)
   }
 
-  if counts.abs() * 2 >= ticks {
+  if counts.abs() * 100 >= ticks {
     @mode = :counting
     return none
   }
@@ -80,21 +80,21 @@ fn Model.measure(edit self, moved: Int) -> (F64, Mode)? {
 }
 
 type Moved = Int where -2 <= it <= 2
-type Gap = Int where 0 <= it <= 15
+type Gap = Int where 0 <= it <= 21  // in ms, but the longest is a tick short of the timer's period
 type Repeats = Int where 1 <= it <= 8
 
 test "the driver agrees with a plain model" (start: u32, runs: List<(Moved, Gap, Repeats)>) {
   cycle: [Lines; 4] = [0b00, 0b10, 0b11, 0b01]
-  var driver = Driver(settings, start % 16, 0b00), model = Model {}
+  var driver = Driver(settings, start % 1024, 0b00), model = Model {}
   var time = 0, count = 0
   for (moved, gap, repeats) in runs {
     for _ in 0..repeats {
-      (time, count) = (time + gap, count + moved)
-      report = driver.push(u32((start + time) % 16), cycle[count.floor_mod(4)])
+      (time, count) = (time + min(gap * 50, 1023), count + moved)
+      report = driver.push(u32((start + time) % 1024), cycle[count.floor_mod(4)])
       expect report.reading.map(reading => (reading.rpm, reading.mode)) == model.sample(time, moved)
       expect (report.step == :illegal) == (moved.abs() == 2)
       expect driver.position() == model.position and driver.mode() == model.mode
-      expect driver.elapsed() == time * 1ms and driver.smoothed_rpm().is_finite()
+      expect driver.elapsed() == time * 20us and driver.smoothed_rpm().is_finite()
     }
   }
 }

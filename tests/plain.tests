@@ -84,8 +84,8 @@ fn PlainDriver.stop(edit self, step: Step) -> Report {
 
 fn PlainDriver.measure(edit self, step: Step) -> Report {
   is_counting = @mode == :counting
-  needed = if is_counting { @ticks_in(@settings.window) } else { 1 }
-  if @span_ticks < needed { return Report { step } }
+  needed = if is_counting { @ticks_in(@settings.window) } else { 0 }
+  if @span_ticks < needed or @span_ticks < 200 { return Report { step } }
 
   onward = if step == :forward { @span_counts } else { -@span_counts }
   if onward > 0 and onward % 4 != 0 { return Report { step } }
