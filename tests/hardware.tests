@@ -123,6 +123,13 @@ test "a millisecond timer makes no stroke of a steady wheel, which reads true" {
   expect rig.reads_within(0.006, 1000.0)
 }
 
+test "a fine encoder's first reading makes no stroke of a steady wheel" {
+  var rig = Rig(Settings { ..usual, counts_per_turn: 8192 })
+  rig.angle = F64(each(0..10)) / 10.0
+  rig.turn(130.0, 100ms)
+  expect rig.final_strokes() == 0
+}
+
 test "a wheel that rocks across two or three edges doesn't keep its old speed" {
   (position, edges) = (each(427..=430), each(2, 3))
   var rig = Rig(usual)
