@@ -19,6 +19,11 @@ fn Encoder.count_at(self, angle: F64) -> Int {
   if angle >= F64(edge) + late { edge } else { edge - 1 }
 }
 
+// Any faster, and its narrowest state could go unsampled.
+fn Encoder.most_counts_per_second(self) -> F64 {
+  (1.0 - (@a_late - @b_late).abs()) / sample_period.float_seconds()
+}
+
 // The wheel starts in the middle of count 0.
 type Rig {
   settings: Settings,
@@ -162,7 +167,7 @@ test "a wheel that nobody pulls makes no stroke, and a steady one reads true" (s
   }
 
   encoder = Encoder { a_late: any_lateness(edit rng), b_late: any_lateness(edit rng) }
-  fastest = (1.0 - (encoder.a_late - encoder.b_late).abs()) / sample_period.float_seconds()
+  fastest = encoder.most_counts_per_second()
   counts_per_second = 6.0 * (fastest / 6.0).pow(rng.float()) * [1.0, -1.0][rng.below(2)]
   rpm = counts_per_second * 60.0 / F64(settings.counts_per_turn)
   loss = [0.0, 0.0, 0.1, 1.0][rng.below(4)]
@@ -180,6 +185,24 @@ test "a wheel that nobody pulls makes no stroke, and a steady one reads true" (s
     window = if speed.mode == :counting { settings.window.float_seconds() } else { 0.0 }
     shortest = max(4.0 / counts_per_second.abs() - blur, max(window, 200.0 * tick))
     expect (speed.rpm / rpm - 1.0).abs() <= blur / shortest
+  }
+}
+
+// With a fine encoder and a fast timer, a cycle and 200 ticks may both be only a few samples long.
+test "starting on a spinning wheel makes no stroke, however fine the encoder" (seed: Int) {
+  set_time_limit(120s)
+  var rng = random.new(seed)
+  for _ in 0..10 {
+    settings = Settings {
+      ..usual,
+      counts_per_turn: 4 * rng.between(256, 4096),
+      timer_hertz: 100_000 << rng.below(10),
+    }
+
+    var rig = Rig(settings, Encoder { b_late: any_lateness(edit rng) })
+    counts_per_second = rig.encoder.most_counts_per_second() * rng.float()
+    rig.turn(counts_per_second * 60.0 / F64(settings.counts_per_turn), 50ms)
+    expect rig.final_strokes() == 0
   }
 }
 
