@@ -36,7 +36,7 @@
 - The last speed stands until the next reading or the stop. Below one count in `stop_after`, the
   wheel reads as stopped.
 - From rest, the first reading needs at least five new edges. The driver's very first step only sets its
-  direction, so then it takes six.
+  direction, so then it takes six. It also covers a millisecond, or a `window` if that's shorter.
 - A counting window opens and closes on an edge, so it can run over by one cycle.
 - A new edge that undoes some of the movement since the last reading needn't wait for a whole cycle.
   So a wheel that rocks soon reads zero, though it hasn't stopped.

@@ -30,6 +30,7 @@ pub spec fn Meter.is_new_edge(self, step: Step) -> Bool {
 pub spec fn Meter.is_silent(self, now: Int) -> Bool { now - @last_edge_at >= @tuning.stop_after }
 
 pub spec fn Meter.ticks_needed(self) -> Int {
+  if @mode == :stopped { return max(min(@tuning.first_span, @tuning.window), 200) }
   if @mode == :counting { max(@tuning.window, 200) } else { 200 }
 }
 
@@ -184,6 +185,7 @@ pub spec fn Model.new(settings: Settings, lines: Lines) -> Model {
     unit_rpm: 60.0 * F64(hertz) / F64(settings.counts_per_turn),
     count_from_rpm: settings.count_from_rpm,
     time_from_rpm: settings.time_from_rpm,
+    first_span: ticks_in(1ms, hertz),
     window: ticks_in(settings.window, hertz),
     stop_after: ticks_in(settings.stop_after, hertz),
   }

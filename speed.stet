@@ -22,6 +22,10 @@ const cycle_counts = 4
 // A span can be out by a tick, which is then 0.5% of it at most, or half of the default swing.
 const fewest_ticks = 200
 
+// The first speed has no past to be smoothed with, and a fine encoder's cycle may be only a few
+// samples long. Over this time, a sample of 36 us is half a default swing at the upper threshold.
+const first_span = 1ms
+
 pub type Mode = stopped | timing | counting
 
 // The mean speed over a span of ticks, and how it was measured. It's negative if the wheel is
@@ -34,6 +38,7 @@ pub data Tuning {
   unit_rpm: F64,
   count_from_rpm: F64,
   time_from_rpm: F64,
+  first_span: Ticks,
   window: Ticks,
   stop_after: Ticks,
 }
@@ -86,6 +91,7 @@ pub fn Speedometer.new(settings: Settings) -> Speedometer {
     unit_rpm: 60.0 * F64(settings.timer_hertz) / F64(settings.counts_per_turn),
     count_from_rpm: settings.count_from_rpm,
     time_from_rpm: settings.time_from_rpm,
+    first_span: ticks_in(first_span, settings.timer_hertz),
     window: ticks_in(settings.window, settings.timer_hertz),
     stop_after: ticks_in(settings.stop_after, settings.timer_hertz),
   }
@@ -233,7 +239,11 @@ pub inline fn Speedometer.end_gaps(edit self, now: Ticks, step: Step, edges: Int
 
 // How long a span has to be to give a speed.
 fn Speedometer.ticks_needed(self) -> Ticks {
-  if @mode == :counting { max(@tuning.window, fewest_ticks) } else { fewest_ticks }
+  match @mode {
+    :stopped => max(min(@tuning.first_span, @tuning.window), fewest_ticks)
+    :timing => fewest_ticks
+    :counting => max(@tuning.window, fewest_ticks)
+  }
 }
 
 pub fn Tuning.rpm_of(self, span: Span) -> F64 { @unit_rpm * F64(span.counts) / F64(span.ticks) }

@@ -114,6 +114,16 @@ test "no speed is timed, judged or counted over fewer than 200 ticks" {
   expect bench.turn(204, 1) == [counted(1000.0, 204), counted(1000.0, 200)]
 }
 
+test "the first speed, and only that one, waits for a millisecond" {
+  var bench = Bench()
+  expect bench.turn(19, 50) == [] and bench.speedometer.mode == :stopped
+  expect bench.turn(1, 50) == [] and bench.speedometer.mode == :counting
+
+  bench = Bench()
+  expect bench.turn(4, 10_000) == [timed(100.0, 40_000)]
+  expect bench.turn(4, 50) == [] and bench.speedometer.mode == :counting
+}
+
 test "edges within one tick wait for the timer to move" {
   var bench = Bench()
   expect bench.turn(7, 0) == []

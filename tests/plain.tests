@@ -84,7 +84,8 @@ fn PlainDriver.stop(edit self, step: Step) -> Report {
 
 fn PlainDriver.measure(edit self, step: Step) -> Report {
   is_counting = @mode == :counting
-  needed = if is_counting { @ticks_in(@settings.window) } else { 0 }
+  to_time = if @mode == :stopped { min(1ms, @settings.window) } else { 0s }
+  needed = @ticks_in(if is_counting { @settings.window } else { to_time })
   if @span_ticks < needed or @span_ticks < 200 { return Report { step } }
 
   onward = if step == :forward { @span_counts } else { -@span_counts }
