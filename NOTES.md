@@ -28,15 +28,16 @@
 
 ## Other rules
 - After an illegal step, counting carries on from the new state. The two counts that were missed
-  stay missed, and the gap that held them is left out of the speed.
+  stay missed, and the gap that held them is left out of the speed. Uneven edges may show in that
+  one speed.
 - A wheel that outruns the sampling reads no faster than one count a sample, so its strokes may be
   missed or made up. If no gap is free of illegal steps, the last speed stands. If every step is
   illegal, the wheel reads as stopped. Each illegal step is reported. Three counts in one sample
   look like a step back, which no driver can detect, so a wheel that fast can read as turning back.
 - The last speed stands until the next reading or the stop. Below one count in `stop_after`, the
   wheel reads as stopped.
-- From rest, the first reading needs at least five new edges. The driver's very first step only sets its
-  direction, so then it takes six. It also covers a millisecond, or a `window` if that's shorter.
+- From rest, the first reading needs at least five new edges. The driver's very first step only sets
+  its direction, so then it takes six. It also covers a millisecond, or a shorter `window`.
 - A counting window opens and closes on an edge, so it can run over by one cycle.
 - A new edge that undoes some of the movement since the last reading needn't wait for a whole cycle.
   So a wheel that rocks soon reads zero, though it hasn't stopped.

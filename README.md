@@ -40,14 +40,34 @@ timer wraps, even while the wheel is still.
 | `position()`, `illegal_steps()`, `stroke_count()`, `elapsed()` | The totals so far. |
 | `rpm()`, `smoothed_rpm()`, `mode()` | The latest speed, and whether the driver is timing, counting or stopped. |
 
-By default it times each gap between edges until the wheel reaches 140 rpm, and then counts edges
-over windows of 10 ms until it's down to 90 rpm. Smoothing takes 40 ms, half a second of silence
-means stopped, and a stroke is a rise of more than 10 rpm and 1%. settings.stet describes each
-setting, and strokes.stet what's measured of a stroke.
+By default it times each cycle of four counts until the wheel reaches 140 rpm, and then counts whole
+cycles over windows of 10 ms until it's down to 90 rpm. Smoothing takes 40 ms, half a second of
+silence means stopped, and a stroke is a rise of more than 10 rpm and 1%. settings.stet describes
+each setting, and strokes.stet what's measured of a stroke.
 
-Those defaults suit about 256 counts to a turn, with both the sampling and the timer at 25 kHz or
-faster. With a millisecond timer, lengthen `window` and `smoothing`, or noise can pass for strokes.
-With only a few counts to a turn, a light first pull from rest can be missed.
+Every speed covers at least 200 ticks of the timer, and whole cycles while the wheel turns one way
+with no illegal step. So the defaults need no retuning for a line that's up to 0.3 of a count early
+or late, or for any timer from 1 kHz up, given a sample every 36 us.
+
+## Limits
+A reading has to wait for those cycles and ticks, so the fewer the counts and the slower the timer,
+the later it comes. These figures are for the default tuning and the default simulator.
+
+| Counts to a turn, and timer | 256, 1 MHz | 256, 1 kHz | 64, 1 kHz | 12, 1 MHz |
+|-|-|-|-|-|
+| Time between readings at 20 rpm | 47 ms | 234 ms | 375 ms | 1 s |
+| Time between readings at 1,000 rpm | 10 ms | 200 ms | 203 ms | 20 ms |
+| The first reading of a `steady` pull from rest comes at | 0.14 s | 0.29 s | 0.35 s | 0.48 s |
+| A 0.4 s pull from rest can be missed up to about | 21 rpm | 31 rpm | 56 rpm | 119 rpm |
+| A 1.5 s pull from rest can be missed up to about | 14 rpm | 14 rpm | 22 rpm | 50 rpm |
+
+- A stroke from rest is measured from the first reading, which is why a light one can be missed.
+- A catch may be placed one reading early or late. With a 1 kHz timer, that's 0.2 s or more.
+- A reading is a mean, so it lags a wheel that's speeding up. With 256 counts and a 1 MHz timer,
+  that's by up to 4.9% above 20 rpm in the demo's hour.
+- The end of a light pull takes a `plateau` and up to three readings to show, and a pull that comes
+  sooner may be joined to it. With 256 counts and a 1 MHz timer, that can happen under 10 rpm after
+  a recovery of 0.6 s, and under 2 rpm after one of 2 s.
 
 ## Demos
     stet build demo/main.stet -o tmp/demo && tmp/demo   # a monitor's view of fourteen strokes
@@ -62,9 +82,9 @@ That rows for twenty hours, which is two thousand million samples. On the same c
 
 | Samples are given | In all | The driver's share |
 |-|-|-|
-| by `feed`, 1,024 at a time | 2.1 s | 0.7 s |
-| by `feed`, 32 at a time | 2.6 s | 1.1 s |
-| by `push` | 5.8 s | 4.4 s |
+| by `feed`, 1,024 at a time | 2.1 s | 0.8 s |
+| by `feed`, 32 at a time | 2.8 s | 1.4 s |
+| by `push` | 5.5 s | 4.1 s |
 
 Only a few samples reach the speedometer, and watch.stet picks those out. `feed` takes blocks of 64
 or 32 samples with vector instructions, so a buffer's size is best as a multiple of 32. It goes at
@@ -86,11 +106,15 @@ answer, and all of the following holds of both calls (laws.stet, speed_laws.stet
   count doesn't move.
 - **Wraparound.** The driver keeps true time through any number of wraps, and no report depends on
   the timer's width or on when it wraps, if samples are less than one of its periods apart.
-- **A turning wheel is read.** If two new edges are a `window` apart, a speed is reported by the
-  next new edge after them, unless a stop or an illegal step comes between.
+- **A turning wheel is read.** If two new edges are both a `window` and 200 ticks apart, a speed is
+  reported by the seventh new edge after them, unless a stop or an illegal step comes between. The
+  edges may go either way, so that includes a wheel that only rocks.
 - **The speed.** If no state has gone unsampled, it's the counts between two edges that the wheel
   really crossed, over the time between the samples that saw them. It's finite, and has that
   movement's sign. A counted one covers at least a `window`. A reading has its own sample's time.
+- **Whole cycles and 200 ticks.** If no state has gone unsampled, every speed that's reported or
+  that starts the counting covers at least 200 ticks. If its new edges all go one way, it covers
+  whole cycles too.
 - **Chatter isn't speed.** Only a new edge gives a speed or puts off a stop.
 - **Stopping.** `stop_after` without a new edge stops the wheel, and nothing else does. That's
   reported once, and both speeds are zero for as long as it's stopped.
@@ -119,10 +143,14 @@ rules, on buffers of unequal size, or if a 64-bit total overflows. Those are che
 
 ## What's only tested
 - How close the speeds are, on steady wheels and the simulator. With the defaults and a sample every
-  36 us, a steady wheel reads within 2.2% by timing and 0.36% by counting.
+  36 us, a steady wheel reads within 0.54% by timing and 0.36% by counting, with 256 counts and a
+  1 MHz timer. On other hardware it's out by at most a sample and a tick in the time that it covers.
+- That a wheel which rocks across two or three edges comes to read about zero.
+- That speeds cover whole cycles again after an illegal step, by comparison with the plain driver.
 - That a wheel which hovers at a threshold doesn't dither, which depends on that error.
 - That each real pull is one stroke, which lies within that pull, with the lines wired either way
-  round, and that a coasting wheel's noise is too small to make one.
+  round, and that a steady or coasting wheel's noise is too small to make one, with uneven edges,
+  4 to 16,384 counts to a turn, and timers from 1 kHz up.
 - That bad settings, bad lines and buffers of unequal size are refused.
 - That an hour passes in seconds, that five hours need no more memory than one, and that `feed`
   takes an ordinary block whole.

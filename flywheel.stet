@@ -246,8 +246,8 @@ internal inline fn Driver.feed_with_journal<E>(
   if from < stamps.size { @feed_from(stamps, lines, from, edit journal, receive) }
 }
 
-// Takes a sample that the watch has picked out. Nearly all of those are the edge that ends a
-// window, unless the wheel outruns the sampling, when most are one illegal step after another.
+// Takes a sample that the watch has picked out. Nearly all of those are the last few edges of a
+// span, unless the wheel outruns the sampling, when most are one illegal step after another.
 fn Driver.examine(edit self, count: Count, lines: Lines) -> Report {
   proved require count >= @timer.count
   claim @timer.count == count and @timer.is_same_as(old @timer)
