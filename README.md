@@ -67,7 +67,7 @@ the later it comes. These figures are for the default tuning and the default sim
   that's by up to 4.9% above 20 rpm in the demo's hour.
 - The end of a light pull takes a `plateau` and up to three readings to show, and a pull that comes
   sooner may be joined to it. With 256 counts and a 1 MHz timer, that can happen under 10 rpm after
-  a recovery of 0.6 s, and under 2 rpm after one of 2 s.
+  a recovery of 0.6 s, and under about 2 rpm after one of 2 s.
 
 ## Demos
     stet build demo/main.stet -o tmp/demo && tmp/demo   # a monitor's view of fourteen strokes

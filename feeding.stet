@@ -227,6 +227,7 @@ inline fn Driver.feed_block<n, E>(
   spec run = journal.run
   proof block_begins(self, block, run, offset, stamps, lines, end)
   while block.edges != 0 and end >= @watch.due_count {
+    // The block has just the samples that the driver hasn't taken.
     invariant @has_kept(journal, old journal)
     invariant @is_within(block, run, offset, journal.taken - offset, n, end)
     decreases block.edges

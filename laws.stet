@@ -22,6 +22,8 @@ pub proof fn position_is_exact(run: Run, counts: [Int], taken: Int) {
 
   if taken > 0 {
     position_is_exact(run, counts, taken - 1)
+
+    // The last step moves the position as far as the wheel went.
     one_count(run.after(taken - 1).lines, run.lines_at(taken - 1), counts[taken - 1], counts[taken])
   }
 }
@@ -64,6 +66,8 @@ pub proof fn wrapping_is_invisible(run: Run, other: Run, times: [Int], taken: In
 
   if taken > 0 {
     wrapping_is_invisible(run, other, times, taken - 1)
+
+    // Each timer's last stamp gives the true gap.
     true_gap(run.timer, times[taken - 1], times[taken], run.stamp(taken - 1))
     true_gap(other.timer, times[taken - 1], times[taken], other.stamp(taken - 1))
   }

@@ -150,6 +150,7 @@ pub fn take_in_pieces(
 
   var driver = Driver(settings, first_stamp, first_lines), at: Size = 0
   while at < stamps.size {
+    // The driver is as the model is after the samples before `at`.
     invariant at <= stamps.size and driver.is_at(run, at)
 
     spec before = driver
@@ -261,7 +262,7 @@ pub proof fn laws_fit_a_turning_run() {
   // All but the first sample are new edges, a window apart.
   turning_wheel_is_read(run, small, 1, 2, 10)
 
-  // So one of them has a speed.
+  // So one of them has a speed. Each law is called to show that this meets its conditions.
   prove every i in 2..10 {
     if has_speed(run, i) { run.is_new_edge(i) }
   } by {

@@ -42,7 +42,6 @@ pub proof fn count_at_sample(run: Run, timer: Timer, from: Int, index: Int) {
   require 0 <= from <= index + 1, 0 <= index, run.time(index + 1) - run.time(from) <= timer.mask
   claim timer.count_at(run.stamp(index)) == timer.first_count + run.time(index + 1)
 
-  time_never_falls(run, from, index + 1)
   stamp_gives_gap(run.timer, run.time(from), run.time(index + 1), run.stamp(index))
 }
 

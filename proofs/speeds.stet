@@ -134,8 +134,6 @@ proof fn span_goes_one_way(run: Run, settings: Settings, counts: [Int], way: Ste
     if span_start(run, taken) < taken - 1 {
       span_goes_one_way(run, settings, counts, way, taken - 1)
     }
-  } else {
-    unfold run.after(0)
   }
 }
 
