@@ -1,10 +1,7 @@
 # Notes
 
 ## Open questions
-- Is it acceptable that a nudge joins the next stroke more easily? It takes a plateau and up to
-  three readings to show that a pull has ended. So if a pull comes 0.6 s after a nudge that left the
-  wheel under 10 rpm, its catch can be the nudge's, which is more than one reading early. That
-  follows from whole cycles, and only a new rule for picking out strokes would cure it.
+None.
 
 ## Rules that must always hold
 1. The position is exactly the wheel's count, as long as no state goes unsampled, even if a line
@@ -18,13 +15,23 @@
 6. Every stroke is counted once, and a wheel that's steady or coasting makes none, with either line
    early or late by up to 0.3 of a count and any timer from 1 kHz up, given the default tuning, a
    sample every 36 us and no unsampled state.
-7. An hour's rowing passes in seconds, in constant memory.
+7. An hour's rowing passes in seconds, in constant memory, with or without the monitor.
 8. A speed is the counts between two edges that the wheel really crossed, over the time between
    them. While the wheel turns one way with no illegal step, that's whole cycles of four counts,
    even for the first speed, or one that's judged against a threshold. Every speed covers at least
    200 ticks, and a counted one covers a `window` too.
 9. A wheel that keeps turning is read, and one that only rocks across two or three edges doesn't go
    on showing the speed that it had before.
+10. No metre or second is lost or counted twice. The totals never go down, and whenever the rower is
+    resting they're the sums of the summaries, give or take rounding, with exactly one summary for
+    each stroke counted.
+11. The monitor changes no position, reading or stroke, and a caller who doesn't use it is no slower.
+12. The monitor's answers are the same however the samples are cut into buffers or given singly, and
+    whichever way round the lines are wired. Chatter and rest add no metres.
+13. The drag factor is measured from coasting alone, above 300 rpm, and never across an illegal step.
+    It's always positive and finite. A new one takes effect with its stroke's summary, and never
+    changes metres already counted.
+14. Each split is reported once and in order, as soon as the metres reach it.
 
 ## Other rules
 - After an illegal step, counting carries on from the new state. The two counts that were missed
@@ -50,6 +57,15 @@
 - A pull that's too light to speed the wheel up by a swing isn't a stroke, and once a plateau has
   passed it's no part of the next one. Nor is starting the driver on a spinning wheel a stroke.
 - The end of a light pull takes a plateau and up to three readings to show. A pull that comes sooner
-  may be joined to it, so that they make one stroke.
+  may be joined to it, so that they make one stroke, whose catch is the light pull's. Pulls that are
+  joined make no stroke unless together they speed the wheel up by a swing.
 - The simulator rounds each stroke or coast down to whole samples. It works out the speed once in 32
   samples, so its pulls are rough with samples over 5 ms apart, and one can be missed at 20 ms.
+- The monitor recognizes a stroke as soon as the smoothed speed has risen by a swing, which is before
+  the driver counts it. Metres that were counted between its catch and then are the new stroke's, at
+  the old factor.
+- A stroke that ends at the stop includes the `stop_after` of silence that showed it.
+- The metres come from the counts between one reading's edge and the next's, in either direction. So
+  the counts that an illegal step missed add none. An illegal step during a rest is in no summary.
+- With a `plateau` over 6 s, a drive may still be open 6 s after its highest speed. The totals then
+  wait. They catch up if a higher peak comes, and otherwise the summary comes when the drive ends.
