@@ -232,12 +232,39 @@ test "any pull that clearly speeds the wheel up is one stroke" (pulls: Pulls, se
 type Strength = Int where 0 <= it <= 40
 type MixedPulls = List<(Strength, DriveTenths, RecoveryTenths)> where it.size <= 5
 
+// The most that the wheel has sped up by.
+type Rise { lowest: F64, rpm: F64 = 0.0 }
+
+fn Rise.add(edit self, rpm: F64) {
+  (@lowest, @rpm) = (min(@lowest, rpm), max(@rpm, rpm - @lowest))
+}
+
 test "every stroke lies within one pull, and a light pull is none" (pulls: MixedPulls, seed: Int) {
   set_time_limit(120s)
+  check_strokes(pulls, seed)
+}
+
+// Only pulls as light and as close as these can be joined, and few of the rows above have them.
+test "nudges that may be joined make no stroke unless they add up to one" (seed: Int) {
+  set_time_limit(120s)
+  var rng = random.new(seed)
+  nudges = List.filled_by(5, _ => {
+    (
+      Strength(rng.between(4, 16)),
+      DriveTenths(rng.between(4, 8)),
+      RecoveryTenths(rng.between(6, 9)),
+    )
+  })
+
+  check_strokes(nudges, seed)
+}
+
+fn check_strokes(pulls: MixedPulls, seed: Int) {
   hardware = Settings { ..settings, timer_hertz: if seed % 2 == 0 { 1_000_000 } else { 32_768 } }
   var wheel = Simulator(hardware, Machine { seed }), driver = Driver(hardware, 0, 0b00)
   var read_at = List<Duration>()  // When each speed was read since the wheel last stopped.
   var earliest = 0s, last_recovery = 0s
+  var joined = Rise { lowest: 0.0 }  // Over the pulls that may be joined, and made no stroke yet.
   for (strength, drive, recovery) in pulls {
     torque = 0.02 * (2.0).pow(F64(strength) / 4.0)
     effort = Effort { torque, drive: drive * 100ms, recovery: recovery * 100ms }
@@ -250,11 +277,12 @@ test "every stroke lies within one pull, and a light pull is none" (pulls: Mixed
       or (last_recovery - hardware.plateau).float_seconds() * cycles_per_second >= 3.0
     if is_apart {
       earliest = min(began_at - 200ms, read_at.last_items(2).first() else began_at)
+      joined = Rise { lowest: wheel.rpm() }
     }
 
     last_recovery = effort.recovery
 
-    var strokes = List<Stroke>(), lowest = wheel.rpm(), rise = 0.0
+    var strokes = List<Stroke>(), rise = Rise { lowest: wheel.rpm() }
     wheel.row(effort, batch => {
       driver.feed(batch.stamps, batch.lines, (_, report) => {
         reading = report.reading else return
@@ -262,12 +290,13 @@ test "every stroke lies within one pull, and a light pull is none" (pulls: Mixed
         if report.stroke is some(stroke) { strokes.push(stroke) }
       })
 
-      rpm = batch.rpms[0]
-      (lowest, rise) = (min(lowest, rpm), max(rise, rpm - lowest))
+      rise.add(batch.rpms[0])
+      joined.add(batch.rpms[0])
     })
 
-    if rise < 9.0 and is_apart { expect strokes == [] }
-    if rise > max(20.0, wheel.rpm() * 0.02) { expect strokes.size == 1 }
+    if joined.rpm < 9.0 { expect strokes == [] }
+    if rise.rpm > max(20.0, wheel.rpm() * 0.02) { expect strokes.size == 1 }
+    if not strokes.is_empty() { joined = Rise { lowest: wheel.rpm() } }
 
     // Smoothing makes the highest speed a little late.
     for stroke in strokes {
