@@ -1,0 +1,71 @@
+// Each count is a metre.
+fn ledger() -> Ledger { Ledger { radians_per_count: 1.0, drag_factor: 2_800_000.0 } }
+
+// The wheel turns ten counts in each second, and makes one illegal step.
+fn Ledger.at(edit self, seconds: Int, trend: Trend) -> Summary? {
+  @add(Mark { at: seconds * 1s, counts: seconds * 10, illegal_steps: seconds }, trend)
+}
+
+fn rowed_for(seconds: Int) -> Rowed { Rowed { metres: F64(seconds * 10), time: seconds * 1s } }
+
+fn summary_of(number: Int, seconds: Int, recovery: Duration) -> Summary {
+  Summary {
+    number,
+    rowed: rowed_for(seconds),
+    recovery,
+    illegal_steps: seconds,
+    drag_factor: 2_800_000.0,
+    is_measured: false,
+  }
+}
+
+// The catch is at 2 s, and the peak at 4 s.
+fn after_a_drive() -> Ledger {
+  var book = ledger()
+  expect book.at(1, :lowest) is none and book.at(2, :lowest) is none
+  expect book.at(3, :undecided) is none and book.totals == Rowed {}
+  expect book.at(4, :driving(4s)) is none and book.totals == rowed_for(2)
+  book
+}
+
+test "a stroke ends at the next catch, once that's recognized" {
+  var book = after_a_drive()
+  expect book.at(5, :lowest) is none and book.at(6, :lowest) is none
+  expect book.at(7, :undecided) is none and book.totals == rowed_for(5)
+  expect book.at(8, :driving(8s)) == summary_of(1, 4, 2s) and book.totals == rowed_for(6)
+  expect book.at(9, :stopped) == summary_of(2, 3, 1s) and book.totals == rowed_for(7)
+}
+
+test "a stroke ends at the first reading that's 6 s after its peak, and rest adds nothing" {
+  var book = after_a_drive()
+  end = each(10, 13)
+  expect book.at(9, :lowest) is none
+  expect book.at(end, :lowest) == summary_of(1, end - 2, end * 1s - 4s)
+  expect book.at(20, :lowest) is none and book.at(21, :stopped) is none
+  expect book.totals == rowed_for(end - 2)
+}
+
+test "a catch that's placed before the last stroke's end counts from that end" {
+  var book = after_a_drive()
+  expect book.at(9, :lowest) is none and book.at(10, :undecided) == summary_of(1, 8, 6s)
+  expect book.at(11, :driving(11s)) is none and book.totals == rowed_for(9)
+  expect book.at(12, :stopped) == summary_of(2, 2, 1s)
+}
+
+test "a catch that's recognized just as the 6 s run out is the end" {
+  var book = after_a_drive()
+  expect book.at(9, :lowest) is none and book.at(10, :driving(10s)) == summary_of(1, 7, 5s)
+}
+
+test "a drive that's still open 6 s after its peak ends there" {
+  var book = after_a_drive()
+  expect book.at(10, :driving(4s)) is none and book.at(11, :driving(4s)) is none
+  expect book.at(12, each(:lowest, :stopped)) == summary_of(1, 8, 6s)
+  expect book.totals == rowed_for(8)
+}
+
+test "such a drive catches up if it sets a higher peak" {
+  var book = after_a_drive()
+  expect book.at(10, :driving(4s)) is none and book.at(11, :driving(4s)) is none
+  expect book.at(12, :driving(12s)) is none and book.totals == rowed_for(10)
+}
