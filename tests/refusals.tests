@@ -5,6 +5,7 @@ import sim
 import tasks
 
 import flywheel { Driver, Lines, Settings }
+import flywheel/monitor { Monitor, Setup }
 
 const good = Settings { counts_per_turn: 256, timer_hertz: 1_000_000, timer_bits: 16 }
 
@@ -15,7 +16,7 @@ fn panic_of(work: concurrent fn()) -> Text? {
   none
 }
 
-fn is_refused(make: concurrent fn() -> Settings) -> Bool {
+fn is_refused<T>(make: concurrent fn() -> T) -> Bool {
   panic_of(() => { _ = make() }) is not none
 }
 
@@ -77,4 +78,20 @@ test "lines with more than two bits are refused" {
   })
 
   expect (message is not none) == (lines > 3)
+}
+
+test "an inertia or a starting factor that isn't positive and finite is refused" {
+  number = each(-1.0, 0.0, F64.nan(), F64.infinity(), 0.001)
+  expect is_refused(() => Setup { inertia: number }) == (number != 0.001)
+  expect is_refused(() => Setup { inertia: 0.1, drag_factor: number }) == (number != 0.001)
+}
+
+test "a monitor refuses buffers of unequal size" {
+  size = each(0, 1, 2)
+  message = panic_of(() => {
+    var monitor = Monitor(good, Setup { inertia: 0.1 }, 0, 0b00)
+    monitor.feed(List.filled(size, u32(0)), [0b00], (_, _) => {})
+  })
+
+  expect (message is not none) == (size != 1)
 }

@@ -1,0 +1,99 @@
+// A driver that also gives the rower's figures: metres, pace, watts, drag factor and splits.
+//
+// It looks at its driver after each reading. The driver knows nothing of that, so a caller who only
+// wants a driver pays nothing for it.
+
+pub module
+
+must only panic explicitly
+
+import ./figures
+import ./flywheel { Driver, Lines, Reading, Report, Settings }
+import ./ledger { Ledger, Mark, Total, Trend }
+import ./strokes { Point }
+
+pub type DragFactor = figures.DragFactor
+
+pub type Setup = figures.Setup
+pub type Rowed = figures.Rowed
+pub type Summary = figures.Summary
+
+// What one sample showed. Only a sample with a reading has more than the driver's report.
+pub data Update { report: Report, summary: Summary? = none }
+
+pub type Monitor {
+  pub readonly driver: Driver,
+  ledger: Ledger,
+
+  // The edge that had been crossed last at the latest reading, and the counts turned up to then.
+  edge: Int = 0,
+  counts: Total = 0,
+}
+
+// Starts from a first sample, with the rower resting.
+pub fn Monitor.new(settings: Settings, setup: Setup, stamp: u32, lines: Lines) -> Monitor {
+  Monitor { driver: Driver(settings, stamp, lines), ledger: Ledger(settings, setup) }
+}
+
+// Takes the next sample, as `Driver.push` does.
+pub inline fn Monitor.push(edit self, stamp: u32, lines: Lines) -> Update {
+  @follow(@driver.push(stamp, lines))
+}
+
+// Takes a buffer of samples, with the same effect as pushing each in turn. `receive` gets the index
+// and the update of each sample that's illegal or has a reading. If it fails, the samples after
+// that one aren't taken.
+pub fn Monitor.feed<E>(edit self, stamps: [u32], lines: [Lines], receive: fn(Size, Update) fails E)
+    fails E {
+  require stamps.size == lines.size
+
+  var at: Size = 0
+  while at < stamps.size {
+    pause = feed_until_report(edit @driver, stamps[at..], lines[at..]) else return
+    receive(at + pause.index, @follow(pause.report))
+    at += pause.index + 1
+  }
+}
+
+data Pause { index: Size, report: Report }
+
+// A receiver can't look at the driver, but one that fails leaves it at the sample that it reported.
+fn feed_until_report(edit driver: Driver, stamps: [u32], lines: [Lines]) -> Pause? {
+  require stamps.size == lines.size
+
+  driver.feed(stamps, lines, (index, report) => fail Pause { index, report }) catch pause {
+    return pause
+  }
+
+  none
+}
+
+// Takes the report of the sample that the driver is at.
+inline fn Monitor.follow(edit self, report: Report) -> Update {
+  @take_reading(report, report.reading else return Update { report })
+}
+
+fn Monitor.take_reading(edit self, report: Report, reading: Reading) -> Update {
+  // Chatter moves the position, but not the edge.
+  edge = @driver.watch.known_edge
+  @counts = Total.of(i128(@counts) + (i128(edge) - @edge).abs())
+    else panic("the wheel has turned under 2^63 counts")
+  @edge = edge
+
+  mark = Mark { at: reading.at, counts: @counts, illegal_steps: @driver.illegal_steps() }
+  Update { report, summary: @ledger.add(mark, trend_of(@driver, reading)) }
+}
+
+fn trend_of(driver: Driver, reading: Reading) -> Trend {
+  here = Point { at: reading.at, rpm: reading.smoothed_rpm.abs(), position: driver.position() }
+  match driver.detector.phase {
+    :stopped => :stopped
+    :recovery(lowest, _) => if lowest == here { :lowest } else { :undecided }
+    :drive(_, highest) => :driving(highest.at)
+  }
+}
+
+// The metres and the rowing time so far.
+pub fn Monitor.totals(self) -> Rowed { @ledger.totals }
+
+pub fn Monitor.drag_factor(self) -> F64 { @ledger.drag_factor }

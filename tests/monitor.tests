@@ -1,0 +1,84 @@
+// The monitor's figures for simulated rows.
+
+import flywheel { Lines, Settings }
+import flywheel/monitor { Monitor, Rowed, Setup }
+import flywheel/simulator { Effort, Machine, gentle, sprint, steady }
+
+import ./session { Session, expect_balance, gym, is_within, usual }
+
+test "a rest adds nothing, and each piece's last stroke ends 6 s after its peak" {
+  var session = Session()
+  for rest in [30s, 120s] {
+    session.row(steady, 10)
+    session.coast(rest - 20s)
+    totals = session.monitor.totals()
+    session.coast(20s)
+    expect session.monitor.totals() == totals
+    expect_balance(session.monitor, session.summaries)
+  }
+
+  expect session.summaries.size == 20
+  for last in [session.summaries[9], session.summaries[19]] {
+    expect 6s <= last.recovery <= 6.1s and is_within(2.0, last.rowed.metres, 22.3)
+  }
+
+  expect is_within(2.0, session.monitor.totals().metres, 203.0)
+  expect (session.monitor.totals().time - 58.4s).abs() <= 0.5s
+}
+
+test "gentle pulls keep the starting factor" {
+  var session = Session(setup: Setup { ..gym, drag_factor: 100.0 })
+  session.row(gentle, 3)
+  session.coast(120s)
+  expect session.summaries.size == 3 and session.monitor.drag_factor() == 100.0
+  expect session.summaries.all(summary => not summary.is_measured and summary.drag_factor == 100.0)
+  expect 3.9 <= session.monitor.totals().metres <= 4.2
+}
+
+test "the summaries have every illegal step of a sprint that outruns the sampling" {
+  var session = Session(Machine { sample_period: 125us })
+  session.row(sprint, 20)
+  session.coast(120s)
+  illegal_steps = session.monitor.driver.illegal_steps()
+  expect illegal_steps > 0
+    and session.summaries.sum(summary => summary.illegal_steps) == illegal_steps
+  expect_balance(session.monitor, session.summaries)
+}
+
+test "a wheel that's held at 1,000 rpm isn't being rowed" {
+  cycle: [Lines; 4] = [0b00, 0b10, 0b11, 0b01]
+  var monitor = Monitor(usual, gym, 0, 0b00)
+  for micros in 36..=60_000_000 by 36 {
+    update = monitor.push(u32(micros % 65_536), cycle[micros * 256 / 60_000 % 4])
+    expect update.summary is none
+  }
+
+  expect is_within(1.0, monitor.driver.rpm(), 1000.0) and monitor.totals() == Rowed {}
+}
+
+test "a stroke's summary comes as soon as the next drive is recognized" {
+  var session = Session()
+  session.row(steady)
+  session.row(Effort { ..steady, recovery: 0s })
+  expect session.monitor.driver.stroke_count() == 1 and session.summaries.size == 1
+}
+
+test "a stroke ends 6 s after its peak, even if the plateau is longer" {
+  var session =
+    Session(Machine { drag: 0.0, friction: 0.001 }, settings: Settings { ..usual, plateau: 9s })
+  session.row(gentle)
+  session.coast(12s)
+  expect session.summaries.size == 1 and 6s <= session.summaries[0].recovery <= 6.1s
+  expect_balance(session.monitor, session.summaries)
+}
+
+test "chatter changes no figure, even where the wheel comes to rest" {
+  friction = F64(each(30..36)) / 100.0
+  var clean = Session(Machine { friction, chatter: 0.0 })
+  var noisy = Session(Machine { friction, chatter: 0.4 })
+  pull = Effort { torque: 2.0, drive: 0.8s, recovery: 4s }
+  clean.row(pull, 3)
+  noisy.row(pull, 3)
+  expect clean.summaries.size == 3 and clean.summaries.all(summary => summary.recovery < 4s)
+  expect noisy.summaries == clean.summaries and noisy.monitor.totals() == clean.monitor.totals()
+}

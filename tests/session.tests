@@ -1,0 +1,50 @@
+// A monitor on the simulator, for the tests of its figures.
+
+import flywheel { Settings }
+import flywheel/monitor { Monitor, Setup, Summary }
+import flywheel/simulator { Effort, Machine, Simulator }
+
+pub const usual: Settings = Settings {
+  counts_per_turn: 256,
+  timer_hertz: 1_000_000,
+  timer_bits: 16,
+}
+
+pub const gym: Setup = Setup { inertia: 0.1 }
+
+pub data Session { wheel: Simulator, monitor: Monitor, summaries: List<Summary> = [] }
+
+pub fn Session.new(
+  machine: Machine = Machine {},
+  setup: Setup = gym,
+  settings: Settings = usual,
+) -> Session {
+  Session { wheel: Simulator(settings, machine), monitor: Monitor(settings, setup, 0, 0b00) }
+}
+
+pub fn Session.row(edit self, effort: Effort, pulls: Int = 1) {
+  for _ in 0..pulls {
+    @wheel.row(effort, batch => {
+      @monitor.feed(batch.stamps, batch.lines, (_, update) => {
+        if update.summary is some(summary) { @summaries.push(summary) }
+      })
+    })
+  }
+}
+
+pub fn Session.coast(edit self, time: Duration) {
+  @row(Effort { torque: 0.0, drive: 0s, recovery: time })
+}
+
+// What has to hold whenever the rower is resting.
+pub fn expect_balance(monitor: Monitor, summaries: [Summary]) {
+  totals = monitor.totals()
+  expect summaries.map(summary => summary.number)
+    == List.filled_by(monitor.driver.stroke_count(), i => i + 1)
+  expect is_within(1e-9, summaries.sum(summary => summary.rowed.metres), totals.metres)
+  expect summaries.sum(summary => summary.rowed.time.micros()) == totals.time.micros()
+}
+
+pub fn is_within(percent: F64, figure: F64?, wanted: F64) -> Bool {
+  figure is some(number) and number.is_near(wanted, wanted * percent / 100.0)
+}
