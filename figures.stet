@@ -10,7 +10,13 @@ pub data Setup {
 
   // This is in force until a recovery has measured one.
   drag_factor: DragFactor = 130.0,
-} where inertia > 0.0 and inertia.is_finite(), "the inertia has to be positive and finite"
+
+  split_length: F64 = 500.0,  // in metres
+}
+  where inertia > 0.0 and inertia.is_finite(), "the inertia has to be positive and finite",
+    split_length >= 100.0 and split_length.is_finite(), "a split has to be finite, from 100 m up"
+
+pub type Total = Int where it >= 0
 
 // A distance, and the rowing time that it took.
 pub data Rowed { metres: F64 = 0.0, time: Duration = 0s }
@@ -38,6 +44,11 @@ pub data Summary {
   // The factor that's in force from now on, and whether this stroke's recovery measured it.
   drag_factor: DragFactor,
   is_measured: Bool,
+}
+
+pub data Split {
+  number: Int,  // from 1
+  rowed: Rowed,
 }
 
 pub fn metres_per_radian(drag_factor: DragFactor) -> F64 { (drag_factor / 2_800_000.0).cbrt() }

@@ -8,14 +8,12 @@ must only panic explicitly
 
 import math { tau }
 
-import ./figures { DragFactor, Rowed, Setup, Summary, metres_per_radian }
+import ./figures { DragFactor, Rowed, Setup, Summary, Total, metres_per_radian }
 import ./settings { Settings }
 
 // How far things had got at one reading, since the first sample. The counts are those that the
 // wheel has turned in either direction.
 pub data Mark { at: Duration = 0s, counts: Total = 0, illegal_steps: Total = 0 }
-
-pub type Total = Int where it >= 0
 
 // What the stroke detector made of a reading.
 pub type Trend =
@@ -33,7 +31,7 @@ pub type Ledger {
   radians_per_count: F64,
   pub readonly drag_factor: DragFactor,
   pub readonly activity: Activity = :resting,
-  pub readonly summaries: Total = 0,
+  pub readonly summaries: Size = 0,
 
   // The totals, and the reading that they go up to.
   pub readonly totals: Rowed = Rowed {},

@@ -7,9 +7,10 @@ pub module
 
 must only panic explicitly
 
-import ./figures
+import ./figures { Total }
 import ./flywheel { Driver, Lines, Reading, Report, Settings }
-import ./ledger { Ledger, Mark, Total, Trend }
+import ./ledger { Ledger, Mark, Trend }
+import ./splits { no_splits }
 import ./strokes { Point }
 
 pub type DragFactor = figures.DragFactor
@@ -17,13 +18,16 @@ pub type DragFactor = figures.DragFactor
 pub type Setup = figures.Setup
 pub type Rowed = figures.Rowed
 pub type Summary = figures.Summary
+pub type Split = figures.Split
+pub type Splits = splits.Splits
 
 // What one sample showed. Only a sample with a reading has more than the driver's report.
-pub data Update { report: Report, summary: Summary? = none }
+pub data Update { report: Report, summary: Summary? = none, splits: Splits = no_splits(0.0) }
 
 pub type Monitor {
   pub readonly driver: Driver,
   ledger: Ledger,
+  latest_splits: Splits,
 
   // The edge that had been crossed last at the latest reading, and the counts turned up to then.
   edge: Int = 0,
@@ -32,7 +36,11 @@ pub type Monitor {
 
 // Starts from a first sample, with the rower resting.
 pub fn Monitor.new(settings: Settings, setup: Setup, stamp: u32, lines: Lines) -> Monitor {
-  Monitor { driver: Driver(settings, stamp, lines), ledger: Ledger(settings, setup) }
+  Monitor {
+    driver: Driver(settings, stamp, lines),
+    ledger: Ledger(settings, setup),
+    latest_splits: no_splits(setup.split_length),
+  }
 }
 
 // Takes the next sample, as `Driver.push` does.
@@ -81,7 +89,9 @@ fn Monitor.take_reading(edit self, report: Report, reading: Reading) -> Update {
   @edge = edge
 
   mark = Mark { at: reading.at, counts: @counts, illegal_steps: @driver.illegal_steps() }
-  Update { report, summary: @ledger.add(mark, trend_of(@driver, reading)) }
+  summary = @ledger.add(mark, trend_of(@driver, reading))
+  @latest_splits = @latest_splits.up_to(@ledger.totals)
+  Update { report, summary, splits: @latest_splits }
 }
 
 fn trend_of(driver: Driver, reading: Reading) -> Trend {

@@ -6,6 +6,36 @@ import flywheel/simulator { Effort, Machine, gentle, sprint, steady }
 
 import ./session { Session, expect_balance, gym, is_within, usual }
 
+test "200 steady pulls make four splits" {
+  set_time_limit(120s)
+  var session = Session()
+  session.row(steady, 200)
+  totals = session.monitor.totals()
+  expect session.summaries.size == 199
+  expect is_within(1.0, totals.metres, 2048.0) and 499.5s <= totals.time <= 500s
+
+  expect session.splits.map(split => split.number) == [1, 2, 3, 4]
+  expect is_within(1.0, session.splits[0].rowed.time.float_seconds(), 124.8)
+  for split in session.splits[1..] {
+    expect is_within(1.0, split.rowed.time.float_seconds(), 121.1)
+    expect is_within(1.0, split.rowed.pace(), 121.1) and is_within(3.0, split.rowed.watts(), 197.0)
+  }
+
+  for summary in session.summaries[9..] {
+    expect is_within(1.0, summary.rowed.pace(), 121.2)
+    expect is_within(3.0, summary.rowed.watts(), 197.0)
+    expect 10.0 <= summary.rowed.metres <= 10.6 and 1.7s <= summary.recovery <= 1.9s
+  }
+}
+
+test "no split is skipped, even if each reading passes several" {
+  var session = Session(setup: Setup { ..gym, drag_factor: 1e19, split_length: 100.0 })
+  session.row(gentle)
+  count = (session.monitor.totals().metres / 100.0).floor().to_int() else panic("it's finite")
+  expect count > 1000
+  expect session.splits.map(split => split.number) == List.filled_by(count, i => i + 1)
+}
+
 test "a rest adds nothing, and each piece's last stroke ends 6 s after its peak" {
   var session = Session()
   for rest in [30s, 120s] {
@@ -50,7 +80,7 @@ test "a wheel that's held at 1,000 rpm isn't being rowed" {
   var monitor = Monitor(usual, gym, 0, 0b00)
   for micros in 36..=60_000_000 by 36 {
     update = monitor.push(u32(micros % 65_536), cycle[micros * 256 / 60_000 % 4])
-    expect update.summary is none
+    expect update.summary is none and (copy update.splits).count() == 0
   }
 
   expect is_within(1.0, monitor.driver.rpm(), 1000.0) and monitor.totals() == Rowed {}

@@ -86,6 +86,11 @@ test "an inertia or a starting factor that isn't positive and finite is refused"
   expect is_refused(() => Setup { inertia: 0.1, drag_factor: number }) == (number != 0.001)
 }
 
+test "a split that's under 100 m or isn't finite is refused" {
+  split_length = each(-500.0, 0.0, 99.0, F64.nan(), F64.infinity(), 100.0)
+  expect is_refused(() => Setup { inertia: 0.1, split_length }) == (split_length != 100.0)
+}
+
 test "a monitor refuses buffers of unequal size" {
   size = each(0, 1, 2)
   message = panic_of(() => {

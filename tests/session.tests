@@ -1,7 +1,7 @@
 // A monitor on the simulator, for the tests of its figures.
 
 import flywheel { Settings }
-import flywheel/monitor { Monitor, Setup, Summary }
+import flywheel/monitor { Monitor, Setup, Split, Summary }
 import flywheel/simulator { Effort, Machine, Simulator }
 
 pub const usual: Settings = Settings {
@@ -12,7 +12,12 @@ pub const usual: Settings = Settings {
 
 pub const gym: Setup = Setup { inertia: 0.1 }
 
-pub data Session { wheel: Simulator, monitor: Monitor, summaries: List<Summary> = [] }
+pub data Session {
+  wheel: Simulator,
+  monitor: Monitor,
+  summaries: List<Summary> = [],
+  splits: List<Split> = [],
+}
 
 pub fn Session.new(
   machine: Machine = Machine {},
@@ -27,6 +32,7 @@ pub fn Session.row(edit self, effort: Effort, pulls: Int = 1) {
     @wheel.row(effort, batch => {
       @monitor.feed(batch.stamps, batch.lines, (_, update) => {
         if update.summary is some(summary) { @summaries.push(summary) }
+        for split in copy update.splits { @splits.push(split) }
       })
     })
   }
