@@ -62,8 +62,8 @@ None.
 - The simulator rounds each stroke or coast down to whole samples. It works out the speed once in 32
   samples, so its pulls are rough with samples over 5 ms apart, and one can be missed at 20 ms.
 - The monitor recognizes a stroke as soon as the smoothed speed has risen by a swing, which is before
-  the driver counts it. Metres that were counted between its catch and then are the new stroke's, at
-  the old factor.
+  the driver counts it. The metres from its catch up to that reading are the new stroke's, at the old
+  factor.
 - A stroke that ends at the stop includes the `stop_after` of silence that showed it.
 - The metres come from the counts between one reading's edge and the next's, in either direction. So
   the counts that an illegal step missed add none. An illegal step during a rest is in no summary.

@@ -8,6 +8,7 @@ must only panic explicitly
 
 import math { tau }
 
+import ./drag { Recovery, longest_recovery }
 import ./figures { DragFactor, Rowed, Setup, Summary, Total, metres_per_radian }
 import ./settings { Settings }
 
@@ -29,6 +30,7 @@ type Boundary { mark: Mark = Mark {}, totals: Rowed = Rowed {} }
 
 pub type Ledger {
   radians_per_count: F64,
+  inertia: F64,
   pub readonly drag_factor: DragFactor,
   pub readonly activity: Activity = :resting,
   pub readonly summaries: Size = 0,
@@ -41,10 +43,15 @@ pub type Ledger {
   start: Boundary = Boundary {},
   peak_at: Duration = 0s,
   next_start: Boundary = Boundary {},
+  recovery: Recovery = Recovery(),
 }
 
 pub fn Ledger.new(settings: Settings, setup: Setup) -> Ledger {
-  Ledger { radians_per_count: tau / F64(settings.counts_per_turn), drag_factor: setup.drag_factor }
+  Ledger {
+    radians_per_count: tau / F64(settings.counts_per_turn),
+    inertia: setup.inertia,
+    drag_factor: setup.drag_factor,
+  }
 }
 
 // Takes the next reading, and returns the summary of a stroke whose end it shows.
@@ -70,10 +77,11 @@ pub fn Ledger.add(edit self, mark: Mark, trend: Trend) -> Summary? {
   }
 
   if trend is :lowest { @next_start = @boundary_at(mark) }
+
+  // The wheel had turned this reading's radians before the report, so they had the old factor.
+  if summary is some(reported) { @drag_factor = reported.drag_factor }
   summary
 }
-
-const longest_recovery = 6s
 
 fn Ledger.is_overdue(self) -> Bool { @counted.at - @peak_at >= longest_recovery }
 
@@ -81,19 +89,28 @@ fn Ledger.boundary_at(self, mark: Mark) -> Boundary { Boundary { mark, totals: @
 
 fn Ledger.count_to(edit self, mark: Mark) {
   radians = F64(mark.counts - @counted.counts) * @radians_per_count
+  time = mark.at - @counted.at
   @totals.metres += radians * metres_per_radian(@drag_factor)
-  @totals.time += mark.at - @counted.at
+  @totals.time += time
+  if mark.at == @peak_at {
+    @recovery.restart()
+  } else {
+    @recovery.add(time, radians, mark.illegal_steps != @counted.illegal_steps)
+  }
+
   @counted = mark
 }
 
 fn Ledger.summarize(edit self, end: Boundary) -> Summary {
+  recovery = end.mark.at - @peak_at
+  measured = @recovery.drag_factor(recovery, @inertia)
   @summaries += 1
   Summary {
     number: @summaries,
     rowed: end.totals.since(@start.totals),
-    recovery: end.mark.at - @peak_at,
+    recovery,
     illegal_steps: end.mark.illegal_steps - @start.mark.illegal_steps,
-    drag_factor: @drag_factor,
-    is_measured: false,
+    drag_factor: measured else @drag_factor,
+    is_measured: measured is not none,
   }
 }

@@ -1,5 +1,7 @@
 // Each count is a metre.
-fn ledger() -> Ledger { Ledger { radians_per_count: 1.0, drag_factor: 2_800_000.0 } }
+fn ledger() -> Ledger {
+  Ledger { radians_per_count: 1.0, inertia: 0.1, drag_factor: 2_800_000.0 }
+}
 
 // The wheel turns ten counts in each second, and makes one illegal step.
 fn Ledger.at(edit self, seconds: Int, trend: Trend) -> Summary? {
@@ -68,4 +70,21 @@ test "such a drive catches up if it sets a higher peak" {
   var book = after_a_drive()
   expect book.at(10, :driving(4s)) is none and book.at(11, :driving(4s)) is none
   expect book.at(12, :driving(12s)) is none and book.totals == rowed_for(10)
+}
+
+test "a new factor takes effect with its summary, and only for the metres after it" {
+  // Each count is a microradian, and 1/speed grows by 0.001 in each second from the peak at 4 s.
+  var book = Ledger { ..after_a_drive(), radians_per_count: 1e-6 }, counts = 40
+  for tenths in 41..=60 {
+    counts += (1e5 / (0.01 + 0.0001 * (F64(tenths) - 40.5))).to_int() else panic("it's finite")
+    expect book.add(Mark { at: tenths * 100ms, counts, illegal_steps: 4 }, :lowest) is none
+  }
+
+  before = book.totals.metres
+  summary = book.add(Mark { at: 7s, counts: counts + 1_000_000, illegal_steps: 4 }, :driving(7s))
+  expect summary?.is_measured == true and summary?.drag_factor == book.drag_factor
+  expect book.drag_factor.is_near(100.0, 0.001) and book.totals.metres.is_near(before + 1.0, 1e-9)
+
+  _ = book.add(Mark { at: 8s, counts: counts + 2_000_000, illegal_steps: 4 }, :driving(8s))
+  expect book.totals.metres.is_near(before + 1.0 + 0.032932, 1e-6)
 }

@@ -22,10 +22,43 @@ test "200 steady pulls make four splits" {
   }
 
   for summary in session.summaries[9..] {
+    expect summary.is_measured and is_within(2.0, summary.drag_factor, 131.6)
     expect is_within(1.0, summary.rowed.pace(), 121.2)
     expect is_within(3.0, summary.rowed.watts(), 197.0)
     expect 10.0 <= summary.rowed.metres <= 10.6 and 1.7s <= summary.recovery <= 1.9s
   }
+}
+
+test "a sprint has the same factor" {
+  var session = Session()
+  session.row(sprint, 20)
+  expect session.summaries.size == 19
+  for summary in session.summaries[9..] {
+    expect summary.is_measured and is_within(2.0, summary.drag_factor, 130.5)
+    expect is_within(1.0, summary.rowed.pace(), 73.7)
+    expect is_within(3.0, summary.rowed.watts(), 875.0)
+  }
+}
+
+test "the factor and the pace follow the machine's drag" {
+  (drag, factor, pace) = each((0.0002, 202.4, 130.4), (0.00009, 91.1, 114.0))
+  var session = Session(Machine { drag })
+  session.row(steady, 20)
+  expect session.summaries.size == 19
+  for summary in session.summaries[9..] {
+    expect is_within(2.0, summary.drag_factor, factor)
+      and is_within(1.0, summary.rowed.pace(), pace)
+  }
+}
+
+test "a pull that's too light for a stroke is kept out of the factor" {
+  var session = Session()
+  session.row(sprint, 10)
+  session.row(Effort { torque: 2.0, drive: 1s, recovery: 2s }, 10)
+  expect session.monitor.driver.stroke_count() == 19 and not session.summaries[9].is_measured
+  session.coast(10s)
+  expect_balance(session.monitor, session.summaries)
+  expect session.summaries[2..].all(summary => 127.0 <= summary.drag_factor <= 140.0)
 }
 
 test "no split is skipped, even if each reading passes several" {
@@ -72,6 +105,7 @@ test "the summaries have every illegal step of a sprint that outruns the samplin
   illegal_steps = session.monitor.driver.illegal_steps()
   expect illegal_steps > 0
     and session.summaries.sum(summary => summary.illegal_steps) == illegal_steps
+  expect session.summaries.all(summary => is_within(2.0, summary.drag_factor, 131.0))
   expect_balance(session.monitor, session.summaries)
 }
 
