@@ -9,16 +9,18 @@ if ! env time -f %M true 2> /dev/null; then
 fi
 
 mkdir -p tmp
-stet build bench/load.stet -o tmp/memory
 
 peak_kb() {
   env time -f %M -o tmp/memory.txt tmp/memory "$1" "$2" > /dev/null 2>&1
   cat tmp/memory.txt
 }
 
-for size in 1024 32 1; do
-  short=$(peak_kb $size 1)
-  long=$(peak_kb $size 5)
-  echo "in buffers of $size: $short KB for one hour, and $long KB for five"
-  test "$long" -le $((short + 512))
+for bench in load figures; do
+  stet build bench/$bench.stet -o tmp/memory
+  for size in 1024 32 1; do
+    short=$(peak_kb $size 1)
+    long=$(peak_kb $size 5)
+    echo "$bench, in buffers of $size: $short KB for one hour, and $long KB for five"
+    test "$long" -le $((short + 512))
+  done
 done
