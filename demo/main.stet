@@ -1,29 +1,35 @@
 // Rows a short piece on the simulated machine, and prints what its monitor would show.
 
-import flywheel { Driver, Settings, Stroke }
+import flywheel { Settings, Stroke }
+import flywheel/monitor { Monitor, Rowed, Setup, Summary }
 import flywheel/simulator { Batch, Simulator, gentle, sprint, steady }
 
 // A 64-line encoder, stamped by a 16-bit timer that wraps fifteen times a second.
 const settings = Settings { counts_per_turn: 256, timer_hertz: 1_000_000, timer_bits: 16 }
 
+// The starting factor is a poor guess, and the splits are short enough for this piece to have one.
+const setup = Setup { inertia: 0.1, drag_factor: 100.0, split_length: 100.0 }
+
 fn main() {
   var wheel = Simulator(settings)
-  var driver = Driver(settings, 0, 0b00)
+  var monitor = Monitor(settings, setup, 0, 0b00)
 
   for (effort, strokes) in [(gentle, 3), (steady, 5), (sprint, 6)] {
-    for _ in 0..strokes { wheel.row(effort, batch => monitor(edit driver, batch)) }
+    for _ in 0..strokes { wheel.row(effort, batch => follow(edit monitor, batch)) }
   }
 
-  wheel.coast(2m, batch => monitor(edit driver, batch))
+  wheel.coast(2m, batch => follow(edit monitor, batch))
   Console.print(
-    "The wheel turned {wheel.count} counts, and the driver counted {driver.position()}."
+    "The wheel turned {wheel.count} counts, and the driver counted {monitor.driver.position()}."
   )
+  Console.print("In all, that's {figures(monitor.totals())}.")
 }
 
 // On a real machine, the samples would come from a buffer that the hardware fills.
-fn monitor(edit driver: Driver, batch: Batch) {
-  var mode = driver.mode()
-  driver.feed(batch.stamps, batch.lines, (_, report) => {
+fn follow(edit monitor: Monitor, batch: Batch) {
+  var mode = monitor.driver.mode()
+  monitor.feed(batch.stamps, batch.lines, (_, update) => {
+    report = update.report
     if report.step == :illegal { Console.print("illegal step") }
     reading = report.reading else return
     if reading.mode != mode {
@@ -32,6 +38,10 @@ fn monitor(edit driver: Driver, batch: Batch) {
 
     mode = reading.mode
     if report.stroke is some(stroke) { show(reading.at, describe(stroke)) }
+    if update.summary is some(summary) { show(reading.at, summarize(summary)) }
+    for split in copy update.splits {
+      show(reading.at, "split {split.number}: {figures(split.rowed)}")
+    }
   })
 }
 
@@ -41,6 +51,18 @@ fn describe(stroke: Stroke) -> Text {
   drive = stroke.drive.float_seconds().to_fixed(2)
   rate = stroke.per_minute().map(rate => ", {rate.to_fixed(1)} a minute") else ""
   "stroke {number}: {rise} in {drive} s{rate}"
+}
+
+fn summarize(summary: Summary) -> Text {
+  number = "{summary.number}".pad_start(2)
+  source = if summary.is_measured { "measured" } else { "kept" }
+  "summary {number}: {figures(summary.rowed)}, drag factor {summary.drag_factor.to_fixed(0)} ({source})"
+}
+
+fn figures(rowed: Rowed) -> Text {
+  pace = rowed.pace().map(pace => ", {pace.to_fixed(1)} s for 500 m") else ""
+  watts = rowed.watts().map(watts => ", {watts.to_fixed(0)} W") else ""
+  "{rowed.metres.to_fixed(1)} m in {rowed.time.float_seconds().to_fixed(2)} s{pace}{watts}"
 }
 
 fn show(at: Duration, news: Str) {
