@@ -68,8 +68,10 @@ data Pause { index: Size, report: Report }
 // A receiver can't look at the driver, but one that fails leaves it at the sample that it reported.
 fn feed_until_report(edit driver: Driver, stamps: [u32], lines: [Lines]) -> Pause? {
   require stamps.size == lines.size
+  claim if result is some(pause) { pause.index < stamps.size }
 
   driver.feed(stamps, lines, (index, report) => fail Pause { index, report }) catch pause {
+    if pause.index >= stamps.size { panic("a report is of a sample in the buffer") }
     return pause
   }
 
@@ -88,7 +90,8 @@ fn Monitor.take_reading(edit self, report: Report, reading: Reading) -> Update {
     else panic("the wheel has turned under 2^63 counts")
   @edge = edge
 
-  mark = Mark { at: reading.at, counts: @counts, illegal_steps: @driver.illegal_steps() }
+  illegal_steps = Total.of(@driver.illegal_steps()) else panic("illegal steps only add up")
+  mark = Mark { at: reading.at, counts: @counts, illegal_steps }
   summary = @ledger.add(mark, trend_of(@driver, reading))
   @latest_splits = @latest_splits.up_to(@ledger.totals)
   Update { report, summary, splits: @latest_splits }
