@@ -51,4 +51,10 @@ pub data Split {
   rowed: Rowed,
 }
 
-pub fn metres_per_radian(drag_factor: DragFactor) -> F64 { (drag_factor / 2_800_000.0).cbrt() }
+pub fn metres_per_radian(drag_factor: DragFactor) -> F64 {
+  claim 0.0 <= result and result.is_finite()
+
+  // The prover can't follow a cube root, so this is checked on every call.
+  root = (drag_factor / 2_800_000.0).cbrt()
+  if root >= 0.0 and root.is_finite() { root } else { panic("a cube root keeps its sign") }
+}

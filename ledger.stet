@@ -46,7 +46,31 @@ pub type Ledger {
   recovery: Recovery = Recovery(),
 }
 
+// The strokes that have been recognized. Each has had its summary, unless it's still going on.
+pub spec fn Ledger.strokes(self) -> Int { @summaries + Int(@activity != :resting) }
+
+// The totals that the summaries so far go up to. During a rest, that's all of them.
+pub spec fn Ledger.summarized(self) -> Rowed {
+  if @activity == :resting { @totals } else { @start.totals }
+}
+
+// Whether the ledger is fit to take a reading at this time and these counts, or any later one.
+pub spec fn Ledger.is_ready(self, at: Duration, counts: Int) -> Bool {
+  0.0 <= @radians_per_count <= 7.0
+    and @counted.at <= at
+    and @counted.counts <= counts
+    and @next_start.mark.at <= at
+    and @next_start.mark.counts <= counts
+    and @totals.metres >= 0.0
+    and @totals.time >= 0s
+    and @start.totals.time >= 0s
+    and @next_start.totals.time >= 0s
+    and (@activity != :resting or identical(@next_start.totals, @totals))
+}
+
 pub fn Ledger.new(settings: Settings, setup: Setup) -> Ledger {
+  claim result.is_ready(0s, 0) and result.strokes() == 0
+
   Ledger {
     radians_per_count: tau / F64(settings.counts_per_turn),
     inertia: setup.inertia,
@@ -56,6 +80,17 @@ pub fn Ledger.new(settings: Settings, setup: Setup) -> Ledger {
 
 // Takes the next reading, and returns the summary of a stroke whose end it shows.
 pub fn Ledger.add(edit self, mark: Mark, trend: Trend) -> Summary? {
+  spec was = old self
+  claim (@activity == :driving) == (trend is :driving(_))
+  claim if trend is :stopped { @activity == :resting }
+  claim @strokes() == was.strokes() + Int(trend is :driving(_) and was.activity != :driving)
+  claim @has_factor_of(was, result)
+
+  spec is_in_order = was.is_ready(mark.at, mark.counts)
+  claim if is_in_order { @is_ready(mark.at, mark.counts) }
+  claim if is_in_order { @has_grown_from(was) }
+  claim if is_in_order { @accounts_for(was, result) }
+
   var summary: Summary? = none
   if trend is :driving(peak_at) {
     if @activity == :recovering { summary = @summarize(@next_start) }
@@ -83,14 +118,51 @@ pub fn Ledger.add(edit self, mark: Mark, trend: Trend) -> Summary? {
   summary
 }
 
+// The totals haven't gone down, and a rest has added nothing.
+pub spec fn Ledger.has_grown_from(self, was: Ledger) -> Bool {
+  is_rest = was.activity == :resting and @activity == :resting
+  @totals.metres >= was.totals.metres
+    and @totals.time >= was.totals.time
+    and (not is_rest or identical(@totals, was.totals))
+}
+
+// A summary has the next number, and just the metres and the time since the last one's end.
+pub spec fn Ledger.accounts_for(self, was: Ledger, summary: Summary?) -> Bool {
+  (from, to) = (was.summarized(), @summarized())
+  stroke = summary else return @summaries == was.summaries and identical(to, from)
+  stroke.number == @summaries
+    and @summaries == was.summaries + 1
+    and identical(stroke.rowed.metres, to.metres - from.metres)
+    and stroke.rowed.time == to.time - from.time
+}
+
+// The factor is the latest summary's, and only one that measured it has changed it.
+pub spec fn Ledger.has_factor_of(self, was: Ledger, summary: Summary?) -> Bool {
+  stroke = summary else return @drag_factor == was.drag_factor
+  @drag_factor == stroke.drag_factor and (stroke.is_measured or @drag_factor == was.drag_factor)
+}
+
 fn Ledger.is_overdue(self) -> Bool { @counted.at - @peak_at >= longest_recovery }
 
 fn Ledger.boundary_at(self, mark: Mark) -> Boundary { Boundary { mark, totals: @totals } }
 
 fn Ledger.count_to(edit self, mark: Mark) {
+  spec was = old self
+  claim identical(self, Ledger { ..was, totals: @totals, counted: mark, recovery: @recovery })
+  claim if was.is_ready(mark.at, mark.counts) {
+    @totals.metres >= was.totals.metres and @totals.time >= was.totals.time
+  }
+
   radians = F64(mark.counts - @counted.counts) * @radians_per_count
   time = mark.at - @counted.at
-  @totals.metres += radians * metres_per_radian(@drag_factor)
+  per_radian = metres_per_radian(@drag_factor)
+  proof metres_never_fall(
+    @totals.metres,
+    mark.counts - @counted.counts,
+    @radians_per_count,
+    per_radian,
+  )
+  @totals.metres += radians * per_radian
   @totals.time += time
   if mark.at == @peak_at {
     @recovery.restart()
@@ -99,6 +171,16 @@ fn Ledger.count_to(edit self, mark: Mark) {
   }
 
   @counted = mark
+}
+
+proof fn metres_never_fall(total: F64, counts: Int, per_count: F64, per_radian: F64) {
+  claim if total >= 0.0
+      and counts >= 0
+      and 0.0 <= per_count <= 7.0
+      and per_radian >= 0.0
+      and per_radian.is_finite() {
+    total + F64(counts) * per_count * per_radian >= total
+  }
 }
 
 fn Ledger.summarize(edit self, end: Boundary) -> Summary {

@@ -26,7 +26,7 @@ pub data Update { report: Report, summary: Summary? = none, splits: Splits = no_
 
 pub type Monitor {
   pub readonly driver: Driver,
-  ledger: Ledger,
+  internal readonly ledger: Ledger,
   latest_splits: Splits,
 
   // The edge that had been crossed last at the latest reading, and the counts turned up to then.
@@ -34,8 +34,21 @@ pub type Monitor {
   counts: Total = 0,
 }
 
+// Whether the ledger has kept up with a driver, which is this one unless it has just had a sample.
+spec fn Monitor.is_level_with(self, driver: Driver) -> Bool {
+  is_drive = driver.detector.phase is :drive(_, _)
+  @ledger.is_ready(driver.elapsed(), @counts)
+    and (@ledger.activity == :driving) == is_drive
+    and @ledger.strokes() == driver.stroke_count() + Int(is_drive)
+}
+
+internal spec fn Monitor.is_level(self) -> Bool { @is_level_with(@driver) }
+
 // Starts from a first sample, with the rower resting.
 pub fn Monitor.new(settings: Settings, setup: Setup, stamp: u32, lines: Lines) -> Monitor {
+  claim result.is_level() and result.totals() == Rowed {}
+  claim result.latest_splits.ended == 0 and result.latest_splits.length == setup.split_length
+
   Monitor {
     driver: Driver(settings, stamp, lines),
     ledger: Ledger(settings, setup),
@@ -45,6 +58,32 @@ pub fn Monitor.new(settings: Settings, setup: Setup, stamp: u32, lines: Lines) -
 
 // Takes the next sample, as `Driver.push` does.
 pub inline fn Monitor.push(edit self, stamp: u32, lines: Lines) -> Update {
+  claim never allocates
+
+  // The driver does just what it would by itself.
+  spec was = old self
+  claim identical(
+    (@driver.model(), result.report),
+    was.driver.model().sample(@driver.timer.now(), lines),
+  )
+  claim @driver.timer.count == was.driver.timer.count_at(stamp)
+
+  claim @ledger.has_factor_of(was.ledger, result.summary)
+  claim if was.is_level() { @is_level() }
+  claim if was.is_level() { @ledger.has_grown_from(was.ledger) }
+  claim if was.is_level() { @ledger.accounts_for(was.ledger, result.summary) }
+
+  // An update's splits go on from the last one's, up to the last that the metres have reached.
+  claim identical(@latest_splits.length, was.latest_splits.length)
+  claim if result.report.reading is none {
+    result.splits.given == result.splits.ended
+      and identical((@latest_splits, @totals()), (was.latest_splits, was.totals()))
+  } else {
+    identical(result.splits, @latest_splits)
+      and result.splits.given == was.latest_splits.ended
+      and result.splits.ends_at(@totals())
+  }
+
   @follow(@driver.push(stamp, lines))
 }
 

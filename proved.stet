@@ -4,6 +4,7 @@
 import ./flywheel { Driver, Lines, Report, Settings, TimerBits, sample_is_next }
 import ./laws { buffer_continues_run, position_is_exact, wrapping_is_invisible }
 import ./model { Model }
+import ./monitor { Monitor, Setup, Summary }
 import ./proofs/runs { run_follows_track }
 import ./quadrature { lines_at }
 import ./run { Run }
@@ -212,6 +213,32 @@ pub fn readings_in_row(settings: Settings, efforts: [Effort]) -> Int {
   }
 
   readings
+}
+
+// Whenever the rower is resting, each stroke that was counted has had one summary, in order, and
+// their times add up to the rowing time. The samples can be anything.
+pub fn summarize_row(
+  settings: Settings,
+  setup: Setup,
+  samples: [Sample],
+) -> (Monitor, List<Summary>) {
+  claim every i in 0..result.1.size { result.1[i].number == i + 1 }
+  claim if result.0.ledger.activity == :resting {
+    result.1.size == result.0.driver.stroke_count()
+      and result.1.sum(summary => summary.rowed.time.micros()) == result.0.totals().time.micros()
+  }
+
+  var monitor = Monitor(settings, setup, 0, 0b00), summaries = List<Summary>()
+  for sample in samples {
+    invariant monitor.is_level() and summaries.size == monitor.ledger.summaries
+    invariant every i in 0..summaries.size { summaries[i].number == i + 1 }
+    invariant summaries.sum(summary => summary.rowed.time.micros())
+      == monitor.ledger.summarized().time.micros()
+
+    if monitor.push(sample.stamp, sample.lines).summary is some(summary) { summaries.push(summary) }
+  }
+
+  (monitor, summaries)
 }
 
 // A law whose conditions no run could meet would be true of anything. So each is given a real run

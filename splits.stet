@@ -7,7 +7,7 @@ import ./figures { Rowed, Split, Total }
 // The splits that ended while the totals went from `before` to `after`. That's nearly always none
 // or one, but a heavy enough factor makes it any number, so each is worked out as it's asked for.
 pub type Splits {
-  length: F64,
+  internal readonly length: F64,
   before: Rowed = Rowed {},
   after: Rowed = Rowed {},
 
@@ -23,6 +23,9 @@ pub Splits is Equal
 
 pub Splits is Iterator {
   fn next(edit self) -> Split? {
+    claim (result is none) == (old @given >= @ended) and @ended == old @ended
+    claim if result is some(split) { split.number == @given and @given == old @given + 1 }
+
     if @given >= @ended { return none }
     start = @given_time
     @given += 1
@@ -33,8 +36,15 @@ pub Splits is Iterator {
 
 internal fn no_splits(length: F64) -> Splits { Splits { length } }
 
+// Whether the last of these is the last that fits in the totals.
+internal spec fn Splits.ends_at(self, totals: Rowed) -> Bool {
+  (totals.metres / @length).floor().to_int() == @ended
+}
+
 // The splits that follow these, now that the totals have grown.
 internal fn Splits.up_to(self, totals: Rowed) -> Splits {
+  claim result.given == @ended and result.ends_at(totals) and identical(result.length, @length)
+
   ended = (totals.metres / @length).floor().to_int(0, Int.max_value())
     else panic("there are under 2^63 splits")
   Splits {
