@@ -88,3 +88,15 @@ test "a new factor takes effect with its summary, and only for the metres after 
   _ = book.add(Mark { at: 8s, counts: counts + 2_000_000, illegal_steps: 4 }, :driving(8s))
   expect book.totals.metres.is_near(before + 1.0 + 0.032932, 1e-6)
 }
+
+test "no factor is measured across an illegal step" {
+  var book = Ledger { ..after_a_drive(), radians_per_count: 1e-6 }, counts = 40, illegal_steps = 4
+  is_faulty = each(false, true)
+  for tenths in 41..=60 {
+    counts += (1e5 / (0.01 + 0.0001 * (F64(tenths) - 40.5))).to_int() else panic("it's finite")
+    if is_faulty and tenths % 5 == 0 { illegal_steps += 1 }
+    expect book.add(Mark { at: tenths * 100ms, counts, illegal_steps }, :lowest) is none
+  }
+
+  expect book.add(Mark { at: 6.5s, counts, illegal_steps }, :stopped)?.is_measured == not is_faulty
+}
