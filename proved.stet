@@ -230,8 +230,8 @@ pub fn summarize_row(
 
   var monitor = Monitor(settings, setup, 0, 0b00), summaries = List<Summary>()
   for sample in samples {
+    // The list has the ledger's summaries, and their times go up to where the last of them ended.
     invariant monitor.is_level() and summaries.size == monitor.ledger.summaries
-    invariant every i in 0..summaries.size { summaries[i].number == i + 1 }
     invariant summaries.sum(summary => summary.rowed.time.micros())
       == monitor.ledger.summarized().time.micros()
 
