@@ -2,7 +2,8 @@
 
 A driver for the quadrature encoder on a rowing machine's flywheel, as a Stet package. Give it
 timestamped samples of the encoder's two lines. It keeps the wheel's position, flags illegal steps,
-estimates the speed and measures each stroke. A simulated flywheel comes with it.
+estimates the speed and measures each stroke. A monitor adds the rower's metres, pace, watts, drag
+factor and splits. A simulated flywheel comes with it.
 
 ## Using it
 Add it with `stet add PATH/TO/THIS/FOLDER rowing/flywheel`.
@@ -49,6 +50,86 @@ Every speed covers at least 200 ticks of the timer, and whole cycles while the w
 with no illegal step. So the defaults need no retuning for a line that's up to 0.3 of a count early
 or late, or for any timer from 1 kHz up, given a sample every 36 us.
 
+## The rower's figures
+For these, use a `Monitor` in place of the driver. It has the same `push` and `feed`, and the
+driver's other calls are on `monitor.driver`.
+
+```stet
+import rowing/flywheel { Settings }
+import rowing/flywheel/monitor { Monitor, Setup }
+import rowing/flywheel/simulator { Simulator, steady }
+
+fn main() {
+  settings = Settings { counts_per_turn: 256, timer_hertz: 1_000_000, timer_bits: 16 }
+  var wheel = Simulator(settings)
+  var monitor = Monitor(settings, Setup { inertia: 0.1 }, 0, 0b00)
+
+  for _ in 0..60 {
+    wheel.row(steady, batch => {
+      monitor.feed(batch.stamps, batch.lines, (_, update) => {
+        if update.summary is some(summary) and summary.rowed.watts() is some(watts) {
+          Console.print("stroke {summary.number} made {watts.to_fixed(0)} W")
+        }
+
+        for split in copy update.splits {
+          Console.print("split {split.number} took {split.rowed.time.seconds()} s")
+        }
+      })
+    })
+  }
+}
+```
+
+| Name | What it is |
+|-|-|
+| `Setup` | The flywheel's `inertia` in kg m^2, a starting `drag_factor` (130) and a `split_length` (500 m). Each has to be positive and finite, and a split at least 100 m. Anything else panics, as bad settings do. |
+| `totals()`, `drag_factor()` | The metres and the rowing time so far, and the factor that's in force. |
+| `update.report` | What the driver reported of that sample. |
+| `update.summary` | A stroke, as soon as its end is known: its `number`, what was `rowed`, its `recovery` from its peak to its end, its `illegal_steps`, the `drag_factor` from now on, and whether that `is_measured` by this recovery. |
+| `update.splits` | The splits that the metres have just reached, each with its `number` and what was `rowed`. A split's end is interpolated between the totals before and after. |
+| `Rowed` | `metres` and `time`, with `pace()` in seconds for 500 m and `watts()`, which are 2.8 times the cube of metres a second. With no metres or no time, both are none. |
+
+A stroke lasts from its catch until the next catch, the stop, or the first reading that's 6 s after
+its peak. From then until the next catch the rower is resting, which adds nothing. A catch that's
+placed before the last stroke's reported end counts from that end. During a stroke, each radian adds
+the cube root of (drag factor / 2,800,000) in metres.
+
+### The drag factor
+It's a million times the inertia, times how fast 1/speed grows while the wheel coasts. That includes
+bearing friction, so it's higher on a slower wheel. A new one takes effect with its stroke's summary.
+
+**What's enough coasting.** The recovery's readings are joined into slices of 0.1 s or more. Its
+first and last sixth are left out, since the speed peaks before a pull is over and is lowest after
+the next has begun. From the rest, the monitor takes the longest run of slices that's all above
+300 rpm and has no illegal step. That's enough if it has **five slices whose 1/speed lies on a
+straight line, with an r squared of 0.999 or more**. Otherwise the factor stays. So a recovery needs
+about 0.75 s, or 1.5 s with a 1 kHz timer.
+
+**How good it is.** This is how often a recovery measures the factor on the default simulator, and
+how close that then is to the true one.
+
+| Counts to a turn, and timer | 256, 1 MHz | 256, 1 kHz | 64, 1 kHz | 12, 1 MHz |
+|-|-|-|-|-|
+| Easy rowing, at about 530 rpm | always, 0.3% | hardly ever, 5% | 1 in 10, 5% | always, 0.3% |
+| `steady` | always, 0.3% | 1 in 2, 3.5% | 1 in 3, 3.5% | always, 0.3% |
+| `sprint` | always, 0.4% | never | never | always, 0.4% |
+
+So with a 1 kHz timer, give a good starting factor. The metres are out by a third as much as the
+factor is, and the watts by as much.
+
+**A pull that's too light for a stroke** bends the line, and that keeps it out. One that hardly
+bends it goes unnoticed, and lowers the factor until the next recovery that measures one. It's worst
+when the pull fills most of the recovery. These are the worst cases that were found for a pull of
+0.5 to 1.5 s between two `steady` ones, whose own torque is 8.5 N m, with 256 counts and 1 MHz.
+
+| The light pull's peak torque | 0.1 N m | 0.3 N m | 0.6 N m | 0.8 N m or more |
+|-|-|-|-|-|
+| It can lower the factor by | 6% | 16% | 30% | 3% |
+
+The other hardware is much the same, but with 64 counts and 1 kHz, 0.8 N m has lowered it by 20%.
+The ends of a long drive can go unnoticed too. With drives of 1.5 s and no more than 0.5 s between
+them, the factor can be 5% low.
+
 ## Limits
 A reading has to wait for those cycles and ticks, so the fewer the counts and the slower the timer,
 the later it comes. These figures are for the default tuning and the default simulator.
@@ -70,21 +151,24 @@ the later it comes. These figures are for the default tuning and the default sim
   a recovery of 0.6 s, and under about 2 rpm after one of 2 s.
 
 ## Demos
-    stet build demo/main.stet -o tmp/demo && tmp/demo   # a monitor's view of fourteen strokes
+    stet build demo/main.stet -o tmp/demo && tmp/demo   # fourteen strokes, with their figures
     stet build demo/hour.stet -o tmp/hour && tmp/hour   # an hour's rowing, checked as it goes
 
 On one core of a Xeon, the hour's hundred million samples take about 0.1 s and under 1 MB.
 
 ## Speed
     stet build bench/load.stet -o tmp/load && tmp/load 1024   # or 32, 1, or 0 for no driver
+    stet build bench/figures.stet -o tmp/figures && tmp/figures 1024   # the same, with a monitor
 
-That rows for twenty hours, which is two thousand million samples. On the same core, with AVX-512:
+Each rows for twenty hours, which is two thousand million samples. On the same core, with AVX-512:
 
 | Samples are given | In all | The driver's share |
 |-|-|-|
 | by `feed`, 1,024 at a time | 2.1 s | 0.8 s |
 | by `feed`, 32 at a time | 2.8 s | 1.4 s |
 | by `push` | 5.5 s | 4.1 s |
+
+A monitor adds about 1 s to each of those, which is 0.05 s for an hour's rowing.
 
 Only a few samples reach the speedometer, and watch.stet picks those out. `feed` takes blocks of 64
 or 32 samples with vector instructions, so a buffer's size is best as a multiple of 32. It goes at
@@ -131,6 +215,22 @@ Making a driver, pushing, and a whole row by the simulator and `feed` never use 
 forever, unless the receiver does. The driver can panic only on settings or lines that break their
 rules, on buffers of unequal size, or if a 64-bit total overflows. Those are checked as it runs.
 
+These hold of a monitor that's given any samples by `push` (monitor.stet, ledger.stet and
+`summarize_row`). That its `feed` gives the same updates is only tested.
+
+- **The driver is unchanged.** A monitor's reports and its driver are the model's too.
+- **The totals never go down,** and a rest adds nothing. For the metres, that rests on the sign of a
+  cube root, which is checked on every call.
+- **Nothing is lost or counted twice.** Each summary has just what the totals gained from the last
+  one's end to its own. Whenever the rower is resting, the last one ends at the totals, and each
+  stroke that was counted has had one summary, in order. Their times add up exactly.
+- **The factor** is positive and finite, and only changes with a summary that measured it.
+- **Splits** are numbered in order, and each is given once, by the reading whose metres reach it.
+
+A monitor's `push` never uses the heap. It can panic as the driver can, and on a setup that breaks
+its rules. The number of splits is a 64-bit total too, which a factor such as 1e60 would overflow.
+It also checks a few things that it assumes of its own parts, which no test has found false.
+
 ### Where the proofs stop
 - They're about calls that return or fail, and the laws about a stop, a turning wheel and a
   reading's time are about the first 2^63 ticks.
@@ -140,6 +240,8 @@ rules, on buffers of unequal size, or if a 64-bit total overflows. Those are che
 - A sample sees an edge a little late, so the speed isn't quite the wheel's. No claim bounds that
   error, or says how far the smoothed speed lags.
 - The strokes are proved to be the model's. No claim says that those are the rower's.
+- No claim says where a monitor begins and ends a stroke, how much a reading adds to the totals, how
+  long a split took, or what factor a recovery measures.
 
 ## What's only tested
 - How close the speeds are, on steady wheels and the simulator. With the defaults and a sample every
@@ -151,9 +253,14 @@ rules, on buffers of unequal size, or if a 64-bit total overflows. Those are che
 - That each real pull is one stroke, which lies within that pull, with the lines wired either way
   round, and that a steady or coasting wheel's noise is too small to make one, with uneven edges,
   4 to 16,384 counts to a turn, and timers from 1 kHz up.
-- That bad settings, bad lines and buffers of unequal size are refused.
-- That an hour passes in seconds, that five hours need no more memory than one, and that `feed`
-  takes an ordinary block whole.
+- That a monitor's strokes, metres, rowing time and splits follow the rules above on any signal, by
+  comparison with a model that has hindsight. That they're the same in any buffers and with the
+  lines swapped, and that chatter adds nothing.
+- Pace and watts, the rule for enough coasting, and how good the factor is. The tests have the
+  figures above, apart from the light pulls on other hardware, which were measured once.
+- That bad settings, bad setups, bad lines and buffers of unequal size are refused.
+- That an hour passes in seconds, that five hours need no more memory than one, with or without a
+  monitor, and that `feed` takes an ordinary block whole.
 - That the built vector code, with and without AVX-512, gives the untuned driver's readings. Tests
   also compare `push` and `feed` with a plain driver that shares no code with them or the model.
 - The simulator's physics, and that its samples are those of a plain simulator.
