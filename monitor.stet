@@ -34,15 +34,13 @@ pub type Monitor {
   counts: Total = 0,
 }
 
-// Whether the ledger has kept up with a driver, which is this one unless it has just had a sample.
-spec fn Monitor.is_level_with(self, driver: Driver) -> Bool {
-  is_drive = driver.detector.phase is :drive(_, _)
-  @ledger.is_ready(driver.elapsed(), @counts)
+// Whether the ledger has kept up with the driver.
+internal spec fn Monitor.is_level(self) -> Bool {
+  is_drive = @driver.detector.phase is :drive(_, _)
+  @ledger.is_ready(@driver.elapsed(), @counts)
     and (@ledger.activity == :driving) == is_drive
-    and @ledger.strokes() == driver.stroke_count() + Int(is_drive)
+    and @ledger.strokes() == @driver.stroke_count() + Int(is_drive)
 }
-
-internal spec fn Monitor.is_level(self) -> Bool { @is_level_with(@driver) }
 
 // Starts from a first sample, with the rower resting.
 pub fn Monitor.new(settings: Settings, setup: Setup, stamp: u32, lines: Lines) -> Monitor {
