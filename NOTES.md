@@ -1,7 +1,10 @@
 # Notes
 
 ## Open questions
-None.
+- Should finishing also cancel a pull that has begun, but that the monitor hasn't recognized yet? It
+  doesn't. The monitor can't tell that pull from one that begins just after the call, and the driver
+  counts it, so rule 10 gives it a summary. It's the next stroke, and runs to its usual end unless
+  the caller finishes again.
 
 ## Rules that must always hold
 1. The position is exactly the wheel's count, as long as no state goes unsampled, even if a line
@@ -24,7 +27,8 @@ None.
    on showing the speed that it had before.
 10. No metre or second is lost or counted twice. The totals never go down, and whenever the rower is
     resting they're the sums of the summaries, give or take rounding, with exactly one summary for
-    each stroke counted.
+    each stroke counted. If the rower finishes during a drive, its summary comes first, and the
+    driver counts that stroke when the drive ends.
 11. The monitor changes no position, reading or stroke, and a caller who doesn't use it is no slower.
 12. The monitor's answers are the same however the samples are cut into buffers or given singly, and
     whichever way round the lines are wired. Chatter and rest add no metres.
@@ -32,6 +36,9 @@ None.
     It's always positive and finite. A new one takes effect with its stroke's summary, and never
     changes metres already counted.
 14. Each split is reported once and in order, as soon as the metres reach it.
+15. Once the rower has finished, a coasting wheel adds no metres and no rowing time. Finishing resets
+    nothing, and changes nothing if the rower is already resting.
+16. A caller who never finishes gets the same answers as if there were no such call, and is no slower.
 
 ## Other rules
 - After an illegal step, counting carries on from the new state. The two counts that were missed
@@ -68,4 +75,7 @@ None.
 - The metres come from the counts between one reading's edge and the next's, in either direction. So
   the counts that an illegal step missed add none. An illegal step during a rest is in no summary.
 - With a `plateau` over 6 s, a drive may still be open 6 s after its highest speed. The totals then
-  wait. They catch up if a higher peak comes, and otherwise the summary comes when the drive ends.
+  wait. They catch up if a higher peak comes, and otherwise the summary comes when the drive ends
+  or the rower finishes. Either way, that stroke ended at the 6 s limit.
+- If the rower finishes during a drive, the stroke's peak is its highest speed so far. The rest of
+  that drive is rest, and so is a pull that the driver joins to it, since that has no catch.
