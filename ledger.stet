@@ -23,7 +23,11 @@ pub type Trend =
   | undecided          // The speed is above its lowest, but not by a swing.
   | driving(Duration)  // with the time of the highest speed so far
 
-pub type Activity = resting | driving | recovering
+pub type Activity =
+  | resting
+  | driving
+  | recovering
+  | cut_short  // The rower is resting, but finished during a drive that the detector is still in.
 
 // A reading at which one stroke may end and another begin.
 type Boundary { mark: Mark = Mark {}, totals: Rowed = Rowed {} }
@@ -45,6 +49,8 @@ pub type Ledger {
   next_start: Boundary = Boundary {},
   recovery: Recovery = Recovery(),
 }
+
+pub fn Ledger.is_resting(self) -> Bool { @activity is :resting | :cut_short }
 
 // The strokes that have been recognized. Each has had its summary, unless it's still going on.
 pub spec fn Ledger.strokes(self) -> Int { @summaries + Int(@activity != :resting) }
@@ -91,6 +97,11 @@ pub fn Ledger.add(edit self, mark: Mark, trend: Trend) -> Summary? {
   claim if is_in_order { @has_grown_from(was) }
   claim if is_in_order { @accounts_for(was, result) }
 
+  if @activity == :cut_short {
+    if trend is :driving(_) { return none }
+    @activity = :resting
+  }
+
   var summary: Summary? = none
   if trend is :driving(peak_at) {
     if @activity == :recovering { summary = @summarize(@next_start) }
@@ -104,17 +115,21 @@ pub fn Ledger.add(edit self, mark: Mark, trend: Trend) -> Summary? {
   // With a long enough plateau, a drive can be overdue too. Then only a higher peak adds to it.
   if @activity != :resting and not @is_overdue() { @count_to(mark) }
 
-  if @activity == :recovering and (trend is :stopped or @is_overdue()) {
-    // A catch that's placed before this end counts from here.
-    @next_start = @boundary_at(@counted)
-    summary = @summarize(@next_start)
-    @activity = :resting
-  }
+  if @activity == :recovering and (trend is :stopped or @is_overdue()) { summary = @end_stroke() }
 
   if trend is :lowest { @next_start = @boundary_at(mark) }
 
   // The wheel had turned this reading's radians before the report, so they had the old factor.
   if summary is some(reported) { @drag_factor = reported.drag_factor }
+  summary
+}
+
+// Ends the stroke where the totals have got to, and returns its summary, unless the rower is
+// resting.
+pub fn Ledger.finish(edit self) -> Summary? {
+  if @is_resting() { return none }
+  summary = @end_stroke()
+  @drag_factor = summary.drag_factor
   summary
 }
 
@@ -181,6 +196,14 @@ proof fn metres_never_fall(total: F64, counts: Int, per_count: F64, per_radian: 
       and per_radian.is_finite() {
     total + F64(counts) * per_count * per_radian >= total
   }
+}
+
+// Begins a rest at the last reading that was counted.
+fn Ledger.end_stroke(edit self) -> Summary {
+  // A catch that's placed before this end counts from here.
+  @next_start = @boundary_at(@counted)
+  @activity = if @activity == :driving { :cut_short } else { :resting }
+  @summarize(@next_start)
 }
 
 fn Ledger.summarize(edit self, end: Boundary) -> Summary {

@@ -72,6 +72,37 @@ test "such a drive catches up if it sets a higher peak" {
   expect book.at(12, :driving(12s)) is none and book.totals == rowed_for(10)
 }
 
+test "finishing ends a stroke at the latest reading, and not at its lowest" {
+  var book = after_a_drive()
+  expect book.at(5, :lowest) is none and book.at(6, :undecided) is none
+  expect book.finish() == summary_of(1, 4, 2s) and book.finish() is none
+  expect book.at(7, :lowest) is none and book.at(11, :stopped) is none
+  expect book.totals == rowed_for(4)
+}
+
+test "a catch that's placed before the finish counts from the finish" {
+  var book = after_a_drive()
+  expect book.at(5, :lowest) is none and book.at(6, :undecided) is none
+  expect book.finish()?.number == 1
+  expect book.at(7, :driving(7s)) is none and book.at(8, :stopped) == summary_of(2, 2, 1s)
+}
+
+test "after a finish during a drive, the rest of that drive adds nothing" {
+  var book = after_a_drive()
+  expect book.finish() == summary_of(1, 2, 0s)
+  expect book.at(5, :driving(5s)) is none and book.finish() is none
+  expect book.at(6, each(:lowest, :stopped)) is none and book.at(7, :lowest) is none
+  expect book.totals == rowed_for(2)
+  expect book.at(8, :driving(8s)) is none and book.at(9, :stopped) == summary_of(2, 2, 1s)
+}
+
+test "finishing doesn't take an open drive past its 6 s" {
+  var book = after_a_drive()
+  expect book.at(10, :driving(4s)) is none and book.at(11, :driving(4s)) is none
+  expect book.finish() == summary_of(1, 8, 6s)
+  expect book.at(12, :driving(12s)) is none and book.totals == rowed_for(8)
+}
+
 test "a new factor takes effect with its summary, and only for the metres after it" {
   // Each count is a microradian, and 1/speed grows by 0.001 in each second from the peak at 4 s.
   var book = Ledger { ..after_a_drive(), radians_per_count: 1e-6 }, counts = 40

@@ -100,6 +100,11 @@ pub fn Monitor.feed<E>(edit self, stamps: [u32], lines: [Lines], receive: fn(Siz
   }
 }
 
+// Says that the rower has finished, which ends the stroke at the latest reading, and returns its
+// summary. The rower then rests until the next catch, and nothing is reset. If the rower is already
+// resting, it changes nothing and returns none.
+pub fn Monitor.finish(edit self) -> Summary? { @ledger.finish() }
+
 data Pause { index: Size, report: Report }
 
 // A receiver can't look at the driver, but one that fails leaves it at the sample that it reported.

@@ -42,6 +42,12 @@ pub fn Session.coast(edit self, time: Duration) {
   @row(Effort { torque: 0.0, drive: 0s, recovery: time })
 }
 
+pub fn Session.finish(edit self) -> Summary? {
+  summary = try @monitor.finish()
+  @summaries.push(summary)
+  summary
+}
+
 // What has to hold whenever the rower is resting.
 pub fn expect_balance(monitor: Monitor, summaries: [Summary]) {
   totals = monitor.totals()
