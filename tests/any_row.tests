@@ -11,10 +11,12 @@ import ./session { expect_balance }
 const cycle: [Lines; 4] = [0b00, 0b10, 0b11, 0b01]
 const setup = Setup { inertia: 0.1, drag_factor: 900.0, split_length: 100.0 }
 
-data Signal { settings: Settings, stamps: List<u32>, lines: List<Lines> }
+// `finishes` says whether the rower finishes just after each sample.
+data Signal { settings: Settings, stamps: List<u32>, lines: List<Lines>, finishes: List<Bool> }
 
 // Four samples in each millisecond of pulls, nudges, coasting, steady turning, halts and reversals,
-// with chatter and illegal steps. At the end, the wheel stops.
+// with chatter and illegal steps. At the end, the wheel stops. Each signal is tried with no
+// finishes, and with some at any moment.
 fn any_signal(seed: Int) -> Signal {
   var rng = random.new(seed)
   settings = Settings {
@@ -41,15 +43,24 @@ fn any_signal(seed: Int) -> Signal {
   }
 
   counts.grow_by(28_004, counts[counts.size - 1])
+  finish_chance = each(0.0, [0.00003, 0.0001, 0.001][rng.below(3)])
   Signal {
     settings,
     stamps: List.filled_by(counts.size, i => u32((i + 1) * settings.timer_hertz / 4000 % 65_536)),
     lines: counts.map(count => cycle[count.floor_mod(4)]),
+    finishes: counts.map(_ => rng.chance(finish_chance)),
   }
 }
 
 // One reading. The counts are between its edge and the last reading's.
-data Entry { at: Duration, rpm: F64, is_stop: Bool, counts: Int, illegal_steps: Int }
+data Entry {
+  at: Duration,
+  rpm: F64,
+  is_stop: Bool,
+  counts: Int,
+  illegal_steps: Int,
+  is_finish: Bool = false,  // The rower finished before the next reading.
+}
 
 // What a driver by itself makes of a signal.
 data Log { entries: List<Entry> = [], strokes: List<Stroke> = [] }
@@ -60,17 +71,20 @@ fn Log.new(signal: Signal) -> Log {
     before = driver.position()
     report = driver.push(stamp, signal.lines[i])
     if driver.position() != before { edge = max(before, driver.position()) }
-    reading = report.reading else continue
-    log.entries.push(Entry {
-      at: reading.at,
-      rpm: reading.smoothed_rpm.abs(),
-      is_stop: reading.mode == :stopped,
-      counts: (edge - last_edge).abs(),
-      illegal_steps: driver.illegal_steps(),
-    })
+    if report.reading is some(reading) {
+      log.entries.push(Entry {
+        at: reading.at,
+        rpm: reading.smoothed_rpm.abs(),
+        is_stop: reading.mode == :stopped,
+        counts: (edge - last_edge).abs(),
+        illegal_steps: driver.illegal_steps(),
+      })
 
-    last_edge = edge
+      last_edge = edge
+    }
+
     if report.stroke is some(stroke) { log.strokes.push(stroke) }
+    if signal.finishes[i] and edit log.entries.last() is some(latest) { latest.is_finish = true }
   }
 
   log
@@ -86,7 +100,7 @@ data Extent { start: Int, known: Int, peak: Int, end: Int }
 fn Log.extents(self) -> List<Extent> {
   var extents = List<Extent>()
   for stroke in @strokes {
-    (peak_at, swing) = (stroke.catch_at + stroke.drive, max(10.0, stroke.catch_rpm * 0.01))
+    swing = max(10.0, stroke.catch_rpm * 0.01)
     var start = @first(entry => entry.at == stroke.catch_at)
     known = @first(entry => entry.at > stroke.catch_at and entry.rpm > stroke.catch_rpm + swing)
     if extents.size > 0 {
@@ -94,15 +108,24 @@ fn Log.extents(self) -> List<Extent> {
       if known <= last.end { last.end = start } else { start = max(start, last.end) }
     }
 
+    // If the rower finished during the drive, the peak is the highest speed up to then.
+    finish = @entries[known..].find_where(entry => entry.is_finish).map(i => known + i)
+    var peak = @first(entry => entry.at == stroke.catch_at + stroke.drive)
+    if finish is some(cut) and cut < peak {
+      peak =
+        known + (@entries[known..=cut].find_max_by(entry => entry.rpm) else panic("it has one"))
+    }
+
+    peak_at = @entries[peak].at
     end = @first(entry => entry.at > peak_at and (entry.is_stop or entry.at >= peak_at + 6s))
-    extents.push(Extent { start, known, peak: @first(entry => entry.at == peak_at), end })
+    extents.push(Extent { start, known, peak, end: min(end, finish else end) })
   }
 
   extents
 }
 
-// What a monitor shows after one reading.
-data Shown { totals: Rowed, drag_factor: F64, summary: Summary?, splits: List<Split> }
+// What a monitor shows after one reading, and any finishes before the next.
+data Shown { totals: Rowed, drag_factor: F64, summaries: List<Summary>, splits: List<Split> }
 
 fn shown_of(signal: Signal) -> List<Shown> {
   var monitor = Monitor(signal.settings, setup, 0, 0b00), driver = Driver(signal.settings, 0, 0b00)
@@ -110,17 +133,25 @@ fn shown_of(signal: Signal) -> List<Shown> {
   for i, stamp in signal.stamps {
     update = monitor.push(stamp, signal.lines[i])
     expect update.report == driver.push(stamp, signal.lines[i])
-    if update.report.reading is none { continue }
-    shown.push(Shown {
-      totals: monitor.totals(),
-      drag_factor: monitor.drag_factor(),
-      summary: update.summary,
-      splits: (copy update.splits).list(),
-    })
+    if update.report.reading is not none {
+      shown.push(Shown {
+        totals: monitor.totals(),
+        drag_factor: monitor.drag_factor(),
+        summaries: if update.summary is some(summary) { [summary] } else { [] },
+        splits: (copy update.splits).list(),
+      })
+    }
+
+    if signal.finishes[i] and monitor.finish() is some(summary) {
+      edit latest = shown[shown.size - 1]
+      expect monitor.totals() == latest.totals
+      latest.drag_factor = monitor.drag_factor()
+      latest.summaries.push(summary)
+    }
   }
 
   expect monitor.driver == driver
-  expect_balance(monitor, shown.filter_map(each => each.summary))
+  expect_balance(monitor, shown.flat_map(each => each.summaries))
   shown
 }
 
@@ -128,7 +159,7 @@ test "each summary is of the readings from its stroke's catch to its end" (seed:
   set_time_limit(120s)
   signal = any_signal(seed)
   (log, shown) = (Log(signal), shown_of(signal))
-  (extents, summaries) = (log.extents(), shown.filter_map(each => each.summary))
+  (extents, summaries) = (log.extents(), shown.flat_map(each => each.summaries))
   expect summaries.size == extents.size
 
   for i, extent in extents {
@@ -153,7 +184,7 @@ test "the totals never go down, and only a summary changes the factor" (seed: In
   var totals = Rowed {}, factor = 900.0
   for now in shown_of(any_signal(seed)) {
     expect now.totals.metres >= totals.metres and now.totals.time >= totals.time
-    if now.summary is some(summary) {
+    for summary in now.summaries {
       if summary.is_measured { factor = summary.drag_factor }
       expect summary.drag_factor == factor
     }
@@ -196,6 +227,7 @@ test "any buffers give the updates that pushing does, even if the receiver fails
   var rng = random.new(seed), at = 0
   while at < signal.stamps.size {
     var end = min(at + [0, 1, 31, 32, 64, 100, 1024][rng.below(7)], signal.stamps.size)
+    if signal.finishes[at..end].find(true) is some(index) { end = at + index + 1 }
     var got = List<(Int, Update)>(), wanted = List<(Int, Update)>()
     fed.feed(signal.stamps[at..end], signal.lines[at..end], (index, update) => {
       got.push((at + index, update))
@@ -210,6 +242,7 @@ test "any buffers give the updates that pushing does, even if the receiver fails
       if is_news { wanted.push((i, update)) }
     }
 
+    if end > at and signal.finishes[end - 1] { expect fed.finish() == pushed.finish() }
     expect got == wanted and fed == pushed
     at = end
   }
