@@ -151,7 +151,7 @@ the later it comes. These figures are for the default tuning and the default sim
   a recovery of 0.6 s, and under about 2 rpm after one of 2 s.
 
 ## Demos
-    stet build demo/main.stet -o tmp/demo && tmp/demo   # fourteen strokes, with their figures
+    stet build demo/main.stet -o tmp/demo && tmp/demo   # sixteen strokes and a finish, with their figures
     stet build demo/hour.stet -o tmp/hour && tmp/hour   # an hour's rowing, checked as it goes
 
 On one core of a Xeon, the hour's hundred million samples take about 0.1 s and under 1 MB.

@@ -14,8 +14,13 @@ fn main() {
   var wheel = Simulator(settings)
   var monitor = Monitor(settings, setup, 0, 0b00)
 
-  for (effort, strokes) in [(gentle, 3), (steady, 5), (sprint, 6)] {
+  for (effort, strokes) in [(gentle, 3), (steady, 5), (sprint, 8)] {
     for _ in 0..strokes { wheel.row(effort, batch => follow(edit monitor, batch)) }
+  }
+
+  // The rower presses the finish button, so the coasting that follows adds nothing.
+  if monitor.finish() is some(summary) {
+    show(monitor.driver.elapsed(), "finished with {summarize(summary)}")
   }
 
   wheel.coast(2m, batch => follow(edit monitor, batch))
