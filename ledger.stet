@@ -52,12 +52,15 @@ pub type Ledger {
 
 pub fn Ledger.is_resting(self) -> Bool { @activity is :resting | :cut_short }
 
+// Whether the detector was in a drive at the latest reading.
+pub spec fn Ledger.is_in_drive(self) -> Bool { @activity is :driving | :cut_short }
+
 // The strokes that have been recognized. Each has had its summary, unless it's still going on.
-pub spec fn Ledger.strokes(self) -> Int { @summaries + Int(@activity != :resting) }
+pub spec fn Ledger.strokes(self) -> Int { @summaries + Int(not @is_resting()) }
 
 // The totals that the summaries so far go up to. During a rest, that's all of them.
 pub spec fn Ledger.summarized(self) -> Rowed {
-  if @activity == :resting { @totals } else { @start.totals }
+  if @is_resting() { @totals } else { @start.totals }
 }
 
 // Whether the ledger is fit to take a reading at this time and these counts, or any later one.
@@ -71,7 +74,7 @@ pub spec fn Ledger.is_ready(self, at: Duration, counts: Int) -> Bool {
     and @totals.time >= 0s
     and @start.totals.time >= 0s
     and @next_start.totals.time >= 0s
-    and (@activity != :resting or identical(@next_start.totals, @totals))
+    and (not @is_resting() or identical(@next_start.totals, @totals))
 }
 
 pub fn Ledger.new(settings: Settings, setup: Setup) -> Ledger {
@@ -87,10 +90,14 @@ pub fn Ledger.new(settings: Settings, setup: Setup) -> Ledger {
 // Takes the next reading, and returns the summary of a stroke whose end it shows.
 pub fn Ledger.add(edit self, mark: Mark, trend: Trend) -> Summary? {
   spec was = old self
-  claim (@activity == :driving) == (trend is :driving(_))
+  claim @is_in_drive() == (trend is :driving(_))
   claim if trend is :stopped { @activity == :resting }
-  claim @strokes() == was.strokes() + Int(trend is :driving(_) and was.activity != :driving)
+  claim @strokes() == was.strokes() + Int(trend is :driving(_) and not was.is_in_drive())
   claim @has_factor_of(was, result)
+
+  // Only a new stroke ends a rest, and only a finish cuts a drive short.
+  claim if was.is_resting() and @strokes() == was.strokes() { @is_resting() }
+  claim if @activity == :cut_short { was.activity == :cut_short }
 
   spec is_in_order = was.is_ready(mark.at, mark.counts)
   claim if is_in_order { @is_ready(mark.at, mark.counts) }
@@ -135,7 +142,7 @@ pub fn Ledger.finish(edit self) -> Summary? {
 
 // The totals haven't gone down, and a rest has added nothing.
 pub spec fn Ledger.has_grown_from(self, was: Ledger) -> Bool {
-  is_rest = was.activity == :resting and @activity == :resting
+  is_rest = was.is_resting() and @is_resting()
   @totals.metres >= was.totals.metres
     and @totals.time >= was.totals.time
     and (not is_rest or identical(@totals, was.totals))

@@ -34,12 +34,17 @@ pub type Monitor {
   counts: Total = 0,
 }
 
+// The strokes that the driver has counted, and the one that it will count when its drive ends.
+internal spec fn Monitor.strokes_begun(self) -> Int {
+  @driver.stroke_count() + Int(@driver.detector.phase is :drive(_, _))
+}
+
 // Whether the ledger has kept up with the driver.
 internal spec fn Monitor.is_level(self) -> Bool {
   is_drive = @driver.detector.phase is :drive(_, _)
   @ledger.is_ready(@driver.elapsed(), @counts)
-    and (@ledger.activity == :driving) == is_drive
-    and @ledger.strokes() == @driver.stroke_count() + Int(is_drive)
+    and @ledger.is_in_drive() == is_drive
+    and @ledger.strokes() == @strokes_begun()
 }
 
 // Starts from a first sample, with the rower resting.
@@ -67,6 +72,7 @@ pub inline fn Monitor.push(edit self, stamp: u32, lines: Lines) -> Update {
   claim @driver.timer.count == was.driver.timer.count_at(stamp)
 
   claim @ledger.has_factor_of(was.ledger, result.summary)
+  claim if @ledger.activity == :cut_short { was.ledger.activity == :cut_short }
   claim if was.is_level() { @is_level() }
   claim if was.is_level() { @ledger.has_grown_from(was.ledger) }
   claim if was.is_level() { @ledger.accounts_for(was.ledger, result.summary) }
@@ -103,7 +109,21 @@ pub fn Monitor.feed<E>(edit self, stamps: [u32], lines: [Lines], receive: fn(Siz
 // Says that the rower has finished, which ends the stroke at the latest reading, and returns its
 // summary. The rower then rests until the next catch, and nothing is reset. If the rower is already
 // resting, it changes nothing and returns none.
-pub fn Monitor.finish(edit self) -> Summary? { @ledger.finish() }
+pub fn Monitor.finish(edit self) -> Summary? {
+  claim never allocates
+
+  spec was = old self
+  claim @ledger.is_resting() and (result is none) == was.ledger.is_resting()
+  claim if result is none { identical(self, was) }
+
+  // The driver, the splits and the totals are as they were.
+  claim identical(self, Monitor { ..was, ledger: @ledger }) and identical(@totals(), was.totals())
+
+  claim @ledger.has_factor_of(was.ledger, result) and @ledger.accounts_for(was.ledger, result)
+  claim if was.is_level() { @is_level() }
+
+  @ledger.finish()
+}
 
 data Pause { index: Size, report: Report }
 
