@@ -6,6 +6,7 @@
 
 must only panic explicitly
 
+import hint
 import math { tau }
 
 import ./drag { Recovery, longest_recovery }
@@ -103,6 +104,10 @@ pub fn Ledger.add(edit self, mark: Mark, trend: Trend) -> Summary? {
   claim if is_in_order { @is_ready(mark.at, mark.counts) }
   claim if is_in_order { @has_grown_from(was) }
   claim if is_in_order { @accounts_for(was, result) }
+
+  // Inlined, this makes its caller too large to inline in turn, and `push` takes half as long
+  // again.
+  hint.no_inline()
 
   if @activity == :cut_short {
     if trend is :driving(_) { return none }
