@@ -1,9 +1,10 @@
 // Simulated rows in which the rower says that they've finished.
 
+import flywheel { Settings }
 import flywheel/monitor { Rowed, Setup }
 import flywheel/simulator { Effort, gentle, sprint, steady }
 
-import ./session { Session, expect_balance, gym, is_within }
+import ./session { Session, expect_balance, gym, is_within, usual }
 
 test "finishing a sprint gives its last stroke at once, and the coasting adds nothing" {
   var session = Session()
@@ -97,6 +98,34 @@ test "a finish as the handle is let go gives one summary, before the driver coun
   expect_balance(session.monitor, session.summaries)
 
   session.row(steady)
+  expect session.finish()?.number == 6
+  expect_balance(session.monitor, session.summaries)
+}
+
+test "coasting adds nothing on any hardware, however soon after a pull the rower finishes" {
+  set_time_limit(120s)
+  (counts_per_turn, timer_hertz) = each((256, 1_000_000), (256, 1000), (64, 1000), (12, 1_000_000))
+  effort = each(gentle, steady, sprint)
+  var warm = Session(settings: Settings { ..usual, counts_per_turn, timer_hertz })
+  warm.row(effort, each(0, 3))
+  for recovery in [0s, 0.05s, 0.2s, 0.5s, 2s] {
+    var session = copy warm
+    session.row(Effort { ..effort, recovery })
+    _ = session.finish()
+    (totals, count) = (session.monitor.totals(), session.summaries.size)
+    session.coast(8s)
+    expect session.monitor.totals() == totals and session.summaries.size == count
+    expect_balance(session.monitor, session.summaries)
+  }
+}
+
+test "a pull that isn't recognized until after the finish is the next stroke" {
+  var session = Session(settings: Settings { ..usual, timer_hertz: 1000 })
+  session.row(steady, 5)
+  session.row(Effort { torque: 18.0, drive: 0.1s, recovery: 0s })
+  expect session.finish()?.number == 5
+
+  session.coast(1s)
   expect session.finish()?.number == 6
   expect_balance(session.monitor, session.summaries)
 }
