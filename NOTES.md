@@ -4,7 +4,8 @@
 - Should finishing also cancel a pull that has begun, but that the monitor hasn't recognized yet? It
   doesn't. The monitor can't tell that pull from one that begins just after the call, and the driver
   counts it, so rule 10 gives it a summary. It's the next stroke, and runs to its usual end unless
-  the caller finishes again.
+  the caller finishes again. So its coasting counts, even after a jerk that was over before the
+  call, which is the one exception to rule 15.
 
 ## Rules that must always hold
 1. The position is exactly the wheel's count, as long as no state goes unsampled, even if a line
@@ -36,9 +37,10 @@
     It's always positive and finite. A new one takes effect with its stroke's summary, and never
     changes metres already counted.
 14. Each split is reported once and in order, as soon as the metres reach it.
-15. Once the rower has finished, a coasting wheel adds no metres and no rowing time. Finishing resets
-    nothing, and changes nothing if the rower is already resting.
-16. A caller who never finishes gets the same answers as if there were no such call, and is no slower.
+15. Once the rower has finished, a coasting wheel adds no metres and no rowing time. Finishing
+    resets nothing, and changes nothing if the rower is already resting.
+16. A caller who never finishes gets the same answers as if there were no such call, and is no
+    slower.
 
 ## Other rules
 - After an illegal step, counting carries on from the new state. The two counts that were missed

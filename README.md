@@ -77,6 +77,10 @@ fn main() {
       })
     })
   }
+
+  if monitor.finish() is some(summary) {
+    Console.print("finished stroke {summary.number} at {monitor.totals().metres.to_fixed(0)} m")
+  }
 }
 ```
 
@@ -84,15 +88,32 @@ fn main() {
 |-|-|
 | `Setup` | The flywheel's `inertia` in kg m^2, a starting `drag_factor` (130) and a `split_length` (500 m). Each has to be positive and finite, and a split at least 100 m. Anything else panics, as bad settings do. |
 | `totals()`, `drag_factor()` | The metres and the rowing time so far, and the factor that's in force. |
+| `finish()` | Says that the rower has finished, and returns the last stroke's summary, or none if the rower was already resting. |
 | `update.report` | What the driver reported of that sample. |
 | `update.summary` | A stroke, as soon as its end is known: its `number`, what was `rowed`, its `recovery` from its peak to its end, its `illegal_steps`, the `drag_factor` from now on, and whether that `is_measured` by this recovery. |
 | `update.splits` | The splits that the metres have just reached, each with its `number` and what was `rowed`. A split's end is interpolated between the totals before and after. |
 | `Rowed` | `metres` and `time`, with `pace()` in seconds for 500 m and `watts()`, which are 2.8 times the cube of metres a second. With no metres or no time, both are none. |
 
-A stroke lasts from its catch until the next catch, the stop, or the first reading that's 6 s after
-its peak. From then until the next catch the rower is resting, which adds nothing. A catch that's
-placed before the last stroke's reported end counts from that end. During a stroke, each radian adds
-the cube root of (drag factor / 2,800,000) in metres.
+A stroke lasts from its catch until the next catch, the stop, the first reading that's 6 s after its
+peak, or a finish. From then until the next catch the rower is resting, which adds nothing. A catch
+that's placed before the last stroke's reported end counts from that end. During a stroke, each
+radian adds the cube root of (drag factor / 2,800,000) in metres.
+
+### Finishing
+Call `finish()` when the rower presses the finish button, between any two samples or buffers. It
+ends the stroke at the latest reading and returns its summary, which no update repeats. The recovery
+runs from the peak to that reading, and measures the drag factor if it has enough coasting. The
+rower then rests until the next catch, however fast the wheel still turns. If the rower is already
+resting, the call changes nothing.
+
+Nothing is reset, and no unfinished split is reported. If the rower pulls again, the totals, the
+strokes' numbers, the splits and the drag factor carry on. For a fresh start, make a new monitor.
+
+- **During a drive,** the rest of that drive adds nothing. The driver still reports the stroke when
+  the drive ends, so until then its `stroke_count()` is one less than the summary's number.
+- **A pull that hasn't been recognized yet** isn't ended. It's the next stroke, and its coasting
+  counts as usual, unless you finish again. Recognizing a `steady` pull takes about 0.2 s, or up to
+  0.5 s with a 1 kHz timer, and a `gentle` one takes up to about 1 s.
 
 ### The drag factor
 It's a million times the inertia, times how fast 1/speed grows while the wheel coasts. That includes
@@ -215,21 +236,28 @@ Making a driver, pushing, and a whole row by the simulator and `feed` never use 
 forever, unless the receiver does. The driver can panic only on settings or lines that break their
 rules, on buffers of unequal size, or if a 64-bit total overflows. Those are checked as it runs.
 
-These hold of a monitor that's given any samples by `push` (monitor.stet, ledger.stet and
-`summarize_row`). That its `feed` gives the same updates is only tested.
+These hold of a monitor that's given any samples by `push`, with finishes anywhere among them
+(monitor.stet, ledger.stet, `summarize_row` and `rest_after_finish`). That its `feed` gives the same
+updates is only tested.
 
 - **The driver is unchanged.** A monitor's reports and its driver are the model's too.
 - **The totals never go down,** and a rest adds nothing. For the metres, that rests on the sign of a
   cube root, which is checked on every call.
 - **Nothing is lost or counted twice.** Each summary has just what the totals gained from the last
   one's end to its own. Whenever the rower is resting, the last one ends at the totals, and each
-  stroke that was counted has had one summary, in order. Their times add up exactly.
+  stroke that was counted has had one summary, in order. So has one whose drive the rower finished
+  in, which may not be counted yet. Their times add up exactly.
+- **Finishing** leaves the rower resting, and the totals, the splits and the driver as they were. It
+  gives a summary unless the rower was already resting, and then it changes nothing at all.
+- **After a finish,** nothing is added and there's no further summary until the driver finds a new
+  drive. That it finds none in a coasting wheel is only tested.
 - **The factor** is positive and finite, and only changes with a summary that measured it.
 - **Splits** are numbered in order, and each is given once, by the reading whose metres reach it.
 
-A monitor's `push` never uses the heap. It can panic as the driver can, and on a setup that breaks
-its rules. The number of splits is a 64-bit total too, which a factor such as 1e60 would overflow.
-It also checks a few things that it assumes of its own parts, which no test has found false.
+A monitor's `push` and `finish` never use the heap. A monitor can panic as the driver can, and on a
+setup that breaks its rules. The number of splits is a 64-bit total too, which a factor such as 1e60
+would overflow. It also checks a few things that it assumes of its own parts, which no test has
+found false.
 
 ### Where the proofs stop
 - They're about calls that return or fail, and the laws about a stop, a turning wheel and a
@@ -253,9 +281,9 @@ It also checks a few things that it assumes of its own parts, which no test has 
 - That each real pull is one stroke, which lies within that pull, with the lines wired either way
   round, and that a steady or coasting wheel's noise is too small to make one, with uneven edges,
   4 to 16,384 counts to a turn, and timers from 1 kHz up.
-- That a monitor's strokes, metres, rowing time and splits follow the rules above on any signal, by
-  comparison with a model that has hindsight. That they're the same in any buffers and with the
-  lines swapped, and that chatter adds nothing.
+- That a monitor's strokes, metres, rowing time and splits follow the rules above on any signal,
+  with and without finishes, by comparison with a model that has hindsight. That they're the same in
+  any buffers and with the lines swapped, and that chatter adds nothing.
 - Pace and watts, the rule for enough coasting, and how good the factor is. The tests have the
   figures above, apart from the light pulls on other hardware, which were measured once.
 - That bad settings, bad setups, bad lines and buffers of unequal size are refused.

@@ -51,4 +51,5 @@ stet prove
 stet run src/main.stet > output.txt
 test "$(grep -c '^stroke ' output.txt)" = 59
 grep -qx 'split 1 took 124 s' output.txt
+grep -qx 'finished stroke 60 at 603 m' output.txt
 grep -qx 'refused' output.txt
