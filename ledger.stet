@@ -6,7 +6,6 @@
 
 must only panic explicitly
 
-import hint
 import math { tau }
 
 import ./drag { Recovery, longest_recovery }
@@ -104,10 +103,6 @@ pub fn Ledger.add(edit self, mark: Mark, trend: Trend) -> Summary? {
   claim if is_in_order { @is_ready(mark.at, mark.counts) }
   claim if is_in_order { @has_grown_from(was) }
   claim if is_in_order { @accounts_for(was, result) }
-
-  // Inlined, this makes its caller too large to inline in turn, and `push` takes half as long
-  // again.
-  hint.no_inline()
 
   if @activity == :cut_short {
     if trend is :driving(_) { return none }
@@ -210,8 +205,9 @@ proof fn metres_never_fall(total: F64, counts: Int, per_count: F64, per_radian: 
   }
 }
 
-// Begins a rest at the last reading that was counted.
-fn Ledger.end_stroke(edit self) -> Summary {
+// Begins a rest at the last reading that was counted. Without `inline`, short buffers are 3%
+// slower.
+inline fn Ledger.end_stroke(edit self) -> Summary {
   // A catch that's placed before this end counts from here.
   @next_start = @boundary_at(@counted)
   @activity = if @activity == :driving { :cut_short } else { :resting }

@@ -140,12 +140,14 @@ fn feed_until_report(edit driver: Driver, stamps: [u32], lines: [Lines]) -> Paus
   none
 }
 
-// Takes the report of the sample that the driver is at.
+// Takes the report of the sample that the driver is at. The update is built here because one that a
+// call returns is in memory, which would slow `push` for every other sample too.
 inline fn Monitor.follow(edit self, report: Report) -> Update {
-  @take_reading(report, report.reading else return Update { report })
+  summary = @take_reading(report.reading else return Update { report })
+  Update { report, summary, splits: @latest_splits }
 }
 
-fn Monitor.take_reading(edit self, report: Report, reading: Reading) -> Update {
+fn Monitor.take_reading(edit self, reading: Reading) -> Summary? {
   // Chatter moves the position, but not the edge.
   edge = @driver.watch.known_edge
   @counts = Total.of(i128(@counts) + (i128(edge) - @edge).abs())
@@ -156,7 +158,7 @@ fn Monitor.take_reading(edit self, report: Report, reading: Reading) -> Update {
   mark = Mark { at: reading.at, counts: @counts, illegal_steps }
   summary = @ledger.add(mark, trend_of(@driver, reading))
   @latest_splits = @latest_splits.up_to(@ledger.totals)
-  Update { report, summary, splits: @latest_splits }
+  summary
 }
 
 fn trend_of(driver: Driver, reading: Reading) -> Trend {
