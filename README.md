@@ -198,12 +198,15 @@ block to be sure to fit in one period of the timer. A signal that's mostly illeg
 six times as long as that.
 
 ## What's proved
-model.stet describes a driver that takes every sample in full, by the caller's settings. `push` is
-proved to give the model's report and end in its state. So is `feed`, however the samples are cut
-into buffers or mixed with pushes. Its receiver is told of each illegal step and each reading, once
-and in order, and if it fails, no later sample is taken. So the watch and the blocks change no
-answer, and all of the following holds of both calls (laws.stet, speed_laws.stet and the claims on
-`push`). A *new edge* is a step in the same direction as the last one that moved.
+### The driver
+`push` and `feed` give the same answers, however the samples are cut into buffers or mixed with
+pushes. Both are proved to match the *model* in model.stet, a simple driver with no shortcuts for
+speed. `feed` tells its receiver of each illegal step and each reading, once and in order. If the
+receiver fails, no later sample is taken.
+
+The rules below hold of both calls (laws.stet, speed_laws.stet and the claims on `push`). A *new
+edge* is a step in the same direction as the last one that moved. A *swing* is the least rise in
+speed that makes a stroke. `window`, `stop_after` and `plateau` are settings.
 
 - **Position.** It's exact, and no step is illegal, if the encoder moves by at most one count
   between samples. It may go back and forth in any way, so that includes chatter.
@@ -214,12 +217,12 @@ answer, and all of the following holds of both calls (laws.stet, speed_laws.stet
 - **A turning wheel is read.** If two new edges are both a `window` and 200 ticks apart, a speed is
   reported by the seventh new edge after them, unless a stop or an illegal step comes between. The
   edges may go either way, so that includes a wheel that only rocks.
-- **The speed.** If no state has gone unsampled, it's the counts between two edges that the wheel
-  really crossed, over the time between the samples that saw them. It's finite, and has that
-  movement's sign. A counted one covers at least a `window`. A reading has its own sample's time.
-- **Whole cycles and 200 ticks.** If no state has gone unsampled, every speed that's reported or
-  that starts the counting covers at least 200 ticks. If its new edges all go one way, it covers
-  whole cycles too.
+- **The speed.** This is proved as long as no state has gone unsampled since the driver was made.
+  A speed is the counts between two edges that the wheel really crossed, over the time between the
+  samples that saw them. It's finite, and has that movement's sign. A counted one covers at least a
+  `window`. A reading has its own sample's time.
+- **Whole cycles and 200 ticks.** On the same condition, every speed that's reported or that starts
+  the counting covers at least 200 ticks. If its new edges all go one way, it covers whole cycles too.
 - **Chatter isn't speed.** Only a new edge gives a speed or puts off a stop.
 - **Stopping.** `stop_after` without a new edge stops the wheel, and nothing else does. That's
   reported once, and both speeds are zero for as long as it's stopped.
@@ -227,30 +230,31 @@ answer, and all of the following holds of both calls (laws.stet, speed_laws.stet
   to timing exactly when a reading is down to the lower one.
 - **Smoothing never overshoots.** Each smoothed speed is between the last one and the new speed,
   give or take 1e-14 of their sizes for rounding, at any speed up to 1e50 rpm.
-- **Strokes.** They're numbered in order, and counted exactly when they're reported. From the start
-  or from the last stroke, there's no other until the smoothed speed has risen by a swing.
-  If two readings are a `plateau` apart, and the smoothed speed gets no higher than the first's in
-  that time, no later stroke began before them.
+- **Strokes.** They're numbered in order, and counted exactly when they're reported. Each needs a
+  new rise of the smoothed speed by a swing. No stroke reaches back across a lull, which is two
+  readings a `plateau` apart with the smoothed speed getting no higher than the first's.
 
 Making a driver, pushing, and a whole row by the simulator and `feed` never use the heap or loop
 forever, unless the receiver does. The driver can panic only on settings or lines that break their
 rules, on buffers of unequal size, or if a 64-bit total overflows. Those are checked as it runs.
 
+### The monitor
 These hold of a monitor that's given any samples by `push`, with finishes anywhere among them
 (monitor.stet, ledger.stet, `summarize_row` and `rest_after_finish`). That its `feed` gives the same
 updates is only tested.
 
-- **The driver is unchanged.** A monitor's reports and its driver are the model's too.
-- **The totals never go down,** and a rest adds nothing. For the metres, that rests on the sign of a
-  cube root, which is checked on every call.
-- **Nothing is lost or counted twice.** Each summary has just what the totals gained from the last
-  one's end to its own. Whenever the rower is resting, the last one ends at the totals, and each
-  stroke that was counted has had one summary, in order. So has one whose drive the rower finished
-  in, which may not be counted yet. Their times add up exactly.
+- **The driver is unchanged.** It gives the same reports inside a monitor as by itself.
+- **The totals never go down,** and they stand still while the rower rests. For the metres, that
+  depends on the sign of a cube root, which is checked on every call.
+- **The summaries agree with the totals.** Each has just the metres and the time that the totals
+  gained from the last one's end to its own. Whenever the rower is resting, the summaries cover all
+  of the totals, and their times add up exactly.
+- **Each stroke has one summary,** in order, by the time that the rower is resting. If the rower
+  finishes during a drive, the summary comes before the driver counts that stroke.
 - **Finishing** leaves the rower resting, and the totals, the splits and the driver as they were. It
   gives a summary unless the rower was already resting, and then it changes nothing at all.
-- **After a finish,** nothing is added and there's no further summary until the driver finds a new
-  drive. That it finds none in a coasting wheel is only tested.
+- **After a finish,** the totals stand still and there's no further summary until the driver finds a
+  new drive. That it finds none in a coasting wheel is only tested.
 - **The factor** is positive and finite, and only changes with a summary that measured it.
 - **Splits** are numbered in order, and each is given once, by the reading whose metres reach it.
 
@@ -260,16 +264,19 @@ would overflow. It also checks a few things that it assumes of its own parts, wh
 found false.
 
 ### Where the proofs stop
-- They're about calls that return or fail, and the laws about a stop, a turning wheel and a
-  reading's time are about the first 2^63 ticks.
+- **That the totals are what was rowed is only tested.** No claim says that each metre and second
+  gets into them once, or that a rest stays out of them when the next stroke begins. Nor does any say
+  where a monitor begins and ends a stroke, what a summary's recovery and illegal steps are, how long
+  a split took, or what factor a recovery measures.
+- **That each pull makes one stroke is only tested.** The proofs allow a pull to be missed or joined
+  to the next, and noise to make a stroke.
+- A sample sees an edge a little late, so the speed isn't quite the wheel's. No claim bounds that
+  error, or says how far the smoothed speed lags.
 - What `feed` tells its receiver is proved of a record that only proofs keep. `tell`, in
   feeding.stet, writes that record and makes the call, and that no other code calls the receiver is
   only tested. `feed` is proved with this package's receivers, one of which fails.
-- A sample sees an edge a little late, so the speed isn't quite the wheel's. No claim bounds that
-  error, or says how far the smoothed speed lags.
-- The strokes are proved to be the model's. No claim says that those are the rower's.
-- No claim says where a monitor begins and ends a stroke, how much a reading adds to the totals, how
-  long a split took, or what factor a recovery measures.
+- The rules are about calls that don't panic. Those about a stop, a turning wheel and a reading's
+  time cover the first 2^63 ticks.
 
 ## What's only tested
 - How close the speeds are, on steady wheels and the simulator. With the defaults and a sample every
