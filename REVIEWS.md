@@ -67,3 +67,59 @@ claims say less: the totals stand still while the rest lasts, and the summaries 
 In a scratch copy, I had the next stroke take in the whole of a 30 s rest, so that 7 m became 31 m,
 and the ledger's and the monitor's claims were still proved. The committed code gets this right.
 README.md now says which part is proved.
+
+## 2027-01-07, of commit 0772fef
+A second look, at what the review above didn't try. The code hasn't changed since, so its two bugs
+stand. The cases have the same defaults, and a pull is written in the same way.
+
+### Bugs
+**1. On a coarse encoder, chatter at an edge makes strokes and adds metres.**
+- **Input:** 12 counts to a turn, even edges, and a wheel held at 1,000 rpm for 20 s. Sample i is
+  stamped 36i, and shows the count floor(0.5 + 0.0072i). But sample 139,070 shows count 1,002, which
+  is 0.2 of a count early. So one line bounces once, just before its edge.
+- **Right answer:** no stroke, 0 m and no rowing time, as without that bounce. NOTES.md says that
+  chatter isn't speed (rule 4), that a steady wheel makes no stroke (rule 6) and that chatter adds no
+  metres (rule 12). No state goes unsampled, and the edge is nearer its place than the 0.3 of a count
+  that rule 6 allows. README.md lists this hardware, and sets no limit on chatter.
+- **What it did:** readings of 1,052 and 953 rpm, one stroke, and 22.7 m in 6.0 s. The position was
+  right, and there was no illegal step to warn of it. The same bounce at count 1,000, 1,001 or 1,003
+  does no harm.
+- **After a finish,** it breaks rule 15 too. Ten `steady` pulls, a finish, and one such bounce 1 s
+  into the coasting take 87.2 m in 24.5 s to 101.8 m in 30.5 s. That happened at 21 of 100 moments.
+- **Chatter at every edge.** For 0.2 of a count after each edge, as in the simulator, I had the line
+  take a random level every third sample. Then 200 `steady` pulls and 100 s of coasting made 400
+  strokes with 12 counts, and 205 with 24. With a new level every tenth sample, it was 2,845 and 270.
+- I didn't see it with 48 counts or more, or with a 1 kHz timer. Nor does the simulator's own chatter
+  show it, since there the first sample after an edge is always right.
+
+**2. Long, light drives lower the drag factor by 8%, where README.md says 5%.** This one is small.
+- **Input:** sixty pulls of (0.8, 1.5, 0.2).
+- **Right answer:** about 136 at that speed, or up to 5% less. That's README.md's figure for "drives
+  of 1.5 s and no more than 0.5 s between them".
+- **What it did:** summary 46 has a factor of 125.0, with `is_measured` true.
+
+### For the owner to decide
+- **Should a lost buffer be reported?** README.md asks for a sample for each count, but doesn't say
+  what a lapse costs. After ten `steady` pulls and a finish, I left out one batch of 1,024 samples,
+  1 s into the coasting. That made an eleventh stroke, took 87.5 m in 24.9 s to 102.3 m in 31.1 s, and
+  left the position 132 counts short. There was a false stroke and no illegal step at all 100 moments
+  that I tried, though the stamps show the gap of 37 ms.
+- **Should a 1 kHz timer measure the factor at all in light rowing?** README.md's table stops at
+  530 rpm and 5%. Below that it's up to 10% out: in sixty pulls of (0.8, 1.2, 1), summary 39 measures
+  126.6, where the truth is about 140. Such a timer seldom measures it, so a bad one stays in force.
+- **Should the cycles have to be evenly spaced round the wheel?** Rule 6 only covers a line that's
+  always early or late. With 12 counts, and one of the three cycles 0.2 of a count (6 degrees) early,
+  as with a misplaced magnet, twenty `steady` pulls make 753 strokes. With 0.1, they make 20.
+
+### What else I tried, and found right
+- 3,000 random signals in a built importer, with reversals, illegal steps, uneven sampling, finishes
+  and timers of 8 to 32 bits. A monitor's `push` matched its `feed`, in random buffers and with a
+  receiver that fails. Swapping the lines changed no stroke, summary or split.
+- 462 efforts, with drives of 0.4 to 2 s and recoveries of 0.5 to 5 s, on five kinds of hardware.
+  Once the wheel was turning, each pull that raised it by well over a swing was counted. In 30,000
+  random pulls of up to 3 s, none was counted twice.
+- 1.4 million starts on a steady wheel of 900 to 1,800 rpm, with 14 timers, most of them between 1
+  and 33 kHz. None made a stroke.
+- README.md's table of how good the factor is, over 1,200 strokes for each entry, with and without
+  uneven recoveries. A 32,768 Hz timer is within 0.6%.
+- `stet prove deps` passes in an importer.
