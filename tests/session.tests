@@ -17,6 +17,9 @@ pub data Session {
   monitor: Monitor,
   summaries: List<Summary> = [],
   splits: List<Split> = [],
+
+  // How many of the next samples won't reach the monitor.
+  to_lose: Size = 0,
 }
 
 pub fn Session.new(
@@ -30,7 +33,9 @@ pub fn Session.new(
 pub fn Session.row(edit self, effort: Effort, pulls: Int = 1) {
   for _ in 0..pulls {
     @wheel.row(effort, batch => {
-      @monitor.feed(batch.stamps, batch.lines, (_, update) => {
+      lost = min(@to_lose, batch.stamps.size)
+      @to_lose -= lost
+      @monitor.feed(batch.stamps[lost..], batch.lines[lost..], (_, update) => {
         if update.summary is some(summary) { @summaries.push(summary) }
         for split in copy update.splits { @splits.push(split) }
       })
