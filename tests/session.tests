@@ -10,6 +10,9 @@ pub const usual: Settings = Settings {
   timer_bits: 16,
 }
 
+// The counts to a turn and the timers of README.md's tables.
+pub const hardware: [(Int, Int); 4] = [(256, 1_000_000), (256, 1000), (64, 1000), (12, 1_000_000)]
+
 pub const gym: Setup = Setup { inertia: 0.1 }
 
 pub data Session {
