@@ -21,9 +21,9 @@
    sample every 36 us and no unsampled state.
 7. An hour's rowing passes in seconds, in constant memory, with or without the monitor.
 8. A speed is the counts between two edges that the wheel really crossed, over the time between
-   them. While the wheel turns one way with no illegal step, that's whole cycles of four counts,
-   even for the first speed, or one that's judged against a threshold. Every speed covers at least
-   200 ticks, and a counted one covers a `window` too.
+   them. While the wheel turns one way with no illegal step or lapse, that's whole cycles of four
+   counts, even for the first speed, or one that's judged against a threshold. Every speed covers at
+   least 200 ticks, and a counted one covers a `window` too.
 9. A wheel that keeps turning is read, and one that only rocks across two or three edges doesn't go
    on showing the speed that it had before.
 10. No metre or second is lost or counted twice. The totals never go down, and whenever the rower is
@@ -33,19 +33,25 @@
 11. The monitor changes no position, reading or stroke, and a caller who doesn't use it is no slower.
 12. The monitor's answers are the same however the samples are cut into buffers or given singly, and
     whichever way round the lines are wired. Chatter and rest add no metres.
-13. The drag factor is measured from coasting alone, above 300 rpm, and never across an illegal step.
-    It's always positive and finite. A new one takes effect with its stroke's summary, and never
-    changes metres already counted.
+13. The drag factor is measured from coasting alone, above 300 rpm, and never across an illegal step
+    or a lapse. It's always positive and finite. A new one takes effect with its stroke's summary,
+    and never changes metres already counted.
 14. Each split is reported once and in order, as soon as the metres reach it.
 15. Once the rower has finished, a coasting wheel adds no metres and no rowing time. Finishing
     resets nothing, and changes nothing if the rower is already resting.
 16. A caller who never finishes gets the same answers as if there were no such call, and is no
     slower.
+17. Each lapse is reported and counted once, at the sample after it, and is left out of the speed.
+    Even sampling is never a lapse, with any timer. The position and the illegal steps follow the
+    lines alone, lapse or no lapse.
 
 ## Other rules
 - After an illegal step, counting carries on from the new state. The two counts that were missed
   stay missed, and the gap that held them is left out of the speed. Uneven edges may show in that
   one speed.
+- A lapse is left out of the speed in the same way, up to the first new edge after the sample that
+  reports it. That edge may be a bounce, so chatter may show in that one speed too. If no gap is
+  free of lapses, the last speed stands. A summary doesn't count them.
 - A wheel that outruns the sampling reads no faster than one count a sample, so its strokes may be
   missed or made up. If no gap is free of illegal steps, the last speed stands. If every step is
   illegal, the wheel reads as stopped. Each illegal step is reported. Three counts in one sample

@@ -1,9 +1,9 @@
 # flywheel
 
 A driver for the quadrature encoder on a rowing machine's flywheel, as a Stet package. Give it
-timestamped samples of the encoder's two lines. It keeps the wheel's position, flags illegal steps,
-estimates the speed and measures each stroke. A monitor adds the rower's metres, pace, watts, drag
-factor and splits. A simulated flywheel comes with it.
+timestamped samples of the encoder's two lines. It keeps the wheel's position, flags illegal steps
+and lapses, estimates the speed and measures each stroke. A monitor adds the rower's metres, pace,
+watts, drag factor and splits. A simulated flywheel comes with it.
 
 ## Using it
 Add it with `stet add PATH/TO/THIS/FOLDER rowing/flywheel`.
@@ -13,7 +13,13 @@ import rowing/flywheel { Driver, Settings }
 import rowing/flywheel/simulator { Simulator, steady }
 
 fn main() {
-  settings = Settings { counts_per_turn: 256, timer_hertz: 1_000_000, timer_bits: 16 }
+  settings = Settings {
+    counts_per_turn: 256,
+    timer_hertz: 1_000_000,
+    timer_bits: 16,
+    sample_period: 36us,
+  }
+
   var wheel = Simulator(settings)
   var driver = Driver(settings, 0, 0b00)  // The first sample's stamp and lines.
 
@@ -21,6 +27,7 @@ fn main() {
     wheel.row(steady, batch => {
       driver.feed(batch.stamps, batch.lines, (_, report) => {
         if report.step == :illegal { Console.print("a state went unsampled") }
+        if report.is_after_lapse { Console.print("some samples were lost") }
         if report.stroke is some(stroke) {
           Console.print("stroke {stroke.number} reached {stroke.peak_rpm.to_fixed(0)} rpm")
         }
@@ -36,9 +43,9 @@ timer wraps, even while the wheel is still.
 
 | Call | What it does |
 |-|-|
-| `push(stamp, lines)` | Takes one sample. Its report has the step (forward, back, still or illegal), and sometimes a speed reading and a finished stroke. |
-| `feed(stamps, lines, receive)` | Takes a buffer, and passes on the reports that have an illegal step or a reading. |
-| `position()`, `illegal_steps()`, `stroke_count()`, `elapsed()` | The totals so far. |
+| `push(stamp, lines)` | Takes one sample. Its report has the step (forward, back, still or illegal), whether it `is_after_lapse`, and sometimes a speed reading and a finished stroke. |
+| `feed(stamps, lines, receive)` | Takes a buffer, and passes on the reports that have an illegal step, a lapse or a reading. |
+| `position()`, `illegal_steps()`, `lapses()`, `stroke_count()`, `elapsed()` | The totals so far. |
 | `rpm()`, `smoothed_rpm()`, `mode()` | The latest speed, and whether the driver is timing, counting or stopped. |
 
 By default it times each cycle of four counts until the wheel reaches 140 rpm, and then counts whole
@@ -50,6 +57,22 @@ Every speed covers at least 200 ticks of the timer, and whole cycles while the w
 with no illegal step. So the defaults need no retuning for a line that's up to 0.3 of a count early
 or late, or for any timer from 1 kHz up, given a sample every 36 us.
 
+### Lapses
+Set `sample_period` to how often you sample, or to the longest that you mean to wait if that varies.
+A *lapse* is a gap between two stamps of **more than twice that, rounded up to a whole tick**, as when
+a buffer is lost. So even sampling is never one. Without the setting, no lapse is noticed.
+
+A lapse is reported once, at the sample after it. It's left out of the speed, and no drag factor is
+measured across it. But the position and the illegal steps only follow the lines, so the counts that
+were missed stay missed, and add no metres. A lapse is also silence, so one that leaves the wheel
+with no new edge for `stop_after` reads as a stop, and ends the stroke.
+
+With a sample every 36 us, these go unnoticed, and read as a dip in speed, which may make a stroke:
+- With a 1 MHz timer, a gap of up to 72 us, which is one lost sample.
+- With a 1 kHz timer, a gap of under 2 ms, which is up to 54 lost samples.
+- A gap that's no more than that over a whole number of the timer's periods, which are 65.5 ms for
+  16 bits at 1 MHz. Any lapse's whole periods are missing from the time too.
+
 ## The rower's figures
 For these, use a `Monitor` in place of the driver. It has the same `push` and `feed`, and the
 driver's other calls are on `monitor.driver`.
@@ -60,7 +83,13 @@ import rowing/flywheel/monitor { Monitor, Setup }
 import rowing/flywheel/simulator { Simulator, steady }
 
 fn main() {
-  settings = Settings { counts_per_turn: 256, timer_hertz: 1_000_000, timer_bits: 16 }
+  settings = Settings {
+    counts_per_turn: 256,
+    timer_hertz: 1_000_000,
+    timer_bits: 16,
+    sample_period: 36us,
+  }
+
   var wheel = Simulator(settings)
   var monitor = Monitor(settings, Setup { inertia: 0.1 }, 0, 0b00)
 
@@ -122,9 +151,9 @@ bearing friction, so it's higher on a slower wheel. A new one takes effect with 
 **What's enough coasting.** The recovery's readings are joined into slices of 0.1 s or more. Its
 first and last sixth are left out, since the speed peaks before a pull is over and is lowest after
 the next has begun. From the rest, the monitor takes the longest run of slices that's all above
-300 rpm and has no illegal step. That's enough if it has **five slices whose 1/speed lies on a
-straight line, with an r squared of 0.999 or more**. Otherwise the factor stays. So a recovery needs
-about 0.75 s, or 1.5 s with a 1 kHz timer.
+300 rpm and has no illegal step or lapse. That's enough if it has **five slices whose 1/speed lies on
+a straight line, with an r squared of 0.999 or more**. Otherwise the factor stays. So a recovery
+needs about 0.75 s, or 1.5 s with a 1 kHz timer.
 
 **How good it is.** This is how often a recovery measures the factor on the default simulator, and
 how close that then is to the true one.
@@ -193,9 +222,9 @@ A monitor adds about 1 s to each of those, which is 0.05 s for an hour's rowing.
 
 Only a few samples reach the speedometer, and watch.stet picks those out. `feed` takes blocks of 64
 or 32 samples with vector instructions, so a buffer's size is best as a multiple of 32. It goes at
-about `push`'s pace in a block that has an illegal step, or whose samples are too far apart for the
-block to be sure to fit in one period of the timer. A signal that's mostly illegal steps takes about
-six times as long as that.
+about `push`'s pace in a block that has an illegal step or a lapse, or whose samples are too far
+apart for the block to be sure to fit in one period of the timer. A signal that's mostly illegal
+steps takes about six times as long as that.
 
 ## What's proved
 ### The driver

@@ -110,7 +110,7 @@ inline fn Driver.push_each<E>(
     report = @push(stamp, lines[i])
     proof sample_is_next(before, self, report, journal.run, offset + i)
     journal = proof_only(journal.at(offset + i + 1))
-    if report.step == :illegal or report.reading is not none {
+    if report.step == :illegal or report.is_after_lapse or report.reading is not none {
       tell(offset + i, report, edit journal, receive)
     }
   }
@@ -195,7 +195,8 @@ inline fn Driver.skim<n>(
 
   end = @timer.count_at(stamps[n - 1])
   if end >= u64(@watch.due_count) { return false }
-  block = Block.of<n>(stamps, lines, @timer, @decoder.lines, @watch.heading) else return false
+  block = Block.of<n>(stamps, lines, @timer, @longest_gap, @decoder.lines, @watch.heading)
+    else return false
   spec (run, start) = (journal.run, journal.taken)
   proof block_begins(self, block, run, start, stamps, lines, end)
   @skip<n>(block, stamps, lines, Count(end), proof_only(start), edit journal)
@@ -203,7 +204,7 @@ inline fn Driver.skim<n>(
 }
 
 // Takes a block along with its readings, and returns how many samples it took. It leaves anything
-// rare to `push`, such as an illegal step, a stop or the end of a spoiled gap.
+// rare to `push`, such as an illegal step, a lapse, a stop or the end of a spoiled gap.
 inline fn Driver.feed_block<n, E>(
   edit self,
   stamps: [u32],
@@ -221,7 +222,8 @@ inline fn Driver.feed_block<n, E>(
   wide_end = @timer.count_at(stamps[n - 1])
   if wide_end >= u64(@watch.stop_count) { return 0 }
   end = Count(wide_end)
-  var block = Block.of<n>(stamps, lines, @timer, @decoder.lines, @watch.heading) else return 0
+  var block =
+    Block.of<n>(stamps, lines, @timer, @longest_gap, @decoder.lines, @watch.heading) else return 0
   if block.edges != 0 and not @speedometer.is_gap_sound { return 0 }
 
   spec run = journal.run

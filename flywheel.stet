@@ -1,8 +1,8 @@
 // A driver for the quadrature encoder on a rowing machine's flywheel.
 //
 // Give it timestamped samples of the encoder's two lines. It keeps the wheel's position, flags
-// illegal steps, estimates the speed and measures each stroke. It does no input or output, and
-// never uses the heap.
+// illegal steps and lapses, estimates the speed and measures each stroke. It does no input or
+// output, and never uses the heap.
 
 pub module
 
@@ -18,13 +18,13 @@ import ./proofs/blocks { block_has_samples, has_samples, no_new_edge, steps_add_
 import ./proofs/runs {
   count_at_sample, quiet_stretch, quietly, sample_follows_track, stamps_give_gap, time_never_falls,
 }
-import ./run { Journal, News, Run, track_of }
+import ./run { Journal, News, Run, is_news, track_of }
 import ./settings
 import ./skim { Block, long_block, short_block }
 import ./smoothing { Smoother }
 import ./speed { Measurement, Speedometer }
 import ./strokes { Point, StrokeDetector }
-import ./timer { Count, Timer, duration_of, ticks_in, to_count }
+import ./timer { Count, Ticks, Timer, duration_of, ticks_in, to_count }
 import ./watch { Heading, Watch, step_for }
 
 pub type Lines = quadrature.Lines
@@ -40,13 +40,22 @@ pub type TimerBits = timer.TimerBits
 pub data Reading { at: Duration, rpm: F64, smoothed_rpm: F64, mode: Mode }
 
 // What one sample showed. A stroke comes with the reading that shows its drive to be over.
-pub data Report { step: Step, reading: Reading? = none, stroke: Stroke? = none }
+pub data Report {
+  step: Step,
+  reading: Reading? = none,
+  stroke: Stroke? = none,
+
+  // Whether samples were missed just before this one, by the settings' `sample_period`.
+  is_after_lapse: Bool = false,
+}
 
 // The timer, the decoder and the watch follow every sample. The rest only hear of the few that the
 // watch picks out.
 pub type Driver {
   internal readonly hertz: Hertz,
   internal readonly timer: Timer,
+  internal readonly longest_gap: Ticks,
+  internal readonly lapse_count: Int = 0,
   internal readonly decoder: Decoder,
   internal readonly watch: Watch,
   internal readonly speedometer: Speedometer,
@@ -73,6 +82,8 @@ internal spec fn Driver.model(self) -> Model {
   Model {
     hertz: @hertz,
     now: @timer.now(),
+    longest_gap: @longest_gap,
+    lapses: @lapse_count,
     lines: @decoder.lines,
     position: @decoder.position,
     illegal_steps: @decoder.illegal_steps,
@@ -106,6 +117,8 @@ pub fn Driver.new(chosen: Settings, stamp: u32, lines: Lines) -> Driver {
   Driver {
     hertz: chosen.timer_hertz,
     timer: first_timer,
+    longest_gap: chosen.sample_period.map(period => ticks_in(period * 2, chosen.timer_hertz))
+      else Int.max_value(),
     decoder: Decoder(lines),
     watch: Watch(speedometer, first_timer, 0),
     speedometer,
@@ -134,9 +147,13 @@ pub inline fn Driver.push(edit self, stamp: u32, lines: Lines) -> Report {
     @illegal_steps() == (old self).illegal_steps()
   }
 
+  // Each lapse is reported and counted once, at the sample after it.
+  spec was = old self
+  claim result.is_after_lapse == (@timer.now() - was.timer.now() > was.longest_gap)
+  claim @lapses() == was.lapses() + Int(result.is_after_lapse)
+
   // Only a step that repeats the last move is a new edge, so chatter gives no speed and doesn't put
   // off a stop. Silence, and nothing else, stops the wheel.
-  spec was = old self
   spec step = step_between(was.decoder.lines, lines)
   spec is_move = step is :forward | :back
   spec is_new_edge = is_move and move_of(step) == was.watch.heading
@@ -190,10 +207,18 @@ pub inline fn Driver.push(edit self, stamp: u32, lines: Lines) -> Report {
 
   moved = move_between(@decoder.lines, lines)
   count = @timer.count_at(stamp)
-  @watch.let_pass(count, moved) catch _ { return @examine(to_count(count), lines).rebuilt() }
+  @watch.let_pass(count, moved, @is_lapse_until(count)) catch _ {
+    return @examine(to_count(count), lines).rebuilt()
+  }
+
   @timer.advance_to(Count(count))
   @decoder.skip(lines, moved)
   Report { step: step_of(moved) }
+}
+
+// Whether there's been a lapse, if the next sample has this count.
+inline fn Driver.is_lapse_until(self, count: u64) -> Bool {
+  count -% u64(@timer.count) > u64(@longest_gap)
 }
 
 // Returns the same report. One that a call returns is in memory, and if `push` passed that on, the
@@ -205,12 +230,13 @@ inline fn Report.rebuilt(self) -> Report {
     step: @step,
     reading: @reading.map(reading => Reading { ..reading, at: reading.at }),
     stroke: @stroke.map(stroke => Stroke { ..stroke, number: stroke.number }),
+    is_after_lapse: @is_after_lapse,
   }
 }
 
 // Takes a buffer of samples, with the same effect as pushing each in turn, but several times faster
-// if there are 32 or more. `receive` gets the index and the report of each sample that's illegal or
-// has a reading. If it fails, the samples after that one aren't taken.
+// if there are 32 or more. `receive` gets the index and the report of each sample that's illegal,
+// follows a lapse or has a reading. If it fails, the samples after that one aren't taken.
 pub inline fn Driver.feed<E>(
   edit self,
   stamps: [u32],
@@ -254,7 +280,7 @@ fn Driver.examine(edit self, count: Count, lines: Lines) -> Report {
   claim identical((@model(), result), (old self).model().sample(@timer.now(), lines))
 
   moved = move_between(@decoder.lines, lines)
-  if count < @watch.stop_count {
+  if count < @watch.stop_count and not @is_lapse_until(u64(count)) {
     if @speedometer.is_gap_sound and moved == @watch.heading and moved is -1 | 1 {
       @timer.advance_to(count)
       @decoder.skip(lines, moved)
@@ -301,11 +327,19 @@ fn Driver.examine_in_full(edit self, count: Count, lines: Lines) -> Report {
   claim identical((@model(), result), (old self).model().sample(@timer.now(), lines))
 
   @watch.update(edit @speedometer, @timer, @decoder.position)
+  is_after_lapse = @is_lapse_until(u64(count))
   @timer.advance_to(count)
   step = @decoder.push(lines)
-  measurement = @speedometer.push(@timer.now(), step)
+  measurement = if is_after_lapse {
+    @lapse_count += 1
+    @speedometer.push_after_lapse(@timer.now(), step)
+  } else {
+    @speedometer.push(@timer.now(), step)
+  }
+
   @watch = Watch(@speedometer, @timer, @decoder.position)
-  @report(step, measurement else return Report { step })
+  report = @report(step, measurement else return Report { step, is_after_lapse })
+  Report { ..report, is_after_lapse }
 }
 
 inline fn Driver.report(edit self, step: Step, measurement: Measurement) -> Report {
@@ -334,6 +368,8 @@ inline fn Driver.report(edit self, step: Step, measurement: Measurement) -> Repo
 pub fn Driver.position(self) -> Int { @decoder.position }
 
 pub fn Driver.illegal_steps(self) -> Int { @decoder.illegal_steps }
+
+pub fn Driver.lapses(self) -> Int { @lapse_count }
 
 pub fn Driver.stroke_count(self) -> Int { @detector.count }
 

@@ -14,7 +14,7 @@ import ./settings { Settings }
 
 // How far things had got at one reading, since the first sample. The counts are those that the
 // wheel has turned in either direction.
-pub data Mark { at: Duration = 0s, counts: Total = 0, illegal_steps: Total = 0 }
+pub data Mark { at: Duration = 0s, counts: Total = 0, illegal_steps: Total = 0, lapses: Total = 0 }
 
 // What the stroke detector made of a reading.
 pub type Trend =
@@ -189,7 +189,8 @@ fn Ledger.count_to(edit self, mark: Mark) {
   if mark.at == @peak_at {
     @recovery.restart()
   } else {
-    @recovery.add(time, radians, mark.illegal_steps != @counted.illegal_steps)
+    is_whole = mark.illegal_steps == @counted.illegal_steps and mark.lapses == @counted.lapses
+    @recovery.add(time, radians, not is_whole)
   }
 
   @counted = mark

@@ -48,7 +48,13 @@ pub spec fn Meter.sample(self, now: Int, step: Step) -> (Meter, Measurement?) {
   }
 }
 
-// A new edge adds its gap to the span, unless a stop or an illegal step has spoiled that.
+// A lapse spoils the gap that it's in, and the one that the sample after it would begin.
+pub spec fn Meter.after_lapse(self, now: Int, step: Step) -> (Meter, Measurement?) {
+  (meter, stop) = Meter { ..self, is_gap_sound: false }.sample(now, step)
+  (Meter { ..meter, is_gap_sound: false }, stop)
+}
+
+// A new edge adds its gap to the span, unless that has been spoiled.
 pub spec fn Meter.moved(self, now: Int, step: Step) -> Meter {
   if step == :still { return self }
   if step == :illegal { return Meter { ..self, is_gap_sound: false } }
@@ -171,6 +177,8 @@ pub spec fn narrow(total: Int) -> Int { max(Int.min_value(), min(total, Int.max_
 pub spec data Model {
   hertz: Hertz,
   now: Int = 0,
+  longest_gap: Int,
+  lapses: Int = 0,
   lines: Lines,
   position: Int = 0,
   illegal_steps: Int = 0,
@@ -192,6 +200,11 @@ pub spec fn Model.new(settings: Settings, lines: Lines) -> Model {
 
   Model {
     hertz,
+    longest_gap: if settings.sample_period is some(period) {
+      ticks_in(period * 2, hertz)
+    } else {
+      Int.max_value()
+    },
     lines,
     meter: Meter { tuning },
     average: Average { time_constant: ticks_in(settings.smoothing, hertz) },
@@ -203,12 +216,21 @@ pub spec fn Model.new(settings: Settings, lines: Lines) -> Model {
   }
 }
 
+pub spec fn Model.is_lapse_until(self, now: Int) -> Bool { now - @now > @longest_gap }
+
+pub spec fn Model.metered(self, now: Int, step: Step) -> (Meter, Measurement?) {
+  if @is_lapse_until(now) { @meter.after_lapse(now, step) } else { @meter.sample(now, step) }
+}
+
 pub spec fn Model.sample(self, now: Int, lines: Lines) -> (Model, Report) {
-  step = step_between(@lines, lines)
-  (meter, measurement) = @meter.sample(now, step)
+  (step, is_after_lapse) = (step_between(@lines, lines), @is_lapse_until(now))
+  (meter, measurement) = @metered(now, step)
+  lapses = @lapses + Int(is_after_lapse)
   position = @position + counts_in(step)
   illegal_steps = @illegal_steps + Int(step == :illegal)
-  Model { ..self, now, lines, position, illegal_steps, meter }.reported(step, measurement)
+  (model, report) =
+    Model { ..self, now, lapses, lines, position, illegal_steps, meter }.reported(step, measurement)
+  (model, Report { ..report, is_after_lapse })
 }
 
 // A measurement goes to the smoother, and the smoothed speed goes to the detector without its sign.

@@ -92,8 +92,8 @@ pub inline fn Monitor.push(edit self, stamp: u32, lines: Lines) -> Update {
 }
 
 // Takes a buffer of samples, with the same effect as pushing each in turn. `receive` gets the index
-// and the update of each sample that's illegal or has a reading. If it fails, the samples after
-// that one aren't taken.
+// and the update of each sample that's illegal, follows a lapse or has a reading. If it fails, the
+// samples after that one aren't taken.
 pub fn Monitor.feed<E>(edit self, stamps: [u32], lines: [Lines], receive: fn(Size, Update) fails E)
     fails E {
   require stamps.size == lines.size
@@ -155,7 +155,8 @@ fn Monitor.take_reading(edit self, reading: Reading) -> Summary? {
   @edge = edge
 
   illegal_steps = Total.of(@driver.illegal_steps()) else panic("illegal steps only add up")
-  mark = Mark { at: reading.at, counts: @counts, illegal_steps }
+  lapses = Total.of(@driver.lapses()) else panic("lapses only add up")
+  mark = Mark { at: reading.at, counts: @counts, illegal_steps, lapses }
   summary = @ledger.add(mark, trend_of(@driver, reading))
   @latest_splits = @latest_splits.up_to(@ledger.totals)
   summary

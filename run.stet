@@ -46,7 +46,12 @@ pub spec fn Run.report(self, index: Int) -> Report {
 
 pub spec data News { index: Int, report: Report }
 
-// What a receiver has to be told of some of the samples: each illegal step and each reading.
+// A receiver has to be told of each illegal step, each lapse and each reading.
+pub spec fn is_news(report: Report) -> Bool {
+  report.step == :illegal or report.is_after_lapse or report.reading is not none
+}
+
+// What it has to be told of some of the samples.
 pub spec fn Run.news(self, count: Int) -> [News] {
   opaque
 
@@ -54,7 +59,7 @@ pub spec fn Run.news(self, count: Int) -> [News] {
 
   if count <= 0 { return [] }
   report = @report(count - 1)
-  if report.step != :illegal and report.reading is none { return @news(count - 1) }
+  if not is_news(report) { return @news(count - 1) }
   @news(count - 1) + [News { index: count - 1, report }]
 }
 

@@ -10,6 +10,10 @@ pub data Settings {
   timer_hertz: Hertz,
   timer_bits: TimerBits,
 
+  // How often the lines are sampled. A gap of more than twice this, rounded up to a tick, is a
+  // lapse. If it isn't given, no gap is.
+  sample_period: Duration? = none,
+
   // The driver starts counting at the first speed, and goes back to timing at the second.
   count_from_rpm: F64 = 140.0,
   time_from_rpm: F64 = 90.0,
@@ -33,5 +37,7 @@ pub data Settings {
   where 0.0 < time_from_rpm < count_from_rpm,
     "time_from_rpm has to be between 0 and count_from_rpm",
     window > 0s and stop_after > 0s and plateau > 0s, "a time limit has to be positive",
+    sample_period is none or (sample_period is some(period) and period > 0s),
+    "a sample period has to be positive",
     smoothing >= 0s, "smoothing can't be negative",
     swing_rpm >= 0.0 and swing_fraction >= 0.0, "a swing can't be negative"

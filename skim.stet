@@ -14,9 +14,9 @@ import ./watch { Heading }
 pub const long_block = 64
 pub const short_block = 32
 
-// Samples that have no illegal step, and are all within one timer period of the sample before them.
-// Before the wheel's first step it's taken to be heading forward, so that step may pass for an
-// edge.
+// Samples that have no illegal step or lapse, and are all within one timer period of the sample
+// before them. Before the wheel's first step it's taken to be heading forward, so that step may
+// pass for an edge.
 pub data Block { forward: u64, back: u64, edges: u64 }
 
 // The block's first few samples.
@@ -52,13 +52,16 @@ pub spec fn Block.is_of(
   stamps: [u32],
   lines: [Lines],
   timer: Timer,
+  longest_gap: Ticks,
   last_lines: Lines,
   heading: Heading,
 ) -> Bool {
   n = stamps.size
   lines.size == n
     and @forward & @back == 0
-    and every k in 0..n { gap_before(k, stamps, timer) & timer.mask <= timer.mask / n }
+    and every k in 0..n {
+      gap_before(k, stamps, timer) & timer.mask <= min(timer.mask / n, longest_gap)
+    }
     and every k in 0..n { move_into(k, lines, last_lines) != illegal_move }
     and every k in 0..64 {
       has_bit(@forward, k) == (k < n and move_into(k, lines, last_lines) == 1)
@@ -67,19 +70,22 @@ pub spec fn Block.is_of(
     }
 }
 
-// The other arguments describe the sample before the block. Returns none if a step is illegal, or
-// if the samples may be too far apart.
+// The timer, the lines and the heading are as at the sample before the block. Returns none if a
+// step is illegal, or if the samples may be too far apart.
 pub inline fn Block.of<n>(
   stamps: [u32],
   lines: [Lines],
   timer: Timer,
+  longest_gap: Ticks,
   last_lines: Lines,
   heading: Heading,
 ) -> Block? {
   require stamps.size == n, lines.size == n
-  claim if result is some(block) { block.is_of(stamps, lines, timer, last_lines, heading) }
+  claim if result is some(block) {
+    block.is_of(stamps, lines, timer, longest_gap, last_lines, heading)
+  }
 
-  if not are_close<n>(stamps, timer) { return none }
+  if not are_close<n>(stamps, timer, u32(min(timer.mask / u32(n), longest_gap))) { return none }
 
   var after = [Lines(0); n], before = [Lines(0); n], moved = [Move(0); n]
   for k in 0..n { after[k] = lines[k] }
@@ -106,42 +112,28 @@ inline fn Block.of_steps(forward: u64, back: u64, heading: Heading) -> Block {
   Block { forward, back, edges: (forward | back) & ~(forward ^ follows_forward) }
 }
 
-// Whether each sample comes less than 1/n of a period after the one before it.
-inline fn are_close<n>(stamps: [u32], timer: Timer) -> Bool {
+// Whether each sample comes at most this many ticks after the one before it.
+inline fn are_close<n>(stamps: [u32], timer: Timer, most: u32) -> Bool {
   require stamps.size == n
   claim if result {
-    every k in 0..n {
-      gap_before(k, stamps, timer) & timer.mask <= timer.mask / u32(n)
-    }
+    every k in 0..n { gap_before(k, stamps, timer) & timer.mask <= most }
   }
 
   var first = [u32(0); 16], gaps = [u32(0); 16]
   for k in 0..16 { first[k] = stamps[k] }
   for k in 0..16 {
-    gaps[k] = first[k] -% if k == 0 { u32.wrap(timer.count) } else { first[k - 1] }
+    gaps[k] = (first[k] -% if k == 0 { u32.wrap(timer.count) } else { first[k - 1] }) & timer.mask
   }
 
-  high_bits = timer.mask & ~(timer.mask / u32(n))
   for row in 1..n / 16 {
-    invariant every i in 0..row * 16 {
-      if gaps[i % 16] & high_bits == 0 { gap_before(i, stamps, timer) & high_bits == 0 }
-    }
+    invariant every i in 0..row * 16 { gap_before(i, stamps, timer) & timer.mask <= gaps[i % 16] }
 
-    spec earlier = gaps
-    for k in 0..16 { gaps[k] |= stamps[row * 16 + k] -% stamps[row * 16 + k - 1] }
-
-    prove every i in 0..16 {
-      if gaps[i] & high_bits == 0 {
-        earlier[i] & high_bits == 0 and gap_before(row * 16 + i, stamps, timer) & high_bits == 0
-      }
+    for k in 0..16 {
+      gaps[k] = max(gaps[k], (stamps[row * 16 + k] -% stamps[row * 16 + k - 1]) & timer.mask)
     }
   }
 
-  prove every gap: u32 {
-    if gap & high_bits == 0 { gap & timer.mask <= timer.mask / u32(n) }
-  }
-
-  bitmask_x16(k => (gaps[k] & high_bits) != 0) == 0
+  bitmask_x16(k => gaps[k] > most) == 0
 }
 
 inline fn bitmask<n>(is_set: fn(Size) -> Bool) -> u64 {

@@ -62,7 +62,7 @@ pub type Speedometer {
   pub readonly heading: Step = :still,
   pub readonly last_edge_at: Ticks = 0,
 
-  // False if a stop or an illegal step has spoiled the gap that began at the last edge.
+  // False if a stop, an illegal step or a lapse has spoiled the gap that began at the last edge.
   pub readonly is_gap_sound: Bool = false,
   pub readonly span: Span = Span {},
 }
@@ -162,6 +162,18 @@ pub fn Speedometer.push(edit self, now: Ticks, step: Step) -> Measurement? {
   }
 
   reading
+}
+
+// Takes the sample after a lapse. There's no telling when its step happened, so that neither ends a
+// sound gap nor begins one.
+pub fn Speedometer.push_after_lapse(edit self, now: Ticks, step: Step) -> Measurement? {
+  require now >= @last_edge_at
+  claim identical((@model(), result), (old self).model().after_lapse(now, step))
+
+  @is_gap_sound = false
+  stop = @push(now, step)
+  @is_gap_sound = false
+  stop
 }
 
 // If the gap is sound, a new edge before this time does nothing but lengthen the span.

@@ -1,8 +1,8 @@
 // Picks out the few samples that the speedometer has to see.
 //
-// Between two readings, a step that isn't illegal only changes the heading, or the time of the last
-// new edge. The watch keeps those two, with no branch on the step, since nothing could predict one.
-// It needn't count the edges, because the position and the heading say which was crossed last.
+// Between two readings, an ordinary step only changes the heading, or the time of the last new
+// edge. The watch keeps those two, with no branch on the step, since nothing could predict one. It
+// needn't count the edges, because the position and the heading say which was crossed last.
 //
 // Its times are the timer's counts. It may pick out a sample for nothing, but mustn't miss one.
 
@@ -69,10 +69,11 @@ pub data PickedOut {}
 
 // Takes a sample that the speedometer needn't see, or else fails and changes nothing. The compiler
 // takes a failure to be rare, so it keeps a caller's loop in registers. With a Bool, it doesn't.
-pub inline fn Watch.let_pass(edit self, count: u64, moved: Move) fails PickedOut {
+pub inline fn Watch.let_pass(edit self, count: u64, moved: Move, is_after_lapse: Bool)
+    fails PickedOut {
   edge_count = if moved == @heading { count } else { u64(@edge_count) }
   heading = if moved != 0 { moved } else { @heading }
-  if moved == illegal_move { fail PickedOut {} }
+  if moved == illegal_move or is_after_lapse { fail PickedOut {} }
 
   // Until something is due, one comparison does for both.
   if count >= u64(@due_count) and (count >= u64(@stop_count) or moved == @heading) {

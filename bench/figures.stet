@@ -8,7 +8,12 @@ import flywheel { Settings }
 import flywheel/monitor { Monitor, Rowed, Setup, Update }
 import flywheel/simulator { Batch, Effort, Simulator, gentle, sprint, steady }
 
-const settings = Settings { counts_per_turn: 256, timer_hertz: 1_000_000, timer_bits: 16 }
+const settings = Settings {
+  counts_per_turn: 256,
+  timer_hertz: 1_000_000,
+  timer_bits: 16,
+  sample_period: 36us,
+}
 
 // Twenty minutes, at the end of which the wheel has stopped.
 const rest = Effort { torque: 0.0, drive: 0s, recovery: 109s }

@@ -5,7 +5,12 @@ import flywheel/monitor { Monitor, Rowed, Setup, Summary }
 import flywheel/simulator { Batch, Simulator, gentle, sprint, steady }
 
 // A 64-line encoder, stamped by a 16-bit timer that wraps fifteen times a second.
-const settings = Settings { counts_per_turn: 256, timer_hertz: 1_000_000, timer_bits: 16 }
+const settings = Settings {
+  counts_per_turn: 256,
+  timer_hertz: 1_000_000,
+  timer_bits: 16,
+  sample_period: 36us,
+}
 
 // The starting factor is a poor guess, and the splits are short enough for this piece to have one.
 const setup = Setup { inertia: 0.1, drag_factor: 100.0, split_length: 100.0 }
@@ -36,6 +41,7 @@ fn follow(edit monitor: Monitor, batch: Batch) {
   monitor.feed(batch.stamps, batch.lines, (_, update) => {
     report = update.report
     if report.step == :illegal { Console.print("illegal step") }
+    if report.is_after_lapse { Console.print("lapse") }
     reading = report.reading else return
     if reading.mode != mode {
       show(reading.at, "{reading.mode} at {reading.rpm.to_fixed(1)} rpm")

@@ -94,7 +94,7 @@ pub proof fn block_has_samples(
   require run.has(start, stamps, lines), stamps.size == short_block or stamps.size == long_block
   require timer.is_same_as(run.timer), timer.now() == run.time(start)
   require run.track(start).heading == step_for(heading), block.edges == 0 or heading is -1 | 1
-  require block.is_of(stamps, lines, timer, run.track(start).lines, heading)
+  require block.is_of(stamps, lines, timer, run.start.longest_gap, run.track(start).lines, heading)
   claim has_samples(block, run, start, 0, stamps.size)
 
   spec size = stamps.size

@@ -39,11 +39,10 @@ proof fn sample_is_in_run(driver: Driver, report: Report, run: Run, index: Int) 
     run.after(index).sample(run.time(index + 1), run.lines_at(index)),
   )
 
-  spec is_news = report.step == :illegal or report.reading is not none
   claim driver.is_at(run, index + 1) and report.step == run.step(index)
   claim identical(
     run.news(index + 1),
-    if is_news { run.news(index) + [News { index, report }] } else { run.news(index) },
+    if is_news(report) { run.news(index) + [News { index, report }] } else { run.news(index) },
   )
 }
 
@@ -61,11 +60,10 @@ internal proof fn sample_is_next(
     before.model().sample(driver.timer.now(), run.lines_at(index)),
   )
 
-  spec is_news = report.step == :illegal or report.reading is not none
   claim driver.is_at(run, index + 1)
   claim identical(
     run.news(index + 1),
-    if is_news { run.news(index) + [News { index, report }] } else { run.news(index) },
+    if is_news(report) { run.news(index) + [News { index, report }] } else { run.news(index) },
   )
 
   sample_is_in_run(driver, report, run, index)
@@ -82,7 +80,9 @@ proof fn block_begins(
 ) {
   require driver.is_at(run, start), run.has(start, stamps, lines)
   require stamps.size == short_block or stamps.size == long_block
-  require block.is_of(stamps, lines, driver.timer, driver.decoder.lines, driver.watch.heading)
+  require block.is_of(
+    stamps, lines, driver.timer, driver.longest_gap, driver.decoder.lines, driver.watch.heading,
+  )
   require end == driver.timer.count_at(stamps[stamps.size - 1]), end < driver.watch.stop_count
   require block.edges == 0 or driver.speedometer.is_gap_sound
   claim driver.is_within(block, run, start, 0, stamps.size, end)

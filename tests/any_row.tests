@@ -15,7 +15,7 @@ const setup = Setup { inertia: 0.1, drag_factor: 900.0, split_length: 100.0 }
 data Signal { settings: Settings, stamps: List<u32>, lines: List<Lines>, finishes: List<Bool> }
 
 // Four samples in each millisecond of pulls, nudges, coasting, steady turning, halts and reversals,
-// with chatter and illegal steps. At the end, the wheel stops. Each signal is tried with no
+// with chatter, illegal steps and lapses. At the end, the wheel stops. Each signal is tried with no
 // finishes, and with some at any moment.
 fn any_signal(seed: Int) -> Signal {
   var rng = random.new(seed)
@@ -23,6 +23,7 @@ fn any_signal(seed: Int) -> Signal {
     counts_per_turn: 24,
     timer_hertz: [1000, 100_000][rng.below(2)],
     timer_bits: 16,
+    sample_period: 250us,
     stop_after: [500ms, 500ms, 7s][rng.below(3)],
     window: [10ms, 100ms][rng.below(2)],
     plateau: [300ms, 300ms, 8s][rng.below(3)],
@@ -44,9 +45,16 @@ fn any_signal(seed: Int) -> Signal {
 
   counts.grow_by(28_004, counts[counts.size - 1])
   finish_chance = each(0.0, [0.00003, 0.0001, 0.001][rng.below(3)])
+  lapse_chance = [0.0, 0.0001][rng.below(2)]
+  var stamps = List<u32>(), periods = 0
+  for _ in counts {
+    periods += if rng.chance(lapse_chance) { rng.between(2, 100) } else { 1 }
+    stamps.push(u32(periods * settings.timer_hertz / 4000 % 65_536))
+  }
+
   Signal {
     settings,
-    stamps: List.filled_by(counts.size, i => u32((i + 1) * settings.timer_hertz / 4000 % 65_536)),
+    stamps,
     lines: counts.map(count => cycle[count.floor_mod(4)]),
     finishes: counts.map(_ => rng.chance(finish_chance)),
   }
@@ -238,7 +246,8 @@ test "any buffers give the updates that pushing does, even if the receiver fails
 
     for i in at..end {
       update = pushed.push(signal.stamps[i], signal.lines[i])
-      is_news = update.report.step == :illegal or update.report.reading is not none
+      report = update.report
+      is_news = report.step == :illegal or report.is_after_lapse or report.reading is not none
       if is_news { wanted.push((i, update)) }
     }
 

@@ -25,14 +25,16 @@ fn Trio.compare(edit self, stamps: [u32], lines: [Lines]) {
     report = @plain.push(stamp, lines[at])
     expect @pushed.push(stamp, lines[at]) == report
     expect @pushed.position() == @plain.position and @pushed.elapsed() == @plain.elapsed()
-    if report.step == :illegal or report.reading is not none { wanted.push((at, report)) }
+    if report.step == :illegal or report.is_after_lapse or report.reading is not none {
+      wanted.push((at, report))
+    }
   }
 
   expect got == wanted
   expect @fed == @pushed
   expect @fed.illegal_steps() == @plain.illegal_steps and @fed.stroke_count() == @plain.stroke_count
   expect @fed.rpm() == @plain.rpm and @fed.smoothed_rpm() == @plain.smoothed_rpm
-  expect @fed.mode() == @plain.mode
+  expect @fed.mode() == @plain.mode and @fed.lapses() == @plain.lapses
 }
 
 test "feeding and pushing match the plain driver on a simulated row" {
@@ -60,7 +62,7 @@ test "feeding and pushing match the plain driver on a simulated row" {
 fn any_finer(edit rng: random.Rng) -> Int { [0, 8][rng.below(2)] }
 
 // Each buffer has its own pace and its own mix of steps, so that over a run there are silences,
-// sprints both ways, chatter, illegal steps, stalled timers and whole periods within a block.
+// sprints both ways, chatter, illegal steps, lapses, stalled timers and whole periods in a block.
 test "feeding and pushing match the plain driver on any signal" (seed: Int, timer_bits: TimerBits) {
   var rng = random.new(seed)
   finer = any_finer(edit rng)
@@ -68,6 +70,7 @@ test "feeding and pushing match the plain driver on any signal" (seed: Int, time
     counts_per_turn: 60,
     timer_hertz: 1000 << finer,
     timer_bits,
+    sample_period: each(none, some(rng.between(1, 5) * 490us)),
     count_from_rpm: 100.0,
     time_from_rpm: 50.0,
     window: rng.between(1, 400) * 1ms,
@@ -111,6 +114,7 @@ test "feeding and pushing match the plain driver with any time limits" (seed: In
     counts_per_turn: 60,
     timer_hertz: [1000, 1000, 1 << 40][rng.below(3)] << finer,
     timer_bits: min([7, 8, 16, 32][rng.below(4)] + finer, 32),
+    sample_period: each(none, some(1500us)),
     count_from_rpm: 200.0,
     time_from_rpm: 100.0,
     window: limits[rng.below(limits.size)],

@@ -2,8 +2,8 @@
 
 import random
 
-import flywheel { Driver, Settings }
-import flywheel/simulator { Effort, Simulator, gentle, sprint, steady }
+import flywheel { Driver, Lines, Report, Settings, Step }
+import flywheel/simulator { Effort, Machine, Simulator, gentle, sprint, steady }
 
 import ./session { Session, hardware, is_within, usual }
 
@@ -15,8 +15,10 @@ test "a buffer that's lost after the finish adds nothing" {
   expect is_within(1.0, totals.metres, 87.5) and (totals.time - 24.9s).abs() <= 0.1s
 
   session.coast(1s)
-  session.to_lose = each(256, 1024, 2048)
+  lost = each(0, 256, 1024, 2048)
+  session.to_lose = lost
   session.coast(19s)
+  expect session.monitor.driver.lapses() == Int(lost > 0)
   expect session.monitor.driver.stroke_count() == 10 and session.monitor.totals() == totals
 }
 
@@ -28,8 +30,56 @@ test "a buffer that's lost in a recovery doesn't split the stroke" {
   session.coast(1s)
   _ = session.finish()
   expect session.monitor.driver.stroke_count() == 10 and session.summaries.size == 10
-  expect 9.6 <= session.summaries[9].rowed.metres <= 10.3
+  expect session.monitor.driver.lapses() == 1 and 9.6 <= session.summaries[9].rowed.metres <= 10.3
   expect session.summaries[4..].all(summary => is_within(2.0, summary.drag_factor, 131.6))
+}
+
+test "no factor is measured across a lapse" {
+  var session = Session()
+  session.row(steady, 9)
+  session.row(Effort { ..steady, recovery: 0s })
+  lost = each(1, 2)  // One lost sample isn't a lapse.
+  for _ in 0..5 {
+    session.to_lose = lost
+    session.coast(0.4s)
+  }
+
+  expect session.finish()?.is_measured == (lost == 1)
+}
+
+test "a lapse is reported once, at the sample after it, and the position follows the lines" {
+  (timer_hertz, period, longest) = each((1_000_000, 36, 72), (1000, 0, 1))
+  (lines, step, position) =
+    each((0b00, Step.still, 0), (0b10, Step.forward, 1), (0b11, Step.illegal, 0))
+  at = each(0, 31, 40, 99)
+  gap = each(longest, longest + 1)
+  stamps = List.filled_by(100, i => u32(i * period + if i < at { period } else { gap }))
+  var driver = Driver(Settings { ..usual, timer_hertz }, 0, 0b00), told = List<(Size, Report)>()
+  driver.feed(
+    stamps,
+    List.filled_by(100, i => Lines(if i < at { 0 } else { lines })),
+    (i, report) => { told.push((i, report)) },
+  )
+
+  is_after_lapse = gap > longest
+  is_news = is_after_lapse or step == :illegal
+  expect told == if is_news { [(at, Report { step, is_after_lapse })] } else { [] }
+  expect driver.lapses() == Int(is_after_lapse) and driver.position() == position
+}
+
+test "even sampling is never a lapse, with any timer" (seed: Int) {
+  var rng = random.new(seed)
+  timer_hertz = rng.between(1, 1 << rng.below(31))
+  sample_period = rng.between(1, 1 << rng.below(13)) * 1us
+  settings = Settings { ..usual, timer_hertz, timer_bits: rng.between(1, 32), sample_period }
+  var wheel = Simulator(settings, Machine { sample_period }), driver = Driver(settings, 0, 0b00)
+  wheel.coast(sample_period * 5000, batch => driver.feed(batch.stamps, batch.lines, (_, _) => {}))
+  expect driver.lapses() == 0
+}
+
+test "with no sample period, no gap is a lapse" {
+  var driver = Driver(Settings { ..usual, timer_bits: 32, sample_period: none }, 0, 0b00)
+  expect not driver.push(0xffff_ffff, 0b00).is_after_lapse and driver.lapses() == 0
 }
 
 // Any batch may lose its first samples, from 3 ms of them up to all but its last.
@@ -47,7 +97,7 @@ test "whatever samples are lost, each speed is one that the wheel had, and each 
   before = driver.stroke_count()
 
   // The wheel's speeds in the last second, which is longer than any reading takes.
-  var rpms = List.filled(30, wheel.rpm())
+  var rpms = List.filled(30, wheel.rpm()), lapses = 0
   for next in [effort, effort, effort, Effort { torque: 0.0, drive: 0s, recovery: 4s }] {
     wheel.row(next, batch => {
       size = batch.stamps.size
@@ -55,9 +105,14 @@ test "whatever samples are lost, each speed is one that the wheel had, and each 
       (slowest, fastest) = (rpms.min() else 0.0, rpms.max() else 0.0)
       lost = if rng.chance(0.03) { min(rng.between(84, 1024), size - 1) } else { 0 }
       driver.feed(batch.stamps[lost..], batch.lines[lost..], (_, report) => {
-        if report.reading is some(reading) {
-          expect slowest * 0.99 <= reading.rpm <= fastest * 1.01
-        }
+        if report.is_after_lapse { lapses += 1 }
+        reading = report.reading else return
+
+        // Lapses cut a reading into pieces, each of which can be out by a sample and a tick. One
+        // may also begin at a bounce, 0.2 of a count late. A reading is at least 4 counts and 6 ms.
+        counts = max(4.0, slowest / 60.0 * F64(counts_per_turn) * 0.006)
+        error = 0.006 + F64(replace(edit lapses, 0)) * (0.006 + 0.2 / counts)
+        expect slowest * (1.0 - error) <= reading.rpm <= fastest * (1.0 + error)
       })
     })
   }

@@ -13,6 +13,7 @@ pub data PlainDriver {
   now: Int = 0,
   position: Int = 0,
   illegal_steps: Int = 0,
+  lapses: Int = 0,
 
   heading: Step = :still,
   last_edge_at: Int = 0,
@@ -32,10 +33,17 @@ pub data PlainDriver {
 }
 
 pub fn PlainDriver.push(edit self, stamp: u32, lines: Lines) -> Report {
-  @now += (Int(stamp) - @stamp).floor_mod(1 << @settings.timer_bits)
+  gap = (Int(stamp) - @stamp).floor_mod(1 << @settings.timer_bits)
   step = step_between(@lines, lines)
-  (@stamp, @lines) = (stamp, lines)
+  (@now, @stamp, @lines) = (@now + gap, stamp, lines)
+  is_after_lapse = @settings.sample_period is some(period) and gap > @ticks_in(period + period)
+  if is_after_lapse { (@lapses, @is_gap_sound) = (@lapses + 1, false) }
+  report = @take_step(step)
+  if is_after_lapse { @is_gap_sound = false }
+  Report { ..report, is_after_lapse }
+}
 
+fn PlainDriver.take_step(edit self, step: Step) -> Report {
   var report = Report { step }
   if @now - @last_edge_at >= @ticks_in(@settings.stop_after) { report = @stop(step) }
   if step == :illegal {

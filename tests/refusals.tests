@@ -47,6 +47,7 @@ test "a time limit has to be positive, and only smoothing may take no time" {
   expect is_refused(() => Settings { ..good, window: time }) == (time != 1us)
   expect is_refused(() => Settings { ..good, stop_after: time }) == (time != 1us)
   expect is_refused(() => Settings { ..good, plateau: time }) == (time != 1us)
+  expect is_refused(() => Settings { ..good, sample_period: time }) == (time != 1us)
   expect is_refused(() => Settings { ..good, smoothing: time }) == (time == -1us)
 }
 

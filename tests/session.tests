@@ -8,6 +8,7 @@ pub const usual: Settings = Settings {
   counts_per_turn: 256,
   timer_hertz: 1_000_000,
   timer_bits: 16,
+  sample_period: 36us,
 }
 
 // The counts to a turn and the timers of README.md's tables.
@@ -30,7 +31,8 @@ pub fn Session.new(
   setup: Setup = gym,
   settings: Settings = usual,
 ) -> Session {
-  Session { wheel: Simulator(settings, machine), monitor: Monitor(settings, setup, 0, 0b00) }
+  sampled = Settings { ..settings, sample_period: machine.sample_period }
+  Session { wheel: Simulator(settings, machine), monitor: Monitor(sampled, setup, 0, 0b00) }
 }
 
 pub fn Session.row(edit self, effort: Effort, pulls: Int = 1) {
