@@ -2,9 +2,9 @@
 
 import random
 
-import flywheel { Lines, Settings }
+import flywheel { Driver, Lines, Settings }
 import flywheel/monitor { Monitor, Rowed, Summary }
-import flywheel/simulator { Effort, Machine, Simulator, steady }
+import flywheel/simulator { Effort, Machine, Simulator, gentle, sprint, steady }
 
 import ./session { gym, is_within, usual }
 
@@ -79,4 +79,79 @@ test "chatter at every edge adds no stroke to a row" {
   totals = rig.monitor.totals()
   expect rig.monitor.driver.stroke_count() == 20 and rig.summaries.size == 20
   expect is_within(1.0, totals.metres, 202.8) and (totals.time - 53.8s).abs() <= 0.5s
+}
+
+fn any_hardware(edit rng: random.Rng) -> Settings {
+  Settings {
+    ..usual,
+    counts_per_turn: 4 * rng.between(3, 3 << rng.below(5)),
+    timer_hertz: [1000, 32_768, 1_000_000, 1_000_000][rng.below(4)],
+  }
+}
+
+// Rows once the wheel is turning, since a first pull may be missed.
+fn Rig.expect_each_pull(edit self, effort: Effort) {
+  @row(effort, 2)
+  _ = @monitor.finish()
+  before = @monitor.driver.stroke_count()
+  @row(effort, 4)
+  _ = @monitor.finish()
+  totals = @monitor.totals()
+  @coast(4s)
+  expect @monitor.driver.stroke_count() == before + 4 and @monitor.totals() == totals
+}
+
+test "with any chatter, each pull is one stroke, and coasting adds nothing" (seed: Int) {
+  set_time_limit(120s)
+  var rng = random.new(seed)
+  chatter = Chatter {
+    before: min(rng.below(30), 20),
+    after: min(rng.below(30), 20),
+    hold: rng.between(1, 1 << rng.below(8)),
+  }
+
+  var rig = Rig(any_hardware(edit rng), chatter, seed)
+  rig.expect_each_pull([gentle, steady, sprint][rng.below(3)])
+}
+
+// The wheel turns for 3 s, and loses this fraction of its speed. Each edge comes as much of a count
+// late as the next of the offsets, which repeat. Then it stops, which would end any drive.
+fn strokes_unpulled(settings: Settings, rpm: F64, loss: F64, offsets: [F64]) -> Int {
+  period = settings.sample_period else 36us
+  (samples, per_second) = (3s / period, rpm / 60.0 * F64(settings.counts_per_turn))
+  var driver = Driver(settings, 0, 0b00), count = 0
+  for i in 1..samples + 0.6s / period {
+    seconds = (period * min(i, samples)).float_seconds()
+    angle = 0.5 + per_second * seconds * (1.0 - loss * seconds / 6.0)
+    if angle >= F64(count + 1) + offsets[count % offsets.size] { count += 1 }
+    stamp = (period * i).micros() * settings.timer_hertz / 1_000_000 % 65_536
+    _ = driver.push(u32(stamp), cycle[count % 4])
+  }
+
+  expect driver.mode() == :stopped
+  driver.stroke_count()
+}
+
+// Offsets of up to 0.2 either way, in runs of any length. They may repeat in each turn, as a
+// misplaced magnet's do.
+fn any_offsets(edit rng: random.Rng, counts_per_turn: Int) -> List<F64> {
+  (chance, is_extreme) = ([1.0, 0.25, 0.02][rng.below(3)], rng.chance(0.5))
+  var offset = 0.0
+  List.filled_by([counts_per_turn, 1001][rng.below(2)], _ => {
+    if rng.chance(chance) {
+      offset = if is_extreme { [-0.2, 0.2][rng.below(2)] } else { rng.float() * 0.4 - 0.2 }
+    }
+
+    offset
+  })
+}
+
+test "a wheel that nobody pulls makes no stroke, wherever within 0.2 of a count its edges are" (
+  seed: Int,
+) {
+  set_time_limit(120s)
+  var rng = random.new(seed)
+  settings = any_hardware(edit rng)
+  (rpm, loss) = (30.0 * (100.0).pow(rng.float()), [0.0, 0.0, 0.3][rng.below(3)])
+  expect strokes_unpulled(settings, rpm, loss, any_offsets(edit rng, settings.counts_per_turn)) == 0
 }
