@@ -6,7 +6,7 @@ import flywheel { Driver, Lines, Settings }
 import flywheel/monitor { Monitor, Rowed, Summary }
 import flywheel/simulator { Effort, Machine, Simulator, gentle, sprint, steady }
 
-import ./session { gym, is_within, usual }
+import ./session { Session, gym, is_within, usual }
 
 const cycle: [Lines; 4] = [0b00, 0b10, 0b11, 0b01]
 const coarse = Settings { ..usual, counts_per_turn: 12 }
@@ -154,4 +154,15 @@ test "a wheel that nobody pulls makes no stroke, wherever within 0.2 of a count 
   settings = any_hardware(edit rng)
   (rpm, loss) = (30.0 * (100.0).pow(rng.float()), [0.0, 0.0, 0.3][rng.below(3)])
   expect strokes_unpulled(settings, rpm, loss, any_offsets(edit rng, settings.counts_per_turn)) == 0
+}
+
+test "five samples for each count add no stroke to a row" {
+  var session = Session(Machine { sample_period: 1ms, chatter: 0.0 }, settings: coarse)
+  session.row(steady, 20)
+  _ = session.finish()
+  totals = session.monitor.totals()
+  session.coast(30s)
+  expect session.monitor.driver.stroke_count() == 20 and session.monitor.driver.lapses() == 0
+  expect session.monitor.totals() == totals
+  expect is_within(1.0, totals.metres, 190.0) and (totals.time - 49.5s).abs() <= 0.5s
 }
