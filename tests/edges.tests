@@ -166,3 +166,36 @@ test "five samples for each count add no stroke to a row" {
   expect session.monitor.totals() == totals
   expect is_within(1.0, totals.metres, 190.0) and (totals.time - 49.5s).abs() <= 0.5s
 }
+
+// The longest period that gives this many samples for each count.
+fn period_for(samples: F64, rpm: F64, settings: Settings) -> Duration {
+  micros = 60e6 / (rpm * F64(settings.counts_per_turn) * samples)
+  (micros.floor().to_int() else panic("the wheel is turning")) * 1us
+}
+
+test "a wheel that nobody pulls makes no stroke, however seldom it's sampled" (seed: Int) {
+  set_time_limit(120s)
+  var rng = random.new(seed)
+  hardware = any_hardware(edit rng)
+  (rpm, loss) = (100.0 * (30.0).pow(rng.float()), [0.0, 0.0, 0.3][rng.below(3)])
+
+  // With its edges out of place, a state may be only 0.6 of a count wide.
+  (offsets, fewest) = if rng.chance(0.5) {
+    (List.filled(1, 0.0), 1.0)
+  } else {
+    (any_offsets(edit rng, hardware.counts_per_turn), 1.0 / 0.6)
+  }
+
+  sample_period = period_for(fewest * (5.0).pow(rng.float()), rpm, hardware)
+  expect strokes_unpulled(Settings { ..hardware, sample_period }, rpm, loss, offsets) == 0
+}
+
+test "with two or more samples for each count at top speed, each pull is one stroke" (seed: Int) {
+  set_time_limit(120s)
+  var rng = random.new(seed)
+  hardware = any_hardware(edit rng)
+  (effort, top_rpm) = [(gentle, 300.0), (steady, 1250.0), (sprint, 2050.0)][rng.below(3)]
+  sample_period = min(period_for(2.0 * (5.0).pow(rng.float()), top_rpm, hardware), 2ms)
+  var rig = Rig(Settings { ..hardware, sample_period }, Chatter { before: 0, after: 0, hold: 1 })
+  rig.expect_each_pull(effort)
+}
