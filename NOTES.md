@@ -16,9 +16,11 @@
    that has gone silent reads zero.
 5. The driver doesn't dither between timing and counting. It changes only at the threshold for that
    direction.
-6. Every stroke is counted once, and a wheel that's steady or coasting makes none, with either line
-   early or late by up to 0.3 of a count and any timer from 1 kHz up, given the default tuning, a
-   sample every 36 us and no unsampled state.
+6. Each pull is one stroke, and a wheel that's steady or coasting makes none, within the limits in
+   README.md. Those take in either line early or late by up to 0.3 of a count, chatter or a misplaced
+   magnet within 0.2 of a count of an edge, a missed state, a lapse, and any timer from 1 kHz up,
+   given the default tuning and the sampling that it advises. On its hardware, allowing for those
+   loses no `gentle`, `steady` or `sprint` pull.
 7. An hour's rowing passes in seconds, in constant memory, with or without the monitor.
 8. A speed is the counts between two edges that the wheel really crossed, over the time between
    them. While the wheel turns one way with no illegal step or lapse, that's whole cycles of four
@@ -66,7 +68,8 @@
 - A stamp's bits above the timer's width are ignored.
 - A stroke runs from the lowest smoothed speed of one rise to its highest, whichever way the wheel
   turns. It's reported once the speed has fallen by a swing, has set no new peak for a plateau, or
-  has stopped.
+  has stopped. The readings jump about if one of the last 63 is more than a swing below both of its
+  neighbours. For that and for judging a rise or a fall, readings under 10 ms are joined.
 - A stroke from rest is measured from the first reading.
 - A stroke with illegal steps in it is reported like any other.
 - A pull that's too light to speed the wheel up by a swing isn't a stroke, and once a plateau has
@@ -76,9 +79,10 @@
   joined make no stroke unless together they speed the wheel up by a swing.
 - The simulator rounds each stroke or coast down to whole samples. It works out the speed once in 32
   samples, so its pulls are rough with samples over 5 ms apart, and one can be missed at 20 ms.
-- The monitor recognizes a stroke as soon as the smoothed speed has risen by a swing, which is before
-  the driver counts it. The metres from its catch up to that reading are the new stroke's, at the old
-  factor.
+- The monitor recognizes a stroke as soon as the smoothed speed has risen by a swing and noise can't
+  account for that, which is before the driver counts it. The metres from its catch up to that
+  reading are the new stroke's, at the old factor. A light pull on a coarse encoder may be recognized
+  up to a plateau after its peak, and the monitor then takes that reading for the peak.
 - A stroke that ends at the stop includes the `stop_after` of silence that showed it.
 - The metres come from the counts between one reading's edge and the next's, in either direction. So
   the counts that an illegal step missed add none. An illegal step during a rest is in no summary.

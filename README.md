@@ -38,8 +38,13 @@ fn main() {
 ```
 
 A sample is the timer's count, and the lines with A in bit 1 and B in bit 0 (`lines_of(a, b)`).
-Forward is 00, 10, 11, 01. Sample at least once for each count at top speed, and more often than the
-timer wraps, even while the wheel is still.
+Forward is 00, 10, 11, 01.
+
+**Sample at least twice for each count at top speed, at least every 2 ms, and more often than the
+timer wraps,** even while the wheel is still. For a sprint's 2,000 rpm, that's every 58 us with 256
+counts to a turn, and every 1.25 ms with 12. Give the period as `sample_period`. Without that, the
+driver assumes 40 us, and slower sampling can make strokes unless it has three samples for each count
+and no chatter.
 
 | Call | What it does |
 |-|-|
@@ -56,6 +61,14 @@ each setting, and strokes.stet what's measured of a stroke.
 Every speed covers at least 200 ticks of the timer, and whole cycles while the wheel turns one way
 with no illegal step. So the defaults need no retuning for a line that's up to 0.3 of a count early
 or late, or for any timer from 1 kHz up, given a sample every 36 us.
+
+### Strokes and noise
+On a coarse encoder, chatter or slow sampling moves a reading by far more than 10 rpm. So a rise
+only makes a stroke if **no steady or slowing wheel could have given the same edges**, with each seen
+up to 0.2 of a count early or late, and timed to within a sample and a tick. To tell, the driver
+compares the last stretch of readings with the one before it, at every length up to 31 readings. A
+fall only ends a drive on the same terms. If the readings jump about by more than 10 rpm, a drive may
+also stall for three times its `plateau` of 0.3 s before it's over.
 
 ### Lapses
 Set `sample_period` to how often you sample, or to the longest that you mean to wait if that varies.
@@ -192,6 +205,12 @@ the later it comes. These figures are for the default tuning and the default sim
 | A 0.4 s pull from rest can be missed up to about | 21 rpm | 31 rpm | 56 rpm | 119 rpm |
 | A 1.5 s pull from rest can be missed up to about | 14 rpm | 14 rpm | 22 rpm | 50 rpm |
 
+- **Chatter and misplaced magnets.** A steady or coasting wheel makes no stroke as long as each edge
+  is seen within 0.2 of a count of its place, whatever the cause. With 12 counts, that's 6 degrees.
+  A line that's always early or late by up to 0.3 of a count doesn't use any of that up. An edge
+  that's further out can make strokes, with no warning.
+- **A missed state or a lapse** makes no stroke by itself, with either uneven lines or such edges.
+  With both, or with several in a row on a coarse encoder, it can.
 - A stroke from rest is measured from the first reading, which is why a light one can be missed.
 - A catch may be placed one reading early or late. With a 1 kHz timer, that's 0.2 s or more.
 - A reading is a mean, so it lags a wheel that's speeding up. With 256 counts and a 1 MHz timer,

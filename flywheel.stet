@@ -357,7 +357,8 @@ inline fn Driver.report(edit self, step: Step, measurement: Measurement) -> Repo
   stroke = if reading.mode == :stopped {
     @detector.stop()
   } else {
-    @detector.push(Point { at: reading.at, rpm: reading.smoothed_rpm.abs(), position: @position() })
+    point = Point { at: reading.at, rpm: reading.smoothed_rpm.abs(), position: @position() }
+    @detector.push(point, measurement, @illegal_steps() + @lapses())
   }
 
   Report { step, reading, stroke }

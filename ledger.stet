@@ -20,7 +20,7 @@ pub data Mark { at: Duration = 0s, counts: Total = 0, illegal_steps: Total = 0, 
 pub type Trend =
   | stopped
   | lowest             // If a drive comes before the next of these, this is its catch.
-  | undecided          // The speed is above its lowest, but not by a swing.
+  | undecided          // The speed is above its lowest, but that isn't known to be a drive.
   | driving(Duration)  // with the time of the highest speed so far
 
 pub type Activity =
@@ -113,8 +113,10 @@ pub fn Ledger.add(edit self, mark: Mark, trend: Trend) -> Summary? {
   if trend is :driving(peak_at) {
     if @activity == :recovering { summary = @summarize(@next_start) }
     if @activity == :resting { @counted = @next_start.mark }
-    if @activity != :driving { @start = @next_start }
-    (@activity, @peak_at) = (:driving, peak_at)
+
+    // A drive may be recognized after its peak, and the recovery can only be followed from here.
+    if @activity != :driving { (@start, @peak_at) = (@next_start, mark.at) }
+    (@activity, @peak_at) = (:driving, max(@peak_at, peak_at))
   } else if @activity == :driving {
     @activity = :recovering
   }

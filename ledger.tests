@@ -59,6 +59,13 @@ test "a catch that's recognized just as the 6 s run out is the end" {
   expect book.at(9, :lowest) is none and book.at(10, :driving(10s)) == summary_of(1, 7, 5s)
 }
 
+test "a drive that's recognized after its peak has its recovery from then" {
+  var book = after_a_drive()
+  expect book.at(5, :lowest) is none and book.at(6, :undecided) is none
+  expect book.at(7, :driving(6s)) == summary_of(1, 3, 1s) and book.at(8, :driving(6s)) is none
+  expect book.at(9, :stopped) == summary_of(2, 4, 2s)
+}
+
 test "a drive that's still open 6 s after its peak ends there" {
   var book = after_a_drive()
   expect book.at(10, :driving(4s)) is none and book.at(11, :driving(4s)) is none

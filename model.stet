@@ -2,7 +2,8 @@
 //
 // The model takes every sample in full, and is given its true time, so it has no watch, no blocks
 // and no timer to wrap. The only code that it shares with the driver is `step_between`, `ticks_in`
-// and `duration_of`, whose claims say exactly what they return.
+// and `duration_of`, whose claims say exactly what they return, and the trail, which is only
+// tested.
 
 import ./flywheel { Reading, Report }
 import ./quadrature { Lines, Step, step_between }
@@ -10,6 +11,7 @@ import ./settings { Settings }
 import ./speed { Measurement, Mode, Tuning }
 import ./strokes { Phase, Point, Stroke }
 import ./timer { Hertz, duration_of, ticks_in }
+import ./trail { Trail }
 
 // The model's speedometer. Its span is the `counts` and `ticks` since the last reading.
 pub spec data Meter {
@@ -124,35 +126,67 @@ pub spec data Rower {
   phase: Phase = :stopped,
   strokes: Int = 0,
   last_catch_at: Duration? = none,
+  trail: Trail,
 }
 
 pub spec fn Rower.swing(self, rpm: F64) -> F64 { max(@swing_rpm, rpm * @swing_fraction) }
 
-pub spec fn Rower.seen_at(self, point: Point) -> (Rower, Stroke?) {
+// How long a drive may go without a new peak, given the smoothed speed now.
+pub spec fn Rower.longest_stall(self, rpm: F64) -> Duration {
+  if @trail.has_dip(@swing(rpm)) { @plateau * 3 } else { @plateau }
+}
+
+pub spec fn Rower.seen_at(
+  self,
+  point: Point,
+  measured: Measurement,
+  cuts: Int,
+) -> (Rower, Stroke?) {
+  var trail = @trail
+  trail.add(measured, narrow(cuts))
+  Rower { ..self, trail }.moved_to(point)
+}
+
+spec fn Rower.moved_to(self, point: Point) -> (Rower, Stroke?) {
   recovering = Rower { ..self, phase: :recovery(point, point) }
   match @phase {
     :stopped => (recovering, none)
     :recovery(lowest, _) if point.rpm <= lowest.rpm => (recovering, none)
-    :recovery(lowest, highest) if point.rpm > highest.rpm => {
-      is_swing = point.rpm > lowest.rpm + @swing(lowest.rpm)
-      phase: Phase = if is_swing { :drive(lowest, point) } else { :recovery(lowest, point) }
-      (Rower { ..self, phase }, none)
-    }
+    :recovery(lowest, highest) if point.rpm > highest.rpm => (@risen(lowest, point), none)
     :recovery(_, highest) if point.at - highest.at >= @plateau => (recovering, none)
-    :recovery(_, _) => (self, none)
+    :recovery(lowest, highest) => (@risen(lowest, highest), none)
     :drive(lowest, highest) if point.rpm > highest.rpm =>
       (Rower { ..self, phase: :drive(lowest, point) }, none)
     :drive(lowest, highest) => {
-      has_fallen = point.rpm < highest.rpm - @swing(highest.rpm)
-      if not has_fallen and point.at - highest.at < @plateau { return (self, none) }
+      has_fallen = point.rpm < highest.rpm - @swing(highest.rpm) and @trail.has_slowed()
+      if not has_fallen and point.at - highest.at < @longest_stall(point.rpm) {
+        return (self, none)
+      }
+
       counted = Rower { ..recovering, strokes: @strokes + 1, last_catch_at: lowest.at }
-      (counted, @stroke(lowest, highest))
+      (counted.restarted(), @stroke(lowest, highest))
     }
   }
 }
 
+spec fn Rower.risen(self, lowest: Point, highest: Point) -> Rower {
+  if highest.rpm > lowest.rpm + @swing(lowest.rpm) and @trail.has_sped_up() {
+    Rower { ..self, phase: :drive(lowest, highest) }.restarted()
+  } else {
+    Rower { ..self, phase: :recovery(lowest, highest) }
+  }
+}
+
+spec fn Rower.restarted(self) -> Rower {
+  var trail = @trail
+  trail.restart()
+  Rower { ..self, trail }
+}
+
 pub spec fn Rower.stopped(self) -> (Rower, Stroke?) {
-  resting = Rower { ..self, phase: :stopped, last_catch_at: none }
+  var trail = @trail
+  trail.clear()
+  resting = Rower { ..self, phase: :stopped, last_catch_at: none, trail }
   :drive(lowest, highest) = @phase else return (resting, none)
   (Rower { ..resting, strokes: @strokes + 1 }, @stroke(lowest, highest))
 }
@@ -212,6 +246,7 @@ pub spec fn Model.new(settings: Settings, lines: Lines) -> Model {
       swing_rpm: settings.swing_rpm,
       swing_fraction: settings.swing_fraction,
       plateau: settings.plateau,
+      trail: Trail(settings),
     },
   }
 }
@@ -240,6 +275,11 @@ pub spec fn Model.reported(self, step: Step, measured: Measurement?) -> (Model, 
   at = duration_of(narrow(max(@now, 0)), @hertz)
   reading = Reading { at, rpm: measurement.rpm, smoothed_rpm: average.rpm, mode: measurement.mode }
   point = Point { at, rpm: average.rpm.abs(), position: narrow(@position) }
-  (rower, stroke) = if reading.mode == :stopped { @rower.stopped() } else { @rower.seen_at(point) }
+  (rower, stroke) = if reading.mode == :stopped {
+    @rower.stopped()
+  } else {
+    @rower.seen_at(point, measurement, @illegal_steps + @lapses)
+  }
+
   (Model { ..self, average, rower }, Report { step, reading, stroke })
 }

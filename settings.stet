@@ -11,7 +11,7 @@ pub data Settings {
   timer_bits: TimerBits,
 
   // How often the lines are sampled. A gap of more than twice this, rounded up to a tick, is a
-  // lapse. If it isn't given, no gap is.
+  // lapse. If it isn't given, no gap is, and a sample is taken to see an edge up to 40 us late.
   sample_period: Duration? = none,
 
   // The driver starts counting at the first speed, and goes back to timing at the second.
@@ -29,7 +29,8 @@ pub data Settings {
 
   // A drive begins when the smoothed speed has risen by more than a swing, which is the larger of
   // these two. It ends when that has fallen by a swing, or has set no new peak for a plateau. A
-  // plateau ends a smaller rise too, which is then no part of any stroke.
+  // plateau ends a smaller rise too, which is then no part of any stroke. A rise or a fall only
+  // counts if it's more than chatter and the sampling could account for.
   swing_rpm: F64 = 10.0,
   swing_fraction: F64 = 0.01,
   plateau: Duration = 300ms,

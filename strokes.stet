@@ -1,11 +1,14 @@
 // Picks out strokes from the rise and fall of the smoothed speed.
 //
-// The speed falls during the recovery, is lowest at the catch, and rises through the drive.
+// The speed falls during the recovery, is lowest at the catch, and rises through the drive. A
+// rise or a fall only counts if the trail shows that the wheel really sped up or slowed.
 
 must only panic explicitly
 
 import ./model { Rower }
 import ./settings { Settings }
+import ./speed { Measurement }
+import ./trail { Trail }
 
 // A stroke is measured from its lowest speed to its highest.
 pub data Stroke {
@@ -26,7 +29,7 @@ pub fn Stroke.per_minute(self) -> F64? { 60.0 / (try @period).float_seconds() }
 // lines are wired.
 pub data Point { at: Duration, rpm: F64, position: Int }
 
-// The points are the ends of the latest rise. In the recovery, that's still too small for a drive.
+// The points are the ends of the latest rise. In the recovery, that isn't known to be a drive.
 pub type Phase =
   | stopped
   | recovery(lowest: Point, highest: Point)
@@ -39,6 +42,9 @@ pub type StrokeDetector {
   pub readonly phase: Phase = :stopped,
   pub readonly count: Int = 0,
   last_catch_at: Duration? = none,
+
+  // It's restarted as each drive begins and ends.
+  trail: Trail,
 }
   claim if @phase is :drive(lowest, highest) { highest.rpm > lowest.rpm + @swing(lowest) }
 
@@ -50,6 +56,7 @@ pub spec fn StrokeDetector.model(self) -> Rower {
     phase: @phase,
     strokes: @count,
     last_catch_at: @last_catch_at,
+    trail: @trail,
   }
 }
 
@@ -58,12 +65,14 @@ pub fn StrokeDetector.new(settings: Settings) -> StrokeDetector {
     swing_rpm: settings.swing_rpm,
     swing_fraction: settings.swing_fraction,
     plateau: settings.plateau,
+    trail: Trail(settings),
   }
 }
 
+// Takes a point, the speed that was measured there, and the illegal steps and lapses so far.
 // Returns a stroke as soon as its drive is seen to be over.
-pub fn StrokeDetector.push(edit self, point: Point) -> Stroke? {
-  claim identical((@model(), result), (old self).model().seen_at(point))
+pub fn StrokeDetector.push(edit self, point: Point, measured: Measurement, cuts: Int) -> Stroke? {
+  claim identical((@model(), result), (old self).model().seen_at(point, measured, cuts))
 
   // A stroke comes only from a drive, and ends that drive, so none is counted twice or dropped.
   claim (result is not none) == (old @phase is :drive(_, _) and @phase is not :drive(_, _))
@@ -76,24 +85,28 @@ pub fn StrokeDetector.push(edit self, point: Point) -> Stroke? {
     @phase is :recovery(now_lowest, _) and identical(now_lowest, point)
   }
 
+  @trail.add(measured, cuts)
   match @phase {
     :stopped => @phase = :recovery(point, point)
     :recovery(lowest, highest) => {
-      if point.rpm <= lowest.rpm {
+      peak = if point.rpm > highest.rpm { point } else { highest }
+
+      // After a plateau, that pull was too light for a stroke, and the next has a catch of its own.
+      if point.rpm <= lowest.rpm or point.at - peak.at >= @plateau {
         @phase = :recovery(point, point)
-      } else if point.rpm > highest.rpm {
-        is_drive = point.rpm > lowest.rpm + @swing(lowest)
-        @phase = if is_drive { :drive(lowest, point) } else { :recovery(lowest, point) }
-      } else if @is_plateau(highest, point) {
-        // That pull was too light for a stroke, and the next one has a catch of its own.
-        @phase = :recovery(point, point)
+      } else if peak.rpm > lowest.rpm + @swing(lowest) and @trail.has_sped_up() {
+        @phase = :drive(lowest, peak)
+        @trail.restart()
+      } else {
+        @phase = :recovery(lowest, peak)
       }
     }
     :drive(lowest, highest) => {
       if point.rpm > highest.rpm {
         @phase = :drive(lowest, point)
-      } else if point.rpm < highest.rpm - @swing(highest) or @is_plateau(highest, point) {
+      } else if @has_fallen(highest, point) or @is_plateau(highest, point) {
         @phase = :recovery(point, point)
+        @trail.restart()
         return @finish(lowest, highest)
       }
     }
@@ -111,16 +124,23 @@ pub fn StrokeDetector.stop(edit self) -> Stroke? {
 
   stroke = if @phase is :drive(lowest, highest) { some(@finish(lowest, highest)) } else { none }
   (@phase, @last_catch_at) = (:stopped, none)
+  @trail.clear()
   stroke
 }
 
 // The least change from a speed that isn't taken for noise.
 fn StrokeDetector.swing(self, from: Point) -> F64 { max(@swing_rpm, from.rpm * @swing_fraction) }
 
+fn StrokeDetector.has_fallen(self, highest: Point, point: Point) -> Bool {
+  point.rpm < highest.rpm - @swing(highest) and @trail.has_slowed()
+}
+
 // A slow wheel has so little drag that it may hardly fall before the next pull, so a pull also ends
-// when the speed has stopped rising for long enough.
+// when the speed has stopped rising for long enough. If the readings jump about, the highest may be
+// a spike, which a light pull takes longer to pass.
 fn StrokeDetector.is_plateau(self, highest: Point, point: Point) -> Bool {
-  point.at - highest.at >= @plateau
+  stalled = point.at - highest.at
+  stalled >= @plateau and (stalled >= @plateau * 3 or not @trail.has_dip(@swing(point)))
 }
 
 fn StrokeDetector.finish(edit self, lowest: Point, highest: Point) -> Stroke {

@@ -1,5 +1,5 @@
 fn detector() -> StrokeDetector {
-  StrokeDetector(Settings { counts_per_turn: 256, timer_hertz: 1000, timer_bits: 32 })
+  StrokeDetector(Settings { counts_per_turn: 256, timer_hertz: 1_000_000, timer_bits: 32 })
 }
 
 // The readings are 100 ms and 10 counts apart, and a speed of 0 is a stop.
@@ -7,7 +7,8 @@ fn strokes_in(rpms: [F64]) -> List<Stroke> {
   var strokes = List<Stroke>(), finder = detector()
   for i, rpm in rpms {
     point = Point { at: i * 100ms, rpm, position: i * 10 }
-    found = if rpm == 0.0 { finder.stop() } else { finder.push(point) }
+    measured = Measurement { rpm, ticks: 100_000, mode: :timing }
+    found = if rpm == 0.0 { finder.stop() } else { finder.push(point, measured, 0) }
     if found is some(stroke) { strokes.push(stroke) }
   }
 
@@ -64,4 +65,10 @@ test "a stop ends a drive, and the next stroke has no period" {
   strokes = strokes_in([5.0, 40.0, 0.0, 5.0, 40.0, 20.0])
   expect strokes.map(stroke => stroke.number) == [1, 2]
   expect strokes.all(stroke => stroke.period is none)
+}
+
+test "if the readings jump about, a drive may stall for three plateaus" {
+  jumpy = [100.0, 80.0, 100.0, 150.0]
+  expect swings_in(jumpy + List.filled(8, 149.0) + [200.0, 150.0]) == [(80.0, 200.0)]
+  expect swings_in(jumpy + List.filled(9, 149.0) + [200.0, 150.0]).size == 2
 }

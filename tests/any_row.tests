@@ -6,6 +6,7 @@ import random
 import flywheel { Driver, Lines, Settings, Stroke }
 import flywheel/monitor { Monitor, Rowed, Setup, Split, Summary, Update }
 
+import ./plain { PlainDriver }
 import ./session { expect_balance }
 
 const cycle: [Lines; 4] = [0b00, 0b10, 0b11, 0b01]
@@ -65,27 +66,30 @@ data Entry {
   at: Duration,
   rpm: F64,
   is_stop: Bool,
+  is_driving: Bool,
   counts: Int,
   illegal_steps: Int,
   is_finish: Bool = false,  // The rower finished before the next reading.
 }
 
-// What a driver by itself makes of a signal.
+// What the plain driver makes of a signal.
 data Log { entries: List<Entry> = [], strokes: List<Stroke> = [] }
 
 fn Log.new(signal: Signal) -> Log {
-  var log = Log {}, driver = Driver(signal.settings, 0, 0b00), edge = 0, last_edge = 0
+  var log = Log {}, edge = 0, last_edge = 0
+  var driver = PlainDriver { settings: signal.settings, stamp: 0, lines: 0b00 }
   for i, stamp in signal.stamps {
-    before = driver.position()
+    before = driver.position
     report = driver.push(stamp, signal.lines[i])
-    if driver.position() != before { edge = max(before, driver.position()) }
+    if driver.position != before { edge = max(before, driver.position) }
     if report.reading is some(reading) {
       log.entries.push(Entry {
         at: reading.at,
         rpm: reading.smoothed_rpm.abs(),
         is_stop: reading.mode == :stopped,
+        is_driving: driver.is_driving,
         counts: (edge - last_edge).abs(),
-        illegal_steps: driver.illegal_steps(),
+        illegal_steps: driver.illegal_steps,
       })
 
       last_edge = edge
@@ -108,22 +112,24 @@ data Extent { start: Int, known: Int, peak: Int, end: Int }
 fn Log.extents(self) -> List<Extent> {
   var extents = List<Extent>()
   for stroke in @strokes {
-    swing = max(10.0, stroke.catch_rpm * 0.01)
-    var start = @first(entry => entry.at == stroke.catch_at)
-    known = @first(entry => entry.at > stroke.catch_at and entry.rpm > stroke.catch_rpm + swing)
+    caught = @first(entry => entry.at == stroke.catch_at)
+    var start = caught
+    known = @first(entry => entry.at > stroke.catch_at and entry.is_driving)
     if extents.size > 0 {
       edit last = extents[extents.size - 1]
       if known <= last.end { last.end = start } else { start = max(start, last.end) }
     }
 
-    // If the rower finished during the drive, the peak is the highest speed up to then.
+    // If the rower finished during the drive, the peak is the highest speed up to then. It's no
+    // earlier than the stroke was recognized.
     finish = @entries[known..].find_where(entry => entry.is_finish).map(i => known + i)
     var peak = @first(entry => entry.at == stroke.catch_at + stroke.drive)
     if finish is some(cut) and cut < peak {
       peak =
-        known + (@entries[known..=cut].find_max_by(entry => entry.rpm) else panic("it has one"))
+        caught + (@entries[caught..=cut].find_max_by(entry => entry.rpm) else panic("it has one"))
     }
 
+    peak = max(peak, known)
     peak_at = @entries[peak].at
     end = @first(entry => entry.at > peak_at and (entry.is_stop or entry.at >= peak_at + 6s))
     extents.push(Extent { start, known, peak, end: min(end, finish else end) })

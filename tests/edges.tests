@@ -6,7 +6,7 @@ import flywheel { Driver, Lines, Settings }
 import flywheel/monitor { Monitor, Rowed, Summary }
 import flywheel/simulator { Effort, Machine, Simulator, gentle, sprint, steady }
 
-import ./session { Session, gym, is_within, usual }
+import ./session { Session, gym, hardware, is_within, usual }
 
 const cycle: [Lines; 4] = [0b00, 0b10, 0b11, 0b01]
 const coarse = Settings { ..usual, counts_per_turn: 12 }
@@ -114,9 +114,18 @@ test "with any chatter, each pull is one stroke, and coasting adds nothing" (see
   rig.expect_each_pull([gentle, steady, sprint][rng.below(3)])
 }
 
+// A state that the lines pass through unseen, or a run of samples that's lost.
+type Hidden = nothing | state(Int) | samples(Int, Int)
+
 // The wheel turns for 3 s, and loses this fraction of its speed. Each edge comes as much of a count
 // late as the next of the offsets, which repeat. Then it stops, which would end any drive.
-fn strokes_unpulled(settings: Settings, rpm: F64, loss: F64, offsets: [F64]) -> Int {
+fn strokes_unpulled(
+  settings: Settings,
+  rpm: F64,
+  loss: F64,
+  offsets: [F64],
+  hidden: Hidden = :nothing,
+) -> Int {
   period = settings.sample_period else 36us
   (samples, per_second) = (3s / period, rpm / 60.0 * F64(settings.counts_per_turn))
   var driver = Driver(settings, 0, 0b00), count = 0
@@ -125,7 +134,8 @@ fn strokes_unpulled(settings: Settings, rpm: F64, loss: F64, offsets: [F64]) -> 
     angle = 0.5 + per_second * seconds * (1.0 - loss * seconds / 6.0)
     if angle >= F64(count + 1) + offsets[count % offsets.size] { count += 1 }
     stamp = (period * i).micros() * settings.timer_hertz / 1_000_000 % 65_536
-    _ = driver.push(u32(stamp), cycle[count % 4])
+    if hidden is :samples(from, to) and from <= i < to { continue }
+    _ = driver.push(u32(stamp), cycle[(count - Int(hidden == :state(count))) % 4])
   }
 
   expect driver.mode() == :stopped
@@ -156,6 +166,51 @@ test "a wheel that nobody pulls makes no stroke, wherever within 0.2 of a count 
   expect strokes_unpulled(settings, rpm, loss, any_offsets(edit rng, settings.counts_per_turn)) == 0
 }
 
+test "a missed state or a lapse makes no stroke, with uneven lines or misplaced edges" (seed: Int) {
+  set_time_limit(120s)
+  var rng = random.new(seed)
+  settings = any_hardware(edit rng)
+  (rpm, loss) = (30.0 * (100.0).pow(rng.float()), [0.0, 0.0, 0.3][rng.below(3)])
+  counts_per_second =
+    (rpm / 60.0 * F64(settings.counts_per_turn)).to_int() else panic("it's finite")
+  from = rng.below(50_000)
+  hidden: Hidden = if rng.chance(0.5) {
+    :state(rng.between(1, counts_per_second * 2))
+  } else {
+    :samples(from, from + rng.between(60, 1800))
+  }
+
+  uneven = List.filled_by(2, _ => [-0.3, 0.0, 0.3][rng.below(3)])
+  offsets = if rng.chance(0.5) { uneven } else { any_offsets(edit rng, settings.counts_per_turn) }
+  expect strokes_unpulled(settings, rpm, loss, offsets, hidden) == 0
+}
+
+test "a lapse in the second reading of a spinning wheel makes no stroke" {
+  expect strokes_unpulled(coarse, 432.06, 0.0, [0.0, 0.3], :samples(4243, 4691)) == 0
+}
+
+// At about 450 rpm, a gentle pull barely beats the drag. On a coarse encoder, it then shows little
+// more than misplaced edges could.
+test "a gentle pull that only just makes a swing is a stroke" (seed: Int) {
+  set_time_limit(120s)
+  var rng = random.new(seed)
+  (counts_per_turn, timer_hertz) = hardware[rng.below(hardware.size)]
+  settings = Settings { ..usual, counts_per_turn, timer_hertz }
+  var wheel = Simulator(settings), driver = Driver(settings, 0, 0b00)
+  push = Effort { torque: 17.0, drive: 0.55s, recovery: rng.between(2000, 3200) * 1ms }
+  wheel.row(push, batch => driver.feed(batch.stamps, batch.lines, (_, _) => {}))
+
+  var lowest = driver.smoothed_rpm(), rise = 0.0
+  wheel.row(gentle, batch => {
+    driver.feed(batch.stamps, batch.lines, (_, report) => {
+      rpm = report.reading?.smoothed_rpm else return
+      (lowest, rise) = (min(lowest, rpm), max(rise, rpm - lowest))
+    })
+  })
+
+  expect 2.0 < rise < 20.0 and driver.stroke_count() == 1 + Int(rise > 10.0)
+}
+
 test "five samples for each count add no stroke to a row" {
   var session = Session(Machine { sample_period: 1ms, chatter: 0.0 }, settings: coarse)
   session.row(steady, 20)
@@ -176,26 +231,26 @@ fn period_for(samples: F64, rpm: F64, settings: Settings) -> Duration {
 test "a wheel that nobody pulls makes no stroke, however seldom it's sampled" (seed: Int) {
   set_time_limit(120s)
   var rng = random.new(seed)
-  hardware = any_hardware(edit rng)
+  chosen = any_hardware(edit rng)
   (rpm, loss) = (100.0 * (30.0).pow(rng.float()), [0.0, 0.0, 0.3][rng.below(3)])
 
   // With its edges out of place, a state may be only 0.6 of a count wide.
   (offsets, fewest) = if rng.chance(0.5) {
     (List.filled(1, 0.0), 1.0)
   } else {
-    (any_offsets(edit rng, hardware.counts_per_turn), 1.0 / 0.6)
+    (any_offsets(edit rng, chosen.counts_per_turn), 1.0 / 0.6)
   }
 
-  sample_period = period_for(fewest * (5.0).pow(rng.float()), rpm, hardware)
-  expect strokes_unpulled(Settings { ..hardware, sample_period }, rpm, loss, offsets) == 0
+  sample_period = period_for(fewest * (5.0).pow(rng.float()), rpm, chosen)
+  expect strokes_unpulled(Settings { ..chosen, sample_period }, rpm, loss, offsets) == 0
 }
 
 test "with two or more samples for each count at top speed, each pull is one stroke" (seed: Int) {
   set_time_limit(120s)
   var rng = random.new(seed)
-  hardware = any_hardware(edit rng)
+  chosen = any_hardware(edit rng)
   (effort, top_rpm) = [(gentle, 300.0), (steady, 1250.0), (sprint, 2050.0)][rng.below(3)]
-  sample_period = min(period_for(2.0 * (5.0).pow(rng.float()), top_rpm, hardware), 2ms)
-  var rig = Rig(Settings { ..hardware, sample_period }, Chatter { before: 0, after: 0, hold: 1 })
+  sample_period = min(period_for(2.0 * (5.0).pow(rng.float()), top_rpm, chosen), 2ms)
+  var rig = Rig(Settings { ..chosen, sample_period }, Chatter { before: 0, after: 0, hold: 1 })
   rig.expect_each_pull(effort)
 }

@@ -5,6 +5,8 @@
 import flywheel { Lines, Mode, Reading, Report, Settings, Step, Stroke }
 
 data Point { at: Duration, rpm: F64, position: Int }
+data Mark { ticks: Int = 0, turned: F64 = 0.0, cuts: Int = 0 }
+data Change { gain: F64, doubt: F64 }
 
 pub data PlainDriver {
   settings: Settings,
@@ -28,8 +30,14 @@ pub data PlainDriver {
 
   // The lowest and highest points of the latest rise, unless the wheel is stopped.
   rise: (Point, Point)? = none,
+  is_driving: Bool = false,
   last_catch_at: Duration? = none,
   stroke_count: Int = 0,
+
+  // The readings' ticks, and their speeds times their ticks, added up since the last stop. The
+  // first fresh mark is the one before the latest drive began or ended.
+  marks: List<Mark> = [Mark {}],
+  first_fresh: Int = 0,
 }
 
 pub fn PlainDriver.push(edit self, stamp: u32, lines: Lines) -> Report {
@@ -85,7 +93,8 @@ fn PlainDriver.stop(edit self, step: Step) -> Report {
 
   stroke = @end_drive()
   (@mode, @rpm, @smoothed_rpm, @memory) = (:stopped, 0.0, 0.0, 0)
-  (@rise, @last_catch_at) = (none, none)
+  (@rise, @last_catch_at, @first_fresh) = (none, none, 0)
+  @marks = [Mark { cuts: @marks[@marks.size - 1].cuts }]
   reading = Reading { at: @elapsed(), rpm: 0.0, smoothed_rpm: 0.0, mode: :stopped }
   Report { step, reading, stroke }
 }
@@ -111,6 +120,7 @@ fn PlainDriver.measure(edit self, step: Step) -> Report {
   @smoothed_rpm = @smoothed_rpm * (1.0 - weight) + rpm * weight
   @memory += min(@span_ticks, @ticks_in(@settings.smoothing) - @memory)
   @mode = if rpm.abs() <= @settings.time_from_rpm { :timing } else { mode }
+  @mark(rpm, @span_ticks)
   (@rpm, @span_counts, @span_ticks) = (rpm, 0, 0)
 
   reading = Reading { at: @elapsed(), rpm, smoothed_rpm: @smoothed_rpm, mode }
@@ -119,26 +129,72 @@ fn PlainDriver.measure(edit self, step: Step) -> Report {
 }
 
 fn PlainDriver.detect(edit self, point: Point) -> Stroke? {
-  (lowest, highest) = @rise else (point, point)
-  if point.rpm > highest.rpm {
-    @rise = (lowest, point)
+  (lowest, last_highest) = @rise else (point, point)
+  highest = if point.rpm > last_highest.rpm { point } else { last_highest }
+  @rise = (lowest, highest)
+  stalled = point.at - highest.at
+  if not @is_driving {
+    if point.rpm <= lowest.rpm or stalled >= @settings.plateau {
+      @rise = (point, point)
+    } else if highest.rpm > lowest.rpm + @swing(lowest)
+        and @changes(@first_fresh).any(change => change.gain > change.doubt) {
+      (@is_driving, @first_fresh) = (true, @marks.size - 2)
+    }
+
     return none
   }
 
-  has_fallen = if @is_drive(lowest, highest) {
-    point.rpm < highest.rpm - @swing(highest)
-  } else {
-    point.rpm <= lowest.rpm
-  }
-
-  if not has_fallen and point.at - highest.at < @settings.plateau { return none }
+  has_fallen = point.rpm < highest.rpm - @swing(highest)
+    and @changes(@first_fresh).any(change => -change.gain > change.doubt)
+  plateaus = if @has_dip(@swing(point)) { 3 } else { 1 }
+  if not has_fallen and stalled < @settings.plateau * plateaus { return none }
   stroke = @end_drive()
-  @rise = (point, point)
+  (@rise, @first_fresh) = ((point, point), @marks.size - 2)
   stroke
 }
 
-fn PlainDriver.is_drive(self, lowest: Point, highest: Point) -> Bool {
-  highest.rpm > lowest.rpm + @swing(lowest)
+fn PlainDriver.mark(edit self, rpm: F64, ticks: Int) {
+  last = @marks[@marks.size - 1]
+  if @marks.size > 1 and last.ticks - @marks[@marks.size - 2].ticks < @ticks_in(10ms) {
+    _ = @marks.pop()
+  }
+
+  turned = last.turned + rpm.abs() * F64(ticks)
+  @marks.push(Mark { ticks: last.ticks + ticks, turned, cuts: @illegal_steps + @lapses })
+}
+
+fn PlainDriver.rpm_between(self, from: Int, to: Int) -> F64 {
+  (@marks[to].turned - @marks[from].turned) / F64(@marks[to].ticks - @marks[from].ticks)
+}
+
+// Each way to cut some of the last 64 marks, from this one on, into two halves that end at the
+// last.
+fn PlainDriver.changes(self, first: Int) -> List<Change> {
+  last = @marks.size - 1
+  hertz = F64(@settings.timer_hertz)
+  blur = (@settings.sample_period else 40us).float_seconds() * hertz + 1.0
+  List.filled_by(min(last - first, 63) / 2, i => {
+    (start, middle) = (last - 2 * (i + 1), last - (i + 1))
+    (before, after) = (@rpm_between(start, middle), @rpm_between(middle, last))
+    doubt = [(start, middle), (middle, last)].sum(((from, to)) => {
+      counts = if @marks[to].cuts > @marks[from].cuts { 1.6 } else { 0.4 }
+      error = counts * 60.0 * hertz / F64(@settings.counts_per_turn) + max(before, after) * blur
+      error / F64(@marks[to].ticks - @marks[from].ticks)
+    })
+
+    Change { gain: after - before, doubt }
+  })
+}
+
+fn PlainDriver.has_dip(self, depth: F64) -> Bool {
+  for to in max(@marks.size - 62, 2)..@marks.size - 1 {
+    rpm = @rpm_between(to - 1, to)
+    if @rpm_between(to - 2, to - 1) - rpm > depth and @rpm_between(to, to + 1) - rpm > depth {
+      return true
+    }
+  }
+
+  false
 }
 
 fn PlainDriver.swing(self, from: Point) -> F64 {
@@ -147,7 +203,7 @@ fn PlainDriver.swing(self, from: Point) -> F64 {
 
 fn PlainDriver.end_drive(edit self) -> Stroke? {
   (lowest, highest) = try @rise
-  if not @is_drive(lowest, highest) { return none }
+  if not replace(edit @is_driving, false) { return none }
   period = replace(edit @last_catch_at, lowest.at).map(at => lowest.at - at)
   @stroke_count += 1
   Stroke {

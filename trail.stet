@@ -1,0 +1,128 @@
+// Remembers the wheel's latest movement, to tell a real change of speed from edges that are only
+// seen early or late.
+//
+// An edge may be seen anywhere within 0.2 of a count of its place, and is timed to within a sample
+// and a tick. On a coarse encoder, that can move a reading by much more than a swing. But it
+// doesn't add up from one reading to the next, so it's less and less of a longer stretch of them.
+
+must only panic explicitly
+
+import ./settings { Settings }
+import ./speed { Measurement }
+import ./timer { ticks_in }
+
+// How far apart in counts two edges' errors can be.
+const chatter_counts = 0.4
+
+// An illegal step or a lapse cuts a gap out of a reading, which then isn't whole cycles. With each
+// line 0.3 of a count out, it can be wrong by this many.
+const cut_counts = 1.2
+
+// What's assumed if the settings don't say.
+const usual_sample_period = 40us
+
+// Shorter readings are joined into slices of this long, so that a full trail covers over 0.6 s.
+const slice_time = 10ms
+const most_slices = 63
+
+type Slices = Int where 0 <= it <= most_slices
+
+// The totals of the readings up to the end of a slice. `turned` adds up each one's rpm times its
+// ticks, and `cuts` changes with each illegal step or lapse.
+type Mark { ticks: F64 = 0.0, turned: F64 = 0.0, cuts: Int = 0 }
+
+fn Mark.rpm_since(self, earlier: Mark) -> F64 {
+  (@turned - earlier.turned) / (@ticks - earlier.ticks)
+}
+
+// How much faster the wheel was in one stretch than in the one before it, and the most of that
+// which the edges' errors could account for. Both are in rpm.
+data Change { gain: F64, doubt: F64 }
+
+pub type Trail {
+  one_count: F64,  // in the units of `turned`
+  blur: F64,       // the ticks by which an edge's time can be out
+  slice_ticks: F64,
+
+  // A ring, in which the newest slice may still be growing.
+  marks: [Mark; most_slices + 1] = [Mark {}; most_slices + 1],
+  newest: Slices = 0,
+  size: Slices = 0,
+
+  // How many of the slices are from the last restart on.
+  fresh: Slices = 0,
+}
+
+pub fn Trail.new(settings: Settings) -> Trail {
+  hertz = F64(settings.timer_hertz)
+  Trail {
+    one_count: 60.0 * hertz / F64(settings.counts_per_turn),
+    blur: (settings.sample_period else usual_sample_period).float_seconds() * hertz + 1.0,
+    slice_ticks: F64(ticks_in(slice_time, settings.timer_hertz)),
+  }
+}
+
+// `cuts` is the total of illegal steps and lapses so far.
+pub fn Trail.add(edit self, reading: Measurement, cuts: Int) {
+  last = @mark(0)
+  if @size == 0 or last.ticks - @mark(1).ticks >= @slice_ticks {
+    @newest = (@newest + 1) % @marks.size
+    (@size, @fresh) = (min(@size + 1, most_slices), min(@fresh + 1, most_slices))
+  }
+
+  ticks = F64(reading.ticks)
+  @marks[@newest] = Mark {
+    ticks: last.ticks + ticks,
+    turned: last.turned + reading.rpm.abs() * ticks,
+    cuts,
+  }
+}
+
+// From now on, only this slice and later ones can show that the wheel has sped up or slowed.
+pub fn Trail.restart(edit self) { @fresh = min(@size, 1) }
+
+pub fn Trail.clear(edit self) {
+  (@marks[@newest], @size, @fresh) = (Mark { cuts: @mark(0).cuts }, 0, 0)
+}
+
+// Whether no steady or slowing wheel could have given the readings since the restart.
+pub fn Trail.has_sped_up(self) -> Bool { @shows(1.0) }
+
+pub fn Trail.has_slowed(self) -> Bool { @shows(-1.0) }
+
+fn Trail.shows(self, sign: F64) -> Bool {
+  for slices in 1..=@fresh / 2 {
+    change = @change(slices)
+    if sign * change.gain > change.doubt { return true }
+  }
+
+  false
+}
+
+// Whether a slice is slower than both of its neighbours by more than this.
+pub fn Trail.has_dip(self, rpm: F64) -> Bool {
+  for age in 1..@size - 1 {
+    if min(@rpm_in(age - 1), @rpm_in(age + 1)) - @rpm_in(age) > rpm { return true }
+  }
+
+  false
+}
+
+// Compares the newest slices with as many before them.
+fn Trail.change(self, slices: Slices) -> Change {
+  (start, middle, end) = (@mark(slices * 2), @mark(slices), @mark(0))
+  (before, after) = (middle.rpm_since(start), end.rpm_since(middle))
+  rpm = max(before, after)
+  Change { gain: after - before, doubt: @doubt(start, middle, rpm) + @doubt(middle, end, rpm) }
+}
+
+// The most that the speed between two marks can be out by, if the wheel is no faster than this.
+fn Trail.doubt(self, from: Mark, to: Mark, rpm: F64) -> F64 {
+  counts = if to.cuts == from.cuts { chatter_counts } else { chatter_counts + cut_counts }
+  (counts * @one_count + rpm * @blur) / (to.ticks - from.ticks)
+}
+
+// Here and below, the newest slice's age is 0.
+fn Trail.rpm_in(self, age: Slices) -> F64 { @mark(age).rpm_since(@mark(age + 1)) }
+
+fn Trail.mark(self, age: Size) -> Mark { @marks[(@newest - age).floor_mod(@marks.size)] }
