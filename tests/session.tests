@@ -1,6 +1,6 @@
 // A monitor on the simulator, for the tests of its figures.
 
-import flywheel { Settings }
+import flywheel { Settings, Stroke }
 import flywheel/monitor { Monitor, Setup, Split, Summary }
 import flywheel/simulator { Effort, Machine, Simulator }
 
@@ -19,6 +19,7 @@ pub const gym: Setup = Setup { inertia: 0.1 }
 pub data Session {
   wheel: Simulator,
   monitor: Monitor,
+  strokes: List<Stroke> = [],
   summaries: List<Summary> = [],
   splits: List<Split> = [],
 
@@ -41,6 +42,7 @@ pub fn Session.row(edit self, effort: Effort, pulls: Int = 1) {
       lost = min(@to_lose, batch.stamps.size)
       @to_lose -= lost
       @monitor.feed(batch.stamps[lost..], batch.lines[lost..], (_, update) => {
+        if update.report.stroke is some(stroke) { @strokes.push(stroke) }
         if update.summary is some(summary) { @summaries.push(summary) }
         for split in copy update.splits { @splits.push(split) }
       })
