@@ -1,9 +1,11 @@
 // Hard pulls from rest with short recoveries, in which the slow wheel hardly falls.
 
+import random
+
 import flywheel { Settings }
 import flywheel/simulator { Effort }
 
-import ./session { Session, is_within, usual }
+import ./session { Session, hardware, is_within, usual }
 
 fn on(counts_per_turn: Int, timer_hertz: Int) -> Session {
   Session(settings: Settings { ..usual, counts_per_turn, timer_hertz })
@@ -31,4 +33,37 @@ test "a pull that soon follows a finish has its own summary" {
   session.row(racing)
   session.coast(10s)
   expect session.summaries.size == 2 and is_within(10.0, session.monitor.totals().metres, 16.9)
+}
+
+// The pulls differ by up to half, so that each of them clearly beats the drag.
+test "hard pulls are a stroke each, with recoveries as short as the README allows" (seed: Int) {
+  set_time_limit(120s)
+  var rng = random.new(seed)
+  kind = rng.below(hardware.size)
+  (shortest_drive, shortest_recovery) = [(200, 350), (300, 600), (300, 600), (500, 700)][kind]
+  var session = on(hardware[kind].0, hardware[kind].1)
+  lightest = 8.5 * (2.5).pow(rng.float().powi(2))
+  for _ in 0..4 {
+    session.row(Effort {
+      torque: lightest * (1.0 + rng.float().powi(2) / 2.0),
+      drive: (shortest_drive + rng.below(1 << rng.below(11))) * 1ms,
+      recovery: (shortest_recovery + rng.below(1 << rng.below(10))) * 1ms,
+    })
+  }
+
+  session.coast(1s)
+  expect session.strokes.size == 4
+}
+
+test "no pull is two strokes, however long or light it is" (seed: Int) {
+  set_time_limit(120s)
+  var rng = random.new(seed)
+  (counts_per_turn, timer_hertz) = hardware[rng.below(hardware.size)]
+  var session = on(counts_per_turn, timer_hertz)
+  for _ in 0..4 {
+    before = session.strokes.size
+    torque = 0.2 * (100.0).pow(rng.float())
+    session.row(Effort { torque, drive: rng.between(200, 3000) * 1ms, recovery: 3s })
+    expect session.strokes.size <= before + 1
+  }
 }
