@@ -68,8 +68,12 @@
 - A stamp's bits above the timer's width are ignored.
 - A stroke runs from the lowest smoothed speed of one rise to its highest, whichever way the wheel
   turns. It's reported once the speed has fallen by a swing, has set no new peak for a plateau, or
-  has stopped. The readings jump about if one of the last 63 is more than a swing below both of its
-  neighbours. For that and for judging a rise or a fall, readings under 10 ms are joined.
+  has stopped, or at the reading after a hard drive has levelled off. A pull that has begun by then
+  has its catch there.
+- A drive only counts as hard if its gain is over three times what noise could account for. The 0.2 s
+  for that is two thirds of a `plateau`, and a drive can't level off if that's over 31 readings.
+- The readings jump about if one of the last 63 is more than a swing below both of its neighbours.
+  For that and for judging a rise, a fall or a level, readings under 10 ms are joined.
 - A stroke from rest is measured from the first reading.
 - A stroke with illegal steps in it is reported like any other.
 - A pull that's too light to speed the wheel up by a swing isn't a stroke, and once a plateau has

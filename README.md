@@ -70,6 +70,10 @@ compares the last stretch of readings with the one before it, at every length up
 fall only ends a drive on the same terms. If the readings jump about by more than 10 rpm, a drive may
 also stall for three times its `plateau` of 0.3 s before it's over.
 
+In a racing start, the wheel hardly slows between the pulls. So **a hard drive also ends when it
+levels off**: the last 0.2 s was once over 20 rpm faster than the 0.2 s before, and now isn't 5 rpm
+faster. Above 1,000 rpm, those are 2% and 0.5%. Limits, below, has the recovery that this needs.
+
 ### Lapses
 Set `sample_period` to how often you sample, or to the longest that you mean to wait if that varies.
 A *lapse* is a gap between two stamps of **more than twice that, rounded up to a whole tick**, as when
@@ -155,7 +159,7 @@ strokes' numbers, the splits and the drag factor carry on. For a fresh start, ma
   the drive ends, so until then its `stroke_count()` is one less than the summary's number.
 - **A pull that hasn't been recognized yet** isn't ended. It's the next stroke, and its coasting
   counts as usual, unless you finish again. Recognizing a `steady` pull takes about 0.2 s, or up to
-  0.5 s with a 1 kHz timer, and a `gentle` one takes up to about 1 s.
+  0.5 s with a 1 kHz timer, and a `gentle` one takes up to about 1.5 s.
 
 ### The drag factor
 It's a million times the inertia, times how fast 1/speed grows while the wheel coasts. That includes
@@ -202,8 +206,11 @@ the later it comes. These figures are for the default tuning and the default sim
 | Time between readings at 20 rpm | 47 ms | 234 ms | 375 ms | 1 s |
 | Time between readings at 1,000 rpm | 10 ms | 200 ms | 203 ms | 20 ms |
 | The first reading of a `steady` pull from rest comes at | 0.14 s | 0.29 s | 0.35 s | 0.48 s |
-| A 0.4 s pull from rest can be missed up to about | 21 rpm | 31 rpm | 56 rpm | 119 rpm |
-| A 1.5 s pull from rest can be missed up to about | 14 rpm | 14 rpm | 22 rpm | 50 rpm |
+| A 0.4 s pull from rest can be missed up to about | 21 rpm | 31 rpm | 56 rpm | 185 rpm |
+| A 1.5 s pull from rest can be missed up to about | 14 rpm | 14 rpm | 22 rpm | 51 rpm |
+| Once the wheel turns, a pull of 0.4 to 1.5 s can be missed if it gains under | 15 rpm or 1.5% | 35 rpm or 3.5% | 45 rpm or 4.5% | 25 rpm or 2.5% |
+| Pulls of 8.5 N m or more are a stroke each, with recoveries of at least | 0.35 s | 0.5 s | 0.5 s | 0.5 s |
+| and drives of at least | 0.2 s | 0.3 s | 0.3 s | 0.5 s |
 
 - **Chatter and misplaced magnets.** A steady or coasting wheel makes no stroke as long as each edge
   is seen within 0.2 of a count of its place, whatever the cause. With 12 counts, that's 6 degrees.
@@ -211,6 +218,9 @@ the later it comes. These figures are for the default tuning and the default sim
   that's further out can make strokes, with no warning.
 - **A missed state or a lapse** makes no stroke by itself, with either uneven lines or such edges.
   With both, or with several in a row on a coarse encoder, it can.
+- **A shorter recovery** may be taken for a dead spot, which makes two pulls one stroke. A dead spot
+  of 0.1 s or more may be taken for a recovery, and so may any in which the wheel loses a swing.
+  Lighter or shorter pulls may need a recovery of over a second.
 - A stroke from rest is measured from the first reading, which is why a light one can be missed.
 - A catch may be placed one reading early or late. With a 1 kHz timer, that's 0.2 s or more.
 - A reading is a mean, so it lags a wheel that's speeding up. With 256 counts and a 1 MHz timer,

@@ -9,7 +9,7 @@ import ./flywheel { Reading, Report }
 import ./quadrature { Lines, Step, step_between }
 import ./settings { Settings }
 import ./speed { Measurement, Mode, Tuning }
-import ./strokes { Phase, Point, Stroke }
+import ./strokes { Phase, Point, Stage, Stroke }
 import ./timer { Hertz, duration_of, ticks_in }
 import ./trail { Trail }
 
@@ -127,6 +127,7 @@ pub spec data Rower {
   strokes: Int = 0,
   last_catch_at: Duration? = none,
   trail: Trail,
+  stage: Stage = :light,
 }
 
 pub spec fn Rower.swing(self, rpm: F64) -> F64 { max(@swing_rpm, rpm * @swing_fraction) }
@@ -152,29 +153,43 @@ spec fn Rower.moved_to(self, point: Point) -> (Rower, Stroke?) {
   match @phase {
     :stopped => (recovering, none)
     :recovery(lowest, _) if point.rpm <= lowest.rpm => (recovering, none)
-    :recovery(lowest, highest) if point.rpm > highest.rpm => (@risen(lowest, point), none)
+    :recovery(lowest, highest) if point.rpm > highest.rpm => (@risen(lowest, point, point), none)
     :recovery(_, highest) if point.at - highest.at >= @plateau => (recovering, none)
-    :recovery(lowest, highest) => (@risen(lowest, highest), none)
-    :drive(lowest, highest) if point.rpm > highest.rpm =>
-      (Rower { ..self, phase: :drive(lowest, point) }, none)
-    :drive(lowest, highest) => {
-      has_fallen = point.rpm < highest.rpm - @swing(highest.rpm) and @trail.has_slowed()
-      if not has_fallen and point.at - highest.at < @longest_stall(point.rpm) {
-        return (self, none)
-      }
-
+    :recovery(lowest, highest) => (@risen(lowest, highest, point), none)
+    :drive(lowest, highest) if @is_drive_over(highest, point) => {
       counted = Rower { ..recovering, strokes: @strokes + 1, last_catch_at: lowest.at }
       (counted.restarted(), @stroke(lowest, highest))
+    }
+    :drive(lowest, highest) => {
+      phase: Phase = :drive(lowest, if point.rpm > highest.rpm { point } else { highest })
+      (Rower { ..self, phase }.staged(point), none)
     }
   }
 }
 
-spec fn Rower.risen(self, lowest: Point, highest: Point) -> Rower {
+spec fn Rower.risen(self, lowest: Point, highest: Point, point: Point) -> Rower {
   if highest.rpm > lowest.rpm + @swing(lowest.rpm) and @trail.has_sped_up() {
-    Rower { ..self, phase: :drive(lowest, highest) }.restarted()
+    Rower { ..self, phase: :drive(lowest, highest), stage: :light }.staged(point).restarted()
   } else {
     Rower { ..self, phase: :recovery(lowest, highest) }
   }
+}
+
+spec fn Rower.staged(self, point: Point) -> Rower {
+  swing = @swing(point.rpm)
+  if @stage == :light and @trail.is_steep(swing * 2.0) { return Rower { ..self, stage: :hard } }
+  if @stage == :hard and @trail.is_flat(swing / 2.0) {
+    Rower { ..self, stage: :level }
+  } else {
+    self
+  }
+}
+
+spec fn Rower.is_drive_over(self, highest: Point, point: Point) -> Bool {
+  if @stage == :level { return true }
+  if point.rpm > highest.rpm { return false }
+  has_fallen = point.rpm < highest.rpm - @swing(highest.rpm) and @trail.has_slowed()
+  has_fallen or point.at - highest.at >= @longest_stall(point.rpm)
 }
 
 spec fn Rower.restarted(self) -> Rower {

@@ -31,6 +31,9 @@ pub data Settings {
   // these two. It ends when that has fallen by a swing, or has set no new peak for a plateau. A
   // plateau ends a smaller rise too, which is then no part of any stroke. A rise or a fall only
   // counts if it's more than chatter and the sampling could account for.
+  //
+  // A hard drive also ends when it levels off. That compares the halves of the last 4/3 of a
+  // plateau: the later one was once two swings faster, and now isn't half a swing faster.
   swing_rpm: F64 = 10.0,
   swing_fraction: F64 = 0.01,
   plateau: Duration = 300ms,

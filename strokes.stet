@@ -35,6 +35,11 @@ pub type Phase =
   | recovery(lowest: Point, highest: Point)
   | drive(lowest: Point, highest: Point)
 
+// How far the latest drive has got. After a hard pull the smoothed speed goes on creeping up, and
+// the next pull may come before a plateau has passed. But no pull that has been steep is flat again
+// until it's over, so a drive that has levelled off ends at the next reading.
+pub type Stage = light | hard | level
+
 pub type StrokeDetector {
   swing_rpm: F64,
   swing_fraction: F64,
@@ -45,6 +50,7 @@ pub type StrokeDetector {
 
   // It's restarted as each drive begins and ends.
   trail: Trail,
+  stage: Stage = :light,
 }
   claim if @phase is :drive(lowest, highest) { highest.rpm > lowest.rpm + @swing(lowest) }
 
@@ -57,6 +63,7 @@ pub spec fn StrokeDetector.model(self) -> Rower {
     strokes: @count,
     last_catch_at: @last_catch_at,
     trail: @trail,
+    stage: @stage,
   }
 }
 
@@ -95,20 +102,21 @@ pub fn StrokeDetector.push(edit self, point: Point, measured: Measurement, cuts:
       if point.rpm <= lowest.rpm or point.at - peak.at >= @plateau {
         @phase = :recovery(point, point)
       } else if peak.rpm > lowest.rpm + @swing(lowest) and @trail.has_sped_up() {
-        @phase = :drive(lowest, peak)
+        (@phase, @stage) = (:drive(lowest, peak), @stage_after(:light, point))
         @trail.restart()
       } else {
         @phase = :recovery(lowest, peak)
       }
     }
     :drive(lowest, highest) => {
-      if point.rpm > highest.rpm {
-        @phase = :drive(lowest, point)
-      } else if @has_fallen(highest, point) or @is_plateau(highest, point) {
+      peak = if point.rpm > highest.rpm { point } else { highest }
+      if @stage == :level or @has_fallen(peak, point) or @is_plateau(peak, point) {
         @phase = :recovery(point, point)
         @trail.restart()
         return @finish(lowest, highest)
       }
+
+      (@phase, @stage) = (:drive(lowest, peak), @stage_after(@stage, point))
     }
   }
 
@@ -141,6 +149,14 @@ fn StrokeDetector.has_fallen(self, highest: Point, point: Point) -> Bool {
 fn StrokeDetector.is_plateau(self, highest: Point, point: Point) -> Bool {
   stalled = point.at - highest.at
   stalled >= @plateau and (stalled >= @plateau * 3 or not @trail.has_dip(@swing(point)))
+}
+
+fn StrokeDetector.stage_after(self, stage: Stage, point: Point) -> Stage {
+  match stage {
+    :light if @trail.is_steep(@swing(point) * 2.0) => :hard
+    :hard if @trail.is_flat(@swing(point) / 2.0) => :level
+    else => stage
+  }
 }
 
 fn StrokeDetector.finish(edit self, lowest: Point, highest: Point) -> Stroke {

@@ -68,7 +68,12 @@ test "a stop ends a drive, and the next stroke has no period" {
 }
 
 test "if the readings jump about, a drive may stall for three plateaus" {
-  jumpy = [100.0, 80.0, 100.0, 150.0]
-  expect swings_in(jumpy + List.filled(8, 149.0) + [200.0, 150.0]) == [(80.0, 200.0)]
-  expect swings_in(jumpy + List.filled(9, 149.0) + [200.0, 150.0]).size == 2
+  jumpy = [100.0, 80.0, 100.0, 105.0]
+  expect swings_in(jumpy + List.filled(8, 104.0) + [130.0, 100.0]) == [(80.0, 130.0)]
+  expect swings_in(jumpy + List.filled(9, 104.0) + [130.0, 100.0]).size == 2
+}
+
+test "a hard drive ends when it levels off, though the speed still creeps up" {
+  expect swings_in([100.0, 200.0, 300.0, 301.0, 302.0, 303.0, 400.0, 500.0, 450.0])
+    == [(100.0, 303.0), (400.0, 500.0)]
 }

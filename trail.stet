@@ -43,6 +43,7 @@ pub type Trail {
   one_count: F64,  // in the units of `turned`
   blur: F64,       // the ticks by which an edge's time can be out
   slice_ticks: F64,
+  lately_ticks: F64,
 
   // A ring, in which the newest slice may still be growing.
   marks: [Mark; most_slices + 1] = [Mark {}; most_slices + 1],
@@ -59,6 +60,9 @@ pub fn Trail.new(settings: Settings) -> Trail {
     one_count: 60.0 * hertz / F64(settings.counts_per_turn),
     blur: (settings.sample_period else usual_sample_period).float_seconds() * hertz + 1.0,
     slice_ticks: F64(ticks_in(slice_time, settings.timer_hertz)),
+
+    // By default, that's just two readings of a 1 kHz timer.
+    lately_ticks: F64(ticks_in(settings.plateau * 4 / 3, settings.timer_hertz)),
   }
 }
 
@@ -97,6 +101,27 @@ fn Trail.shows(self, sign: F64) -> Bool {
   }
 
   false
+}
+
+// Whether the wheel has lately gained more than this, and by far more than is in doubt.
+pub fn Trail.is_steep(self, rpm: F64) -> Bool {
+  @change_lately(@size) is some(change)
+    and change.gain - change.doubt > max(rpm, change.doubt * 2.0)
+}
+
+// Whether it has lately gained less than this, all since the restart.
+pub fn Trail.is_flat(self, rpm: F64) -> Bool {
+  @change_lately(@fresh) is some(change) and change.gain < rpm
+}
+
+// Compares the halves of the last `lately_ticks`, if this many slices reach back that far.
+fn Trail.change_lately(self, most: Slices) -> Change? {
+  start = @mark(0).ticks - @lately_ticks
+  for slices in 1..=most / 2 {
+    if @mark(slices * 2).ticks <= start { return @change(slices) }
+  }
+
+  none
 }
 
 // Whether a slice is slower than both of its neighbours by more than this.

@@ -11,7 +11,7 @@ for flags in '' --no-avx512; do
     diff - tmp/load.txt <<END
 counts: 15916233 of 15916233 in 3599.980848s
 strokes: 1383
-readings: 331047, with the digest ce52eb6ac9b8323b
+readings: 331047, with the digest fdf0f109a8d486cd
 END
   done
 done

@@ -6,7 +6,7 @@ import flywheel { Lines, Mode, Reading, Report, Settings, Step, Stroke }
 
 data Point { at: Duration, rpm: F64, position: Int }
 data Mark { ticks: Int = 0, turned: F64 = 0.0, cuts: Int = 0 }
-data Change { gain: F64, doubt: F64 }
+data Change { gain: F64, doubt: F64, ticks: Int }
 
 pub data PlainDriver {
   settings: Settings,
@@ -31,6 +31,8 @@ pub data PlainDriver {
   // The lowest and highest points of the latest rise, unless the wheel is stopped.
   rise: (Point, Point)? = none,
   is_driving: Bool = false,
+  is_hard: Bool = false,
+  is_level: Bool = false,
   last_catch_at: Duration? = none,
   stroke_count: Int = 0,
 
@@ -138,7 +140,8 @@ fn PlainDriver.detect(edit self, point: Point) -> Stroke? {
       @rise = (point, point)
     } else if highest.rpm > lowest.rpm + @swing(lowest)
         and @changes(@first_fresh).any(change => change.gain > change.doubt) {
-      (@is_driving, @first_fresh) = (true, @marks.size - 2)
+      (@is_driving, @is_hard, @is_level) = (true, @is_steep(point), false)
+      @first_fresh = @marks.size - 2
     }
 
     return none
@@ -147,10 +150,26 @@ fn PlainDriver.detect(edit self, point: Point) -> Stroke? {
   has_fallen = point.rpm < highest.rpm - @swing(highest)
     and @changes(@first_fresh).any(change => -change.gain > change.doubt)
   plateaus = if @has_dip(@swing(point)) { 3 } else { 1 }
-  if not has_fallen and stalled < @settings.plateau * plateaus { return none }
+  if not has_fallen and stalled < @settings.plateau * plateaus and not @is_level {
+    @is_level =
+      @is_hard and @lately(@first_fresh) is some(change) and change.gain < @swing(point) / 2.0
+    @is_hard = @is_hard or @is_steep(point)
+    return none
+  }
+
+  @rise = (lowest, last_highest)
   stroke = @end_drive()
   (@rise, @first_fresh) = ((point, point), @marks.size - 2)
   stroke
+}
+
+fn PlainDriver.is_steep(self, point: Point) -> Bool {
+  change = @lately(0) else return false
+  change.gain > 3.0 * change.doubt and change.gain - change.doubt > 2.0 * @swing(point)
+}
+
+fn PlainDriver.lately(self, first: Int) -> Change? {
+  @changes(first).filter(change => change.ticks >= @ticks_in(@settings.plateau * 4 / 3)).first()
 }
 
 fn PlainDriver.mark(edit self, rpm: F64, ticks: Int) {
@@ -182,7 +201,7 @@ fn PlainDriver.changes(self, first: Int) -> List<Change> {
       error / F64(@marks[to].ticks - @marks[from].ticks)
     })
 
-    Change { gain: after - before, doubt }
+    Change { gain: after - before, doubt, ticks: @marks[last].ticks - @marks[start].ticks }
   })
 }
 

@@ -1,4 +1,4 @@
-// Hard pulls from rest with short recoveries, in which the slow wheel hardly falls.
+// Which pulls make a stroke each. After the first hard pull from rest, the wheel hardly falls.
 
 import random
 
@@ -40,7 +40,7 @@ test "hard pulls are a stroke each, with recoveries as short as the README allow
   set_time_limit(120s)
   var rng = random.new(seed)
   kind = rng.below(hardware.size)
-  (shortest_drive, shortest_recovery) = [(200, 350), (300, 600), (300, 600), (500, 700)][kind]
+  (shortest_drive, shortest_recovery) = [(200, 350), (300, 500), (300, 500), (500, 500)][kind]
   var session = on(hardware[kind].0, hardware[kind].1)
   lightest = 8.5 * (2.5).pow(rng.float().powi(2))
   for _ in 0..4 {
@@ -66,4 +66,34 @@ test "no pull is two strokes, however long or light it is" (seed: Int) {
     session.row(Effort { torque, drive: rng.between(200, 3000) * 1ms, recovery: 3s })
     expect session.strokes.size <= before + 1
   }
+}
+
+test "a dead spot of under 0.1 s doesn't split a pull from rest" (seed: Int) {
+  var rng = random.new(seed)
+  (counts_per_turn, timer_hertz) = hardware[rng.below(hardware.size)]
+  var session = on(counts_per_turn, timer_hertz)
+  (torque, drive) = (4.0 + rng.float() * 8.0, rng.between(300, 500) * 1ms)
+  session.row(Effort { torque, drive, recovery: rng.below(100) * 1ms }, 2)
+  session.coast(2s)
+  expect session.strokes.size == 1
+}
+
+test "a pull on a turning wheel is missed only if it's as light as the README says" (seed: Int) {
+  set_time_limit(120s)
+  var rng = random.new(seed)
+  kind = rng.below(hardware.size)
+  (least_rpm, least_share) = [(15.0, 0.015), (35.0, 0.035), (45.0, 0.045), (25.0, 0.025)][kind]
+  var session = on(hardware[kind].0, hardware[kind].1)
+  session.row(Effort { torque: 2.0 * (15.0).pow(rng.float()), drive: 1.5s, recovery: 2s })
+  (torque, drive) = (0.2 * (50.0).pow(rng.float()), rng.between(400, 1500) * 1ms)
+  pull = Effort { torque, drive, recovery: 2s }
+
+  var wheel = copy session.wheel, lowest = wheel.rpm(), rise = 0.0
+  wheel.row(pull, batch => {
+    (lowest, rise) = (min(lowest, batch.rpms[0]), max(rise, batch.rpms[0] - lowest))
+  })
+
+  if rise <= max(least_rpm, least_share * session.wheel.rpm()) { return }
+  session.row(pull)
+  expect session.strokes.size == 2
 }
