@@ -71,9 +71,11 @@ pub data PickedOut {}
 // takes a failure to be rare, so it keeps a caller's loop in registers. With a Bool, it doesn't.
 pub inline fn Watch.let_pass(edit self, count: u64, moved: Move, is_after_lapse: Bool)
     fails PickedOut {
+  // Testing this first and by itself is fastest.
+  if is_after_lapse { fail PickedOut {} }
   edge_count = if moved == @heading { count } else { u64(@edge_count) }
   heading = if moved != 0 { moved } else { @heading }
-  if moved == illegal_move or is_after_lapse { fail PickedOut {} }
+  if moved == illegal_move { fail PickedOut {} }
 
   // Until something is due, one comparison does for both.
   if count >= u64(@due_count) and (count >= u64(@stop_count) or moved == @heading) {
