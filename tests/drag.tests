@@ -61,6 +61,28 @@ test "a long drive with hardly any recovery lowers the factor by 5% at most" {
   expect session.summaries[9..].all(summary => is_within(5.0, summary.drag_factor, 130.9))
 }
 
+test "a light pull that fills a recovery is within the README's limit" {
+  var session = Session()
+  session.row(steady, 12)
+  session.row(Effort { ..steady, recovery: 0s })
+  session.row(Effort { torque: 0.8, drive: 0.9s, recovery: 0s })
+  session.row(steady, 2)
+  expect session.summaries[4..].all(summary => is_within(3.0, summary.drag_factor, 131.6))
+}
+
+test "light rowing is within the README's limits" {
+  set_time_limit(120s)
+  (timer_hertz, effort, truth, error) = each(
+    (1_000_000, Effort { torque: 0.8, drive: 1.5s, recovery: 0.2s }, 136.0, 5.0),
+    (1000, Effort { torque: 0.8, drive: 1.2s, recovery: 1s }, 140.0, 5.0),
+  )
+
+  var session = Session(settings: Settings { ..usual, timer_hertz })
+  session.row(effort, 60)
+  measured = session.summaries.filter(summary => summary.is_measured)
+  expect measured.size > 0 and measured.all(summary => is_within(error, summary.drag_factor, truth))
+}
+
 // The simulated wheel counts in tenths, and line B's edges come three of those late.
 test "uneven edges don't show in the factor" {
   cycle: [Lines; 4] = [0b00, 0b10, 0b11, 0b01]
