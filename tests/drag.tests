@@ -1,10 +1,13 @@
 // How good the drag factor is. README.md gives these figures.
 
+import math { tau }
+import random
+
 import flywheel { Lines, Settings }
 import flywheel/monitor { Monitor }
 import flywheel/simulator { Effort, Simulator, sprint, steady }
 
-import ./session { Session, gym, is_within, usual }
+import ./session { Session, gym, hardware, is_within, usual }
 
 // It keeps the wheel at about 530 rpm.
 const easy = Effort { torque: 2.0, drive: 1s, recovery: 2s }
@@ -81,6 +84,54 @@ test "light rowing is within the README's limits" {
   session.row(effort, 60)
   measured = session.summaries.filter(summary => summary.is_measured)
   expect measured.size > 0 and measured.all(summary => is_within(error, summary.drag_factor, truth))
+}
+
+// The simulator's drag and friction, at the middle of a stroke's speeds.
+fn true_factor(session: Session, number: Int) -> F64 {
+  rpm = (session.strokes[number - 1].peak_rpm + session.strokes[number].catch_rpm) / 2.0
+  130.0 + 20_000.0 / (max(rpm, 300.0) * tau / 60.0).powi(2)
+}
+
+// README.md's limit in percent, for a row in which each pull is a stroke.
+fn limit_for(_effort: Effort, _timer_hertz: Int) -> F64 { 5.0 }
+
+test "in any row, each factor is within the README's limit" (seed: Int) {
+  set_time_limit(120s)
+  var rng = random.new(seed)
+  (counts_per_turn, timer_hertz) = hardware[rng.below(hardware.size)]
+  var session = Session(settings: Settings { ..usual, counts_per_turn, timer_hertz })
+  effort = Effort {
+    torque: 0.6 * (25.0).pow(rng.float().powi(2)),
+    drive: rng.between(300, [1500, 3000][rng.below(2)]) * 1ms,
+    recovery: rng.below([1000, 3000][rng.below(2)]) * 1ms,
+  }
+
+  // The first pull takes the wheel to about the speed that the others keep it at.
+  share = effort.drive.float_seconds() / (effort.drive + effort.recovery).float_seconds()
+  speed = (max(effort.torque * share * 0.64 - 0.02, 0.0) / 0.00013).sqrt()
+  session.row(Effort { torque: speed * 0.157, drive: 1s, recovery: 0.5s })
+  session.row(effort, 10)
+  if session.strokes.size < 10 { return }
+  for summary in session.summaries[1..8].filter(summary => summary.is_measured) {
+    truth = true_factor(session, summary.number)
+    expect is_within(limit_for(effort, timer_hertz), summary.drag_factor, truth)
+  }
+}
+
+test "any light pull among steady ones is within the README's limit" (seed: Int) {
+  set_time_limit(120s)
+  var rng = random.new(seed)
+  (counts_per_turn, timer_hertz) = hardware[rng.below(hardware.size)]
+  var session = Session(settings: Settings { ..usual, counts_per_turn, timer_hertz })
+  session.row(Effort { torque: 21.0, drive: 0.8s, recovery: 0.8s })
+  session.row(Effort { ..steady, recovery: rng.below(1 << rng.below(11)) * 1ms })
+  (torque, drive) = (rng.float() * 1.3, rng.between(500, 3000) * 1ms)
+  session.row(Effort { torque, drive, recovery: rng.below(1 << rng.below(11)) * 1ms })
+  session.row(Effort { ..steady, recovery: 0s })
+
+  summary = session.summaries[1]
+  limit = if torque > 0.8 { 3.0 } else { 30.0 }
+  if summary.is_measured { expect is_within(limit, summary.drag_factor, 131.6) }
 }
 
 // The simulated wheel counts in tenths, and line B's edges come three of those late.
