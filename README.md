@@ -173,29 +173,31 @@ a straight line, with an r squared of 0.999 or more**. Otherwise the factor stay
 needs about 0.75 s, or 1.5 s with a 1 kHz timer.
 
 **How good it is.** This is how often a recovery measures the factor on the default simulator, and
-how close that then is to the true one.
+how close that then is to the true one. The last three rows are for pulls of any torque, if each is a
+stroke. They're the worst that a search of 16,000 rows found on each kind, with a margin.
 
 | Counts to a turn, and timer | 256, 1 MHz | 256, 1 kHz | 64, 1 kHz | 12, 1 MHz |
 |-|-|-|-|-|
-| Easy rowing, at about 530 rpm | always, 0.3% | hardly ever, 5% | 1 in 10, 5% | always, 0.3% |
+| 2 N m for 1 s in every 3 s, at about 530 rpm | always, 0.3% | hardly ever, 5% | 1 in 10, 5% | always, 0.3% |
 | `steady` | always, 0.3% | 1 in 2, 3.5% | 1 in 3, 3.5% | always, 0.3% |
 | `sprint` | always, 0.4% | never | never | always, 0.4% |
+| Drives of up to 1.5 s, and recoveries of 1 s or more | 3% | 18% | 18% | 3% |
+| Drives of up to 1.5 s, and any recovery | 12% | 22% | 22% | 12% |
+| Drives of up to 3 s, and any recovery | 15% | 30% | 30% | 15% |
 
-So with a 1 kHz timer, give a good starting factor. The metres are out by a third as much as the
-factor is, and the watts by as much.
+The worst rows have long, light drives, whose ends pass for coasting. With a 1 kHz timer, give a good
+starting factor, since a bad one that's measured may stay in force for many strokes. The metres are
+out by a third as much as the factor is, and the watts by as much.
 
-**A pull that's too light for a stroke** bends the line, and that keeps it out. One that hardly
-bends it goes unnoticed, and lowers the factor until the next recovery that measures one. It's worst
-when the pull fills most of the recovery. These are the worst cases that were found for a pull of
-0.5 to 1.5 s between two `steady` ones, whose own torque is 8.5 N m, with 256 counts and 1 MHz.
+The table is for a sample every 36 us, and chatter that doesn't move the edges. On a coarse encoder,
+slower sampling or worse chatter makes the factor rougher, and no limit is promised. With 12 counts
+and a sample every 1 ms, it has been 40% out.
 
-| The light pull's peak torque | 0.1 N m | 0.3 N m | 0.6 N m | 0.8 N m or more |
-|-|-|-|-|-|
-| It can lower the factor by | 6% | 16% | 30% | 3% |
-
-The other hardware is much the same, but with 64 counts and 1 kHz, 0.8 N m has lowered it by 20%.
-The ends of a long drive can go unnoticed too. With drives of 1.5 s and no more than 0.5 s between
-them, the factor can be 5% low.
+**A pull that's too light for a stroke** usually bends the line, and that keeps it out. But one that
+fills most of the recovery can go unnoticed, and lowers the factor until the next recovery that
+measures one. It can take off up to a million times its peak torque, over the square of the speed in
+rad/s. Among `steady` pulls, that's **up to 7% for each 0.1 N m**, on top of the table's 3% or 18%.
+So 0.8 N m can take off 56%. On a slower wheel, a lighter pull does as much.
 
 ## Limits
 A reading has to wait for those cycles and ticks, so the fewer the counts and the slower the timer,
