@@ -1,11 +1,9 @@
 # Notes
 
 ## Open questions
-- Should finishing also cancel a pull that has begun, but that the monitor hasn't recognized yet? It
-  doesn't. The monitor can't tell that pull from one that begins just after the call, and the driver
-  counts it, so rule 10 gives it a summary. It's the next stroke, and runs to its usual end unless
-  the caller finishes again. So its coasting counts, even after a jerk that was over before the
-  call, which is the one exception to rule 15.
+- Should a long lapse count as silence? It does, since rule 4 has a wheel stop however bad the
+  sampling is. So if a lapse leaves the wheel with no new edge for `stop_after`, the driver reports a
+  stop, and the monitor ends the stroke. If a slow pull goes on after that, it may count again.
 
 ## Rules that must always hold
 1. The position is exactly the wheel's count, as long as no state goes unsampled, even if a line
@@ -40,7 +38,9 @@
     and never changes metres already counted.
 14. Each split is reported once and in order, as soon as the metres reach it.
 15. Once the rower has finished, a coasting wheel adds no metres and no rowing time. Finishing
-    resets nothing, and changes nothing if the rower is already resting.
+    resets nothing, and changes nothing if the rower is already resting. Nor does it cancel a pull
+    that hasn't been recognized yet, even one that's already over. That pull is the next stroke, and
+    its coasting counts until its usual end or another finish.
 16. A caller who never finishes gets the same answers as if there were no such call, and is no
     slower.
 17. Each lapse is reported and counted once, at the sample after it, and is left out of the speed.

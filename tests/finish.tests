@@ -125,7 +125,8 @@ test "a pull that isn't recognized until after the finish is the next stroke" {
   session.row(Effort { torque: 18.0, drive: 0.1s, recovery: 0s })
   expect session.finish()?.number == 5
 
+  totals = session.monitor.totals()
   session.coast(1s)
-  expect session.finish()?.number == 6
+  expect session.finish()?.number == 6 and session.monitor.totals().metres > totals.metres + 3.0
   expect_balance(session.monitor, session.summaries)
 }
