@@ -261,8 +261,8 @@ steps takes about six times as long as that.
 ### The driver
 `push` and `feed` give the same answers, however the samples are cut into buffers or mixed with
 pushes. Both are proved to match the *model* in model.stet, a simple driver with no shortcuts for
-speed. `feed` tells its receiver of each illegal step and each reading, once and in order. If the
-receiver fails, no later sample is taken.
+speed. `feed` tells its receiver of each illegal step, each lapse and each reading, once and in
+order. If the receiver fails, no later sample is taken.
 
 The rules below hold of both calls (laws.stet, speed_laws.stet and the claims on `push`). A *new
 edge* is a step in the same direction as the last one that moved. A *swing* is the least rise in
@@ -272,12 +272,15 @@ speed that makes a stroke. `window`, `stop_after` and `plateau` are settings.
   between samples. It may go back and forth in any way, so that includes chatter.
 - **Illegal steps.** A sample is reported as illegal exactly when both lines changed, and then the
   count doesn't move.
+- **Lapses.** A sample is reported as following a lapse, and adds one to their total, exactly when
+  the stamps show a gap of more than twice `sample_period`, rounded up to a tick. So even sampling
+  has none. From that sample up to the first new edge after it, nothing goes into a speed.
 - **Wraparound.** The driver keeps true time through any number of wraps, and no report depends on
   the timer's width or on when it wraps, if samples are less than one of its periods apart.
 - **A turning wheel is read.** If two new edges are both a `window` and 200 ticks apart, a speed is
-  reported by the seventh new edge after them, unless a stop or an illegal step comes between. The
-  edges may go either way, so that includes a wheel that only rocks.
-- **The speed.** This is proved as long as no state has gone unsampled since the driver was made.
+  reported by the seventh new edge after them, unless there's a stop, an illegal step or a lapse.
+  The edges may go either way, so that includes a wheel that only rocks.
+- **The speed.** This is proved as long as there's been no unsampled state or lapse at all.
   A speed is the counts between two edges that the wheel really crossed, over the time between the
   samples that saw them. It's finite, and has that movement's sign. A counted one covers at least a
   `window`. A reading has its own sample's time.
@@ -292,7 +295,8 @@ speed that makes a stroke. `window`, `stop_after` and `plateau` are settings.
   give or take 1e-14 of their sizes for rounding, at any speed up to 1e50 rpm.
 - **Strokes.** They're numbered in order, and counted exactly when they're reported. Each needs a
   new rise of the smoothed speed by a swing. No stroke reaches back across a lull, which is two
-  readings a `plateau` apart with the smoothed speed getting no higher than the first's.
+  readings three plateaus apart with the smoothed speed getting no higher than the first's. One
+  `plateau` is enough unless the driver finds that the readings jump about.
 
 Making a driver, pushing, and a whole row by the simulator and `feed` never use the heap or loop
 forever, unless the receiver does. The driver can panic only on settings or lines that break their
@@ -329,7 +333,9 @@ found false.
   where a monitor begins and ends a stroke, what a summary's recovery and illegal steps are, how long
   a split took, or what factor a recovery measures.
 - **That each pull makes one stroke is only tested.** The proofs allow a pull to be missed or joined
-  to the next, and noise to make a stroke.
+  to the next, and noise to make a stroke. The model shares trail.stet, which judges whether a rise
+  or a fall is real, whether a drive has levelled off and whether the readings jump about. No claim
+  says that it's right.
 - A sample sees an edge a little late, so the speed isn't quite the wheel's. No claim bounds that
   error, or says how far the smoothed speed lags.
 - What `feed` tells its receiver is proved of a record that only proofs keep. `tell`, in
@@ -343,16 +349,19 @@ found false.
   36 us, a steady wheel reads within 0.54% by timing and 0.36% by counting, with 256 counts and a
   1 MHz timer. On other hardware it's out by at most a sample and a tick in the time that it covers.
 - That a wheel which rocks across two or three edges comes to read about zero.
-- That speeds cover whole cycles again after an illegal step, by comparison with the plain driver.
+- That speeds cover whole cycles again after an illegal step or a lapse, by comparison with the plain
+  driver.
 - That a wheel which hovers at a threshold doesn't dither, which depends on that error.
 - That each real pull is one stroke, which lies within that pull, with the lines wired either way
   round, and that a steady or coasting wheel's noise is too small to make one, with uneven edges,
   4 to 16,384 counts to a turn, and timers from 1 kHz up.
+- That chatter, a misplaced magnet, slow sampling, a missed state and a lapse make no stroke, with 12
+  to 192 counts to a turn, and the limits above on short recoveries and light pulls.
 - That a monitor's strokes, metres, rowing time and splits follow the rules above on any signal,
   with and without finishes, by comparison with a model that has hindsight. That they're the same in
   any buffers and with the lines swapped, and that chatter adds nothing.
-- Pace and watts, the rule for enough coasting, and how good the factor is. The tests have the
-  figures above, apart from the light pulls on other hardware, which were measured once.
+- Pace and watts, the rule for enough coasting, that no factor is measured across a lapse, and how
+  good the factor is.
 - That bad settings, bad setups, bad lines and buffers of unequal size are refused.
 - That an hour passes in seconds, that five hours need no more memory than one, with or without a
   monitor, and that `feed` takes an ordinary block whole.

@@ -358,7 +358,8 @@ inline fn Driver.report(edit self, step: Step, measurement: Measurement) -> Repo
     @detector.stop()
   } else {
     point = Point { at: reading.at, rpm: reading.smoothed_rpm.abs(), position: @position() }
-    @detector.push(point, measurement, @illegal_steps() + @lapses())
+    cuts = @illegal_steps().checked_add(@lapses()) else panic("there are under 2^63 samples")
+    @detector.push(point, measurement, cuts)
   }
 
   Report { step, reading, stroke }

@@ -45,6 +45,18 @@ pub proof fn illegal_step_is_told(run: Run, index: Int) {
   }
 }
 
+// A lapse is told of and counted once, at the sample after it.
+pub proof fn lapse_is_told(run: Run, index: Int) {
+  require index >= 0
+  claim run.report(index).is_after_lapse == run.is_after_lapse(index)
+  claim run.after(index + 1).lapses == run.after(index).lapses + Int(run.is_after_lapse(index))
+  claim if run.is_after_lapse(index) {
+    identical(run.news(index + 1), run.news(index) + [News { index, report: run.report(index) }])
+  }
+
+  run_follows_track(run, index)
+}
+
 // The samples were taken at these times, the first of which is the start's, and the timer didn't go
 // all the way round between two of them.
 pub spec fn is_timed(run: Run, times: [Int]) -> Bool {

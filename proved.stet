@@ -112,6 +112,9 @@ fn push_both(
 // The watches' counts differ only by where their timers started.
 spec fn agree(a: Driver, b: Driver) -> Bool {
   a.hertz == b.hertz
+    and a.timer.now() == b.timer.now()
+    and a.longest_gap == b.longest_gap
+    and a.lapses() == b.lapses()
     and identical(a.decoder, b.decoder)
     and a.watch.heading == b.watch.heading
     and a.watch.known_edge == b.watch.known_edge

@@ -74,11 +74,19 @@ pub spec fn Journal.ends_at_news(self) -> Bool {
 }
 
 // The part of the model that follows from the steps alone, whatever readings there are.
-pub spec data Track { now: Int, lines: Lines, position: Int, heading: Step, last_edge_at: Int }
+pub spec data Track {
+  now: Int,
+  longest_gap: Int,
+  lines: Lines,
+  position: Int,
+  heading: Step,
+  last_edge_at: Int,
+}
 
 pub spec fn track_of(model: Model) -> Track {
   Track {
     now: model.now,
+    longest_gap: model.longest_gap,
     lines: model.lines,
     position: model.position,
     heading: model.meter.heading,
@@ -91,6 +99,7 @@ pub spec fn Track.next(self, now: Int, lines: Lines) -> Track {
   is_move = step is :forward | :back
   Track {
     now,
+    longest_gap: @longest_gap,
     lines,
     position: @position + counts_in(step),
     heading: if is_move { step } else { @heading },
@@ -100,7 +109,7 @@ pub spec fn Track.next(self, now: Int, lines: Lines) -> Track {
 
 pub spec fn Run.track(self, count: Int) -> Track {
   decreases max(count, 0)
-  claim result.now == @time(count)
+  claim result.now == @time(count) and result.longest_gap == @start.longest_gap
 
   if count <= 0 { return track_of(@start) }
   @track(count - 1).next(@time(count), @lines_at(count - 1))
@@ -108,6 +117,10 @@ pub spec fn Run.track(self, count: Int) -> Track {
 
 pub spec fn Run.step(self, index: Int) -> Step {
   step_between(@track(index).lines, @lines_at(index))
+}
+
+pub spec fn Run.is_after_lapse(self, index: Int) -> Bool {
+  @time(index + 1) - @time(index) > @start.longest_gap
 }
 
 pub spec fn Run.is_new_edge(self, index: Int) -> Bool {

@@ -55,10 +55,46 @@ pub spec fn has_speed(run: Run, index: Int) -> Bool {
   run.report(index).reading is some(reading) and reading.mode != :stopped
 }
 
-// Whether the wheel keeps turning through these samples, and none of their steps is illegal.
+// A lapse is a gap of more than twice the caller's `sample_period`, rounded up to a tick. Even
+// sampling has none, since a timer makes each of its gaps less than a tick longer than the period.
+pub proof fn lapse_is_a_long_gap(run: Run, settings: Settings, index: Int) {
+  require is_new(run, settings), index >= 0
+
+  spec gap = run.time(index + 1) - run.time(index)
+  claim run.is_after_lapse(index)
+    == (settings.sample_period is some(period) and lasts(gap - 1, period * 2, settings))
+  claim if settings.sample_period is some(period) and not lasts(gap - 1, period, settings) {
+    not run.is_after_lapse(index)
+  }
+}
+
+// A lapse is left out of the speed. From the sample after it, up to and including the next new edge
+// after that, no speed is given and nothing is added to the next one.
+pub proof fn lapse_is_left_out(run: Run, settings: Settings, lapse: Int, index: Int) {
+  require is_new(run, settings), 0 <= lapse <= index, run.is_after_lapse(lapse)
+  require every i in lapse + 1..index { not run.is_new_edge(i) }
+  decreases index
+
+  spec (before, after) = (run.after(lapse).meter, run.after(index + 1).meter)
+  claim not has_speed(run, index)
+  claim (after.counts, after.ticks) == (before.counts, before.ticks)
+    or (after.mode == :stopped and after.counts == 0 and after.ticks == 0)
+  claim if index == lapse or not run.is_new_edge(index) { not after.is_gap_sound }
+
+  if index > lapse { lapse_is_left_out(run, settings, lapse, index - 1) }
+  open_sample(run, settings, index)
+}
+
+spec fn has_no_lapse(run: Run, taken: Int) -> Bool {
+  every i in 0..taken { not run.is_after_lapse(i) }
+}
+
+// Whether the wheel keeps turning through these samples, and there's no illegal step or lapse.
 spec fn keeps_turning(run: Run, settings: Settings, from: Int, to: Int) -> Bool {
   every i in from..to {
-    run.step(i) != :illegal and not lasts(silence(run, i), settings.stop_after, settings)
+    run.step(i) != :illegal
+      and not run.is_after_lapse(i)
+      and not lasts(silence(run, i), settings.stop_after, settings)
   }
 }
 
@@ -75,7 +111,7 @@ spec fn new_edges(run: Run, from: Int, to: Int) -> Int {
 pub proof fn turning_wheel_is_read(run: Run, settings: Settings, first: Int, second: Int, to: Int) {
   require is_new(run, settings), 0 <= first < second < to, run.time(to) < Int.max_value()
   require run.is_new_edge(first), run.is_new_edge(second), new_edges(run, second + 1, to) >= 7
-  require keeps_turning(run, settings, first + 1, to)
+  require not run.is_after_lapse(first), keeps_turning(run, settings, first + 1, to)
   require lasts(run.time(second + 1) - run.time(first + 1), settings.window, settings)
   require run.time(second + 1) - run.time(first + 1) >= 200
   claim any i in first + 1..to { has_speed(run, i) }
@@ -106,10 +142,11 @@ spec fn mean_rpm(settings: Settings, counts: Int, ticks: Int) -> F64 {
     / F64(narrow(ticks))
 }
 
-// While no state goes unsampled, a speed is the counts between two edges that the wheel really
-// crossed, over the time between the samples that saw them, and it has that movement's sign.
+// While there's no unsampled state or lapse, a speed is the counts between two edges that the wheel
+// really crossed, over the time between the samples that saw them, and it has that movement's sign.
 pub proof fn speed_is_the_wheels(run: Run, settings: Settings, counts: [Int], index: Int) {
   require is_new(run, settings), is_wheel(run, counts), 0 <= index < counts.size - 1
+  require has_no_lapse(run, index + 1)
   require has_speed(run, index)
 
   spec from = span_start(run, index)
@@ -146,6 +183,7 @@ spec fn turns_one_way(run: Run, index: Int) -> Bool {
 // to the same edge of a later cycle, which is early or late by just as much.
 pub proof fn speed_covers_whole_cycles(run: Run, settings: Settings, counts: [Int], index: Int) {
   require is_new(run, settings), is_wheel(run, counts), 0 <= index < counts.size - 1
+  require has_no_lapse(run, index + 1)
   require is_measured(run, index), turns_one_way(run, index)
 
   spec turned = edge_at(counts, index) - edge_at(counts, span_start(run, index))
@@ -160,6 +198,7 @@ pub proof fn speed_covers_whole_cycles(run: Run, settings: Settings, counts: [In
 // A coarse timer can't show much in a speed, since one tick is at most 0.5% of the time it covers.
 pub proof fn speed_covers_many_ticks(run: Run, settings: Settings, counts: [Int], index: Int) {
   require is_new(run, settings), is_wheel(run, counts), 0 <= index < counts.size - 1
+  require has_no_lapse(run, index + 1)
   require is_measured(run, index)
   claim run.time(index + 1) - run.time(span_start(run, index) + 1) >= 200
 
@@ -222,7 +261,7 @@ spec fn never_rises(run: Run, settings: Settings, from: Int, to: Int) -> Bool {
 // A stroke is one pull. Nobody is pulling during a lull, so no stroke that's reported after one
 // began before it, whatever the speed did until then.
 pub proof fn no_stroke_spans_a_lull(run: Run, settings: Settings, from: Int, to: Int, index: Int) {
-  require is_new(run, settings), 0 <= from < to < index, is_lull(run, settings, from, to)
+  require is_new(run, settings), 0 <= from < to < index, is_lull(run, from, to)
   claim if run.report(index).stroke is some(stroke) { stroke.catch_at >= read_at(run, from) }
 
   lull_ends_the_rise(run, settings, from, to, index)
@@ -230,14 +269,18 @@ pub proof fn no_stroke_spans_a_lull(run: Run, settings: Settings, from: Int, to:
 }
 
 // Whether these two samples' readings are the caller's `plateau` apart, and the smoothed speed gets
-// no higher than the first's in that time.
-spec fn is_lull(run: Run, settings: Settings, from: Int, to: Int) -> Bool {
+// no higher than the first's in that time. It takes three plateaus if the readings jump about.
+spec fn is_lull(run: Run, from: Int, to: Int) -> Bool {
   has_speed(run, from)
     and has_speed(run, to)
-    and read_at(run, to) - read_at(run, from) >= settings.plateau
+    and read_at(run, to) - read_at(run, from) >= longest_stall(run, to)
     and every i in from + 1..to + 1 {
       if has_speed(run, i) { pace(run, i) <= pace(run, from) }
     }
+}
+
+spec fn longest_stall(run: Run, index: Int) -> Duration {
+  run.after(index + 1).rower.longest_stall(pace(run, index))
 }
 
 spec fn read_at(run: Run, index: Int) -> Duration { run.report(index).reading?.at else 0s }

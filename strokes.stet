@@ -41,9 +41,9 @@ pub type Phase =
 pub type Stage = light | hard | level
 
 pub type StrokeDetector {
-  swing_rpm: F64,
+  swing_rpm: F64 where it >= 0.0,
   swing_fraction: F64,
-  plateau: Duration,
+  plateau: Duration where it > 0s,
   pub readonly phase: Phase = :stopped,
   pub readonly count: Int = 0,
   last_catch_at: Duration? = none,

@@ -19,10 +19,12 @@ spec fn has_steps(block: Block, run: Run, start: Int, from: Int, size: Int) -> B
     }
 }
 
-// They have those samples' new edges too, and the whole block is within one period of the timer.
+// They have those samples' new edges too, and the block has no lapse, and is within one period of
+// the timer.
 pub spec fn has_samples(block: Block, run: Run, start: Int, from: Int, size: Int) -> Bool {
   has_steps(block, run, start, from, size)
     and run.time(start + size) - run.time(start) <= run.timer.mask
+    and every i in start..start + size { not run.is_after_lapse(i) }
     and every k in 0..64 {
       has_bit(block.edges, k) == (from <= k < size and run.is_new_edge(start + k))
     }
@@ -66,6 +68,7 @@ proof fn gaps_add_up(
   require every k in 0..stamps.size { gap_before(k, stamps, timer) & timer.mask <= most }
   decreases count
   claim run.time(start + count) - run.time(start) <= count * most
+  claim every i in start..start + count { run.time(i + 1) - run.time(i) <= most }
 
   if count > 0 {
     gaps_add_up(run, start, stamps, lines, timer, most, count - 1)
@@ -99,6 +102,7 @@ pub proof fn block_has_samples(
 
   spec size = stamps.size
   gaps_add_up(run, start, stamps, lines, timer, timer.mask / size, size)
+  gaps_add_up(run, start, stamps, lines, timer, run.start.longest_gap, size)
   prove every k in 0..size {
     move_into(k, lines, run.track(start).lines) == move_of(run.step(start + k))
   }

@@ -188,6 +188,7 @@ proof fn edge_is_reached(
   claim driver.timer.count_at(run.stamp(at)) == run.timer.first_count + run.time(at + 1) <= end
   claim run.is_new_edge(at) and step_of(block.move_at(index)) == run.step(at) and from <= index
   claim run.track(at + 1).position == driver.position() + block.first(index + 1).moved()
+  claim not run.is_after_lapse(at) and track_of(run.after(at)) == run.track(at)
   claim driver.speedometer.is_gap_sound and not run.after(at).meter.is_silent(run.time(at + 1))
 
   count_in_block(driver, block, run, start, from, size, end, index)
@@ -198,6 +199,7 @@ proof fn edge_is_reached(
 // With only its timer and its decoder moved on to that edge, the driver takes it as the model does.
 proof fn edge_is_sampled(before: Driver, driver: Driver, run: Run, index: Int, moved: Heading) {
   require index >= 0, identical(run.after(index), quietly(before.model(), run.track(index)))
+  require not run.is_after_lapse(index), track_of(run.after(index)) == run.track(index)
   require run.is_new_edge(index), step_of(moved) == run.step(index)
   require before.speedometer.is_gap_sound, not run.after(index).meter.is_silent(run.time(index + 1))
   require identical(driver, Driver { ..before, timer: driver.timer, decoder: driver.decoder })

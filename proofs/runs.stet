@@ -105,7 +105,7 @@ pub spec fn runs_until(meter: Meter, time: Int) -> Bool {
 proof fn quiet_sample(model: Model, now: Int, lines: Lines) {
   spec step = step_between(model.lines, lines)
 
-  require step != :illegal, runs_until(model.meter, now)
+  require step != :illegal, not model.is_lapse_until(now), runs_until(model.meter, now)
   require if model.meter.is_new_edge(step) {
     model.meter.is_gap_sound and now < reading_time(model.meter)
   }
@@ -115,13 +115,14 @@ proof fn quiet_sample(model: Model, now: Int, lines: Lines) {
   claim identical(model.sample(now, lines), (after, Report { step }))
 }
 
-// Samples have no news if none is illegal, the wheel doesn't stop, and no edge is due.
+// Samples have no news if none is illegal or late, the wheel doesn't stop, and no edge is due.
 pub proof fn quiet_stretch(run: Run, model: Model, from: Int, to: Int) {
   require 0 <= from <= to, identical(model, run.after(from)), track_of(model) == run.track(from)
   require model.meter.last_edge_at <= model.now, runs_until(model.meter, run.time(to))
   require not model.meter.is_gap_sound or model.meter.heading is :forward | :back
   require every i in from..to {
     run.step(i) != :illegal
+      and not run.is_after_lapse(i)
       and if run.is_new_edge(i) {
         model.meter.is_gap_sound and run.time(i + 1) < reading_time(model.meter)
       }

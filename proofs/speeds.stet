@@ -26,7 +26,7 @@ proof fn open_sample(run: Run, settings: Settings, index: Int) {
   decreases index
 
   spec (before, after) = (run.after(index), run.after(index + 1))
-  spec sampled = before.meter.sample(run.time(index + 1), run.step(index))
+  spec sampled = before.metered(run.time(index + 1), run.step(index))
   claim is_sane(before, run.start) and is_sane(after, run.start)
   claim track_of(before) == run.track(index) and track_of(after) == run.track(index + 1)
   claim before.now <= after.now and identical(after.meter, sampled.0)
@@ -67,7 +67,7 @@ proof fn edge_brings_reading_nearer(meter: Meter, now: Int, step: Step) {
 proof fn span_grows(run: Run, settings: Settings, first: Int, second: Int, to: Int, taken: Int) {
   require is_new(run, settings), 0 <= first < second < to, run.time(to) < Int.max_value()
   require run.is_new_edge(first), run.is_new_edge(second)
-  require keeps_turning(run, settings, first + 1, to)
+  require not run.is_after_lapse(first), keeps_turning(run, settings, first + 1, to)
   require lasts(run.time(second + 1) - run.time(first + 1), settings.window, settings)
   require run.time(second + 1) - run.time(first + 1) >= 200
   require first < taken <= to, every i in first + 1..to { not has_speed(run, i) }
@@ -97,6 +97,7 @@ proof fn span_grows(run: Run, settings: Settings, first: Int, second: Int, to: I
 
 proof fn span_is_the_wheels(run: Run, settings: Settings, counts: [Int], taken: Int) {
   require is_new(run, settings), is_wheel(run, counts), 0 <= taken < counts.size
+  require has_no_lapse(run, taken)
   decreases taken
 
   spec (meter, from) = (run.after(taken).meter, span_start(run, taken))
@@ -118,6 +119,7 @@ proof fn span_is_the_wheels(run: Run, settings: Settings, counts: [Int], taken: 
 
 proof fn span_goes_one_way(run: Run, settings: Settings, counts: [Int], way: Step, taken: Int) {
   require is_new(run, settings), is_wheel(run, counts), 0 <= taken < counts.size
+  require has_no_lapse(run, taken)
   require every i in span_start(run, taken) + 1..taken {
     if run.is_new_edge(i) { run.step(i) == way }
   }
@@ -184,8 +186,8 @@ proof fn no_drive_begins(run: Run, settings: Settings, from: Int, to: Int, taken
 
   spec phase = run.after(taken).rower.phase
   claim phase is not :drive(_, _)
-  claim if phase is :recovery(lowest, _) {
-    every j in taken..to {
+  claim if phase is :recovery(lowest, highest) {
+    not is_swing(lowest.rpm, highest.rpm, settings) and every j in taken..to {
       if has_speed(run, j) { not is_swing(lowest.rpm, pace(run, j), settings) }
     }
   }
@@ -208,15 +210,19 @@ proof fn open_rower(run: Run, settings: Settings, index: Int) {
     before.phase is :drive(_, _) and after.phase is not :drive(_, _)
   }
 
-  claim if after.phase is :recovery(lowest, _) {
-    (before.phase is :recovery(kept, _) and identical(kept, lowest))
-      or (has_speed(run, index) and identical(lowest.rpm, pace(run, index)))
+  claim if after.phase is :recovery(lowest, highest) {
+    is_raised = has_speed(run, index) and identical(highest.rpm, pace(run, index))
+    (is_raised and identical(lowest, highest))
+      or (before.phase is :recovery(kept, peak)
+        and identical(kept, lowest)
+        and (is_raised or identical(peak, highest)))
   }
 
   claim if after.phase is :drive(_, _) and before.phase is not :drive(_, _) {
     has_speed(run, index)
-      and before.phase is :recovery(lowest, _)
-      and is_swing(lowest.rpm, pace(run, index), settings)
+      and before.phase is :recovery(lowest, highest)
+      and (is_swing(lowest.rpm, pace(run, index), settings)
+        or is_swing(lowest.rpm, highest.rpm, settings))
   }
 
   if index > 0 { open_rower(run, settings, index - 1) }
@@ -261,7 +267,7 @@ proof fn open_rise(run: Run, settings: Settings, index: Int) {
             or (rise_of(before.phase) is some((start, peak))
               and identical(start, lowest)
               and (rpm > peak.rpm
-                or (identical(peak, highest) and now - peak.at < settings.plateau))))
+                or (identical(peak, highest) and now - peak.at < longest_stall(run, index)))))
       } else {
         identical(before.phase, after.phase)
       }
@@ -274,7 +280,7 @@ proof fn open_rise(run: Run, settings: Settings, index: Int) {
 
 // A rise from before a lull sets no new peak in it, and so is over by its end.
 proof fn lull_ends_the_rise(run: Run, settings: Settings, from: Int, to: Int, taken: Int) {
-  require is_new(run, settings), 0 <= from < to, from < taken, is_lull(run, settings, from, to)
+  require is_new(run, settings), 0 <= from < to, from < taken, is_lull(run, from, to)
   decreases taken
 
   spec began_at = read_at(run, from)
