@@ -217,7 +217,8 @@ the later it comes. These figures are for the default tuning and the default sim
 - **Chatter and misplaced magnets.** A steady or coasting wheel makes no stroke as long as each edge
   is seen within 0.2 of a count of its place, whatever the cause. With 12 counts, that's 6 degrees.
   A line that's always early or late by up to 0.3 of a count doesn't use any of that up. An edge
-  that's further out can make strokes, with no warning.
+  that's further out can make strokes, with no warning. With 12 or 24 counts and edges all over that
+  range, up to 2 in 1,000 pulls of under 2 N m have been counted twice.
 - **A missed state or a lapse** makes no stroke by itself, with either uneven lines or such edges.
   With both, or with several in a row on a coarse encoder, it can.
 - **A shorter recovery** may be taken for a dead spot, which makes two pulls one stroke. A dead spot

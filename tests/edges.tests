@@ -12,11 +12,13 @@ const cycle: [Lines; 4] = [0b00, 0b10, 0b11, 0b01]
 const coarse = Settings { ..usual, counts_per_turn: 12 }
 
 // A line takes a random level from `before` each of its edges until `after` it, in hundredths of a
-// count. The level is drawn afresh once in `hold` samples.
-data Chatter { before: Int, after: Int, hold: Int }
+// count. The level is drawn afresh once in `hold` samples. A misplaced magnet makes the first four
+// edges of each turn `early`.
+data Chatter { before: Int = 0, after: Int = 0, hold: Int = 1, early: Int = 0 }
 
 type Rig {
   chatter: Chatter,
+  counts_per_turn: Int,
   rng: random.Rng,
   wheel: Simulator,  // It counts in hundredths.
   monitor: Monitor,
@@ -30,6 +32,7 @@ fn Rig.new(settings: Settings, chatter: Chatter, seed: Int = 1) -> Rig {
   sample_period = settings.sample_period else 36us
   Rig {
     chatter,
+    counts_per_turn: settings.counts_per_turn,
     rng: random.new(seed),
     wheel: Simulator(fine, Machine { sample_period }),
     monitor: Monitor(settings, gym, 0, 0b00),
@@ -40,7 +43,8 @@ fn Rig.lines_at(edit self, hundredths: Int) -> Lines {
   if @samples % @chatter.hold == 0 { @has_bounced = @rng.chance(0.5) }
   @samples += 1
   shift = if @has_bounced { -@chatter.after } else { @chatter.before }
-  cycle[(50 + hundredths + shift) / 100 % 4]
+  early = if hundredths / 100 % @counts_per_turn < 4 { @chatter.early } else { 0 }
+  cycle[(50 + hundredths + shift + early) / 100 % 4]
 }
 
 fn Rig.row(edit self, effort: Effort, pulls: Int = 1) {
@@ -112,6 +116,13 @@ test "with any chatter, each pull is one stroke, and coasting adds nothing" (see
 
   var rig = Rig(any_hardware(edit rng), chatter, seed)
   rig.expect_each_pull([gentle, steady, sprint][rng.below(3)])
+}
+
+test "with a magnet 0.2 of a count out of place, each pull is one stroke" {
+  set_time_limit(120s)
+  var rig =
+    Rig(Settings { ..usual, counts_per_turn: each(12, 24) }, Chatter { early: each(20, -20) })
+  rig.expect_each_pull(each(gentle, steady, sprint))
 }
 
 // A state that the lines pass through unseen, or a run of samples that's lost.
@@ -222,6 +233,16 @@ test "five samples for each count add no stroke to a row" {
   expect is_within(1.0, totals.metres, 190.0) and (totals.time - 49.5s).abs() <= 0.5s
 }
 
+test "three samples for each count are enough for a caller who gives no period" {
+  var wheel = Simulator(coarse, Machine { sample_period: each(1ms, 1.3ms), chatter: 0.0 })
+  var driver = Driver(Settings { ..coarse, sample_period: none }, 0, 0b00)
+  for effort in List.filled(20, steady) + [Effort { torque: 0.0, drive: 0s, recovery: 30s }] {
+    wheel.row(effort, batch => driver.feed(batch.stamps, batch.lines, (_, _) => {}))
+  }
+
+  expect driver.stroke_count() == 20
+}
+
 // The longest period that gives this many samples for each count.
 fn period_for(samples: F64, rpm: F64, settings: Settings) -> Duration {
   micros = 60e6 / (rpm * F64(settings.counts_per_turn) * samples)
@@ -251,6 +272,6 @@ test "with two or more samples for each count at top speed, each pull is one str
   chosen = any_hardware(edit rng)
   (effort, top_rpm) = [(gentle, 300.0), (steady, 1250.0), (sprint, 2050.0)][rng.below(3)]
   sample_period = min(period_for(2.0 * (5.0).pow(rng.float()), top_rpm, chosen), 2ms)
-  var rig = Rig(Settings { ..chosen, sample_period }, Chatter { before: 0, after: 0, hold: 1 })
+  var rig = Rig(Settings { ..chosen, sample_period }, Chatter {})
   rig.expect_each_pull(effort)
 }
