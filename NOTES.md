@@ -2,8 +2,8 @@
 
 ## Open questions
 - Should a long lapse count as silence? It does, since rule 4 has a wheel stop however bad the
-  sampling is. So if a lapse leaves the wheel with no new edge for `stop_after`, the driver reports a
-  stop, and the monitor ends the stroke. If a slow pull goes on after that, it may count again.
+  sampling is. So if a lapse leaves the wheel with no new edge for `stop_after`, the driver reports
+  a stop, and the monitor ends the stroke. If a slow pull goes on after that, it may count again.
 
 ## Rules that must always hold
 1. The position is exactly the wheel's count, as long as no state goes unsampled, even if a line
@@ -15,10 +15,10 @@
 5. The driver doesn't dither between timing and counting. It changes only at the threshold for that
    direction.
 6. Each pull is one stroke, and a wheel that's steady or coasting makes none, within the limits in
-   README.md. Those take in either line early or late by up to 0.3 of a count, chatter or a misplaced
-   magnet within 0.2 of a count of an edge, a missed state, a lapse, and any timer from 1 kHz up,
-   given the default tuning and the sampling that it advises. On its hardware, allowing for those
-   loses no `gentle`, `steady` or `sprint` pull.
+   README.md. Those take in either line early or late by up to 0.3 of a count, chatter or a
+   misplaced magnet within 0.2 of a count of an edge, a missed state, a lapse, and any timer from
+   1 kHz up, given the default tuning and the sampling that it advises. On its hardware, allowing
+   for those loses no `gentle`, `steady` or `sprint` pull.
 7. An hour's rowing passes in seconds, in constant memory, with or without the monitor.
 8. A speed is the counts between two edges that the wheel really crossed, over the time between
    them. While the wheel turns one way with no illegal step or lapse, that's whole cycles of four
@@ -30,7 +30,8 @@
     resting they're the sums of the summaries, give or take rounding, with exactly one summary for
     each stroke counted. If the rower finishes during a drive, its summary comes first, and the
     driver counts that stroke when the drive ends.
-11. The monitor changes no position, reading or stroke, and a caller who doesn't use it is no slower.
+11. The monitor changes no position, reading or stroke, and a caller who doesn't use it is no
+    slower.
 12. The monitor's answers are the same however the samples are cut into buffers or given singly, and
     whichever way round the lines are wired. Chatter and rest add no metres.
 13. The drag factor is measured from coasting alone, above 300 rpm, and never across an illegal step
@@ -70,8 +71,8 @@
   turns. It's reported once the speed has fallen by a swing, has set no new peak for a plateau, or
   has stopped, or at the reading after a hard drive has levelled off. A pull that has begun by then
   has its catch there.
-- A drive only counts as hard if its gain is over three times what noise could account for. The 0.2 s
-  for that is two thirds of a `plateau`, and a drive can't level off if that's over 31 readings.
+- A drive only counts as hard if its gain is over three times what noise could account for. The
+  README's 0.2 s is two thirds of a `plateau`, and no drive levels off if that's over 31 readings.
 - The readings jump about if one of the last 63 is more than a swing below both of its neighbours.
   For that and for judging a rise, a fall or a level, readings under 10 ms are joined.
 - A stroke from rest is measured from the first reading.
@@ -85,8 +86,8 @@
   samples, so its pulls are rough with samples over 5 ms apart, and one can be missed at 20 ms.
 - The monitor recognizes a stroke as soon as the smoothed speed has risen by a swing and noise can't
   account for that, which is before the driver counts it. The metres from its catch up to that
-  reading are the new stroke's, at the old factor. A light pull on a coarse encoder may be recognized
-  up to a plateau after its peak, and the monitor then takes that reading for the peak.
+  reading are the new stroke's, at the old factor. A light pull on a coarse encoder may be
+  recognized up to a plateau after its peak, and the monitor then takes that reading for the peak.
 - A stroke that ends at the stop includes the `stop_after` of silence that showed it.
 - The metres come from the counts between one reading's edge and the next's, in either direction. So
   the counts that an illegal step missed add none. An illegal step during a rest is in no summary.

@@ -43,8 +43,8 @@ Forward is 00, 10, 11, 01.
 **Sample at least twice for each count at top speed, at least every 2 ms, and more often than the
 timer wraps,** even while the wheel is still. For a sprint's 2,000 rpm, that's every 58 us with 256
 counts to a turn, and every 1.25 ms with 12. Give the period as `sample_period`. Without that, the
-driver assumes 40 us, and slower sampling can make strokes unless it has three samples for each count
-and no chatter.
+driver assumes 40 us, and slower sampling can make strokes unless it has three samples for each
+count and no chatter.
 
 | Call | What it does |
 |-|-|
@@ -59,16 +59,16 @@ silence means stopped, and a stroke is a rise of more than 10 rpm and 1%. settin
 each setting, and strokes.stet what's measured of a stroke.
 
 Every speed covers at least 200 ticks of the timer, and whole cycles while the wheel turns one way
-with no illegal step. So the defaults need no retuning for a line that's up to 0.3 of a count early
-or late, or for any timer from 1 kHz up, given a sample every 36 us.
+with no illegal step or lapse. So the defaults need no retuning for a line that's up to 0.3 of a
+count early or late, or for any timer from 1 kHz up, given a sample every 36 us.
 
 ### Strokes and noise
 On a coarse encoder, chatter or slow sampling moves a reading by far more than 10 rpm. So a rise
-only makes a stroke if **no steady or slowing wheel could have given the same edges**, with each seen
-up to 0.2 of a count early or late, and timed to within a sample and a tick. To tell, the driver
-compares the last stretch of readings with the one before it, at every length up to 31 readings. A
-fall only ends a drive on the same terms. If the readings jump about by more than 10 rpm, a drive may
-also stall for three times its `plateau` of 0.3 s before it's over.
+only makes a stroke if **no steady or slowing wheel could have given the same edges**, with each
+seen up to 0.2 of a count early or late, and timed to within a sample and a tick. To tell, the
+driver compares the last stretch of readings with the one before it, at every length up to 31
+readings. A fall only ends a drive on the same terms. If the readings jump about by more than
+10 rpm, a drive may also stall for three times its `plateau` of 0.3 s before it's over.
 
 In a racing start, the wheel hardly slows between the pulls. So **a hard drive also ends when it
 levels off**: the last 0.2 s was once over 20 rpm faster than the 0.2 s before, and now isn't 5 rpm
@@ -76,15 +76,16 @@ faster. Above 1,000 rpm, those are 2% and 0.5%. Limits, below, has the recovery 
 
 ### Lapses
 Set `sample_period` to how often you sample, or to the longest that you mean to wait if that varies.
-A *lapse* is a gap between two stamps of **more than twice that, rounded up to a whole tick**, as when
-a buffer is lost. So even sampling is never one. Without the setting, no lapse is noticed.
+A *lapse* is a gap between two stamps of **more than twice that, rounded up to a whole tick**, as
+when a buffer is lost. So even sampling is never one. Without the setting, no lapse is noticed.
 
 A lapse is reported once, at the sample after it. It's left out of the speed, and no drag factor is
 measured across it. But the position and the illegal steps only follow the lines, so the counts that
 were missed stay missed, and add no metres. A lapse is also silence, so one that leaves the wheel
 with no new edge for `stop_after` reads as a stop, and ends the stroke.
 
-With a sample every 36 us, these go unnoticed, and read as a dip in speed, which may make a stroke:
+With a sample every 36 us, these can go unnoticed. If counts were missed, they read as a dip in
+speed, which may make a stroke:
 - With a 1 MHz timer, a gap of up to 72 us, which is one lost sample.
 - With a 1 kHz timer, a gap of under 2 ms, which is up to 54 lost samples.
 - A gap that's no more than that over a whole number of the timer's periods, which are 65.5 ms for
@@ -159,22 +160,23 @@ strokes' numbers, the splits and the drag factor carry on. For a fresh start, ma
   the drive ends, so until then its `stroke_count()` is one less than the summary's number.
 - **A pull that hasn't been recognized yet** isn't ended. It's the next stroke, and its coasting
   counts as usual, unless you finish again. Recognizing a `steady` pull takes about 0.2 s, or up to
-  0.5 s with a 1 kHz timer, and a `gentle` one takes up to about 1.5 s.
+  0.5 s with a 1 kHz timer or 12 counts, and a `gentle` one takes up to about 1.5 s.
 
 ### The drag factor
 It's a million times the inertia, times how fast 1/speed grows while the wheel coasts. That includes
-bearing friction, so it's higher on a slower wheel. A new one takes effect with its stroke's summary.
+bearing friction, so it's higher on a slower wheel. A new one takes effect with its stroke's
+summary.
 
 **What's enough coasting.** The recovery's readings are joined into slices of 0.1 s or more. Its
 first and last sixth are left out, since the speed peaks before a pull is over and is lowest after
 the next has begun. From the rest, the monitor takes the longest run of slices that's all above
-300 rpm and has no illegal step or lapse. That's enough if it has **five slices whose 1/speed lies on
-a straight line, with an r squared of 0.999 or more**. Otherwise the factor stays. So a recovery
+300 rpm and has no illegal step or lapse. That's enough if it has **five slices whose 1/speed lies
+on a straight line, with an r squared of 0.999 or more**. Otherwise the factor stays. So a recovery
 needs about 0.75 s, or 1.5 s with a 1 kHz timer.
 
 **How good it is.** This is how often a recovery measures the factor on the default simulator, and
-how close that then is to the true one. The last three rows are for pulls of any torque, if each is a
-stroke. They're the worst that a search of 16,000 rows found on each kind, with a margin.
+how close that then is to the true one. The last three rows are for pulls of any torque, if each is
+a stroke. They're the worst that a search of 16,000 rows found on each kind, with a margin.
 
 | Counts to a turn, and timer | 256, 1 MHz | 256, 1 kHz | 64, 1 kHz | 12, 1 MHz |
 |-|-|-|-|-|
@@ -185,13 +187,14 @@ stroke. They're the worst that a search of 16,000 rows found on each kind, with 
 | Drives of up to 1.5 s, and any recovery | 12% | 22% | 22% | 12% |
 | Drives of up to 3 s, and any recovery | 15% | 30% | 30% | 15% |
 
-The worst rows have long, light drives, whose ends pass for coasting. With a 1 kHz timer, give a good
-starting factor, since a bad one that's measured may stay in force for many strokes. The metres are
-out by a third as much as the factor is, and the watts by as much.
+The worst rows have long, light drives, whose ends pass for coasting. With a 1 kHz timer, give a
+good starting factor, since a bad one that's measured may stay in force for many strokes. The metres
+are out by a third as much as the factor is, and the watts by as much.
 
 The table is for a sample every 36 us, and chatter that doesn't move the edges. On a coarse encoder,
 slower sampling or worse chatter makes the factor rougher, and no limit is promised. With 12 counts
-and a sample every 1 ms, it has been 40% out.
+and a sample every 1 ms, it has been 40% out. Such a signal seldom measures the factor, so one from
+a slow early stroke may stay in force.
 
 **A pull that's too light for a stroke** usually bends the line, and that keeps it out. But one that
 fills most of the recovery can go unnoticed, and lowers the factor until the next recovery that
@@ -211,7 +214,7 @@ the later it comes. These figures are for the default tuning and the default sim
 | A 0.4 s pull from rest can be missed up to about | 21 rpm | 31 rpm | 56 rpm | 185 rpm |
 | A 1.5 s pull from rest can be missed up to about | 14 rpm | 14 rpm | 22 rpm | 51 rpm |
 | Once the wheel turns, a pull of 0.4 to 1.5 s can be missed if it gains under | 15 rpm or 1.5% | 35 rpm or 3.5% | 45 rpm or 4.5% | 25 rpm or 2.5% |
-| Pulls of 8.5 N m or more are a stroke each, with recoveries of at least | 0.35 s | 0.5 s | 0.5 s | 0.5 s |
+| Pulls of 8.5 N m or more that gain more than that are a stroke each, with recoveries of at least | 0.35 s | 0.5 s | 0.5 s | 0.5 s |
 | and drives of at least | 0.2 s | 0.3 s | 0.3 s | 0.5 s |
 
 - **Chatter and misplaced magnets.** A steady or coasting wheel makes no stroke as long as each edge
@@ -220,7 +223,8 @@ the later it comes. These figures are for the default tuning and the default sim
   that's further out can make strokes, with no warning. With 12 or 24 counts and edges all over that
   range, up to 2 in 1,000 pulls of under 2 N m have been counted twice.
 - **A missed state or a lapse** makes no stroke by itself, with either uneven lines or such edges.
-  With both, or with several in a row on a coarse encoder, it can.
+  With both, or with several in a row on a coarse encoder, it can. A long lapse can also hide a
+  pull, or the recovery between two.
 - **A shorter recovery** may be taken for a dead spot, which makes two pulls one stroke. A dead spot
   of 0.1 s or more may be taken for a recovery, and so may any in which the wheel loses a swing.
   Lighter or shorter pulls may need a recovery of over a second.
@@ -286,7 +290,8 @@ speed that makes a stroke. `window`, `stop_after` and `plateau` are settings.
   samples that saw them. It's finite, and has that movement's sign. A counted one covers at least a
   `window`. A reading has its own sample's time.
 - **Whole cycles and 200 ticks.** On the same condition, every speed that's reported or that starts
-  the counting covers at least 200 ticks. If its new edges all go one way, it covers whole cycles too.
+  the counting covers at least 200 ticks. If its new edges all go one way, it covers whole cycles
+  too.
 - **Chatter isn't speed.** Only a new edge gives a speed or puts off a stop.
 - **Stopping.** `stop_after` without a new edge stops the wheel, and nothing else does. That's
   reported once, and both speeds are zero for as long as it's stopped.
@@ -330,9 +335,9 @@ found false.
 
 ### Where the proofs stop
 - **That the totals are what was rowed is only tested.** No claim says that each metre and second
-  gets into them once, or that a rest stays out of them when the next stroke begins. Nor does any say
-  where a monitor begins and ends a stroke, what a summary's recovery and illegal steps are, how long
-  a split took, or what factor a recovery measures.
+  gets into them once, or that a rest stays out of them when the next stroke begins. Nor does any
+  say where a monitor begins and ends a stroke, what a summary's recovery and illegal steps are, how
+  long a split took, or what factor a recovery measures.
 - **That each pull makes one stroke is only tested.** The proofs allow a pull to be missed or joined
   to the next, and noise to make a stroke. The model shares trail.stet, which judges whether a rise
   or a fall is real, whether a drive has levelled off and whether the readings jump about. No claim
@@ -350,14 +355,14 @@ found false.
   36 us, a steady wheel reads within 0.54% by timing and 0.36% by counting, with 256 counts and a
   1 MHz timer. On other hardware it's out by at most a sample and a tick in the time that it covers.
 - That a wheel which rocks across two or three edges comes to read about zero.
-- That speeds cover whole cycles again after an illegal step or a lapse, by comparison with the plain
-  driver.
+- That speeds cover whole cycles again after an illegal step or a lapse, by comparison with the
+  plain driver.
 - That a wheel which hovers at a threshold doesn't dither, which depends on that error.
 - That each real pull is one stroke, which lies within that pull, with the lines wired either way
   round, and that a steady or coasting wheel's noise is too small to make one, with uneven edges,
   4 to 16,384 counts to a turn, and timers from 1 kHz up.
-- That chatter, a misplaced magnet, slow sampling, a missed state and a lapse make no stroke, with 12
-  to 192 counts to a turn, and the limits above on short recoveries and light pulls.
+- That chatter, a misplaced magnet, slow sampling, a missed state and a lapse make no stroke, with
+  12 to 192 counts to a turn, and the limits above on short recoveries and light pulls.
 - That a monitor's strokes, metres, rowing time and splits follow the rules above on any signal,
   with and without finishes, by comparison with a model that has hindsight. That they're the same in
   any buffers and with the lines swapped, and that chatter adds nothing.
