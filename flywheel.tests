@@ -1,4 +1,4 @@
-const cycle: [Lines; 4] = [0b00, 0b10, 0b11, 0b01]
+import ./tests/encoder { lines_for }
 
 fn settings_for(timer_bits: TimerBits) -> Settings {
   Settings { counts_per_turn: 256, timer_hertz: 1_000_000, timer_bits }
@@ -11,7 +11,7 @@ fn readings_of(timer_bits: TimerBits, start: Int, count_at: fn(F64) -> F64) -> L
   var readings = List<Reading>()
   for micros in 36..600_000 by 36 {
     count = count_at(F64(micros) / 1e6).floor().to_int() else panic("the count is finite")
-    report = driver.push(u32((start + micros) % period), cycle[count.floor_mod(4)])
+    report = driver.push(u32((start + micros) % period), lines_for(count))
     expect driver.position() == count and driver.elapsed() == micros * 1us
     if report.reading is some(reading) { readings.push(reading) }
   }
@@ -74,11 +74,9 @@ test "an illegal step is reported, and moves nothing" {
 test "feeding a buffer reports only its illegal steps and readings" {
   var driver = Driver(settings_for(32), 0, 0b00), news = List<(Size, Step, F64?)>()
   stamps = List.filled_by(10, i => u32(i * 15_625))
-  driver.feed(
-    stamps,
-    [0, 1, 2, 3, 4, 5, 6, 6, 8, 9].map(count => cycle[count % 4]),
-    (at, report) => { news.push((at, report.step, report.reading?.rpm)) },
-  )
+  driver.feed(stamps, [0, 1, 2, 3, 4, 5, 6, 6, 8, 9].map(lines_for), (at, report) => {
+    news.push((at, report.step, report.reading?.rpm))
+  })
 
   expect news == [(6, :forward, 15.0), (8, :illegal, none)]
   expect driver.position() == 7
@@ -95,10 +93,10 @@ test "a failure of the receiver leaves the later samples untaken" {
 // The claims would still hold if every block were left to `push`, and only the speed would suffer.
 test "a spinning wheel's blocks are taken whole, with or without a reading" {
   var driver = Driver(settings_for(16), 0, 0b00), skimmed = 0, readings = 0
-  for i in 1..64 { _ = driver.push(u32(i * 36), cycle[i / 5 % 4]) }
+  for i in 1..64 { _ = driver.push(u32(i * 36), lines_for(i / 5)) }
   for start in 64..6400 by 64 {
     stamps = List.filled_by(64, i => u32((start + i) * 36 % 65_536))
-    lines = List.filled_by(64, i => cycle[(start + i) / 5 % 4])
+    lines = List.filled_by(64, i => lines_for((start + i) / 5))
     var journal: ProofOnly<Journal> = proof_only(Journal { run: driver.run_over(stamps, lines) })
     if driver.skim<64>(stamps, lines, edit journal) {
       skimmed += 1

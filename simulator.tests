@@ -1,4 +1,5 @@
-import ./flywheel { Driver, Mode, Stroke, lines_of }
+import ./flywheel { Driver, Mode, Stroke }
+import ./tests/encoder { lines_for, swapped }
 
 const settings = Settings { counts_per_turn: 256, timer_hertz: 1_000_000, timer_bits: 16 }
 
@@ -35,7 +36,7 @@ test "the position is the wheel's count, or one behind while a line has bounced 
     wheel.row(effort, batch => {
       for i, count in batch.counts {
         _ = driver.push(batch.stamps[i], batch.lines[i])
-        has_bounced = batch.lines[i] != cycle[count % 4]
+        has_bounced = batch.lines[i] != lines_for(count)
         expect driver.position() == count - Int(has_bounced)
         bounces += Int(has_bounced)
       }
@@ -138,9 +139,6 @@ test "pulls that are each too light to be a stroke don't add up to one" {
   expect wheel.rpm() > 20.0
 }
 
-// What the driver is given if line A is wired to B's pin, and B to A's.
-fn crossed(lines: Lines) -> Lines { lines_of((lines & 0b01) != 0, (lines & 0b10) != 0) }
-
 test "with the lines wired the other way round, each pull is the same stroke" {
   size = each(1, 1024)  // `feed` pushes a buffer of one sample.
   var wheel = Simulator(settings), driver = Driver(settings, 0, 0b00), mirror = copy driver
@@ -152,7 +150,7 @@ test "with the lines wired the other way round, each pull is the same stroke" {
         if report.stroke is some(stroke) { strokes.push(stroke) }
       })
 
-      lines = batch.lines.map(crossed)
+      lines = batch.lines.map(swapped)
       for start in 0..lines.size by size {
         end = min(start + size, lines.size)
         mirror.feed(batch.stamps[start..end], lines[start..end], (_, report) => {

@@ -6,10 +6,10 @@ import random
 import flywheel { Driver, Lines, Settings, Stroke }
 import flywheel/monitor { Monitor, Rowed, Setup, Split, Summary, Update }
 
+import ./encoder { lines_for, swapped }
 import ./plain { PlainDriver }
 import ./session { expect_balance }
 
-const cycle: [Lines; 4] = [0b00, 0b10, 0b11, 0b01]
 const setup = Setup { inertia: 0.1, drag_factor: 900.0, split_length: 100.0 }
 
 // `finishes` says whether the rower finishes just after each sample.
@@ -56,7 +56,7 @@ fn any_signal(seed: Int) -> Signal {
   Signal {
     settings,
     stamps,
-    lines: counts.map(count => cycle[count.floor_mod(4)]),
+    lines: counts.map(lines_for),
     finishes: counts.map(_ => rng.chance(finish_chance)),
   }
 }
@@ -228,8 +228,7 @@ test "each split comes as the metres reach it, and ends between the totals" (see
 test "the figures are the same with the lines swapped" (seed: Int) {
   set_time_limit(120s)
   signal = any_signal(seed)
-  swapped = signal.lines.map(lines => Lines(lines % 2 * 2 + lines / 2))
-  expect shown_of(Signal { ..signal, lines: swapped }) == shown_of(signal)
+  expect shown_of(Signal { ..signal, lines: signal.lines.map(swapped) }) == shown_of(signal)
 }
 
 data Refused {}

@@ -7,6 +7,7 @@ import flywheel { Lines, Settings }
 import flywheel/monitor { Monitor }
 import flywheel/simulator { Effort, Simulator, sprint, steady }
 
+import ./encoder { lines_for }
 import ./session { Session, gym, hardware, is_within, usual }
 
 // It keeps the wheel at about 530 rpm.
@@ -146,13 +147,11 @@ test "any light pull among steady ones is within the README's limit" (seed: Int)
 
 // The simulated wheel counts in tenths, and line B's edges come three of those late.
 test "uneven edges don't show in the factor" {
-  cycle: [Lines; 4] = [0b00, 0b10, 0b11, 0b01]
   var wheel = Simulator(Settings { ..usual, counts_per_turn: 120 })
   var monitor = Monitor(Settings { ..usual, counts_per_turn: 12 }, gym, 0, 0b00)
   for _ in 0..20 {
     wheel.row(steady, batch => {
-      lines =
-        batch.counts.map(tenths => cycle[((tenths + 5) / 10 - Int((tenths + 5) % 20 < 3)) % 4])
+      lines = batch.counts.map(tenths => lines_for((tenths + 5) / 10 - Int((tenths + 5) % 20 < 3)))
       monitor.feed(batch.stamps, lines, (_, update) => {
         if update.summary is some(summary) and summary.number >= 12 {
           expect summary.is_measured and is_within(0.3, summary.drag_factor, 131.6)

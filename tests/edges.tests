@@ -6,9 +6,9 @@ import flywheel { Driver, Lines, Settings }
 import flywheel/monitor { Monitor, Rowed, Summary }
 import flywheel/simulator { Effort, Machine, Simulator, gentle, sprint, steady }
 
+import ./encoder { lines_for }
 import ./session { Session, gym, hardware, is_within, usual }
 
-const cycle: [Lines; 4] = [0b00, 0b10, 0b11, 0b01]
 const coarse = Settings { ..usual, counts_per_turn: 12 }
 
 // A line takes a random level from `before` each of its edges until `after` it, in hundredths of a
@@ -44,7 +44,7 @@ fn Rig.lines_at(edit self, hundredths: Int) -> Lines {
   @samples += 1
   shift = if @has_bounced { -@chatter.after } else { @chatter.before }
   early = if hundredths / 100 % @counts_per_turn < 4 { @chatter.early } else { 0 }
-  cycle[(50 + hundredths + shift + early) / 100 % 4]
+  lines_for((50 + hundredths + shift + early) / 100)
 }
 
 fn Rig.row(edit self, effort: Effort, pulls: Int = 1) {
@@ -67,7 +67,7 @@ test "one bounce before an edge makes no stroke of a steady wheel" {
   var monitor = Monitor(coarse, gym, 0, 0b00)
   for i in 1..=555_555 {
     count = if i == 139_070 { 1002 } else { (5000 + 72 * i) / 10_000 }
-    _ = monitor.push(u32(36 * i % 65_536), cycle[count % 4])
+    _ = monitor.push(u32(36 * i % 65_536), lines_for(count))
   }
 
   expect monitor.driver.stroke_count() == 0 and monitor.totals() == Rowed {}
@@ -146,7 +146,7 @@ fn strokes_unpulled(
     if angle >= F64(count + 1) + offsets[count % offsets.size] { count += 1 }
     stamp = (period * i).micros() * settings.timer_hertz / 1_000_000 % 65_536
     if hidden is :samples(from, to) and from <= i < to { continue }
-    _ = driver.push(u32(stamp), cycle[(count - Int(hidden == :state(count))) % 4])
+    _ = driver.push(u32(stamp), lines_for(count - Int(hidden == :state(count))))
   }
 
   expect driver.mode() == :stopped

@@ -6,9 +6,8 @@ import random
 import flywheel { Driver, Lines, Report, Settings, TimerBits }
 import flywheel/simulator { Machine, Simulator, gentle, sprint, steady }
 
+import ./encoder { lines_for }
 import ./plain { PlainDriver }
-
-const cycle: [Lines; 4] = [0b00, 0b10, 0b11, 0b01]
 
 // Three drivers that get the same samples.
 type Trio { fed: Driver, pushed: Driver, plain: PlainDriver }
@@ -96,7 +95,7 @@ test "feeding and pushing match the plain driver on any signal" (seed: Int, time
       }
 
       stamps.push(stamp)
-      lines.push(cycle[count.floor_mod(4)])
+      lines.push(lines_for(count))
     }
 
     trio.compare(stamps, lines)
@@ -129,7 +128,7 @@ test "feeding and pushing match the plain driver with any time limits" (seed: In
       stamp = stamp +% u32(if rng.chance(0.9) { gap } else { rng.below(gap + 1) })
       if rng.chance(0.7) { quarters += pace }
       stamps.push(stamp)
-      lines.push(cycle[(quarters + rng.below(2)).floor_div(4).floor_mod(4)])
+      lines.push(lines_for((quarters + rng.below(2)).floor_div(4)))
     }
 
     trio.compare(stamps, lines)
@@ -150,9 +149,9 @@ test "a failure of the receiver within a block leaves the later samples untaken"
 
   size = each(32, 64, 128)
   stamps = List.filled_by(size, i => u32(360 + i * 36))
-  lines = List.filled_by(size, i => cycle[i / 2 % 4])
+  lines = List.filled_by(size, i => lines_for(i / 2))
   var fed = Driver(settings, 0, 0b00)
-  for i in 1..=4 { _ = fed.push(u32(i * 72), cycle[i % 4]) }
+  for i in 1..=4 { _ = fed.push(u32(i * 72), lines_for(i)) }
   var pushed = copy fed, taken = 0
 
   expect fed.feed(stamps, lines, (at, _) => {

@@ -5,9 +5,10 @@ import random
 import flywheel { Driver, Lines, Reading, Report, Settings }
 import flywheel/simulator { Effort, Simulator, steady }
 
+import ./encoder { lines_for }
+
 const usual = Settings { counts_per_turn: 256, timer_hertz: 1_000_000, timer_bits: 16 }
 const sample_period = 36us
-const cycle: [Lines; 4] = [0b00, 0b10, 0b11, 0b01]
 
 // How much of a count late each line's edges come.
 data Encoder { a_late: F64 = 0.0, b_late: F64 = 0.0 }
@@ -41,7 +42,7 @@ fn Rig.new(settings: Settings, encoder: Encoder = Encoder {}) -> Rig {
 // Takes a sample at each of these angles.
 fn Rig.sample(edit self, angles: [F64]) {
   var fed = copy @driver, stamps = List<u32>(), pushed = List<Report>(), told = List<Report>()
-  lines = angles.map(angle => cycle[@encoder.count_at(angle).floor_mod(4)])
+  lines = angles.map(angle => lines_for(@encoder.count_at(angle)))
   for i, angle in angles {
     (@now, @angle) = (@now + sample_period, angle)
     stamps.push(

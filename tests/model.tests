@@ -3,6 +3,8 @@
 
 import flywheel { Driver, Lines, Mode, Settings }
 
+import ./encoder { lines_for }
+
 // With a tick of 20 us and 60 counts to a turn, a count in each tick is 50,000 rpm.
 const settings = Settings {
   counts_per_turn: 60,
@@ -84,13 +86,12 @@ type Gap = Int where 0 <= it <= 21  // in ms, but the longest is a tick short of
 type Repeats = Int where 1 <= it <= 8
 
 test "the driver agrees with a plain model" (start: u32, runs: List<(Moved, Gap, Repeats)>) {
-  cycle: [Lines; 4] = [0b00, 0b10, 0b11, 0b01]
   var driver = Driver(settings, start % 1024, 0b00), model = Model {}
   var time = 0, count = 0
   for (moved, gap, repeats) in runs {
     for _ in 0..repeats {
       (time, count) = (time + min(gap * 50, 1023), count + moved)
-      report = driver.push(u32((start + time) % 1024), cycle[count.floor_mod(4)])
+      report = driver.push(u32((start + time) % 1024), lines_for(count))
       expect report.reading.map(reading => (reading.rpm, reading.mode)) == model.sample(time, moved)
       expect (report.step == :illegal) == (moved.abs() == 2)
       expect driver.position() == model.position and driver.mode() == model.mode

@@ -4,6 +4,7 @@ import flywheel { Lines, Settings }
 import flywheel/monitor { Monitor, Rowed, Setup }
 import flywheel/simulator { Effort, Machine, gentle, sprint, steady }
 
+import ./encoder { lines_for }
 import ./session { Session, expect_balance, gym, is_within, usual }
 
 test "200 steady pulls make four splits" {
@@ -110,10 +111,9 @@ test "the summaries have every illegal step of a sprint that outruns the samplin
 }
 
 test "a wheel that's held at 1,000 rpm isn't being rowed" {
-  cycle: [Lines; 4] = [0b00, 0b10, 0b11, 0b01]
   var monitor = Monitor(usual, gym, 0, 0b00)
   for micros in 36..=60_000_000 by 36 {
-    update = monitor.push(u32(micros % 65_536), cycle[micros * 256 / 60_000 % 4])
+    update = monitor.push(u32(micros % 65_536), lines_for(micros * 256 / 60_000))
     expect update.summary is none and (copy update.splits).count() == 0
   }
 

@@ -6,6 +6,8 @@ import random
 import flywheel { Lines, Settings, TimerBits }
 import flywheel/simulator { Batch, Effort, Machine, Simulator, gentle, sprint, steady }
 
+import ./encoder { lines_for }
+
 data Sample { stamp: u32, lines: Lines, count: Int, rpm: F64 }
 
 // The angle, in counts, and the timer have 32 bits after the point.
@@ -53,10 +55,9 @@ fn PlainSimulator.sample(edit self, may_bounce: Bool) -> Sample {
 
   count = Int(@angle / one)
   shown = if may_bounce and stride <= @angle % one < settled { count - 1 } else { count }
-  cycle: [Lines; 4] = [0b00, 0b10, 0b11, 0b01]
   Sample {
     stamp: u32(@timer / one % (1 << @settings.timer_bits)),
-    lines: cycle[shown.floor_mod(4)],
+    lines: lines_for(shown),
     count,
     rpm: @radians_per_second * 60.0 / tau,
   }
