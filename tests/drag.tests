@@ -8,7 +8,9 @@ import flywheel/monitor { Monitor }
 import flywheel/simulator { Effort, Simulator, sprint, steady }
 
 import ./encoder { lines_for }
-import ./session { Session, gym, hardware, is_within, usual }
+import ./session {
+  Session, gym, hardware, is_within, slow_timer, slow_timer_64_counts, twelve_counts, usual,
+}
 
 // It keeps the wheel at about 530 rpm.
 const easy = Effort { torque: 2.0, drive: 1s, recovery: 2s }
@@ -16,22 +18,22 @@ const easy = Effort { torque: 2.0, drive: 1s, recovery: 2s }
 // The factor is within `error` percent of the true one, in at least `share` of 100 recoveries.
 test "the factor is as good on each kind of hardware as the README says" {
   set_time_limit(120s)
-  (counts_per_turn, timer_hertz, effort, truth, error, share) = each(
-    (256, 1_000_000, easy, 136.5, 0.3, 100),
-    (256, 1_000_000, steady, 131.6, 0.3, 100),
-    (256, 1_000_000, sprint, 130.5, 0.4, 100),
-    (256, 1000, easy, 136.5, 5.0, 0),
-    (256, 1000, steady, 131.6, 3.5, 45),
-    (256, 1000, sprint, 130.5, 0.0, 0),
-    (64, 1000, easy, 136.5, 5.0, 5),
-    (64, 1000, steady, 131.6, 3.5, 30),
-    (64, 1000, sprint, 130.5, 0.0, 0),
-    (12, 1_000_000, easy, 136.5, 0.3, 100),
-    (12, 1_000_000, steady, 131.6, 0.3, 100),
-    (12, 1_000_000, sprint, 130.5, 0.4, 100),
+  (settings, effort, truth, error, share) = each(
+    (usual, easy, 136.5, 0.3, 100),
+    (usual, steady, 131.6, 0.3, 100),
+    (usual, sprint, 130.5, 0.4, 100),
+    (slow_timer, easy, 136.5, 5.0, 0),
+    (slow_timer, steady, 131.6, 3.5, 45),
+    (slow_timer, sprint, 130.5, 0.0, 0),
+    (slow_timer_64_counts, easy, 136.5, 5.0, 5),
+    (slow_timer_64_counts, steady, 131.6, 3.5, 30),
+    (slow_timer_64_counts, sprint, 130.5, 0.0, 0),
+    (twelve_counts, easy, 136.5, 0.3, 100),
+    (twelve_counts, steady, 131.6, 0.3, 100),
+    (twelve_counts, sprint, 130.5, 0.4, 100),
   )
 
-  var session = Session(settings: Settings { ..usual, counts_per_turn, timer_hertz })
+  var session = Session(settings)
   session.row(effort, 121)
   measured = session.summaries[20..].filter(summary => summary.is_measured)
   expect session.summaries.size == 120 and measured.size >= share
@@ -58,9 +60,8 @@ test "at most moments, a light pull is kept out or skews the factor by much less
 }
 
 test "a long, hard drive with hardly any recovery lowers the factor by 5% at most" {
-  counts_per_turn = each(256, 12)
   recovery = each(0s, 0.1s, 0.2s, 0.3s, 0.4s, 0.5s)
-  var session = Session(settings: Settings { ..usual, counts_per_turn })
+  var session = Session(each(usual, twelve_counts))
   session.row(Effort { torque: 8.0, drive: 1.5s, recovery }, 30)
   expect session.summaries[9..].all(summary => is_within(5.0, summary.drag_factor, 130.9))
 }
@@ -76,12 +77,12 @@ test "a light pull that fills a recovery is within the README's limit" {
 
 test "light rowing is within the README's limits" {
   set_time_limit(120s)
-  (timer_hertz, effort, truth, error) = each(
-    (1_000_000, Effort { torque: 0.8, drive: 1.5s, recovery: 0.2s }, 136.0, 12.0),
-    (1000, Effort { torque: 0.8, drive: 1.2s, recovery: 1s }, 140.0, 18.0),
+  (settings, effort, truth, error) = each(
+    (usual, Effort { torque: 0.8, drive: 1.5s, recovery: 0.2s }, 136.0, 12.0),
+    (slow_timer, Effort { torque: 0.8, drive: 1.2s, recovery: 1s }, 140.0, 18.0),
   )
 
-  var session = Session(settings: Settings { ..usual, timer_hertz })
+  var session = Session(settings)
   session.row(effort, 60)
   measured = session.summaries.filter(summary => summary.is_measured)
   expect measured.size > 0 and measured.all(summary => is_within(error, summary.drag_factor, truth))
@@ -94,7 +95,7 @@ fn true_factor(session: Session, number: Int) -> F64 {
 }
 
 // README.md's limit in percent, for a row in which each pull is a stroke.
-fn limit_for(effort: Effort, timer_hertz: Int) -> F64 {
+fn limit_for(effort: Effort, settings: Settings) -> F64 {
   (fast, slow) = if effort.drive > 1.5s {
     (15.0, 30.0)
   } else if effort.recovery < 1s {
@@ -103,14 +104,14 @@ fn limit_for(effort: Effort, timer_hertz: Int) -> F64 {
     (3.0, 18.0)
   }
 
-  if timer_hertz == 1000 { slow } else { fast }
+  if settings.timer_hertz == 1000 { slow } else { fast }
 }
 
 test "in any row, each factor is within the README's limit" (seed: Int) {
   set_time_limit(120s)
   var rng = random.new(seed)
-  (counts_per_turn, timer_hertz) = hardware[rng.below(hardware.size)]
-  var session = Session(settings: Settings { ..usual, counts_per_turn, timer_hertz })
+  settings = hardware[rng.below(hardware.size)]
+  var session = Session(settings)
   effort = Effort {
     torque: 0.6 * (25.0).pow(rng.float().powi(2)),
     drive: rng.between(300, [1500, 3000][rng.below(2)]) * 1ms,
@@ -125,15 +126,15 @@ test "in any row, each factor is within the README's limit" (seed: Int) {
   if session.strokes.size < 10 { return }
   for summary in session.summaries[1..8].filter(summary => summary.is_measured) {
     truth = true_factor(session, summary.number)
-    expect is_within(limit_for(effort, timer_hertz), summary.drag_factor, truth)
+    expect is_within(limit_for(effort, settings), summary.drag_factor, truth)
   }
 }
 
 test "any light pull among steady ones is within the README's limit" (seed: Int) {
   set_time_limit(120s)
   var rng = random.new(seed)
-  (counts_per_turn, timer_hertz) = hardware[rng.below(hardware.size)]
-  var session = Session(settings: Settings { ..usual, counts_per_turn, timer_hertz })
+  settings = hardware[rng.below(hardware.size)]
+  var session = Session(settings)
   session.row(Effort { torque: 21.0, drive: 0.8s, recovery: 0.8s })
   session.row(Effort { ..steady, recovery: rng.below(1 << rng.below(11)) * 1ms })
   (torque, drive) = (rng.float() * 1.3, rng.between(500, 3000) * 1ms)
@@ -141,7 +142,7 @@ test "any light pull among steady ones is within the README's limit" (seed: Int)
   session.row(Effort { ..steady, recovery: 0s })
 
   summary = session.summaries[1]
-  limit = limit_for(steady, timer_hertz) + 70.0 * torque
+  limit = limit_for(steady, settings) + 70.0 * torque
   if summary.is_measured { expect is_within(limit, summary.drag_factor, 131.6) }
 }
 

@@ -7,9 +7,9 @@ import flywheel/monitor { Monitor, Rowed, Summary }
 import flywheel/simulator { Effort, Machine, Simulator, gentle, sprint, steady }
 
 import ./encoder { lines_for }
-import ./session { Session, gym, hardware, is_within, usual }
-
-const coarse = Settings { ..usual, counts_per_turn: 12 }
+import ./session {
+  Session, coasting, gym, hardware, is_within, twelve_counts, usual, without_period,
+}
 
 // A line takes a random level from `before` each of its edges until `after` it, in hundredths of a
 // count. The level is drawn afresh once in `hold` samples. A misplaced magnet makes the first four
@@ -61,10 +61,10 @@ fn Rig.row(edit self, effort: Effort, pulls: Int = 1) {
   @wheel = wheel
 }
 
-fn Rig.coast(edit self, time: Duration) { @row(Effort { torque: 0.0, drive: 0s, recovery: time }) }
+fn Rig.coast(edit self, time: Duration) { @row(coasting(time)) }
 
 test "one bounce before an edge makes no stroke of a steady wheel" {
-  var monitor = Monitor(coarse, gym, 0, 0b00)
+  var monitor = Monitor(twelve_counts, gym, 0, 0b00)
   for i in 1..=555_555 {
     count = if i == 139_070 { 1002 } else { (5000 + 72 * i) / 10_000 }
     _ = monitor.push(u32(36 * i % 65_536), lines_for(count))
@@ -197,7 +197,7 @@ test "a missed state or a lapse makes no stroke, with uneven lines or misplaced 
 }
 
 test "a lapse in the second reading of a spinning wheel makes no stroke" {
-  expect strokes_unpulled(coarse, 432.06, 0.0, [0.0, 0.3], :samples(4243, 4691)) == 0
+  expect strokes_unpulled(twelve_counts, 432.06, 0.0, [0.0, 0.3], :samples(4243, 4691)) == 0
 }
 
 // At about 450 rpm, a gentle pull barely beats the drag. On a coarse encoder, it then shows little
@@ -205,8 +205,7 @@ test "a lapse in the second reading of a spinning wheel makes no stroke" {
 test "a gentle pull that only just makes a swing is a stroke" (seed: Int) {
   set_time_limit(120s)
   var rng = random.new(seed)
-  (counts_per_turn, timer_hertz) = hardware[rng.below(hardware.size)]
-  settings = Settings { ..usual, counts_per_turn, timer_hertz }
+  settings = hardware[rng.below(hardware.size)]
   var wheel = Simulator(settings), driver = Driver(settings, 0, 0b00)
   push = Effort { torque: 17.0, drive: 0.55s, recovery: rng.between(2000, 3200) * 1ms }
   wheel.row(push, batch => driver.feed(batch.stamps, batch.lines, (_, _) => {}))
@@ -223,7 +222,8 @@ test "a gentle pull that only just makes a swing is a stroke" (seed: Int) {
 }
 
 test "five samples for each count add no stroke to a row" {
-  var session = Session(Machine { sample_period: 1ms, chatter: 0.0 }, settings: coarse)
+  settings = Settings { ..twelve_counts, sample_period: 1ms }
+  var session = Session(settings, Machine { sample_period: 1ms, chatter: 0.0 })
   session.row(steady, 20)
   _ = session.finish()
   totals = session.monitor.totals()
@@ -234,9 +234,9 @@ test "five samples for each count add no stroke to a row" {
 }
 
 test "three samples for each count are enough for a caller who gives no period" {
-  var wheel = Simulator(coarse, Machine { sample_period: each(1ms, 1.3ms), chatter: 0.0 })
-  var driver = Driver(Settings { ..coarse, sample_period: none }, 0, 0b00)
-  for effort in List.filled(20, steady) + [Effort { torque: 0.0, drive: 0s, recovery: 30s }] {
+  var wheel = Simulator(twelve_counts, Machine { sample_period: each(1ms, 1.3ms), chatter: 0.0 })
+  var driver = Driver(without_period(twelve_counts), 0, 0b00)
+  for effort in List.filled(20, steady) + [coasting(30s)] {
     wheel.row(effort, batch => driver.feed(batch.stamps, batch.lines, (_, _) => {}))
   }
 

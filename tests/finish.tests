@@ -1,10 +1,9 @@
 // Simulated rows in which the rower says that they've finished.
 
-import flywheel { Settings }
 import flywheel/monitor { Rowed, Setup }
 import flywheel/simulator { Effort, gentle, sprint, steady }
 
-import ./session { Session, expect_balance, gym, is_within, usual }
+import ./session { Session, expect_balance, gym, hardware, is_within, slow_timer }
 
 test "finishing a sprint gives its last stroke at once, and the coasting adds nothing" {
   var session = Session()
@@ -104,9 +103,8 @@ test "a finish as the handle is let go gives one summary, before the driver coun
 
 test "coasting adds nothing on any hardware, however soon after a pull the rower finishes" {
   set_time_limit(120s)
-  (counts_per_turn, timer_hertz) = each((256, 1_000_000), (256, 1000), (64, 1000), (12, 1_000_000))
   effort = each(gentle, steady, sprint)
-  var warm = Session(settings: Settings { ..usual, counts_per_turn, timer_hertz })
+  var warm = Session(each(hardware))
   warm.row(effort, each(0, 3))
   for recovery in [0s, 0.05s, 0.2s, 0.5s, 2s] {
     var session = copy warm
@@ -120,7 +118,7 @@ test "coasting adds nothing on any hardware, however soon after a pull the rower
 }
 
 test "a pull that isn't recognized until after the finish is the next stroke" {
-  var session = Session(settings: Settings { ..usual, timer_hertz: 1000 })
+  var session = Session(slow_timer)
   session.row(steady, 5)
   session.row(Effort { torque: 18.0, drive: 0.1s, recovery: 0s })
   expect session.finish()?.number == 5

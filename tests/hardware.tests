@@ -6,8 +6,8 @@ import flywheel { Driver, Lines, Reading, Report, Settings }
 import flywheel/simulator { Effort, Simulator, steady }
 
 import ./encoder { lines_for }
+import ./session { coasting, slow_timer_64_counts, twelve_counts, usual, without_period }
 
-const usual = Settings { counts_per_turn: 256, timer_hertz: 1_000_000, timer_bits: 16 }
 const sample_period = 36us
 
 // How much of a count late each line's edges come.
@@ -36,7 +36,7 @@ type Rig {
 }
 
 fn Rig.new(settings: Settings, encoder: Encoder = Encoder {}) -> Rig {
-  Rig { settings, encoder, driver: Driver(settings, 0, 0b00) }
+  Rig { settings, encoder, driver: Driver(without_period(settings), 0, 0b00) }
 }
 
 // Takes a sample at each of these angles.
@@ -88,7 +88,7 @@ fn Rig.reads_within(self, fraction: F64, rpm: F64) -> Bool {
 
 test "uneven edges make no stroke of a steady wheel, which reads true either way round" {
   rpm = each(300.0, -300.0)
-  var rig = Rig(Settings { ..usual, counts_per_turn: 12 }, Encoder { b_late: 0.2 })
+  var rig = Rig(twelve_counts, Encoder { b_late: 0.2 })
   rig.turn(rpm, 10s)
   expect rig.final_strokes() == 0
   expect rig.reads_within(0.005, rpm)
@@ -96,8 +96,8 @@ test "uneven edges make no stroke of a steady wheel, which reads true either way
 
 test "uneven edges add no stroke to a row, or to the coasting after it" {
   set_time_limit(120s)
-  var rig = Rig(Settings { ..usual, counts_per_turn: 12 }, Encoder { b_late: 0.2 })
-  rig.row(List.filled(10, steady) + [Effort { torque: 0.0, drive: 0s, recovery: 100s }])
+  var rig = Rig(twelve_counts, Encoder { b_late: 0.2 })
+  rig.row(List.filled(10, steady) + [coasting(100s)])
   expect rig.final_strokes() == 10
 }
 
@@ -108,10 +108,9 @@ test "uneven edges don't take a wheel over the threshold for counting" {
   expect rig.reads_within(0.005, 110.0)
 }
 
-const coarse = Settings { ..usual, counts_per_turn: 64, timer_hertz: 1000 }
-
 test "a millisecond timer adds no stroke to a row" {
-  var wheel = Simulator(coarse), fed = Driver(coarse, 0, 0b00), pushed = copy fed
+  settings = without_period(slow_timer_64_counts)
+  var wheel = Simulator(settings), fed = Driver(settings, 0, 0b00), pushed = copy fed
   for _ in 0..30 {
     wheel.row(steady, batch => {
       fed.feed(batch.stamps, batch.lines, (_, _) => {})
@@ -123,7 +122,7 @@ test "a millisecond timer adds no stroke to a row" {
 }
 
 test "a millisecond timer makes no stroke of a steady wheel, which reads true" {
-  var rig = Rig(coarse)
+  var rig = Rig(slow_timer_64_counts)
   rig.turn(1000.0, 10s)
   expect rig.final_strokes() == 0
   expect rig.reads_within(0.006, 1000.0)

@@ -5,7 +5,7 @@ import random
 import flywheel { Driver, Lines, Report, Settings, Step }
 import flywheel/simulator { Effort, Machine, Simulator, gentle, sprint, steady }
 
-import ./session { Session, hardware, is_within, usual }
+import ./session { Session, coasting, hardware, is_within, usual }
 
 test "a buffer that's lost after the finish adds nothing" {
   var session = Session()
@@ -88,8 +88,7 @@ test "whatever samples are lost, each speed is one that the wheel had, and each 
 ) {
   set_time_limit(120s)
   var rng = random.new(seed)
-  (counts_per_turn, timer_hertz) = hardware[rng.below(hardware.size)]
-  settings = Settings { ..usual, counts_per_turn, timer_hertz }
+  settings = hardware[rng.below(hardware.size)]
   effort = [gentle, steady, sprint][rng.below(3)]
   var wheel = Simulator(settings), driver = Driver(settings, 0, 0b00)
   wheel.row(effort, batch => driver.feed(batch.stamps, batch.lines, (_, _) => {}))
@@ -98,7 +97,7 @@ test "whatever samples are lost, each speed is one that the wheel had, and each 
 
   // The wheel's speeds in the last second, which is longer than any reading takes.
   var rpms = List.filled(30, wheel.rpm()), lapses = 0
-  for next in [effort, effort, effort, Effort { torque: 0.0, drive: 0s, recovery: 4s }] {
+  for next in [effort, effort, effort, coasting(4s)] {
     wheel.row(next, batch => {
       size = batch.stamps.size
       rpms = rpms[1..] + [batch.rpms[size - 1]]
@@ -110,7 +109,7 @@ test "whatever samples are lost, each speed is one that the wheel had, and each 
 
         // Lapses cut a reading into pieces, each of which can be out by a sample and a tick. One
         // may also begin at a bounce, 0.2 of a count late. A reading is at least 4 counts and 6 ms.
-        counts = max(4.0, slowest / 60.0 * F64(counts_per_turn) * 0.006)
+        counts = max(4.0, slowest / 60.0 * F64(settings.counts_per_turn) * 0.006)
         error = 0.006 + F64(replace(edit lapses, 0)) * (0.006 + 0.2 / counts)
         expect slowest * (1.0 - error) <= reading.rpm <= fastest * (1.0 + error)
       })

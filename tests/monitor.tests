@@ -43,7 +43,7 @@ test "a sprint has the same factor" {
 
 test "the factor and the pace follow the machine's drag" {
   (drag, factor, pace) = each((0.0002, 202.4, 130.4), (0.00009, 91.1, 114.0))
-  var session = Session(Machine { drag })
+  var session = Session(machine: Machine { drag })
   session.row(steady, 20)
   expect session.summaries.size == 19
   for summary in session.summaries[9..] {
@@ -100,7 +100,8 @@ test "gentle pulls keep the starting factor" {
 }
 
 test "the summaries have every illegal step of a sprint that outruns the sampling" {
-  var session = Session(Machine { sample_period: 125us })
+  var session =
+    Session(Settings { ..usual, sample_period: 125us }, Machine { sample_period: 125us })
   session.row(sprint, 20)
   session.coast(120s)
   illegal_steps = session.monitor.driver.illegal_steps()
@@ -128,8 +129,7 @@ test "a stroke's summary comes as soon as the next drive is recognized" {
 }
 
 test "a stroke ends 6 s after its peak, even if the plateau is longer" {
-  var session =
-    Session(Machine { drag: 0.0, friction: 0.001 }, settings: Settings { ..usual, plateau: 9s })
+  var session = Session(Settings { ..usual, plateau: 9s }, Machine { drag: 0.0, friction: 0.001 })
   session.row(gentle)
   session.coast(12s)
   expect session.summaries.size == 1 and 6s <= session.summaries[0].recovery <= 6.1s
@@ -138,8 +138,8 @@ test "a stroke ends 6 s after its peak, even if the plateau is longer" {
 
 test "chatter changes no figure, even where the wheel comes to rest" {
   friction = F64(each(30..36)) / 100.0
-  var clean = Session(Machine { friction, chatter: 0.0 })
-  var noisy = Session(Machine { friction, chatter: 0.4 })
+  var clean = Session(machine: Machine { friction, chatter: 0.0 })
+  var noisy = Session(machine: Machine { friction, chatter: 0.4 })
   pull = Effort { torque: 2.0, drive: 0.8s, recovery: 4s }
   clean.row(pull, 3)
   noisy.row(pull, 3)

@@ -2,32 +2,27 @@
 
 import random
 
-import flywheel { Settings }
 import flywheel/simulator { Effort }
 
-import ./session { Session, hardware, is_within, usual }
-
-fn on(counts_per_turn: Int, timer_hertz: Int) -> Session {
-  Session(settings: Settings { ..usual, counts_per_turn, timer_hertz })
-}
+import ./session { Session, hardware, is_within, slow_timer, slow_timer_64_counts, usual }
 
 const racing = Effort { torque: 12.0, drive: 0.6s, recovery: 0.6s }
 
 test "each pull of a racing start is a stroke" {
-  (counts_per_turn, timer_hertz, effort) = each(
-    (64, 1000, racing),
-    (256, 1000, Effort { torque: 8.5, drive: 0.6s, recovery: 0.75s }),
-    (256, 1_000_000, Effort { torque: 8.5, drive: 0.6s, recovery: 0.35s }),
+  (settings, effort) = each(
+    (slow_timer_64_counts, racing),
+    (slow_timer, Effort { torque: 8.5, drive: 0.6s, recovery: 0.75s }),
+    (usual, Effort { torque: 8.5, drive: 0.6s, recovery: 0.35s }),
   )
 
-  var session = on(counts_per_turn, timer_hertz)
+  var session = Session(settings)
   session.row(effort, 5)
   session.coast(3s)
   expect session.strokes.size == 5 and session.strokes.all(stroke => stroke.drive <= 1.1s)
 }
 
 test "a pull that soon follows a finish has its own summary" {
-  var session = on(64, 1000)
+  var session = Session(slow_timer_64_counts)
   session.row(racing)
   _ = session.finish()
   session.row(racing)
@@ -41,7 +36,7 @@ test "hard pulls are a stroke each, with recoveries as short as the README allow
   var rng = random.new(seed)
   kind = rng.below(hardware.size)
   (shortest_drive, shortest_recovery) = [(200, 350), (300, 500), (300, 500), (500, 500)][kind]
-  var session = on(hardware[kind].0, hardware[kind].1)
+  var session = Session(hardware[kind])
   lightest = 8.5 * (2.5).pow(rng.float().powi(2))
   for _ in 0..4 {
     session.row(Effort {
@@ -58,8 +53,7 @@ test "hard pulls are a stroke each, with recoveries as short as the README allow
 test "no pull is two strokes, however long or light it is" (seed: Int) {
   set_time_limit(120s)
   var rng = random.new(seed)
-  (counts_per_turn, timer_hertz) = hardware[rng.below(hardware.size)]
-  var session = on(counts_per_turn, timer_hertz)
+  var session = Session(hardware[rng.below(hardware.size)])
   for _ in 0..4 {
     before = session.strokes.size
     torque = 0.2 * (100.0).pow(rng.float())
@@ -70,8 +64,7 @@ test "no pull is two strokes, however long or light it is" (seed: Int) {
 
 test "a dead spot of under 0.1 s doesn't split a pull from rest" (seed: Int) {
   var rng = random.new(seed)
-  (counts_per_turn, timer_hertz) = hardware[rng.below(hardware.size)]
-  var session = on(counts_per_turn, timer_hertz)
+  var session = Session(hardware[rng.below(hardware.size)])
   (torque, drive) = (4.0 + rng.float() * 8.0, rng.between(300, 500) * 1ms)
   session.row(Effort { torque, drive, recovery: rng.below(100) * 1ms }, 2)
   session.coast(2s)
@@ -83,7 +76,7 @@ test "a pull on a turning wheel is missed only if it's as light as the README sa
   var rng = random.new(seed)
   kind = rng.below(hardware.size)
   (least_rpm, least_share) = [(15.0, 0.015), (35.0, 0.035), (45.0, 0.045), (25.0, 0.025)][kind]
-  var session = on(hardware[kind].0, hardware[kind].1)
+  var session = Session(hardware[kind])
   session.row(Effort { torque: 2.0 * (15.0).pow(rng.float()), drive: 1.5s, recovery: 2s })
   (torque, drive) = (0.2 * (50.0).pow(rng.float()), rng.between(400, 1500) * 1ms)
   pull = Effort { torque, drive, recovery: 2s }

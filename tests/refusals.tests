@@ -7,7 +7,9 @@ import tasks
 import flywheel { Driver, Lines, Settings }
 import flywheel/monitor { Monitor, Setup }
 
-const good = Settings { counts_per_turn: 256, timer_hertz: 1_000_000, timer_bits: 16 }
+import ./session { usual, without_period }
+
+const good = without_period(usual)
 
 // Returns the message that the work panics with, or none if it returns.
 fn panic_of(work: concurrent fn()) -> Text? {

@@ -11,10 +11,21 @@ pub const usual: Settings = Settings {
   sample_period: 36us,
 }
 
-// The counts to a turn and the timers of README.md's tables.
-pub const hardware: [(Int, Int); 4] = [(256, 1_000_000), (256, 1000), (64, 1000), (12, 1_000_000)]
+pub const slow_timer: Settings = Settings { ..usual, timer_hertz: 1000 }
+pub const slow_timer_64_counts: Settings = Settings { ..slow_timer, counts_per_turn: 64 }
+pub const twelve_counts: Settings = Settings { ..usual, counts_per_turn: 12 }
+
+// The four kinds of hardware in README.md's tables, in their order.
+pub const hardware: [Settings; 4] = [usual, slow_timer, slow_timer_64_counts, twelve_counts]
+
+// The same, for a caller who doesn't say how often the lines are sampled.
+pub fn without_period(settings: Settings) -> Settings {
+  Settings { ..settings, sample_period: none }
+}
 
 pub const gym: Setup = Setup { inertia: 0.1 }
+
+pub fn coasting(time: Duration) -> Effort { Effort { torque: 0.0, drive: 0s, recovery: time } }
 
 pub data Session {
   wheel: Simulator,
@@ -28,12 +39,11 @@ pub data Session {
 }
 
 pub fn Session.new(
+  settings: Settings = usual,
   machine: Machine = Machine {},
   setup: Setup = gym,
-  settings: Settings = usual,
 ) -> Session {
-  sampled = Settings { ..settings, sample_period: machine.sample_period }
-  Session { wheel: Simulator(settings, machine), monitor: Monitor(sampled, setup, 0, 0b00) }
+  Session { wheel: Simulator(settings, machine), monitor: Monitor(settings, setup, 0, 0b00) }
 }
 
 pub fn Session.row(edit self, effort: Effort, pulls: Int = 1) {
@@ -50,9 +60,7 @@ pub fn Session.row(edit self, effort: Effort, pulls: Int = 1) {
   }
 }
 
-pub fn Session.coast(edit self, time: Duration) {
-  @row(Effort { torque: 0.0, drive: 0s, recovery: time })
-}
+pub fn Session.coast(edit self, time: Duration) { @row(coasting(time)) }
 
 pub fn Session.finish(edit self) -> Summary? {
   summary = try @monitor.finish()
