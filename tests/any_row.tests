@@ -8,7 +8,7 @@ import flywheel/monitor { Monitor, Rowed, Setup, Split, Summary, Update }
 
 import ./encoder { lines_for, swapped }
 import ./plain { PlainDriver }
-import ./session { expect_balance }
+import ./rig { expect_balance, is_news }
 
 const setup = Setup { inertia: 0.1, drag_factor: 900.0, split_length: 100.0 }
 
@@ -251,9 +251,7 @@ test "any buffers give the updates that pushing does, even if the receiver fails
 
     for i in at..end {
       update = pushed.push(signal.stamps[i], signal.lines[i])
-      report = update.report
-      is_news = report.step == :illegal or report.is_after_lapse or report.reading is not none
-      if is_news { wanted.push((i, update)) }
+      if is_news(update.report) { wanted.push((i, update)) }
     }
 
     if end > at and signal.finishes[end - 1] { expect fed.finish() == pushed.finish() }

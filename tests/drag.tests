@@ -3,14 +3,11 @@
 import math { tau }
 import random
 
-import flywheel { Lines, Settings }
-import flywheel/monitor { Monitor }
-import flywheel/simulator { Effort, Simulator, sprint, steady }
+import flywheel { Settings }
+import flywheel/simulator { Effort, sprint, steady }
 
-import ./encoder { lines_for }
-import ./session {
-  Session, gym, hardware, is_within, slow_timer, slow_timer_64_counts, twelve_counts, usual,
-}
+import ./encoder { Encoder }
+import ./rig { Rig, hardware, is_within, slow_timer, slow_timer_64_counts, twelve_counts, usual }
 
 // It keeps the wheel at about 530 rpm.
 const easy = Effort { torque: 2.0, drive: 1s, recovery: 2s }
@@ -33,27 +30,27 @@ test "the factor is as good on each kind of hardware as the README says" {
     (twelve_counts, sprint, 130.5, 0.4, 100),
   )
 
-  var session = Session(settings)
-  session.row(effort, 121)
-  measured = session.summaries[20..].filter(summary => summary.is_measured)
-  expect session.summaries.size == 120 and measured.size >= share
+  var rig = Rig(settings)
+  rig.row(effort, 121)
+  measured = rig.summaries[20..].filter(summary => summary.is_measured)
+  expect rig.summaries.size == 120 and measured.size >= share
   expect measured.all(summary => is_within(error, summary.drag_factor, truth))
 }
 
 test "at most moments, a light pull is kept out or skews the factor by much less than the limit" {
   set_time_limit(120s)
   (torque, skew) = each((0.1, 6.0), (0.3, 16.0), (0.6, 30.0), (0.8, 3.0), (1.2, 3.0))
-  var warm = Session()
+  var warm = Rig()
   warm.row(steady, 12)
   for drive in [0.5s, 1s, 1.5s] {
     for before in [0.1s, 0.3s, 0.8s, 1.7s] {
       for after in [0.1s, 0.3s, 0.8s, 1.7s] {
-        var session = copy warm
-        session.row(Effort { ..steady, recovery: before })
-        session.row(Effort { torque, drive, recovery: after })
-        session.row(Effort { ..steady, recovery: 0s })
-        expect session.summaries.size == 13
-        expect is_within(skew, session.summaries[12].drag_factor, 131.6)
+        var rig = copy warm
+        rig.row(Effort { ..steady, recovery: before })
+        rig.row(Effort { torque, drive, recovery: after })
+        rig.row(Effort { ..steady, recovery: 0s })
+        expect rig.summaries.size == 13
+        expect is_within(skew, rig.summaries[12].drag_factor, 131.6)
       }
     }
   }
@@ -61,18 +58,18 @@ test "at most moments, a light pull is kept out or skews the factor by much less
 
 test "a long, hard drive with hardly any recovery lowers the factor by 5% at most" {
   recovery = each(0s, 0.1s, 0.2s, 0.3s, 0.4s, 0.5s)
-  var session = Session(each(usual, twelve_counts))
-  session.row(Effort { torque: 8.0, drive: 1.5s, recovery }, 30)
-  expect session.summaries[9..].all(summary => is_within(5.0, summary.drag_factor, 130.9))
+  var rig = Rig(each(usual, twelve_counts))
+  rig.row(Effort { torque: 8.0, drive: 1.5s, recovery }, 30)
+  expect rig.summaries[9..].all(summary => is_within(5.0, summary.drag_factor, 130.9))
 }
 
 test "a light pull that fills a recovery is within the README's limit" {
-  var session = Session()
-  session.row(steady, 12)
-  session.row(Effort { ..steady, recovery: 0s })
-  session.row(Effort { torque: 0.8, drive: 0.9s, recovery: 0s })
-  session.row(steady, 2)
-  expect session.summaries[4..].all(summary => is_within(3.0 + 56.0, summary.drag_factor, 131.6))
+  var rig = Rig()
+  rig.row(steady, 12)
+  rig.row(Effort { ..steady, recovery: 0s })
+  rig.row(Effort { torque: 0.8, drive: 0.9s, recovery: 0s })
+  rig.row(steady, 2)
+  expect rig.summaries[4..].all(summary => is_within(3.0 + 56.0, summary.drag_factor, 131.6))
 }
 
 test "light rowing is within the README's limits" {
@@ -82,15 +79,15 @@ test "light rowing is within the README's limits" {
     (slow_timer, Effort { torque: 0.8, drive: 1.2s, recovery: 1s }, 140.0, 18.0),
   )
 
-  var session = Session(settings)
-  session.row(effort, 60)
-  measured = session.summaries.filter(summary => summary.is_measured)
+  var rig = Rig(settings)
+  rig.row(effort, 60)
+  measured = rig.summaries.filter(summary => summary.is_measured)
   expect measured.size > 0 and measured.all(summary => is_within(error, summary.drag_factor, truth))
 }
 
 // The simulator's drag and friction, at the middle of a stroke's speeds.
-fn true_factor(session: Session, number: Int) -> F64 {
-  rpm = (session.strokes[number - 1].peak_rpm + session.strokes[number].catch_rpm) / 2.0
+fn true_factor(rig: Rig, number: Int) -> F64 {
+  rpm = (rig.strokes[number - 1].peak_rpm + rig.strokes[number].catch_rpm) / 2.0
   130.0 + 20_000.0 / (max(rpm, 300.0) * tau / 60.0).powi(2)
 }
 
@@ -111,7 +108,7 @@ test "in any row, each factor is within the README's limit" (seed: Int) {
   set_time_limit(120s)
   var rng = random.new(seed)
   settings = hardware[rng.below(hardware.size)]
-  var session = Session(settings)
+  var rig = Rig(settings)
   effort = Effort {
     torque: 0.6 * (25.0).pow(rng.float().powi(2)),
     drive: rng.between(300, [1500, 3000][rng.below(2)]) * 1ms,
@@ -121,11 +118,11 @@ test "in any row, each factor is within the README's limit" (seed: Int) {
   // The first pull takes the wheel to about the speed that the others keep it at.
   share = effort.drive.float_seconds() / (effort.drive + effort.recovery).float_seconds()
   speed = (max(effort.torque * share * 0.64 - 0.02, 0.0) / 0.00013).sqrt()
-  session.row(Effort { torque: speed * 0.157, drive: 1s, recovery: 0.5s })
-  session.row(effort, 10)
-  if session.strokes.size < 10 { return }
-  for summary in session.summaries[1..8].filter(summary => summary.is_measured) {
-    truth = true_factor(session, summary.number)
+  rig.row(Effort { torque: speed * 0.157, drive: 1s, recovery: 0.5s })
+  rig.row(effort, 10)
+  if rig.strokes.size < 10 { return }
+  for summary in rig.summaries[1..8].filter(summary => summary.is_measured) {
+    truth = true_factor(rig, summary.number)
     expect is_within(limit_for(effort, settings), summary.drag_factor, truth)
   }
 }
@@ -134,32 +131,23 @@ test "any light pull among steady ones is within the README's limit" (seed: Int)
   set_time_limit(120s)
   var rng = random.new(seed)
   settings = hardware[rng.below(hardware.size)]
-  var session = Session(settings)
-  session.row(Effort { torque: 21.0, drive: 0.8s, recovery: 0.8s })
-  session.row(Effort { ..steady, recovery: rng.below(1 << rng.below(11)) * 1ms })
+  var rig = Rig(settings)
+  rig.row(Effort { torque: 21.0, drive: 0.8s, recovery: 0.8s })
+  rig.row(Effort { ..steady, recovery: rng.below(1 << rng.below(11)) * 1ms })
   (torque, drive) = (rng.float() * 1.3, rng.between(500, 3000) * 1ms)
-  session.row(Effort { torque, drive, recovery: rng.below(1 << rng.below(11)) * 1ms })
-  session.row(Effort { ..steady, recovery: 0s })
+  rig.row(Effort { torque, drive, recovery: rng.below(1 << rng.below(11)) * 1ms })
+  rig.row(Effort { ..steady, recovery: 0s })
 
-  summary = session.summaries[1]
+  summary = rig.summaries[1]
   limit = limit_for(steady, settings) + 70.0 * torque
   if summary.is_measured { expect is_within(limit, summary.drag_factor, 131.6) }
 }
 
-// The simulated wheel counts in tenths, and line B's edges come three of those late.
 test "uneven edges don't show in the factor" {
-  var wheel = Simulator(Settings { ..usual, counts_per_turn: 120 })
-  var monitor = Monitor(Settings { ..usual, counts_per_turn: 12 }, gym, 0, 0b00)
-  for _ in 0..20 {
-    wheel.row(steady, batch => {
-      lines = batch.counts.map(tenths => lines_for((tenths + 5) / 10 - Int((tenths + 5) % 20 < 3)))
-      monitor.feed(batch.stamps, lines, (_, update) => {
-        if update.summary is some(summary) and summary.number >= 12 {
-          expect summary.is_measured and is_within(0.3, summary.drag_factor, 131.6)
-        }
-      })
-    })
+  var rig = Rig.with_encoder(twelve_counts, Encoder([0.0, 0.3]))
+  rig.row(steady, 20)
+  expect rig.monitor.driver.stroke_count() == 20
+  for summary in rig.summaries[11..] {
+    expect summary.is_measured and is_within(0.3, summary.drag_factor, 131.6)
   }
-
-  expect monitor.driver.stroke_count() == 20
 }

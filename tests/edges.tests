@@ -2,66 +2,12 @@
 
 import random
 
-import flywheel { Driver, Lines, Settings }
-import flywheel/monitor { Monitor, Rowed, Summary }
+import flywheel { Driver, Settings }
+import flywheel/monitor { Monitor, Rowed }
 import flywheel/simulator { Effort, Machine, Simulator, gentle, sprint, steady }
 
-import ./encoder { lines_for }
-import ./session {
-  Session, coasting, gym, hardware, is_within, twelve_counts, usual, without_period,
-}
-
-// A line takes a random level from `before` each of its edges until `after` it, in hundredths of a
-// count. The level is drawn afresh once in `hold` samples. A misplaced magnet makes the first four
-// edges of each turn `early`.
-data Chatter { before: Int = 0, after: Int = 0, hold: Int = 1, early: Int = 0 }
-
-type Rig {
-  chatter: Chatter,
-  counts_per_turn: Int,
-  rng: random.Rng,
-  wheel: Simulator,  // It counts in hundredths.
-  monitor: Monitor,
-  summaries: List<Summary> = [],
-  samples: Int = 0,
-  has_bounced: Bool = false,
-}
-
-fn Rig.new(settings: Settings, chatter: Chatter, seed: Int = 1) -> Rig {
-  fine = Settings { ..settings, counts_per_turn: settings.counts_per_turn * 100 }
-  sample_period = settings.sample_period else 36us
-  Rig {
-    chatter,
-    counts_per_turn: settings.counts_per_turn,
-    rng: random.new(seed),
-    wheel: Simulator(fine, Machine { sample_period }),
-    monitor: Monitor(settings, gym, 0, 0b00),
-  }
-}
-
-fn Rig.lines_at(edit self, hundredths: Int) -> Lines {
-  if @samples % @chatter.hold == 0 { @has_bounced = @rng.chance(0.5) }
-  @samples += 1
-  shift = if @has_bounced { -@chatter.after } else { @chatter.before }
-  early = if hundredths / 100 % @counts_per_turn < 4 { @chatter.early } else { 0 }
-  lines_for((50 + hundredths + shift + early) / 100)
-}
-
-fn Rig.row(edit self, effort: Effort, pulls: Int = 1) {
-  var wheel = copy @wheel
-  for _ in 0..pulls {
-    wheel.row(effort, batch => {
-      lines = batch.counts.map(hundredths => @lines_at(hundredths))
-      @monitor.feed(batch.stamps, lines, (_, update) => {
-        if update.summary is some(summary) { @summaries.push(summary) }
-      })
-    })
-  }
-
-  @wheel = wheel
-}
-
-fn Rig.coast(edit self, time: Duration) { @row(coasting(time)) }
+import ./encoder { Chatter, Encoder, lines_for }
+import ./rig { Rig, coasting, gym, hardware, is_within, twelve_counts, usual, without_period }
 
 test "one bounce before an edge makes no stroke of a steady wheel" {
   var monitor = Monitor(twelve_counts, gym, 0, 0b00)
@@ -75,9 +21,10 @@ test "one bounce before an edge makes no stroke of a steady wheel" {
 
 test "chatter at every edge adds no stroke to a row" {
   set_time_limit(120s)
-  (before, after) = each((0, 20), (20, 0), (20, 20))
+  (before, after) = each((0.0, 0.2), (0.2, 0.0), (0.2, 0.2))
   chatter = Chatter { before, after, hold: each(10, 3) }
-  var rig = Rig(Settings { ..usual, counts_per_turn: each(12, 24) }, chatter)
+  var rig =
+    Rig.with_encoder(Settings { ..usual, counts_per_turn: each(12, 24) }, Encoder(chatter: chatter))
   rig.row(steady, 20)
   rig.coast(30s)
   totals = rig.monitor.totals()
@@ -109,47 +56,37 @@ test "with any chatter, each pull is one stroke, and coasting adds nothing" (see
   set_time_limit(120s)
   var rng = random.new(seed)
   chatter = Chatter {
-    before: min(rng.below(30), 20),
-    after: min(rng.below(30), 20),
+    before: F64(min(rng.below(30), 20)) / 100.0,
+    after: F64(min(rng.below(30), 20)) / 100.0,
     hold: rng.between(1, 1 << rng.below(8)),
+    seed,
   }
 
-  var rig = Rig(any_hardware(edit rng), chatter, seed)
+  var rig = Rig.with_encoder(any_hardware(edit rng), Encoder(chatter: chatter))
   rig.expect_each_pull([gentle, steady, sprint][rng.below(3)])
 }
 
 test "with a magnet 0.2 of a count out of place, each pull is one stroke" {
   set_time_limit(120s)
-  var rig =
-    Rig(Settings { ..usual, counts_per_turn: each(12, 24) }, Chatter { early: each(20, -20) })
+  (counts_per_turn, offset) = (each(12, 24), each(-0.2, 0.2))
+
+  // The magnet makes the first four edges of each turn.
+  offsets = List.filled(4, offset) + List.filled(counts_per_turn - 4, 0.0)
+  var rig = Rig.with_encoder(Settings { ..usual, counts_per_turn }, Encoder(offsets))
   rig.expect_each_pull(each(gentle, steady, sprint))
 }
 
-// A state that the lines pass through unseen, or a run of samples that's lost.
-type Hidden = nothing | state(Int) | samples(Int, Int)
+fn checked_rig(settings: Settings, take encoder: Encoder = Encoder()) -> Rig {
+  Rig { ..Rig.with_encoder(settings, encoder), compares_calls: true }
+}
 
-// The wheel turns for 3 s, and loses this fraction of its speed. Each edge comes as much of a count
-// late as the next of the offsets, which repeat. Then it stops, which would end any drive.
-fn strokes_unpulled(
-  settings: Settings,
-  rpm: F64,
-  loss: F64,
-  offsets: [F64],
-  hidden: Hidden = :nothing,
-) -> Int {
-  period = settings.sample_period else 36us
-  (samples, per_second) = (3s / period, rpm / 60.0 * F64(settings.counts_per_turn))
-  var driver = Driver(settings, 0, 0b00), count = 0
-  for i in 1..samples + 0.6s / period {
-    seconds = (period * min(i, samples)).float_seconds()
-    angle = 0.5 + per_second * seconds * (1.0 - loss * seconds / 6.0)
-    if angle >= F64(count + 1) + offsets[count % offsets.size] { count += 1 }
-    stamp = (period * i).micros() * settings.timer_hertz / 1_000_000 % 65_536
-    if hidden is :samples(from, to) and from <= i < to { continue }
-    _ = driver.push(u32(stamp), lines_for(count - Int(hidden == :state(count))))
-  }
-
+// Stops the wheel first, which ends any drive that has begun. Only a state or samples that the test
+// has hidden may have made an illegal step.
+fn Rig.final_strokes(edit self) -> Int {
+  @turn(0.0, @settings.stop_after + @sample_period * 2 + 2ms)
+  driver = @monitor.driver
   expect driver.mode() == :stopped
+  if @encoder?.hidden_count is none and @lost.0 == @lost.1 { expect driver.illegal_steps() == 0 }
   driver.stroke_count()
 }
 
@@ -174,7 +111,9 @@ test "a wheel that nobody pulls makes no stroke, wherever within 0.2 of a count 
   var rng = random.new(seed)
   settings = any_hardware(edit rng)
   (rpm, loss) = (30.0 * (100.0).pow(rng.float()), [0.0, 0.0, 0.3][rng.below(3)])
-  expect strokes_unpulled(settings, rpm, loss, any_offsets(edit rng, settings.counts_per_turn)) == 0
+  var rig = checked_rig(settings, Encoder(any_offsets(edit rng, settings.counts_per_turn)))
+  rig.turn(rpm, 3s, loss)
+  expect rig.final_strokes() == 0
 }
 
 test "a missed state or a lapse makes no stroke, with uneven lines or misplaced edges" (seed: Int) {
@@ -185,19 +124,26 @@ test "a missed state or a lapse makes no stroke, with uneven lines or misplaced 
   counts_per_second =
     (rpm / 60.0 * F64(settings.counts_per_turn)).to_int() else panic("it's finite")
   from = rng.below(50_000)
-  hidden: Hidden = if rng.chance(0.5) {
-    :state(rng.between(1, counts_per_second * 2))
+  var hidden_count: Int? = none, lost = 0
+  if rng.chance(0.5) {
+    hidden_count = rng.between(1, counts_per_second * 2)
   } else {
-    :samples(from, from + rng.between(60, 1800))
+    lost = rng.between(60, 1800)
   }
 
   uneven = List.filled_by(2, _ => [-0.3, 0.0, 0.3][rng.below(3)])
   offsets = if rng.chance(0.5) { uneven } else { any_offsets(edit rng, settings.counts_per_turn) }
-  expect strokes_unpulled(settings, rpm, loss, offsets, hidden) == 0
+  var rig = checked_rig(settings, Encoder(offsets, hidden_count: hidden_count))
+  rig.lose(lost, after: from)
+  rig.turn(rpm, 3s, loss)
+  expect rig.final_strokes() == 0
 }
 
 test "a lapse in the second reading of a spinning wheel makes no stroke" {
-  expect strokes_unpulled(twelve_counts, 432.06, 0.0, [0.0, 0.3], :samples(4243, 4691)) == 0
+  var rig = checked_rig(twelve_counts, Encoder([0.0, 0.3]))
+  rig.lose(448, after: 4242)
+  rig.turn(432.06, 3s)
+  expect rig.final_strokes() == 0
 }
 
 // At about 450 rpm, a gentle pull barely beats the drag. On a coarse encoder, it then shows little
@@ -223,13 +169,13 @@ test "a gentle pull that only just makes a swing is a stroke" (seed: Int) {
 
 test "five samples for each count add no stroke to a row" {
   settings = Settings { ..twelve_counts, sample_period: 1ms }
-  var session = Session(settings, Machine { sample_period: 1ms, chatter: 0.0 })
-  session.row(steady, 20)
-  _ = session.finish()
-  totals = session.monitor.totals()
-  session.coast(30s)
-  expect session.monitor.driver.stroke_count() == 20 and session.monitor.driver.lapses() == 0
-  expect session.monitor.totals() == totals
+  var rig = Rig(settings, Machine { sample_period: 1ms, chatter: 0.0 })
+  rig.row(steady, 20)
+  _ = rig.finish()
+  totals = rig.monitor.totals()
+  rig.coast(30s)
+  expect rig.monitor.driver.stroke_count() == 20 and rig.monitor.driver.lapses() == 0
+  expect rig.monitor.totals() == totals
   expect is_within(1.0, totals.metres, 190.0) and (totals.time - 49.5s).abs() <= 0.5s
 }
 
@@ -263,7 +209,9 @@ test "a wheel that nobody pulls makes no stroke, however seldom it's sampled" (s
   }
 
   sample_period = period_for(fewest * (5.0).pow(rng.float()), rpm, chosen)
-  expect strokes_unpulled(Settings { ..chosen, sample_period }, rpm, loss, offsets) == 0
+  var rig = checked_rig(Settings { ..chosen, sample_period }, Encoder(offsets))
+  rig.turn(rpm, 3s, loss)
+  expect rig.final_strokes() == 0
 }
 
 test "with two or more samples for each count at top speed, each pull is one stroke" (seed: Int) {
@@ -272,6 +220,6 @@ test "with two or more samples for each count at top speed, each pull is one str
   chosen = any_hardware(edit rng)
   (effort, top_rpm) = [(gentle, 300.0), (steady, 1250.0), (sprint, 2050.0)][rng.below(3)]
   sample_period = min(period_for(2.0 * (5.0).pow(rng.float()), top_rpm, chosen), 2ms)
-  var rig = Rig(Settings { ..chosen, sample_period }, Chatter {})
+  var rig = Rig.with_encoder(Settings { ..chosen, sample_period })
   rig.expect_each_pull(effort)
 }

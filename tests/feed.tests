@@ -8,6 +8,7 @@ import flywheel/simulator { Machine, Simulator, gentle, sprint, steady }
 
 import ./encoder { lines_for }
 import ./plain { PlainDriver }
+import ./rig { is_news }
 
 // Three drivers that get the same samples.
 type Trio { fed: Driver, pushed: Driver, plain: PlainDriver }
@@ -24,9 +25,7 @@ fn Trio.compare(edit self, stamps: [u32], lines: [Lines]) {
     report = @plain.push(stamp, lines[at])
     expect @pushed.push(stamp, lines[at]) == report
     expect @pushed.position() == @plain.position and @pushed.elapsed() == @plain.elapsed()
-    if report.step == :illegal or report.is_after_lapse or report.reading is not none {
-      wanted.push((at, report))
-    }
+    if is_news(report) { wanted.push((at, report)) }
   }
 
   expect got == wanted

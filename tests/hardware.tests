@@ -6,7 +6,7 @@ import flywheel { Driver, Lines, Reading, Report, Settings }
 import flywheel/simulator { Effort, Simulator, steady }
 
 import ./encoder { lines_for }
-import ./session { coasting, slow_timer_64_counts, twelve_counts, usual, without_period }
+import ./rig { coasting, slow_timer_64_counts, twelve_counts, usual, without_period }
 
 const sample_period = 36us
 

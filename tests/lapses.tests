@@ -5,46 +5,46 @@ import random
 import flywheel { Driver, Lines, Report, Settings, Step }
 import flywheel/simulator { Effort, Machine, Simulator, gentle, sprint, steady }
 
-import ./session { Session, coasting, hardware, is_within, usual }
+import ./rig { Rig, coasting, hardware, is_within, usual }
 
 test "a buffer that's lost after the finish adds nothing" {
-  var session = Session()
-  session.row(steady, 10)
-  _ = session.finish()
-  totals = session.monitor.totals()
+  var rig = Rig()
+  rig.row(steady, 10)
+  _ = rig.finish()
+  totals = rig.monitor.totals()
   expect is_within(1.0, totals.metres, 87.5) and (totals.time - 24.9s).abs() <= 0.1s
 
-  session.coast(1s)
+  rig.coast(1s)
   lost = each(0, 256, 1024, 2048)
-  session.to_lose = lost
-  session.coast(19s)
-  expect session.monitor.driver.lapses() == Int(lost > 0)
-  expect session.monitor.driver.stroke_count() == 10 and session.monitor.totals() == totals
+  rig.lose(lost)
+  rig.coast(19s)
+  expect rig.monitor.driver.lapses() == Int(lost > 0)
+  expect rig.monitor.driver.stroke_count() == 10 and rig.monitor.totals() == totals
 }
 
 test "a buffer that's lost in a recovery doesn't split the stroke" {
-  var session = Session()
-  session.row(steady, 9)
-  session.row(Effort { ..steady, recovery: 0.7s })
-  session.to_lose = 1024
-  session.coast(1s)
-  _ = session.finish()
-  expect session.monitor.driver.stroke_count() == 10 and session.summaries.size == 10
-  expect session.monitor.driver.lapses() == 1 and 9.6 <= session.summaries[9].rowed.metres <= 10.3
-  expect session.summaries[4..].all(summary => is_within(2.0, summary.drag_factor, 131.6))
+  var rig = Rig()
+  rig.row(steady, 9)
+  rig.row(Effort { ..steady, recovery: 0.7s })
+  rig.lose(1024)
+  rig.coast(1s)
+  _ = rig.finish()
+  expect rig.monitor.driver.stroke_count() == 10 and rig.summaries.size == 10
+  expect rig.monitor.driver.lapses() == 1 and 9.6 <= rig.summaries[9].rowed.metres <= 10.3
+  expect rig.summaries[4..].all(summary => is_within(2.0, summary.drag_factor, 131.6))
 }
 
 test "no factor is measured across a lapse" {
-  var session = Session()
-  session.row(steady, 9)
-  session.row(Effort { ..steady, recovery: 0s })
+  var rig = Rig()
+  rig.row(steady, 9)
+  rig.row(Effort { ..steady, recovery: 0s })
   lost = each(1, 2)  // One lost sample isn't a lapse.
   for _ in 0..5 {
-    session.to_lose = lost
-    session.coast(0.4s)
+    rig.lose(lost)
+    rig.coast(0.4s)
   }
 
-  expect session.finish()?.is_measured == (lost == 1)
+  expect rig.finish()?.is_measured == (lost == 1)
 }
 
 test "a lapse is reported once, at the sample after it, and the position follows the lines" {

@@ -7,7 +7,7 @@ import tasks
 import flywheel { Driver, Lines, Settings }
 import flywheel/monitor { Monitor, Setup }
 
-import ./session { usual, without_period }
+import ./rig { usual, without_period }
 
 const good = without_period(usual)
 
