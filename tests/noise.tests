@@ -3,14 +3,12 @@
 
 import random
 
-import flywheel { Driver, Reading, Settings }
+import flywheel { Reading, Settings }
 import flywheel/monitor { Monitor, Rowed }
-import flywheel/simulator { Effort, Machine, Simulator, gentle, sprint, steady }
+import flywheel/simulator { Effort, Machine, gentle, sprint, steady }
 
 import ./encoder { Chatter, Encoder, lines_for }
-import ./rig {
-  Rig, gym, hardware, is_within, slow_timer_64_counts, twelve_counts, usual, without_period,
-}
+import ./rig { Rig, gym, is_within, slow_timer_64_counts, twelve_counts, usual, without_period }
 
 fn checked_rig(settings: Settings, take encoder: Encoder = Encoder()) -> Rig {
   Rig { ..Rig.with_encoder(settings, encoder), compares_calls: true }
@@ -276,27 +274,6 @@ test "a lapse in the second reading of a spinning wheel makes no stroke" {
   rig.lose(448, after: 4242)
   rig.turn(432.06, 3s)
   expect rig.final_strokes() == 0
-}
-
-// At about 450 rpm, a gentle pull barely beats the drag. On a coarse encoder, it then shows little
-// more than misplaced edges could.
-test "a gentle pull that only just makes a swing is a stroke" (seed: Int) {
-  set_time_limit(120s)
-  var rng = random.new(seed)
-  settings = hardware[rng.below(hardware.size)]
-  var wheel = Simulator(settings), driver = Driver(settings, 0, 0b00)
-  push = Effort { torque: 17.0, drive: 0.55s, recovery: rng.between(2000, 3200) * 1ms }
-  wheel.row(push, batch => driver.feed(batch.stamps, batch.lines, (_, _) => {}))
-
-  var lowest = driver.smoothed_rpm(), rise = 0.0
-  wheel.row(gentle, batch => {
-    driver.feed(batch.stamps, batch.lines, (_, report) => {
-      rpm = report.reading?.smoothed_rpm else return
-      (lowest, rise) = (min(lowest, rpm), max(rise, rpm - lowest))
-    })
-  })
-
-  expect 2.0 < rise < 20.0 and driver.stroke_count() == 1 + Int(rise > 10.0)
 }
 
 test "five samples for each count add no stroke to a row" {

@@ -47,6 +47,9 @@ pub data Rig {
   samples: Int = 0,
   lost: (Int, Int) = (0, 0),
 
+  // The simulated wheel's speed at the start of each batch.
+  rpms: List<F64> = [],
+
   // What the monitor has reported.
   readings: List<Reading> = [],
   strokes: List<Stroke> = [],
@@ -78,6 +81,7 @@ pub fn Rig.row(edit self, effort: Effort, pulls: Int = 1) {
   var wheel = copy @wheel
   for _ in 0..pulls {
     wheel.row(effort, batch => {
+      @rpms.push(batch.rpms[0])
       if @encoder is none { return @receive(batch.stamps, batch.lines) }
 
       // The middle of a hundredth is never just at an edge, where rounding would decide.
