@@ -1,4 +1,4 @@
-// The monitor on any signal, against the ticket's rules worked out with hindsight.
+// The monitor on any signal, against a model that works out each stroke's ends with hindsight.
 
 import math { tau }
 import random
@@ -7,7 +7,7 @@ import flywheel { Driver, Lines, Settings, Stroke }
 import flywheel/monitor { Monitor, Rowed, Setup, Split, Summary, Update }
 
 import ./encoder { lines_for, swapped }
-import ./plain { PlainDriver }
+import ./plain_driver { PlainDriver }
 import ./rig { expect_balance, is_news }
 
 const setup = Setup { inertia: 0.1, drag_factor: 900.0, split_length: 100.0 }

@@ -7,7 +7,7 @@ import flywheel { Driver, Lines, Report, Settings, TimerBits }
 import flywheel/simulator { Machine, Simulator, gentle, sprint, steady }
 
 import ./encoder { lines_for }
-import ./plain { PlainDriver }
+import ./plain_driver { PlainDriver }
 import ./rig { is_news }
 
 // Three drivers that get the same samples.

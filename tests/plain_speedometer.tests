@@ -1,5 +1,5 @@
-// Compares the driver with a plain model. The model knows the wheel's true time and count, keeps a
-// list of the edges that it has crossed, and shares no code with the driver.
+// Compares the driver's speeds with a plain speedometer's. That knows the wheel's true time and
+// count, keeps a list of the edges that it has crossed, and shares no code with the driver.
 
 import flywheel { Driver, Lines, Mode, Settings }
 
@@ -19,7 +19,7 @@ const settings = Settings {
 // An edge's number is the count just above it.
 data Crossing { edge: Int, time: Int, follows_illegal: Bool }
 
-type Model {
+type PlainSpeedometer {
   position: Int = 0,
   last_crossed: Int? = none,
   saw_illegal: Bool = false,
@@ -30,7 +30,7 @@ type Model {
 }
 
 // Returns a reading's speed and mode.
-fn Model.sample(edit self, time: Int, moved: Int) -> (F64, Mode)? {
+fn PlainSpeedometer.sample(edit self, time: Int, moved: Int) -> (F64, Mode)? {
   var reading: (F64, Mode)? = none
   if @crossings.last() is some(last) and time - last.time >= 1000 {
     if @mode != :stopped { reading = (0.0, :stopped) }
@@ -52,7 +52,7 @@ fn Model.sample(edit self, time: Int, moved: Int) -> (F64, Mode)? {
   if is_measured { @measure(moved) } else { reading }
 }
 
-fn Model.measure(edit self, moved: Int) -> (F64, Mode)? {
+fn PlainSpeedometer.measure(edit self, moved: Int) -> (F64, Mode)? {
   var counts = 0, ticks = 0
   for i in 1..@crossings.size {
     if @crossings[i].follows_illegal { continue }
@@ -85,16 +85,16 @@ type Moved = Int where -2 <= it <= 2
 type Gap = Int where 0 <= it <= 21  // in ms, but the longest is a tick short of the timer's period
 type Repeats = Int where 1 <= it <= 8
 
-test "the driver agrees with a plain model" (start: u32, runs: List<(Moved, Gap, Repeats)>) {
-  var driver = Driver(settings, start % 1024, 0b00), model = Model {}
+test "the driver agrees with a plain speedometer" (start: u32, runs: List<(Moved, Gap, Repeats)>) {
+  var driver = Driver(settings, start % 1024, 0b00), plain = PlainSpeedometer {}
   var time = 0, count = 0
   for (moved, gap, repeats) in runs {
     for _ in 0..repeats {
       (time, count) = (time + min(gap * 50, 1023), count + moved)
       report = driver.push(u32((start + time) % 1024), lines_for(count))
-      expect report.reading.map(reading => (reading.rpm, reading.mode)) == model.sample(time, moved)
+      expect report.reading.map(reading => (reading.rpm, reading.mode)) == plain.sample(time, moved)
       expect (report.step == :illegal) == (moved.abs() == 2)
-      expect driver.position() == model.position and driver.mode() == model.mode
+      expect driver.position() == plain.position and driver.mode() == plain.mode
       expect driver.elapsed() == time * 20us and driver.smoothed_rpm().is_finite()
     }
   }
