@@ -4,20 +4,10 @@
 //
 // A size of 1 uses `push`. It prints the totals, and what the summaries and the splits add up to.
 
-import flywheel { Settings }
 import flywheel/monitor { Monitor, Rowed, Setup, Update }
-import flywheel/simulator { Batch, Effort, Simulator, gentle, sprint, steady }
+import flywheel/simulator { Batch, Simulator }
 
-const settings = Settings {
-  counts_per_turn: 256,
-  timer_hertz: 1_000_000,
-  timer_bits: 16,
-  sample_period: 36us,
-}
-
-// Twenty minutes, at the end of which the wheel has stopped.
-const rest = Effort { torque: 0.0, drive: 0s, recovery: 109s }
-const piece: [(Effort, Int); 4] = [(gentle, 5), (steady, 396), (sprint, 60), (rest, 1)]
+import ./piece { hour, settings }
 
 type Sum { count: Int = 0, rowed: Rowed = Rowed {} }
 
@@ -63,11 +53,9 @@ fn main() -> u8 {
   var wheel = Simulator(settings), sums = Sums {}
   var monitor = Monitor(settings, Setup { inertia: 0.1 }, 0, 0b00)
   start = Clock.monotonic()
-  for _ in 0..hours * 3 {
-    for (effort, repeats) in piece {
-      for _ in 0..repeats {
-        wheel.row(effort, batch => give(batch, size, edit monitor, edit sums))
-      }
+  for _ in 0..hours {
+    for effort in hour {
+      wheel.row(effort, batch => give(batch, size, edit monitor, edit sums))
     }
   }
 

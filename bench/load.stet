@@ -5,19 +5,10 @@
 // A size of 1 uses `push`, and 0 leaves the driver out, to time the simulator alone. It prints a
 // digest of every report, so that two builds or two sizes can be compared.
 
-import flywheel { Driver, Report, Settings }
-import flywheel/simulator { Batch, Effort, Simulator, gentle, sprint, steady }
+import flywheel { Driver, Report }
+import flywheel/simulator { Batch, Simulator }
 
-const settings = Settings {
-  counts_per_turn: 256,
-  timer_hertz: 1_000_000,
-  timer_bits: 16,
-  sample_period: 36us,
-}
-
-// Twenty minutes, at the end of which the wheel has stopped.
-const rest = Effort { torque: 0.0, drive: 0s, recovery: 109s }
-const piece: [(Effort, Int); 4] = [(gentle, 5), (steady, 396), (sprint, 60), (rest, 1)]
+import ./piece { hour, settings }
 
 type Digest { readings: Int = 0, hash: u64 = 0 }
 
@@ -54,11 +45,9 @@ fn main() -> u8 {
   (size, hours) = (numbers[0], numbers.get(1) else 20)
   var wheel = Simulator(settings), driver = Driver(settings, 0, 0b00), digest = Digest {}
   start = Clock.monotonic()
-  for _ in 0..hours * 3 {
-    for (effort, repeats) in piece {
-      for _ in 0..repeats {
-        wheel.row(effort, batch => give(batch, size, edit driver, edit digest))
-      }
+  for _ in 0..hours {
+    for effort in hour {
+      wheel.row(effort, batch => give(batch, size, edit driver, edit digest))
     }
   }
 

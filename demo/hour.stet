@@ -1,53 +1,40 @@
 // Rows for an hour, which is a hundred million samples. It checks the driver against the simulated
 // wheel as it goes, and says how long the driver took.
 
-import flywheel { Driver, Settings }
-import flywheel/simulator { Effort, Simulator, gentle, sprint, steady }
+import flywheel { Driver }
+import flywheel/simulator { Simulator }
 
-const settings = Settings {
-  counts_per_turn: 256,
-  timer_hertz: 1_000_000,
-  timer_bits: 16,
-  sample_period: 36us,
-}
-
-// Twenty minutes, at the end of which the wheel has stopped.
-const rest = Effort { torque: 0.0, drive: 0s, recovery: 109s }
-const piece: [(Effort, Int); 4] = [(gentle, 5), (steady, 396), (sprint, 60), (rest, 1)]
+import ../bench/piece { hour, settings }
 
 fn main() {
   var wheel = Simulator(settings), driver = Driver(settings, 0, 0b00)
   var samples = 0, pulls = 0, switches = 0, worst_error = 0.0, busy = 0s
   var mode = driver.mode()
 
-  for _ in 0..3 {
-    for (effort, repeats) in piece {
-      for _ in 0..repeats {
-        wheel.row(effort, batch => {
-          start = Clock.monotonic()
-          driver.feed(batch.stamps, batch.lines, (at, report) => {
-            reading = report.reading else return
-            if reading.mode != mode { switches += 1 }
-            mode = reading.mode
+  for effort in hour {
+    wheel.row(effort, batch => {
+      start = Clock.monotonic()
+      driver.feed(batch.stamps, batch.lines, (at, report) => {
+        reading = report.reading else return
+        if reading.mode != mode { switches += 1 }
+        mode = reading.mode
 
-            // Below this, the speed may change by a large part of itself within one cycle.
-            rpm = batch.rpms[at]
-            if rpm >= 20.0 {
-              worst_error = max(worst_error, (reading.rpm / rpm - 1.0).abs())
-            }
-          })
+        // Below this, the speed may change by a large part of itself within one cycle.
+        rpm = batch.rpms[at]
+        if rpm >= 20.0 {
+          worst_error = max(worst_error, (reading.rpm / rpm - 1.0).abs())
+        }
+      })
 
-          busy += Clock.monotonic() - start
-          samples += batch.stamps.size
-        })
+      busy += Clock.monotonic() - start
+      samples += batch.stamps.size
+    })
 
-        if effort.torque > 0.0 { pulls += 1 }
-        if driver.stroke_count() != pulls { panic("stroke {pulls} was miscounted") }
+    if effort.torque > 0.0 { pulls += 1 }
+    if driver.stroke_count() != pulls { panic("stroke {pulls} was miscounted") }
 
-        // A line that has bounced back shows the count before.
-        if wheel.count - driver.position() is not 0 | 1 { panic("the position is off") }
-      }
-    }
+    // A line that has bounced back shows the count before.
+    if wheel.count - driver.position() is not 0 | 1 { panic("the position is off") }
   }
 
   Console.print("samples: {samples} in {driver.elapsed().float_seconds().to_fixed(1)} s")
