@@ -3,9 +3,18 @@
 import random
 
 import flywheel { Driver, Lines, Report, Settings, Step }
+import flywheel/monitor { Update }
 import flywheel/simulator { Effort, Machine, Simulator, gentle, sprint, steady }
 
-import ./rig { Rig, coasting, hardware, is_within, usual }
+import ./rig { Rig, coasting, hardware, is_within, usual, without_period }
+
+// Coasts for one sample, and returns what the monitor makes of that.
+fn Rig.next_update(edit self) -> Update {
+  var wheel = copy @wheel, monitor = copy @monitor, updates = List<Update>()
+  wheel.coast(@sample_period, batch => updates.push(monitor.push(batch.stamps[0], batch.lines[0])))
+  @coast(@sample_period)
+  updates[0]
+}
 
 test "a buffer that's lost after the finish adds nothing" {
   var rig = Rig()
@@ -32,6 +41,48 @@ test "a buffer that's lost in a recovery doesn't split the stroke" {
   expect rig.monitor.driver.stroke_count() == 10 and rig.summaries.size == 10
   expect rig.monitor.driver.lapses() == 1 and 9.6 <= rig.summaries[9].rowed.metres <= 10.3
   expect rig.summaries[4..].all(summary => is_within(2.0, summary.drag_factor, 131.6))
+}
+
+test "a buffer that's lost in a drive loses its counts, and not the stroke or the factor" {
+  var rig = Rig()
+  rig.lose(1024, after: 636_000)
+  rig.row(steady, 10)
+  last = rig.finish() else panic("a stroke was going on")
+  driver = rig.monitor.driver
+  expect driver.stroke_count() == 10 and driver.lapses() == 1 and driver.illegal_steps() == 0
+  expect driver.position() == rig.wheel.count - 176
+  expect last.number == 10 and 9.8 <= last.rowed.metres <= 9.9
+  expect last.is_measured and is_within(0.3, last.drag_factor, 131.6)
+}
+
+test "a lapse just before a finish changes neither the summary nor the totals" {
+  var rig = Rig()
+  rig.row(steady, 10)
+  var prompt = copy rig
+  rig.lose(1024)
+  rig.coast(rig.sample_period * 1024)
+  expect rig.next_update().report.is_after_lapse
+  expect rig.finish() is some(last) and prompt.finish() == last
+  expect rig.monitor.totals() == prompt.monitor.totals()
+
+  rig.coast(9s)
+  expect rig.monitor.totals() == prompt.monitor.totals() and rig.summaries == prompt.summaries
+}
+
+test "a lapse of over `stop_after` is silence, which stops the wheel and ends the stroke" {
+  var rig = Rig(Settings { ..usual, timer_bits: 32 })
+  rig.row(steady, 10)
+  rig.lose(20_000)
+  rig.coast(rig.sample_period * 20_000)
+  update = rig.next_update()
+  expect update.report.is_after_lapse and update.report.reading?.mode == :stopped
+  expect update.summary is some(last) and last.number == 10 and 10.0 <= last.rowed.metres <= 10.1
+
+  totals = rig.monitor.totals()
+  expect totals.metres.is_near(87.5, 0.1) and (totals.time - 25.6s).abs() <= 0.1s
+  rig.coast(10s - rig.sample_period * 20_001)
+  expect rig.monitor.totals() == totals
+  expect rig.monitor.driver.stroke_count() == 10 and rig.monitor.driver.lapses() == 1
 }
 
 test "no factor is measured across a lapse" {
@@ -77,8 +128,29 @@ test "even sampling is never a lapse, with any timer" (seed: Int) {
   expect driver.lapses() == 0
 }
 
+test "a sample period under half the real one makes every sample a lapse, and gives no speed" {
+  var short = Rig(Settings { ..usual, sample_period: 17us })
+  short.row(steady)
+  expect short.monitor.driver.lapses() == 69_444 and short.monitor.driver.position() == 3495
+  expect short.readings == [] and short.strokes == [] and short.monitor.totals().metres == 0.0
+
+  var half = Rig(Settings { ..usual, sample_period: 18us })
+  half.row(steady)
+  expect half.monitor.driver.lapses() == 0 and half.monitor.driver.position() == 3495
+  expect half.strokes.size == 1
+}
+
+// The gaps are 56 us and 92 us over a period of the timer.
+test "a gap's whole periods of the timer go unnoticed, and are missing from the time" {
+  (lost, lapses) = each((1821, 0), (1822, 1))
+  var rig = Rig()
+  rig.lose(lost, after: 1000)
+  rig.coast(rig.sample_period * 10_000)
+  expect rig.monitor.driver.lapses() == lapses and rig.monitor.driver.elapsed() == 294_464us
+}
+
 test "with no sample period, no gap is a lapse" {
-  var driver = Driver(Settings { ..usual, timer_bits: 32, sample_period: none }, 0, 0b00)
+  var driver = Driver(Settings { ..without_period(usual), timer_bits: 32 }, 0, 0b00)
   expect not driver.push(0xffff_ffff, 0b00).is_after_lapse and driver.lapses() == 0
 }
 

@@ -224,6 +224,13 @@ fn check_strokes(pulls: MixedPulls, seed: Int) {
   }
 }
 
+test "each gentle pull from rest is a stroke, except the first on 12 counts" {
+  settings = each(hardware)
+  var rig = Rig(settings)
+  strokes = List.filled_by(5, _ => rig.pull(gentle).strokes.size)
+  expect strokes == [Int(settings.counts_per_turn > 12), 1, 1, 1, 1]
+}
+
 // At about 450 rpm, a gentle pull barely beats the drag. On a coarse encoder, it then shows little
 // more than misplaced edges could.
 test "a gentle pull that only just makes a swing is a stroke" (seed: Int) {
