@@ -195,7 +195,7 @@ inline fn Driver.skim<n>(
 
   end = @timer.count_at(stamps[n - 1])
   if end >= u64(@watch.due_count) { return false }
-  block = Block.of<n>(stamps, lines, @timer, @longest_gap, @decoder.lines, @watch.heading)
+  block = Block.of<n>(stamps, lines, @timer, @sampling.longest_gap, @decoder.lines, @watch.heading)
     else return false
   spec (run, start) = (journal.run, journal.taken)
   proof block_begins(self, block, run, start, stamps, lines, end)
@@ -222,8 +222,9 @@ inline fn Driver.feed_block<n, E>(
   wide_end = @timer.count_at(stamps[n - 1])
   if wide_end >= u64(@watch.stop_count) { return 0 }
   end = Count(wide_end)
-  var block =
-    Block.of<n>(stamps, lines, @timer, @longest_gap, @decoder.lines, @watch.heading) else return 0
+  var block = Block.of<n>(
+    stamps, lines, @timer, @sampling.longest_gap, @decoder.lines, @watch.heading,
+  ) else return 0
   if block.edges != 0 and not @speedometer.is_gap_sound { return 0 }
 
   spec run = journal.run

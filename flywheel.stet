@@ -19,12 +19,13 @@ import ./proofs/runs {
   count_at_sample, quiet_stretch, quietly, sample_follows_track, stamps_give_gap, time_never_falls,
 }
 import ./run { Journal, News, Run, is_news, track_of }
+import ./sampling { Sampling }
 import ./settings
 import ./skim { Block, long_block, short_block }
 import ./smoothing { Smoother }
 import ./speed { Measurement, Speedometer }
 import ./strokes { Point, StrokeDetector }
-import ./timer { Count, Ticks, Timer, duration_of, ticks_in, to_count }
+import ./timer { Count, Timer, duration_of, ticks_in, to_count }
 import ./watch { Heading, Watch, step_for }
 
 pub type Lines = quadrature.Lines
@@ -54,8 +55,7 @@ pub data Report {
 pub type Driver {
   internal readonly hertz: Hertz,
   internal readonly timer: Timer,
-  internal readonly longest_gap: Ticks,
-  internal readonly lapse_count: Int = 0,
+  internal readonly sampling: Sampling,
   internal readonly decoder: Decoder,
   internal readonly watch: Watch,
   internal readonly speedometer: Speedometer,
@@ -82,8 +82,8 @@ internal spec fn Driver.model(self) -> Model {
   Model {
     hertz: @hertz,
     now: @timer.now(),
-    longest_gap: @longest_gap,
-    lapses: @lapse_count,
+    longest_gap: @sampling.longest_gap,
+    lapses: @sampling.lapses,
     lines: @decoder.lines,
     position: @decoder.position,
     illegal_steps: @decoder.illegal_steps,
@@ -117,8 +117,7 @@ pub fn Driver.new(chosen: Settings, stamp: u32, lines: Lines) -> Driver {
   Driver {
     hertz: chosen.timer_hertz,
     timer: first_timer,
-    longest_gap: chosen.sample_period.map(period => ticks_in(period * 2, chosen.timer_hertz))
-      else Int.max_value(),
+    sampling: Sampling(chosen),
     decoder: Decoder(lines),
     watch: Watch(speedometer, first_timer, 0),
     speedometer,
@@ -149,7 +148,7 @@ pub inline fn Driver.push(edit self, stamp: u32, lines: Lines) -> Report {
 
   // Each lapse is reported and counted once, at the sample after it.
   spec was = old self
-  claim result.is_after_lapse == (@timer.now() - was.timer.now() > was.longest_gap)
+  claim result.is_after_lapse == (@timer.now() - was.timer.now() > was.sampling.longest_gap)
   claim @lapses() == was.lapses() + Int(result.is_after_lapse)
 
   // Only a step that repeats the last move is a new edge, so chatter gives no speed and doesn't put
@@ -207,18 +206,13 @@ pub inline fn Driver.push(edit self, stamp: u32, lines: Lines) -> Report {
 
   moved = move_between(@decoder.lines, lines)
   count = @timer.count_at(stamp)
-  @watch.let_pass(count, moved, @is_lapse_until(count)) catch _ {
+  @watch.let_pass(count, moved, @timer, @sampling) catch _ {
     return @examine(to_count(count), lines).rebuilt()
   }
 
   @timer.advance_to(Count(count))
   @decoder.skip(lines, moved)
   Report { step: step_of(moved) }
-}
-
-// Whether there's been a lapse, if the next sample has this count.
-inline fn Driver.is_lapse_until(self, count: u64) -> Bool {
-  count -% u64(@timer.count) > u64(@longest_gap)
 }
 
 // Returns the same report. One that a call returns is in memory, and if `push` passed that on, the
@@ -280,7 +274,7 @@ fn Driver.examine(edit self, count: Count, lines: Lines) -> Report {
   claim identical((@model(), result), (old self).model().sample(@timer.now(), lines))
 
   moved = move_between(@decoder.lines, lines)
-  if count < @watch.stop_count and not @is_lapse_until(u64(count)) {
+  if count < @watch.stop_count and not @sampling.is_lapse(@timer.ticks_until(u64(count))) {
     if @speedometer.is_gap_sound and moved == @watch.heading and moved is -1 | 1 {
       @timer.advance_to(count)
       @decoder.skip(lines, moved)
@@ -310,14 +304,14 @@ inline fn Driver.take_edge(edit self, moved: Heading) -> Report {
   @watch.turn_to(moved)
   measurement = @speedometer.end_gaps(@timer.now(), step, @watch.edges_to(@decoder.position))
   @watch.restart_at_edge(@speedometer, @timer, @decoder.position)
-  @report(step, measurement else return Report { step })
+  @report(step, measurement, is_after_lapse: false)
 }
 
 spec fn Driver.edge_taken(self, moved: Heading) -> (Model, Report) {
   edges = @decoder.position + Int(moved < 0) - @watch.known_edge
   (meter, measurement) =
     @speedometer.model().skipped(step_of(moved), edges, @timer.now()).measured()
-  Model { ..@model(), meter }.reported(step_of(moved), measurement)
+  Model { ..@model(), meter }.reported(step_of(moved), measurement, false)
 }
 
 // Brings the speedometer up to date, and then takes any sample at all.
@@ -327,25 +321,30 @@ fn Driver.examine_in_full(edit self, count: Count, lines: Lines) -> Report {
   claim identical((@model(), result), (old self).model().sample(@timer.now(), lines))
 
   @watch.update(edit @speedometer, @timer, @decoder.position)
-  is_after_lapse = @is_lapse_until(u64(count))
+  is_after_lapse = @sampling.push(@timer.ticks_until(u64(count)))
   @timer.advance_to(count)
   step = @decoder.push(lines)
   measurement = if is_after_lapse {
-    @lapse_count += 1
     @speedometer.push_after_lapse(@timer.now(), step)
   } else {
     @speedometer.push(@timer.now(), step)
   }
 
   @watch = Watch(@speedometer, @timer, @decoder.position)
-  report = @report(step, measurement else return Report { step, is_after_lapse })
-  Report { ..report, is_after_lapse }
+  @report(step, measurement, is_after_lapse)
 }
 
-inline fn Driver.report(edit self, step: Step, measurement: Measurement) -> Report {
+// Passes any measurement on to the smoother and the detector, and makes the sample's report.
+inline fn Driver.report(
+  edit self,
+  step: Step,
+  measured: Measurement?,
+  is_after_lapse: Bool,
+) -> Report {
   claim identical(self, Driver { ..old self, smoother: @smoother, detector: @detector })
-  claim identical((@model(), result), (old self).model().reported(step, measurement))
+  claim identical((@model(), result), (old self).model().reported(step, measured, is_after_lapse))
 
+  measurement = measured else return Report { step, is_after_lapse }
   @smoother.add(measurement)
   reading = Reading {
     at: @elapsed(),
@@ -362,7 +361,7 @@ inline fn Driver.report(edit self, step: Step, measurement: Measurement) -> Repo
     @detector.push(point, measurement, cuts)
   }
 
-  Report { step, reading, stroke }
+  Report { step, reading, stroke, is_after_lapse }
 }
 
 // The counts that the wheel has turned forward since the first sample, less those that it has
@@ -371,7 +370,7 @@ pub fn Driver.position(self) -> Int { @decoder.position }
 
 pub fn Driver.illegal_steps(self) -> Int { @decoder.illegal_steps }
 
-pub fn Driver.lapses(self) -> Int { @lapse_count }
+pub fn Driver.lapses(self) -> Int { @sampling.lapses }
 
 pub fn Driver.stroke_count(self) -> Int { @detector.count }
 

@@ -278,14 +278,18 @@ pub spec fn Model.sample(self, now: Int, lines: Lines) -> (Model, Report) {
   lapses = @lapses + Int(is_after_lapse)
   position = @position + counts_in(step)
   illegal_steps = @illegal_steps + Int(step == :illegal)
-  (model, report) =
-    Model { ..self, now, lapses, lines, position, illegal_steps, meter }.reported(step, measurement)
-  (model, Report { ..report, is_after_lapse })
+  model = Model { ..self, now, lapses, lines, position, illegal_steps, meter }
+  model.reported(step, measurement, is_after_lapse)
 }
 
 // A measurement goes to the smoother, and the smoothed speed goes to the detector without its sign.
-pub spec fn Model.reported(self, step: Step, measured: Measurement?) -> (Model, Report) {
-  measurement = measured else return (self, Report { step })
+pub spec fn Model.reported(
+  self,
+  step: Step,
+  measured: Measurement?,
+  is_after_lapse: Bool,
+) -> (Model, Report) {
+  measurement = measured else return (self, Report { step, is_after_lapse })
   average = @average.added(measurement)
   at = duration_of(narrow(max(@now, 0)), @hertz)
   reading = Reading { at, rpm: measurement.rpm, smoothed_rpm: average.rpm, mode: measurement.mode }
@@ -296,5 +300,5 @@ pub spec fn Model.reported(self, step: Step, measured: Measurement?) -> (Model, 
     @rower.seen_at(point, measurement, @illegal_steps + @lapses)
   }
 
-  (Model { ..self, average, rower }, Report { step, reading, stroke })
+  (Model { ..self, average, rower }, Report { step, reading, stroke, is_after_lapse })
 }

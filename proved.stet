@@ -113,8 +113,7 @@ fn push_both(
 spec fn agree(a: Driver, b: Driver) -> Bool {
   a.hertz == b.hertz
     and a.timer.now() == b.timer.now()
-    and a.longest_gap == b.longest_gap
-    and a.lapses() == b.lapses()
+    and identical(a.sampling, b.sampling)
     and identical(a.decoder, b.decoder)
     and a.watch.heading == b.watch.heading
     and a.watch.known_edge == b.watch.known_edge

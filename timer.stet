@@ -68,6 +68,9 @@ pub inline fn Timer.count_up_to(self, end: Count, stamp: u32) -> Count {
   Count(count)
 }
 
+// The ticks from the latest sample to a later one's count.
+pub inline fn Timer.ticks_until(self, count: u64) -> u64 { count -% u64(@count) }
+
 // A count that the timer reaches no later than this time, and exactly then unless that's almost
 // 2^63 ticks away.
 pub inline fn Timer.deadline(self, time: u64) -> Count {

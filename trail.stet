@@ -7,6 +7,7 @@
 
 must only panic explicitly
 
+import ./sampling { Sampling }
 import ./settings { Settings }
 import ./speed { Measurement }
 import ./timer { ticks_in }
@@ -17,9 +18,6 @@ const chatter_counts = 0.4
 // An illegal step or a lapse cuts a gap out of a reading, which then isn't whole cycles. With each
 // line 0.3 of a count out, it can be wrong by this many.
 const cut_counts = 1.2
-
-// What's assumed if the settings don't say.
-const usual_sample_period = 40us
 
 // Shorter readings are joined into slices of this long, so that a full trail covers over 0.6 s.
 const slice_time = 10ms
@@ -58,7 +56,7 @@ pub fn Trail.new(settings: Settings) -> Trail {
   hertz = F64(settings.timer_hertz)
   Trail {
     one_count: 60.0 * hertz / F64(settings.counts_per_turn),
-    blur: (settings.sample_period else usual_sample_period).float_seconds() * hertz + 1.0,
+    blur: Sampling(settings).period.float_seconds() * hertz + 1.0,
     slice_ticks: F64(ticks_in(slice_time, settings.timer_hertz)),
 
     // By default, that's just two readings of a 1 kHz timer.

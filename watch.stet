@@ -10,6 +10,7 @@ must only panic explicitly
 
 import ./model { Meter }
 import ./quadrature { Move, Step, illegal_move, move_of, step_of }
+import ./sampling { Sampling }
 import ./speed { Speedometer }
 import ./timer { Count, Timer }
 
@@ -69,10 +70,10 @@ pub data PickedOut {}
 
 // Takes a sample that the speedometer needn't see, or else fails and changes nothing. The compiler
 // takes a failure to be rare, so it keeps a caller's loop in registers. With a Bool, it doesn't.
-pub inline fn Watch.let_pass(edit self, count: u64, moved: Move, is_after_lapse: Bool)
+pub inline fn Watch.let_pass(edit self, count: u64, moved: Move, timer: Timer, sampling: Sampling)
     fails PickedOut {
-  // Testing this first and by itself is fastest.
-  if is_after_lapse { fail PickedOut {} }
+  // Testing for a lapse here, first and by itself, is fastest. In `push`, it slows every sample.
+  if sampling.is_lapse(timer.ticks_until(count)) { fail PickedOut {} }
   edge_count = if moved == @heading { count } else { u64(@edge_count) }
   heading = if moved != 0 { moved } else { @heading }
   if moved == illegal_move { fail PickedOut {} }

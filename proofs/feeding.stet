@@ -81,7 +81,8 @@ proof fn block_begins(
   require driver.is_at(run, start), run.has(start, stamps, lines)
   require stamps.size == short_block or stamps.size == long_block
   require block.is_of(
-    stamps, lines, driver.timer, driver.longest_gap, driver.decoder.lines, driver.watch.heading,
+    stamps, lines, driver.timer, driver.sampling.longest_gap, driver.decoder.lines,
+    driver.watch.heading,
   )
   require end == driver.timer.count_at(stamps[stamps.size - 1]), end < driver.watch.stop_count
   require block.edges == 0 or driver.speedometer.is_gap_sound
