@@ -26,7 +26,7 @@ const fewest_slices = 5
 const least_straightness = 0.999
 
 // Its start is the time since the peak. It's sound if each of its readings is fast enough, and has
-// no illegal step or lapse.
+// no fault, which is an illegal step or a lapse.
 type Slice { start: Duration = 0s, time: Duration = 0s, radians: F64 = 0.0, is_sound: Bool = true }
 
 fn Slice.middle(self) -> Duration { @start + @time / 2 }
@@ -46,9 +46,9 @@ pub fn Recovery.new() -> Recovery { Recovery {} }
 pub fn Recovery.restart(edit self) { (@size, @open) = (0, Slice {}) }
 
 // Takes what happened between the last reading and the next.
-pub fn Recovery.add(edit self, time: Duration, radians: F64, has_missed_counts: Bool) {
+pub fn Recovery.add(edit self, time: Duration, radians: F64, faults: Int) {
   is_fast = radians / tau * 60.0 > slowest_rpm * time.float_seconds()
-  if has_missed_counts or not is_fast { @open.is_sound = false }
+  if faults != 0 or not is_fast { @open.is_sound = false }
   @open.time += time
   @open.radians += radians
   if @open.time < slice_time { return }

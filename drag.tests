@@ -1,12 +1,12 @@
 // Readings 10 ms apart, of a wheel whose 1/speed grows evenly from this speed at its peak. With an
 // inertia of 0.1, a growth of 0.0013 is a factor of 130. `disturb` has each reading's time in
-// milliseconds, and gives the radians that it gains and whether it has an illegal step.
+// milliseconds, and gives the radians that it gains and whether it has a fault.
 fn coast(length: Duration, rpm: F64, growth: F64, disturb: fn(Int) -> (F64, Bool)) -> F64? {
   var recovery = Recovery()
   for ms in 10..=length.ms() by 10 {
-    (gain, is_illegal) = disturb(ms)
+    (gain, has_fault) = disturb(ms)
     seconds_per_radian = 60.0 / (rpm * tau) + growth * (F64(ms) - 5.0) / 1000.0
-    recovery.add(10ms, 0.01 / seconds_per_radian + gain, is_illegal)
+    recovery.add(10ms, 0.01 / seconds_per_radian + gain, Int(has_fault))
   }
 
   recovery.drag_factor(length, 0.1).map(factor => factor.round_to(1))
@@ -42,11 +42,11 @@ test "only what's above 300 rpm counts" {
   expect coast(6s, 319.44, 0.0013, calm) is none
 }
 
-test "the factor comes from the longer side of an illegal step" {
+test "the factor comes from the longer side of a fault" {
   expect coast(3s, 1000.0, 0.0013, ms => (if ms <= 1200 { 0.1 } else { 0.0 }, ms == 1200)) == 130.0
   expect coast(3s, 1000.0, 0.0013, ms => (if ms >= 1800 { 0.1 } else { 0.0 }, ms == 1800)) == 130.0
 }
 
-test "coasting on both sides of an illegal step doesn't add up" {
+test "coasting on both sides of a fault doesn't add up" {
   expect coast(1.2s, 1000.0, 0.0013, ms => (0.0, ms == 650)) is none
 }

@@ -357,8 +357,7 @@ inline fn Driver.report(
     @detector.stop()
   } else {
     point = Point { at: reading.at, rpm: reading.smoothed_rpm.abs(), position: @position() }
-    cuts = @illegal_steps().checked_add(@lapses()) else panic("there are under 2^63 samples")
-    @detector.push(point, measurement, cuts)
+    @detector.push(point, measurement, @faults())
   }
 
   Report { step, reading, stroke, is_after_lapse }
@@ -371,6 +370,12 @@ pub fn Driver.position(self) -> Int { @decoder.position }
 pub fn Driver.illegal_steps(self) -> Int { @decoder.illegal_steps }
 
 pub fn Driver.lapses(self) -> Int { @sampling.lapses }
+
+// A fault is an illegal step or a lapse. Either means that counts may have been missed, so the
+// trail, the ledger and the drag factor each ask whether this total grew between two readings.
+internal fn Driver.faults(self) -> Int {
+  @illegal_steps().checked_add(@lapses()) else panic("there are under 2^63 samples")
+}
 
 pub fn Driver.stroke_count(self) -> Int { @detector.count }
 

@@ -13,8 +13,8 @@ import ./figures { DragFactor, Rowed, Setup, Summary, Total, metres_per_radian }
 import ./settings { Settings }
 
 // How far things had got at one reading, since the first sample. The counts are those that the
-// wheel has turned in either direction.
-pub data Mark { at: Duration = 0s, counts: Total = 0, illegal_steps: Total = 0, lapses: Total = 0 }
+// wheel has turned in either direction, and the faults are the illegal steps and the lapses.
+pub data Mark { at: Duration = 0s, counts: Total = 0, illegal_steps: Total = 0, faults: Total = 0 }
 
 // What the stroke detector made of a reading.
 pub type Trend =
@@ -191,8 +191,7 @@ fn Ledger.count_to(edit self, mark: Mark) {
   if mark.at == @peak_at {
     @recovery.restart()
   } else {
-    is_whole = mark.illegal_steps == @counted.illegal_steps and mark.lapses == @counted.lapses
-    @recovery.add(time, radians, not is_whole)
+    @recovery.add(time, radians, mark.faults - @counted.faults)
   }
 
   @counted = mark

@@ -5,7 +5,11 @@ fn ledger() -> Ledger {
 
 // The wheel turns ten counts in each second, and makes one illegal step.
 fn Ledger.at(edit self, seconds: Int, trend: Trend) -> Summary? {
-  @add(Mark { at: seconds * 1s, counts: seconds * 10, illegal_steps: seconds }, trend)
+  @add(mark_at(seconds * 1s, seconds * 10, seconds), trend)
+}
+
+fn mark_at(at: Duration, counts: Int, illegal_steps: Int) -> Mark {
+  Mark { at, counts, illegal_steps, faults: illegal_steps }
 }
 
 fn rowed_for(seconds: Int) -> Rowed { Rowed { metres: F64(seconds * 10), time: seconds * 1s } }
@@ -115,15 +119,15 @@ test "a new factor takes effect with its summary, and only for the metres after 
   var book = Ledger { ..after_a_drive(), radians_per_count: 1e-6 }, counts = 40
   for tenths in 41..=60 {
     counts += (1e5 / (0.01 + 0.0001 * (F64(tenths) - 40.5))).to_int() else panic("it's finite")
-    expect book.add(Mark { at: tenths * 100ms, counts, illegal_steps: 4 }, :lowest) is none
+    expect book.add(mark_at(tenths * 100ms, counts, 4), :lowest) is none
   }
 
   before = book.totals.metres
-  summary = book.add(Mark { at: 7s, counts: counts + 1_000_000, illegal_steps: 4 }, :driving(7s))
+  summary = book.add(mark_at(7s, counts + 1_000_000, 4), :driving(7s))
   expect summary?.is_measured == true and summary?.drag_factor == book.drag_factor
   expect book.drag_factor.is_near(100.0, 0.001) and book.totals.metres.is_near(before + 1.0, 1e-9)
 
-  _ = book.add(Mark { at: 8s, counts: counts + 2_000_000, illegal_steps: 4 }, :driving(8s))
+  _ = book.add(mark_at(8s, counts + 2_000_000, 4), :driving(8s))
   expect book.totals.metres.is_near(before + 1.0 + 0.032932, 1e-6)
 }
 
@@ -133,8 +137,8 @@ test "no factor is measured across an illegal step" {
   for tenths in 41..=60 {
     counts += (1e5 / (0.01 + 0.0001 * (F64(tenths) - 40.5))).to_int() else panic("it's finite")
     if is_faulty and tenths % 5 == 0 { illegal_steps += 1 }
-    expect book.add(Mark { at: tenths * 100ms, counts, illegal_steps }, :lowest) is none
+    expect book.add(mark_at(tenths * 100ms, counts, illegal_steps), :lowest) is none
   }
 
-  expect book.add(Mark { at: 6.5s, counts, illegal_steps }, :stopped)?.is_measured == not is_faulty
+  expect book.add(mark_at(6.5s, counts, illegal_steps), :stopped)?.is_measured == not is_faulty
 }

@@ -141,10 +141,10 @@ pub spec fn Rower.seen_at(
   self,
   point: Point,
   measured: Measurement,
-  cuts: Int,
+  faults: Int,
 ) -> (Rower, Stroke?) {
   var trail = @trail
-  trail.add(measured, narrow(cuts))
+  trail.add(measured, narrow(faults))
   Rower { ..self, trail }.moved_to(point)
 }
 

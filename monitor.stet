@@ -155,8 +155,8 @@ fn Monitor.take_reading(edit self, reading: Reading) -> Summary? {
   @edge = edge
 
   illegal_steps = Total.of(@driver.illegal_steps()) else panic("illegal steps only add up")
-  lapses = Total.of(@driver.lapses()) else panic("lapses only add up")
-  mark = Mark { at: reading.at, counts: @counts, illegal_steps, lapses }
+  faults = Total.of(@driver.faults()) else panic("faults only add up")
+  mark = Mark { at: reading.at, counts: @counts, illegal_steps, faults }
   summary = @ledger.add(mark, trend_of(@driver, reading))
   @latest_splits = @latest_splits.up_to(@ledger.totals)
   summary

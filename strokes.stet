@@ -76,10 +76,10 @@ pub fn StrokeDetector.new(settings: Settings) -> StrokeDetector {
   }
 }
 
-// Takes a point, the speed that was measured there, and the illegal steps and lapses so far.
+// Takes a point, the speed that was measured there, and the total of faults so far.
 // Returns a stroke as soon as its drive is seen to be over.
-pub fn StrokeDetector.push(edit self, point: Point, measured: Measurement, cuts: Int) -> Stroke? {
-  claim identical((@model(), result), (old self).model().seen_at(point, measured, cuts))
+pub fn StrokeDetector.push(edit self, point: Point, measured: Measurement, faults: Int) -> Stroke? {
+  claim identical((@model(), result), (old self).model().seen_at(point, measured, faults))
 
   // A stroke comes only from a drive, and ends that drive, so none is counted twice or dropped.
   claim (result is not none) == (old @phase is :drive(_, _) and @phase is not :drive(_, _))
@@ -92,7 +92,7 @@ pub fn StrokeDetector.push(edit self, point: Point, measured: Measurement, cuts:
     @phase is :recovery(now_lowest, _) and identical(now_lowest, point)
   }
 
-  @trail.add(measured, cuts)
+  @trail.add(measured, faults)
   match @phase {
     :stopped => @phase = :recovery(point, point)
     :recovery(lowest, highest) => {

@@ -15,9 +15,9 @@ import ./timer { ticks_in }
 // How far apart in counts two edges' errors can be.
 const chatter_counts = 0.4
 
-// An illegal step or a lapse cuts a gap out of a reading, which then isn't whole cycles. With each
-// line 0.3 of a count out, it can be wrong by this many.
-const cut_counts = 1.2
+// A fault, which is an illegal step or a lapse, cuts a gap out of a reading. That then isn't whole
+// cycles, and with each line 0.3 of a count out, it can be wrong by this many.
+const fault_counts = 1.2
 
 // Shorter readings are joined into slices of this long, so that a full trail covers over 0.6 s.
 const slice_time = 10ms
@@ -26,8 +26,8 @@ const most_slices = 63
 type Slices = Int where 0 <= it <= most_slices
 
 // The totals of the readings up to the end of a slice. `turned` adds up each one's rpm times its
-// ticks, and `cuts` changes with each illegal step or lapse.
-type Mark { ticks: F64 = 0.0, turned: F64 = 0.0, cuts: Int = 0 }
+// ticks.
+type Mark { ticks: F64 = 0.0, turned: F64 = 0.0, faults: Int = 0 }
 
 fn Mark.rpm_since(self, earlier: Mark) -> F64 {
   (@turned - earlier.turned) / (@ticks - earlier.ticks)
@@ -64,8 +64,8 @@ pub fn Trail.new(settings: Settings) -> Trail {
   }
 }
 
-// `cuts` is the total of illegal steps and lapses so far.
-pub fn Trail.add(edit self, reading: Measurement, cuts: Int) {
+// Takes a reading, and the total of faults so far.
+pub fn Trail.add(edit self, reading: Measurement, faults: Int) {
   last = @mark(0)
   if @size == 0 or last.ticks - @mark(1).ticks >= @slice_ticks {
     @newest = (@newest + 1) % @marks.size
@@ -76,7 +76,7 @@ pub fn Trail.add(edit self, reading: Measurement, cuts: Int) {
   @marks[@newest] = Mark {
     ticks: last.ticks + ticks,
     turned: last.turned + reading.rpm.abs() * ticks,
-    cuts,
+    faults,
   }
 }
 
@@ -84,7 +84,7 @@ pub fn Trail.add(edit self, reading: Measurement, cuts: Int) {
 pub fn Trail.restart(edit self) { @fresh = min(@size, 1) }
 
 pub fn Trail.clear(edit self) {
-  (@marks[@newest], @size, @fresh) = (Mark { cuts: @mark(0).cuts }, 0, 0)
+  (@marks[@newest], @size, @fresh) = (Mark { faults: @mark(0).faults }, 0, 0)
 }
 
 // Whether no steady or slowing wheel could have given the readings since the restart.
@@ -141,7 +141,7 @@ fn Trail.change(self, slices: Slices) -> Change {
 
 // The most that the speed between two marks can be out by, if the wheel is no faster than this.
 fn Trail.doubt(self, from: Mark, to: Mark, rpm: F64) -> F64 {
-  counts = if to.cuts == from.cuts { chatter_counts } else { chatter_counts + cut_counts }
+  counts = if to.faults == from.faults { chatter_counts } else { chatter_counts + fault_counts }
   (counts * @one_count + rpm * @blur) / (to.ticks - from.ticks)
 }
 

@@ -26,7 +26,7 @@ test "a restart forgets a change, and keeps the reading that it was made at" {
   expect trail.has_slowed() and not trail.has_sped_up()
 }
 
-test "a reading with a cut in it is in more doubt" {
+test "a reading with a fault in it is in more doubt" {
   var trail = trail_of([500.0])
   rpm = each(600.0, 601.0)
   trail.add(Measurement { rpm, ticks: 100_000, mode: :counting }, 1)

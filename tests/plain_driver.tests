@@ -5,7 +5,7 @@
 import flywheel { Lines, Mode, Reading, Report, Settings, Step, Stroke }
 
 data Point { at: Duration, rpm: F64, position: Int }
-data Mark { ticks: Int = 0, turned: F64 = 0.0, cuts: Int = 0 }
+data Mark { ticks: Int = 0, turned: F64 = 0.0, faults: Int = 0 }
 data Change { gain: F64, doubt: F64, ticks: Int }
 
 pub data PlainDriver {
@@ -96,7 +96,7 @@ fn PlainDriver.stop(edit self, step: Step) -> Report {
   stroke = @end_drive()
   (@mode, @rpm, @smoothed_rpm, @memory) = (:stopped, 0.0, 0.0, 0)
   (@rise, @last_catch_at, @first_fresh) = (none, none, 0)
-  @marks = [Mark { cuts: @marks[@marks.size - 1].cuts }]
+  @marks = [Mark { faults: @marks[@marks.size - 1].faults }]
   reading = Reading { at: @elapsed(), rpm: 0.0, smoothed_rpm: 0.0, mode: :stopped }
   Report { step, reading, stroke }
 }
@@ -179,7 +179,7 @@ fn PlainDriver.mark(edit self, rpm: F64, ticks: Int) {
   }
 
   turned = last.turned + rpm.abs() * F64(ticks)
-  @marks.push(Mark { ticks: last.ticks + ticks, turned, cuts: @illegal_steps + @lapses })
+  @marks.push(Mark { ticks: last.ticks + ticks, turned, faults: @illegal_steps + @lapses })
 }
 
 fn PlainDriver.rpm_between(self, from: Int, to: Int) -> F64 {
@@ -196,7 +196,7 @@ fn PlainDriver.changes(self, first: Int) -> List<Change> {
     (start, middle) = (last - 2 * (i + 1), last - (i + 1))
     (before, after) = (@rpm_between(start, middle), @rpm_between(middle, last))
     doubt = [(start, middle), (middle, last)].sum(((from, to)) => {
-      counts = if @marks[to].cuts > @marks[from].cuts { 1.6 } else { 0.4 }
+      counts = if @marks[to].faults > @marks[from].faults { 1.6 } else { 0.4 }
       error = counts * 60.0 * hertz / F64(@settings.counts_per_turn) + max(before, after) * blur
       error / F64(@marks[to].ticks - @marks[from].ticks)
     })
