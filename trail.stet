@@ -19,17 +19,16 @@ const chatter_counts = 0.4
 // cycles, and with each line 0.3 of a count out, it can be wrong by this many.
 const fault_counts = 1.2
 
-// Shorter readings are joined into slices of this long, so that a full trail covers over 0.6 s.
-const slice_time = 10ms
-const most_slices = 63
+// Shorter readings are joined into segments this long, so that a full trail covers over 0.6 s.
+const segment_time = 10ms
+const most_segments = 63
 
-type Slices = Int where 0 <= it <= most_slices
+type Segments = Int where 0 <= it <= most_segments
 
-// The totals of the readings up to the end of a slice. `turned` adds up each one's rpm times its
-// ticks.
-type Mark { ticks: F64 = 0.0, turned: F64 = 0.0, faults: Int = 0 }
+// The totals up to the end of a segment. `turned` adds up each reading's rpm times its ticks.
+type Tally { ticks: F64 = 0.0, turned: F64 = 0.0, faults: Int = 0 }
 
-fn Mark.rpm_since(self, earlier: Mark) -> F64 {
+fn Tally.rpm_since(self, earlier: Tally) -> F64 {
   (@turned - earlier.turned) / (@ticks - earlier.ticks)
 }
 
@@ -40,16 +39,16 @@ data Change { gain: F64, doubt: F64 }
 pub type Trail {
   one_count: F64,  // in the units of `turned`
   blur: F64,       // the ticks by which an edge's time can be out
-  slice_ticks: F64,
+  segment_ticks: F64,
   lately_ticks: F64,
 
-  // A ring, in which the newest slice may still be growing.
-  marks: [Mark; most_slices + 1] = [Mark {}; most_slices + 1],
-  newest: Slices = 0,
-  size: Slices = 0,
+  // A ring, in which the newest segment may still be growing.
+  tallies: [Tally; most_segments + 1] = [Tally {}; most_segments + 1],
+  newest: Segments = 0,
+  size: Segments = 0,
 
-  // How many of the slices are from the last restart on.
-  fresh: Slices = 0,
+  // How many of the segments are from the last restart on.
+  fresh: Segments = 0,
 }
 
 pub fn Trail.new(settings: Settings) -> Trail {
@@ -57,7 +56,7 @@ pub fn Trail.new(settings: Settings) -> Trail {
   Trail {
     one_count: 60.0 * hertz / F64(settings.counts_per_turn),
     blur: Sampling(settings).period.float_seconds() * hertz + 1.0,
-    slice_ticks: F64(ticks_in(slice_time, settings.timer_hertz)),
+    segment_ticks: F64(ticks_in(segment_time, settings.timer_hertz)),
 
     // By default, that's just two readings of a 1 kHz timer.
     lately_ticks: F64(ticks_in(settings.plateau * 4 / 3, settings.timer_hertz)),
@@ -66,25 +65,25 @@ pub fn Trail.new(settings: Settings) -> Trail {
 
 // Takes a reading, and the total of faults so far.
 pub fn Trail.add(edit self, reading: Measurement, faults: Int) {
-  last = @mark(0)
-  if @size == 0 or last.ticks - @mark(1).ticks >= @slice_ticks {
-    @newest = (@newest + 1) % @marks.size
-    (@size, @fresh) = (min(@size + 1, most_slices), min(@fresh + 1, most_slices))
+  last = @tally(0)
+  if @size == 0 or last.ticks - @tally(1).ticks >= @segment_ticks {
+    @newest = (@newest + 1) % @tallies.size
+    (@size, @fresh) = (min(@size + 1, most_segments), min(@fresh + 1, most_segments))
   }
 
   ticks = F64(reading.ticks)
-  @marks[@newest] = Mark {
+  @tallies[@newest] = Tally {
     ticks: last.ticks + ticks,
     turned: last.turned + reading.rpm.abs() * ticks,
     faults,
   }
 }
 
-// From now on, only this slice and later ones can show that the wheel has sped up or slowed.
+// From now on, only this segment and later ones can show that the wheel has sped up or slowed.
 pub fn Trail.restart(edit self) { @fresh = min(@size, 1) }
 
 pub fn Trail.clear(edit self) {
-  (@marks[@newest], @size, @fresh) = (Mark { faults: @mark(0).faults }, 0, 0)
+  (@tallies[@newest], @size, @fresh) = (Tally { faults: @tally(0).faults }, 0, 0)
 }
 
 // Whether no steady or slowing wheel could have given the readings since the restart.
@@ -93,8 +92,8 @@ pub fn Trail.has_sped_up(self) -> Bool { @shows(1.0) }
 pub fn Trail.has_slowed(self) -> Bool { @shows(-1.0) }
 
 fn Trail.shows(self, sign: F64) -> Bool {
-  for slices in 1..=@fresh / 2 {
-    change = @change(slices)
+  for segments in 1..=@fresh / 2 {
+    change = @change(segments)
     if sign * change.gain > change.doubt { return true }
   }
 
@@ -112,17 +111,17 @@ pub fn Trail.is_flat(self, rpm: F64) -> Bool {
   @change_lately(@fresh) is some(change) and change.gain < rpm
 }
 
-// Compares the halves of the last `lately_ticks`, if this many slices reach back that far.
-fn Trail.change_lately(self, most: Slices) -> Change? {
-  start = @mark(0).ticks - @lately_ticks
-  for slices in 1..=most / 2 {
-    if @mark(slices * 2).ticks <= start { return @change(slices) }
+// Compares the halves of the last `lately_ticks`, if this many segments reach back that far.
+fn Trail.change_lately(self, most: Segments) -> Change? {
+  start = @tally(0).ticks - @lately_ticks
+  for segments in 1..=most / 2 {
+    if @tally(segments * 2).ticks <= start { return @change(segments) }
   }
 
   none
 }
 
-// Whether a slice is slower than both of its neighbours by more than this.
+// Whether a segment is slower than both of its neighbours by more than this.
 pub fn Trail.has_dip(self, rpm: F64) -> Bool {
   for age in 1..@size - 1 {
     if min(@rpm_in(age - 1), @rpm_in(age + 1)) - @rpm_in(age) > rpm { return true }
@@ -131,21 +130,21 @@ pub fn Trail.has_dip(self, rpm: F64) -> Bool {
   false
 }
 
-// Compares the newest slices with as many before them.
-fn Trail.change(self, slices: Slices) -> Change {
-  (start, middle, end) = (@mark(slices * 2), @mark(slices), @mark(0))
+// Compares the newest segments with as many before them.
+fn Trail.change(self, segments: Segments) -> Change {
+  (start, middle, end) = (@tally(segments * 2), @tally(segments), @tally(0))
   (before, after) = (middle.rpm_since(start), end.rpm_since(middle))
   rpm = max(before, after)
   Change { gain: after - before, doubt: @doubt(start, middle, rpm) + @doubt(middle, end, rpm) }
 }
 
-// The most that the speed between two marks can be out by, if the wheel is no faster than this.
-fn Trail.doubt(self, from: Mark, to: Mark, rpm: F64) -> F64 {
+// The most that the speed between two tallies can be out by, if the wheel is no faster than this.
+fn Trail.doubt(self, from: Tally, to: Tally, rpm: F64) -> F64 {
   counts = if to.faults == from.faults { chatter_counts } else { chatter_counts + fault_counts }
   (counts * @one_count + rpm * @blur) / (to.ticks - from.ticks)
 }
 
-// Here and below, the newest slice's age is 0.
-fn Trail.rpm_in(self, age: Slices) -> F64 { @mark(age).rpm_since(@mark(age + 1)) }
+// Here and below, the newest segment's age is 0.
+fn Trail.rpm_in(self, age: Segments) -> F64 { @tally(age).rpm_since(@tally(age + 1)) }
 
-fn Trail.mark(self, age: Size) -> Mark { @marks[(@newest - age).floor_mod(@marks.size)] }
+fn Trail.tally(self, age: Size) -> Tally { @tallies[(@newest - age).floor_mod(@tallies.size)] }

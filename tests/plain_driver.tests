@@ -5,7 +5,7 @@
 import flywheel { Lines, Mode, Reading, Report, Settings, Step, Stroke }
 
 data Point { at: Duration, rpm: F64, position: Int }
-data Mark { ticks: Int = 0, turned: F64 = 0.0, faults: Int = 0 }
+data Tally { ticks: Int = 0, turned: F64 = 0.0, faults: Int = 0 }
 data Change { gain: F64, doubt: F64, ticks: Int }
 
 pub data PlainDriver {
@@ -37,8 +37,8 @@ pub data PlainDriver {
   stroke_count: Int = 0,
 
   // The readings' ticks, and their speeds times their ticks, added up since the last stop. The
-  // first fresh mark is the one before the latest drive began or ended.
-  marks: List<Mark> = [Mark {}],
+  // first fresh tally is the one before the latest drive began or ended.
+  tallies: List<Tally> = [Tally {}],
   first_fresh: Int = 0,
 }
 
@@ -96,7 +96,7 @@ fn PlainDriver.stop(edit self, step: Step) -> Report {
   stroke = @end_drive()
   (@mode, @rpm, @smoothed_rpm, @memory) = (:stopped, 0.0, 0.0, 0)
   (@rise, @last_catch_at, @first_fresh) = (none, none, 0)
-  @marks = [Mark { faults: @marks[@marks.size - 1].faults }]
+  @tallies = [Tally { faults: @tallies[@tallies.size - 1].faults }]
   reading = Reading { at: @elapsed(), rpm: 0.0, smoothed_rpm: 0.0, mode: :stopped }
   Report { step, reading, stroke }
 }
@@ -122,7 +122,7 @@ fn PlainDriver.measure(edit self, step: Step) -> Report {
   @smoothed_rpm = @smoothed_rpm * (1.0 - weight) + rpm * weight
   @memory += min(@span_ticks, @ticks_in(@settings.smoothing) - @memory)
   @mode = if rpm.abs() <= @settings.time_from_rpm { :timing } else { mode }
-  @mark(rpm, @span_ticks)
+  @tally(rpm, @span_ticks)
   (@rpm, @span_counts, @span_ticks) = (rpm, 0, 0)
 
   reading = Reading { at: @elapsed(), rpm, smoothed_rpm: @smoothed_rpm, mode }
@@ -141,7 +141,7 @@ fn PlainDriver.detect(edit self, point: Point) -> Stroke? {
     } else if highest.rpm > lowest.rpm + @swing(lowest)
         and @changes(@first_fresh).any(change => change.gain > change.doubt) {
       (@is_driving, @is_hard, @is_level) = (true, @is_steep(point), false)
-      @first_fresh = @marks.size - 2
+      @first_fresh = @tallies.size - 2
     }
 
     return none
@@ -159,7 +159,7 @@ fn PlainDriver.detect(edit self, point: Point) -> Stroke? {
 
   @rise = (lowest, last_highest)
   stroke = @end_drive()
-  (@rise, @first_fresh) = ((point, point), @marks.size - 2)
+  (@rise, @first_fresh) = ((point, point), @tallies.size - 2)
   stroke
 }
 
@@ -172,41 +172,41 @@ fn PlainDriver.lately(self, first: Int) -> Change? {
   @changes(first).filter(change => change.ticks >= @ticks_in(@settings.plateau * 4 / 3)).first()
 }
 
-fn PlainDriver.mark(edit self, rpm: F64, ticks: Int) {
-  last = @marks[@marks.size - 1]
-  if @marks.size > 1 and last.ticks - @marks[@marks.size - 2].ticks < @ticks_in(10ms) {
-    _ = @marks.pop()
+fn PlainDriver.tally(edit self, rpm: F64, ticks: Int) {
+  last = @tallies[@tallies.size - 1]
+  if @tallies.size > 1 and last.ticks - @tallies[@tallies.size - 2].ticks < @ticks_in(10ms) {
+    _ = @tallies.pop()
   }
 
   turned = last.turned + rpm.abs() * F64(ticks)
-  @marks.push(Mark { ticks: last.ticks + ticks, turned, faults: @illegal_steps + @lapses })
+  @tallies.push(Tally { ticks: last.ticks + ticks, turned, faults: @illegal_steps + @lapses })
 }
 
 fn PlainDriver.rpm_between(self, from: Int, to: Int) -> F64 {
-  (@marks[to].turned - @marks[from].turned) / F64(@marks[to].ticks - @marks[from].ticks)
+  (@tallies[to].turned - @tallies[from].turned) / F64(@tallies[to].ticks - @tallies[from].ticks)
 }
 
-// Each way to cut some of the last 64 marks, from this one on, into two halves that end at the
+// Each way to cut some of the last 64 tallies, from this one on, into two halves that end at the
 // last.
 fn PlainDriver.changes(self, first: Int) -> List<Change> {
-  last = @marks.size - 1
+  last = @tallies.size - 1
   hertz = F64(@settings.timer_hertz)
   blur = (@settings.sample_period else 40us).float_seconds() * hertz + 1.0
   List.filled_by(min(last - first, 63) / 2, i => {
     (start, middle) = (last - 2 * (i + 1), last - (i + 1))
     (before, after) = (@rpm_between(start, middle), @rpm_between(middle, last))
     doubt = [(start, middle), (middle, last)].sum(((from, to)) => {
-      counts = if @marks[to].faults > @marks[from].faults { 1.6 } else { 0.4 }
+      counts = if @tallies[to].faults > @tallies[from].faults { 1.6 } else { 0.4 }
       error = counts * 60.0 * hertz / F64(@settings.counts_per_turn) + max(before, after) * blur
-      error / F64(@marks[to].ticks - @marks[from].ticks)
+      error / F64(@tallies[to].ticks - @tallies[from].ticks)
     })
 
-    Change { gain: after - before, doubt, ticks: @marks[last].ticks - @marks[start].ticks }
+    Change { gain: after - before, doubt, ticks: @tallies[last].ticks - @tallies[start].ticks }
   })
 }
 
 fn PlainDriver.has_dip(self, depth: F64) -> Bool {
-  for to in max(@marks.size - 62, 2)..@marks.size - 1 {
+  for to in max(@tallies.size - 62, 2)..@tallies.size - 1 {
     rpm = @rpm_between(to - 1, to)
     if @rpm_between(to - 2, to - 1) - rpm > depth and @rpm_between(to, to + 1) - rpm > depth {
       return true
