@@ -9,7 +9,7 @@ import ./flywheel { Reading, Report }
 import ./quadrature { Lines, Step, step_between }
 import ./settings { Settings }
 import ./speed { Measurement, Mode, Tuning }
-import ./strokes { Phase, Point, Stage, Stroke }
+import ./strokes { Phase, Point, Rise, Stage, Stroke }
 import ./timer { Hertz, duration_of, ticks_in }
 import ./trail { Trail }
 
@@ -127,7 +127,6 @@ pub spec data Rower {
   strokes: Int = 0,
   last_catch_at: Duration? = none,
   trail: Trail,
-  stage: Stage = :light,
 }
 
 pub spec fn Rower.swing(self, rpm: F64) -> F64 { max(@swing_rpm, rpm * @swing_fraction) }
@@ -149,44 +148,41 @@ pub spec fn Rower.seen_at(
 }
 
 spec fn Rower.moved_to(self, point: Point) -> (Rower, Stroke?) {
-  recovering = Rower { ..self, phase: :recovery(point, point) }
+  recovering = Rower { ..self, phase: :recovery(Rise { lowest: point, highest: point }) }
   match @phase {
     :stopped => (recovering, none)
-    :recovery(lowest, _) if point.rpm <= lowest.rpm => (recovering, none)
-    :recovery(lowest, highest) if point.rpm > highest.rpm => (@risen(lowest, point, point), none)
-    :recovery(_, highest) if point.at - highest.at >= @plateau => (recovering, none)
-    :recovery(lowest, highest) => (@risen(lowest, highest, point), none)
-    :drive(lowest, highest) if @is_drive_over(highest, point) => {
-      counted = Rower { ..recovering, strokes: @strokes + 1, last_catch_at: lowest.at }
-      (counted.restarted(), @stroke(lowest, highest))
+    :recovery(rise) if point.rpm <= rise.lowest.rpm => (recovering, none)
+    :recovery(rise) if point.rpm > rise.highest.rpm => {
+      (@risen(Rise { ..rise, highest: point }, point), none)
     }
-    :drive(lowest, highest) => {
-      phase: Phase = :drive(lowest, if point.rpm > highest.rpm { point } else { highest })
-      (Rower { ..self, phase }.staged(point), none)
+    :recovery(rise) if point.at - rise.highest.at >= @plateau => (recovering, none)
+    :recovery(rise) => (@risen(rise, point), none)
+    :drive(rise, stage) if stage == :level or @is_drive_over(rise.highest, point) => {
+      counted = Rower { ..recovering, strokes: @strokes + 1, last_catch_at: rise.lowest.at }
+      (counted.restarted(), @stroke(rise.lowest, rise.highest))
+    }
+    :drive(rise, stage) => {
+      highest = if point.rpm > rise.highest.rpm { point } else { rise.highest }
+      (Rower { ..self, phase: :drive(Rise { ..rise, highest }, @staged(stage, point)) }, none)
     }
   }
 }
 
-spec fn Rower.risen(self, lowest: Point, highest: Point, point: Point) -> Rower {
-  if highest.rpm > lowest.rpm + @swing(lowest.rpm) and @trail.has_sped_up() {
-    Rower { ..self, phase: :drive(lowest, highest), stage: :light }.staged(point).restarted()
+spec fn Rower.risen(self, rise: Rise, point: Point) -> Rower {
+  if rise.highest.rpm > rise.lowest.rpm + @swing(rise.lowest.rpm) and @trail.has_sped_up() {
+    Rower { ..self, phase: :drive(rise, @staged(:light, point)) }.restarted()
   } else {
-    Rower { ..self, phase: :recovery(lowest, highest) }
+    Rower { ..self, phase: :recovery(rise) }
   }
 }
 
-spec fn Rower.staged(self, point: Point) -> Rower {
+spec fn Rower.staged(self, stage: Stage, point: Point) -> Stage {
   swing = @swing(point.rpm)
-  if @stage == :light and @trail.is_steep(swing * 2.0) { return Rower { ..self, stage: :hard } }
-  if @stage == :hard and @trail.is_flat(swing / 2.0) {
-    Rower { ..self, stage: :level }
-  } else {
-    self
-  }
+  if stage == :light and @trail.is_steep(swing * 2.0) { return :hard }
+  if stage == :hard and @trail.is_flat(swing / 2.0) { :level } else { stage }
 }
 
 spec fn Rower.is_drive_over(self, highest: Point, point: Point) -> Bool {
-  if @stage == :level { return true }
   if point.rpm > highest.rpm { return false }
   has_fallen = point.rpm < highest.rpm - @swing(highest.rpm) and @trail.has_slowed()
   has_fallen or point.at - highest.at >= @longest_stall(point.rpm)
@@ -202,7 +198,7 @@ pub spec fn Rower.stopped(self) -> (Rower, Stroke?) {
   var trail = @trail
   trail.clear()
   resting = Rower { ..self, phase: :stopped, last_catch_at: none, trail }
-  :drive(lowest, highest) = @phase else return (resting, none)
+  :drive(Rise { lowest, highest }, _) = @phase else return (resting, none)
   (Rower { ..resting, strokes: @strokes + 1 }, @stroke(lowest, highest))
 }
 

@@ -166,8 +166,8 @@ fn trend_of(driver: Driver, reading: Reading) -> Trend {
   here = Point { at: reading.at, rpm: reading.smoothed_rpm.abs(), position: driver.position() }
   match driver.detector.phase {
     :stopped => :stopped
-    :recovery(lowest, _) => if lowest == here { :lowest } else { :undecided }
-    :drive(_, highest) => :driving(highest.at)
+    :recovery(rise) => if rise.lowest == here { :lowest } else { :undecided }
+    :drive(rise, _) => :driving(rise.highest.at)
   }
 }
 

@@ -10,7 +10,7 @@ import ./quadrature { Lines, Step }
 import ./run { Run, track_of }
 import ./settings { Settings }
 import ./speed { Measurement }
-import ./strokes { Phase, Point }
+import ./strokes { Phase, Point, Rise }
 import ./timer { duration_of, ticks_in }
 
 pub spec fn is_new(run: Run, settings: Settings) -> Bool {

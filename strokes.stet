@@ -29,13 +29,22 @@ pub fn Stroke.per_minute(self) -> F64? { 60.0 / (try @period).float_seconds() }
 // lines are wired.
 pub data Point { at: Duration, rpm: F64, position: Int }
 
-// The points are the ends of the latest rise. In the recovery, that isn't known to be a drive.
-pub type Phase =
-  | stopped
-  | recovery(lowest: Point, highest: Point)
-  | drive(lowest: Point, highest: Point)
+// The ends of a rise in speed, which are the same point until the speed has risen at all.
+pub data Rise { lowest: Point, highest: Point }
 
-// How far the latest drive has got. After a hard pull the smoothed speed goes on creeping up, and
+fn Rise.raised_by(self, point: Point) -> Rise {
+  if point.rpm > @highest.rpm { Rise { ..self, highest: point } } else { self }
+}
+
+// How long it has gone without a new peak.
+fn Rise.stall(self, point: Point) -> Duration { point.at - @highest.at }
+
+// In the recovery, the latest rise isn't known to be a drive.
+pub type Phase = stopped | recovery(Rise) | drive(Rise, Stage)
+
+fn recovery_from(point: Point) -> Phase { :recovery(Rise { lowest: point, highest: point }) }
+
+// How far a drive has got. After a hard pull the smoothed speed goes on creeping up, and
 // the next pull may come before a plateau has passed. But no pull that has been steep is flat again
 // until it's over, so a drive that has levelled off ends at the next reading.
 pub type Stage = light | hard | level
@@ -50,9 +59,8 @@ pub type StrokeDetector {
 
   // It's restarted as each drive begins and ends.
   trail: Trail,
-  stage: Stage = :light,
 }
-  claim if @phase is :drive(lowest, highest) { highest.rpm > lowest.rpm + @swing(lowest) }
+  claim if @phase is :drive(rise, _) { rise.highest.rpm > rise.lowest.rpm + @swing(rise.lowest) }
 
 pub spec fn StrokeDetector.model(self) -> Rower {
   Rower {
@@ -63,7 +71,6 @@ pub spec fn StrokeDetector.model(self) -> Rower {
     strokes: @count,
     last_catch_at: @last_catch_at,
     trail: @trail,
-    stage: @stage,
   }
 }
 
@@ -88,36 +95,15 @@ pub fn StrokeDetector.push(edit self, point: Point, measured: Measurement, fault
 
   // A wheel that isn't speeding up never starts a drive.
   claim if old @phase is :stopped
-      or (old @phase is :recovery(lowest, _) and point.rpm <= lowest.rpm) {
-    @phase is :recovery(now_lowest, _) and identical(now_lowest, point)
+      or (old @phase is :recovery(rise) and point.rpm <= rise.lowest.rpm) {
+    @phase is :recovery(fresh) and identical(fresh.lowest, point)
   }
 
   @trail.add(measured, faults)
   match @phase {
-    :stopped => @phase = :recovery(point, point)
-    :recovery(lowest, highest) => {
-      peak = if point.rpm > highest.rpm { point } else { highest }
-
-      // After a plateau, that pull was too light for a stroke, and the next has a catch of its own.
-      if point.rpm <= lowest.rpm or point.at - peak.at >= @plateau {
-        @phase = :recovery(point, point)
-      } else if peak.rpm > lowest.rpm + @swing(lowest) and @trail.has_sped_up() {
-        (@phase, @stage) = (:drive(lowest, peak), @stage_after(:light, point))
-        @trail.restart()
-      } else {
-        @phase = :recovery(lowest, peak)
-      }
-    }
-    :drive(lowest, highest) => {
-      peak = if point.rpm > highest.rpm { point } else { highest }
-      if @stage == :level or @has_fallen(peak, point) or @is_plateau(peak, point) {
-        @phase = :recovery(point, point)
-        @trail.restart()
-        return @finish(lowest, highest)
-      }
-
-      (@phase, @stage) = (:drive(lowest, peak), @stage_after(@stage, point))
-    }
+    :stopped => @phase = recovery_from(point)
+    :recovery(rise) => @follow_recovery(rise.raised_by(point), point)
+    :drive(rise, stage) => return @follow_drive(rise, stage, point)
   }
 
   none
@@ -130,25 +116,60 @@ pub fn StrokeDetector.stop(edit self) -> Stroke? {
   claim @count == old @count + if result is none { 0 } else { 1 }
   claim if result is some(stroke) { stroke.number == @count }
 
-  stroke = if @phase is :drive(lowest, highest) { some(@finish(lowest, highest)) } else { none }
+  stroke = if @phase is :drive(rise, _) { some(@count_stroke(rise)) } else { none }
   (@phase, @last_catch_at) = (:stopped, none)
   @trail.clear()
   stroke
 }
 
+// A rise becomes a drive once it's over a swing, and the trail shows that it's real. If it stalls
+// for a plateau first, that pull was too light for a stroke, and the next has a catch of its own.
+inline fn StrokeDetector.follow_recovery(edit self, rise: Rise, point: Point) {
+  if point.rpm <= rise.lowest.rpm or rise.stall(point) >= @plateau {
+    @phase = recovery_from(point)
+  } else if @is_swing(rise) and @trail.has_sped_up() {
+    @phase = :drive(rise, @stage_after(:light, point))
+    @trail.restart()
+  } else {
+    @phase = :recovery(rise)
+  }
+}
+
+// The point that ends a drive begins the recovery, so it's no part of the stroke.
+inline fn StrokeDetector.follow_drive(
+  edit self,
+  rise: Rise,
+  stage: Stage,
+  point: Point,
+) -> Stroke? {
+  raised = rise.raised_by(point)
+  if stage == :level or @has_fallen(raised, point) or @has_stalled(raised, point) {
+    @phase = recovery_from(point)
+    @trail.restart()
+    return @count_stroke(rise)
+  }
+
+  @phase = :drive(raised, @stage_after(stage, point))
+  none
+}
+
 // The least change from a speed that isn't taken for noise.
 fn StrokeDetector.swing(self, from: Point) -> F64 { max(@swing_rpm, from.rpm * @swing_fraction) }
 
-fn StrokeDetector.has_fallen(self, highest: Point, point: Point) -> Bool {
-  point.rpm < highest.rpm - @swing(highest) and @trail.has_slowed()
+fn StrokeDetector.is_swing(self, rise: Rise) -> Bool {
+  rise.highest.rpm > rise.lowest.rpm + @swing(rise.lowest)
+}
+
+fn StrokeDetector.has_fallen(self, rise: Rise, point: Point) -> Bool {
+  point.rpm < rise.highest.rpm - @swing(rise.highest) and @trail.has_slowed()
 }
 
 // A slow wheel has so little drag that it may hardly fall before the next pull, so a pull also ends
 // when the speed has stopped rising for long enough. If the readings jump about, the highest may be
 // a spike, which a light pull takes longer to pass.
-fn StrokeDetector.is_plateau(self, highest: Point, point: Point) -> Bool {
-  stalled = point.at - highest.at
-  stalled >= @plateau and (stalled >= @plateau * 3 or not @trail.has_dip(@swing(point)))
+fn StrokeDetector.has_stalled(self, rise: Rise, point: Point) -> Bool {
+  stall = rise.stall(point)
+  stall >= @plateau and (stall >= @plateau * 3 or not @trail.has_dip(@swing(point)))
 }
 
 fn StrokeDetector.stage_after(self, stage: Stage, point: Point) -> Stage {
@@ -159,7 +180,8 @@ fn StrokeDetector.stage_after(self, stage: Stage, point: Point) -> Stage {
   }
 }
 
-fn StrokeDetector.finish(edit self, lowest: Point, highest: Point) -> Stroke {
+fn StrokeDetector.count_stroke(edit self, rise: Rise) -> Stroke {
+  Rise { lowest, highest } = rise
   period = @last_catch_at.map(at => lowest.at - at)
   @last_catch_at = lowest.at
   @count += 1

@@ -186,7 +186,7 @@ proof fn no_drive_begins(run: Run, settings: Settings, from: Int, to: Int, taken
 
   spec phase = run.after(taken).rower.phase
   claim phase is not :drive(_, _)
-  claim if phase is :recovery(lowest, highest) {
+  claim if phase is :recovery(Rise { lowest, highest }) {
     not is_swing(lowest.rpm, highest.rpm, settings) and every j in taken..to {
       if has_speed(run, j) { not is_swing(lowest.rpm, pace(run, j), settings) }
     }
@@ -210,17 +210,17 @@ proof fn open_rower(run: Run, settings: Settings, index: Int) {
     before.phase is :drive(_, _) and after.phase is not :drive(_, _)
   }
 
-  claim if after.phase is :recovery(lowest, highest) {
+  claim if after.phase is :recovery(Rise { lowest, highest }) {
     is_raised = has_speed(run, index) and identical(highest.rpm, pace(run, index))
     (is_raised and identical(lowest, highest))
-      or (before.phase is :recovery(kept, peak)
+      or (before.phase is :recovery(Rise { lowest: kept, highest: peak })
         and identical(kept, lowest)
         and (is_raised or identical(peak, highest)))
   }
 
   claim if after.phase is :drive(_, _) and before.phase is not :drive(_, _) {
     has_speed(run, index)
-      and before.phase is :recovery(lowest, highest)
+      and before.phase is :recovery(Rise { lowest, highest })
       and (is_swing(lowest.rpm, pace(run, index), settings)
         or is_swing(lowest.rpm, highest.rpm, settings))
   }
@@ -232,7 +232,7 @@ proof fn open_rower(run: Run, settings: Settings, index: Int) {
 spec fn rise_of(phase: Phase) -> (Point, Point)? {
   match phase {
     :stopped => none
-    :recovery(lowest, highest) | :drive(lowest, highest) => (lowest, highest)
+    :recovery(rise) | :drive(rise, _) => (rise.lowest, rise.highest)
   }
 }
 
