@@ -123,6 +123,7 @@ pub spec data Rower {
   swing_rpm: F64,
   swing_fraction: F64,
   plateau: Duration,
+  slope_ticks: F64,
   phase: Phase = :stopped,
   strokes: Int = 0,
   last_catch_at: Duration? = none,
@@ -178,8 +179,12 @@ spec fn Rower.risen(self, rise: Rise, point: Point) -> Rower {
 
 spec fn Rower.staged(self, stage: Stage, point: Point) -> Stage {
   swing = @swing(point.rpm)
-  if stage == :light and @trail.is_steep(swing * 2.0) { return :hard }
-  if stage == :hard and @trail.is_flat(swing / 2.0) { :level } else { stage }
+  is_steep = @trail.change_over(@slope_ticks) is some(slope)
+    and slope.gain - slope.doubt > max(swing * 2.0, slope.doubt * 2.0)
+  if stage == :light and is_steep { return :hard }
+
+  is_flat = @trail.fresh_change_over(@slope_ticks) is some(change) and change.gain < swing * 0.5
+  if stage == :hard and is_flat { :level } else { stage }
 }
 
 spec fn Rower.is_drive_over(self, highest: Point, point: Point) -> Bool {
@@ -257,6 +262,7 @@ pub spec fn Model.new(settings: Settings, lines: Lines) -> Model {
       swing_rpm: settings.swing_rpm,
       swing_fraction: settings.swing_fraction,
       plateau: settings.plateau,
+      slope_ticks: F64(ticks_in(settings.plateau * 4 / 3, hertz)),
       trail: Trail(settings),
     },
   }

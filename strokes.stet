@@ -1,14 +1,37 @@
 // Picks out strokes from the rise and fall of the smoothed speed.
 //
-// The speed falls during the recovery, is lowest at the catch, and rises through the drive. A
-// rise or a fall only counts if the trail shows that the wheel really sped up or slowed.
+// The speed falls during the recovery, is lowest at the catch, and rises through the drive. A drive
+// begins when the speed has risen by a swing. It ends when the speed has fallen by a swing, has
+// stalled, or has levelled off after a hard pull. A rise or a fall only counts if the trail shows
+// that the wheel really sped up or slowed.
 
 must only panic explicitly
 
 import ./model { Rower }
 import ./settings { Settings }
 import ./speed { Measurement }
+import ./timer { ticks_in }
 import ./trail { Trail }
+
+// A drive has stalled after a plateau with no new peak, or after this many if the readings jump
+// about. The peak may then be a spike, and a light pull needs the extra time to climb past it.
+const jumpy_plateaus = 3
+
+// A drive's slope is how much faster the second half of this time was than the first. By default
+// it's 0.4 s, which is the shortest that holds two readings of a 1 kHz timer.
+fn slope_time(plateau: Duration) -> Duration { plateau * 4 / 3 }
+
+// A steep slope gains more than this many swings. With one, a `gentle` pull would be steep, and its
+// drive would be cut short. With six, some pulls of a racing start would be joined.
+const steep_swings = 2.0
+
+// It also gains more than this many times its doubt. The edges' errors can then hide less than half
+// of it, so a pull that stays as steep goes on showing a whole swing.
+const steep_doubts = 2.0
+
+// A flat slope gains less than this many swings. That's well under what a steep one shows, but it's
+// above zero, so that a short recovery shows before the next pull begins.
+const flat_swings = 0.5
 
 // A stroke is measured from its lowest speed to its highest.
 pub data Stroke {
@@ -53,6 +76,7 @@ pub type StrokeDetector {
   swing_rpm: F64 where it >= 0.0,
   swing_fraction: F64,
   plateau: Duration where it > 0s,
+  slope_ticks: F64,
   pub readonly phase: Phase = :stopped,
   pub readonly count: Int = 0,
   last_catch_at: Duration? = none,
@@ -67,6 +91,7 @@ pub spec fn StrokeDetector.model(self) -> Rower {
     swing_rpm: @swing_rpm,
     swing_fraction: @swing_fraction,
     plateau: @plateau,
+    slope_ticks: @slope_ticks,
     phase: @phase,
     strokes: @count,
     last_catch_at: @last_catch_at,
@@ -79,6 +104,7 @@ pub fn StrokeDetector.new(settings: Settings) -> StrokeDetector {
     swing_rpm: settings.swing_rpm,
     swing_fraction: settings.swing_fraction,
     plateau: settings.plateau,
+    slope_ticks: F64(ticks_in(slope_time(settings.plateau), settings.timer_hertz)),
     trail: Trail(settings),
   }
 }
@@ -165,19 +191,30 @@ fn StrokeDetector.has_fallen(self, rise: Rise, point: Point) -> Bool {
 }
 
 // A slow wheel has so little drag that it may hardly fall before the next pull, so a pull also ends
-// when the speed has stopped rising for long enough. If the readings jump about, the highest may be
-// a spike, which a light pull takes longer to pass.
+// when the speed has stopped rising for long enough.
 fn StrokeDetector.has_stalled(self, rise: Rise, point: Point) -> Bool {
   stall = rise.stall(point)
-  stall >= @plateau and (stall >= @plateau * 3 or not @trail.has_dip(@swing(point)))
+  stall >= @plateau and (stall >= @plateau * jumpy_plateaus or not @trail.has_dip(@swing(point)))
 }
 
 fn StrokeDetector.stage_after(self, stage: Stage, point: Point) -> Stage {
   match stage {
-    :light if @trail.is_steep(@swing(point) * 2.0) => :hard
-    :hard if @trail.is_flat(@swing(point) / 2.0) => :level
+    :light if @is_steep(point) => :hard
+    :hard if @is_flat(point) => :level
     else => stage
   }
+}
+
+// Only the gain that isn't in doubt counts. It may reach back before the drive was recognized.
+fn StrokeDetector.is_steep(self, point: Point) -> Bool {
+  change = @trail.change_over(@slope_ticks) else return false
+  change.gain - change.doubt > max(@swing(point) * steep_swings, change.doubt * steep_doubts)
+}
+
+// This looks at the drive alone, since the recovery before it was flat too.
+fn StrokeDetector.is_flat(self, point: Point) -> Bool {
+  change = @trail.fresh_change_over(@slope_ticks) else return false
+  change.gain < @swing(point) * flat_swings
 }
 
 fn StrokeDetector.count_stroke(edit self, rise: Rise) -> Stroke {

@@ -34,13 +34,12 @@ fn Tally.rpm_since(self, earlier: Tally) -> F64 {
 
 // How much faster the wheel was in one stretch than in the one before it, and the most of that
 // which the edges' errors could account for. Both are in rpm.
-data Change { gain: F64, doubt: F64 }
+pub data Change { gain: F64, doubt: F64 }
 
 pub type Trail {
   one_count: F64,  // in the units of `turned`
   blur: F64,       // the ticks by which an edge's time can be out
   segment_ticks: F64,
-  lately_ticks: F64,
 
   // A ring, in which the newest segment may still be growing.
   tallies: [Tally; most_segments + 1] = [Tally {}; most_segments + 1],
@@ -57,9 +56,6 @@ pub fn Trail.new(settings: Settings) -> Trail {
     one_count: 60.0 * hertz / F64(settings.counts_per_turn),
     blur: Sampling(settings).period.float_seconds() * hertz + 1.0,
     segment_ticks: F64(ticks_in(segment_time, settings.timer_hertz)),
-
-    // By default, that's just two readings of a 1 kHz timer.
-    lately_ticks: F64(ticks_in(settings.plateau * 4 / 3, settings.timer_hertz)),
   }
 }
 
@@ -100,20 +96,14 @@ fn Trail.shows(self, sign: F64) -> Bool {
   false
 }
 
-// Whether the wheel has lately gained more than this, and by far more than is in doubt.
-pub fn Trail.is_steep(self, rpm: F64) -> Bool {
-  @change_lately(@size) is some(change)
-    and change.gain - change.doubt > max(rpm, change.doubt * 2.0)
-}
+// Compares the halves of the last so many ticks, if the trail reaches back that far.
+pub fn Trail.change_over(self, ticks: F64) -> Change? { @change_within(@size, ticks) }
 
-// Whether it has lately gained less than this, all since the restart.
-pub fn Trail.is_flat(self, rpm: F64) -> Bool {
-  @change_lately(@fresh) is some(change) and change.gain < rpm
-}
+// The same, if they're all since the restart.
+pub fn Trail.fresh_change_over(self, ticks: F64) -> Change? { @change_within(@fresh, ticks) }
 
-// Compares the halves of the last `lately_ticks`, if this many segments reach back that far.
-fn Trail.change_lately(self, most: Segments) -> Change? {
-  start = @tally(0).ticks - @lately_ticks
+fn Trail.change_within(self, most: Segments, ticks: F64) -> Change? {
+  start = @tally(0).ticks - ticks
   for segments in 1..=most / 2 {
     if @tally(segments * 2).ticks <= start { return @change(segments) }
   }
