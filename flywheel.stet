@@ -24,7 +24,7 @@ import ./settings
 import ./skim { Block, long_block, short_block }
 import ./smoothing { Smoother }
 import ./speed { Measurement, Speedometer }
-import ./strokes { Point, StrokeDetector }
+import ./strokes { Point, StrokeDetector, Trend }
 import ./timer { Count, Timer, duration_of, ticks_in, to_count }
 import ./watch { Heading, Watch, step_for }
 
@@ -371,12 +371,6 @@ pub fn Driver.illegal_steps(self) -> Int { @decoder.illegal_steps }
 
 pub fn Driver.lapses(self) -> Int { @sampling.lapses }
 
-// A fault is an illegal step or a lapse. Either means that counts may have been missed, so the
-// trail, the ledger and the drag factor each ask whether this total grew between two readings.
-internal fn Driver.faults(self) -> Int {
-  @illegal_steps().checked_add(@lapses()) else panic("there are under 2^63 samples")
-}
-
 pub fn Driver.stroke_count(self) -> Int { @detector.count }
 
 // The latest reading's speed.
@@ -389,3 +383,15 @@ pub fn Driver.mode(self) -> Mode { @speedometer.mode }
 
 // The time from the first sample to the latest.
 pub fn Driver.elapsed(self) -> Duration { duration_of(@timer.now(), @hertz) }
+
+// A fault is an illegal step or a lapse. Either means that counts may have been missed, so the
+// trail, the ledger and the drag factor each ask whether this total grew between two readings.
+internal fn Driver.faults(self) -> Int {
+  @illegal_steps().checked_add(@lapses()) else panic("there are under 2^63 samples")
+}
+
+internal fn Driver.trend(self) -> Trend { @detector.trend() }
+
+// The edge that had been crossed last, if the latest sample had a reading. Chatter moves the
+// position, but not this.
+internal fn Driver.reading_edge(self) -> Int { @watch.known_edge }

@@ -11,17 +11,11 @@ import math { tau }
 import ./drag { Recovery, longest_recovery }
 import ./figures { DragFactor, Rowed, Setup, Summary, Total, metres_per_radian }
 import ./settings { Settings }
+import ./strokes { Trend }
 
 // How far things had got at one reading, since the first sample. The counts are those that the
 // wheel has turned in either direction, and the faults are the illegal steps and the lapses.
 pub data Mark { at: Duration = 0s, counts: Total = 0, illegal_steps: Total = 0, faults: Total = 0 }
-
-// What the stroke detector made of a reading.
-pub type Trend =
-  | stopped
-  | lowest             // If a drive comes before the next of these, this is its catch.
-  | undecided          // The speed is above its lowest, but that isn't known to be a drive.
-  | driving(Duration)  // with the time of the highest speed so far
 
 pub type Activity =
   | resting

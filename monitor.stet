@@ -9,9 +9,8 @@ must only panic explicitly
 
 import ./figures { Total }
 import ./flywheel { Driver, Lines, Reading, Report, Settings }
-import ./ledger { Ledger, Mark, Trend }
+import ./ledger { Ledger, Mark }
 import ./splits { no_splits }
-import ./strokes { Point }
 
 pub type DragFactor = figures.DragFactor
 
@@ -36,12 +35,12 @@ pub type Monitor {
 
 // The strokes that the driver has counted, and the one that it will count when its drive ends.
 internal spec fn Monitor.strokes_begun(self) -> Int {
-  @driver.stroke_count() + Int(@driver.detector.phase is :drive(_, _))
+  @driver.stroke_count() + Int(@driver.trend() is :driving(_))
 }
 
 // Whether the ledger has kept up with the driver.
 internal spec fn Monitor.is_level(self) -> Bool {
-  is_drive = @driver.detector.phase is :drive(_, _)
+  is_drive = @driver.trend() is :driving(_)
   @ledger.is_ready(@driver.elapsed(), @counts)
     and @ledger.is_in_drive() == is_drive
     and @ledger.strokes() == @strokes_begun()
@@ -148,8 +147,7 @@ inline fn Monitor.follow(edit self, report: Report) -> Update {
 }
 
 fn Monitor.take_reading(edit self, reading: Reading) -> Summary? {
-  // Chatter moves the position, but not the edge.
-  edge = @driver.watch.known_edge
+  edge = @driver.reading_edge()
   @counts = Total.of(i128(@counts) + (i128(edge) - @edge).abs())
     else panic("the wheel has turned under 2^63 counts")
   @edge = edge
@@ -157,18 +155,9 @@ fn Monitor.take_reading(edit self, reading: Reading) -> Summary? {
   illegal_steps = Total.of(@driver.illegal_steps()) else panic("illegal steps only add up")
   faults = Total.of(@driver.faults()) else panic("faults only add up")
   mark = Mark { at: reading.at, counts: @counts, illegal_steps, faults }
-  summary = @ledger.add(mark, trend_of(@driver, reading))
+  summary = @ledger.add(mark, @driver.trend())
   @latest_splits = @latest_splits.up_to(@ledger.totals)
   summary
-}
-
-fn trend_of(driver: Driver, reading: Reading) -> Trend {
-  here = Point { at: reading.at, rpm: reading.smoothed_rpm.abs(), position: driver.position() }
-  match driver.detector.phase {
-    :stopped => :stopped
-    :recovery(rise) => if rise.lowest == here { :lowest } else { :undecided }
-    :drive(rise, _) => :driving(rise.highest.at)
-  }
 }
 
 // The metres and the rowing time so far.

@@ -238,7 +238,7 @@ pub fn summarize_row(settings: Settings, setup: Setup, calls: [Call]) -> (Monito
   }
 
   claim if result.0.ledger.activity == :cut_short {
-    calls.has(:finish) and result.0.driver.detector.phase is :drive(_, _)
+    calls.has(:finish) and result.0.driver.trend() is :driving(_)
   }
 
   claim result.0.is_level()

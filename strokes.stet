@@ -72,12 +72,19 @@ fn recovery_from(point: Point) -> Phase { :recovery(Rise { lowest: point, highes
 // until it's over, so a drive that has levelled off ends at the next reading.
 pub type Stage = light | hard | level
 
+// What the detector made of the latest reading.
+pub type Trend =
+  | stopped
+  | lowest             // If a drive comes before the next of these, this is its catch.
+  | undecided          // The speed is above its lowest, but that isn't known to be a drive.
+  | driving(Duration)  // with the time of the highest speed so far
+
 pub type StrokeDetector {
   swing_rpm: F64 where it >= 0.0,
   swing_fraction: F64,
   plateau: Duration where it > 0s,
   slope_ticks: F64,
-  pub readonly phase: Phase = :stopped,
+  phase: Phase = :stopped,
   pub readonly count: Int = 0,
   last_catch_at: Duration? = none,
 
@@ -146,6 +153,14 @@ pub fn StrokeDetector.stop(edit self) -> Stroke? {
   (@phase, @last_catch_at) = (:stopped, none)
   @trail.clear()
   stroke
+}
+
+pub fn StrokeDetector.trend(self) -> Trend {
+  match @phase {
+    :stopped => :stopped
+    :recovery(rise) => if rise.highest.rpm > rise.lowest.rpm { :undecided } else { :lowest }
+    :drive(rise, _) => :driving(rise.highest.at)
+  }
 }
 
 // A rise becomes a drive once it's over a swing, and the trail shows that it's real. If it stalls

@@ -36,6 +36,21 @@ test "a stroke runs from the lowest speed to the highest" {
   expect strokes[1].number == 2 and strokes[1].per_minute() == 120.0
 }
 
+test "the trend says which reading may be the catch, and when a drive peaked" {
+  var finder = detector(), trends = List.filled(1, finder.trend())
+  for i, rpm in [520.0, 500.0, 500.0, 505.0, 502.0, 600.0, 598.0, 550.0] {
+    _ = finder.push(
+      Point { at: i * 100ms, rpm, position: i },
+      Measurement { rpm, ticks: 100_000, mode: :timing },
+      0,
+    )
+    trends.push(finder.trend())
+  }
+
+  expect trends[..6] == [:stopped, :lowest, :lowest, :lowest, :undecided, :undecided]
+  expect trends[6..] == [:driving(500ms), :driving(500ms), :lowest]
+}
+
 test "ripple is no stroke, and a faster wheel may ripple more" {
   expect swings_in([100.0, 110.0, 100.0, 110.0, 99.0]) == []
   expect swings_in([100.0, 111.0, 100.0]) == [(100.0, 111.0)]
