@@ -82,6 +82,10 @@ pub fn Ledger.new(settings: Settings, setup: Setup) -> Ledger {
 }
 
 // Takes the next reading, and returns the summary of a stroke whose end it shows.
+//
+// Its helpers are `inline`, which makes it too large to be inlined into the monitor. Otherwise,
+// short buffers take 3% more instructions. A small change here can alter that, or slow `push`
+// badly, and no test notices. So time both benches, with buffers of 1 too.
 pub fn Ledger.add(edit self, mark: Mark, trend: Trend) -> Summary? {
   spec was = old self
   claim @is_in_drive() == (trend is :driving(_))
@@ -98,27 +102,15 @@ pub fn Ledger.add(edit self, mark: Mark, trend: Trend) -> Summary? {
   claim if is_in_order { @has_grown_from(was) }
   claim if is_in_order { @accounts_for(was, result) }
 
-  if @activity == :cut_short {
-    if trend is :driving(_) { return none }
-    @activity = :resting
-  }
-
   var summary: Summary? = none
-  if trend is :driving(peak_at) {
-    if @activity == :recovering { summary = @summarize(@next_start) }
-    if @activity == :resting { @counted = @next_start.mark }
-
-    // A drive may be recognized after its peak, and the recovery can only be followed from here.
-    if @activity != :driving { (@start, @peak_at) = (@next_start, mark.at) }
-    (@activity, @peak_at) = (:driving, max(@peak_at, peak_at))
-  } else if @activity == :driving {
-    @activity = :recovering
+  match (@activity, trend) {
+    (:resting, :driving(_)) => @end_rest(mark)
+    (:recovering, :driving(_)) => summary = @end_recovery(mark)
+    (:driving, :driving(peak_at)) => @follow_drive(mark, peak_at)
+    (:cut_short, :driving(_)) => {}
+    (:driving | :recovering, _) => summary = @follow_recovery(mark, trend is :stopped)
+    (:resting | :cut_short, _) => @activity = :resting
   }
-
-  // With a long enough plateau, a drive can be overdue too. Then only a higher peak adds to it.
-  if @activity != :resting and not @is_overdue() { @count_to(mark) }
-
-  if @activity == :recovering and (trend is :stopped or @is_overdue()) { summary = @end_stroke() }
 
   if trend is :lowest { @next_start = @boundary_at(mark) }
 
@@ -127,11 +119,44 @@ pub fn Ledger.add(edit self, mark: Mark, trend: Trend) -> Summary? {
   summary
 }
 
+// The rest up to the catch adds nothing.
+inline fn Ledger.end_rest(edit self, mark: Mark) {
+  @counted = @next_start.mark
+  @begin_stroke(mark)
+}
+
+inline fn Ledger.end_recovery(edit self, mark: Mark) -> Summary {
+  summary = @summarize(@next_start)
+  @begin_stroke(mark)
+  summary
+}
+
+// A drive may be recognized after its peak, but the recovery can only be followed from this
+// reading. So that's taken for the peak, until there's a later one.
+inline fn Ledger.begin_stroke(edit self, mark: Mark) {
+  (@activity, @start, @peak_at) = (:driving, @next_start, mark.at)
+  @count_to(mark)
+}
+
+// With a long enough plateau, a drive can be overdue too. Then only a higher peak adds to it.
+inline fn Ledger.follow_drive(edit self, mark: Mark, peak_at: Duration) {
+  @peak_at = max(@peak_at, peak_at)
+  if not @is_overdue() { @count_to(mark) }
+}
+
+// The stroke ends here if the wheel has stopped, or if the next catch is overdue.
+inline fn Ledger.follow_recovery(edit self, mark: Mark, is_stopped: Bool) -> Summary? {
+  if not @is_overdue() { @count_to(mark) }
+  if is_stopped or @is_overdue() { return @end_stroke(:resting) }
+  @activity = :recovering
+  none
+}
+
 // Ends the stroke where the totals have got to, and returns its summary, unless the rower is
 // resting.
 pub fn Ledger.finish(edit self) -> Summary? {
   if @is_resting() { return none }
-  summary = @end_stroke()
+  summary = @end_stroke(if @activity == :driving { :cut_short } else { :resting })
   @drag_factor = summary.drag_factor
   summary
 }
@@ -164,7 +189,7 @@ fn Ledger.is_overdue(self) -> Bool { @counted.at - @peak_at >= longest_recovery 
 
 fn Ledger.boundary_at(self, mark: Mark) -> Boundary { Boundary { mark, totals: @totals } }
 
-fn Ledger.count_to(edit self, mark: Mark) {
+inline fn Ledger.count_to(edit self, mark: Mark) {
   spec was = old self
   claim identical(self, Ledger { ..was, totals: @totals, counted: mark, recovery: @recovery })
   claim if was.is_ready(mark.at, mark.counts) {
@@ -201,12 +226,11 @@ proof fn metres_never_fall(total: F64, counts: Int, per_count: F64, per_radian: 
   }
 }
 
-// Begins a rest at the last reading that was counted. Without `inline`, short buffers are 3%
-// slower.
-inline fn Ledger.end_stroke(edit self) -> Summary {
+// Begins a rest at the last reading that was counted.
+inline fn Ledger.end_stroke(edit self, rest: Activity) -> Summary {
   // A catch that's placed before this end counts from here.
   @next_start = @boundary_at(@counted)
-  @activity = if @activity == :driving { :cut_short } else { :resting }
+  @activity = rest
   @summarize(@next_start)
 }
 
