@@ -371,8 +371,8 @@ found false.
 - That bad settings, bad setups, bad lines and buffers of unequal size are refused.
 - That an hour passes in seconds, that five hours need no more memory than one, with or without a
   monitor, and that `feed` takes an ordinary block whole.
-- That the built vector code, with and without AVX-512, gives the untuned driver's readings. Tests
-  also compare `push` and `feed` with a plain driver that shares no code with them or the model.
+- That the built vector code, with and without AVX-512, gives the same readings in buffers of any
+  size. Tests also compare `push` and `feed` with a plain driver that shares no code with them or the model.
 - The simulator's physics, and that its samples are those of a plain simulator.
 - That a program which imports the package passes `stet prove`. Run slow/importer.sh for that, since
   `stet test` doesn't. Such a program proves `feed`'s conditions again, so its first proof is slow.

@@ -89,7 +89,7 @@ internal spec fn Driver.model(self) -> Model {
     illegal_steps: @decoder.illegal_steps,
     meter: @watch.model(@speedometer, @timer, @decoder.position),
     average: @smoother.model(),
-    rower: @detector.model(),
+    detector: @detector.model(),
   }
 }
 

@@ -2,8 +2,8 @@
 //
 // The model takes every sample in full, and is given its true time, so it has no watch, no blocks
 // and no timer to wrap. The only code that it shares with the driver is `step_between`, `ticks_in`
-// and `duration_of`, whose claims say exactly what they return, and the trail, which is only
-// tested.
+// and `duration_of`, whose claims say exactly what they return, and the trail with the sample
+// period that it's given, which are only tested.
 
 import ./flywheel { Reading, Report }
 import ./quadrature { Lines, Step, step_between }
@@ -119,7 +119,7 @@ pub spec fn Average.added(self, reading: Measurement) -> Average {
 }
 
 // The model's stroke detector.
-pub spec data Rower {
+pub spec data Detector {
   swing_rpm: F64,
   swing_fraction: F64,
   plateau: Duration,
@@ -130,26 +130,26 @@ pub spec data Rower {
   trail: Trail,
 }
 
-pub spec fn Rower.swing(self, rpm: F64) -> F64 { max(@swing_rpm, rpm * @swing_fraction) }
+pub spec fn Detector.swing(self, rpm: F64) -> F64 { max(@swing_rpm, rpm * @swing_fraction) }
 
 // How long a drive may go without a new peak, given the smoothed speed now.
-pub spec fn Rower.longest_stall(self, rpm: F64) -> Duration {
+pub spec fn Detector.longest_stall(self, rpm: F64) -> Duration {
   if @trail.has_dip(@swing(rpm)) { @plateau * 3 } else { @plateau }
 }
 
-pub spec fn Rower.seen_at(
+pub spec fn Detector.seen_at(
   self,
   point: Point,
   measured: Measurement,
   faults: Int,
-) -> (Rower, Stroke?) {
+) -> (Detector, Stroke?) {
   var trail = @trail
   trail.add(measured, narrow(faults))
-  Rower { ..self, trail }.moved_to(point)
+  Detector { ..self, trail }.moved_to(point)
 }
 
-spec fn Rower.moved_to(self, point: Point) -> (Rower, Stroke?) {
-  recovering = Rower { ..self, phase: :recovery(Rise { lowest: point, highest: point }) }
+spec fn Detector.moved_to(self, point: Point) -> (Detector, Stroke?) {
+  recovering = Detector { ..self, phase: :recovery(Rise { lowest: point, highest: point }) }
   match @phase {
     :stopped => (recovering, none)
     :recovery(rise) if point.rpm <= rise.lowest.rpm => (recovering, none)
@@ -159,25 +159,25 @@ spec fn Rower.moved_to(self, point: Point) -> (Rower, Stroke?) {
     :recovery(rise) if point.at - rise.highest.at >= @plateau => (recovering, none)
     :recovery(rise) => (@risen(rise, point), none)
     :drive(rise, stage) if stage == :level or @is_drive_over(rise.highest, point) => {
-      counted = Rower { ..recovering, strokes: @strokes + 1, last_catch_at: rise.lowest.at }
+      counted = Detector { ..recovering, strokes: @strokes + 1, last_catch_at: rise.lowest.at }
       (counted.restarted(), @stroke(rise.lowest, rise.highest))
     }
     :drive(rise, stage) => {
       highest = if point.rpm > rise.highest.rpm { point } else { rise.highest }
-      (Rower { ..self, phase: :drive(Rise { ..rise, highest }, @staged(stage, point)) }, none)
+      (Detector { ..self, phase: :drive(Rise { ..rise, highest }, @staged(stage, point)) }, none)
     }
   }
 }
 
-spec fn Rower.risen(self, rise: Rise, point: Point) -> Rower {
+spec fn Detector.risen(self, rise: Rise, point: Point) -> Detector {
   if rise.highest.rpm > rise.lowest.rpm + @swing(rise.lowest.rpm) and @trail.has_sped_up() {
-    Rower { ..self, phase: :drive(rise, @staged(:light, point)) }.restarted()
+    Detector { ..self, phase: :drive(rise, @staged(:light, point)) }.restarted()
   } else {
-    Rower { ..self, phase: :recovery(rise) }
+    Detector { ..self, phase: :recovery(rise) }
   }
 }
 
-spec fn Rower.staged(self, stage: Stage, point: Point) -> Stage {
+spec fn Detector.staged(self, stage: Stage, point: Point) -> Stage {
   swing = @swing(point.rpm)
   is_steep = @trail.change_over(@slope_ticks) is some(slope)
     and slope.gain - slope.doubt > max(swing * 2.0, slope.doubt * 2.0)
@@ -187,27 +187,27 @@ spec fn Rower.staged(self, stage: Stage, point: Point) -> Stage {
   if stage == :hard and is_flat { :level } else { stage }
 }
 
-spec fn Rower.is_drive_over(self, highest: Point, point: Point) -> Bool {
+spec fn Detector.is_drive_over(self, highest: Point, point: Point) -> Bool {
   if point.rpm > highest.rpm { return false }
   has_fallen = point.rpm < highest.rpm - @swing(highest.rpm) and @trail.has_slowed()
   has_fallen or point.at - highest.at >= @longest_stall(point.rpm)
 }
 
-spec fn Rower.restarted(self) -> Rower {
+spec fn Detector.restarted(self) -> Detector {
   var trail = @trail
   trail.restart()
-  Rower { ..self, trail }
+  Detector { ..self, trail }
 }
 
-pub spec fn Rower.stopped(self) -> (Rower, Stroke?) {
+pub spec fn Detector.stopped(self) -> (Detector, Stroke?) {
   var trail = @trail
   trail.clear()
-  resting = Rower { ..self, phase: :stopped, last_catch_at: none, trail }
+  resting = Detector { ..self, phase: :stopped, last_catch_at: none, trail }
   :drive(Rise { lowest, highest }, _) = @phase else return (resting, none)
-  (Rower { ..resting, strokes: @strokes + 1 }, @stroke(lowest, highest))
+  (Detector { ..resting, strokes: @strokes + 1 }, @stroke(lowest, highest))
 }
 
-spec fn Rower.stroke(self, lowest: Point, highest: Point) -> Stroke {
+spec fn Detector.stroke(self, lowest: Point, highest: Point) -> Stroke {
   Stroke {
     number: narrow(@strokes + 1),
     catch_at: lowest.at,
@@ -234,7 +234,7 @@ pub spec data Model {
   illegal_steps: Int = 0,
   meter: Meter,
   average: Average,
-  rower: Rower,
+  detector: Detector,
 }
 
 pub spec fn Model.new(settings: Settings, lines: Lines) -> Model {
@@ -258,7 +258,7 @@ pub spec fn Model.new(settings: Settings, lines: Lines) -> Model {
     lines,
     meter: Meter { tuning },
     average: Average { time_constant: ticks_in(settings.smoothing, hertz) },
-    rower: Rower {
+    detector: Detector {
       swing_rpm: settings.swing_rpm,
       swing_fraction: settings.swing_fraction,
       plateau: settings.plateau,
@@ -296,11 +296,11 @@ pub spec fn Model.reported(
   at = duration_of(narrow(max(@now, 0)), @hertz)
   reading = Reading { at, rpm: measurement.rpm, smoothed_rpm: average.rpm, mode: measurement.mode }
   point = Point { at, rpm: average.rpm.abs(), position: narrow(@position) }
-  (rower, stroke) = if reading.mode == :stopped {
-    @rower.stopped()
+  (detector, stroke) = if reading.mode == :stopped {
+    @detector.stopped()
   } else {
-    @rower.seen_at(point, measurement, @illegal_steps + @lapses)
+    @detector.seen_at(point, measurement, @illegal_steps + @lapses)
   }
 
-  (Model { ..self, average, rower }, Report { step, reading, stroke, is_after_lapse })
+  (Model { ..self, average, detector }, Report { step, reading, stroke, is_after_lapse })
 }

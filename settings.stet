@@ -2,8 +2,8 @@
 
 import ./timer { Hertz, TimerBits }
 
-// The tuning's defaults suit an air rower with about 256 counts to a turn, sampled at 25 kHz or
-// faster, with a timer of 1 kHz or faster.
+// The tuning's defaults suit an air rower with a coarse or a fine encoder, and any timer of 1 kHz
+// or faster. README.md says how often to sample, and gives the limits on each kind of hardware.
 pub data Settings {
   // Every edge of either line is a count, so this is four times the lines on the encoder's disc.
   counts_per_turn: Int where it >= 1,

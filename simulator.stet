@@ -54,7 +54,7 @@ const one = 1 << 32
 const cycle: [Lines; 4] = [0b00, 0b10, 0b11, 0b01]
 
 // The wheel's speed during a step. The stride is the angle that it turns in each sample.
-type Pace { stride: Int where 0 <= it <= 1 << 56 = 0, rpm: F64 = 0.0 }
+type Motion { stride: Int where 0 <= it <= 1 << 56 = 0, rpm: F64 = 0.0 }
 
 type Buffers {
   stamps: [u32; batch_size] = [0; batch_size],
@@ -131,19 +131,19 @@ simd fn Simulator.fill(edit self, edit buffers: Buffers, effort: Effort, start: 
   for k in 0..step_size { ticks[k] = @ticks_per_sample *% u64(k + 1) }
 
   // The physics runs ahead of the sampling, which would otherwise wait for its divisions.
-  var paces = [Pace {}; batch_steps]
+  var motions = [Motion {}; batch_steps]
   for step in 0..steps + physics_lead {
     if step < steps {
       @accelerate(torques[step], if step == steps - 1 { last_rate } else { whole_rate })
-      paces[step] = @pace()
+      motions[step] = @motion()
     }
 
     if step >= physics_lead {
       at = (step - physics_lead) * step_size
-      pace = paces[step - physics_lead]
-      @write_wheel(edit buffers, at, pace, u32(settled))
+      motion = motions[step - physics_lead]
+      @write_wheel(edit buffers, at, motion, u32(settled))
       @write_stamps(edit buffers, at, ticks)
-      @move_on(pace, min(step_size, size - at))
+      @move_on(motion, min(step_size, size - at))
     }
   }
 }
@@ -170,11 +170,11 @@ inline fn Simulator.accelerate(edit self, torque: F64, rate: F64) {
   @radians_per_second = driven / (1.0 + @machine.drag * @radians_per_second * rate)
 }
 
-inline fn Simulator.pace(self) -> Pace {
+inline fn Simulator.motion(self) -> Motion {
   turns = @radians_per_second / tau * @machine.sample_period.float_seconds()
   stride = (turns * F64(@counts_per_turn) * F64(one)).to_int(0, 1 << 56)
     else panic("the wheel turns by under 2^24 counts in a sample")
-  Pace { stride, rpm: @rpm() }
+  Motion { stride, rpm: @rpm() }
 }
 
 // Writes what the wheel does in the next step. A whole step is always written, and each loop here
@@ -183,16 +183,16 @@ inline fn Simulator.write_wheel(
   edit self,
   edit buffers: Buffers,
   at: Size,
-  pace: Pace,
+  motion: Motion,
   settled: u32,
 ) {
   require at + step_size <= batch_size
 
   // Adding to the first eight angles is cheaper than multiplying for all of them.
-  var first_angles = [0; 8], angles = [0; step_size], rpms = [pace.rpm; 8]
-  for k in 0..8 { first_angles[k] = @phase + pace.stride * (k + 1) }
+  var first_angles = [0; 8], angles = [0; step_size], rpms = [motion.rpm; 8]
+  for k in 0..8 { first_angles[k] = @phase + motion.stride * (k + 1) }
   for row in 0..step_size by 8 {
-    for k in 0..8 { angles[row + k] = first_angles[k] + pace.stride * row }
+    for k in 0..8 { angles[row + k] = first_angles[k] + motion.stride * row }
     for k in 0..8 { buffers.rpms[at + row + k] = rpms[k] }
   }
 
@@ -202,7 +202,7 @@ inline fn Simulator.write_wheel(
   for k in 0..step_size { shown[k] = u8.wrap(@count + (angles[k] >> 32)) }
 
   // The first sample after an edge shows it, and later ones may bounce back.
-  earliest = u32(min(pace.stride, settled))
+  earliest = u32(min(motion.stride, settled))
   bounces = u32.wrap(@rng.next()) & bitmask_x32(k => phases[k] -% earliest < settled - earliest)
   for k in 0..step_size {
     shown[k] = if ((bounces >> k) & 1) == 1 { shown[k] -% 1 } else { shown[k] }
@@ -220,10 +220,10 @@ inline fn Simulator.write_stamps(self, edit buffers: Buffers, at: Size, ticks: [
   for k in 0..step_size { buffers.stamps[at + k] = stamps[k] & @timer_mask }
 }
 
-inline fn Simulator.move_on(edit self, pace: Pace, samples: Size) {
+inline fn Simulator.move_on(edit self, motion: Motion, samples: Size) {
   require samples <= step_size
 
-  angle = @phase + pace.stride * samples
+  angle = @phase + motion.stride * samples
   @count += angle >> 32
   @phase = u32.wrap(angle)
   @timer = @timer +% @ticks_per_sample *% u64(samples)

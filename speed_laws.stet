@@ -230,7 +230,7 @@ spec fn is_between(rpm: F64, one: F64, other: F64) -> Bool {
 }
 
 // The smoothed speed at a sample, without its sign.
-spec fn pace(run: Run, index: Int) -> F64 { run.after(index + 1).average.rpm.abs() }
+spec fn smoothed_at(run: Run, index: Int) -> F64 { run.after(index + 1).average.rpm.abs() }
 
 spec fn is_swing(low: F64, high: F64, settings: Settings) -> Bool {
   high > low + max(settings.swing_rpm, low * settings.swing_fraction)
@@ -252,7 +252,7 @@ spec fn never_rises(run: Run, settings: Settings, from: Int, to: Int) -> Bool {
   every i in from..to {
     every j in i + 1..to {
       if has_speed(run, i) and has_speed(run, j) {
-        not is_swing(pace(run, i), pace(run, j), settings)
+        not is_swing(smoothed_at(run, i), smoothed_at(run, j), settings)
       }
     }
   }
@@ -275,12 +275,12 @@ spec fn is_lull(run: Run, from: Int, to: Int) -> Bool {
     and has_speed(run, to)
     and read_at(run, to) - read_at(run, from) >= longest_stall(run, to)
     and every i in from + 1..to + 1 {
-      if has_speed(run, i) { pace(run, i) <= pace(run, from) }
+      if has_speed(run, i) { smoothed_at(run, i) <= smoothed_at(run, from) }
     }
 }
 
 spec fn longest_stall(run: Run, index: Int) -> Duration {
-  run.after(index + 1).rower.longest_stall(pace(run, index))
+  run.after(index + 1).detector.longest_stall(smoothed_at(run, index))
 }
 
 spec fn read_at(run: Run, index: Int) -> Duration { run.report(index).reading?.at else 0s }

@@ -7,7 +7,7 @@
 
 must only panic explicitly
 
-import ./model { Rower }
+import ./model { Detector }
 import ./settings { Settings }
 import ./speed { Measurement }
 import ./timer { ticks_in }
@@ -93,8 +93,8 @@ pub type StrokeDetector {
 }
   claim if @phase is :drive(rise, _) { rise.highest.rpm > rise.lowest.rpm + @swing(rise.lowest) }
 
-pub spec fn StrokeDetector.model(self) -> Rower {
-  Rower {
+pub spec fn StrokeDetector.model(self) -> Detector {
+  Detector {
     swing_rpm: @swing_rpm,
     swing_fraction: @swing_fraction,
     plateau: @plateau,

@@ -184,24 +184,24 @@ proof fn no_drive_begins(run: Run, settings: Settings, from: Int, to: Int, taken
   require never_rises(run, settings, max(from, 0), to)
   decreases taken
 
-  spec phase = run.after(taken).rower.phase
+  spec phase = run.after(taken).detector.phase
   claim phase is not :drive(_, _)
   claim if phase is :recovery(Rise { lowest, highest }) {
     not is_swing(lowest.rpm, highest.rpm, settings) and every j in taken..to {
-      if has_speed(run, j) { not is_swing(lowest.rpm, pace(run, j), settings) }
+      if has_speed(run, j) { not is_swing(lowest.rpm, smoothed_at(run, j), settings) }
     }
   }
 
-  if taken > 0 { open_rower(run, settings, taken - 1) } else { unfold run.after(0) }
+  if taken > 0 { open_detector(run, settings, taken - 1) } else { unfold run.after(0) }
   if taken > from + 1 { no_drive_begins(run, settings, from, to, taken - 1) }
 }
 
 // What one sample can do to the stroke detector.
-proof fn open_rower(run: Run, settings: Settings, index: Int) {
+proof fn open_detector(run: Run, settings: Settings, index: Int) {
   require is_new(run, settings), index >= 0
   decreases index
 
-  spec (before, after) = (run.after(index).rower, run.after(index + 1).rower)
+  spec (before, after) = (run.after(index).detector, run.after(index + 1).detector)
   claim identical(
     (after.swing_rpm, after.swing_fraction),
     (settings.swing_rpm, settings.swing_fraction),
@@ -211,7 +211,7 @@ proof fn open_rower(run: Run, settings: Settings, index: Int) {
   }
 
   claim if after.phase is :recovery(Rise { lowest, highest }) {
-    is_raised = has_speed(run, index) and identical(highest.rpm, pace(run, index))
+    is_raised = has_speed(run, index) and identical(highest.rpm, smoothed_at(run, index))
     (is_raised and identical(lowest, highest))
       or (before.phase is :recovery(Rise { lowest: kept, highest: peak })
         and identical(kept, lowest)
@@ -221,11 +221,11 @@ proof fn open_rower(run: Run, settings: Settings, index: Int) {
   claim if after.phase is :drive(_, _) and before.phase is not :drive(_, _) {
     has_speed(run, index)
       and before.phase is :recovery(Rise { lowest, highest })
-      and (is_swing(lowest.rpm, pace(run, index), settings)
+      and (is_swing(lowest.rpm, smoothed_at(run, index), settings)
         or is_swing(lowest.rpm, highest.rpm, settings))
   }
 
-  if index > 0 { open_rower(run, settings, index - 1) }
+  if index > 0 { open_detector(run, settings, index - 1) }
 }
 
 // The lowest and highest points of the latest rise, whether or not that's a drive.
@@ -251,8 +251,8 @@ proof fn open_rise(run: Run, settings: Settings, index: Int) {
   require is_new(run, settings), index >= 0
   decreases index
 
-  spec (before, after) = (run.after(index).rower, run.after(index + 1).rower)
-  spec (now, rpm) = (time_after(run, settings, index + 1), pace(run, index))
+  spec (before, after) = (run.after(index).detector, run.after(index + 1).detector)
+  spec (now, rpm) = (time_after(run, settings, index + 1), smoothed_at(run, index))
   claim after.plateau == settings.plateau
   claim if has_speed(run, index) { read_at(run, index) == now }
   claim if run.report(index).stroke is some(stroke) {
@@ -284,9 +284,9 @@ proof fn lull_ends_the_rise(run: Run, settings: Settings, from: Int, to: Int, ta
   decreases taken
 
   spec began_at = read_at(run, from)
-  claim if rise_of(run.after(taken).rower.phase) is some((lowest, highest)) {
+  claim if rise_of(run.after(taken).detector.phase) is some((lowest, highest)) {
     lowest.at >= began_at
-      or (taken <= to and highest.at <= began_at and not (pace(run, from) > highest.rpm))
+      or (taken <= to and highest.at <= began_at and not (smoothed_at(run, from) > highest.rpm))
   }
 
   if taken > from + 1 { lull_ends_the_rise(run, settings, from, to, taken - 1) }

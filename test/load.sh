@@ -2,7 +2,8 @@
 set -e
 
 # Tests run vector code a lane at a time, so this checks the real instructions. However an hour's
-# samples are given, every reading has to be what the untuned driver gave.
+# samples are given, the readings and the strokes have to have the same digest. It was recorded from
+# this driver, so it shows that they've changed, and not that they're right.
 mkdir -p tmp
 for flags in '' --no-avx512; do
   stet build bench/load.stet $flags -o tmp/load

@@ -59,7 +59,7 @@ test "feeding and pushing match the plain driver on a simulated row" {
 // so that a block may hold many readings.
 fn any_finer(edit rng: random.Rng) -> Int { [0, 8][rng.below(2)] }
 
-// Each buffer has its own pace and its own mix of steps, so that over a run there are silences,
+// Each buffer has its own speed and its own mix of steps, so that over a run there are silences,
 // sprints both ways, chatter, illegal steps, lapses, stalled timers and whole periods in a block.
 test "feeding and pushing match the plain driver on any signal" (seed: Int, timer_bits: TimerBits) {
   var rng = random.new(seed)
@@ -101,7 +101,7 @@ test "feeding and pushing match the plain driver on any signal" (seed: Int, time
   }
 }
 
-// A wheel that chatters at its edges and changes its pace or direction, with no illegal step. This
+// A wheel that chatters at its edges and changes its speed or direction, with no illegal step. This
 // keeps `feed` in its blocks, where a window may be shorter than a gap, longer than a stop, or
 // endless, and where a gap between samples may be just short enough for a block, or just too long.
 test "feeding and pushing match the plain driver with any time limits" (seed: Int, first: u32) {
@@ -121,11 +121,11 @@ test "feeding and pushing match the plain driver with any time limits" (seed: In
 
   var trio = Trio(settings, first), stamp = first, quarters = 0
   for _ in 0..10 {
-    (pace, gap) = (rng.between(-2, 2), [0, 1, 1, 3, 4][rng.below(5)] << finer)
+    (stride, gap) = (rng.between(-2, 2), [0, 1, 1, 3, 4][rng.below(5)] << finer)
     var stamps = List<u32>(), lines = List<Lines>()
     for _ in 0..[32, 64, 100, 256][rng.below(4)] {
       stamp = stamp +% u32(if rng.chance(0.9) { gap } else { rng.below(gap + 1) })
-      if rng.chance(0.7) { quarters += pace }
+      if rng.chance(0.7) { quarters += stride }
       stamps.push(stamp)
       lines.push(lines_for((quarters + rng.below(2)).floor_div(4)))
     }
