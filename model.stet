@@ -177,7 +177,7 @@ spec fn Detector.risen(self, rise: Rise, point: Point) -> Detector {
   }
 }
 
-spec fn Detector.staged(self, stage: Stage, point: Point) -> Stage {
+pub spec fn Detector.staged(self, stage: Stage, point: Point) -> Stage {
   swing = @swing(point.rpm)
   is_steep = @trail.change_over(@slope_ticks) is some(slope)
     and slope.gain - slope.doubt > max(swing * 2.0, slope.doubt * 2.0)

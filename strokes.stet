@@ -183,6 +183,8 @@ inline fn StrokeDetector.follow_drive(
   stage: Stage,
   point: Point,
 ) -> Stroke? {
+  proved require @is_swing(rise)
+
   raised = rise.raised_by(point)
   if stage == :level or @has_fallen(raised, point) or @has_stalled(raised, point) {
     @phase = recovery_from(point)
@@ -213,6 +215,8 @@ fn StrokeDetector.has_stalled(self, rise: Rise, point: Point) -> Bool {
 }
 
 fn StrokeDetector.stage_after(self, stage: Stage, point: Point) -> Stage {
+  claim result == @model().staged(stage, point)
+
   match stage {
     :light if @is_steep(point) => :hard
     :hard if @is_flat(point) => :level
