@@ -5,8 +5,7 @@ import ./flywheel { Driver, Lines, Report, Settings, TimerBits, sample_is_next }
 import ./laws { buffer_continues_run, position_is_exact, wrapping_is_invisible }
 import ./model { Model }
 import ./monitor { Monitor, Setup, Summary }
-import ./proofs/runs { run_follows_track }
-import ./quadrature { lines_at }
+import ./proofs/runs { run_follows_track, true_gap }
 import ./run { Run }
 import ./simulator { Effort, Simulator }
 import ./speed_laws {
@@ -14,29 +13,6 @@ import ./speed_laws {
   turning_wheel_is_read,
 }
 import ./timer { Timer }
-
-// A sample, with the count that the encoder was showing.
-pub data Sample { stamp: u32, lines: Lines, count: Int }
-
-// The position is exact if the encoder moves by at most one count between samples. It may go back
-// and forth in any pattern, so this covers chatter. The stamps can be anything.
-pub fn follow(settings: Settings, samples: [Sample]) -> Driver {
-  proved require samples.size > 0
-  proved require every sample in samples { sample.lines == lines_at(sample.count) }
-  proved require every i in 1..samples.size { -1 <= samples[i].count - samples[i - 1].count <= 1 }
-  claim result.position() == samples[samples.size - 1].count - samples[0].count
-  claim result.illegal_steps() == 0
-
-  var driver = Driver(settings, samples[0].stamp, samples[0].lines)
-  for i in 1..samples.size {
-    invariant driver.decoder.lines == samples[i - 1].lines and driver.illegal_steps() == 0
-    invariant driver.position() == samples[i - 1].count - samples[0].count
-
-    _ = driver.push(samples[i].stamp, samples[i].lines)
-  }
-
-  driver
-}
 
 // The stamps are what a timer of this width shows at each true time, if it showed `start` at time
 // 0, and it doesn't go all the way round between two samples.
@@ -51,7 +27,8 @@ pub data Outcome { now: Int, report: Report? }
 
 // The same signal is sampled with two timers, which differ in their widths and in when they wrap.
 // Both drivers keep true time, and they give the same report. A run can end anywhere, so that
-// holds for every sample.
+// holds for every sample. `wrapping_is_invisible` says less: it's about the model, takes both runs
+// to start alike, and only compares the reports that are news.
 pub fn wrapping_changes_nothing(
   settings: Settings,
   lines: [Lines],
@@ -77,61 +54,19 @@ pub fn wrapping_changes_nothing(
     invariant other.timer.now() == times[i - 1] - times[0]
 
     // They differ only in their timers.
-    invariant agree(driver, other) and identical(report, other_report)
+    invariant identical(driver.model(), other.model()) and identical(report, other_report)
 
-    spec gap = times[i] - times[i - 1]
-    proof count_is_true(driver.timer, settings.timer_bits, start + times[0], stamps[i], gap)
-    proof count_is_true(other.timer, other_bits, other_start + times[0], other_stamps[i], gap)
-    (report, other_report) =
-      push_both(edit driver, stamps[i], edit other, other_stamps[i], lines[i])
+    spec (before, after) = (times[i - 1] - times[0], times[i] - times[0])
+    proof true_gap(driver.timer, before, after, stamps[i])
+    proof true_gap(other.timer, before, after, other_stamps[i])
+    report = driver.push(stamps[i], lines[i])
+    other_report = other.push(other_stamps[i], lines[i])
   }
 
   (
     Outcome { now: driver.timer.now(), report },
     Outcome { now: other.timer.now(), report: other_report },
   )
-}
-
-// One step of that law, for two stamps that stand for the same time.
-fn push_both(
-  edit a: Driver,
-  a_stamp: u32,
-  edit b: Driver,
-  b_stamp: u32,
-  lines: Lines,
-) -> (Report, Report) {
-  proved require agree(a, b)
-  proved require a.timer.count_at(a_stamp) - a.timer.first_count
-    == b.timer.count_at(b_stamp) - b.timer.first_count
-  claim agree(a, b)
-  claim identical(result.0, result.1)
-
-  (a.push(a_stamp, lines), b.push(b_stamp, lines))
-}
-
-// The watches' counts differ only by where their timers started.
-spec fn agree(a: Driver, b: Driver) -> Bool {
-  a.hertz == b.hertz
-    and a.timer.now() == b.timer.now()
-    and identical(a.sampling, b.sampling)
-    and identical(a.decoder, b.decoder)
-    and a.watch.heading == b.watch.heading
-    and a.watch.known_edge == b.watch.known_edge
-    and a.watch.edge_count - a.timer.first_count == b.watch.edge_count - b.timer.first_count
-    and a.watch.due_count - a.timer.first_count == b.watch.due_count - b.timer.first_count
-    and a.watch.stop_count - a.timer.first_count == b.watch.stop_count - b.timer.first_count
-    and identical(a.speedometer, b.speedometer)
-    and identical(a.smoother, b.smoother)
-    and identical(a.detector, b.detector)
-}
-
-// The timer's first count was its stamp at the true time `origin`, and this stamp comes a gap after
-// its latest.
-proof fn count_is_true(timer: Timer, bits: TimerBits, origin: Int, stamp: u32, gap: Int) {
-  require timer.period() == 1 << bits, 0 <= gap < 1 << bits
-  require timer.first_count == origin.floor_mod(1 << bits)
-  require stamp == (origin + timer.now() + gap).floor_mod(1 << bits)
-  claim timer.count_at(stamp) == timer.count + gap
 }
 
 // A new driver takes a run of samples in any mix of `feed` and `push`. `sizes` has the size of the
@@ -291,15 +226,12 @@ pub fn rest_after_finish(edit monitor: Monitor, calls: [Call]) -> List<Summary> 
 const small: Settings = Settings { counts_per_turn: 60, timer_hertz: 20_000, timer_bits: 8 }
 
 pub fn follow_a_chattering_run() -> Driver {
-  samples = [
-    Sample { stamp: 0, lines: 0b01, count: -1 },
-    Sample { stamp: 1, lines: 0b00, count: 0 },
-    Sample { stamp: 2, lines: 0b01, count: -1 },
-    Sample { stamp: 3, lines: 0b00, count: 0 },
-    Sample { stamp: 4, lines: 0b10, count: 1 },
-  ]
+  claim result.position() == 2 and result.illegal_steps() == 0
 
-  follow(small, samples)
+  stamps: [u32; 4] = [1, 2, 3, 4]
+  lines: [Lines; 4] = [0b00, 0b01, 0b00, 0b10]
+  proof position_is_exact(new_run(small, 0, 0b01, stamps, lines), [-1, 0, -1, 0, 1], 4)
+  take_in_pieces(small, 0, 0b01, stamps, lines, [0, 0, 0, 0])
 }
 
 pub fn compare_a_wrapping_run() -> (Outcome, Outcome) {
