@@ -53,14 +53,14 @@ pub data Report {
 // The timer, the decoder and the watch follow every sample. The rest only hear of the few that the
 // watch picks out.
 pub type Driver {
-  internal readonly hertz: Hertz,
+  hertz: Hertz,
   internal readonly timer: Timer,
-  internal readonly sampling: Sampling,
-  internal readonly decoder: Decoder,
-  internal readonly watch: Watch,
-  internal readonly speedometer: Speedometer,
-  internal readonly smoother: Smoother,
-  internal readonly detector: StrokeDetector,
+  sampling: Sampling,
+  decoder: Decoder,
+  watch: Watch,
+  speedometer: Speedometer,
+  smoother: Smoother,
+  detector: StrokeDetector,
 }
   claim @speedometer.last_edge_at + @timer.first_count <= @watch.edge_count <= @timer.count
 

@@ -1,4 +1,4 @@
-import ./tests/encoder { lines_for }
+import ../tests/encoder { lines_for }
 
 test "the law of position's run ends two counts on" {
   expect follow_a_chattering_run().position() == 2
