@@ -46,7 +46,7 @@
 - The gap that held an illegal step is left out of the speed, as a lapse is. Uneven edges may show
   in that one speed. After a lapse so may chatter, since the edge that ends the gap may be a bounce.
 - The last speed stands until the next reading or the stop, even if no gap is free of illegal steps
-  and lapses. A wheel reads as stopped below one count in `stop_after`, or if every step is illegal.
+  and lapses. If every step is illegal, the wheel reads as stopped.
 - A wheel that outruns the sampling reads no faster than one count a sample, so its strokes may be
   missed or made up. Three counts in one sample look like a step back, which no driver can detect,
   so a wheel that fast can read as turning back.
@@ -58,9 +58,8 @@
 
 ### Strokes
 - A stroke runs from the lowest smoothed speed of one rise to its highest, whichever way the wheel
-  turns. It's reported once the speed has fallen by a swing, has set no new peak for a plateau, or
-  has stopped, or at the reading after a hard drive has levelled off. A pull that has begun by then
-  has its catch there.
+  turns. The driver reports it when its drive ends, which a stop does too. A hard drive ends at the
+  reading after it has levelled off, and a pull that has begun by then has its catch there.
 - A drive only counts as hard if its gain is over three times what noise could account for. The
   0.2 s that README.md compares is two thirds of a `plateau`, and no drive levels off if that's over
   31 readings.
