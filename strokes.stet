@@ -156,6 +156,9 @@ pub fn StrokeDetector.stop(edit self) -> Stroke? {
 }
 
 pub fn StrokeDetector.trend(self) -> Trend {
+  // The monitor's claims use this to say whether the driver is in a drive.
+  claim (result is :driving(_)) == (@phase is :drive(_, _))
+
   match @phase {
     :stopped => :stopped
     :recovery(rise) => if rise.highest.rpm > rise.lowest.rpm { :undecided } else { :lowest }
