@@ -217,7 +217,8 @@ fn StrokeDetector.has_stalled(self, rise: Rise, point: Point) -> Bool {
   stall >= @plateau and (stall >= @plateau * jumpy_plateaus or not @trail.has_dip(@swing(point)))
 }
 
-fn StrokeDetector.stage_after(self, stage: Stage, point: Point) -> Stage {
+// Without `inline`, long buffers are about 1% slower.
+inline fn StrokeDetector.stage_after(self, stage: Stage, point: Point) -> Stage {
   claim result == @model().staged(stage, point)
 
   match stage {
